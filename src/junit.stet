@@ -1,0 +1,161 @@
+// Reads a report in JUnit's XML format, as its many writers spell it.
+import scan
+import time
+import ./results { Case, Outcome, Problem, TestName, scope_separator }
+import ./xml { Tag }
+
+// `revisions` has each revision that the report's properties name. `started` is its earliest time.
+pub data Report { revisions: Set<Text> = Set(), started: Moment? = none, cases: List<Case> = [] }
+
+// The file is empty, or is some other kind of XML.
+pub data NotJUnit {}
+
+// A <failure> or the like, whose end hasn't been read yet.
+type OpenProblem { message: Text, type_name: Text, body: Text = "" }
+
+type Reader {
+  report: Report = Report {},
+  has_root: Bool = false,
+  suites: List<Text> = [],
+  case: Case? = none,
+  problem: OpenProblem? = none,
+}
+
+pub fn read(document: Str) -> Report {
+  var reader = Reader {}
+  xml.read(document, event => match event {
+    :open(tag) => reader.open(tag)
+    :close(name) => reader.close(name)
+    :text(text) => if edit reader.problem is some(problem) { problem.body.add(text) }
+  })
+
+  if not reader.has_root { fail NotJUnit {} }
+  take reader.report
+}
+
+fn Reader.open(edit self, tag: Tag) {
+  if not @has_root and tag.name is not "testsuites" | "testsuite" { fail NotJUnit {} }
+  @has_root = true
+
+  match tag.name {
+    "testsuites" => @note_time(tag)
+    "testsuite" => {
+      @note_time(tag)
+      @suites.push(tag.attribute("name"))
+    }
+    "property" => if @case is none and tag.attribute("name") == "revision" {
+      revision = tag.attribute("value")
+      if not revision.is_blank() { @report.revisions.add(revision.trim()) }
+    }
+    "testcase" => {
+      @finish_case()
+      test = @test_name(tag.attribute("classname"), tag.attribute("name"))
+      @case = Case { test, outcome: outcome_of_status(tag.attribute("status")) }
+    }
+    "skipped" => if edit @case is some(case) and case.outcome is not :failed(_) {
+      case.outcome = :skipped
+    }
+    "failure" | "error" | "flakyFailure" | "flakyError" => {
+      @problem = OpenProblem { message: tag.attribute("message"), type_name: tag.attribute("type") }
+    }
+    else => {}
+  }
+}
+
+fn Reader.close(edit self, name: Str) {
+  match name {
+    "testsuite" => _ = @suites.pop()
+    "testcase" => @finish_case()
+    "failure" | "error" => if @problem.take() is some(open) { @add_failure(open.finish()) }
+    "flakyFailure" | "flakyError" => if @problem.take() is some(open) { @add_retry(open.finish()) }
+    else => {}
+  }
+}
+
+fn Reader.finish_case(edit self) {
+  if @case.take() is some(case) { @report.cases.push(case) }
+}
+
+// A case is one failure however many problems it has, so the later ones join the first's details.
+fn Reader.add_failure(edit self, take problem: Problem) {
+  edit case = @case else {
+    test = @test_name("", "(outside any test)")
+    return @report.cases.push(Case { test, outcome: :failed(Frozen.of(problem)) })
+  }
+
+  if edit case.outcome is :failed(first) and first.message != no_message {
+    first.edit_value(kept => kept.details.add("\n\n{problem.message}\n{problem.details}"))
+  } else {
+    case.outcome = :failed(Frozen.of(problem))
+  }
+}
+
+fn Reader.add_retry(edit self, take problem: Problem) {
+  if edit @case is some(case) and case.outcome is :passed {
+    case.outcome = :passed_on_retry(Frozen.of(problem))
+  }
+}
+
+// Most runners leave the zone out, and then the time is taken as UTC.
+fn Reader.note_time(edit self, tag: Tag) {
+  written = tag.attribute("timestamp")
+  started = (time.parse(written) else time.parse("{written}Z")) else return
+  @report.started = min(started, @report.started else started)
+}
+
+// Many runners repeat the suite's name as the class.
+fn Reader.test_name(self, class: Str, name: Str) -> TestName {
+  var parts = @suites.filter(suite => not suite.is_empty())
+  if not class.is_empty() and parts.last() != class { parts.push(class) }
+  TestName { scope: parts.join(scope_separator), name }
+}
+
+const no_message = "(no message)"
+
+// GoogleTest and CTest may say only in this attribute that a test didn't run.
+fn outcome_of_status(status: Str) -> Outcome {
+  match status.lower_ascii() {
+    "notrun" | "disabled" | "skipped" | "ignored" | "pending" => :skipped
+    "fail" | "failed" | "failure" | "error" => :failed(Frozen.of(Problem { message: no_message }))
+    else => :passed
+  }
+}
+
+// Jest gives no message, and Go gives every failure the message "Failed". Theirs are in the body.
+fn OpenProblem.finish(self) -> Problem {
+  details = without_colors(@body)
+  stated = without_colors(@message)
+  message = if not stated.is_blank() and stated != "Failed" {
+    stated
+  } else {
+    candidates = [text_before_stack(details), stated, @type_name]
+    candidates.first_where(text => not text.is_blank()) else no_message
+  }
+
+  Problem { message: message.trim(), details: details.trim() }
+}
+
+fn text_before_stack(details: Str) -> Text {
+  var lines = List<Str>()
+  for line in details.lines() {
+    words = line.trim_start()
+    if words.size < line.size and words.starts_with("at ") { break }
+    if not words.starts_with("=== ") and not words.starts_with("--- FAIL") { lines.push(line) }
+  }
+
+  lines.join("\n")
+}
+
+const color_parameters = ascii_set("0123456789;")
+
+// Removes a terminal's color codes, and the CR of each CR LF.
+fn without_colors(text: Str) -> Text {
+  var plain = "", scanner = scan.new(text)
+  loop {
+    plain.add(scanner.eat_until_text("\x1b["))
+    if not scanner.eat("\x1b[") { return plain.replace("\r\n", "\n") }
+
+    parameters = scanner.eat_while(color_parameters)
+    if not scanner.eat("m") { plain.add("\x1b[{parameters}") }
+  }
+}

@@ -1,0 +1,90 @@
+fn failed(message: Str, details: Str = "") -> Outcome {
+  :failed(Frozen.of(Problem { message, details }))
+}
+
+// Returns the outcome of a report's only case.
+fn outcome(children: Str, attributes: Str = "") -> Outcome {
+  report = read("<testsuite><testcase name='t' {attributes}>{children}</testcase></testsuite>")
+  [case] = report.cases else panic("expected one case")
+  case.outcome
+}
+
+test "a case passes, fails or is skipped" {
+  expect outcome("<system-out>noise</system-out>") == :passed
+  expect outcome("<skipped/>") == :skipped
+  expect outcome("<failure message='a &lt; b'>\n trace \n</failure>") == failed("a < b", "trace")
+  expect outcome("<error message='boom'/>") == failed("boom")
+}
+
+test "a status can say that a test didn't run, or that it failed" {
+  expect outcome("", "status='{each("notrun", "disabled", "SKIPPED")}'") == :skipped
+  expect outcome("", "status='run'") == :passed
+  expect outcome("", "status='fail'") == failed("(no message)")
+  expect outcome("<failure message='why'/>", "status='fail'") == failed("why")
+}
+
+test "nothing else in a case hides its failure" {
+  other = each("<skipped/>", "<flakyFailure message='x'/>", "<rerunFailure>x</rerunFailure>")
+  expect outcome("{other}<failure message='m'/>") == failed("m")
+  expect outcome("<failure message='m'/>{other}") == failed("m")
+}
+
+test "a case with two problems is one failure that shows both" {
+  children = "<failure message='a'>one</failure><error message='b'>two</error>"
+  expect outcome(children) == failed("a", "one\n\nb\ntwo")
+}
+
+test "Surefire's flaky failure is a pass on a retry" {
+  expect outcome("<flakyFailure message='m'><stackTrace>s</stackTrace></flakyFailure>")
+    == :passed_on_retry(Frozen.of(Problem { message: "m", details: "s" }))
+}
+
+test "a missing message is taken from the body, or else the type" {
+  jest = "Error: no\n\nExpected: 1\n    at f (a.js:1:2)"
+  expect outcome("<failure>{jest}</failure>") == failed("Error: no\n\nExpected: 1", jest)
+
+  go = "=== RUN   TestA\n    a_test.go:9: no\n--- FAIL: TestA (0.00s)"
+  expect outcome("<failure message='Failed'>{go}</failure>") == failed("a_test.go:9: no", go)
+  expect outcome("<failure type='Timeout'/>") == failed("Timeout")
+  expect outcome("<failure/>") == failed("(no message)")
+}
+
+test "color codes are removed" {
+  expect outcome("<failure message='&#27;[1;31mred\x1b[0m'>a\r\nb</failure>")
+    == failed("red", "a\nb")
+}
+
+test "a test is named by its suites, its class and its own name" {
+  report = read("""
+    <testsuites name="all">
+      <testsuite name="shop.Cart"><testcase classname="shop.Cart" name="adds"/></testsuite>
+      <testsuite name="firefox">
+        <testsuite name="cart"><testcase classname="ui" name="adds"/></testsuite>
+        <error message="can't start"/>
+      </testsuite>
+      <testcase name="adds"/>
+    </testsuites>
+    """)
+  expect report.cases.map(case => case.test.in_full())
+    == ["shop.Cart › adds", "firefox › cart › ui › adds", "firefox › (outside any test)", "adds"]
+  expect report.cases[2].outcome == failed("can't start")
+}
+
+test "the revision is a suite's property, and the start is the earliest time" {
+  report = read("""
+    <testsuites>
+      <testsuite timestamp="2027-01-05T10:00:00">
+        <properties><property name="revision" value=" abc "/><property name="os" value="x"/></properties>
+        <testcase><properties><property name="revision" value="of a case"/></properties></testcase>
+      </testsuite>
+      <testsuite timestamp="2027-01-05T11:30:00+02:00"/>
+      <testsuite timestamp="soon"/>
+    </testsuites>
+    """)
+  expect report.revisions.keys() == ["abc"]
+  expect report.started == time.parse("2027-01-05T09:30:00Z")
+}
+
+test "other files aren't reports" {
+  expect read(each("", "hello", "<coverage><testsuite/></coverage>")) fails NotJUnit {}
+}

@@ -1,0 +1,38 @@
+// What a run of a test suite found, whatever format it was reported in.
+
+// `scope` is the suites and the class that the test is in.
+pub data TestName { scope: Text, name: Text }
+
+// `details` is the rest of what the runner said, such as a stack trace.
+pub data Problem { message: Text, details: Text = "" }
+
+pub type Outcome =
+  | passed
+  | skipped
+  | failed(Frozen<Problem>)
+  // It failed, and then passed when the runner tried it again. The run doesn't count it as failed.
+  | passed_on_retry(Frozen<Problem>)
+
+// A run has several cases for one test if it ran that test several times.
+pub data Case { test: TestName, outcome: Outcome }
+
+pub data Run { name: Text, revision: Text, started: Moment? = none, cases: List<Case> }
+
+pub const scope_separator = " › "
+
+pub fn TestName.in_full(self) -> Text {
+  if @scope.is_empty() { @name } else { "{@scope}{scope_separator}{@name}" }
+}
+
+pub fn Outcome.has_pass(self) -> Bool { self is :passed | :passed_on_retry(_) }
+
+pub fn Outcome.has_failure(self) -> Bool { self is :failed(_) | :passed_on_retry(_) }
+
+pub fn Outcome.problem(self) -> Frozen<Problem>? {
+  match self {
+    :failed(problem) | :passed_on_retry(problem) => problem
+    :passed | :skipped => none
+  }
+}
+
+pub fn Run.failure_count(self) -> Size { @cases.count(case => case.outcome is :failed(_)) }
