@@ -7,6 +7,15 @@ import ./xml { Tag }
 // `revisions` has each revision that the report's properties name. `started` is its earliest time.
 pub data Report { revisions: Set<Text> = Set(), started: Moment? = none, cases: List<Case> = [] }
 
+// Adds another part of the same run.
+pub fn Report.join(edit self, take other: Report) {
+  @revisions.add_all(other.revisions)
+  if other.started is some(started) { @note_start(started) }
+  @cases.append(take other.cases)
+}
+
+fn Report.note_start(edit self, started: Moment) { @started = min(started, @started else started) }
+
 // The file is empty, or is some other kind of XML.
 pub data NotJUnit {}
 
@@ -100,7 +109,7 @@ fn Reader.add_retry(edit self, take problem: Problem) {
 fn Reader.note_time(edit self, tag: Tag) {
   written = tag.attribute("timestamp")
   started = (time.parse(written) else time.parse("{written}Z")) else return
-  @report.started = min(started, @report.started else started)
+  @report.note_start(started)
 }
 
 // Many runners repeat the suite's name as the class.

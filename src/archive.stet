@@ -1,0 +1,123 @@
+// Reads a folder of reports. Each XML file in it is a run, and so is each subfolder of them.
+import io
+import scan
+import ./junit { NotJUnit, Report }
+import ./results { Run }
+
+pub type Order = by_time | by_name
+
+// A file or a subfolder that should have been a run.
+pub data LeftOut { name: Text, reason: Text }
+
+// The runs are oldest first.
+pub data Archive { runs: List<Run>, order: Order, left_out: List<LeftOut> = [] }
+
+type Unusable { reason: Text }
+
+pub fn load(folder: Path) -> Archive {
+  var runs = List<Run>(), left_out = List<LeftOut>()
+  for name in io.list_names(folder) {
+    if name.starts_with(".") { continue }
+    run = read_run(folder, name) catch e {
+      reason: Text = match e {
+        Unusable(unusable) => unusable.reason
+        io.Error(error) => error.unquoted()
+      }
+
+      left_out.push(LeftOut { name, reason })
+      continue
+    }
+
+    if take run is some(found) { runs.push(found) }
+  }
+
+  order = sort_runs(edit runs)
+  Archive { runs, order, left_out }
+}
+
+// Returns none for an entry that doesn't look like a run, such as a log.
+fn read_run(folder: Path, name: Str) -> Run? {
+  path: Path = "{folder}/{name}"
+  if io.stat(path)?.kind is some(:folder) { return labeled_run(name, try read_parts(path)) }
+  if not is_xml(name) { return none }
+
+  report = read_report(path) else fail Unusable { reason: "it isn't a JUnit report" }
+  labeled_run(name[..name.size - ".xml".size], report)
+}
+
+fn is_xml(name: Str) -> Bool { name.lower_ascii().ends_with(".xml") }
+
+// Returns none for another kind of XML.
+fn read_report(path: Path) -> Report? {
+  document = io.read(path).utf8_lossy()
+  if document.is_blank() { fail Unusable { reason: "it's empty" } }
+  junit.read(document) catch e {
+    match e {
+      NotJUnit(_) => return none
+      scan.ParseError(error) => fail Unusable { reason: "line {error.line}: {error.message}" }
+    }
+  }
+}
+
+// Joins the reports in a subfolder. One damaged part spoils the run, whose total would be wrong.
+fn read_parts(folder: Path) -> Report? {
+  files = io
+    .walk(folder, enter: _ => true)
+    .filter(entry => is_xml(entry.name) and entry.stat.kind is not :folder)
+  if files.is_empty() { return none }
+
+  var whole = Report {}, has_report = false
+  for file in files {
+    part = read_report(file.path) catch Unusable(unusable) {
+      fail Unusable { reason: "{file.name}: {unusable.reason}" }
+    }
+
+    if take part is some(report) {
+      whole.join(report)
+      has_report = true
+    }
+  }
+
+  if not has_report { fail Unusable { reason: "it holds no JUnit report" } }
+  whole
+}
+
+fn labeled_run(label: Str, take report: Report) -> Run {
+  (name, named_revision) = label.cut_last('@')
+  revision: Text = match report.revisions.keys() {
+    [] if named_revision is some(text) and not text.is_blank() => text
+    [] => fail Unusable { reason: "it has no `revision` property, and no @REVISION in its name" }
+    [only] => only
+    several => fail Unusable { reason: "it names several revisions: {several.join(", ")}" }
+  }
+
+  is_named_twice = named_revision == revision and not name.is_empty()
+  Run {
+    name: if is_named_twice { name } else { label },
+    revision,
+    started: report.started,
+    cases: take report.cases,
+  }
+}
+
+// A file's own time isn't used, since copying or downloading it changes that.
+fn sort_runs(edit runs: List<Run>) -> Order {
+  runs.sort_by(run => name_key(run.name))
+  if runs.any(run => run.started is none) { return :by_name }
+  runs.sort_by(run => run.started else panic("every run has a time"))
+  :by_time
+}
+
+const digits = ascii_set("0123456789")
+
+// Splits a name into text and numbers, so that run-9 comes before run-10.
+fn name_key(name: Str) -> List<(Text, Int, Text)> {
+  var key = List<(Text, Int, Text)>(), scanner = scan.new(name)
+  while not scanner.is_at_end() {
+    text = scanner.eat_until_one_of(digits)
+    number = scanner.eat_while(digits).trim_start_chars("0")
+    key.push((text, number.size, number))
+  }
+
+  key
+}

@@ -1,0 +1,91 @@
+import system { FakeDisk }
+
+with Fs, Disk, FileInfo, FileControl = FakeDisk.new()
+
+fn report(attributes: Str = "", children: Str = "") -> Text {
+  "<testsuite {attributes}>{children}<testcase name='t'/></testsuite>"
+}
+
+fn revision(value: Str) -> Text { "<property name='revision' value='{value}'/>" }
+
+fn load_files(files: [(Str, Text)]) -> Archive {
+  run_as_written()
+  for (name, contents) in files { Fs.files["reports/{name}"] = copy contents.bytes }
+  load("reports")
+}
+
+fn labels(archive: Archive) -> List<Text> { archive.runs.map(run => "{run.name} {run.revision}") }
+
+test "a revision comes from the report's property, or else from its name" {
+  archive = load_files([
+    ("1@aaa.xml", report()),
+    ("2.XML", report(children: revision("bbb"))),
+    ("3@linux.xml", report(children: revision("ccc"))),
+    ("notes.txt", "hello"),
+    ("logs/build.log", "hello"),
+    (".hidden.xml", "hello"),
+  ])
+  expect labels(archive) == ["1 aaa", "2 bbb", "3@linux ccc"] and archive.left_out.is_empty()
+}
+
+test "a subfolder's reports are one run" {
+  archive = load_files([
+    ("1@aaa/a.xml", report()),
+    ("1@aaa/deep/b.xml", report("timestamp='2027-01-05T10:00:00'")),
+    ("1@aaa/coverage.xml", "<coverage/>"),
+  ])
+  expect labels(archive) == ["1 aaa"] and archive.runs[0].cases.size == 2
+  expect archive.runs[0].started is not none
+}
+
+test "runs are in order of time, and of name where that's the same" {
+  early = report("timestamp='2027-01-05T10:00:00'")
+  late = report("timestamp='2027-01-05T11:00:00'")
+  archive = load_files([("a@1.xml", late), ("b10@2.xml", early), ("b9@3.xml", early)])
+  expect labels(archive) == ["b9 3", "b10 2", "a 1"] and archive.order == :by_time
+}
+
+test "if a run has no time, all are in order of name" {
+  timed = report("timestamp='2027-01-05T10:00:00'")
+  archive = load_files([("r10@a.xml", timed), ("r9@a.xml", report()), ("r011@a.xml", report())])
+  expect labels(archive) == ["r9 a", "r10 a", "r011 a"] and archive.order == :by_name
+}
+
+test "each report that can't be used is listed with its reason" {
+  archive = load_files([
+    ("1@a.xml", "<testsuite>\n<testcase"),
+    ("2@a.xml", ""),
+    ("3@a.xml", "<html/>"),
+    ("4@.xml", report()),
+    ("5/a.xml", report(children: revision("a"))),
+    ("5/b.xml", report(children: revision("b"))),
+    ("6@a/bad.xml", "<testsuite>"),
+    ("6@a/good.xml", report()),
+    ("7@a/coverage.xml", "<coverage/>"),
+    ("8@a.xml", report()),
+  ])
+  expect labels(archive) == ["8 a"]
+  expect archive.left_out.map(entry => "{entry.name}: {entry.reason}") == [
+    "1@a.xml: line 2: it ends inside a tag",
+    "2@a.xml: it's empty",
+    "3@a.xml: it isn't a JUnit report",
+    "4@.xml: it has no `revision` property, and no @REVISION in its name",
+    "5: it names several revisions: a, b",
+    "6@a: bad.xml: line 1: it ends inside <testsuite>",
+    "7@a: it holds no JUnit report",
+  ]
+}
+
+test "when the disk fails, a report is either read whole or listed as left out" {
+  for name in ["1@a.xml", "2@a/x.xml", "2@a/y.xml"] {
+    Fs.files["reports/{name}"] = report().into_bytes()
+  }
+
+  simulate(() => {
+    archive = load("reports") catch _ { return }
+    expect archive.runs.size + archive.left_out.size == 2
+    for run in archive.runs {
+      expect run.cases.size == (if run.name == "1" { 1 } else { 2 })
+    }
+  })
+}
