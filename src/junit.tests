@@ -1,6 +1,4 @@
-fn failed(message: Str, details: Str = "") -> Outcome {
-  :failed(Frozen.of(Problem { message, details }))
-}
+import ./helpers { failed }
 
 // Returns the outcome of a report's only case.
 fn outcome(children: Str, attributes: Str = "") -> Outcome {
