@@ -1,0 +1,191 @@
+// Finds the numbers, times and temporary paths in a message, which don't tell failures apart.
+
+table Variable | placeholder: Str {
+  number       | "‹n›"
+  time         | "‹time›"
+  temp_path    | "‹tmp›"
+}
+
+// `before` is the text between this value and the one before it.
+type Value { before: Str, variable: Variable, text: Str }
+type Parts { values: List<Value>, rest: Str }
+
+// The text around a message's values. It's a list, so that no text can pass for a placeholder.
+pub type Pattern = List<Text>
+
+pub fn of(message: Str) -> Pattern {
+  parts = split(message)
+  var fixed = List<Text>()
+  for value in parts.values { fixed.push(value.before) }
+  fixed.push(parts.rest)
+  fixed
+}
+
+// Describes messages that have one pattern. A value is kept if it's the same in them all.
+pub fn summary(messages: [Str]) -> Text {
+  require messages.size > 0
+
+  first = split(messages[0])
+  var differs = List.filled(first.values.size, false)
+  for message in messages[1..] {
+    for at, value in split(message).values {
+      if value.text != first.values[at].text { differs[at] = true }
+    }
+  }
+
+  var text = ""
+  for at, value in first.values {
+    text.add(value.before)
+    text.add(if differs[at] { value.variable.placeholder } else { value.text })
+  }
+
+  text + first.rest
+}
+
+fn split(message: Str) -> Parts {
+  var values = List<Value>(), fixed_from = 0, at = 0
+  while at < message.size {
+    (variable, end) = value_at(message.bytes, at) else {
+      at += 1
+      continue
+    }
+
+    values.push(Value { before: message[fixed_from..at], variable, text: message[at..end] })
+    (fixed_from, at) = (end, end)
+  }
+
+  Parts { values, rest: message[fixed_from..] }
+}
+
+const digits = ascii_set("0123456789")
+const hex_digits = ascii_set("0123456789abcdefABCDEF")
+const letters = ascii_set_where(c => c is 'a'..='z' | 'A'..='Z')
+const word_chars = ascii_set_where(c => c is 'a'..='z' | 'A'..='Z' | '0'..='9')
+const path_ends = ascii_set(" \t\r\n\"'`()[]\{}<>,;:=|")
+
+fn is_in(text: [u8], at: Int, set: AsciiSet) -> Bool {
+  text.get(at) is some(byte) and set.has(byte)
+}
+
+// Returns the kind and the end of the value that starts here.
+fn value_at(text: [u8], at: Size) -> (Variable, Size)? {
+  starts_path = at == 0 or is_in(text, at - 1, path_ends)
+  if starts_path and temp_path_end(text, at) is some(end) { return (:temp_path, end) }
+
+  starts_word = not is_in(text, at - 1, word_chars)
+  if starts_word and date_name_end(text, at) is some(end) { return (:time, end) }
+
+  number = number_at(text, if starts_word and text[at] == '-' { at + 1 } else { at })
+  if starts_word and hex_end(text, at) is some(end) and end > (number?.1 else at) {
+    return (:number, end)
+  }
+
+  number
+}
+
+const temp_folders = ["/tmp/", "/_temp/", "/var/folders/", "/dev/shm/", `\temp\`, `\tmp\`]
+
+fn temp_path_end(text: [u8], at: Size) -> Size? {
+  word = text[at..].cut_in(path_ends).0.trim_end_chars(".")
+  if not word.has('/') and not word.has('\\') { return none }
+
+  path = concat(["/", word.lower_ascii()])  // With a slash, tmp/x counts too.
+  if temp_folders.any(folder => path.contains(folder)) { at + word.size } else { none }
+}
+
+const date_names: List<Str> = """
+  Monday Tuesday Wednesday Thursday Friday Saturday Sunday January February March April May June
+  July August September October November December
+  """.words()
+  .list()
+
+// Matches the name of a day or a month, if a number follows, as in "Wed, 6" and "Wed Jan  6".
+fn date_name_end(text: [u8], at: Size) -> Size? {
+  end = try skip_date_name(text, at)
+  number_start = text.skip(end, " ")
+  if is_in(text, number_start, digits) {
+    // A day that's padded with a space has to match one that isn't.
+    return if number_start > end { number_start - 1 } else { none }
+  }
+
+  month_end = try skip_date_name(text, number_start)
+  if is_in(text, text.skip(month_end, " "), digits) { end } else { none }
+}
+
+fn skip_date_name(text: [u8], at: Size) -> Size? {
+  if text.get(at) is not some('A'..='Z') { return none }
+  end = text.skip(at, letters)
+  word = text[at..end]
+  if not date_names.any(name => word == name.bytes or word == name.bytes[..3]) { return none }
+  if text.get(end) == ',' { end + 1 } else { end }
+}
+
+const shortest_hash = 7
+const uuid_shape = "xxxxxxxx-xxxx-xxxx-xxxx-xxxxxxxxxxxx"
+
+// Matches a number in hex, such as an address, a hash or a UUID.
+fn hex_end(text: [u8], at: Size) -> Size? {
+  if starts_with_uuid(text[at..]) { return at + uuid_shape.size }
+
+  has_prefix = text[at..].starts_with("0x")
+  end = text.skip(if has_prefix { at + 2 } else { at }, hex_digits)
+  is_hash = end - at >= shortest_hash and text[at..end].any(byte => byte.is_digit())
+  if (has_prefix or is_hash) and not is_in(text, end, word_chars) { end } else { none }
+}
+
+fn starts_with_uuid(text: [u8]) -> Bool {
+  for at, expected in uuid_shape.bytes {
+    if not is_in(text, at, if expected == '-' { "-" } else { hex_digits }) { return false }
+  }
+
+  true
+}
+
+// Matches a number, a date, a time of day or a duration.
+fn number_at(text: [u8], at: Size) -> (Variable, Size)? {
+  if not is_in(text, at, digits) { return none }
+
+  var end = joined_digits_end(text, at)
+  var is_time = text[at..end].count(byte => byte is ':' | '-') >= 2
+  while unit_end(text, end) is some(after_unit) {
+    (end, is_time) = (after_unit, true)
+
+    // A duration can have several parts, as 1m30s does.
+    next = text.skip(end, " ")
+    next_end = joined_digits_end(text, next)
+    if next_end == next or unit_end(text, next_end) is none { break }
+    end = next_end
+  }
+
+  (if is_time { :time } else { :number }, end)
+}
+
+const digit_joiners = [".", ",", ":", "/", "-", "+", "T", "e", "E", "e-", "e+", "E-", "E+"]
+
+// Digits with only punctuation between them are one value, as in 1,000.5 and 2027-01-06T07:08.
+fn joined_digits_end(text: [u8], at: Size) -> Size {
+  var end = text.skip(at, digits)
+  while end > at {
+    joiner = digit_joiners.first_where(
+      joiner => text[end..].starts_with(joiner) and is_in(text, end + joiner.size, digits)
+    ) else break
+    end = text.skip(end + joiner.size, digits)
+  }
+
+  end
+}
+
+const time_units: List<Str> = """
+  ns us µs ms s m h sec secs min mins millis nanosecond nanoseconds microsecond microseconds
+  millisecond milliseconds second seconds minute minutes hour hours day days AM PM Z
+  """.words()
+  .list()
+
+// Matches a word that makes a time of the number before it.
+fn unit_end(text: [u8], at: Size) -> Size? {
+  start = if text.get(at) == ' ' { at + 1 } else { at }
+  unit = try time_units.first_where(
+    unit => text[start..].starts_with(unit) and not is_in(text, start + unit.size, letters)
+  )
+  start + unit.size
+}
