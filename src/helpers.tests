@@ -1,5 +1,5 @@
 // Shorthands for the tests.
-import ./results { Outcome, Problem }
+import ./results { Case, Outcome, Problem, Run, TestName }
 
 pub fn failed(message: Str, details: Str = "") -> Outcome {
   :failed(Frozen.of(Problem { message, details }))
@@ -14,4 +14,8 @@ pub fn outcome_of(letter: u8) -> Outcome {
     'R' => :passed_on_retry(Frozen.of(Problem { message: "no" }))
     else => panic("unknown outcome")
   }
+}
+
+pub fn case(name: Str, outcome: Outcome) -> Case {
+  Case { test: TestName { scope: "", name }, outcome }
 }
