@@ -1,0 +1,118 @@
+// Finds a test's expected and actual output. JUnit reports have no place for them, so they're
+// picked out of the wording that common assertion libraries use.
+import ./results { Problem }
+
+pub data Comparison { expected: Text, actual: Text }
+
+// A message is often the start of the details, or those with their line breaks dropped, so the
+// details are tried first.
+pub fn find(problem: Problem) -> Comparison? {
+  for text in [problem.details[..], problem.message[..]] {
+    lines = before_stack(text.lines())
+    if (from_diff(lines) else from_labels(lines)) is some(found) { return found }
+  }
+
+  from_sentence(problem.message)
+    else from_sentence(before_stack(problem.details.lines()).join("\n"))
+}
+
+fn before_stack(lines: [Str]) -> [Str] {
+  end = lines.find_where(line => line != line.trim_start() and line.trim_start().starts_with("at "))
+  lines[..end else lines.size]
+}
+
+// Jest and Node print a diff, in which - marks what was expected.
+fn from_diff(lines: [Str]) -> Comparison? {
+  heading =
+    try lines.find_where(line => line == "+ actual - expected" or line.starts_with("+ Received"))
+  var expected = List<Str>(), actual = List<Str>()
+  for line in without_leading_blanks(lines[heading + 1..]) {
+    mark = line.first_bytes(2)
+    text = line[mark.size..]
+    match mark.trim_end() {
+      "-" => expected.push(text)
+      "+" => actual.push(text)
+      "" if not line.is_empty() => {
+        expected.push(text)
+        actual.push(text)
+      }
+      "@@" | ".." => {}  // These mark lines that the runner left out.
+      else => break
+    }
+  }
+
+  if expected == actual { return none }
+  Comparison { expected: expected.join("\n"), actual: actual.join("\n") }
+}
+
+fn without_leading_blanks(lines: [Str]) -> [Str] {
+  lines[lines.find_where(line => not line.is_blank()) else lines.size..]
+}
+
+const expected_labels = ["expected", "expected output", "expected value", "want", "right"]
+const actual_labels = ["actual", "actual output", "received", "but was", "but", "got", "left"]
+
+// Reads lines such as "Expected: 1" and "Received: 2", in either order. The first value runs up to
+// the second label, and the second up to a blank line.
+fn from_labels(lines: [Str]) -> Comparison? {
+  expected_at = try lines.find_where(line => has_label(line, expected_labels))
+  actual_at = try lines.find_where(line => has_label(line, actual_labels))
+  first_at = min(expected_at, actual_at)
+  second_at = max(expected_at, actual_at)
+  second_size = lines[second_at..].find_where(line => line.is_blank()) else lines.size - second_at
+
+  first = labeled_value(lines[first_at..second_at])
+  second = labeled_value(lines[second_at..second_at + second_size])
+  if expected_at < actual_at { return Comparison { expected: first, actual: second } }
+  Comparison { expected: second, actual: first }
+}
+
+fn has_label(line: Str, labels: [Str]) -> Bool {
+  (label, some(_)) = line.cut(':') else return false
+  labels.any(known => label.trim().equals_no_case_ascii(known))
+}
+
+fn labeled_value(lines: [Str]) -> Text {
+  on_label_line = (lines[0].cut(':').1 else panic("a label ends in a colon")).trim_start()
+  below = lines[1..].join("\n")
+  if on_label_line.is_empty() { return below.trim_end_chars("\n") }
+  "{on_label_line}\n{below}".trim_end_chars("\n")
+}
+
+type Side = expected | actual
+
+// The wording around two values. With no `close`, the second value ends with its line.
+table Sentence | open: Str     | middle: Str     | close: Str | first: Side {
+  junit4       | "expected:<"  | "> but was:<"   | ">"        | :expected
+  junit5       | "expected: <" | "> but was: <"  | ">"        | :expected
+  testng       | "expected ["  | "] but found [" | "]"        | :expected
+  but_got      | "expected "   | " but got "     | ""         | :expected
+  comma_got    | "expected "   | ", got "        | ""         | :expected
+  go_got       | "got "        | ", want "       | ""         | :actual
+  go_call      | ") = "        | ", want "       | ""         | :actual
+  chai         | "expected "   | " to equal "    | ""         | :actual
+  node         | "equal:\n\n"  | " !== "         | ""         | :actual
+  pytest       | "assert "     | " == "          | ""         | :actual
+}
+
+fn from_sentence(text: Str) -> Comparison? {
+  lower = text.lower_ascii()
+  for sentence in Sentence.all {
+    start = (lower.find_bytes(sentence.open) else continue) + sentence.open.size
+    (first, some(rest)) = text[start..].cut_text(sentence.middle) else continue
+    if sentence.close.is_empty() and first.has('\n') { continue }
+
+    second = if sentence.close.is_empty() {
+      rest.cut('\n').0
+    } else {
+      rest.cut_last_text(sentence.close).0
+    }
+
+    return match sentence.first {
+      :expected => Comparison { expected: first, actual: second }
+      :actual => Comparison { expected: second, actual: first }
+    }
+  }
+
+  none
+}

@@ -1,0 +1,61 @@
+fn sides(message: Str, details: Str = "") -> (Text, Text)? {
+  found = try find(Problem { message, details })
+  (found.expected, found.actual)
+}
+
+test "values in a sentence" {
+  messages = [
+    "expected:<4> but was:<3>",
+    "total ==> expected: <4> but was: <3>",
+    "expected [4] but found [3]",
+    "Expected 4 but got 3",
+    "expected 4, got 3",
+    "sum_test.go:9: got 3, want 4",
+    "sum_test.go:9: Sum(1, 2) = 3, want 4",
+    "AssertionError: expected 3 to equal 4",
+    "assert 3 == 4\n +  where 3 = total()",
+  ]
+  for message in messages { expect sides(message) == ("4", "3") }
+}
+
+test "a value in brackets can have several lines, and brackets of its own" {
+  expect sides("expected: <<a>\nb> but was: <<a>\nc>") == ("<a>\nb", "<a>\nc")
+  expect sides("", "Error: expected:<4> but was:<3>\n\tat A.<init>(A.java:1)") == ("4", "3")
+}
+
+test "values after labels" {
+  texts = [
+    "Error: expect(received).toBe(expected)\n\nExpected: 4\nReceived: 3\n    at f (a.js:1:2)",
+    "expected: 4\n but was: 3",
+    "\texpected: 4\n\tactual  : 3\n\nDiff:",
+    "expected: 4\n     got: 3\n\n(compared using ==)",
+    "assertion `left == right` failed\n  left: 3\n right: 4",
+  ]
+  for text in texts {
+    expect sides(text) == ("4", "3") and sides("no", text) == ("4", "3")
+  }
+}
+
+test "blocks after labels keep their indentation" {
+  expect sides("Expected:\n  a\n\n  b\n\nActual:\n  a\n c") == ("  a\n\n  b", "  a\n c")
+  expect sides("Expected: x\nActual:") == ("x", "")
+}
+
+test "Jest's diff" {
+  text = "- Expected  - 1\n+ Received  + 1\n\n  Array [\n-   4,\n+   3,\n  ]\n    at f (a.js:1:2)"
+  expect sides("no", text) == ("Array [\n  4,\n]", "Array [\n  3,\n]")
+}
+
+test "Node's reports, whose messages have lost their line breaks" {
+  details = "Error: not equal:\n+ actual - expected\n\n  [\n+   3\n-   4\n  ]\n\n  code: 'ERR'"
+  expect sides("not equal:+ actual - expected", details) == ("[\n  4\n]", "[\n  3\n]")
+  expect sides("equal:3 !== 4", "strictly equal:\n\n3 !== 4\n\n  code: 'ERR'") == ("4", "3")
+}
+
+test "nothing is made up for a failure that compares nothing" {
+  for text in ["", "Connection refused", "expected: 4", "assert ok\nx == y", "+ Received"] {
+    expect sides(text, text) is none
+  }
+}
+
+test "no text causes a panic" (lines: List<Text>) { _ = sides(lines.join(" "), lines.join("\n")) }
