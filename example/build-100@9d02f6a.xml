@@ -1,0 +1,43 @@
+<?xml version="1.0" encoding="UTF-8"?>
+<testsuites>
+  <testsuite name="shop.CartTest" timestamp="2027-01-05T11:05:00">
+    <testcase classname="shop.CartTest" name="addsAnItem"/>
+    <testcase classname="shop.CartTest" name="totalsOneItem"/>
+    <testcase classname="shop.CartTest" name="totalsTwoItems"/>
+    <testcase classname="shop.CartTest" name="totalsWithCoupon"/>
+    <testcase classname="shop.CartTest" name="totalsInBulk"/>
+    <testcase classname="shop.CartTest" name="removesAnItem">
+      <failure message="the cart isn't empty">AssertionError: the cart isn't empty
+	at shop.CartTest.removesAnItem(CartTest.java:66)</failure>
+    </testcase>
+  </testsuite>
+  <testsuite name="shop.ReceiptTest" timestamp="2027-01-05T11:05:00">
+    <testcase classname="shop.ReceiptTest" name="printsTheReceipt"/>
+    <testcase classname="shop.ReceiptTest" name="printsInFrench"><skipped/></testcase>
+    <testcase classname="shop.ReceiptTest" name="emailsTheReceipt">
+      <failure message="mail server refused the message">AssertionError: mail server refused the message
+	at shop.ReceiptTest.emailsTheReceipt(ReceiptTest.java:39)</failure>
+    </testcase>
+  </testsuite>
+  <testsuite name="shop.OrderStoreTest" timestamp="2027-01-05T11:05:00">
+    <testcase classname="shop.OrderStoreTest" name="savesAnOrder">
+      <failure message="can't lock /tmp/shop-kqzx2/orders.db after 5037ms">AssertionError: can't lock /tmp/shop-kqzx2/orders.db after 5037ms
+	at shop.OrderStoreTest.savesAnOrder(OrderStoreTest.java:21)</failure>
+    </testcase>
+    <testcase classname="shop.OrderStoreTest" name="reloadsAnOrder">
+      <failure message="can't lock /tmp/shop-mwpa2/orders.db after 5154ms">AssertionError: can't lock /tmp/shop-mwpa2/orders.db after 5154ms
+	at shop.OrderStoreTest.reloadsAnOrder(OrderStoreTest.java:30)</failure>
+    </testcase>
+    <testcase classname="shop.OrderStoreTest" name="importsOldOrders">
+      <failure message="unknown column 'vat'">AssertionError: unknown column 'vat'
+	at shop.OrderStoreTest.importsOldOrders(OrderStoreTest.java:39)</failure>
+    </testcase>
+  </testsuite>
+  <testsuite name="shop.PaymentTest" timestamp="2027-01-05T11:05:00">
+    <testcase classname="shop.PaymentTest" name="chargesACard">
+      <failure message="no reply by 2027-01-05T06:55:12Z, after 30s">AssertionError: no reply by 2027-01-05T06:55:12Z, after 30s
+	at shop.PaymentTest.chargesACard(PaymentTest.java:21)</failure>
+    </testcase>
+    <testcase classname="shop.PaymentTest" name="refunds"/>
+  </testsuite>
+</testsuites>

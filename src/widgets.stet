@@ -1,0 +1,25 @@
+// The pieces that the pages share.
+import extra/term_ui as ui
+import extra/tui { Color, Style }
+import ./history { Kind }
+
+pub const muted = Style { dim: true }
+pub const strong = Style { bold: true }
+
+pub table kind_color(kind: Kind) -> Color {
+  :new          => :red
+  :longstanding => :yellow
+  :erratic      => :magenta
+}
+
+// This is more than a row of any screen can show, and spares it from laying out a huge message.
+const row_bytes = 2000
+
+pub fn one_line(text: Str) -> Text { text.first_bytes(row_bytes).words().list().join(" ") }
+
+// Adds j and k to a list's own keys.
+pub fn with_letter_keys(row: Size, count: Size) -> Size {
+  if ui.is_pressed(:char('j')) and row + 1 < count { return row + 1 }
+  if ui.is_pressed(:char('k')) and row > 0 { return row - 1 }
+  row
+}
