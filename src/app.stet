@@ -3,10 +3,14 @@ import ./archive { Archive }
 import ./history { Kind }
 import ./pattern
 import ./results { Run }
+import ./timeline { Timeline }
 import ./triage { Group, Triage }
 
 // All that's worked out when a run is chosen. `summaries` has one for each group.
 data Findings { triage: Triage, summaries: List<Text> }
+
+// `row` is the selected one of the timeline's entries.
+pub data OpenTest { timeline: Frozen<Timeline>, row: Size }
 
 // The state is copied for every key, so its large parts are shared.
 pub type App {
@@ -14,6 +18,9 @@ pub type App {
   pub readonly run_position: Size,
   findings: Frozen<Findings>,
   pub row: Size = 0,
+  // The selected failure, while the group at `row` is open.
+  pub group_row: Size? = none,
+  pub test: OpenTest? = none,
 }
 
 // Starts at the newest run.
@@ -33,7 +40,7 @@ fn findings_of(runs: [Run]) -> Frozen<Findings> {
   Frozen.of(Findings { triage: sorted, summaries })
 }
 
-fn message_of(run: Run, case: Size) -> Str {
+pub fn message_of(run: Run, case: Size) -> Str {
   :failed(problem) = run.cases[case].outcome else panic("a group holds only failures")
   problem.message
 }
@@ -53,5 +60,20 @@ pub fn App.show_run(edit self, position: Int) {
   if not (0 <= position < @archive.runs.size) { return }
   @run_position = position
   @findings = findings_of(@archive.runs[..position + 1])
-  @row = 0
+  (@row, @group_row, @test) = (0, none, none)
+}
+
+// Opens the selected failure's test, at that failure.
+pub fn App.open_failure(edit self) {
+  case = @groups()[@row].cases[@group_row else panic("a group is open")]
+  test = @run().cases[case].test
+  earlier_attempts = @run().cases[..case].count(each => each.test == test)
+  found = timeline.of(@archive.runs[..@run_position + 1], test)
+  @test = OpenTest { timeline: Frozen.of(found), row: earlier_attempts }
+}
+
+pub fn App.is_at_top(self) -> Bool { @test is none and @group_row is none }
+
+pub fn App.go_back(edit self) {
+  if @test is not none { @test = none } else { @group_row = none }
 }

@@ -1,17 +1,32 @@
 // What the screen shows, and what each key does.
 import extra/term_ui as ui
 import extra/tui { Run, Style }
-import ./app { App }
+import ./app { App, message_of }
 import ./history { Kind }
-import ./widgets { kind_color, muted, one_line, strong, with_letter_keys }
+import ./results { TestName }
+import ./test_page
+import ./widgets { is_opened, kind_color, muted, one_line, strong, with_letter_keys }
 
 // This runs again after every key, so change the state only inside a handler.
 pub fn show(edit app: App) {
   heading(app)
-  failures(edit app)
+  if edit app.test is some(page) {
+    test_page.show(edit page, app.archive.runs)
+  } else if app.group_row is some(row) {
+    group_page(edit app, row)
+  } else {
+    failures(edit app)
+  }
 
-  if ui.is_pressed(:char('['), help: "older run") { app.show_run(app.run_position - 1) }
-  if ui.is_pressed(:char(']'), help: "newer run") { app.show_run(app.run_position + 1) }
+  if app.is_at_top() {
+    if ui.is_pressed(:char('['), help: "older run") { app.show_run(app.run_position - 1) }
+    if ui.is_pressed(:char(']'), help: "newer run") { app.show_run(app.run_position + 1) }
+  } else if ui.is_pressed(:escape, help: "back")
+      or ui.is_pressed(:left)
+      or ui.is_pressed(:char('h')) {
+    app.go_back()
+  }
+
   if ui.is_pressed(:char('q'), help: "quit") { ui.quit() }
   ui.key_help()
 }
@@ -59,6 +74,37 @@ fn failures(edit app: App) {
 
   ui.panel("Message", height: :fixed(5), () => ui.text(one_line(app.summary(row))))
   app.row = with_letter_keys(row, groups.size)
+  if is_opened() { app.group_row = 0 }
+}
+
+fn group_page(edit app: App, selected: Size) {
+  group = app.groups()[app.row]
+  run = app.run()
+  ui.separator()
+  ui.row(gap: 1, () => {
+    style = Style { color: kind_color(group.kind), bold: true }
+    ui.label("{group.cases.size} {group.kind.name}:", style: style)
+    ui.label(one_line(app.summary(app.row)), style: strong, width: :fill)
+  })
+
+  row = ui.list(
+    "tests",
+    group.cases.size,
+    selected,
+    at => test_label(run.cases[group.cases[at]].test),
+  )
+  ui.panel("Message", height: :fixed(5), () => ui.text(one_line(message_of(run, group.cases[row]))))
+  app.group_row = with_letter_keys(row, group.cases.size)
+  if is_opened() { app.open_failure() }
+}
+
+// The name is first, since a narrow screen cuts off the end.
+fn test_label(test: TestName) {
+  runs: List<Run> = [
+    Run { text: one_line(test.name) },
+    Run { text: "  {test.scope}", style: muted },
+  ]
+  ui.styled_text(runs, wraps: false)
 }
 
 fn empty_page(text: Str) {

@@ -1,10 +1,12 @@
 // A Session runs the view with no terminal, on the reports in example/.
 import ./archive { Archive, LeftOut }
+import ./helpers { case, failed }
 import ./junit
 import ./results
 
 const example_files = embed "../example/"
 const down = "\x1b[B"
+const escape = "\x1b"
 
 fn example() -> Archive {
   var runs = List<results.Run>()
@@ -70,4 +72,46 @@ test "an older run is judged only by the runs up to it" {
 test "a report that was left out is always in sight" {
   reports = Archive { ..example(), left_out: [LeftOut { name: "102.xml", reason: "it's empty" }] }
   expect screen_after(each("", "["), reports).contains("1 report left out. 102.xml: it's empty")
+}
+
+test "opening a group lists its tests, with the selected one's own message" {
+  screen = screen_after("\rj")
+  expect screen.contains("""
+    4 new: expected: <‹n›> but was: <‹n›>
+    totalsOneItem shop.CartTest
+    totalsTwoItems shop.CartTest
+    totalsWithCoupon shop.CartTest
+    totalsInBulk shop.CartTest
+    """)
+  expect screen.contains("expected: <1260> but was: <1050>")
+}
+
+test "opening a test shows its history" {
+  screen = screen_after("jjj\r\r")
+  expect screen.contains("shop.ReceiptTest › printsInFrench") and screen.contains("History ✗✗s✗")
+  expect screen.contains("build-101 e77a3b5 ✗ failed no translation for 'Total'")
+  expect screen.contains("build-100 9d02f6a s skipped")
+}
+
+test "a test's page gives the reason for its verdict" {
+  expect screen_after("\r\r").contains("New: it last passed in build-100, on revision 9d02f6a.")
+  expect screen_after("[[[\r\r").contains("New: no other revision has a result for it.")
+  expect screen_after("jj\r\r")
+    .contains("Longstanding: it hasn't passed since it failed in build-99, on revision 9d02f6a.")
+  expect screen_after("jjjj\r\r")
+    .contains("Erratic: it both passed and failed on revision 9d02f6a.")
+}
+
+test "going back returns to the same rows" {
+  expect selection_after("jj\rj\r{escape}") == "reloadsAnOrder shop.OrderStoreTest"
+  expect selection_after("jjljlhh").starts_with("longstanding 2")
+}
+
+fn only_run(take cases: List<results.Case>) -> Archive {
+  Archive { runs: [results.Run { name: "1", revision: "a", cases }], order: :by_name }
+}
+
+test "a test that failed twice in a run opens at the failure that was chosen" {
+  reports = only_run([case("t", failed("first")), case("t", failed("second"))])
+  expect one_line(ui.highlighted_text(frame_after("j\r\r", reports))) == "1 a ✗ failed second"
 }

@@ -23,3 +23,7 @@ pub fn with_letter_keys(row: Size, count: Size) -> Size {
   if ui.is_pressed(:char('k')) and row > 0 { return row - 1 }
   row
 }
+
+pub fn is_opened() -> Bool {
+  ui.is_pressed(:enter, help: "open") or ui.is_pressed(:right) or ui.is_pressed(:char('l'))
+}

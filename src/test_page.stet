@@ -1,0 +1,77 @@
+// The page for one test.
+import extra/term_ui as ui
+import extra/tui { Style }
+import ./app { OpenTest }
+import ./results { Outcome }
+import ./timeline { Timeline }
+import ./widgets { muted, one_line, strong, with_letter_keys }
+
+table Look | mark: Str | word: Str         | style: Style {
+  passed   | "✓"       | "passed"          | Style { color: :green }
+  failed   | "✗"       | "failed"          | Style { color: :red }
+  retried  | "~"       | "passed on retry" | Style { color: :magenta }
+  skipped  | "s"       | "skipped"         | Style { color: :yellow }
+  missing  | "·"       | "missing"         | muted
+}
+
+fn look_of(outcome: Outcome?) -> Look {
+  match (outcome else return :missing) {
+    :passed => :passed
+    :failed(_) => :failed
+    :passed_on_retry(_) => :retried
+    :skipped => :skipped
+  }
+}
+
+pub fn show(edit page: OpenTest, runs: [results.Run]) {
+  ui.separator()
+  ui.text(one_line(page.timeline.test.in_full()), style: strong)
+  ui.text(page.timeline.verdict)
+  history_panel(edit page, runs)
+  ui.spacer()
+}
+
+const history_columns = [
+  ui.TableColumn { title: "Run", width: :at_most(24) },
+  ui.TableColumn { title: "Revision", width: :at_most(12) },
+  ui.TableColumn { title: "Result", width: :fit },
+  ui.TableColumn { title: "Message" },
+]
+
+const history_rows = 5
+const strip_marks = 40
+
+fn history_panel(edit page: OpenTest, runs: [results.Run]) {
+  entries = page.timeline.entries
+  ui.panel("History {strip(page.timeline)}", () => {
+    height: ui.Length = :fixed(min(entries.size, history_rows) + 1)
+    row = ui.table_list(
+      "history",
+      history_columns,
+      entries.size,
+      page.row,
+      height: height,
+      (at, column) => {
+        entry = entries[at]
+        look = look_of(entry.outcome)
+        match column {
+          0 => ui.label(runs[entry.run].name)
+          1 => ui.label(runs[entry.run].revision)
+          2 => ui.label("{look.mark} {look.word}", style: look.style)
+          else => if entry.outcome?.problem() is some(problem) {
+            ui.label(one_line(problem.message))
+          }
+        }
+      },
+    )
+
+    page.row = with_letter_keys(row, entries.size)
+  })
+}
+
+// The recent results at a glance, with the newest on the right.
+fn strip(timeline: Timeline) -> Text {
+  recent = timeline.entries.first_items(strip_marks).reversed()
+  more = if recent.size < timeline.entries.size { "…" } else { "" }
+  more + recent.map(entry => look_of(entry.outcome).mark).join("")
+}
