@@ -1,6 +1,7 @@
 // Where the user is, and how they move. This module knows nothing about the screen.
 import ./archive { Archive }
 import ./history { Kind }
+import ./output { Line }
 import ./pattern
 import ./results { Run }
 import ./timeline { Timeline }
@@ -9,8 +10,22 @@ import ./triage { Group, Triage }
 // All that's worked out when a run is chosen. `summaries` has one for each group.
 data Findings { triage: Triage, summaries: List<Text> }
 
-// `row` is the selected one of the timeline's entries.
-pub data OpenTest { timeline: Frozen<Timeline>, row: Size }
+// `row` is the selected one of the timeline's entries, and `output` is what that one reported.
+pub type OpenTest {
+  pub readonly timeline: Frozen<Timeline>,
+  pub readonly row: Size,
+  pub readonly output: Frozen<List<Line>>,
+}
+
+fn OpenTest.new(take found: Frozen<Timeline>, row: Size) -> OpenTest {
+  problem = found.entries[row].outcome?.problem()
+  lines = if problem is some(reported) { output.lines_for(reported) } else { [] }
+  OpenTest { timeline: found, row, output: Frozen.of(lines) }
+}
+
+pub fn OpenTest.select(edit self, row: Size) {
+  if row != @row { self = OpenTest.new(@timeline, row) }
+}
 
 // The state is copied for every key, so its large parts are shared.
 pub type App {
@@ -69,7 +84,7 @@ pub fn App.open_failure(edit self) {
   test = @run().cases[case].test
   earlier_attempts = @run().cases[..case].count(each => each.test == test)
   found = timeline.of(@archive.runs[..@run_position + 1], test)
-  @test = OpenTest { timeline: Frozen.of(found), row: earlier_attempts }
+  @test = OpenTest.new(Frozen.of(found), earlier_attempts)
 }
 
 pub fn App.is_at_top(self) -> Bool { @test is none and @group_row is none }

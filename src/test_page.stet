@@ -1,7 +1,8 @@
 // The page for one test.
 import extra/term_ui as ui
-import extra/tui { Style }
+import extra/tui { Run, Style }
 import ./app { OpenTest }
+import ./output { Line, Role }
 import ./results { Outcome }
 import ./timeline { Timeline }
 import ./widgets { muted, one_line, strong, with_letter_keys }
@@ -28,7 +29,10 @@ pub fn show(edit page: OpenTest, runs: [results.Run]) {
   ui.text(one_line(page.timeline.test.in_full()), style: strong)
   ui.text(page.timeline.verdict)
   history_panel(edit page, runs)
-  ui.spacer()
+  output_panel(page, runs)
+
+  other = if ui.has_focus("history") { "output" } else { "history" }
+  if ui.is_pressed(:tab, help: "to the {other}") { ui.focus(other) }
 }
 
 const history_columns = [
@@ -42,7 +46,8 @@ const history_rows = 5
 const strip_marks = 40
 
 fn history_panel(edit page: OpenTest, runs: [results.Run]) {
-  entries = page.timeline.entries
+  shared_timeline = copy page.timeline
+  entries = shared_timeline.entries
   ui.panel("History {strip(page.timeline)}", () => {
     height: ui.Length = :fixed(min(entries.size, history_rows) + 1)
     row = ui.table_list(
@@ -65,7 +70,7 @@ fn history_panel(edit page: OpenTest, runs: [results.Run]) {
       },
     )
 
-    page.row = with_letter_keys(row, entries.size)
+    page.select(with_letter_keys(row, entries.size))
   })
 }
 
@@ -74,4 +79,40 @@ fn strip(timeline: Timeline) -> Text {
   recent = timeline.entries.first_items(strip_marks).reversed()
   more = if recent.size < timeline.entries.size { "…" } else { "" }
   more + recent.map(entry => look_of(entry.outcome).mark).join("")
+}
+
+fn output_panel(page: OpenTest, runs: [results.Run]) {
+  entry = page.timeline.entries[page.row]
+  lines = page.output.value
+  ui.panel("Output in {runs[entry.run].name}", height: :fill, () => {
+    if ui.has_changed("entry", "{page.row}") { ui.scroll_to("output", 0) }
+    if lines.is_empty() {
+      ui.label("No failure: {look_of(entry.outcome).word}.", style: muted)
+    }
+
+    ui.scroll_list("output", lines.size, at => output_line(lines[at]))
+    if ui.is_pressed(:char('j')) { ui.scroll_by("output", 1) }
+    if ui.is_pressed(:char('k')) { ui.scroll_by("output", -1) }
+  })
+}
+
+table role_look(role: Role) -> (Str, Style) {
+  :heading  => ("", strong)
+  :plain    => ("", Style {})
+  :note     => ("", muted)
+  :same     => ("  ", Style {})
+  :expected => ("- ", Style { color: :green })
+  :actual   => ("+ ", Style { color: :red })
+}
+
+// An underline shows even a difference in spaces, and without colors.
+fn output_line(line: Line) {
+  (mark, style) = role_look(line.role)
+  marked = Style { ..style, bold: true, underline: true }
+  var runs: List<Run> = [Run { text: mark, style }]
+  for span in line.spans {
+    runs.push(Run { text: span.text, style: if span.differs { marked } else { style } })
+  }
+
+  ui.styled_text(runs)
 }

@@ -115,3 +115,26 @@ test "a test that failed twice in a run opens at the failure that was chosen" {
   reports = only_run([case("t", failed("first")), case("t", failed("second"))])
   expect one_line(ui.highlighted_text(frame_after("j\r\r", reports))) == "1 a ✗ failed second"
 }
+
+test "a test's page compares its expected and actual output" {
+  rows = screen_after("j\r\r").lines().map(line => one_line(line.split_text("│").join("")))
+  expect rows.join("\n").contains("- Tax 2.10\n- Total 12.60\n+ Tax 0.00\n+ Total 10.50")
+}
+
+test "choosing an earlier run shows what that one reported" {
+  screen = screen_after("jj\r\rj")
+  expect screen.contains("Output in build-100") and screen.contains("There's no expected")
+  expect screen_after("jj\r\rjjj").contains("No failure: passed.")
+}
+
+test "the output scrolls, and starts at the top for another run" {
+  expect not screen_after("j\r\r").contains("ReceiptTest.java")
+  expect screen_after("j\r\r\t{"j".repeat(40)}").contains("ReceiptTest.java")
+  expect screen_after("j\r\r\tjjj\tjk") == screen_after("j\r\r")
+}
+
+test "a report can't send the terminal a control code" {
+  nasty = "a\x1b]0;title\x07b"
+  reports = only_run([case(nasty, failed("expected {nasty}, got 1", nasty))])
+  expect not screen_after(each("", "\r", "\r\r"), reports).contains("\x1b")
+}

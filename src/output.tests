@@ -1,0 +1,61 @@
+// Writes each line with its role, and with brackets around what differs.
+fn written(lines: [Line]) -> List<Text> {
+  lines.map(each => {
+    spans = each.spans.map(span => if span.differs { "[{span.text}]" } else { span.text })
+    "{each.role.name}: {spans.join("")}"
+  })
+}
+
+fn compared(expected: Str, actual: Str) -> List<Text> {
+  written(compare(Comparison { expected, actual })[1..])
+}
+
+test "the comparison comes before the message and the details" {
+  expect written(lines_for(Problem { message: "expected a hat, got a cat", details: "at\nhome" }))
+    == [
+      "heading: Expected (-) and actual (+)",
+      "expected: a [hat]",
+      "actual: a [cat]",
+      "plain: ",
+      "heading: Message",
+      "plain: expected a hat, got a cat",
+      "plain: ",
+      "heading: Details",
+      "plain: at",
+      "plain: home",
+    ]
+}
+
+test "lines far from a change are folded" {
+  expect compared("1\n2\n3\n4\n5\nx 1", "1\n2\n3\n4\n5\nx 2") == [
+    "note:   … 2 equal lines",
+    "same: 3",
+    "same: 4",
+    "same: 5",
+    "expected: x [1]",
+    "actual: x [2]",
+  ]
+}
+
+test "a difference in white space shows" {
+  expect compared("a", "a ") == ["expected: a", "actual: a[ ]"]
+  expect compared("a", "a\n") == ["same: a", "actual: "]
+}
+
+test "it says so if the two sides read the same" {
+  expect written(compare(Comparison { expected: "1", actual: "1" }))
+    == ["note: The expected and actual output are printed alike."]
+}
+
+test "each side can be read back from a short comparison" (a: [Text; 3], b: [Text; 3]) {
+  (expected, actual) = (
+    a.map(text => text.replace("\n", " ")).join("\n"),
+    b.map(text => text.replace("\n", " ")).join("\n"),
+  )
+  if expected == actual { return }
+  lines = compare(Comparison { expected, actual })
+  for (role, side) in [(Role.expected, expected), (Role.actual, actual)] {
+    shown = lines.filter(each => each.role == role or each.role is :same)
+    expect shown.map(each => each.spans.map(span => span.text).join("")).join("\n") == side
+  }
+}
