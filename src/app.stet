@@ -1,14 +1,16 @@
 // Where the user is, and how they move. This module knows nothing about the screen.
 import ./archive { Archive }
-import ./history { Kind }
+import ./history { Fate, Kind }
 import ./output { Line }
 import ./pattern
-import ./results { Run }
+import ./results { Run, TestName }
 import ./timeline { Timeline }
-import ./triage { Group, Triage }
+import ./triage { Group }
+
+pub type Tab = failures | tests(Fate) | runs
 
 // All that's worked out when a run is chosen. `summaries` has one for each group.
-data Findings { triage: Triage, summaries: List<Text> }
+data Findings { groups: List<Group>, summaries: List<Text>, by_fate: Map<Fate, List<TestName>> }
 
 // `row` is the selected one of the timeline's entries, and `output` is what that one reported.
 pub type OpenTest {
@@ -32,6 +34,7 @@ pub type App {
   pub readonly archive: Frozen<Archive>,
   pub readonly run_position: Size,
   findings: Frozen<Findings>,
+  pub readonly tab: Tab = :failures,
   pub row: Size = 0,
   // The selected failure, while the group at `row` is open.
   pub group_row: Size? = none,
@@ -52,7 +55,10 @@ fn findings_of(runs: [Run]) -> Frozen<Findings> {
   run = runs[runs.size - 1]
   summaries =
     sorted.groups.map(group => pattern.summary(group.cases.map(at => message_of(run, at))))
-  Frozen.of(Findings { triage: sorted, summaries })
+  var by_fate = Map<Fate, List<TestName>>()
+  for fate in Fate.all { by_fate[fate] = [] }
+  for test, fate in sorted.fates { by_fate.get_or_insert(fate, []).push(test) }
+  Frozen.of(Findings { groups: take sorted.groups, summaries, by_fate })
 }
 
 pub fn message_of(run: Run, case: Size) -> Str {
@@ -62,9 +68,13 @@ pub fn message_of(run: Run, case: Size) -> Str {
 
 pub fn App.run(self) -> read Run { @archive.runs[@run_position] }
 
-pub fn App.groups(self) -> [Group] { @findings.triage.groups }
+pub fn App.groups(self) -> [Group] { @findings.groups }
 
 pub fn App.summary(self, group: Size) -> Str { @findings.summaries[group] }
+
+pub fn App.tests_with(self, fate: Fate) -> [TestName] {
+  @findings.by_fate.get(fate) else panic("each fate has a list")
+}
 
 pub fn App.failure_count(self, kind: Kind) -> Int {
   @groups().sum(group => if group.kind == kind { group.cases.size } else { 0 })
@@ -75,7 +85,13 @@ pub fn App.show_run(edit self, position: Int) {
   if not (0 <= position < @archive.runs.size) { return }
   @run_position = position
   @findings = findings_of(@archive.runs[..position + 1])
-  (@row, @group_row, @test) = (0, none, none)
+  @show_tab(@tab)
+}
+
+// The runs are listed newest first.
+pub fn App.show_tab(edit self, tab: Tab) {
+  (@tab, @group_row, @test) = (tab, none, none)
+  @row = if tab is :runs { @archive.runs.size - 1 - @run_position } else { 0 }
 }
 
 // Opens the selected failure's test, at that failure.
@@ -83,8 +99,18 @@ pub fn App.open_failure(edit self) {
   case = @groups()[@row].cases[@group_row else panic("a group is open")]
   test = @run().cases[case].test
   earlier_attempts = @run().cases[..case].count(each => each.test == test)
-  found = timeline.of(@archive.runs[..@run_position + 1], test)
-  @test = OpenTest.new(Frozen.of(found), earlier_attempts)
+  @test = OpenTest.new(@timeline_of(test), earlier_attempts)
+}
+
+// Opens a test that didn't fail in this run, at its latest failure.
+pub fn App.open_test(edit self, test: TestName) {
+  found = @timeline_of(test)
+  row = found.entries.find_where(entry => entry.outcome?.problem() is not none)
+  @test = OpenTest.new(found, row else panic("a test with a fate has failed"))
+}
+
+fn App.timeline_of(self, test: TestName) -> Frozen<Timeline> {
+  Frozen.of(timeline.of(@archive.runs[..@run_position + 1], test))
 }
 
 pub fn App.is_at_top(self) -> Bool { @test is none and @group_row is none }

@@ -25,7 +25,6 @@ fn look_of(outcome: Outcome?) -> Look {
 }
 
 pub fn show(edit page: OpenTest, runs: [results.Run]) {
-  ui.separator()
   ui.text(one_line(page.timeline.test.in_full()), style: strong)
   ui.text(page.timeline.verdict)
   history_panel(edit page, runs)

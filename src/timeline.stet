@@ -28,7 +28,11 @@ pub fn of(runs: [Run], test: TestName) -> Timeline {
 fn verdict(runs: [Run], attempts: [Attempt]) -> Text {
   now = runs.size - 1
   if not attempts.any(attempt => attempt.run == now and attempt.outcome is :failed(_)) {
-    return "It didn't fail in this run."
+    return match (history.fate(attempts, now, runs[now].revision) else return "It didn't fail.") {
+      :fixed => "Fixed: it was failing, and passes on this revision."
+      :not_run => "Not fixed: it was failing, and is skipped or missing in this run."
+      :erratic_pass => "Passed, but erratic: {both_ways(attempts)}."
+    }
   }
 
   match history.kind(attempts, runs[now].revision) {

@@ -1,21 +1,30 @@
 // What the screen shows, and what each key does.
+import time
 import extra/term_ui as ui
 import extra/tui { Run, Style }
-import ./app { App, message_of }
-import ./history { Kind }
+import ./app { App, Tab, message_of }
+import ./history { Fate, Kind }
 import ./results { TestName }
 import ./test_page
 import ./widgets { is_opened, kind_color, muted, one_line, strong, with_letter_keys }
 
+const warning = Style { color: :yellow, bold: true }
+
 // This runs again after every key, so change the state only inside a handler.
 pub fn show(edit app: App) {
   heading(app)
+  tab_bar(edit app)
+  ui.separator()
   if edit app.test is some(page) {
     test_page.show(edit page, app.archive.runs)
   } else if app.group_row is some(row) {
     group_page(edit app, row)
   } else {
-    failures(edit app)
+    match app.tab {
+      :failures => failures(edit app)
+      :tests(fate) => tests_page(edit app, fate)
+      :runs => runs_page(edit app)
+    }
   }
 
   if app.is_at_top() {
@@ -47,9 +56,44 @@ fn heading(app: App) {
   ui.styled_text(totals, wraps: false)
   if app.archive.left_out.first() is some(first) {
     count = app.archive.left_out.size.with_noun("report", "reports")
-    warning = "{count} left out. {first.name}: {first.reason}"
-    ui.label(warning, style: Style { color: :yellow, bold: true })
+    ui.label("{count} left out. {first.name}: {first.reason}", style: warning)
   }
+}
+
+table fate_words(fate: Fate) -> (Str, Str) {
+  :fixed        => ("Fixed", "were failing, and pass on this revision")
+  :not_run      => ("Not run", "were failing, and are skipped or missing in this run")
+  :erratic_pass => ("Erratic passes", "passed, but have both passed and failed on one revision")
+}
+
+const tabs: List<(Char, Tab)> = [
+  ('1', :failures),
+  ('2', :tests(:fixed)),
+  ('3', :tests(:not_run)),
+  ('4', :tests(:erratic_pass)),
+  ('5', :runs),
+]
+
+fn tab_bar(edit app: App) {
+  ui.row(
+    gap: 2,
+    () => for (key, tab) in tabs {
+      title = match tab {
+        :failures => "Failures ({app.run().failure_count()})"
+        :tests(fate) => "{fate_words(fate).0} ({app.tests_with(fate).size})"
+        :runs => "Runs"
+      }
+
+      style = if tab == app.tab {
+        Style { color: :cyan, bold: true, underline: true }
+      } else {
+        muted
+      }
+
+      ui.label("{key} {title}", style: style)
+      if ui.is_pressed(:char(key)) { app.show_tab(tab) }
+    },
+  )
 }
 
 const group_columns = [
@@ -62,7 +106,6 @@ fn failures(edit app: App) {
   groups = app.groups()
   if groups.is_empty() { return empty_page("Nothing failed in this run.") }
 
-  ui.separator()
   row = ui.table_list("groups", group_columns, groups.size, app.row, (at, column) => {
     group = groups[at]
     match column {
@@ -80,7 +123,6 @@ fn failures(edit app: App) {
 fn group_page(edit app: App, selected: Size) {
   group = app.groups()[app.row]
   run = app.run()
-  ui.separator()
   ui.row(gap: 1, () => {
     style = Style { color: kind_color(group.kind), bold: true }
     ui.label("{group.cases.size} {group.kind.name}:", style: style)
@@ -108,7 +150,69 @@ fn test_label(test: TestName) {
 }
 
 fn empty_page(text: Str) {
-  ui.separator()
   ui.text(text)
   ui.spacer()
+}
+
+fn tests_page(edit app: App, fate: Fate) {
+  count = app.tests_with(fate).size
+  ui.label("Tests that {fate_words(fate).1}:", style: muted)
+  if count == 0 { return empty_page("None.") }
+
+  row = ui.list(fate.name, count, app.row, at => test_label(app.tests_with(fate)[at]))
+  app.row = with_letter_keys(row, count)
+  if is_opened() { app.open_test(app.tests_with(fate)[row]) }
+}
+
+const run_columns = [
+  ui.TableColumn { title: "Run" },
+  ui.TableColumn { title: "Revision", width: :at_most(16) },
+  ui.TableColumn { title: "Started (UTC)", width: :fit },
+  ui.TableColumn { title: "Failed", width: :fixed(7), align: :right },
+  ui.TableColumn { title: "Tests", width: :fixed(7), align: :right },
+]
+
+// The reports that were left out follow the runs.
+fn runs_page(edit app: App) {
+  reports = copy app.archive
+  newest = reports.runs.size - 1
+  count = reports.runs.size + reports.left_out.size
+  order = match reports.order {
+    :by_time => "Newest first, by their timestamps."
+    :by_name => "Newest first, going by their names, since not all have a timestamp."
+  }
+
+  ui.label(order, style: muted)
+  row = ui.table_list("runs", run_columns, count, app.row, (at, column) => {
+    if at <= newest { return run_cell(reports.runs[newest - at], column) }
+    if column == 0 {
+      ui.label(reports.left_out[at - newest - 1].name, style: warning)
+    }
+
+    if column == 1 { ui.label("left out", style: warning) }
+  })
+
+  app.row = with_letter_keys(row, count)
+  if row > newest {
+    reason = reports.left_out[row - newest - 1].reason
+    ui.panel("Why it's left out", height: :fixed(5), () => ui.text(reason))
+  } else if is_opened() {
+    app.show_run(newest - row)
+    app.show_tab(:failures)
+  }
+}
+
+fn run_cell(run: results.Run, column: Size) {
+  match column {
+    0 => ui.label(run.name)
+    1 => ui.label(run.revision)
+    2 => if run.started is some(started) { ui.label(to_the_minute(started)) }
+    3 => ui.label("{run.failure_count()}", align: :right)
+    else => ui.label("{run.cases.size}", align: :right)
+  }
+}
+
+fn to_the_minute(moment: Moment) -> Text {
+  clock = time.time_of_day(moment)
+  "{time.date(moment)} {clock.hour.zero_pad(2)}:{clock.minute.zero_pad(2)}"
 }

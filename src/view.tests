@@ -138,3 +138,43 @@ test "a report can't send the terminal a control code" {
   reports = only_run([case(nasty, failed("expected {nasty}, got 1", nasty))])
   expect not screen_after(each("", "\r", "\r\r"), reports).contains("\x1b")
 }
+
+test "fixed tests are kept apart from those that were skipped, dropped or lucky" {
+  expect screen_after("").contains("2 Fixed (1) 3 Not run (2) 4 Erratic passes (1)")
+  expect screen_after("2").contains("revision:\nremovesAnItem shop.CartTest\n\n")
+  expect screen_after("3").contains("importsOldOrders shop.OrderStoreTest\nemailsTheReceipt")
+  expect screen_after("4").contains("refunds shop.PaymentTest")
+  expect screen_after("2[").contains("pass on this revision:\nNone.")
+}
+
+test "a test that didn't fail opens at its latest failure" {
+  expect screen_after("2\r").contains("Fixed: it was failing")
+  expect screen_after("4\r")
+    .contains("Passed, but erratic: it both passed and failed on revision 9d02")
+  screen = screen_after("3\r")
+  expect screen.contains("Not fixed") and screen.contains("build-101 e77a3b5 · missing")
+  expect screen.contains("Output in build-100") and screen.contains("unknown column 'vat'")
+}
+
+test "a run can be chosen from the list, which also says why a report was left out" {
+  expect selection_after("[5") == "build-100 9d02f6a 2027-01-05 11:05 6 14"
+  expect screen_after("5jj\r") == screen_after("[[")
+
+  left_out = [LeftOut { name: "a", reason: "one" }, LeftOut { name: "b", reason: "it's torn" }]
+  expect screen_after("5jjjjj\r", Archive { ..example(), left_out }).contains("it's torn")
+}
+
+test "any keys, on a screen of any size, leave the totals adding up" (
+  choices: List<u8>,
+  columns: u8,
+  rows: u8,
+) {
+  var app = App.new(example()), session = ui.Session.new((columns % 100, rows % 30))
+  _ = render(edit session, edit app)
+  for choice in choices.first_items(40) {
+    events = session.active_events().filter(event => event is not :key(:char('q'), _))
+    session.send_event(events[choice % events.size])
+    _ = render(edit session, edit app)
+    expect Kind.all.sum(kind => app.failure_count(kind)) == app.run().failure_count()
+  }
+}
