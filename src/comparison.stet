@@ -53,16 +53,15 @@ const expected_labels = ["expected", "expected output", "expected value", "want"
 const actual_labels = ["actual", "actual output", "received", "but was", "but", "got", "left"]
 
 // Reads lines such as "Expected: 1" and "Received: 2", in either order. The first value runs up to
-// the second label, and the second up to a blank line.
+// the second label.
 fn from_labels(lines: [Str]) -> Comparison? {
   expected_at = try lines.find_where(line => has_label(line, expected_labels))
   actual_at = try lines.find_where(line => has_label(line, actual_labels))
   first_at = min(expected_at, actual_at)
   second_at = max(expected_at, actual_at)
-  second_size = lines[second_at..].find_where(line => line.is_blank()) else lines.size - second_at
 
   first = labeled_value(lines[first_at..second_at])
-  second = labeled_value(lines[second_at..second_at + second_size])
+  second = labeled_value(last_value_lines(lines[second_at..]))
   if expected_at < actual_at { return Comparison { expected: first, actual: second } }
   Comparison { expected: second, actual: first }
 }
@@ -72,8 +71,22 @@ fn has_label(line: Str, labels: [Str]) -> Bool {
   labels.any(known => label.trim().equals_no_case_ascii(known))
 }
 
+// A block below its label runs to the end. A value beside its label is followed by the runner's own
+// remarks, which come after a blank line or are indented less.
+fn last_value_lines(lines: [Str]) -> [Str] {
+  if after_label(lines[0]).is_empty() { return lines }
+  end = lines.find_where(line => line.is_blank() or indent(line) < indent(lines[0]))
+  lines[..end else lines.size]
+}
+
+fn indent(line: Str) -> Int { line.size - line.trim_start().size }
+
+fn after_label(line: Str) -> Str {
+  (line.cut(':').1 else panic("a label ends in a colon")).trim_start()
+}
+
 fn labeled_value(lines: [Str]) -> Text {
-  on_label_line = (lines[0].cut(':').1 else panic("a label ends in a colon")).trim_start()
+  on_label_line = after_label(lines[0])
   below = lines[1..].join("\n")
   if on_label_line.is_empty() { return below.trim_end_chars("\n") }
   "{on_label_line}\n{below}".trim_end_chars("\n")

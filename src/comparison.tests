@@ -29,7 +29,8 @@ test "values after labels" {
     "expected: 4\n but was: 3",
     "\texpected: 4\n\tactual  : 3\n\nDiff:",
     "expected: 4\n     got: 3\n\n(compared using ==)",
-    "assertion `left == right` failed\n  left: 3\n right: 4",
+    "assertion `left == right` failed\n  left: 3\n right: 4\nnote: run with a backtrace",
+    "\t    \texpected: 4\n\t    \tactual  : 3\n\tTest:\tTestSum",
   ]
   for text in texts {
     expect sides(text) == ("4", "3") and sides("no", text) == ("4", "3")
@@ -38,6 +39,7 @@ test "values after labels" {
 
 test "blocks after labels keep their indentation" {
   expect sides("Expected:\n  a\n\n  b\n\nActual:\n  a\n c") == ("  a\n\n  b", "  a\n c")
+  expect sides("Expected:\na\n\nb\nActual:\na\n\nc") == ("a\n\nb", "a\n\nc")
   expect sides("Expected: x\nActual:") == ("x", "")
 }
 
