@@ -24,7 +24,31 @@ pub fn lines_for(problem: Problem) -> List<Line> {
     for each in text.lines() { lines.push(line(:plain, each)) }
   }
 
-  lines
+  lines.flat_map(each => in_pieces(each, max_line_bytes))
+}
+
+// The screen wraps each line that's in sight at every key, which is slow for one of megabytes.
+const max_line_bytes = 8000
+
+fn in_pieces(whole: Line, max_bytes: Size) -> List<Line> {
+  require max_bytes >= 4  // Any character has to fit.
+
+  var pieces = List<Line>(), spans = List<Span>(), room = max_bytes
+  for span in whole.spans {
+    var rest = span.text[..]
+    while rest.size > room {
+      head = rest.first_bytes(room)
+      spans.push(Span { text: head, differs: span.differs })
+      pieces.push(Line { role: whole.role, spans: replace(edit spans, []) })
+      (rest, room) = (rest[head.size..], max_bytes)
+    }
+
+    spans.push(Span { text: rest, differs: span.differs })
+    room -= rest.size
+  }
+
+  pieces.push(Line { role: whole.role, spans })
+  pieces
 }
 
 fn line(role: Role, text: Str) -> Line { Line { role, spans: [Span { text }] } }

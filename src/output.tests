@@ -59,3 +59,9 @@ test "each side can be read back from a short comparison" (a: [Text; 3], b: [Tex
     expect shown.map(each => each.spans.map(span => span.text).join("")).join("\n") == side
   }
 }
+
+test "a very long line is cut into pieces, between characters" {
+  spans: List<Span> = [Span { text: "abc" }, Span { text: "éfghi", differs: true }]
+  expect written(in_pieces(Line { role: :actual, spans }, 4))
+    == ["actual: abc[]", "actual: [éfg]", "actual: [hi]"]
+}
