@@ -14,8 +14,21 @@ type Histories = Map<TestName, List<Attempt>>
 
 data Failure { case: Size, kind: Kind, pattern: Pattern }
 
+spec fn listings(groups: [Group], case: Int) -> Int {
+  groups.sum(group => group.cases.count(each => each == case))
+}
+
 pub fn of(runs: [Run]) -> Triage {
   require runs.size > 0
+  spec now = runs[runs.size - 1]
+
+  // Every failure is in exactly one group, nothing else is in any, and the groups add up.
+  claim every at, case in now.cases {
+    listings(result.groups, at) == if case.outcome is :failed(_) { 1 } else { 0 }
+  }
+
+  claim result.groups.sum(group => group.cases.size)
+    == now.cases.count(case => case.outcome is :failed(_))
 
   histories = histories_of(runs, tests_that_failed(runs))
   run = runs[runs.size - 1]
@@ -56,8 +69,19 @@ fn histories_of(runs: [Run], tests: Set<TestName>) -> Histories {
 }
 
 fn classify(run: Run, histories: Histories) -> List<Failure> {
+  claim result.size == run.cases.count(case => case.outcome is :failed(_))
+  claim every at, case in run.cases {
+    result.count(failure => failure.case == at) == if case.outcome is :failed(_) { 1 } else { 0 }
+  }
+
   var failures = List<Failure>()
   for at, case in run.cases {
+    invariant failures.size == run.cases[..at].count(each => each.outcome is :failed(_))
+    invariant every other in 0..run.cases.size {
+      failures.count(failure => failure.case == other)
+        == if other < at and run.cases[other].outcome is :failed(_) { 1 } else { 0 }
+    }
+
     :failed(problem) = case.outcome else continue
     attempts = histories.get(case.test) else panic("each test that failed has a history")
     kind = history.kind(attempts, run.revision)
@@ -68,8 +92,18 @@ fn classify(run: Run, histories: Histories) -> List<Failure> {
 }
 
 fn group(failures: [Failure]) -> List<Group> {
+  claim result.sum(each => each.cases.size) == failures.size
+  claim every case: Int {
+    listings(result, case) == failures.count(failure => failure.case == case)
+  }
+
   var groups = List<Group>(), positions = Map<(Kind, Pattern), Size>()
-  for failure in failures {
+  for at, failure in failures {
+    invariant groups.sum(each => each.cases.size) == at
+    invariant every case: Int {
+      listings(groups, case) == failures[..at].count(each => each.case == case)
+    }
+
     key = (failure.kind, failure.pattern)
     if positions.get(key) is some(position) {
       groups[position].cases.push(failure.case)
