@@ -1,8 +1,8 @@
 // Sorts and groups the failures of a run. Each function takes the runs up to and including that
 // one.
-import ./history { Attempt, Fate, Kind }
+import ./history { Attempt, Fate, Kind, is_failure, is_pass }
 import ./pattern { Pattern }
-import ./results { Case, Run, TestName }
+import ./results { Outcome, Run, TestName }
 
 // `cases` has the position of each of the group's failures among the run's cases.
 pub data Group { kind: Kind, cases: List<Size> }
@@ -18,6 +18,60 @@ spec fn listings(groups: [Group], case: Int) -> Int {
   groups.sum(group => group.cases.count(each => each == case))
 }
 
+spec fn passed_in(run: Run, test: TestName) -> Bool {
+  any case in run.cases { case.test == test and is_pass(case.outcome) }
+}
+
+spec fn failed_in(run: Run, test: TestName) -> Bool {
+  any case in run.cases { case.test == test and is_failure(case.outcome) }
+}
+
+// The reports bear out this kind of failure.
+spec fn is_justified(runs: [Run], test: TestName, kind: Kind) -> Bool {
+  match kind {
+    :new => true
+    :longstanding => any run in runs {
+      run.revision != runs[runs.size - 1].revision and failed_in(run, test)
+    }
+    :erratic => any good in runs {
+      any bad in runs {
+        good.revision == bad.revision and passed_in(good, test) and failed_in(bad, test)
+      }
+    }
+  }
+}
+
+// The reports bear out this fate.
+spec fn is_earned(runs: [Run], test: TestName, fate: Fate) -> Bool {
+  match fate {
+    :fixed => passed_in(runs[runs.size - 1], test) and every case in runs[runs.size - 1].cases {
+      if case.test == test { case.outcome is :passed }
+    }
+    :erratic_pass => is_justified(runs, test, :erratic)
+    :not_run => true
+  }
+}
+
+spec fn is_reported(runs: [Run], test: TestName, attempt: Attempt) -> Bool {
+  attempt.run < runs.size
+    and attempt.revision == runs[attempt.run].revision
+    and any case in runs[attempt.run].cases {
+      case.test == test and case.outcome == attempt.outcome
+    }
+}
+
+spec fn has_attempt(attempts: [Attempt], run: Int, outcome: Outcome) -> Bool {
+  any attempt in attempts { attempt.run == run and attempt.outcome == outcome }
+}
+
+// The attempts have nothing that the runs lack, and leave nothing of the last run out.
+spec fn is_faithful(runs: [Run], test: TestName, attempts: [Attempt]) -> Bool {
+  (every attempt in attempts { is_reported(runs, test, attempt) })
+    and every case in runs[runs.size - 1].cases {
+      if case.test == test { has_attempt(attempts, runs.size - 1, case.outcome) }
+    }
+}
+
 pub fn of(runs: [Run]) -> Triage {
   require runs.size > 0
   spec now = runs[runs.size - 1]
@@ -30,12 +84,16 @@ pub fn of(runs: [Run]) -> Triage {
   claim result.groups.sum(group => group.cases.size)
     == now.cases.count(case => case.outcome is :failed(_))
 
-  histories = histories_of(runs, tests_that_failed(runs))
-  run = runs[runs.size - 1]
-  Triage {
-    groups: group(classify(run, histories)),
-    fates: fates_of(histories, runs.size - 1, run.revision),
+  claim every group in result.groups {
+    every at in group.cases {
+      at < now.cases.size and is_justified(runs, now.cases[at].test, group.kind)
+    }
   }
+
+  claim every test, fate in result.fates { is_earned(runs, test, fate) }
+
+  histories = histories_of(runs, tests_that_failed(runs))
+  Triage { groups: group(classify(runs, histories)), fates: fates_of(runs, histories) }
 }
 
 pub fn history_of(runs: [Run], test: TestName) -> List<Attempt> {
@@ -54,11 +112,36 @@ fn tests_that_failed(runs: [Run]) -> Set<TestName> {
 }
 
 fn histories_of(runs: [Run], tests: Set<TestName>) -> Histories {
+  require runs.size > 0
+  claim every test, attempts in result { is_faithful(runs, test, attempts) }
+
   var histories = Histories()
   for test in tests { histories[test] = [] }
 
   for at, run in runs {
-    for case in run.cases {
+    invariant every test, attempts in histories {
+      every attempt in attempts { is_reported(runs, test, attempt) }
+    }
+
+    invariant if at > 0 {
+      every test, attempts in histories {
+        every case in runs[at - 1].cases {
+          if case.test == test { has_attempt(attempts, at - 1, case.outcome) }
+        }
+      }
+    }
+
+    for position, case in run.cases {
+      invariant every test, attempts in histories {
+        every attempt in attempts { is_reported(runs, test, attempt) }
+      }
+
+      invariant every test, attempts in histories {
+        every done in 0..position {
+          if run.cases[done].test == test { has_attempt(attempts, at, run.cases[done].outcome) }
+        }
+      }
+
       if edit histories.get(case.test) is some(attempts) {
         attempts.push(Attempt { run: at, revision: run.revision, outcome: case.outcome })
       }
@@ -68,12 +151,20 @@ fn histories_of(runs: [Run], tests: Set<TestName>) -> Histories {
   histories
 }
 
-fn classify(run: Run, histories: Histories) -> List<Failure> {
-  claim result.size == run.cases.count(case => case.outcome is :failed(_))
-  claim every at, case in run.cases {
+fn classify(runs: [Run], histories: Histories) -> List<Failure> {
+  proved require runs.size > 0
+  proved require every test, attempts in histories { is_faithful(runs, test, attempts) }
+  spec now = runs[runs.size - 1]
+  claim every failure in result {
+    failure.case < now.cases.size and is_justified(runs, now.cases[failure.case].test, failure.kind)
+  }
+
+  claim result.size == now.cases.count(case => case.outcome is :failed(_))
+  claim every at, case in now.cases {
     result.count(failure => failure.case == at) == if case.outcome is :failed(_) { 1 } else { 0 }
   }
 
+  run = runs[runs.size - 1]
   var failures = List<Failure>()
   for at, case in run.cases {
     invariant failures.size == run.cases[..at].count(each => each.outcome is :failed(_))
@@ -92,6 +183,12 @@ fn classify(run: Run, histories: Histories) -> List<Failure> {
 }
 
 fn group(failures: [Failure]) -> List<Group> {
+  claim every each in result {
+    every case in each.cases {
+      any failure in failures { failure.case == case and failure.kind == each.kind }
+    }
+  }
+
   claim result.sum(each => each.cases.size) == failures.size
   claim every case: Int {
     listings(result, case) == failures.count(failure => failure.case == case)
@@ -99,6 +196,10 @@ fn group(failures: [Failure]) -> List<Group> {
 
   var groups = List<Group>(), positions = Map<(Kind, Pattern), Size>()
   for at, failure in failures {
+    invariant every key, position in positions {
+      position < groups.size and groups[position].kind == key.0
+    }
+
     invariant groups.sum(each => each.cases.size) == at
     invariant every case: Int {
       listings(groups, case) == failures[..at].count(each => each.case == case)
@@ -117,10 +218,15 @@ fn group(failures: [Failure]) -> List<Group> {
   groups
 }
 
-fn fates_of(histories: Histories, run: Size, revision: Str) -> Map<TestName, Fate> {
+fn fates_of(runs: [Run], histories: Histories) -> Map<TestName, Fate> {
+  proved require runs.size > 0
+  proved require every test, attempts in histories { is_faithful(runs, test, attempts) }
+  claim every test, fate in result { is_earned(runs, test, fate) }
+
+  last = runs.size - 1
   var fates = Map<TestName, Fate>()
   for test, attempts in histories {
-    if history.fate(attempts, run, revision) is some(fate) { fates[test] = fate }
+    if history.fate(attempts, last, runs[last].revision) is some(fate) { fates[test] = fate }
   }
 
   fates
