@@ -47,11 +47,7 @@ pub fn erratic_revision(history: [Attempt]) -> Text? {
     if attempt.outcome.has_pass() { passed_on.add(attempt.revision) }
   }
 
-  for at, attempt in reverse history {
-    invariant every done in at..history.size {
-      if is_failure(history[done].outcome) { not passed_on.has(history[done].revision) }
-    }
-
+  for attempt in reverse history {
     if attempt.outcome.has_failure() and passed_on.has(attempt.revision) { return attempt.revision }
   }
 

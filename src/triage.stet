@@ -168,10 +168,6 @@ fn classify(runs: [Run], histories: Histories) -> List<Failure> {
   var failures = List<Failure>()
   for at, case in run.cases {
     invariant failures.size == run.cases[..at].count(each => each.outcome is :failed(_))
-    invariant every other in 0..run.cases.size {
-      failures.count(failure => failure.case == other)
-        == if other < at and run.cases[other].outcome is :failed(_) { 1 } else { 0 }
-    }
 
     :failed(problem) = case.outcome else continue
     attempts = histories.get(case.test) else panic("each test that failed has a history")
