@@ -1,5 +1,7 @@
 // Sorts and groups the failures of a run. Each function takes the runs up to and including that
 // one.
+part triage_terms
+
 import ./history { Attempt, Fate, Kind, is_failure, is_pass }
 import ./pattern { Pattern }
 import ./results { Outcome, Run, TestName }
@@ -14,64 +16,6 @@ type Histories = Map<TestName, List<Attempt>>
 
 data Failure { case: Size, kind: Kind, pattern: Pattern }
 
-spec fn listings(groups: [Group], case: Int) -> Int {
-  groups.sum(group => group.cases.count(each => each == case))
-}
-
-spec fn passed_in(run: Run, test: TestName) -> Bool {
-  any case in run.cases { case.test == test and is_pass(case.outcome) }
-}
-
-spec fn failed_in(run: Run, test: TestName) -> Bool {
-  any case in run.cases { case.test == test and is_failure(case.outcome) }
-}
-
-// The reports bear out this kind of failure.
-spec fn is_justified(runs: [Run], test: TestName, kind: Kind) -> Bool {
-  match kind {
-    :new => true
-    :longstanding => any run in runs {
-      run.revision != runs[runs.size - 1].revision and failed_in(run, test)
-    }
-    :erratic => any good in runs {
-      any bad in runs {
-        good.revision == bad.revision and passed_in(good, test) and failed_in(bad, test)
-      }
-    }
-  }
-}
-
-// The reports bear out this fate.
-spec fn is_earned(runs: [Run], test: TestName, fate: Fate) -> Bool {
-  match fate {
-    :fixed => passed_in(runs[runs.size - 1], test) and every case in runs[runs.size - 1].cases {
-      if case.test == test { case.outcome is :passed }
-    }
-    :erratic_pass => is_justified(runs, test, :erratic)
-    :not_run => true
-  }
-}
-
-spec fn is_reported(runs: [Run], test: TestName, attempt: Attempt) -> Bool {
-  attempt.run < runs.size
-    and attempt.revision == runs[attempt.run].revision
-    and any case in runs[attempt.run].cases {
-      case.test == test and case.outcome == attempt.outcome
-    }
-}
-
-spec fn has_attempt(attempts: [Attempt], run: Int, outcome: Outcome) -> Bool {
-  any attempt in attempts { attempt.run == run and attempt.outcome == outcome }
-}
-
-// The attempts have nothing that the runs lack, and leave nothing of the last run out.
-spec fn is_faithful(runs: [Run], test: TestName, attempts: [Attempt]) -> Bool {
-  (every attempt in attempts { is_reported(runs, test, attempt) })
-    and every case in runs[runs.size - 1].cases {
-      if case.test == test { has_attempt(attempts, runs.size - 1, case.outcome) }
-    }
-}
-
 pub fn of(runs: [Run]) -> Triage {
   require runs.size > 0
   spec now = runs[runs.size - 1]
@@ -84,6 +28,7 @@ pub fn of(runs: [Run]) -> Triage {
   claim result.groups.sum(group => group.cases.size)
     == now.cases.count(case => case.outcome is :failed(_))
 
+  // No test is called erratic, longstanding or fixed unless the reports bear that out.
   claim every group in result.groups {
     every at in group.cases {
       at < now.cases.size and is_justified(runs, now.cases[at].test, group.kind)
