@@ -38,7 +38,12 @@ pub fn load(folder: Path) -> Archive {
 // Returns none for an entry that doesn't look like a run, such as a log.
 fn read_run(folder: Path, name: Str) -> Run? {
   path: Path = "{folder}/{name}"
-  if io.stat(path)?.kind is some(:folder) { return labeled_run(name, try read_parts(path)) }
+  if io.stat(path)?.kind is some(:folder) {
+    if take read_parts(path) is some(report) { return labeled_run(name, report) }
+    if name.has('@') { fail Unusable { reason: "it holds no JUnit report" } }
+    return none
+  }
+
   if not is_xml(name) { return none }
 
   report = read_report(path) else fail Unusable { reason: "it isn't a JUnit report" }
@@ -49,11 +54,15 @@ fn is_xml(name: Str) -> Bool { name.lower_ascii().ends_with(".xml") }
 
 // Returns none for another kind of XML.
 fn read_report(path: Path) -> Report? {
-  document = io.read(path).utf8_lossy()
-  if document.is_blank() { fail Unusable { reason: "it's empty" } }
-  junit.read(document) catch e {
+  contents = io.read(path)
+  if contents.trim().is_empty() { fail Unusable { reason: "it's empty" } }
+
+  // UTF-16 would otherwise pass for another kind of XML.
+  if contents.first_items(4).has(0) { fail Unusable { reason: "it isn't in UTF-8" } }
+  junit.read(contents.utf8_lossy()) catch e {
     match e {
-      NotJUnit(_) => return none
+      NotJUnit(:other_xml) => return none
+      NotJUnit(:no_elements) => fail Unusable { reason: "it has no XML elements" }
       scan.ParseError(error) => fail Unusable { reason: "line {error.line}: {error.message}" }
     }
   }

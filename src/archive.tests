@@ -89,3 +89,14 @@ test "when the disk fails, a report is either read whole or listed as left out" 
     }
   })
 }
+
+test "a damaged part isn't mistaken for another kind of XML" {
+  damaged = each("<?xml version='1.0'?>", "Bad Gateway", "\0\0\0\0", "<\0t\0/\0>\0")
+  archive = load_files([("1@a/bad.xml", damaged), ("1@a/good.xml", report())])
+  expect archive.runs.is_empty() and archive.left_out[0].reason.starts_with("bad.xml: ")
+}
+
+test "a build that wrote no report isn't passed over" {
+  expect load_files([("1@a/build.log", "crashed")]).left_out
+    == [LeftOut { name: "1@a", reason: "it holds no JUnit report" }]
+}

@@ -16,8 +16,7 @@ pub fn Report.join(edit self, take other: Report) {
 
 fn Report.note_start(edit self, started: Moment) { @started = min(started, @started else started) }
 
-// The file is empty, or is some other kind of XML.
-pub data NotJUnit {}
+pub type NotJUnit = no_elements | other_xml
 
 // A <failure> or the like, whose end hasn't been read yet.
 type OpenProblem { message: Text, type_name: Text, body: Text = "" }
@@ -38,12 +37,12 @@ pub fn read(document: Str) -> Report {
     :text(text) => if edit reader.problem is some(problem) { problem.body.add(text) }
   })
 
-  if not reader.has_root { fail NotJUnit {} }
+  if not reader.has_root { fail NotJUnit.no_elements }
   take reader.report
 }
 
 fn Reader.open(edit self, tag: Tag) {
-  if not @has_root and tag.name is not "testsuites" | "testsuite" { fail NotJUnit {} }
+  if not @has_root and tag.name is not "testsuites" | "testsuite" { fail NotJUnit.other_xml }
   @has_root = true
 
   match tag.name {

@@ -84,5 +84,6 @@ test "the revision is a suite's property, and the start is the earliest time" {
 }
 
 test "other files aren't reports" {
-  expect read(each("", "hello", "<coverage><testsuite/></coverage>")) fails NotJUnit {}
+  expect read(each("", "hello", "<?xml version='1.0'?>")) fails NotJUnit.no_elements
+  expect read("<coverage><testsuite/></coverage>") fails NotJUnit.other_xml
 }
