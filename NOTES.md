@@ -16,3 +16,26 @@
 5. Failures share a group only if their messages differ in nothing but numbers, times and temporary
    paths.
 6. A report that can't be read is never left out silently.
+
+## Other rules
+- A group has failures of one kind, so one message can head up to three groups.
+- A test is known by its suites, its class and its name. Renaming any of them makes another test.
+- Cases with the same name in one report are attempts at one test. Each that fails is a failure in
+  the total, and a pass beside a failure makes the test erratic.
+- An `<error>` is a failure, even outside any test, and so is a case that's both failed and skipped.
+  The total counts the cases, and ignores the numbers that a report declares.
+- Surefire's `<flakyFailure>` makes a test erratic, and isn't a failure in the total.
+- Revisions are compared as they're written, so a short hash isn't its long one. The `revision`
+  property wins over the name, and a run whose properties disagree is left out.
+- A timestamp with no zone is in UTC.
+- One damaged file leaves its whole subfolder out. Other kinds of XML in a subfolder are ignored, as
+  are links to folders there. So are hidden entries, other files, and a subfolder with no XML and no
+  `@` in its name. A link that leads out of the folder can't be read.
+- Reports are read as UTF-8, once, at the start. With no usable report, the program exits with 1.
+- A failure with no message, or just "Failed", is grouped by its text up to the stack trace.
+- Numbers include digits within a word, `0x…`, UUIDs, and hashes of seven or more hex digits. Times
+  include dates and durations. A temporary path is one through `tmp`, `_temp`, `/var/folders`,
+  `/dev/shm` or Windows's `Temp`, up to a space or punctuation, with its file name.
+- Expected and actual output are recognized by the wording of common assertion libraries. Where that
+  doesn't say which is which, as in pytest's `a == b` and Rust's left and right, the left is actual.
+  Other failures show just their message and details.
