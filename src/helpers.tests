@@ -19,3 +19,15 @@ pub fn outcome_of(letter: u8) -> Outcome {
 pub fn case(name: Str, outcome: Outcome) -> Case {
   Case { test: TestName { scope: "", name }, outcome }
 }
+
+// Each word is a run: a letter for its revision, and then a letter for each case's outcome. The
+// cases all have one name, and the runs are named 1, 2 and so on.
+pub fn runs_of(words: Str) -> List<Run> {
+  var runs = List<Run>()
+  for word in words.words() {
+    cases = word[1..].bytes.map(letter => case("works", outcome_of(letter)))
+    runs.push(Run { name: "{runs.size + 1}", revision: word[..1], cases })
+  }
+
+  runs
+}

@@ -1,6 +1,6 @@
 // A Session runs the view with no terminal, on the reports in example/.
 import ./archive { Archive, LeftOut }
-import ./helpers { case, failed }
+import ./helpers { case, failed, runs_of }
 import ./junit
 import ./results
 
@@ -154,6 +154,47 @@ test "a test that didn't fail opens at its latest failure" {
   screen = screen_after("3\r")
   expect screen.contains("Not fixed") and screen.contains("build-101 e77a3b5 · missing")
   expect screen.contains("Output in build-100") and screen.contains("unknown column 'vat'")
+}
+
+fn screen_of(runs: Str, keys: Str = "") -> Text {
+  screen_after(keys, Archive { runs: runs_of(runs), order: :by_name })
+}
+
+test "a break is new, though another test of its name still passes" {
+  screen = screen_of(each("aPP bFP", "aPP bPF"), "\r\r")
+  expect screen.contains("1 failed of 2: 1 new 0 longstanding 0 erratic")
+  expect screen.contains("New: it last passed in 1, on revision a.")
+}
+
+test "cases of one name give one result for the run" {
+  for runs in ["aFP aPF", "aSP aFP", "aFP bP cF"] {
+    expect screen_of(runs).contains("1 new 0 longstanding 0 erratic")
+  }
+
+  expect screen_of("aPP aFP").contains("0 new 0 longstanding 1 erratic")
+  expect screen_of("aPP bSP cFP", "\r\r").contains("New: it last passed in 1, on revision a.")
+  expect screen_of("aFP bFP cFP", "\r\r")
+    .contains("Longstanding: it hasn't passed since it failed in 1, on revision a.")
+}
+
+test "a marked retry makes a test erratic, whatever is beside it" {
+  screen = screen_of(each("aR bF", "aRS bF", "aSR bF", "aRP bF", "aRF", "aFR"), "\r\r")
+  expect screen.contains("0 new 0 longstanding 1 erratic")
+  expect screen.contains("Erratic: it both passed and failed on revision a.")
+}
+
+test "each case of a name is still counted, and shown in the history" {
+  screen = screen_of("aFP bFF")
+  expect screen.contains("2 failed of 2: 0 new 2 longstanding 0 erratic")
+  expect screen.contains("longstanding 2 no\n")
+  expect screen_of("aFP bFF", "\r\r").contains("History ✓✗✗✗")
+}
+
+test "a name is fixed only once all of its cases pass" {
+  expect screen_of("aFP bPP").contains("Fixed (1) 3 Not run (0) 4 Erratic passes (0)")
+  for runs in ["aFP bSP", "aFP b", "aPF b"] {
+    expect screen_of(runs).contains("Fixed (0) 3 Not run (1) 4 Erratic passes (0)")
+  }
 }
 
 test "a run can be chosen from the list, which also says why a report was left out" {
