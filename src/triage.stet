@@ -2,7 +2,7 @@
 // one.
 part triage_terms
 
-import ./history { Attempt, Fate, Kind, is_failure, is_pass }
+import ./history { Attempt, Fate, Kind }
 import ./pattern { Pattern }
 import ./results { Outcome, Run, TestName }
 
@@ -36,6 +36,11 @@ pub fn of(runs: [Run]) -> Triage {
   }
 
   claim every test, fate in result.fates { is_earned(runs, test, fate) }
+
+  // Whatever tests share a name, a break isn't passed off as erratic when nothing was run again.
+  claim if nothing_ran_again(runs) {
+    every group in result.groups { group.kind != :erratic }
+  }
 
   histories = histories_of(runs, tests_that_failed(runs))
   Triage { groups: group(classify(runs, histories)), fates: fates_of(runs, histories) }

@@ -1,4 +1,6 @@
+import random
 import ./helpers { case, failed, outcome_of }
+import ./timeline
 
 test "groups are in order of kind, and then largest first" {
   before = Run { name: "1", revision: "a", cases: [case("old", failed("slow: 1s"))] }
@@ -43,15 +45,21 @@ fn Sketch.run(self) -> Run {
   Run { name: "", revision: @revision.name, cases }
 }
 
+fn Sketch.endings(self, test: Three) -> List<Ending> {
+  @cases.filter(((each, _)) => each == test).map(((_, ending)) => ending)
+}
+
 fn Sketch.passes(self, test: Three) -> Bool {
-  @cases.has((test, :pass)) or @cases.has((test, :retry))
+  endings = @endings(test)
+  not endings.is_empty() and endings.all(ending => ending is :pass | :retry)
 }
 
 fn Sketch.fails_test(self, test: Three) -> Bool {
-  @cases.any(((each, ending)) => each == test and ending is :fail_with(_, _) | :retry)
+  @endings(test).any(ending => ending is :fail_with(_, _))
 }
 
 fn model_kind(runs: [Sketch], test: Three) -> Kind {
+  if runs.any(run => run.cases.has((test, :retry))) { return :erratic }
   for a in runs {
     for b in runs {
       if a.revision == b.revision and a.passes(test) and b.fails_test(test) { return :erratic }
@@ -83,18 +91,45 @@ test "groups agree with a plain model" (earlier: List<Sketch>, now: Sketch) {
   for (kind, _), cases in expected { expect groups.has(Group { kind, cases }) }
 }
 
-test "fixes agree with a plain model" (earlier: List<Sketch>, now: Sketch) {
-  sketches = earlier + [now]
-  fates = of(sketches.map(sketch => sketch.run())).fates
+fn model_fate(earlier: [Sketch], now: Sketch, test: Three) -> Fate? {
+  if now.fails_test(test) { return none }
+
+  decided = earlier.filter(run => run.passes(test) or run.fails_test(test))
+  if not now.passes(test) {
+    return if (try decided.last()).fails_test(test) { :not_run } else { none }
+  }
+
+  if model_kind(earlier + [now], test) == :erratic { return :erratic_pass }
+  last_elsewhere = try decided.last_where(run => run.revision != now.revision)
+  if last_elsewhere.fails_test(test) { :fixed } else { none }
+}
+
+test "fates agree with a plain model" (earlier: List<Sketch>, now: Sketch) {
+  fates = of((earlier + [now]).map(sketch => sketch.run())).fates
   for test in Three.all {
-    last_elsewhere = earlier.last_where(
-      run => run.revision != now.revision and (run.passes(test) or run.fails_test(test))
-    )
-    is_fixed = now.passes(test)
-      and not now.cases.has((test, :skip))
-      and model_kind(sketches, test) != :erratic
-      and last_elsewhere is some(run)
-      and run.fails_test(test)
-    expect (fates.get(TestName { scope: "", name: test.name }) == :fixed) == is_fixed
+    expect fates.get(TestName { scope: "", name: test.name }) == model_fate(earlier, now, test)
+  }
+}
+
+// All that's said of the test in the last run: its failures' kinds, its fate and the reason.
+fn verdicts(runs: [Run], test: TestName) -> (List<Kind>, Fate?, Text) {
+  triage = of(runs)
+  cases = runs[runs.size - 1].cases
+  groups = triage.groups.filter(group => group.cases.any(at => cases[at].test == test))
+  (groups.map(group => group.kind), triage.fates.get(test), timeline.of(runs, test).verdict)
+}
+
+test "the order of a run's cases changes no verdict" (
+  earlier: List<Sketch>,
+  now: Sketch,
+  seed: u64,
+) {
+  runs = (earlier + [now]).map(sketch => sketch.run())
+  var shuffled = copy runs, rng = random.new(seed)
+  for edit run in shuffled { rng.shuffle(edit run.cases) }
+
+  for each in Three.all {
+    test = TestName { scope: "", name: each.name }
+    expect verdicts(shuffled, test) == verdicts(runs, test)
   }
 }

@@ -6,12 +6,27 @@ spec fn listings(groups: [Group], case: Int) -> Int {
   groups.sum(group => group.cases.count(each => each == case))
 }
 
+// The run has the test, and none of its cases failed or was skipped.
 spec fn passed_in(run: Run, test: TestName) -> Bool {
-  any case in run.cases { case.test == test and is_pass(case.outcome) }
+  (any case in run.cases { case.test == test }) and every case in run.cases {
+    if case.test == test { case.outcome is :passed | :passed_on_retry(_) }
+  }
 }
 
 spec fn failed_in(run: Run, test: TestName) -> Bool {
-  any case in run.cases { case.test == test and is_failure(case.outcome) }
+  any case in run.cases { case.test == test and case.outcome is :failed(_) }
+}
+
+spec fn retried_in(run: Run, test: TestName) -> Bool {
+  any case in run.cases { case.test == test and case.outcome is :passed_on_retry(_) }
+}
+
+// Each revision has one run, and no report marks a retry.
+spec fn nothing_ran_again(runs: [Run]) -> Bool {
+  every at, run in runs {
+    (every earlier in 0..at { runs[earlier].revision != run.revision })
+      and every case in run.cases { case.outcome is not :passed_on_retry(_) }
+  }
 }
 
 // The reports bear out this kind of failure.
@@ -21,7 +36,7 @@ spec fn is_justified(runs: [Run], test: TestName, kind: Kind) -> Bool {
     :longstanding => any run in runs {
       run.revision != runs[runs.size - 1].revision and failed_in(run, test)
     }
-    :erratic => any good in runs {
+    :erratic => (any run in runs { retried_in(run, test) }) or any good in runs {
       any bad in runs {
         good.revision == bad.revision and passed_in(good, test) and failed_in(bad, test)
       }
