@@ -16,15 +16,17 @@
 5. Failures share a group only if their messages differ in nothing but numbers, times and temporary
    paths.
 6. A report that can't be read is never left out silently.
+7. A pass beside a failure of the same name, in one run, is never by itself a reason to call a test
+   erratic.
+8. The order of the cases within a run changes no verdict.
 
 ## Other rules
 - A group has failures of one kind, so one message can head up to three groups.
 - A test is known by its suites, its class and its name. Renaming any of them makes another test.
-- Cases with the same name in one report are attempts at one test. Each that fails is a failure in
-  the total, and a pass beside a failure makes the test erratic.
 - An `<error>` is a failure, even outside any test, and so is a case that's both failed and skipped.
   The total counts the cases, and ignores the numbers that a report declares.
-- Surefire's `<flakyFailure>` makes a test erratic, and isn't a failure in the total.
+- Surefire's `<flakyFailure>` makes a test erratic, whatever other cases have its name, and isn't a
+  failure in the total.
 - Revisions are compared as they're written, so a short hash isn't its long one. The `revision`
   property wins over the name, and a run whose properties disagree is left out.
 - A timestamp with no zone is in UTC.

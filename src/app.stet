@@ -98,8 +98,8 @@ pub fn App.show_tab(edit self, tab: Tab) {
 pub fn App.open_failure(edit self) {
   case = @groups()[@row].cases[@group_row else panic("a group is open")]
   test = @run().cases[case].test
-  earlier_attempts = @run().cases[..case].count(each => each.test == test)
-  @test = OpenTest.new(@timeline_of(test), earlier_attempts)
+  earlier_cases = @run().cases[..case].count(each => each.test == test)
+  @test = OpenTest.new(@timeline_of(test), earlier_cases)
 }
 
 // Opens a test that didn't fail in this run, at its latest failure.

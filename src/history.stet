@@ -1,9 +1,12 @@
-// Judges one test by its history, which is its attempts up to the end of the run being looked at,
+// Judges one test by its history, which is its result in each run up to the one being looked at,
 // oldest first. A run that the test is missing from adds nothing to it.
 import ./results { Outcome }
 
-// `run` is the run's position among all the runs.
-pub data Attempt { run: Size, revision: Text, outcome: Outcome }
+pub type Status = passed | skipped | failed
+
+// What all the cases of one name in a run come to. `run` is the run's position among all the runs.
+// `has_retry` says that the report marks one of them as having passed on a retry.
+pub data RunResult { run: Size, revision: Text, status: Status, has_retry: Bool }
 
 // The kinds of failure, with the most urgent first.
 pub type Kind = new | longstanding | erratic
@@ -11,113 +14,132 @@ pub type Kind = new | longstanding | erratic
 // What became of a test that was failing, and isn't a failure in this run.
 pub type Fate = fixed | not_run | erratic_pass
 
-// These are for claims, so they don't use the code's `has_pass` and `has_failure`.
-pub spec fn is_pass(outcome: Outcome) -> Bool { outcome is :passed | :passed_on_retry(_) }
-pub spec fn is_failure(outcome: Outcome) -> Bool { outcome is :failed(_) | :passed_on_retry(_) }
+// Adds a case to its run's result. The runs have to come oldest first.
+pub fn record(edit history: List<RunResult>, run: Size, revision: Str, outcome: Outcome) {
+  if history.last()?.run != run {
+    history.push(RunResult { run, revision, status: :passed, has_retry: false })
+  }
 
-spec fn went_both_ways_on(history: [Attempt], revision: Str) -> Bool {
-  (any attempt in history { attempt.revision == revision and is_pass(attempt.outcome) })
-    and any attempt in history { attempt.revision == revision and is_failure(attempt.outcome) }
+  edit entry = history[history.size - 1]
+  match outcome {
+    :passed => {}
+    :passed_on_retry(_) => entry.has_retry = true
+    :skipped => if entry.status != :failed { entry.status = :skipped }
+    :failed(_) => entry.status = :failed
+  }
 }
 
-pub spec fn went_both_ways(history: [Attempt]) -> Bool {
-  any attempt in history { went_both_ways_on(history, attempt.revision) }
+// A marked retry is both a failure and a pass.
+pub fn RunResult.has_pass(self) -> Bool { @status == :passed or @has_retry }
+fn RunResult.has_failure(self) -> Bool { @status == :failed or @has_retry }
+
+// These are for claims, so they don't use the code's `has_pass` and `has_failure`.
+spec fn is_pass(entry: RunResult) -> Bool { entry.status == :passed or entry.has_retry }
+spec fn is_failure(entry: RunResult) -> Bool { entry.status == :failed or entry.has_retry }
+
+spec fn went_both_ways_on(history: [RunResult], revision: Str) -> Bool {
+  (any entry in history { entry.revision == revision and is_pass(entry) })
+    and any entry in history { entry.revision == revision and is_failure(entry) }
+}
+
+pub spec fn went_both_ways(history: [RunResult]) -> Bool {
+  any entry in history { went_both_ways_on(history, entry.revision) }
 }
 
 // It failed on another revision, and hasn't passed since.
-pub spec fn was_already_broken(history: [Attempt], revision: Str) -> Bool {
+pub spec fn was_already_broken(history: [RunResult], revision: Str) -> Bool {
   any at in 0..history.size {
     history[at].revision != revision
-      and is_failure(history[at].outcome)
-      and every later in at..history.size { not is_pass(history[later].outcome) }
+      and is_failure(history[at])
+      and every later in at..history.size { not is_pass(history[later]) }
   }
 }
 
 // Returns the revision on which the test most recently failed, of those on which it also passed.
-pub fn erratic_revision(history: [Attempt]) -> Text? {
+pub fn erratic_revision(history: [RunResult]) -> Text? {
   claim (result is not none) == went_both_ways(history)
   claim if result is some(revision) { went_both_ways_on(history, revision) }
 
   var passed_on = Set<Text>()
-  for at, attempt in history {
+  for at, entry in history {
     invariant every done in 0..at {
-      if is_pass(history[done].outcome) { passed_on.has(history[done].revision) }
+      if is_pass(history[done]) { passed_on.has(history[done].revision) }
     }
 
-    if attempt.outcome.has_pass() { passed_on.add(attempt.revision) }
+    if entry.has_pass() { passed_on.add(entry.revision) }
   }
 
-  for attempt in reverse history {
-    if attempt.outcome.has_failure() and passed_on.has(attempt.revision) { return attempt.revision }
+  for entry in reverse history {
+    if entry.has_failure() and passed_on.has(entry.revision) { return entry.revision }
   }
 
   none
 }
 
 // Returns the first of the failures since the test last passed.
-pub fn failing_since(history: [Attempt]) -> Attempt? {
-  since_pass(history).first_where(attempt => attempt.outcome.has_failure())
+pub fn failing_since(history: [RunResult]) -> RunResult? {
+  since_pass(history).first_where(entry => entry.has_failure())
 }
 
-fn since_pass(history: [Attempt]) -> [Attempt] {
-  last_pass = history.find_last_where(attempt => attempt.outcome.has_pass()) else return history
+fn since_pass(history: [RunResult]) -> [RunResult] {
+  last_pass = history.find_last_where(entry => entry.has_pass()) else return history
   history[last_pass + 1..]
 }
 
 // Classifies a test that has just failed on `revision`.
-pub fn kind(history: [Attempt], revision: Str) -> Kind {
+pub fn kind(history: [RunResult], revision: Str) -> Kind {
   claim (result == :erratic) == went_both_ways(history)
   claim (result == :longstanding)
     == (not went_both_ways(history) and was_already_broken(history, revision))
 
   // Running a broken revision again and again doesn't make its failures look old.
-  claim if every attempt in history {
-    if is_failure(attempt.outcome) { attempt.revision == revision }
+  claim if every entry in history {
+    if is_failure(entry) { entry.revision == revision }
   } {
     result != :longstanding
   }
 
   if erratic_revision(history) is not none { return :erratic }
-  failed_elsewhere = since_pass(history)
-    .any(attempt => attempt.outcome.has_failure() and attempt.revision != revision)
+  failed_elsewhere =
+    since_pass(history).any(entry => entry.has_failure() and entry.revision != revision)
   if failed_elsewhere { :longstanding } else { :new }
 }
 
-// The test is in this run, and passed every time, without a retry.
-pub spec fn passed_cleanly(history: [Attempt], run: Int) -> Bool {
-  (any attempt in history { attempt.run == run }) and every attempt in history {
-    if attempt.run == run { attempt.outcome is :passed }
+// The test is in this run, and passed without a retry.
+pub spec fn passed_cleanly(history: [RunResult], run: Int) -> Bool {
+  (any entry in history { entry.run == run }) and every entry in history {
+    if entry.run == run { entry.status == :passed and not entry.has_retry }
   }
 }
 
 // Returns none for a test that fails in this run, and for one that there's nothing to say about.
-pub fn fate(history: [Attempt], run: Size, revision: Str) -> Fate? {
+pub fn fate(history: [RunResult], run: Size, revision: Str) -> Fate? {
   claim if result == :fixed { passed_cleanly(history, run) and not went_both_ways(history) }
   claim if result == :fixed {
-    any attempt in history { is_failure(attempt.outcome) }
+    any entry in history { is_failure(entry) }
   }
 
   claim if result == :erratic_pass { went_both_ways(history) }
 
   // A failing test can't drop out of sight by being removed.
-  claim if history.last() is some(last) and last.run != run and last.outcome is :failed(_) {
-    result == :not_run or any attempt in history { attempt.run == run }
+  claim if history.last() is some(last) and last.run != run and last.status == :failed {
+    result == :not_run or any entry in history { entry.run == run }
   }
 
-  if history.any(attempt => attempt.run == run and attempt.outcome is :failed(_)) { return none }
+  if history.any(entry => entry.run == run and entry.status == :failed) { return none }
 
-  has_run = history.any(attempt => attempt.run == run)
-    and not history.any(attempt => attempt.run == run and attempt.outcome is :skipped)
+  has_run = history.any(entry => entry.run == run)
+    and not history.any(entry => entry.run == run and entry.status == :skipped)
   if not has_run {
-    return if last_failed(history, attempt => attempt.run != run) { :not_run } else { none }
+    return if last_failed(history, entry => entry.run != run) { :not_run } else { none }
   }
 
   if erratic_revision(history) is not none { return :erratic_pass }
-  if last_failed(history, attempt => attempt.revision != revision) { :fixed } else { none }
+  if last_failed(history, entry => entry.revision != revision) { :fixed } else { none }
 }
 
-// Returns whether the last attempt that counts, and wasn't skipped, was a failure.
-fn last_failed(history: [Attempt], counts: fn(Attempt) -> Bool) -> Bool {
-  last = history.last_where(attempt => counts(attempt) and attempt.outcome is not :skipped)
-  last?.outcome is some(:failed(_))
+// Returns whether the last result that counts, and wasn't skipped, was a failure.
+fn last_failed(history: [RunResult], counts: fn(RunResult) -> Bool) -> Bool {
+  last = history.last_where(entry => counts(entry) and entry.status != :skipped)
+  last?.status == :failed
 }

@@ -1,14 +1,12 @@
 import ./helpers { outcome_of }
 
-// Each word is a run: a letter for its revision, and then a letter for each attempt's outcome.
+// Each word is a run: a letter for its revision, and then a letter for each case's outcome.
 // Returns what's said of the test in the last run.
 fn verdict(runs: Str) -> Text {
-  var history = List<Attempt>()
+  var history = List<RunResult>()
   words = runs.words().list()
   for run, word in words {
-    for letter in word[1..].bytes {
-      history.push(Attempt { run, revision: word[..1], outcome: outcome_of(letter) })
-    }
+    for letter in word[1..].bytes { record(edit history, run, word[..1], outcome_of(letter)) }
   }
 
   last = words[words.size - 1]
@@ -33,7 +31,7 @@ test "a failure that another revision had is longstanding, even across skips and
 }
 
 test "a pass and a failure on one revision make a test erratic" {
-  for runs in ["aP aF", "aPF", "aF aP bF", "aR bF", "aP bP aF", "aF aP bF cF"] {
+  for runs in ["aP aF", "aF aP bF", "aR bF", "aP bP aF", "aF aP bF cF"] {
     expect verdict(runs) == "erratic"
   }
 }
@@ -41,6 +39,10 @@ test "a pass and a failure on one revision make a test erratic" {
 test "coming and going across revisions doesn't, and nor does a skip" {
   expect verdict("aF bP cF dP eF") == "new"
   expect verdict("aS aF") == "new"
+}
+
+test "nor does a pass beside a failure in one run" {
+  expect verdict(each("aPF", "aFP", "aFSP")) == "new"
 }
 
 test "a test is fixed in the revision where it passes again" {

@@ -13,7 +13,7 @@ pub type Outcome =
   // It failed, and then passed when the runner tried it again. The run doesn't count it as failed.
   | passed_on_retry(Frozen<Problem>)
 
-// A run has several cases for one test if it ran that test several times.
+// A run can have several cases of one name, which may be retries or different tests.
 pub data Case { test: TestName, outcome: Outcome }
 
 pub data Run { name: Text, revision: Text, started: Moment? = none, cases: List<Case> }
@@ -23,8 +23,6 @@ pub const scope_separator = " › "
 pub fn TestName.in_full(self) -> Text {
   if @scope.is_empty() { @name } else { "{@scope}{scope_separator}{@name}" }
 }
-
-pub fn Outcome.has_pass(self) -> Bool { self is :passed | :passed_on_retry(_) }
 
 pub fn Outcome.has_failure(self) -> Bool { self is :failed(_) | :passed_on_retry(_) }
 

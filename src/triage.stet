@@ -2,9 +2,9 @@
 // one.
 part triage_terms
 
-import ./history { Attempt, Fate, Kind }
+import ./history { Fate, Kind, RunResult }
 import ./pattern { Pattern }
-import ./results { Outcome, Run, TestName }
+import ./results { Case, Run, TestName }
 
 // `cases` has the position of each of the group's failures among the run's cases.
 pub data Group { kind: Kind, cases: List<Size> }
@@ -12,7 +12,7 @@ pub data Group { kind: Kind, cases: List<Size> }
 // The groups are in order of kind, and then largest first.
 pub data Triage { groups: List<Group>, fates: Map<TestName, Fate> }
 
-type Histories = Map<TestName, List<Attempt>>
+type Histories = Map<TestName, List<RunResult>>
 
 data Failure { case: Size, kind: Kind, pattern: Pattern }
 
@@ -46,7 +46,7 @@ pub fn of(runs: [Run]) -> Triage {
   Triage { groups: group(classify(runs, histories)), fates: fates_of(runs, histories) }
 }
 
-pub fn history_of(runs: [Run], test: TestName) -> List<Attempt> {
+pub fn history_of(runs: [Run], test: TestName) -> List<RunResult> {
   histories_of(runs, Set.of([test])).get(test) else panic("each test asked for has a history")
 }
 
@@ -63,37 +63,19 @@ fn tests_that_failed(runs: [Run]) -> Set<TestName> {
 
 fn histories_of(runs: [Run], tests: Set<TestName>) -> Histories {
   require runs.size > 0
-  claim every test, attempts in result { is_faithful(runs, test, attempts) }
+  claim every test, past in result { is_faithful(runs, test, past) }
 
   var histories = Histories()
   for test in tests { histories[test] = [] }
 
   for at, run in runs {
-    invariant every test, attempts in histories {
-      every attempt in attempts { is_reported(runs, test, attempt) }
-    }
-
-    invariant if at > 0 {
-      every test, attempts in histories {
-        every case in runs[at - 1].cases {
-          if case.test == test { has_attempt(attempts, at - 1, case.outcome) }
-        }
-      }
-    }
+    invariant every test, past in histories { is_faithful_up_to(runs, at, 0, test, past) }
 
     for position, case in run.cases {
-      invariant every test, attempts in histories {
-        every attempt in attempts { is_reported(runs, test, attempt) }
-      }
+      invariant every test, past in histories { is_faithful_up_to(runs, at, position, test, past) }
 
-      invariant every test, attempts in histories {
-        every done in 0..position {
-          if run.cases[done].test == test { has_attempt(attempts, at, run.cases[done].outcome) }
-        }
-      }
-
-      if edit histories.get(case.test) is some(attempts) {
-        attempts.push(Attempt { run: at, revision: run.revision, outcome: case.outcome })
+      if edit histories.get(case.test) is some(past) {
+        history.record(edit past, at, run.revision, case.outcome)
       }
     }
   }
@@ -103,7 +85,7 @@ fn histories_of(runs: [Run], tests: Set<TestName>) -> Histories {
 
 fn classify(runs: [Run], histories: Histories) -> List<Failure> {
   proved require runs.size > 0
-  proved require every test, attempts in histories { is_faithful(runs, test, attempts) }
+  proved require every test, past in histories { is_faithful(runs, test, past) }
   spec now = runs[runs.size - 1]
   claim every failure in result {
     failure.case < now.cases.size and is_justified(runs, now.cases[failure.case].test, failure.kind)
@@ -120,8 +102,8 @@ fn classify(runs: [Run], histories: Histories) -> List<Failure> {
     invariant failures.size == run.cases[..at].count(each => each.outcome is :failed(_))
 
     :failed(problem) = case.outcome else continue
-    attempts = histories.get(case.test) else panic("each test that failed has a history")
-    kind = history.kind(attempts, run.revision)
+    past = histories.get(case.test) else panic("each test that failed has a history")
+    kind = history.kind(past, run.revision)
     failures.push(Failure { case: at, kind, pattern: pattern.of(problem.message) })
   }
 
@@ -166,13 +148,13 @@ fn group(failures: [Failure]) -> List<Group> {
 
 fn fates_of(runs: [Run], histories: Histories) -> Map<TestName, Fate> {
   proved require runs.size > 0
-  proved require every test, attempts in histories { is_faithful(runs, test, attempts) }
+  proved require every test, past in histories { is_faithful(runs, test, past) }
   claim every test, fate in result { is_earned(runs, test, fate) }
 
   last = runs.size - 1
   var fates = Map<TestName, Fate>()
-  for test, attempts in histories {
-    if history.fate(attempts, last, runs[last].revision) is some(fate) { fates[test] = fate }
+  for test, past in histories {
+    if history.fate(past, last, runs[last].revision) is some(fate) { fates[test] = fate }
   }
 
   fates

@@ -55,22 +55,56 @@ spec fn is_earned(runs: [Run], test: TestName, fate: Fate) -> Bool {
   }
 }
 
-spec fn is_reported(runs: [Run], test: TestName, attempt: Attempt) -> Bool {
-  attempt.run < runs.size
-    and attempt.revision == runs[attempt.run].revision
-    and any case in runs[attempt.run].cases {
-      case.test == test and case.outcome == attempt.outcome
+// The entry is the one result of the test's cases among the first `end` of the run's.
+spec fn sums_up(entry: RunResult, run: Run, end: Int, test: TestName) -> Bool {
+  cases = run.cases.first_items(max(end, 0))
+  has_failed = any case in cases { case.test == test and case.outcome is :failed(_) }
+  has_skipped = any case in cases { case.test == test and case.outcome is :skipped }
+  has_retry = any case in cases { case.test == test and case.outcome is :passed_on_retry(_) }
+
+  entry.revision == run.revision
+    and (any case in cases { case.test == test })
+    and (entry.status == :failed) == has_failed
+    and (entry.status == :passed) == (not has_failed and not has_skipped)
+    and entry.has_retry == has_retry
+}
+
+// How many of a run's cases come before the one at `position` in the run `at`.
+spec fn cases_before(runs: [Run], at: Int, position: Int, run: Int) -> Int {
+  if 0 <= run < min(at, runs.size) {
+    runs[run].cases.size
+  } else if run == at {
+    position
+  } else {
+    0
+  }
+}
+
+// As `is_faithful`, for the cases before the one at `position` in the run `at`.
+spec fn is_faithful_up_to(
+  runs: [Run],
+  at: Int,
+  position: Int,
+  test: TestName,
+  past: [RunResult],
+) -> Bool {
+  (every entry in past {
+    entry.run < runs.size
+      and sums_up(entry, runs[entry.run], cases_before(runs, at, position, entry.run), test)
+  })
+    and (every later in 0..past.size {
+      every earlier in 0..later { past[earlier].run < past[later].run }
+    })
+    and every run in 0..runs.size {
+      every each, case in runs[run].cases {
+        if case.test == test and each < cases_before(runs, at, position, run) {
+          any entry in past { entry.run == run }
+        }
+      }
     }
 }
 
-spec fn has_attempt(attempts: [Attempt], run: Int, outcome: Outcome) -> Bool {
-  any attempt in attempts { attempt.run == run and attempt.outcome == outcome }
-}
-
-// The attempts have nothing that the runs lack, and leave nothing of the last run out.
-spec fn is_faithful(runs: [Run], test: TestName, attempts: [Attempt]) -> Bool {
-  (every attempt in attempts { is_reported(runs, test, attempt) })
-    and every case in runs[runs.size - 1].cases {
-      if case.test == test { has_attempt(attempts, runs.size - 1, case.outcome) }
-    }
+// The history has the result of each run that the test is in, oldest first, and nothing else.
+spec fn is_faithful(runs: [Run], test: TestName, past: [RunResult]) -> Bool {
+  is_faithful_up_to(runs, runs.size, 0, test, past)
 }
