@@ -197,6 +197,26 @@ test "a name is fixed only once all of its cases pass" {
   }
 }
 
+test "a name that has lost a case since it failed isn't fixed" {
+  screen =
+    screen_of(each("aFP bP", "aFF bP", "aFS bP", "aFP b cS dP", "aFP bP bP", "aFP bPP bP"), "3\r")
+  expect screen.contains("Fixed (0) 3 Not run (1) 4 Erratic passes (0)")
+  expect screen.contains("Not fixed: it has fewer cases than when it failed in 1, on revision a.")
+}
+
+test "cases are counted against the run where the name last failed" {
+  for runs in ["aF bPP", "aFP bP bPP", "aFPP bFP cPP", "aFPP aFP bPP", "aF bSS cP"] {
+    expect screen_of(runs).contains("Fixed (1) 3 Not run (0) 4 Erratic passes (0)")
+  }
+}
+
+test "losing a case matters only to a name that would count as fixed" {
+  expect screen_of("aPP bP").contains("Fixed (0) 3 Not run (0) 4 Erratic passes (0)")
+  expect screen_of("aFP bP cP").contains("Fixed (0) 3 Not run (0) 4 Erratic passes (0)")
+  expect screen_of("aFP aP").contains("Fixed (0) 3 Not run (0) 4 Erratic passes (1)")
+  expect screen_of("aFP bS", "3\r").contains("Not fixed: it was failing, and is skipped or missing")
+}
+
 test "a run can be chosen from the list, which also says why a report was left out" {
   expect selection_after("[5") == "build-100 9d02f6a 2027-01-05 11:05 6 14"
   expect screen_after("5jj\r") == screen_after("[[")
