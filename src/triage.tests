@@ -101,7 +101,10 @@ fn model_fate(earlier: [Sketch], now: Sketch, test: Three) -> Fate? {
 
   if model_kind(earlier + [now], test) == :erratic { return :erratic_pass }
   last_elsewhere = try decided.last_where(run => run.revision != now.revision)
-  if last_elsewhere.fails_test(test) { :fixed } else { none }
+  if not last_elsewhere.fails_test(test) { return none }
+
+  last_failure = earlier.last_where(run => run.fails_test(test)) else panic("it has failed")
+  if now.endings(test).size < last_failure.endings(test).size { :not_run } else { :fixed }
 }
 
 test "fates agree with a plain model" (earlier: List<Sketch>, now: Sketch) {

@@ -44,12 +44,24 @@ spec fn is_justified(runs: [Run], test: TestName, kind: Kind) -> Bool {
   }
 }
 
+spec fn case_count(cases: [Case], test: TestName) -> Int { cases.count(case => case.test == test) }
+
+// The last run has at least as many cases of the test as the run where it last failed.
+spec fn kept_its_cases(runs: [Run], test: TestName) -> Bool {
+  every at, run in runs {
+    if failed_in(run, test)
+        and every later in at + 1..runs.size { not failed_in(runs[later], test) } {
+      case_count(runs[runs.size - 1].cases, test) >= case_count(run.cases, test)
+    }
+  }
+}
+
 // The reports bear out this fate.
 spec fn is_earned(runs: [Run], test: TestName, fate: Fate) -> Bool {
   match fate {
-    :fixed => passed_in(runs[runs.size - 1], test) and every case in runs[runs.size - 1].cases {
-      if case.test == test { case.outcome is :passed }
-    }
+    :fixed => passed_in(runs[runs.size - 1], test)
+      and not retried_in(runs[runs.size - 1], test)
+      and kept_its_cases(runs, test)
     :erratic_pass => is_justified(runs, test, :erratic)
     :not_run => true
   }
