@@ -23,6 +23,9 @@
 ## Other rules
 - A group has failures of one kind, so one message can head up to three groups.
 - A test is known by its suites, its class and its name. Renaming any of them makes another test.
+- A pass with fewer cases than the last failure is listed under Not run, and its page names that
+  failure's run. To later runs it's still a pass, so the next revision doesn't list the name, and a
+  failure there is new.
 - An `<error>` is a failure, even outside any test, and so is a case that's both failed and skipped.
   The total counts the cases, and ignores the numbers that a report declares.
 - Surefire's `<flakyFailure>` makes a test erratic, whatever other cases have its name, and isn't a

@@ -6,7 +6,7 @@ pub type Status = passed | skipped | failed
 
 // What all the cases of one name in a run come to. `run` is the run's position among all the runs.
 // `has_retry` says that the report marks one of them as having passed on a retry.
-pub data RunResult { run: Size, revision: Text, status: Status, has_retry: Bool }
+pub data RunResult { run: Size, revision: Text, status: Status, has_retry: Bool, case_count: Size }
 
 // The kinds of failure, with the most urgent first.
 pub type Kind = new | longstanding | erratic
@@ -17,10 +17,11 @@ pub type Fate = fixed | not_run | erratic_pass
 // Adds a case to its run's result. The runs have to come oldest first.
 pub fn record(edit history: List<RunResult>, run: Size, revision: Str, outcome: Outcome) {
   if history.last()?.run != run {
-    history.push(RunResult { run, revision, status: :passed, has_retry: false })
+    history.push(RunResult { run, revision, status: :passed, has_retry: false, case_count: 0 })
   }
 
   edit entry = history[history.size - 1]
+  entry.case_count += 1
   match outcome {
     :passed => {}
     :passed_on_retry(_) => entry.has_retry = true
@@ -107,9 +108,7 @@ pub fn kind(history: [RunResult], revision: Str) -> Kind {
 
 // The test is in this run, and passed without a retry.
 pub spec fn passed_cleanly(history: [RunResult], run: Int) -> Bool {
-  (any entry in history { entry.run == run }) and every entry in history {
-    if entry.run == run { entry.status == :passed and not entry.has_retry }
-  }
+  history.last() is some(last) and last.run == run and last.status == :passed and not last.has_retry
 }
 
 // Returns none for a test that fails in this run, and for one that there's nothing to say about.
@@ -126,20 +125,25 @@ pub fn fate(history: [RunResult], run: Size, revision: Str) -> Fate? {
     result == :not_run or any entry in history { entry.run == run }
   }
 
-  if history.any(entry => entry.run == run and entry.status == :failed) { return none }
-
-  has_run = history.any(entry => entry.run == run)
-    and not history.any(entry => entry.run == run and entry.status == :skipped)
-  if not has_run {
-    return if last_failed(history, entry => entry.run != run) { :not_run } else { none }
+  latest = try history.last()
+  if latest.run != run or latest.status == :skipped {
+    return if standing_failure(history, entry => entry.run != run) is none {
+      none
+    } else {
+      :not_run
+    }
   }
 
+  if latest.status == :failed { return none }
   if erratic_revision(history) is not none { return :erratic_pass }
-  if last_failed(history, entry => entry.revision != revision) { :fixed } else { none }
+
+  // With fewer cases, the one that failed may have been dropped.
+  failure = try standing_failure(history, entry => entry.revision != revision)
+  if latest.case_count < failure.case_count { :not_run } else { :fixed }
 }
 
-// Returns whether the last result that counts, and wasn't skipped, was a failure.
-fn last_failed(history: [RunResult], counts: fn(RunResult) -> Bool) -> Bool {
-  last = history.last_where(entry => counts(entry) and entry.status != :skipped)
-  last?.status == :failed
+// Returns the last result that counts and wasn't skipped, if that's a failure.
+fn standing_failure(history: [RunResult], counts: fn(RunResult) -> Bool) -> RunResult? {
+  last = try history.last_where(entry => counts(entry) and entry.status != :skipped)
+  if last.status == :failed { last } else { none }
 }

@@ -26,6 +26,7 @@ fn verdict(runs: [Run], past: [RunResult]) -> Text {
   if not past.any(each => each.run == now and each.status == :failed) {
     return match (history.fate(past, now, runs[now].revision) else return "It didn't fail.") {
       :fixed => "Fixed: it was failing, and passes on this revision."
+      :not_run if past[past.size - 1].status == :passed => "Not fixed: {fewer_cases(runs, past)}."
       :not_run => "Not fixed: it was failing, and is skipped or missing in this run."
       :erratic_pass => "Passed, but erratic: {both_ways(past)}."
     }
@@ -50,6 +51,11 @@ fn both_ways(past: [RunResult]) -> Text {
 fn failing_since(runs: [Run], past: [RunResult]) -> Text {
   first = history.failing_since(past) else panic("it has failed since it last passed")
   "it hasn't passed since it failed in {place(runs, first)}"
+}
+
+fn fewer_cases(runs: [Run], past: [RunResult]) -> Text {
+  failure = past.last_where(each => each.status == :failed) else panic("it was failing")
+  "it has fewer cases than when it failed in {place(runs, failure)}"
 }
 
 fn place(runs: [Run], found: RunResult) -> Text {

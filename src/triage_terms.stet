@@ -79,6 +79,7 @@ spec fn sums_up(entry: RunResult, run: Run, end: Int, test: TestName) -> Bool {
     and (entry.status == :failed) == has_failed
     and (entry.status == :passed) == (not has_failed and not has_skipped)
     and entry.has_retry == has_retry
+    and entry.case_count == case_count(cases, test)
 }
 
 // How many of a run's cases come before the one at `position` in the run `at`.

@@ -62,7 +62,7 @@ fn heading(app: App) {
 
 table fate_words(fate: Fate) -> (Str, Str) {
   :fixed        => ("Fixed", "were failing, and pass on this revision")
-  :not_run      => ("Not run", "were failing, and are skipped or missing in this run")
+  :not_run      => ("Not run", "were failing, and are skipped or missing in this run, or lost a case")
   :erratic_pass => ("Erratic passes", "passed, but have both passed and failed on one revision")
 }
 

@@ -143,6 +143,7 @@ test "fixed tests are kept apart from those that were skipped, dropped or lucky"
   expect screen_after("").contains("2 Fixed (1) 3 Not run (2) 4 Erratic passes (1)")
   expect screen_after("2").contains("revision:\nremovesAnItem shop.CartTest\n\n")
   expect screen_after("3").contains("importsOldOrders shop.OrderStoreTest\nemailsTheReceipt")
+  expect screen_after("3").contains("are skipped or missing in this run, or lost a case:\n")
   expect screen_after("4").contains("refunds shop.PaymentTest")
   expect screen_after("2[").contains("pass on this revision:\nNone.")
 }
