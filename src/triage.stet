@@ -42,6 +42,10 @@ pub fn of(runs: [Run]) -> Triage {
     every group in result.groups { group.kind != :erratic }
   }
 
+  prove if nothing_ran_again(runs) {
+    every test: TestName { not is_justified(runs, test, :erratic) }
+  }
+
   histories = histories_of(runs, tests_that_failed(runs))
   Triage { groups: group(classify(runs, histories)), fates: fates_of(runs, histories) }
 }
@@ -74,8 +78,15 @@ fn histories_of(runs: [Run], tests: Set<TestName>) -> Histories {
     for position, case in run.cases {
       invariant every test, past in histories { is_faithful_up_to(runs, at, position, test, past) }
 
+      // This case is no part of another test's history.
+      prove every test, past in histories {
+        if test != case.test { is_faithful_up_to(runs, at, position + 1, test, past) }
+      }
+
       if edit histories.get(case.test) is some(past) {
         history.record(edit past, at, run.revision, case.outcome)
+        prove sums_up(past[past.size - 1], run, position + 1, case.test)
+        prove is_faithful_up_to(runs, at, position + 1, case.test, past)
       }
     }
   }
@@ -115,6 +126,10 @@ fn group(failures: [Failure]) -> List<Group> {
     every case in each.cases {
       any failure in failures { failure.case == case and failure.kind == each.kind }
     }
+  }
+
+  claim every each in result {
+    any failure in failures { failure.kind == each.kind }
   }
 
   claim result.sum(each => each.cases.size) == failures.size
