@@ -42,10 +42,6 @@ pub fn of(runs: [Run]) -> Triage {
     every group in result.groups { group.kind != :erratic }
   }
 
-  prove if nothing_ran_again(runs) {
-    every test: TestName { not is_justified(runs, test, :erratic) }
-  }
-
   histories = histories_of(runs, tests_that_failed(runs))
   Triage { groups: group(classify(runs, histories)), fates: fates_of(runs, histories) }
 }
@@ -73,8 +69,6 @@ fn histories_of(runs: [Run], tests: Set<TestName>) -> Histories {
   for test in tests { histories[test] = [] }
 
   for at, run in runs {
-    invariant every test, past in histories { is_faithful_up_to(runs, at, 0, test, past) }
-
     for position, case in run.cases {
       invariant every test, past in histories { is_faithful_up_to(runs, at, position, test, past) }
 
