@@ -1,12 +1,7 @@
 # Notes
 
 ## Open questions
-- **Does a test stay erratic?** The spec says when a test may be called erratic, and not when that
-  wears off. Here it's erratic for as long as the folder holds a revision on which it both passed
-  and failed, so a real break in such a test is listed as erratic. Its page names that revision.
-- **How old is longstanding?** Here it's a failure that another revision already had, with no pass
-  since. Running the same revision again doesn't make a new failure old.
-- **Which report format?** The spec names none. Here it's JUnit XML, which most test runners write.
+None.
 
 ## Rules that must always hold
 1. A test is called erratic only if it both passed and failed on the same revision.
@@ -21,8 +16,12 @@
 8. The order of the cases within a run changes no verdict.
 
 ## Other rules
+- A test stays erratic for as long as the folder holds the evidence, so a later break in it is
+  listed as erratic. Its page names the revision on which it went both ways.
 - A group has failures of one kind, so one message can head up to three groups.
 - A test is known by its suites, its class and its name. Renaming any of them makes another test.
+- A skipped result is passed over in looking for a test's last result. So a failure whose earlier
+  results were all skipped is new, and its page says that no other revision has a result for it.
 - A pass with fewer cases than the last failure is listed under Not run, and its page names that
   failure's run. To later runs it's still a pass, so the next revision doesn't list the name, and a
   failure there is new.
