@@ -1,6 +1,6 @@
 // Sorts and groups the failures of a run. Each function takes the runs up to and including that
 // one.
-part triage_terms
+part triage_terms, triage_lemmas
 
 import ./history { Fate, Kind, RunResult }
 import ./pattern { Pattern }
@@ -28,10 +28,17 @@ pub fn of(runs: [Run]) -> Triage {
   claim result.groups.sum(group => group.cases.size)
     == now.cases.count(case => case.outcome is :failed(_))
 
-  // No test is called erratic, longstanding or fixed unless the reports bear that out.
+  // Each failure is of the one kind that the reports bear out.
   claim every group in result.groups {
     every at in group.cases {
       at < now.cases.size and is_justified(runs, now.cases[at].test, group.kind)
+    }
+  }
+
+  // However often a test failed before its last pass, a fresh break isn't passed off as old.
+  claim every group in result.groups {
+    every at in group.cases {
+      if was_just_broken(runs, now.cases[at].test) { group.kind != :longstanding }
     }
   }
 
@@ -108,11 +115,21 @@ fn classify(runs: [Run], histories: Histories) -> List<Failure> {
 
     :failed(problem) = case.outcome else continue
     past = histories.get(case.test) else panic("each test that failed has a history")
-    kind = history.kind(past, run.revision)
+    kind = kind_of(runs, case.test, past)
     failures.push(Failure { case: at, kind, pattern: pattern.of(problem.message) })
   }
 
   failures
+}
+
+fn kind_of(runs: [Run], test: TestName, past: [RunResult]) -> Kind {
+  proved require runs.size > 0 and is_faithful(runs, test, past)
+  claim is_justified(runs, test, result)
+
+  proof faithful_mirrors(runs, test, past)
+  proof erratic_by_history(runs, test, past)
+  proof already_broken_by_history(runs, test, past)
+  history.kind(past, runs[runs.size - 1].revision)
 }
 
 fn group(failures: [Failure]) -> List<Group> {

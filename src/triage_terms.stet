@@ -29,17 +29,43 @@ spec fn nothing_ran_again(runs: [Run]) -> Bool {
   }
 }
 
-// The reports bear out this kind of failure.
+// A report marks a retry of the test, or it has a passing run and a failing run of one revision.
+spec fn is_erratic(runs: [Run], test: TestName) -> Bool {
+  (any run in runs { retried_in(run, test) }) or any good in runs {
+    any bad in runs {
+      good.revision == bad.revision and passed_in(good, test) and failed_in(bad, test)
+    }
+  }
+}
+
+// The test failed in the run `at`, and hasn't passed since.
+spec fn is_broken_since(runs: [Run], test: TestName, at: Int) -> Bool {
+  0 <= at < runs.size
+    and failed_in(runs[at], test)
+    and every later in at..runs.size { not passed_in(runs[later], test) }
+}
+
+// It failed on a revision other than the last run's, and hasn't passed since.
+spec fn was_already_broken(runs: [Run], test: TestName) -> Bool {
+  any at, run in runs {
+    run.revision != runs[runs.size - 1].revision and is_broken_since(runs, test, at)
+  }
+}
+
+// A failure of the test in the last run is of this kind. Exactly one kind is justified.
 spec fn is_justified(runs: [Run], test: TestName, kind: Kind) -> Bool {
   match kind {
-    :new => true
-    :longstanding => any run in runs {
-      run.revision != runs[runs.size - 1].revision and failed_in(run, test)
-    }
-    :erratic => (any run in runs { retried_in(run, test) }) or any good in runs {
-      any bad in runs {
-        good.revision == bad.revision and passed_in(good, test) and failed_in(bad, test)
-      }
+    :new => not is_erratic(runs, test) and not was_already_broken(runs, test)
+    :longstanding => not is_erratic(runs, test) and was_already_broken(runs, test)
+    :erratic => is_erratic(runs, test)
+  }
+}
+
+// The test passed in some run, and only the last run's revision has failed it since.
+spec fn was_just_broken(runs: [Run], test: TestName) -> Bool {
+  any at, run in runs {
+    passed_in(run, test) and every later in at..runs.size {
+      if failed_in(runs[later], test) { runs[later].revision == runs[runs.size - 1].revision }
     }
   }
 }
