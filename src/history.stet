@@ -111,6 +111,43 @@ pub spec fn passed_cleanly(history: [RunResult], run: Int) -> Bool {
   history.last() is some(last) and last.run == run and last.status == :passed and not last.has_retry
 }
 
+pub spec fn has_status(history: [RunResult], run: Int, status: Status) -> Bool {
+  history.last() is some(last) and last.run == run and last.status == status
+}
+
+// Only the last entry can be of this run, and then it has the run's revision.
+pub spec fn ends_by(history: [RunResult], run: Int, revision: Str) -> Bool {
+  every at, entry in history {
+    if entry.run == run { at == history.size - 1 and entry.revision == revision }
+  }
+}
+
+// Skips aside, its last result is a failure.
+pub spec fn is_failing(history: [RunResult]) -> Bool {
+  any at, entry in history {
+    entry.status == :failed and every later in at..history.size { history[later].status != :passed }
+  }
+}
+
+// Skips aside, its last result on another revision is a failure.
+pub spec fn was_failing_elsewhere(history: [RunResult], revision: Str) -> Bool {
+  any at, entry in history {
+    entry.revision != revision and entry.status == :failed and every later in at..history.size {
+      if history[later].status == :passed { history[later].revision == revision }
+    }
+  }
+}
+
+// Its latest result has at least as many cases as its last failure.
+pub spec fn kept_its_cases(history: [RunResult]) -> Bool {
+  every at, entry in history {
+    if entry.status == :failed
+        and every later in at + 1..history.size { history[later].status != :failed } {
+      history[history.size - 1].case_count >= entry.case_count
+    }
+  }
+}
+
 // Returns none for a test that fails in this run, and for one that there's nothing to say about.
 pub fn fate(history: [RunResult], run: Size, revision: Str) -> Fate? {
   claim if result == :fixed { passed_cleanly(history, run) and not went_both_ways(history) }
@@ -123,6 +160,18 @@ pub fn fate(history: [RunResult], run: Size, revision: Str) -> Fate? {
   // A failing test can't drop out of sight by being removed.
   claim if history.last() is some(last) and last.run != run and last.status == :failed {
     result == :not_run or any entry in history { entry.run == run }
+  }
+
+  // For a history that ends by this run, and has it just once, the answer is exact.
+  spec passes = has_status(history, run, :passed)
+  spec passes_again =
+    passes and not went_both_ways(history) and was_failing_elsewhere(history, revision)
+  claim if ends_by(history, run, revision) {
+    (result == :erratic_pass) == (passes and went_both_ways(history))
+      and (result == :fixed) == (passes_again and kept_its_cases(history))
+      and (result == :not_run)
+        == ((is_failing(history) and not has_status(history, run, :failed))
+          or (passes_again and not kept_its_cases(history)))
   }
 
   latest = try history.last()

@@ -42,7 +42,26 @@ pub fn of(runs: [Run]) -> Triage {
     }
   }
 
-  claim every test, fate in result.fates { is_earned(runs, test, fate) }
+  // A test is listed under a fate just when it has earned it.
+  claim every test: TestName { is_fate(runs, test, result.fates.get(test)) }
+
+  // A test that's skipped or missing never counts as fixed, and nor does one that needed a retry.
+  claim every test, fate in result.fates {
+    if fate == :fixed {
+      (any case in now.cases { case.test == test }) and every case in now.cases {
+        if case.test == test { case.outcome is :passed }
+      }
+    }
+  }
+
+  // Until it passes, a test that failed stays in sight, as a failure or under Not run.
+  claim every test: TestName {
+    every at in 0..runs.size {
+      if is_broken_since(runs, test, at) {
+        failed_in(now, test) or result.fates.get(test) == :not_run
+      }
+    }
+  }
 
   // Whatever tests share a name, a break isn't passed off as erratic when nothing was run again.
   claim if nothing_ran_again(runs) {
@@ -58,6 +77,12 @@ pub fn history_of(runs: [Run], test: TestName) -> List<RunResult> {
 }
 
 fn tests_that_failed(runs: [Run]) -> Set<TestName> {
+  claim every run in runs {
+    every case in run.cases {
+      if case.outcome is :failed(_) | :passed_on_retry(_) { result.has(case.test) }
+    }
+  }
+
   var tests = Set<TestName>()
   for run in runs {
     for case in run.cases {
@@ -71,6 +96,7 @@ fn tests_that_failed(runs: [Run]) -> Set<TestName> {
 fn histories_of(runs: [Run], tests: Set<TestName>) -> Histories {
   require runs.size > 0
   claim every test, past in result { is_faithful(runs, test, past) }
+  claim every test in tests { result.has(test) }
 
   var histories = Histories()
   for test in tests { histories[test] = [] }
@@ -175,13 +201,39 @@ fn group(failures: [Failure]) -> List<Group> {
 fn fates_of(runs: [Run], histories: Histories) -> Map<TestName, Fate> {
   proved require runs.size > 0
   proved require every test, past in histories { is_faithful(runs, test, past) }
-  claim every test, fate in result { is_earned(runs, test, fate) }
+  proved require every test: TestName {
+    if ever_failed(runs, test) { histories.has(test) }
+  }
 
-  last = runs.size - 1
+  claim every test: TestName { is_fate(runs, test, result.get(test)) }
+
   var fates = Map<TestName, Fate>()
   for test, past in histories {
-    if history.fate(past, last, runs[last].revision) is some(fate) { fates[test] = fate }
+    invariant every each, _ in fates { histories.has(each) and not _rest.has(each) }
+    invariant every each, _ in histories {
+      if not _rest.has(each) { is_fate(runs, each, fates.get(each)) }
+    }
+
+    if fate_of(runs, test, past) is some(fate) { fates[test] = fate }
+  }
+
+  prove every test: TestName {
+    if not ever_failed(runs, test) { is_fate(runs, test, none) }
   }
 
   fates
+}
+
+fn fate_of(runs: [Run], test: TestName, past: [RunResult]) -> Fate? {
+  proved require runs.size > 0 and is_faithful(runs, test, past)
+  claim is_fate(runs, test, result)
+
+  proof faithful_mirrors(runs, test, past)
+  proof erratic_by_history(runs, test, past)
+  proof passed_by_history(runs, test, past)
+  proof dropped_out_by_history(runs, test, past)
+  proof failing_elsewhere_by_history(runs, test, past)
+  proof kept_cases_by_history(runs, test, past)
+  last = runs.size - 1
+  history.fate(past, last, runs[last].revision)
 }

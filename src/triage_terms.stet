@@ -82,15 +82,48 @@ spec fn kept_its_cases(runs: [Run], test: TestName) -> Bool {
   }
 }
 
-// The reports bear out this fate.
+// The test's last result on a revision other than the last run's was a failure. Skips don't count.
+spec fn was_failing_elsewhere(runs: [Run], test: TestName) -> Bool {
+  revision = runs[runs.size - 1].revision
+  any at, run in runs {
+    run.revision != revision and failed_in(run, test) and every later in at..runs.size {
+      if passed_in(runs[later], test) { runs[later].revision == revision }
+    }
+  }
+}
+
+// The test would be fixed, if it had kept its cases.
+spec fn passes_again(runs: [Run], test: TestName) -> Bool {
+  passed_in(runs[runs.size - 1], test)
+    and not is_erratic(runs, test)
+    and was_failing_elsewhere(runs, test)
+}
+
+// The test's last result was a failure, and it's skipped or missing in the last run.
+spec fn dropped_out(runs: [Run], test: TestName) -> Bool {
+  not failed_in(runs[runs.size - 1], test)
+    and any at in 0..runs.size { is_broken_since(runs, test, at) }
+}
+
+// The reports bear out this fate. At most one is earned.
 spec fn is_earned(runs: [Run], test: TestName, fate: Fate) -> Bool {
   match fate {
-    :fixed => passed_in(runs[runs.size - 1], test)
-      and not retried_in(runs[runs.size - 1], test)
-      and kept_its_cases(runs, test)
-    :erratic_pass => is_justified(runs, test, :erratic)
-    :not_run => true
+    :fixed => passes_again(runs, test) and kept_its_cases(runs, test)
+    :not_run =>
+      dropped_out(runs, test) or (passes_again(runs, test) and not kept_its_cases(runs, test))
+    :erratic_pass => passed_in(runs[runs.size - 1], test) and is_erratic(runs, test)
   }
+}
+
+// This is the test's fate, or it's none and the test has earned none.
+spec fn is_fate(runs: [Run], test: TestName, fate: Fate?) -> Bool {
+  (fate == :fixed) == is_earned(runs, test, :fixed)
+    and (fate == :not_run) == is_earned(runs, test, :not_run)
+    and (fate == :erratic_pass) == is_earned(runs, test, :erratic_pass)
+}
+
+spec fn ever_failed(runs: [Run], test: TestName) -> Bool {
+  any run in runs { failed_in(run, test) or retried_in(run, test) }
 }
 
 // The entry is the one result of the test's cases among the first `end` of the run's.
