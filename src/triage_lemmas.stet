@@ -1,4 +1,5 @@
-// A test's history says the same of it as the runs do. None of this is built.
+// The lemmas behind triage's claims. Most show that a test's history says the same of it as the
+// runs do. None of this is built.
 part of triage
 
 // As `is_faithful`, in terms of whole runs.
@@ -63,4 +64,63 @@ proof fn kept_cases_by_history(runs: [Run], test: TestName, past: [RunResult]) {
   claim if passed_in(runs[runs.size - 1], test) {
     history.kept_its_cases(past) == kept_its_cases(runs, test)
   }
+}
+
+// The runs are the same, but for the order of the cases within each.
+spec fn is_shuffle(shuffled: [Run], runs: [Run]) -> Bool {
+  shuffled.size == runs.size and every at, run in runs {
+    shuffled[at].revision == run.revision and is_permutation(shuffled[at].cases, run.cases)
+  }
+}
+
+proof fn shuffle_has_the_same_result(run: Run, shuffled: Run, test: TestName) {
+  require is_permutation(shuffled.cases, run.cases)
+  claim passed_in(shuffled, test) == passed_in(run, test)
+  claim failed_in(shuffled, test) == failed_in(run, test)
+  claim retried_in(shuffled, test) == retried_in(run, test)
+  claim case_count(shuffled.cases, test) == case_count(run.cases, test)
+}
+
+proof fn shuffle_earns_the_same(runs: [Run], shuffled: [Run], test: TestName) {
+  require runs.size > 0 and is_shuffle(shuffled, runs)
+  claim every kind: Kind {
+    is_justified(shuffled, test, kind) == is_justified(runs, test, kind)
+  }
+
+  claim every fate: Fate {
+    is_earned(shuffled, test, fate) == is_earned(runs, test, fate)
+  }
+
+  prove every at, run in runs {
+    passed_in(shuffled[at], test) == passed_in(run, test)
+      and failed_in(shuffled[at], test) == failed_in(run, test)
+      and retried_in(shuffled[at], test) == retried_in(run, test)
+      and case_count(shuffled[at].cases, test) == case_count(run.cases, test)
+  } by {
+    shuffle_has_the_same_result(run, shuffled[at], test)
+  }
+}
+
+// One of the test's failures in this run is in a group of this kind.
+spec fn is_called(sorted: Triage, run: Run, test: TestName, kind: Kind) -> Bool {
+  any each in sorted.groups {
+    each.kind == kind
+      and any at in each.cases { at < run.cases.size and run.cases[at].test == test }
+  }
+}
+
+// The order of the cases within a run changes no verdict.
+pub proof fn order_is_ignored(runs: [Run], shuffled: [Run], test: TestName, a: Kind, b: Kind) {
+  require runs.size > 0 and is_shuffle(shuffled, runs)
+
+  spec last = runs.size - 1
+  claim if of(runs) returns one and of(shuffled) returns other {
+    one.fates.get(test) == other.fates.get(test)
+  }
+
+  claim if of(runs) returns one and of(shuffled) returns other {
+    if is_called(one, runs[last], test, a) and is_called(other, shuffled[last], test, b) { a == b }
+  }
+
+  shuffle_earns_the_same(runs, shuffled, test)
 }
