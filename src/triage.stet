@@ -28,6 +28,21 @@ pub fn of(runs: [Run]) -> Triage {
   claim result.groups.sum(group => group.cases.size)
     == now.cases.count(case => case.outcome is :failed(_))
 
+  // A group's messages share a pattern, and alike failures of one kind share a group.
+  claim every group in result.groups {
+    group.cases.size > 0 and every at in group.cases {
+      at < now.cases.size and pattern_of(now.cases[at]) == pattern_of(now.cases[group.cases[0]])
+    }
+  }
+
+  claim every i, one in result.groups {
+    every j, other in result.groups {
+      if i != j and one.kind == other.kind {
+        pattern_of(now.cases[one.cases[0]]) != pattern_of(now.cases[other.cases[0]])
+      }
+    }
+  }
+
   // Each failure is of the one kind that the reports bear out.
   claim every group in result.groups {
     every at in group.cases {
@@ -129,6 +144,7 @@ fn classify(runs: [Run], histories: Histories) -> List<Failure> {
     failure.case < now.cases.size and is_justified(runs, now.cases[failure.case].test, failure.kind)
   }
 
+  claim every failure in result { pattern_of(now.cases[failure.case]) == failure.pattern }
   claim result.size == now.cases.count(case => case.outcome is :failed(_))
   claim every at, case in now.cases {
     result.count(failure => failure.case == at) == if case.outcome is :failed(_) { 1 } else { 0 }
@@ -139,13 +155,21 @@ fn classify(runs: [Run], histories: Histories) -> List<Failure> {
   for at, case in run.cases {
     invariant failures.size == run.cases[..at].count(each => each.outcome is :failed(_))
 
-    :failed(problem) = case.outcome else continue
+    alike = pattern_of(case) else continue
     past = histories.get(case.test) else panic("each test that failed has a history")
     kind = kind_of(runs, case.test, past)
-    failures.push(Failure { case: at, kind, pattern: pattern.of(problem.message) })
+    failures.push(Failure { case: at, kind, pattern: alike })
   }
 
   failures
+}
+
+// Returns none for a case that didn't fail.
+fn pattern_of(case: Case) -> Pattern? {
+  claim if case.outcome is :failed(problem) { result == pattern.of(problem.message) }
+
+  :failed(problem) = case.outcome else return none
+  pattern.of(problem.message)
 }
 
 fn kind_of(runs: [Run], test: TestName, past: [RunResult]) -> Kind {
@@ -169,16 +193,37 @@ fn group(failures: [Failure]) -> List<Group> {
     any failure in failures { failure.kind == each.kind }
   }
 
+  claim every each in result {
+    each.cases.size > 0 and every case in each.cases { are_alike(failures, case, each.cases[0]) }
+  }
+
+  claim every i, one in result {
+    every j, other in result {
+      if i != j and one.kind == other.kind { are_unalike(failures, one.cases[0], other.cases[0]) }
+    }
+  }
+
   claim result.sum(each => each.cases.size) == failures.size
   claim every case: Int {
     listings(result, case) == failures.count(failure => failure.case == case)
   }
 
   var groups = List<Group>(), positions = Map<(Kind, Pattern), Size>()
+  spec var keys: [(Kind, Pattern)] = []
   for at, failure in failures {
     invariant every key, position in positions {
       position < groups.size and groups[position].kind == key.0
     }
+
+    invariant keys.size == groups.size
+    invariant every position, each in groups {
+      positions.get(keys[position]) == position
+        and each.kind == keys[position].0
+        and each.cases.size > 0
+        and every case in each.cases { has_pattern(failures, case, keys[position].1) }
+    }
+
+    invariant every key, position in positions { keys[position] == key }
 
     invariant groups.sum(each => each.cases.size) == at
     invariant every case: Int {
@@ -190,6 +235,7 @@ fn group(failures: [Failure]) -> List<Group> {
       groups[position].cases.push(failure.case)
     } else {
       positions[key] = groups.size
+      spec keys = keys + [key]
       groups.push(Group { kind: failure.kind, cases: [failure.case] })
     }
   }

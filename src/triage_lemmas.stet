@@ -124,3 +124,19 @@ pub proof fn order_is_ignored(runs: [Run], shuffled: [Run], test: TestName, a: K
 
   shuffle_earns_the_same(runs, shuffled, test)
 }
+
+spec fn has_pattern(failures: [Failure], case: Int, alike: Pattern) -> Bool {
+  any failure in failures { failure.case == case and failure.pattern == alike }
+}
+
+spec fn are_alike(failures: [Failure], a: Int, b: Int) -> Bool {
+  any one in failures { one.case == a and has_pattern(failures, b, one.pattern) }
+}
+
+spec fn are_unalike(failures: [Failure], a: Int, b: Int) -> Bool {
+  any one in failures {
+    any other in failures {
+      one.case == a and other.case == b and one.pattern != other.pattern
+    }
+  }
+}
