@@ -38,8 +38,9 @@ None.
 - Reports are read as UTF-8, once, at the start. With no usable report, the program exits with 1.
 - A failure with no message, or just "Failed", is grouped by its text up to the stack trace.
 - Numbers include digits within a word, `0x…`, UUIDs, and hashes of seven or more hex digits. Times
-  include dates and durations. A temporary path is one through `tmp`, `_temp`, `/var/folders`,
-  `/dev/shm` or Windows's `Temp`, up to a space or punctuation, with its file name.
+  include dates and durations, and a unit after a space has to be a whole word. A temporary path is
+  one through `tmp`, `_temp`, `/var/folders`, `/dev/shm` or Windows's `Temp`, with its file name. It
+  runs between spaces or punctuation, of any script, so letters that touch it are part of it.
 - Expected and actual output are recognized by the wording of common assertion libraries. Where that
   doesn't say which is which, as in pytest's `a == b` and Rust's left and right, the left is actual.
   Other failures show just their message and details.

@@ -1,4 +1,5 @@
 // Finds the numbers, times and temporary paths in a message, which don't tell failures apart.
+import unicode
 
 table Variable | placeholder: Str {
   number       | "‹n›"
@@ -67,10 +68,24 @@ fn is_in(text: [u8], at: Int, set: AsciiSet) -> Bool {
   text.get(at) is some(byte) and set.has(byte)
 }
 
+// Returns true if a space, or punctuation that no path includes, starts here.
+fn ends_path(text: [u8], at: Int) -> Bool {
+  (char, size) = text.decode_char(at) else return false
+  if size == 1 { return path_ends.has(text[at]) }
+  char.is_space() or unicode.is_punctuation_or_symbol(char)
+}
+
+fn starts_char(byte: u8) -> Bool { byte is not 0x80..=0xbf }
+
+fn can_start_path(text: [u8], at: Size) -> Bool {
+  if not starts_char(text[at]) { return false }
+  previous = text[..at].find_last_where(starts_char) else return true
+  ends_path(text, previous)
+}
+
 // Returns the kind and the end of the value that starts here.
 fn value_at(text: [u8], at: Size) -> (Variable, Size)? {
-  starts_path = at == 0 or is_in(text, at - 1, path_ends)
-  if starts_path and temp_path_end(text, at) is some(end) { return (:temp_path, end) }
+  if can_start_path(text, at) and temp_path_end(text, at) is some(end) { return (:temp_path, end) }
 
   starts_word = not is_in(text, at - 1, word_chars)
   if starts_word and date_name_end(text, at) is some(end) { return (:time, end) }
@@ -86,7 +101,9 @@ fn value_at(text: [u8], at: Size) -> (Variable, Size)? {
 const temp_folders = ["/tmp/", "/_temp/", "/var/folders/", "/dev/shm/", `\temp\`, `\tmp\`]
 
 fn temp_path_end(text: [u8], at: Size) -> Size? {
-  word = text[at..].cut_in(path_ends).0.trim_end_chars(".")
+  var end = at
+  while end < text.size and not ends_path(text, end) { end += 1 }
+  word = text[at..end].trim_end_chars(".")
   if not word.has('/') and not word.has('\\') { return none }
 
   path = concat(["/", word.lower_ascii()])  // With a slash, tmp/x counts too.
@@ -187,5 +204,10 @@ fn unit_end(text: [u8], at: Size) -> Size? {
   unit = try time_units.first_where(
     unit => text[start..].starts_with(unit) and not is_in(text, start + unit.size, letters)
   )
-  start + unit.size
+  end = start + unit.size
+
+  // A unit that's set off by a space is a whole word, and not the start of m_count or h1.
+  goes_on = text.decode_char(end) is some((next, _))
+    and (next is '_' | '0'..='9' or unicode.is_letter(next))
+  if start > at and goes_on { none } else { end }
 }

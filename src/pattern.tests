@@ -40,6 +40,11 @@ test "any other difference keeps messages apart" {
     ("got ‹n›", "got 5"),
     ("got ", "got 5"),
     ("Timeout", "timeout"),
+    ("got 0 m_count", "got 0 s_count"),
+    ("found 2 h1 tags", "found 2 s3 tags"),
+    ("3 mères", "3 hères"),
+    ("无法打开：/tmp/a", "无法删除：/tmp/a"),
+    ("/tmp/a—denied", "/tmp/a—missing"),
   ]
   for (one, other) in pairs { expect of(one) != of(other) }
 }
@@ -78,4 +83,89 @@ test "a message without digits or slashes is its own pattern" (message: Text) {
 
 test "the numbers in a message never matter" (a: Int, b: Int, c: u32, d: u32) {
   expect of("expected {a} but job{c} took {c}ms") == of("expected {b} but job{d} took {d}ms")
+}
+
+// A word is a stem that could be part of a value, and an ending that makes sure it isn't.
+const stems: List<Str> =
+  `s m h ms min day PM Z T e Jan May abcdef x tmp /tmp /etc/ /temp/ a\b`.words().list()
+
+const endings: List<Str> = ["q", "Q", "ing", "_id", "é", "后"]
+const openers: List<Str> = [" ", "=", ": ", " (", " '", "\n", "：", " ‘", "\u{a0}"]
+const closers: List<Str> = [" ", ", ", ": ", ". ", ") ", "' ", "\n", "，", "—", "\u{a0}"]
+
+const temp_roots: List<Str> = [
+  "/tmp/",
+  "tmp/",
+  "/ci/_temp/",
+  "/var/folders/",
+  "/dev/shm/",
+  `\Temp\`,
+]
+
+fn pick(choices: [Str], choice: u8) -> Str { choices[choice % choices.size] }
+
+data Word { stem: u8, ending: u8 }
+
+fn Word.text(self) -> Text { "{pick(stems, @stem)}{pick(endings, @ending)}" }
+
+type Sample =
+  | whole(Int)
+  | decimal(u32, u16)
+  | address(u32)
+  | duration(u16, u8)
+  | moment(u32)
+  | temp_file(u8, Word)
+
+fn Sample.text(self) -> Text {
+  match self {
+    :whole(number) => "{number}"
+    :decimal(whole, part) => "{Int(whole).with_commas()}.{part}"
+    :address(number) => "0x{Int(number).hex(8)}"
+    :duration(count, unit) => "{count}{pick(["s", "ms", " ms", " minutes", "m30s", " µs"], unit)}"
+    :moment(seconds) => "{Moment.from_seconds(seconds)}"
+    :temp_file(root, name) => "{pick(temp_roots, root)}{name.text()}"
+  }
+}
+
+data Clause { opener: u8, value: Sample, closer: u8, word: Word }
+
+test "a pattern is all of a message but its values" (first: Word, clauses: List<Clause>) {
+  var message = first.text(), expected: List<Text> = [first.text()]
+  for clause in clauses {
+    opener = pick(openers, clause.opener)
+    after = "{pick(closers, clause.closer)}{clause.word.text()}"
+    message.add("{opener}{clause.value.text()}{after}")
+    expected[expected.size - 1].add(opener)
+    expected.push(after)
+  }
+
+  expect of(message) == expected
+}
+
+test "another word keeps messages apart, whatever is around it" (
+  before: List<Piece>,
+  after: List<Piece>,
+  one: Word,
+  other: Word,
+) {
+  head = before.map(piece => piece.spelling).join("")
+  tail = after.map(piece => piece.spelling).join("")
+  are_alike = of("{head} {one.text()} {tail}") == of("{head} {other.text()} {tail}")
+  expect are_alike == (one.text() == other.text())
+}
+
+test "of all short words, only units of time and the names of days and months join a number" {
+  var units = List<Text>(), names = List<Text>()
+  letters = "abcdefghijklmnopqrstuvwxyz".char_list().map(letter => "{letter}")
+  for first in letters {
+    for rest in [""] + letters + letters.flat_map(second => letters.map(third => second + third)) {
+      (word, name) = (first + rest, first.upper_ascii() + rest)
+      if of("5 {word}") != ["", " {word}"] { units.push(word) }
+      if of("{name} 5") != ["{name} ", ""] { names.push(name) }
+    }
+  }
+
+  expect units.join(" ") == "day h m ms min ns s sec us"
+  expect names.join(" ")
+    == "Apr Aug Dec Feb Fri Jan Jul Jun Mar May Mon Nov Oct Sat Sep Sun Thu Tue Wed"
 }
