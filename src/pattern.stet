@@ -15,6 +15,12 @@ type Parts { values: List<Value>, rest: Str }
 pub type Pattern = List<Text>
 
 pub fn of(message: Str) -> Pattern {
+  claim if split(message) returns parts {
+    result.size == parts.values.size + 1
+      and result[parts.values.size] == parts.rest
+      and every at, value in parts.values { result[at] == value.before }
+  }
+
   parts = split(message)
   var fixed = List<Text>()
   for value in parts.values { fixed.push(value.before) }
@@ -43,9 +49,18 @@ pub fn summary(messages: [Str]) -> Text {
   text + first.rest
 }
 
+spec fn spelled(values: [Value]) -> [u8] {
+  values.flat_map(value => value.before.bytes + value.text.bytes)
+}
+
 fn split(message: Str) -> Parts {
+  // Nothing is left out of a pattern but the values.
+  claim message.bytes == spelled(result.values) + result.rest.bytes
+
   var values = List<Value>(), fixed_from = 0, at = 0
   while at < message.size {
+    invariant fixed_from <= at and message.bytes[..fixed_from] == spelled(values)
+
     (variable, end) = value_at(message.bytes, at) else {
       at += 1
       continue
