@@ -38,7 +38,7 @@ fn RunResult.has_failure(self) -> Bool { @status == :failed or @has_retry }
 spec fn is_pass(entry: RunResult) -> Bool { entry.status == :passed or entry.has_retry }
 spec fn is_failure(entry: RunResult) -> Bool { entry.status == :failed or entry.has_retry }
 
-spec fn went_both_ways_on(history: [RunResult], revision: Str) -> Bool {
+pub spec fn went_both_ways_on(history: [RunResult], revision: Str) -> Bool {
   (any entry in history { entry.revision == revision and is_pass(entry) })
     and any entry in history { entry.revision == revision and is_failure(entry) }
 }

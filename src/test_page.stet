@@ -5,6 +5,7 @@ import ./app { OpenTest }
 import ./output { Line, Role }
 import ./results { Outcome }
 import ./timeline { Timeline }
+import ./verdict
 import ./widgets { muted, one_line, strong, with_letter_keys }
 
 table Look | mark: Str | word: Str         | style: Style {
@@ -26,7 +27,7 @@ fn look_of(outcome: Outcome?) -> Look {
 
 pub fn show(edit page: OpenTest, runs: [results.Run]) {
   ui.text(one_line(page.timeline.test.in_full()), style: strong)
-  ui.text(page.timeline.verdict)
+  ui.text(verdict.reason(page.timeline.verdict, runs))
   history_panel(edit page, runs)
   output_panel(page, runs)
 

@@ -88,6 +88,8 @@ pub fn of(runs: [Run]) -> Triage {
 }
 
 pub fn history_of(runs: [Run], test: TestName) -> List<RunResult> {
+  claim mirrors(runs, test, result)
+
   histories_of(runs, Set.of([test])).get(test) else panic("each test asked for has a history")
 }
 
@@ -110,7 +112,7 @@ fn tests_that_failed(runs: [Run]) -> Set<TestName> {
 
 fn histories_of(runs: [Run], tests: Set<TestName>) -> Histories {
   require runs.size > 0
-  claim every test, past in result { is_faithful(runs, test, past) }
+  claim every test, past in result { mirrors(runs, test, past) }
   claim every test in tests { result.has(test) }
 
   var histories = Histories()
@@ -133,12 +135,16 @@ fn histories_of(runs: [Run], tests: Set<TestName>) -> Histories {
     }
   }
 
+  prove every test, past in histories { mirrors(runs, test, past) } by {
+    faithful_mirrors(runs, test, past)
+  }
+
   histories
 }
 
 fn classify(runs: [Run], histories: Histories) -> List<Failure> {
   proved require runs.size > 0
-  proved require every test, past in histories { is_faithful(runs, test, past) }
+  proved require every test, past in histories { mirrors(runs, test, past) }
   spec now = runs[runs.size - 1]
   claim every failure in result {
     failure.case < now.cases.size and is_justified(runs, now.cases[failure.case].test, failure.kind)
@@ -172,11 +178,10 @@ fn pattern_of(case: Case) -> Pattern? {
   pattern.of(problem.message)
 }
 
-fn kind_of(runs: [Run], test: TestName, past: [RunResult]) -> Kind {
-  proved require runs.size > 0 and is_faithful(runs, test, past)
+pub fn kind_of(runs: [Run], test: TestName, past: [RunResult]) -> Kind {
+  proved require runs.size > 0 and mirrors(runs, test, past)
   claim is_justified(runs, test, result)
 
-  proof faithful_mirrors(runs, test, past)
   proof erratic_by_history(runs, test, past)
   proof already_broken_by_history(runs, test, past)
   history.kind(past, runs[runs.size - 1].revision)
@@ -246,7 +251,7 @@ fn group(failures: [Failure]) -> List<Group> {
 
 fn fates_of(runs: [Run], histories: Histories) -> Map<TestName, Fate> {
   proved require runs.size > 0
-  proved require every test, past in histories { is_faithful(runs, test, past) }
+  proved require every test, past in histories { mirrors(runs, test, past) }
   proved require every test: TestName {
     if ever_failed(runs, test) { histories.has(test) }
   }
@@ -270,11 +275,10 @@ fn fates_of(runs: [Run], histories: Histories) -> Map<TestName, Fate> {
   fates
 }
 
-fn fate_of(runs: [Run], test: TestName, past: [RunResult]) -> Fate? {
-  proved require runs.size > 0 and is_faithful(runs, test, past)
+pub fn fate_of(runs: [Run], test: TestName, past: [RunResult]) -> Fate? {
+  proved require runs.size > 0 and mirrors(runs, test, past)
   claim is_fate(runs, test, result)
 
-  proof faithful_mirrors(runs, test, past)
   proof erratic_by_history(runs, test, past)
   proof passed_by_history(runs, test, past)
   proof dropped_out_by_history(runs, test, past)

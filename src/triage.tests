@@ -1,6 +1,6 @@
 import random
 import ./helpers { case, failed, outcome_of }
-import ./timeline
+import ./verdict { Verdict }
 
 test "groups are in order of kind, and then largest first" {
   before = Run { name: "1", revision: "a", cases: [case("old", failed("slow: 1s"))] }
@@ -115,11 +115,11 @@ test "fates agree with a plain model" (earlier: List<Sketch>, now: Sketch) {
 }
 
 // All that's said of the test in the last run: its failures' kinds, its fate and the reason.
-fn verdicts(runs: [Run], test: TestName) -> (List<Kind>, Fate?, Text) {
+fn verdicts(runs: [Run], test: TestName) -> (List<Kind>, Fate?, Verdict) {
   triage = of(runs)
   cases = runs[runs.size - 1].cases
   groups = triage.groups.filter(group => group.cases.any(at => cases[at].test == test))
-  (groups.map(group => group.kind), triage.fates.get(test), timeline.of(runs, test).verdict)
+  (groups.map(group => group.kind), triage.fates.get(test), verdict.of(runs, test))
 }
 
 test "the order of a run's cases changes no verdict" (

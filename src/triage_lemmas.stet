@@ -2,26 +2,6 @@
 // runs do. None of this is built.
 part of triage
 
-// As `is_faithful`, in terms of whole runs.
-spec fn mirrors(runs: [Run], test: TestName, past: [RunResult]) -> Bool {
-  (every entry in past {
-    entry.run < runs.size
-      and entry.revision == runs[entry.run].revision
-      and (entry.status == :failed) == failed_in(runs[entry.run], test)
-      and (entry.status == :passed) == passed_in(runs[entry.run], test)
-      and entry.has_retry == retried_in(runs[entry.run], test)
-      and entry.case_count == case_count(runs[entry.run].cases, test)
-  })
-    and (every later in 0..past.size {
-      every earlier in 0..later { past[earlier].run < past[later].run }
-    })
-    and every at, run in runs {
-      if failed_in(run, test) or passed_in(run, test) or retried_in(run, test) {
-        any entry in past { entry.run == at }
-      }
-    }
-}
-
 proof fn faithful_mirrors(runs: [Run], test: TestName, past: [RunResult]) {
   require is_faithful(runs, test, past)
   claim mirrors(runs, test, past)

@@ -7,17 +7,17 @@ spec fn listings(groups: [Group], case: Int) -> Int {
 }
 
 // The run has the test, and none of its cases failed or was skipped.
-spec fn passed_in(run: Run, test: TestName) -> Bool {
+pub spec fn passed_in(run: Run, test: TestName) -> Bool {
   (any case in run.cases { case.test == test }) and every case in run.cases {
     if case.test == test { case.outcome is :passed | :passed_on_retry(_) }
   }
 }
 
-spec fn failed_in(run: Run, test: TestName) -> Bool {
+pub spec fn failed_in(run: Run, test: TestName) -> Bool {
   any case in run.cases { case.test == test and case.outcome is :failed(_) }
 }
 
-spec fn retried_in(run: Run, test: TestName) -> Bool {
+pub spec fn retried_in(run: Run, test: TestName) -> Bool {
   any case in run.cases { case.test == test and case.outcome is :passed_on_retry(_) }
 }
 
@@ -38,8 +38,15 @@ spec fn is_erratic(runs: [Run], test: TestName) -> Bool {
   }
 }
 
+// As `is_erratic`, by the runs of one revision.
+pub spec fn is_erratic_on(runs: [Run], test: TestName, revision: Str) -> Bool {
+  (any run in runs { run.revision == revision and retried_in(run, test) })
+    or ((any good in runs { good.revision == revision and passed_in(good, test) })
+      and any bad in runs { bad.revision == revision and failed_in(bad, test) })
+}
+
 // The test failed in the run `at`, and hasn't passed since.
-spec fn is_broken_since(runs: [Run], test: TestName, at: Int) -> Bool {
+pub spec fn is_broken_since(runs: [Run], test: TestName, at: Int) -> Bool {
   0 <= at < runs.size
     and failed_in(runs[at], test)
     and every later in at..runs.size { not passed_in(runs[later], test) }
@@ -53,7 +60,7 @@ spec fn was_already_broken(runs: [Run], test: TestName) -> Bool {
 }
 
 // A failure of the test in the last run is of this kind. Exactly one kind is justified.
-spec fn is_justified(runs: [Run], test: TestName, kind: Kind) -> Bool {
+pub spec fn is_justified(runs: [Run], test: TestName, kind: Kind) -> Bool {
   match kind {
     :new => not is_erratic(runs, test) and not was_already_broken(runs, test)
     :longstanding => not is_erratic(runs, test) and was_already_broken(runs, test)
@@ -70,7 +77,9 @@ spec fn was_just_broken(runs: [Run], test: TestName) -> Bool {
   }
 }
 
-spec fn case_count(cases: [Case], test: TestName) -> Int { cases.count(case => case.test == test) }
+pub spec fn case_count(cases: [Case], test: TestName) -> Int {
+  cases.count(case => case.test == test)
+}
 
 // The last run has at least as many cases of the test as the run where it last failed.
 spec fn kept_its_cases(runs: [Run], test: TestName) -> Bool {
@@ -116,7 +125,7 @@ spec fn is_earned(runs: [Run], test: TestName, fate: Fate) -> Bool {
 }
 
 // This is the test's fate, or it's none and the test has earned none.
-spec fn is_fate(runs: [Run], test: TestName, fate: Fate?) -> Bool {
+pub spec fn is_fate(runs: [Run], test: TestName, fate: Fate?) -> Bool {
   (fate == :fixed) == is_earned(runs, test, :fixed)
     and (fate == :not_run) == is_earned(runs, test, :not_run)
     and (fate == :erratic_pass) == is_earned(runs, test, :erratic_pass)
@@ -179,4 +188,24 @@ spec fn is_faithful_up_to(
 // The history has the result of each run that the test is in, oldest first, and nothing else.
 spec fn is_faithful(runs: [Run], test: TestName, past: [RunResult]) -> Bool {
   is_faithful_up_to(runs, runs.size, 0, test, past)
+}
+
+// As `is_faithful`, in terms of whole runs.
+pub spec fn mirrors(runs: [Run], test: TestName, past: [RunResult]) -> Bool {
+  (every entry in past {
+    entry.run < runs.size
+      and entry.revision == runs[entry.run].revision
+      and (entry.status == :failed) == failed_in(runs[entry.run], test)
+      and (entry.status == :passed) == passed_in(runs[entry.run], test)
+      and entry.has_retry == retried_in(runs[entry.run], test)
+      and entry.case_count == case_count(runs[entry.run].cases, test)
+  })
+    and (every later in 0..past.size {
+      every earlier in 0..later { past[earlier].run < past[later].run }
+    })
+    and every at, run in runs {
+      if failed_in(run, test) or passed_in(run, test) or retried_in(run, test) {
+        any entry in past { entry.run == at }
+      }
+    }
 }
