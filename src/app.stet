@@ -6,11 +6,31 @@ import ./pattern
 import ./results { Run, TestName }
 import ./timeline { Timeline }
 import ./triage { Group }
+import ./verdict
 
 pub type Tab = failures | tests(Fate) | runs
 
 // All that's worked out when a run is chosen. `summaries` has one for each group.
 data Findings { groups: List<Group>, summaries: List<Text>, by_fate: Map<Fate, List<TestName>> }
+
+// The findings are those of the last of the runs.
+spec fn Findings.are_of(self, runs: [Run]) -> Bool {
+  now = runs[runs.size - 1]
+  @groups.sum(group => group.cases.size) == now.cases.count(case => case.outcome is :failed(_))
+    and (every at, case in now.cases {
+      triage.listings(@groups, at) == if case.outcome is :failed(_) { 1 } else { 0 }
+    })
+    and (every group in @groups {
+      every at in group.cases {
+        at < now.cases.size
+          and now.cases[at].outcome is :failed(_)
+          and triage.is_justified(runs, now.cases[at].test, group.kind)
+      }
+    })
+    and every fate, tests in @by_fate {
+      every test: TestName { tests.has(test) == triage.is_earned(runs, test, fate) }
+    }
+}
 
 // `row` is the selected one of the timeline's entries, and `output` is what that one reported.
 pub type OpenTest {
@@ -40,6 +60,8 @@ pub type App {
   pub group_row: Size? = none,
   pub test: OpenTest? = none,
 }
+  // Whichever run is chosen, its groups and tabs are its own, and go by the runs up to it.
+  claim @run_position < @archive.runs.size and @findings.are_of(@archive.runs[..@run_position + 1])
 
 // Starts at the newest run.
 pub fn App.new(take archive: Archive) -> App {
@@ -51,14 +73,27 @@ pub fn App.new(take archive: Archive) -> App {
 }
 
 fn findings_of(runs: [Run]) -> Frozen<Findings> {
+  require runs.size > 0
+  claim result.are_of(runs)
+
   sorted = triage.of(runs)
   run = runs[runs.size - 1]
   summaries =
     sorted.groups.map(group => pattern.summary(group.cases.map(at => message_of(run, at))))
   var by_fate = Map<Fate, List<TestName>>()
-  for fate in Fate.all { by_fate[fate] = [] }
-  for test, fate in sorted.fates { by_fate.get_or_insert(fate, []).push(test) }
+  for fate in Fate.all { by_fate[fate] = tests_with(sorted.fates, fate) }
   Frozen.of(Findings { groups: take sorted.groups, summaries, by_fate })
+}
+
+fn tests_with(fates: Map<TestName, Fate>, fate: Fate) -> List<TestName> {
+  claim every test: TestName { result.has(test) == (fates.get(test) == fate) }
+
+  var tests = List<TestName>()
+  for test, each in fates {
+    if each == fate { tests.push(test) }
+  }
+
+  tests
 }
 
 pub fn message_of(run: Run, case: Size) -> Str {
@@ -80,6 +115,12 @@ pub fn App.failure_count(self, kind: Kind) -> Int {
   @groups().sum(group => if group.kind == kind { group.cases.size } else { 0 })
 }
 
+// The counts of new, longstanding and erratic failures add up to the run's total.
+pub proof fn totals_add_up(app: App) {
+  claim app.failure_count(:new) + app.failure_count(:longstanding) + app.failure_count(:erratic)
+    == app.run().failure_count()
+}
+
 // Does nothing if there's no such run.
 pub fn App.show_run(edit self, position: Int) {
   if not (0 <= position < @archive.runs.size) { return }
@@ -96,6 +137,13 @@ pub fn App.show_tab(edit self, tab: Tab) {
 
 // Opens the selected failure's test, at that failure.
 pub fn App.open_failure(edit self) {
+  // The page is of the test that was selected, and agrees with its group.
+  claim @test is some(page)
+    and @group_row is some(row)
+    and @row < @groups().size
+    and page.timeline.test == @run().cases[@groups()[@row].cases[row]].test
+    and verdict.kind(page.timeline.verdict) == @groups()[@row].kind
+
   case = @groups()[@row].cases[@group_row else panic("a group is open")]
   test = @run().cases[case].test
   earlier_cases = @run().cases[..case].count(each => each.test == test)
@@ -104,6 +152,13 @@ pub fn App.open_failure(edit self) {
 
 // Opens a test that didn't fail in this run, at its latest failure.
 pub fn App.open_test(edit self, test: TestName) {
+  // The page agrees with the tab that lists the test.
+  claim @test is some(page)
+    and page.timeline.test == test
+    and every fate, tests in @findings.by_fate {
+      tests.has(test) == (verdict.fate(page.timeline.verdict) == fate)
+    }
+
   found = @timeline_of(test)
   row = found.entries.find_where(entry => entry.outcome?.problem() is not none)
   @test = OpenTest.new(found, row else panic("a test with a fate has failed"))

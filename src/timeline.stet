@@ -10,6 +10,9 @@ pub data Timeline { test: TestName, verdict: Verdict, entries: List<Entry> }
 
 // The last of the runs is the one that's being looked at.
 pub fn of(runs: [Run], test: TestName) -> Timeline {
+  require runs.size > 0
+  claim result.test == test and verdict.is_right(runs, test, result.verdict)
+
   var entries = List<Entry>()
   for run in reverse 0..runs.size {
     cases = runs[run].cases.filter(case => case.test == test)

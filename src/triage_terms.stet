@@ -2,7 +2,7 @@
 part of triage
 
 // How many times the groups list this case.
-spec fn listings(groups: [Group], case: Int) -> Int {
+pub spec fn listings(groups: [Group], case: Int) -> Int {
   groups.sum(group => group.cases.count(each => each == case))
 }
 
@@ -115,7 +115,7 @@ spec fn dropped_out(runs: [Run], test: TestName) -> Bool {
 }
 
 // The reports bear out this fate. At most one is earned.
-spec fn is_earned(runs: [Run], test: TestName, fate: Fate) -> Bool {
+pub spec fn is_earned(runs: [Run], test: TestName, fate: Fate) -> Bool {
   match fate {
     :fixed => passes_again(runs, test) and kept_its_cases(runs, test)
     :not_run =>
