@@ -1,5 +1,6 @@
 import random
-import ./helpers { case, failed, outcome_of }
+import ./helpers { case, failed }
+import ./model { Sketch, Three, model_fate, model_kind, runs_from }
 import ./verdict { Verdict }
 
 test "groups are in order of kind, and then largest first" {
@@ -29,56 +30,9 @@ test "a run with no tests fixes nothing" {
   expect triage.groups.is_empty() and triage.fates.values() == [:not_run]
 }
 
-// There are few of each, so that generated runs overlap.
-type Three = one | two | three
-type Ending = pass | skip | retry | fail_with(Three, u8)
-data Sketch { revision: Three, cases: List<(Three, Ending)> }
-
-fn Sketch.run(self) -> Run {
-  cases = @cases.map(((test, ending)) => case(test.name, match ending {
-    :pass => :passed
-    :skip => :skipped
-    :retry => outcome_of('R')
-    :fail_with(word, number) => failed("{word.name} {number}")
-  }))
-
-  Run { name: "", revision: @revision.name, cases }
-}
-
-fn Sketch.endings(self, test: Three) -> List<Ending> {
-  @cases.filter(((each, _)) => each == test).map(((_, ending)) => ending)
-}
-
-fn Sketch.passes(self, test: Three) -> Bool {
-  endings = @endings(test)
-  not endings.is_empty() and endings.all(ending => ending is :pass | :retry)
-}
-
-fn Sketch.fails_test(self, test: Three) -> Bool {
-  @endings(test).any(ending => ending is :fail_with(_, _))
-}
-
-fn model_kind(runs: [Sketch], test: Three) -> Kind {
-  if runs.any(run => run.cases.has((test, :retry))) { return :erratic }
-  for a in runs {
-    for b in runs {
-      if a.revision == b.revision and a.passes(test) and b.fails_test(test) { return :erratic }
-    }
-  }
-
-  for run in reverse runs {
-    if run.passes(test) { break }
-    if run.fails_test(test) and run.revision != runs[runs.size - 1].revision {
-      return :longstanding
-    }
-  }
-
-  :new
-}
-
 test "groups agree with a plain model" (earlier: List<Sketch>, now: Sketch) {
   sketches = earlier + [now]
-  groups = of(sketches.map(sketch => sketch.run())).groups
+  groups = of(runs_from(sketches)).groups
 
   var expected = Map<(Kind, Three), List<Size>>()
   for at, (test, ending) in now.cases {
@@ -91,24 +45,8 @@ test "groups agree with a plain model" (earlier: List<Sketch>, now: Sketch) {
   for (kind, _), cases in expected { expect groups.has(Group { kind, cases }) }
 }
 
-fn model_fate(earlier: [Sketch], now: Sketch, test: Three) -> Fate? {
-  if now.fails_test(test) { return none }
-
-  decided = earlier.filter(run => run.passes(test) or run.fails_test(test))
-  if not now.passes(test) {
-    return if (try decided.last()).fails_test(test) { :not_run } else { none }
-  }
-
-  if model_kind(earlier + [now], test) == :erratic { return :erratic_pass }
-  last_elsewhere = try decided.last_where(run => run.revision != now.revision)
-  if not last_elsewhere.fails_test(test) { return none }
-
-  last_failure = earlier.last_where(run => run.fails_test(test)) else panic("it has failed")
-  if now.endings(test).size < last_failure.endings(test).size { :not_run } else { :fixed }
-}
-
 test "fates agree with a plain model" (earlier: List<Sketch>, now: Sketch) {
-  fates = of((earlier + [now]).map(sketch => sketch.run())).fates
+  fates = of(runs_from(earlier + [now])).fates
   for test in Three.all {
     expect fates.get(TestName { scope: "", name: test.name }) == model_fate(earlier, now, test)
   }
@@ -127,7 +65,7 @@ test "the order of a run's cases changes no verdict" (
   now: Sketch,
   seed: u64,
 ) {
-  runs = (earlier + [now]).map(sketch => sketch.run())
+  runs = runs_from(earlier + [now])
   var shuffled = copy runs, rng = random.new(seed)
   for edit run in shuffled { rng.shuffle(edit run.cases) }
 

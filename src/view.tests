@@ -2,6 +2,7 @@
 import ./archive { Archive, LeftOut }
 import ./helpers { case, failed, runs_of }
 import ./junit
+import ./model { Sketch, Three, model_reason, runs_from }
 import ./results
 
 const example_files = embed "../example/"
@@ -216,6 +217,46 @@ test "losing a case matters only to a name that would count as fixed" {
   expect screen_of("aFP bP cP").contains("Fixed (0) 3 Not run (0) 4 Erratic passes (0)")
   expect screen_of("aFP aP").contains("Fixed (0) 3 Not run (0) 4 Erratic passes (1)")
   expect screen_of("aFP bS", "3\r").contains("Not fixed: it was failing, and is skipped or missing")
+}
+
+type FewRuns = List<Sketch> where 1 <= it.size <= 5 and it.all(run => run.cases.size <= 5)
+
+test "each row of any run opens its own test, with a reason that fits where it's listed" (
+  sketches: FewRuns,
+  steps_back: u8,
+) {
+  reports = Archive { runs: runs_from(sketches), order: :by_name }
+  back = steps_back % sketches.size
+  seen = sketches[..sketches.size - back]
+  var app = App.new(reports)
+  app.show_run(seen.size - 1)
+
+  // Each has the keys that open a row, its test, and how its reason has to start.
+  var rows = List<(Text, Text, Str)>()
+  for row, group in app.groups() {
+    start = ["New:", "Longstanding:", "Erratic:"][Int(group.kind)]
+    for group_row, at in group.cases {
+      rows.push(
+        ("{"j".repeat(row)}\r{"j".repeat(group_row)}\r", app.run().cases[at].test.name, start)
+      )
+    }
+  }
+
+  for (key, fate, start) in [
+    ("2", Fate.fixed, "Fixed:"),
+    ("3", :not_run, "Not fixed:"),
+    ("4", :erratic_pass, "Passed, but erratic:"),
+  ] {
+    for row, test in app.tests_with(fate) {
+      rows.push(("{key}{"j".repeat(row)}\r", test.name, start))
+    }
+  }
+
+  for (keys, name, start) in rows {
+    reason = model_reason(seen, Three.from_name(name) else panic("it's one of the three"))
+    expect reason.starts_with(start)
+    expect screen_after("[".repeat(back) + keys, reports).contains("\n{name}\n{reason}\n")
+  }
 }
 
 test "a run can be chosen from the list, which also says why a report was left out" {

@@ -1,0 +1,114 @@
+// Small generated runs, and a plain model of what's said of their tests.
+import ./helpers { case, failed, outcome_of }
+import ./history { Fate, Kind }
+import ./results { Run }
+
+// There are few of each, so that generated runs overlap.
+pub type Three = one | two | three
+pub type Ending = pass | skip | retry | fail_with(Three, u8)
+pub data Sketch { revision: Three, cases: List<(Three, Ending)> }
+
+// The runs are named 1, 2 and so on.
+pub fn runs_from(sketches: [Sketch]) -> List<Run> {
+  List.filled_by(sketches.size, at => sketches[at].run("{at + 1}"))
+}
+
+fn Sketch.run(self, name: Str) -> Run {
+  cases = @cases.map(((test, ending)) => case(test.name, match ending {
+    :pass => :passed
+    :skip => :skipped
+    :retry => outcome_of('R')
+    :fail_with(word, number) => failed("{word.name} {number}")
+  }))
+
+  Run { name, revision: @revision.name, cases }
+}
+
+fn Sketch.endings(self, test: Three) -> List<Ending> {
+  @cases.filter(((each, _)) => each == test).map(((_, ending)) => ending)
+}
+
+fn Sketch.passes(self, test: Three) -> Bool {
+  endings = @endings(test)
+  not endings.is_empty() and endings.all(ending => ending is :pass | :retry)
+}
+
+pub fn Sketch.fails_test(self, test: Three) -> Bool {
+  @endings(test).any(ending => ending is :fail_with(_, _))
+}
+
+pub fn model_kind(runs: [Sketch], test: Three) -> Kind {
+  if runs.any(run => run.cases.has((test, :retry))) { return :erratic }
+  for a in runs {
+    for b in runs {
+      if a.revision == b.revision and a.passes(test) and b.fails_test(test) { return :erratic }
+    }
+  }
+
+  for run in reverse runs {
+    if run.passes(test) { break }
+    if run.fails_test(test) and run.revision != runs[runs.size - 1].revision {
+      return :longstanding
+    }
+  }
+
+  :new
+}
+
+pub fn model_fate(earlier: [Sketch], now: Sketch, test: Three) -> Fate? {
+  if now.fails_test(test) { return none }
+
+  decided = earlier.filter(run => run.passes(test) or run.fails_test(test))
+  if not now.passes(test) {
+    return if (try decided.last()).fails_test(test) { :not_run } else { none }
+  }
+
+  if model_kind(earlier + [now], test) == :erratic { return :erratic_pass }
+  last_elsewhere = try decided.last_where(run => run.revision != now.revision)
+  if not last_elsewhere.fails_test(test) { return none }
+
+  last_failure = earlier.last_where(run => run.fails_test(test)) else panic("it has failed")
+  if now.endings(test).size < last_failure.endings(test).size { :not_run } else { :fixed }
+}
+
+// The line below the test's name on its page.
+pub fn model_reason(runs: [Sketch], test: Three) -> Text {
+  now = runs[runs.size - 1]
+  last_pass = runs.find_last_where(run => run.passes(test))
+  if now.fails_test(test) {
+    return match model_kind(runs, test) {
+      :new if last_pass is some(at) => "New: it last passed in {place(runs, at)}."
+      :new => "New: no other revision has a result for it."
+      :longstanding => {
+        var at = (last_pass else -1) + 1
+        while not runs[at].fails_test(test) { at += 1 }
+        "Longstanding: it hasn't passed since it failed in {place(runs, at)}."
+      }
+      :erratic => "Erratic: {both_ways(runs, test)}."
+    }
+  }
+
+  match (model_fate(runs[..runs.size - 1], now, test) else return "It didn't fail.") {
+    :fixed => "Fixed: it was failing, and passes on this revision."
+    :not_run if now.passes(test) => {
+      at = runs.find_last_where(run => run.fails_test(test)) else panic("it has failed")
+      "Not fixed: it has fewer cases than when it failed in {place(runs, at)}."
+    }
+    :not_run => "Not fixed: it was failing, and is skipped or missing in this run."
+    :erratic_pass => "Passed, but erratic: {both_ways(runs, test)}."
+  }
+}
+
+fn place(runs: [Sketch], at: Int) -> Text { "{at + 1}, on revision {runs[at].revision.name}" }
+
+fn both_ways(runs: [Sketch], test: Three) -> Text {
+  bad = runs.last_where(
+    run => run.cases.has((test, :retry))
+      or (run.fails_test(test)
+        and runs.any(
+          good => good.revision == run.revision
+            and (good.passes(test) or good.cases.has((test, :retry)))
+        ))
+  ) else panic("it's erratic")
+  "it both passed and failed on revision {bad.revision.name}"
+}
