@@ -27,6 +27,8 @@ None.
   failure there is new.
 - An `<error>` is a failure, even outside any test, and so is a case that's both failed and skipped.
   The total counts the cases, and ignores the numbers that a report declares.
+- A case is skipped if it holds a `<skipped>`, or its `status` or `result` says so. A `<testcase>`
+  inside another is a case of its own.
 - Surefire's `<flakyFailure>` makes a test erratic, whatever other cases have its name, and isn't a
   failure in the total.
 - Revisions are compared as they're written, so a short hash isn't its long one. The `revision`

@@ -25,8 +25,9 @@ type Reader {
   report: Report = Report {},
   has_root: Bool = false,
   suites: List<Text> = [],
-  case: Case? = none,
-  problem: OpenProblem? = none,
+  // The cases and the problems that haven't ended yet, with the innermost last.
+  open_cases: List<Case> = [],
+  problems: List<OpenProblem> = [],
 }
 
 pub fn read(document: Str) -> Report {
@@ -34,7 +35,7 @@ pub fn read(document: Str) -> Report {
   xml.read(document, event => match event {
     :open(tag) => reader.open(tag)
     :close(name) => reader.close(name)
-    :text(text) => if edit reader.problem is some(problem) { problem.body.add(text) }
+    :text(text) => if edit reader.problems.last() is some(problem) { problem.body.add(text) }
   })
 
   if not reader.has_root { fail NotJUnit.no_elements }
@@ -51,20 +52,22 @@ fn Reader.open(edit self, tag: Tag) {
       @note_time(tag)
       @suites.push(tag.attribute("name"))
     }
-    "property" => if @case is none and tag.attribute("name") == "revision" {
+    "property" => if @open_cases.is_empty() and tag.attribute("name") == "revision" {
       revision = tag.attribute("value")
       if not revision.is_blank() { @report.revisions.add(revision.trim()) }
     }
     "testcase" => {
-      @finish_case()
       test = @test_name(tag.attribute("classname"), tag.attribute("name"))
-      @case = Case { test, outcome: outcome_of_status(tag.attribute("status")) }
+      @open_cases.push(Case { test, outcome: stated_outcome(tag) })
     }
-    "skipped" => if edit @case is some(case) and case.outcome is not :failed(_) {
+    "skipped" => if edit @open_cases.last() is some(case) and case.outcome is not :failed(_) {
       case.outcome = :skipped
     }
     "failure" | "error" | "flakyFailure" | "flakyError" => {
-      @problem = OpenProblem { message: tag.attribute("message"), type_name: tag.attribute("type") }
+      @problems.push(OpenProblem {
+        message: tag.attribute("message"),
+        type_name: tag.attribute("type"),
+      })
     }
     else => {}
   }
@@ -73,20 +76,20 @@ fn Reader.open(edit self, tag: Tag) {
 fn Reader.close(edit self, name: Str) {
   match name {
     "testsuite" => _ = @suites.pop()
-    "testcase" => @finish_case()
-    "failure" | "error" => if @problem.take() is some(open) { @add_failure(open.finish()) }
-    "flakyFailure" | "flakyError" => if @problem.take() is some(open) { @add_retry(open.finish()) }
+    "testcase" => if @open_cases.pop() is some(case) { @report.cases.push(case) }
+    "failure" | "error" => @add_failure(@finish_problem())
+    "flakyFailure" | "flakyError" => @add_retry(@finish_problem())
     else => {}
   }
 }
 
-fn Reader.finish_case(edit self) {
-  if @case.take() is some(case) { @report.cases.push(case) }
+fn Reader.finish_problem(edit self) -> Problem {
+  (@problems.pop() else panic("a tag is opened before it's closed")).finish()
 }
 
 // A case is one failure however many problems it has, so the later ones join the first's details.
 fn Reader.add_failure(edit self, take problem: Problem) {
-  edit case = @case else {
+  edit case = @open_cases.last() else {
     test = @test_name("", "(outside any test)")
     return @report.cases.push(Case { test, outcome: :failed(Frozen.of(problem)) })
   }
@@ -99,7 +102,7 @@ fn Reader.add_failure(edit self, take problem: Problem) {
 }
 
 fn Reader.add_retry(edit self, take problem: Problem) {
-  if edit @case is some(case) and case.outcome is :passed {
+  if edit @open_cases.last() is some(case) and case.outcome is :passed {
     case.outcome = :passed_on_retry(Frozen.of(problem))
   }
 }
@@ -120,12 +123,12 @@ fn Reader.test_name(self, class: Str, name: Str) -> TestName {
 
 const no_message = "(no message)"
 
-// GoogleTest and CTest may say only in this attribute that a test didn't run.
-fn outcome_of_status(status: Str) -> Outcome {
-  match status.lower_ascii() {
+// GoogleTest and CTest may say only in a case's attributes that it didn't run.
+fn stated_outcome(tag: Tag) -> Outcome {
+  match tag.attribute("status").lower_ascii() {
     "notrun" | "disabled" | "skipped" | "ignored" | "pending" => :skipped
     "fail" | "failed" | "failure" | "error" => :failed(Frozen.of(Problem { message: no_message }))
-    else => :passed
+    else => if tag.attribute("result") == "skipped" { :skipped } else { :passed }
   }
 }
 

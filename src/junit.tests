@@ -1,10 +1,10 @@
-import ./helpers { failed }
+import ./helpers { case, failed }
 
 // Returns the outcome of a report's only case.
 fn outcome(children: Str, attributes: Str = "") -> Outcome {
   report = read("<testsuite><testcase name='t' {attributes}>{children}</testcase></testsuite>")
-  [case] = report.cases else panic("expected one case")
-  case.outcome
+  [only] = report.cases else panic("expected one case")
+  only.outcome
 }
 
 test "a case passes, fails or is skipped" {
@@ -63,7 +63,7 @@ test "a test is named by its suites, its class and its own name" {
       <testcase name="adds"/>
     </testsuites>
     """)
-  expect report.cases.map(case => case.test.in_full())
+  expect report.cases.map(found => found.test.in_full())
     == ["shop.Cart › adds", "firefox › cart › ui › adds", "firefox › (outside any test)", "adds"]
   expect report.cases[2].outcome == failed("can't start")
 }
@@ -86,4 +86,20 @@ test "the revision is a suite's property, and the start is the earliest time" {
 test "other files aren't reports" {
   expect read(each("", "hello", "<?xml version='1.0'?>")) fails NotJUnit.no_elements
   expect read("<coverage><testsuite/></coverage>") fails NotJUnit.other_xml
+}
+
+test "GoogleTest may say only in a result that a test was skipped" {
+  expect outcome("", "status='run' result='skipped'") == :skipped
+  expect outcome("", "status='run' result='completed'") == :passed
+  expect outcome("", "status='fail' result='skipped'") == failed("(no message)")
+}
+
+test "a failure isn't hidden by a problem inside it" {
+  expect outcome("<failure message='m'><flakyFailure message='x'/></failure>") == failed("m")
+}
+
+test "a case inside another leaves the outer one its outcome" {
+  (ending, expected) = each(("<skipped/>", Outcome.skipped), ("<error message='m'/>", failed("m")))
+  report = read("<testsuite><testcase name='a'><testcase name='b'/>{ending}</testcase></testsuite>")
+  expect report.cases == [case("b", :passed), case("a", expected)]
 }
