@@ -1,4 +1,6 @@
 import system { FakeDisk }
+import ./drafts { Draft }
+import ./results { Outcome }
 
 with Fs, Disk, FileInfo, FileControl = FakeDisk.new()
 
@@ -99,4 +101,31 @@ test "a damaged part isn't mistaken for another kind of XML" {
 test "a build that wrote no report isn't passed over" {
   expect load_files([("1@a/build.log", "crashed")]).left_out
     == [LeftOut { name: "1@a", reason: "it holds no JUnit report" }]
+}
+
+table letter_of(outcome: Outcome) -> u8 {
+  :passed             => 'P'
+  :failed(_)          => 'F'
+  :skipped            => 'S'
+  :passed_on_retry(_) => 'R'
+}
+
+fn Run.lettered(self) -> List<(Text, u8)> {
+  @cases.map(case => (case.test.name, letter_of(case.outcome)))
+}
+
+test "each case of a report reaches its run as what it is" (whole: Draft, a: Draft, b: Draft) {
+  archive =
+    load_files([("1@a.xml", whole.xml()), ("2@b/a.xml", a.xml()), ("2@b/deep/b.xml", b.xml())])
+  expect labels(archive) == ["1 a", "2 b"] and archive.left_out.is_empty()
+  expect archive.runs[0].lettered() == whole.expected()
+  expect archive.runs[1].lettered() == a.expected() + b.expected()
+}
+
+test "a report that's cut short anywhere is listed as left out" (draft: Draft, cut: u16) {
+  xml = draft.xml()
+  torn: Text = xml.first_bytes(cut % xml.size)
+  archive = load_files([("1@a.xml", torn), ("2@a/good.xml", xml), ("2@a/torn.xml", torn)])
+  expect archive.runs.is_empty()
+  expect archive.left_out.map(entry => entry.name) == ["1@a.xml", "2@a"]
 }

@@ -2,6 +2,8 @@
 import sockets { FakeSignals }
 import system { FakeDisk, FakeEnv, FakeLog, FakeStdin, FakeStdout }
 import unix { FakeTerminal }
+import extra/tui
+import ./drafts { Draft }
 
 fn disk_with_reports() -> FakeDisk {
   var disk = FakeDisk.new()
@@ -23,6 +25,22 @@ test "q quits, and the terminal is put back" {
   Stdin.after(2s, "q")
   expect main() == 0 and Terminal.mode is :normal
   expect Stdout.out.contains("revision abc")
+}
+
+test "the total on the screen is the reports' own" (one: Draft, other: Draft) {
+  run_as_written()
+  Fs.files["reports/2@def/a.xml"] = one.xml().into_bytes()
+  Fs.files["reports/2@def/b.xml"] = other.xml().into_bytes()
+  Stdin.after(1s, "q")
+  expect main() == 0
+
+  cases = one.expected() + other.expected()
+  failed = cases.count(((_, letter)) => letter == 'F')
+
+  // The first screen ends with the help for the key that quits.
+  var screen = tui.Pane.new(80, 24, 0)
+  _ = screen.push(Stdout.out.cut_bytes("quit").0)
+  expect screen.frame(0).text().lines()[1].starts_with("{failed} failed of {cases.size}:")
 }
 
 test "Ctrl-C isn't a success" {
