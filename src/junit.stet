@@ -1,14 +1,18 @@
 // Reads a report in JUnit's XML format, as its many writers spell it.
+part junit_terms
+
 import scan
 import time
 import ./results { Case, Outcome, Problem, TestName, scope_separator }
-import ./xml { Tag }
+import ./xml { Event, Tag }
 
 // `revisions` has each revision that the report's properties name. `started` is its earliest time.
 pub data Report { revisions: Set<Text> = Set(), started: Moment? = none, cases: List<Case> = [] }
 
 // Adds another part of the same run.
 pub fn Report.join(edit self, take other: Report) {
+  claim @cases == old @cases + (old other).cases
+
   @revisions.add_all(other.revisions)
   if other.started is some(started) { @note_start(started) }
   @cases.append(take other.cases)
@@ -28,18 +32,43 @@ type Reader {
   // The cases and the problems that haven't ended yet, with the innermost last.
   open_cases: List<Case> = [],
   problems: List<OpenProblem> = [],
+  // What the events so far say of the cases. This is only for the proof.
+  tally: ProofOnly<Tally> = proof_only(Tally { ended: [], open: [] }),
 }
 
 pub fn read(document: Str) -> Report {
   var reader = Reader {}
-  xml.read(document, event => match event {
-    :open(tag) => reader.open(tag)
-    :close(name) => reader.close(name)
-    :text(text) => if edit reader.problems.last() is some(problem) { problem.body.add(text) }
+  xml.read(document, event => {
+    invariant reader.is_faithful()
+
+    reader.handle(event)
   })
 
   if not reader.has_root { fail NotJUnit.no_elements }
-  take reader.report
+  reader.finish()
+}
+
+fn Reader.finish(take self) -> Report {
+  require @open_cases.is_empty()  // A document with a tag that's left open is refused before this.
+  proved require @is_faithful()
+
+  // Each case that the tags describe is in the report once, as failed or skipped if they say so.
+  claim (old @tally).open.is_empty() and are_read_as((old @tally).ended, result.cases)
+
+  take @report
+}
+
+fn Reader.handle(edit self, event: Event) {
+  claim if succeeds { @tally == after(old @tally, event) }
+  claim if succeeds and (old self).is_faithful() { @is_faithful() }
+
+  match event {
+    :open(tag) => @open(tag)
+    :close(name) => @close(name)
+    :text(text) => if edit @problems.last() is some(problem) { problem.body.add(text) }
+  }
+
+  @tally = proof_only(after(@tally, event))
 }
 
 fn Reader.open(edit self, tag: Tag) {
@@ -58,7 +87,7 @@ fn Reader.open(edit self, tag: Tag) {
     }
     "testcase" => {
       test = @test_name(tag.attribute("classname"), tag.attribute("name"))
-      @open_cases.push(Case { test, outcome: stated_outcome(tag) })
+      @open_cases.push(Case { test, outcome: stated_outcome(tag) else :passed })
     }
     "skipped" => if edit @open_cases.last() is some(case) and case.outcome is not :failed(_) {
       case.outcome = :skipped
@@ -124,11 +153,11 @@ fn Reader.test_name(self, class: Str, name: Str) -> TestName {
 const no_message = "(no message)"
 
 // GoogleTest and CTest may say only in a case's attributes that it didn't run.
-fn stated_outcome(tag: Tag) -> Outcome {
+fn stated_outcome(tag: Tag) -> Outcome? {
   match tag.attribute("status").lower_ascii() {
     "notrun" | "disabled" | "skipped" | "ignored" | "pending" => :skipped
     "fail" | "failed" | "failure" | "error" => :failed(Frozen.of(Problem { message: no_message }))
-    else => if tag.attribute("result") == "skipped" { :skipped } else { :passed }
+    else => if tag.attribute("result") == "skipped" { :skipped } else { none }
   }
 }
 
