@@ -15,6 +15,25 @@ pub data Archive { runs: List<Run>, order: Order, left_out: List<LeftOut> = [] }
 type Unusable { reason: Text }
 
 pub fn load(folder: Path) -> Archive {
+  // Each entry that isn't hidden is read, and gives a run or a warning unless it isn't a report.
+  claim if succeeds {
+    after io.list_names(_) returned names {
+      every name in names { name.starts_with(".") or read_run(_, name) called }
+    }
+  }
+
+  claim if succeeds {
+    every read_run(_, _) returned found {
+      if found is some(run) { result.runs.has(run) }
+    }
+  }
+
+  claim if succeeds {
+    every read_run(_, name) failed _ {
+      any entry in result.left_out { entry.name == name }
+    }
+  }
+
   var runs = List<Run>(), left_out = List<LeftOut>()
   for name in io.list_names(folder) {
     if name.starts_with(".") { continue }
@@ -37,6 +56,24 @@ pub fn load(folder: Path) -> Archive {
 
 // Returns none for an entry that doesn't look like a run, such as a log.
 fn read_run(folder: Path, name: Str) -> Run? {
+  // A run has the cases that were read for it.
+  claim if succeeds and result is some(run) {
+    (last read_parts returned some(whole) and whole.cases == run.cases)
+      or (read_parts never called
+        and last read_report returned some(report)
+        and report.cases == run.cases)
+  }
+
+  // An XML file isn't passed over, and nor is a subfolder that has one, or a label.
+  claim if succeeds and result is none {
+    read_report never called
+      and if read_parts called {
+        read_parts returned none and not name.has('@')
+      } else {
+        not name.lower_ascii().ends_with(".xml")
+      }
+  }
+
   path: Path = "{folder}/{name}"
   if io.stat(path)?.kind is some(:folder) {
     if take read_parts(path) is some(report) { return labeled_run(name, report) }
@@ -70,6 +107,12 @@ fn read_report(path: Path) -> Report? {
 
 // Joins the reports in a subfolder. One damaged part spoils the run, whose total would be wrong.
 fn read_parts(folder: Path) -> Report? {
+  // A run never has just some of the parts that were tried.
+  claim if succeeds { read_report never failed }
+  claim if succeeds {
+    after read_report returned some(part) { Report.join(_, part) called }
+  }
+
   files = io
     .walk(folder, enter: _ => true)
     .filter(entry => is_xml(entry.name) and entry.stat.kind is not :folder)
@@ -111,6 +154,8 @@ fn labeled_run(label: Str, take report: Report) -> Run {
 
 // A file's own time isn't used, since copying or downloading it changes that.
 fn sort_runs(edit runs: List<Run>) -> Order {
+  claim is_permutation(runs, old runs)
+
   runs.sort_by(run => name_key(run.name))
   if runs.any(run => run.started is none) { return :by_name }
   runs.sort_by(run => run.started else panic("every run has a time"))
