@@ -35,8 +35,9 @@ None.
   property wins over the name, and a run whose properties disagree is left out.
 - A timestamp with no zone is in UTC.
 - One damaged file leaves its whole subfolder out. Other kinds of XML in a subfolder are ignored, as
-  are links to folders there. So are hidden entries, other files, and a subfolder with no XML and no
-  `@` in its name. A link that leads out of the folder can't be read.
+  are links to folders there. In the folder itself, so are hidden entries, other files, and a
+  subfolder with no XML and no `@` in its name. A link that leads out of the folder can't be read,
+  and one with an `@` in its name that leads nowhere is listed as left out.
 - Reports are read as UTF-8, once, at the start. With no usable report, the program exits with 1.
 - A failure with no message, or just "Failed", is grouped by its text up to the stack trace.
 - Numbers include digits within a word, `0x…`, UUIDs, and hashes of seven or more hex digits. Times

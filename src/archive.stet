@@ -75,7 +75,9 @@ fn read_run(folder: Path, name: Str) -> Run? {
   }
 
   path: Path = "{folder}/{name}"
-  if io.stat(path)?.kind is some(:folder) {
+  kind = io.stat(path)?.kind
+  if kind is none and name.has('@') { fail Unusable { reason: "it leads nowhere" } }
+  if kind is some(:folder) {
     if take read_parts(path) is some(report) { return labeled_run(name, report) }
     if name.has('@') { fail Unusable { reason: "it holds no JUnit report" } }
     return none

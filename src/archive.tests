@@ -1,3 +1,4 @@
+import file_details
 import system { FakeDisk }
 import ./drafts { Draft }
 import ./results { Outcome }
@@ -128,4 +129,11 @@ test "a report that's cut short anywhere is listed as left out" (draft: Draft, c
   archive = load_files([("1@a.xml", torn), ("2@a/good.xml", xml), ("2@a/torn.xml", torn)])
   expect archive.runs.is_empty()
   expect archive.left_out.map(entry => entry.name) == ["1@a.xml", "2@a"]
+}
+
+test "a labeled link that leads nowhere isn't passed over" {
+  run_as_written()
+  io.make_folders("reports")
+  for name in ["1@a", "latest"] { file_details.make_symlink("gone", "reports/{name}") }
+  expect load("reports").left_out == [LeftOut { name: "1@a", reason: "it leads nowhere" }]
 }
