@@ -109,7 +109,14 @@ fn read_report(path: Path) -> Report? {
 
 // Joins the reports in a subfolder. One damaged part spoils the run, whose total would be wrong.
 fn read_parts(folder: Path) -> Report? {
-  // A run never has just some of the parts that were tried.
+  // A run never has just some of its parts.
+  claim if succeeds {
+    every io.walk returned entries {
+      read_report.calls.size
+        == entries.count(entry => is_xml(entry.name) and entry.stat.kind is not :folder)
+    }
+  }
+
   claim if succeeds { read_report never failed }
   claim if succeeds {
     after read_report returned some(part) { Report.join(_, part) called }
@@ -121,7 +128,9 @@ fn read_parts(folder: Path) -> Report? {
   if files.is_empty() { return none }
 
   var whole = Report {}, has_report = false
-  for file in files {
+  for at, file in files {
+    invariant read_report.calls.size == at
+
     part = read_report(file.path) catch Unusable(unusable) {
       fail Unusable { reason: "{file.name}: {unusable.reason}" }
     }
