@@ -1,7 +1,11 @@
 # Notes
 
 ## Open questions
-None.
+- **Is a break still new when its revision is run again after a later one?** Say a test passes on a,
+  is broken by b, still fails on c, and then b is run again. By README.md's table, which the owner
+  settled, that failure is longstanding, since c had it too. But b is what broke it, so rule 4 could
+  be read to make it new. It's longstanding for now, and its page names the first run of b. Rule 4
+  is taken to be about a test that has failed on this revision alone since it last passed.
 
 ## Rules that must always hold
 1. A test is called erratic only if it both passed and failed on the same revision.

@@ -168,6 +168,12 @@ test "a break is new, though another test of its name still passes" {
   expect screen.contains("New: it last passed in 1, on revision a.")
 }
 
+// NOTES.md asks the owner about this.
+test "a break is longstanding if its revision is run again after a later one that kept it" {
+  expect screen_of("aP bF cF bF", "\r\r")
+    .contains("Longstanding: it hasn't passed since it failed in 2, on revision b.")
+}
+
 test "cases of one name give one result for the run" {
   for runs in ["aFP aPF", "aSP aFP", "aFP bP cF"] {
     expect screen_of(runs).contains("1 new 0 longstanding 0 erratic")
