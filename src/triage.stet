@@ -161,6 +161,12 @@ fn classify(runs: [Run], histories: Histories) -> List<Failure> {
   for at, case in run.cases {
     invariant failures.size == run.cases[..at].count(each => each.outcome is :failed(_))
 
+    // The prover doesn't always find this one by itself.
+    invariant every position, each in run.cases {
+      failures.count(failure => failure.case == position)
+        == if position < at and each.outcome is :failed(_) { 1 } else { 0 }
+    }
+
     alike = pattern_of(case) else continue
     past = histories.get(case.test) else panic("each test that failed has a history")
     kind = kind_of(runs, case.test, past)
