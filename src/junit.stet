@@ -39,6 +39,7 @@ type Reader {
 pub fn read(document: Str) -> Report {
   var reader = Reader {}
   xml.read(document, event => {
+    // The cases so far are what the events so far say, which is all that `finish` needs.
     invariant reader.is_faithful()
 
     reader.handle(event)

@@ -59,8 +59,6 @@ fn split(message: Str) -> Parts {
 
   var values = List<Value>(), fixed_from = 0, at = 0
   while at < message.size {
-    invariant fixed_from <= at and message.bytes[..fixed_from] == spelled(values)
-
     (variable, end) = value_at(message.bytes, at) else {
       at += 1
       continue

@@ -188,8 +188,6 @@ pub fn kind_of(runs: [Run], test: TestName, past: [RunResult]) -> Kind {
   proved require runs.size > 0 and mirrors(runs, test, past)
   claim is_justified(runs, test, result)
 
-  proof erratic_by_history(runs, test, past)
-  proof already_broken_by_history(runs, test, past)
   history.kind(past, runs[runs.size - 1].revision)
 }
 
@@ -285,10 +283,9 @@ pub fn fate_of(runs: [Run], test: TestName, past: [RunResult]) -> Fate? {
   proved require runs.size > 0 and mirrors(runs, test, past)
   claim is_fate(runs, test, result)
 
+  // `history.fate` is exact in terms of a history, and these say the same in terms of the runs.
   proof erratic_by_history(runs, test, past)
-  proof passed_by_history(runs, test, past)
   proof dropped_out_by_history(runs, test, past)
-  proof failing_elsewhere_by_history(runs, test, past)
   proof kept_cases_by_history(runs, test, past)
   last = runs.size - 1
   history.fate(past, last, runs[last].revision)

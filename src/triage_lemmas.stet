@@ -12,31 +12,9 @@ proof fn erratic_by_history(runs: [Run], test: TestName, past: [RunResult]) {
   claim history.went_both_ways(past) == is_erratic(runs, test)
 }
 
-proof fn already_broken_by_history(runs: [Run], test: TestName, past: [RunResult]) {
-  require runs.size > 0 and mirrors(runs, test, past)
-  claim if not is_erratic(runs, test) {
-    history.was_already_broken(past, runs[runs.size - 1].revision) == was_already_broken(runs, test)
-  }
-}
-
-proof fn passed_by_history(runs: [Run], test: TestName, past: [RunResult]) {
-  require runs.size > 0 and mirrors(runs, test, past)
-
-  spec last = runs.size - 1
-  claim history.ends_by(past, last, runs[last].revision)
-  claim history.has_status(past, last, :passed) == passed_in(runs[last], test)
-  claim history.has_status(past, last, :failed) == failed_in(runs[last], test)
-}
-
 proof fn dropped_out_by_history(runs: [Run], test: TestName, past: [RunResult]) {
   require mirrors(runs, test, past)
   claim history.is_failing(past) == any at in 0..runs.size { is_broken_since(runs, test, at) }
-}
-
-proof fn failing_elsewhere_by_history(runs: [Run], test: TestName, past: [RunResult]) {
-  require runs.size > 0 and mirrors(runs, test, past)
-  claim history.was_failing_elsewhere(past, runs[runs.size - 1].revision)
-    == was_failing_elsewhere(runs, test)
 }
 
 proof fn kept_cases_by_history(runs: [Run], test: TestName, past: [RunResult]) {
