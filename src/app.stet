@@ -165,6 +165,8 @@ pub fn App.open_test(edit self, test: TestName) {
 }
 
 fn App.timeline_of(self, test: TestName) -> Frozen<Timeline> {
+  claim verdict.has_true_reason(@archive.runs[..@run_position + 1], test, result.verdict)
+
   Frozen.of(timeline.of(@archive.runs[..@run_position + 1], test))
 }
 

@@ -12,6 +12,7 @@ pub data Timeline { test: TestName, verdict: Verdict, entries: List<Entry> }
 pub fn of(runs: [Run], test: TestName) -> Timeline {
   require runs.size > 0
   claim result.test == test and verdict.is_right(runs, test, result.verdict)
+  claim verdict.has_true_reason(runs, test, result.verdict)
 
   var entries = List<Entry>()
   for run in reverse 0..runs.size {

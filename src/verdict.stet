@@ -38,7 +38,7 @@ pub spec fn is_right(runs: [Run], test: TestName, verdict: Verdict) -> Bool {
 }
 
 // What `reason` says of the verdict is true of the runs.
-spec fn has_true_reason(runs: [Run], test: TestName, verdict: Verdict) -> Bool {
+pub spec fn has_true_reason(runs: [Run], test: TestName, verdict: Verdict) -> Bool {
   now = runs[runs.size - 1]
   match verdict {
     :new(some(at)) => at < runs.size
