@@ -16,6 +16,7 @@ type Unusable { reason: Text }
 
 pub fn load(folder: Path) -> Archive {
   // Each entry that isn't hidden is read, and gives a run or a warning unless it isn't a report.
+  claim if succeeds { io.list_names returned _ }
   claim if succeeds {
     after io.list_names(_) returned names {
       every name in names { name.starts_with(".") or read_run(_, name) called }
@@ -110,6 +111,7 @@ fn read_report(path: Path) -> Report? {
 // Joins the reports in a subfolder. One damaged part spoils the run, whose total would be wrong.
 fn read_parts(folder: Path) -> Report? {
   // A run never has just some of its parts.
+  claim if succeeds { io.walk returned _ }
   claim if succeeds {
     every io.walk returned entries {
       read_report.calls.size
