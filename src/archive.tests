@@ -137,3 +137,10 @@ test "a labeled link that leads nowhere isn't passed over" {
   for name in ["1@a", "latest"] { file_details.make_symlink("gone", "reports/{name}") }
   expect load("reports").left_out == [LeftOut { name: "1@a", reason: "it leads nowhere" }]
 }
+
+test "a part that has test cases isn't mistaken for another kind of XML" {
+  failing = "<testcase name='t'><failure/></testcase>"
+  part = each("{failing}</testsuite>", "<testrun><testsuite>{failing}</testsuite></testrun>")
+  archive = load_files([("1@a/bad.xml", part), ("1@a/good.xml", report())])
+  expect archive.runs.is_empty() and archive.left_out[0].reason.starts_with("bad.xml: ")
+}
