@@ -144,3 +144,19 @@ test "a part that has test cases isn't mistaken for another kind of XML" {
   archive = load_files([("1@a/bad.xml", part), ("1@a/good.xml", report())])
   expect archive.runs.is_empty() and archive.left_out[0].reason.starts_with("bad.xml: ")
 }
+
+test "whatever a part has lost or is wrapped in, its run is whole or is listed as left out" (
+  draft: Draft,
+  cut: u16,
+  wrapper: u8,
+) {
+  xml = draft.xml()
+  root = ["testrun", "results", "testsuites"][wrapper % 3]
+  part: Text = each(xml.last_bytes(cut % xml.size), "<{root}>{xml}</{root}>")
+  archive = load_files([("1@a/a.xml", part), ("1@a/b.xml", report())])
+  if archive.runs.first() is some(run) {
+    expect run.lettered() == draft.expected() + [("t", 'P')]
+  } else {
+    expect archive.left_out.map(entry => entry.name) == ["1@a"]
+  }
+}
