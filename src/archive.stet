@@ -99,8 +99,12 @@ fn read_report(path: Path) -> Report? {
 
   // UTF-16 would otherwise pass for another kind of XML.
   if contents.first_items(4).has(0) { fail Unusable { reason: "it isn't in UTF-8" } }
-  junit.read(contents.utf8_lossy()) catch e {
+  document = contents.utf8_lossy()
+  junit.read(document) catch e {
     match e {
+      NotJUnit(:other_xml) if junit.has_traces_of_results(document) => fail Unusable {
+        reason: "it has test results, but doesn't begin with a suite",
+      }
       NotJUnit(:other_xml) => return none
       NotJUnit(:no_elements) => fail Unusable { reason: "it has no XML elements" }
       scan.ParseError(error) => fail Unusable { reason: "line {error.line}: {error.message}" }

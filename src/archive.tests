@@ -36,6 +36,8 @@ test "a subfolder's reports are one run" {
     ("1@aaa/a.xml", report()),
     ("1@aaa/deep/b.xml", report("timestamp='2027-01-05T10:00:00'")),
     ("1@aaa/coverage.xml", "<coverage/>"),
+    ("1@aaa/checkstyle.xml", "<checkstyle><file><error line='1'/></file></checkstyle>"),
+    ("1@aaa/phpunit.xml", "<phpunit><testsuites><testsuite>t</testsuite></testsuites></phpunit>"),
   ])
   expect labels(archive) == ["1 aaa"] and archive.runs[0].cases.size == 2
   expect archive.runs[0].started is not none

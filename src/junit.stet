@@ -49,6 +49,14 @@ pub fn read(document: Str) -> Report {
   reader.finish()
 }
 
+// Tells other XML from a report that has lost its beginning, or is inside another element. A suite
+// isn't enough, since a runner's settings can have those.
+pub fn has_traces_of_results(document: Str) -> Bool {
+  document.contains("<testcase")
+    or ["</testsuite>", "</testsuites>"].any(end => document.trim_end().ends_with(end))
+    or (document.contains("<testsuite") and ["<failure", "<error"].any(tag => document.contains(tag)))
+}
+
 fn Reader.finish(take self) -> Report {
   require @open_cases.is_empty()  // A document with a tag that's left open is refused before this.
   proved require @is_faithful()
