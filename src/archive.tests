@@ -162,3 +162,12 @@ test "whatever a part has lost or is wrapped in, its run is whole or is listed a
     expect archive.left_out.map(entry => entry.name) == ["1@a"]
   }
 }
+
+test "reports behind a link in a subfolder aren't passed over" {
+  run_as_written()
+  io.make_folders("reports/1@a")
+  Fs.files["reports/.cache/b.xml"] = report().into_bytes()
+  file_details.make_symlink("../.cache", "reports/1@a/unit")
+  archive = load_files([("1@a/a.xml", report())])
+  expect archive.runs.is_empty() and archive.left_out.map(entry => entry.name) == ["1@a"]
+}
