@@ -171,3 +171,25 @@ test "reports behind a link in a subfolder aren't passed over" {
   archive = load_files([("1@a/a.xml", report())])
   expect archive.runs.is_empty() and archive.left_out.map(entry => entry.name) == ["1@a"]
 }
+
+test "wherever a subfolder's link leads, its run is whole or is listed as left out" {
+  run_as_written()
+  name = each("1@a", "1")
+  io.make_folders("reports/{name}/deep")
+  for folder in ["reports/{name}/own", "reports/.cache", "elsewhere"] {
+    Fs.files["{folder}/a.xml"] = report(children: revision("a")).into_bytes()
+  }
+
+  (target, is_sound): (Path, Bool) = each(
+    ("../own", true),
+    ("gone", true),
+    ("../../.cache", false),
+    ("../../.cache/a.xml", false),
+    ("../../../elsewhere", false),
+  )
+  file_details.make_symlink(target, "reports/{name}/deep/link")
+
+  archive = load("reports")
+  expect archive.runs.map(run => run.cases.size) == if is_sound { [1] } else { [] }
+  expect archive.left_out.size == if is_sound { 0 } else { 1 }
+}
