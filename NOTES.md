@@ -38,10 +38,11 @@
 - Revisions are compared as they're written, so a short hash isn't its long one. The `revision`
   property wins over the name, and a run whose properties disagree is left out.
 - A timestamp with no zone is in UTC.
-- One damaged file leaves its whole subfolder out. Other kinds of XML in a subfolder are ignored, as
-  are links to folders there. In the folder itself, so are hidden entries, other files, and a
-  subfolder with no XML and no `@` in its name. A link that leads out of the folder can't be read,
-  and one with an `@` in its name that leads nowhere is listed as left out.
+- One damaged file leaves its whole subfolder out, and so does any link that leads out of that
+  subfolder. Other kinds of XML there are ignored, unless they have JUnit's test results in them.
+- In the folder itself, hidden entries and other files are ignored, and so is a subfolder with no
+  XML and no `@` in its name. A link that leads out of the folder can't be read, and one with an `@`
+  in its name that leads nowhere is listed as left out.
 - Reports are read as UTF-8, once, at the start. With no usable report, the program exits with 1.
 - A failure with no message, or just "Failed", is grouped by its text up to the stack trace.
 - Numbers include digits within a word, `0x…`, UUIDs, and hashes of seven or more hex digits. Times

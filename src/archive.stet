@@ -128,9 +128,9 @@ fn read_parts(folder: Path) -> Report? {
     after read_report returned some(part) { Report.join(_, part) called }
   }
 
-  files = io
-    .walk(folder, enter: _ => true)
-    .filter(entry => is_xml(entry.name) and entry.stat.kind is not :folder)
+  listed = io.walk(folder, enter: _ => true)
+  refuse_links_out(listed)
+  files = listed.filter(entry => is_xml(entry.name) and entry.stat.kind is not :folder)
   if files.is_empty() { return none }
 
   var whole = Report {}, has_report = false
@@ -149,6 +149,17 @@ fn read_parts(folder: Path) -> Report? {
 
   if not has_report { fail Unusable { reason: "it holds no JUnit report" } }
   whole
+}
+
+// A link that leads out of a subfolder can't be followed, even to see whether it has reports. What
+// any other link leads to is in the walk already.
+fn refuse_links_out(entries: [io.WalkEntry]) {
+  for entry in entries {
+    if entry.stat.kind is not :link { continue }
+    _ = io.stat(entry.path) catch io.Error { reason: :denied, .. } {
+      fail Unusable { reason: "{entry.name}: it's a link that leads out of the run's folder" }
+    }
+  }
 }
 
 fn labeled_run(label: Str, take report: Report) -> Run {
