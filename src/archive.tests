@@ -1,7 +1,7 @@
 import file_details
 import system { FakeDisk }
 import ./drafts { Draft }
-import ./results { Outcome }
+import ./results { Case, Outcome }
 
 with Fs, Disk, FileInfo, FileControl = FakeDisk.new()
 
@@ -192,4 +192,24 @@ test "wherever a subfolder's link leads, its run is whole or is listed as left o
   archive = load("reports")
   expect archive.runs.map(run => run.cases.size) == if is_sound { [1] } else { [] }
   expect archive.left_out.size == if is_sound { 0 } else { 1 }
+}
+
+// The test has this name, and the message too.
+fn load_failure_named(name: [u8]) -> Case {
+  run_as_written()
+  Fs.files["reports/1@a.xml"] = concat([
+    "<testsuite><testcase name='",
+    name,
+    "'><failure message='",
+    name,
+    "'/></testcase></testsuite>",
+  ])
+  load("reports").runs[0].cases[0]
+}
+
+test "names in an older encoding aren't all read alike" {
+  // These are вход and цена in Windows-1251.
+  one = load_failure_named([0xe2, 0xf5, 0xee, 0xe4])
+  other = load_failure_named([0xf6, 0xe5, 0xed, 0xe0])
+  expect one.test != other.test and one.outcome != other.outcome
 }
