@@ -213,3 +213,11 @@ test "names in an older encoding aren't all read alike" {
   other = load_failure_named([0xf6, 0xe5, 0xed, 0xe0])
   expect one.test != other.test and one.outcome != other.outcome
 }
+
+test "a byte that isn't UTF-8 keeps its name apart, and spoils no other letter" (a: u8, b: u8) {
+  one = load_failure_named(concat(["é", [a | 0x80], "后"]))
+  other = load_failure_named(concat(["é", [b | 0x80], "后"]))
+  expect (one.test == other.test) == ((a | 0x80) == (b | 0x80))
+  expect (one.outcome == other.outcome) == (one.test == other.test)
+  expect one.test.name.starts_with("é") and one.test.name.ends_with("后")
+}
