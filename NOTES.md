@@ -43,7 +43,9 @@
 - In the folder itself, hidden entries and other files are ignored, and so is a subfolder with no
   XML and no `@` in its name. A link that leads out of the folder can't be read, and one with an `@`
   in its name that leads nowhere is listed as left out.
-- Reports are read as UTF-8, once, at the start. With no usable report, the program exits with 1.
+- Reports are read once, at the start. With no usable report, the program exits with 1.
+- Reports are read as UTF-8, whatever they declare, and any byte that isn't UTF-8 as Latin-1. So
+  another old encoding shows the wrong letters, but its tests are still told apart.
 - A failure with no message, or just "Failed", is grouped by its text up to the stack trace.
 - Numbers include digits within a word, `0x…`, UUIDs, and hashes of seven or more hex digits. Times
   include dates and durations, and a unit after a space has to be a whole word. A temporary path is

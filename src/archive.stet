@@ -99,7 +99,7 @@ fn read_report(path: Path) -> Report? {
 
   // UTF-16 would otherwise pass for another kind of XML.
   if contents.first_items(4).has(0) { fail Unusable { reason: "it isn't in UTF-8" } }
-  document = contents.utf8_lossy()
+  document = decode(contents)
   junit.read(document) catch e {
     match e {
       NotJUnit(:other_xml) if junit.has_traces_of_results(document) => fail Unusable {
@@ -110,6 +110,20 @@ fn read_report(path: Path) -> Report? {
       scan.ParseError(error) => fail Unusable { reason: "line {error.line}: {error.message}" }
     }
   }
+}
+
+// A byte that isn't UTF-8 is read as Latin-1, so that names and messages that differ still do.
+fn decode(contents: [u8]) -> Text {
+  if contents.utf8() is some(whole) { return whole }
+
+  var text = "", at = 0
+  while at < contents.size {
+    (char, size) = contents.decode_char(at) else (Char(contents[at]), 1)
+    text.push_char(char)
+    at += size
+  }
+
+  text
 }
 
 // Joins the reports in a subfolder. One damaged part spoils the run, whose total would be wrong.
