@@ -221,3 +221,12 @@ test "a byte that isn't UTF-8 keeps its name apart, and spoils no other letter" 
   expect (one.outcome == other.outcome) == (one.test == other.test)
   expect one.test.name.starts_with("é") and one.test.name.ends_with("后")
 }
+
+test "a suite that never started doesn't make its run the oldest" {
+  archive = load_files([
+    ("1@a.xml", report("timestamp='2027-01-05T10:00:00'")),
+    ("2@b/ran.xml", report("timestamp='2027-01-06T10:00:00'")),
+    ("2@b/skipped.xml", report("timestamp='1970-01-01T00:00:00'")),
+  ])
+  expect labels(archive) == ["1 a", "2 b"]
+}
