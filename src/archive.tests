@@ -230,3 +230,24 @@ test "a suite that never started doesn't make its run the oldest" {
   ])
   expect labels(archive) == ["1 a", "2 b"]
 }
+
+test "runs are in the order that they ran, whichever of their suites have no real time" (
+  unset_in: [u8; 4],
+) {
+  zeros = [
+    "",
+    "1970-01-01T00:00:00",
+    "1970-01-01T14:00:00.000",
+    "1969-12-31T16:00:00",
+    "0001-01-01T00:00:00Z",
+  ]
+
+  // Their names are in the opposite order.
+  for day, zero in unset_in {
+    unset = report("timestamp='{zeros[zero % zeros.size]}'")
+    xml = report("timestamp='2027-01-0{day + 1}T10:00:00'", unset)
+    Fs.files["reports/{9 - day}@a.xml"] = xml.into_bytes()
+  }
+
+  expect labels(load_files([])) == ["9 a", "8 a", "7 a", "6 a"]
+}
