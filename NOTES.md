@@ -37,7 +37,8 @@
   failure in the total.
 - Revisions are compared as they're written, so a short hash isn't its long one. The `revision`
   property wins over the name, and a run whose properties disagree is left out.
-- A timestamp with no zone is in UTC.
+- A run's time is the earliest of its suites'. A timestamp with no zone is in UTC, and one before
+  2 January 1970 counts as none.
 - One damaged file leaves its whole subfolder out, and so does any link that leads out of that
   subfolder. Other kinds of XML there are ignored, unless they have JUnit's test results in them.
 - In the folder itself, hidden entries and other files are ignored, and so is a subfolder with no

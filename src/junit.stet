@@ -54,7 +54,8 @@ pub fn read(document: Str) -> Report {
 pub fn has_traces_of_results(document: Str) -> Bool {
   document.contains("<testcase")
     or ["</testsuite>", "</testsuites>"].any(end => document.trim_end().ends_with(end))
-    or (document.contains("<testsuite") and ["<failure", "<error"].any(tag => document.contains(tag)))
+    or (document.contains("<testsuite")
+      and ["<failure", "<error"].any(tag => document.contains(tag)))
 }
 
 fn Reader.finish(take self) -> Report {
@@ -145,11 +146,14 @@ fn Reader.add_retry(edit self, take problem: Problem) {
   }
 }
 
+// A suite that never started may have its clock's zero, in any zone.
+const earliest_real_time = Moment.from_seconds(24 * 60 * 60)
+
 // Most runners leave the zone out, and then the time is taken as UTC.
 fn Reader.note_time(edit self, tag: Tag) {
   written = tag.attribute("timestamp")
   started = (time.parse(written) else time.parse("{written}Z")) else return
-  @report.note_start(started)
+  if started >= earliest_real_time { @report.note_start(started) }
 }
 
 // Many runners repeat the suite's name as the class.
