@@ -61,3 +61,8 @@ test "nothing is made up for a failure that compares nothing" {
 }
 
 test "no text causes a panic" (lines: List<Text>) { _ = sides(lines.join(" "), lines.join("\n")) }
+
+test "a line of output isn't taken for a stack frame" {
+  expect sides("Expected:\n  meet\n  at noon\nActual:\n  meet\n  at one")
+    == ("  meet\n  at noon", "  meet\n  at one")
+}

@@ -103,3 +103,10 @@ test "a case inside another leaves the outer one its outcome" {
   report = read("<testsuite><testcase name='a'><testcase name='b'/>{ending}</testcase></testsuite>")
   expect report.cases == [case("b", :passed), case("a", expected)]
 }
+
+test "a line of output isn't taken for a stack frame, or for one of Go's markers" {
+  for output in ["meet\n  at noon\nand eat", "got\n=== Totals ===\n3"] {
+    body = "{output}\n    at f (a.js:1:2)"
+    expect outcome("<failure>{body}</failure>") == failed(output, body)
+  }
+}
