@@ -1,3 +1,5 @@
+import ./excerpts { Frame, Output }
+
 fn sides(message: Str, details: Str = "") -> (Text, Text)? {
   found = try find(Problem { message, details })
   (found.expected, found.actual)
@@ -65,4 +67,9 @@ test "no text causes a panic" (lines: List<Text>) { _ = sides(lines.join(" "), l
 test "a line of output isn't taken for a stack frame" {
   expect sides("Expected:\n  meet\n  at noon\nActual:\n  meet\n  at one")
     == ("  meet\n  at noon", "  meet\n  at one")
+}
+
+test "blocks after labels are read whole, up to the stack" (a: Output, b: Output, frame: Frame) {
+  expect sides("no", "Expected:\n{a.text()}\nActual:\n{b.text()}\n{frame.text}\nmore")
+    == (a.text(), b.text())
 }

@@ -1,3 +1,4 @@
+import ./excerpts { Frame, Output }
 import ./helpers { case, failed }
 
 // Returns the outcome of a report's only case.
@@ -109,4 +110,13 @@ test "a line of output isn't taken for a stack frame, or for one of Go's markers
     body = "{output}\n    at f (a.js:1:2)"
     expect outcome("<failure>{body}</failure>") == failed(output, body)
   }
+}
+
+test "a message that's taken from the body is all of it up to the stack" (
+  output: Output,
+  frame: Frame,
+) {
+  marker = each("", "=== RUN   TestA\n=== PAUSE TestA\n=== CONT  TestA\n=== NAME  TestA\n")
+  body = "{marker}{output.text()}\n{frame.text}\nmore"
+  expect outcome("<failure><![CDATA[{body}]]></failure>") == failed(output.text(), body)
 }
