@@ -47,7 +47,8 @@
 - Reports are read once, at the start. With no usable report, the program exits with 1.
 - Reports are read as UTF-8, whatever they declare, and any byte that isn't UTF-8 as Latin-1. So
   another old encoding shows the wrong letters, but its tests are still told apart.
-- A failure with no message, or just "Failed", is grouped by its text up to the stack trace.
+- A failure with no message, or just "Failed", is grouped by its text up to the stack trace. That
+  starts at an indented line that begins with "at" and names a call, or a file and a line in it.
 - Numbers include digits within a word, `0x…`, UUIDs, and hashes of seven or more hex digits. Times
   include dates and durations, and a unit after a space has to be a whole word. A temporary path is
   one through `tmp`, `_temp`, `/var/folders`, `/dev/shm` or Windows's `Temp`, with its file name. It

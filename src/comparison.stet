@@ -1,6 +1,7 @@
 // Finds a test's expected and actual output. JUnit reports have no place for them, so they're
 // picked out of the wording that common assertion libraries use.
 import ./results { Problem }
+import ./stack
 
 pub data Comparison { expected: Text, actual: Text }
 
@@ -8,17 +9,11 @@ pub data Comparison { expected: Text, actual: Text }
 // details are tried first.
 pub fn find(problem: Problem) -> Comparison? {
   for text in [problem.details[..], problem.message[..]] {
-    lines = before_stack(text.lines())
+    lines = stack.lines_before(text)
     if (from_diff(lines) else from_labels(lines)) is some(found) { return found }
   }
 
-  from_sentence(problem.message)
-    else from_sentence(before_stack(problem.details.lines()).join("\n"))
-}
-
-fn before_stack(lines: [Str]) -> [Str] {
-  end = lines.find_where(line => line != line.trim_start() and line.trim_start().starts_with("at "))
-  lines[..end else lines.size]
+  from_sentence(problem.message) else from_sentence(stack.lines_before(problem.details).join("\n"))
 }
 
 // Jest and Node print a diff, in which - marks what was expected.

@@ -4,6 +4,7 @@ part junit_terms
 import scan
 import time
 import ./results { Case, Outcome, Problem, TestName, scope_separator }
+import ./stack
 import ./xml { Event, Tag }
 
 // `revisions` has each revision that the report's properties name. `started` is its earliest time.
@@ -188,15 +189,13 @@ fn OpenProblem.finish(self) -> Problem {
   Problem { message: message.trim(), details: details.trim() }
 }
 
-fn text_before_stack(details: Str) -> Text {
-  var lines = List<Str>()
-  for line in details.lines() {
-    words = line.trim_start()
-    if words.size < line.size and words.starts_with("at ") { break }
-    if not words.starts_with("=== ") and not words.starts_with("--- FAIL") { lines.push(line) }
-  }
+// Go prints these around a test's output, with the test's name.
+const go_markers = ["=== RUN ", "=== PAUSE ", "=== CONT ", "=== NAME ", "--- FAIL: "]
 
-  lines.join("\n")
+fn text_before_stack(details: Str) -> Text {
+  stack.lines_before(details)
+    .filter(line => not go_markers.any(marker => line.trim_start().starts_with(marker)))
+    .join("\n")
 }
 
 const color_parameters = ascii_set("0123456789;")
