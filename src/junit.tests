@@ -120,3 +120,10 @@ test "a message that's taken from the body is all of it up to the stack" (
   body = "{marker}{output.text()}\n{frame.text}\nmore"
   expect outcome("<failure><![CDATA[{body}]]></failure>") == failed(output.text(), body)
 }
+
+test "a problem with no message keeps its stack when another follows it" {
+  frame = "at A.b(A.java:1)"
+  :failed(problem) =
+    outcome("<failure>\n\t{frame}</failure><error message='b'/>") else panic("it failed")
+  expect problem.message == "b" and problem.details.contains(frame)
+}
