@@ -127,3 +127,21 @@ test "a problem with no message keeps its stack when another follows it" {
     outcome("<failure>\n\t{frame}</failure><error message='b'/>") else panic("it failed")
   expect problem.message == "b" and problem.details.contains(frame)
 }
+
+test "a case keeps all that each of its problems says" (
+  have_messages: List<Bool>,
+  is_stated: Bool,
+) {
+  var children = "", said = List<Text>()
+  for at, has_message in have_messages {
+    message: Text = if has_message { "problem {at};" } else { "" }
+    frame = "at A.b(A.java:{at})"
+    children.add("<failure message='{message}'>\n\t{frame}</failure>")
+    said.extend([message, frame])
+  }
+
+  problem = outcome(children, if is_stated { "status='fail'" } else { "" }).problem()
+  for text in said {
+    expect problem is some(kept) and "{kept.message}\n{kept.details}".contains(text)
+  }
+}
