@@ -134,11 +134,22 @@ fn Reader.add_failure(edit self, take problem: Problem) {
     return @report.cases.push(Case { test, outcome: :failed(Frozen.of(problem)) })
   }
 
-  if edit case.outcome is :failed(first) and first.message != no_message {
-    first.edit_value(kept => kept.details.add("\n\n{problem.message}\n{problem.details}"))
+  if edit case.outcome is :failed(first) {
+    first.edit_value(kept => join_problems(edit kept, problem))
   } else {
     case.outcome = :failed(Frozen.of(problem))
   }
+}
+
+fn join_problems(edit first: Problem, later: Problem) {
+  if first.message == no_message {
+    first.message = later.message
+    if not first.details.is_empty() { first.details.add("\n\n") }
+  } else {
+    first.details.add("\n\n{later.message}\n")
+  }
+
+  first.details.add(later.details)
 }
 
 fn Reader.add_retry(edit self, take problem: Problem) {
