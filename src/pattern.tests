@@ -169,3 +169,13 @@ test "of all short words, only units of time and the names of days and months jo
   expect names.join(" ")
     == "Apr Aug Dec Feb Fri Jan Jul Jun Mar May Mon Nov Oct Sat Sep Sun Thu Tue Wed"
 }
+
+test "a temporary path doesn't take in the words that touch it" {
+  pairs = [
+    ("无法打开/tmp/a", "无法删除/tmp/a"),
+    ("/tmp/a不存在", "/tmp/a被拒绝"),
+    (`got 'wrote /tmp/a\nOK'`, `got 'wrote /tmp/a\nFAILED'`),
+    ("GET /tmp/a?copy", "GET /tmp/a?delete"),
+  ]
+  for (one, other) in pairs { expect of(one) != of(other) }
+}
