@@ -179,3 +179,19 @@ test "a temporary path doesn't take in the words that touch it" {
   ]
   for (one, other) in pairs { expect of(one) != of(other) }
 }
+
+const unspaced_words: List<Str> = ["打开", "ひらく", "エラー", "에서", "ไม่พบ", "ບໍ່ພົບ", "មិនមាន", "မရှိ"]
+
+test "a pattern keeps the words of a language that puts no space around a path" (
+  before: u8,
+  root: u8,
+  after: u8,
+) {
+  (head, tail) = (pick(unspaced_words, before), pick(unspaced_words, after))
+  expect of("{head}{pick(temp_roots, root)}x7q/é.db{tail}") == [head, tail]
+}
+
+test "a pattern keeps what follows a path's last name" (word: Word) {
+  tail = "{each(`\n`, `\t`, "?", "#", "&", "!", "*")}{word.text()}"
+  expect of("in {each("/tmp/", "/dev/shm/")}x7q{tail}") == ["in ", tail]
+}
