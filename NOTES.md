@@ -51,8 +51,10 @@
   starts at an indented line that begins with "at" and names a call, or a file and a line in it.
 - Numbers include digits within a word, `0x…`, UUIDs, and hashes of seven or more hex digits. Times
   include dates and durations, and a unit after a space has to be a whole word. A temporary path is
-  one through `tmp`, `_temp`, `/var/folders`, `/dev/shm` or Windows's `Temp`, with its file name. It
-  runs between spaces or punctuation, of any script, so letters that touch it are part of it.
+  one through `tmp`, `_temp`, `/var/folders`, `/dev/shm` or Windows's `Temp`, with its file name.
+- A temporary path ends at a space, at punctuation, and at a letter of a language that puts no space
+  around one, such as Chinese or Thai. One with slashes ends at a backslash too. So a file name with
+  any of those in it can split a group, which does less harm than joining two.
 - Expected and actual output are recognized by the wording of common assertion libraries. Where that
   doesn't say which is which, as in pytest's `a == b` and Rust's left and right, the left is actual.
   Other failures show just their message and details.

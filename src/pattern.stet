@@ -75,30 +75,43 @@ const digits = ascii_set("0123456789")
 const hex_digits = ascii_set("0123456789abcdefABCDEF")
 const letters = ascii_set_where(c => c is 'a'..='z' | 'A'..='Z')
 const word_chars = ascii_set_where(c => c is 'a'..='z' | 'A'..='Z' | '0'..='9')
-const path_ends = ascii_set(" \t\r\n\"'`()[]\{}<>,;:=|")
+const path_ends = ascii_set(" \t\r\n\"'`()[]\{}<>,;:=|?#&!*")
 
 fn is_in(text: [u8], at: Int, set: AsciiSet) -> Bool {
   text.get(at) is some(byte) and set.has(byte)
 }
 
-// Returns true if a space, or punctuation that no path includes, starts here.
-fn ends_path(text: [u8], at: Int) -> Bool {
+// What a path has between its names. In one with slashes, a backslash begins an escape such as \n.
+type Separator = slash | backslash
+
+// Returns true if the character that starts here can't be part of a path.
+fn ends_path(text: [u8], at: Int, separator: Separator) -> Bool {
   (char, size) = text.decode_char(at) else return false
-  if size == 1 { return path_ends.has(text[at]) }
-  char.is_space() or unicode.is_punctuation_or_symbol(char)
+  if size == 1 {
+    return path_ends.has(text[at]) or (char == '\\' and separator == :slash)
+  }
+
+  char.is_space() or unicode.is_punctuation_or_symbol(char) or is_written_unspaced(char)
+}
+
+// These languages put no space between a path and the next word. The wide characters are those of
+// Chinese, Japanese and Korean.
+fn is_written_unspaced(char: Char) -> Bool {
+  unicode.char_width(char) == 2 or unicode.script(char) is :thai | :lao | :khmer | :myanmar
 }
 
 fn starts_char(byte: u8) -> Bool { byte is not 0x80..=0xbf }
 
-fn can_start_path(text: [u8], at: Size) -> Bool {
+fn can_start_path(text: [u8], at: Size, separator: Separator) -> Bool {
   if not starts_char(text[at]) { return false }
   previous = text[..at].find_last_where(starts_char) else return true
-  ends_path(text, previous)
+  ends_path(text, previous, separator)
 }
 
 // Returns the kind and the end of the value that starts here.
 fn value_at(text: [u8], at: Size) -> (Variable, Size)? {
-  if can_start_path(text, at) and temp_path_end(text, at) is some(end) { return (:temp_path, end) }
+  path_end = temp_path_end(text, at, :backslash) else temp_path_end(text, at, :slash)
+  if path_end is some(end) { return (:temp_path, end) }
 
   starts_word = not is_in(text, at - 1, word_chars)
   if starts_word and date_name_end(text, at) is some(end) { return (:time, end) }
@@ -111,15 +124,19 @@ fn value_at(text: [u8], at: Size) -> (Variable, Size)? {
   number
 }
 
-const temp_folders = ["/tmp/", "/_temp/", "/var/folders/", "/dev/shm/", `\temp\`, `\tmp\`]
+const slash_folders: List<Str> = ["/tmp/", "/_temp/", "/var/folders/", "/dev/shm/"]
+const backslash_folders: List<Str> = [`\temp\`, `\tmp\`]
 
-fn temp_path_end(text: [u8], at: Size) -> Size? {
+fn temp_path_end(text: [u8], at: Size, separator: Separator) -> Size? {
+  if not can_start_path(text, at, separator) { return none }
+
   var end = at
-  while end < text.size and not ends_path(text, end) { end += 1 }
+  while end < text.size and not ends_path(text, end, separator) { end += 1 }
   word = text[at..end].trim_end_chars(".")
   if not word.has('/') and not word.has('\\') { return none }
 
   path = concat(["/", word.lower_ascii()])  // With a slash, tmp/x counts too.
+  temp_folders = if separator == :slash { slash_folders[..] } else { backslash_folders[..] }
   if temp_folders.any(folder => path.contains(folder)) { at + word.size } else { none }
 }
 

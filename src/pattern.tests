@@ -127,6 +127,14 @@ fn Sample.text(self) -> Text {
   }
 }
 
+// The end of a file's name that could as well be the next word, or an escape.
+fn Sample.doubtful_end(self) -> Text {
+  :temp_file(root, word) = self else return ""
+  name = word.text()
+  escape = if pick(temp_roots, root).has('/') { name.find('\\') } else { none }
+  name[(escape else name.find_bytes("后")) else name.size..]
+}
+
 data Clause { opener: u8, value: Sample, closer: u8, word: Word }
 
 test "a pattern is all of a message but its values" (first: Word, clauses: List<Clause>) {
@@ -136,7 +144,7 @@ test "a pattern is all of a message but its values" (first: Word, clauses: List<
     after = "{pick(closers, clause.closer)}{clause.word.text()}"
     message.add("{opener}{clause.value.text()}{after}")
     expected[expected.size - 1].add(opener)
-    expected.push(after)
+    expected.push(clause.value.doubtful_end() + after)
   }
 
   expect of(message) == expected
