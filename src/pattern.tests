@@ -203,3 +203,16 @@ test "a pattern keeps what follows a path's last name" (word: Word) {
   tail = "{each(`\n`, `\t`, "?", "#", "&", "!", "*")}{word.text()}"
   expect of("in {each("/tmp/", "/dev/shm/")}x7q{tail}") == ["in ", tail]
 }
+
+test "messages are alike in the other common spellings of times and temporary paths" {
+  (one, other) = each(
+    ("due 06-Jan-2027", "due 17-Feb-2027"),
+    ("due on 6 January", "due on 17 May"),
+    ("at 7:08 am", "at 7:09 pm"),
+    ("took PT5S", "took PT1M30.5S"),
+    ("at 07:08:40 +0100", "at 07:08:40 -0500"),
+    ("no C:/Users/ci/AppData/Local/Temp/tmpq_x", "no C:/Users/ci/AppData/Local/Temp/tmpzk"),
+    (`no D:\a\_temp\xq`, `no D:\a\_temp\zk`),
+  )
+  expect of(one) == of(other)
+}
