@@ -216,3 +216,38 @@ test "messages are alike in the other common spellings of times and temporary pa
   )
   expect of(one) == of(other)
 }
+
+const months: List<Str> = """
+  January February March April May June July August September October November December
+  """.words()
+  .list()
+
+// One time, in each of the ways that common libraries print it.
+fn spellings(seed: u32) -> List<Text> {
+  (day, month) = (seed % 28 + 1, months[seed / 28 % 12])
+  (hour, minute) = (seed / 336 % 12 + 1, Int(seed % 60).zero_pad(2))
+  is_late = seed % 2 == 1
+  [
+    "{day}-{month[..3]}-2027",
+    "{day}-{month}-2027",
+    "{day}/{month[..3]}/2027:{hour}:{minute}:00 {if is_late { "+0100" } else { "-0500" }}",
+    "{day} {month}",
+    "{day} {month[..3]} 2027",
+    "{month} {day}, 2027",
+    "{hour}:{minute} {if is_late { "pm" } else { "am" }}",
+    "{hour}:{minute}{if is_late { "PM" } else { "AM" }}",
+    "PT{if is_late { "{hour}H{minute}M" } else { "" }}{day}.5S",
+  ]
+}
+
+test "any two times in one spelling are alike" (a: u32, b: u32) {
+  for at, one in spellings(a) {
+    expect of("saw {one}, then left") == of("saw {spellings(b)[at]}, then left")
+  }
+}
+
+test "a temporary folder of Windows is one with either separator" (name: u32) {
+  folder = each("/Users/ci/AppData/Local/Temp/", "/Windows/Temp/", "/a/_temp/", "/tmp/")
+  path = "{folder}x{Int(name).to_radix(36, 1)}".replace("/", each("/", `\`, `\\`))
+  expect of("no 'C:{path}' here") == ["no 'C:", "' here"]
+}
