@@ -114,9 +114,9 @@ fn value_at(text: [u8], at: Size) -> (Variable, Size)? {
   if path_end is some(end) { return (:temp_path, end) }
 
   starts_word = not is_in(text, at - 1, word_chars)
-  if starts_word and date_name_end(text, at) is some(end) { return (:time, end) }
+  if starts_word and worded_time_end(text, at) is some(end) { return (:time, end) }
 
-  number = number_at(text, if starts_word and text[at] == '-' { at + 1 } else { at })
+  number = number_at(text, if starts_word and text[at] is '-' | '+' { at + 1 } else { at })
   if starts_word and hex_end(text, at) is some(end) and end > (number?.1 else at) {
     return (:number, end)
   }
@@ -124,8 +124,10 @@ fn value_at(text: [u8], at: Size) -> (Variable, Size)? {
   number
 }
 
-const slash_folders: List<Str> = ["/tmp/", "/_temp/", "/var/folders/", "/dev/shm/"]
-const backslash_folders: List<Str> = [`\temp\`, `\tmp\`]
+const slash_folders: List<Str> =
+  "/tmp/ /_temp/ /var/folders/ /dev/shm/ /appdata/local/temp/ /windows/temp/".words().list()
+
+const backslash_folders: List<Str> = [`\temp\`, `\_temp\`, `\tmp\`]
 
 fn temp_path_end(text: [u8], at: Size, separator: Separator) -> Size? {
   if not can_start_path(text, at, separator) { return none }
@@ -140,9 +142,16 @@ fn temp_path_end(text: [u8], at: Size, separator: Separator) -> Size? {
   if temp_folders.any(folder => path.contains(folder)) { at + word.size } else { none }
 }
 
-const date_names: List<Str> = """
-  Monday Tuesday Wednesday Thursday Friday Saturday Sunday January February March April May June
-  July August September October November December
+// Matches a time, or a part of one, that begins with a letter.
+fn worded_time_end(text: [u8], at: Size) -> Size? {
+  date_name_end(text, at) else month_after_day_end(text, at) else iso_duration_end(text, at)
+}
+
+const day_names: List<Str> =
+  "Monday Tuesday Wednesday Thursday Friday Saturday Sunday".words().list()
+
+const month_names: List<Str> = """
+  January February March April May June July August September October November December
   """.words()
   .list()
 
@@ -160,11 +169,44 @@ fn date_name_end(text: [u8], at: Size) -> Size? {
 }
 
 fn skip_date_name(text: [u8], at: Size) -> Size? {
+  end = try (skip_name(text, at, day_names) else skip_name(text, at, month_names))
+  if text.get(end) == ',' { end + 1 } else { end }
+}
+
+// Matches one of the names, or its first three letters.
+fn skip_name(text: [u8], at: Size, names: [Str]) -> Size? {
   if text.get(at) is not some('A'..='Z') { return none }
   end = text.skip(at, letters)
   word = text[at..end]
-  if not date_names.any(name => word == name.bytes or word == name.bytes[..3]) { return none }
-  if text.get(end) == ',' { end + 1 } else { end }
+  if names.any(name => word == name.bytes or word == name.bytes[..3]) { end } else { none }
+}
+
+// Matches the month in "6 January" and "06-Jan-2027".
+fn month_after_day_end(text: [u8], at: Size) -> Size? {
+  if text.get(at - 1) is not some(' ' | '-' | '/') or not is_in(text, at - 2, digits) {
+    return none
+  }
+
+  end = try skip_name(text, at, month_names)
+  if word_goes_on(text, end) { none } else { end }
+}
+
+// Matches a duration as Java prints it, such as PT1M30S.
+fn iso_duration_end(text: [u8], at: Size) -> Size? {
+  if not text[at..].starts_with("PT") { return none }
+
+  var end = at + 2
+  while is_in(text, end, digits) {
+    end = joined_digits_end(text, end)
+    if text.get(end) is not some('H' | 'M' | 'S') { return none }
+    end += 1
+  }
+
+  if end == at + 2 or word_goes_on(text, end) { none } else { end }
+}
+
+fn word_goes_on(text: [u8], at: Size) -> Bool {
+  text.decode_char(at) is some((next, _)) and (next is '_' | '0'..='9' or unicode.is_letter(next))
 }
 
 const shortest_hash = 7
@@ -224,7 +266,7 @@ fn joined_digits_end(text: [u8], at: Size) -> Size {
 
 const time_units: List<Str> = """
   ns us µs ms s m h sec secs min mins millis nanosecond nanoseconds microsecond microseconds
-  millisecond milliseconds second seconds minute minutes hour hours day days AM PM Z
+  millisecond milliseconds second seconds minute minutes hour hours day days AM PM am pm Z
   """.words()
   .list()
 
@@ -237,7 +279,5 @@ fn unit_end(text: [u8], at: Size) -> Size? {
   end = start + unit.size
 
   // A unit that's set off by a space is a whole word, and not the start of m_count or h1.
-  goes_on = text.decode_char(end) is some((next, _))
-    and (next is '_' | '0'..='9' or unicode.is_letter(next))
-  if start > at and goes_on { none } else { end }
+  if start > at and word_goes_on(text, end) { none } else { end }
 }

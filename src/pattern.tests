@@ -45,6 +45,10 @@ test "any other difference keeps messages apart" {
     ("3 mères", "3 hères"),
     ("无法打开：/tmp/a", "无法删除：/tmp/a"),
     ("/tmp/a—denied", "/tmp/a—missing"),
+    ("row 5 Mon", "row 5 Tue"),
+    ("2 Mayors", "2 Marches"),
+    ("no PT1HX", "no PT1MX"),
+    ("GET /local/temp/min", "GET /local/temp/max"),
   ]
   for (one, other) in pairs { expect of(one) != of(other) }
 }
@@ -173,7 +177,7 @@ test "of all short words, only units of time and the names of days and months jo
     }
   }
 
-  expect units.join(" ") == "day h m ms min ns s sec us"
+  expect units.join(" ") == "am day h m ms min ns pm s sec us"
   expect names.join(" ")
     == "Apr Aug Dec Feb Fri Jan Jul Jun Mar May Mon Nov Oct Sat Sep Sun Thu Tue Wed"
 }
