@@ -73,3 +73,16 @@ test "blocks after labels are read whole, up to the stack" (a: Output, b: Output
   expect sides("no", "Expected:\n{a.text()}\nActual:\n{b.text()}\n{frame.text}\nmore")
     == (a.text(), b.text())
 }
+
+test "nothing is made up from a traceback's source, or from a part of a word" {
+  traceback = """
+    def test_total():
+    >       assert total() == 4
+    E       ValueError: boom
+
+    test_cart.py:5: ValueError
+    """
+  expect sides("ValueError: boom", traceback) is none
+  expect sides("Unexpected token x, got EOF") is none
+  expect sides("bad style:\n  left: 1px\n  right: 2px") is none
+}
