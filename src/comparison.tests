@@ -86,3 +86,35 @@ test "nothing is made up from a traceback's source, or from a part of a word" {
   expect sides("Unexpected token x, got EOF") is none
   expect sides("bad style:\n  left: 1px\n  right: 2px") is none
 }
+
+table Source | code: Str {
+  equality   | "assert total() == 4"
+  sentence   | `check(f"expected {a}, got {b}")`
+  expected   | "expected: int = 4"
+  actual     | "actual: int = total()"
+}
+
+// How Python and pytest report an error that's raised below these lines.
+fn tracebacks(source: [Source], error: Str) -> List<Text> {
+  code = source.map(line => "    {line.code}\n").join("")
+  [
+    "def test_total():\n{code}>   run()\nE   {error}\n\ntest_cart.py:5: Error",
+    "test_cart.py:5: in test_total\n{code}E   {error}",
+    "Traceback (most recent call last):\n  File \"test_cart.py\", line 5, in test\n{code}{error}",
+  ]
+}
+
+test "the source in a traceback changes nothing of what's compared" (source: List<Source>) {
+  error = each("ValueError: boom", "assert 3 == 4", "Error: expected 4, got 3")
+  for traceback in tracebacks(source, error) {
+    expect sides("no", traceback) == sides(error) and sides(traceback) == sides(error)
+  }
+}
+
+test "a sentence that compares begins with a whole word" (letter: u8) {
+  prefix = Char(u8('a' + letter % 26))
+  for sentence in ["expected 4, got 3", "expected [4] but found [3]", "got 3, want 4"] {
+    expect sides("{prefix}{sentence}") is none
+    expect sides("{prefix}{sentence.cut(' ').0}: {sentence}") == ("4", "3")
+  }
+}
