@@ -8,13 +8,16 @@ pub data Comparison { expected: Text, actual: Text }
 // A message is often the start of the details, or those with their line breaks dropped, so the
 // details are tried first.
 pub fn find(problem: Problem) -> Comparison? {
-  for text in [problem.details[..], problem.message[..]] {
-    lines = stack.lines_before(text)
-    if (from_diff(lines) else from_labels(lines)) is some(found) { return found }
-  }
-
-  from_sentence(problem.message) else from_sentence(stack.lines_before(problem.details).join("\n"))
+  (message, details) = (words_of(problem.message), words_of(problem.details))
+  from_diff(details)
+    else from_labels(details)
+    else from_diff(message)
+    else from_labels(message)
+    else from_sentence(message.join("\n"))
+    else from_sentence(details.join("\n"))
 }
+
+fn words_of(text: Str) -> List<Str> { stack.without_source(stack.lines_before(text)) }
 
 // Jest and Node print a diff, in which - marks what was expected.
 fn from_diff(lines: [Str]) -> Comparison? {
@@ -44,14 +47,15 @@ fn without_leading_blanks(lines: [Str]) -> [Str] {
   lines[lines.find_where(line => not line.is_blank()) else lines.size..]
 }
 
-const expected_labels = ["expected", "expected output", "expected value", "want", "right"]
-const actual_labels = ["actual", "actual output", "received", "but was", "but", "got", "left"]
+const expected_labels = ["expected", "expected output", "expected value", "want"]
+const actual_labels = ["actual", "actual output", "received", "but was", "but", "got"]
 
 // Reads lines such as "Expected: 1" and "Received: 2", in either order. The first value runs up to
 // the second label.
 fn from_labels(lines: [Str]) -> Comparison? {
-  expected_at = try lines.find_where(line => has_label(line, expected_labels))
-  actual_at = try lines.find_where(line => has_label(line, actual_labels))
+  is_rust = lines.any(line => line.contains("left == right"))
+  expected_at = try find_label(lines, if is_rust { ["right"][..] } else { expected_labels[..] })
+  actual_at = try find_label(lines, if is_rust { ["left"][..] } else { actual_labels[..] })
   first_at = min(expected_at, actual_at)
   second_at = max(expected_at, actual_at)
 
@@ -61,9 +65,12 @@ fn from_labels(lines: [Str]) -> Comparison? {
   Comparison { expected: second, actual: first }
 }
 
-fn has_label(line: Str, labels: [Str]) -> Bool {
-  (label, some(_)) = line.cut(':') else return false
-  labels.any(known => label.trim().equals_no_case_ascii(known))
+fn find_label(lines: [Str], labels: [Str]) -> Size? {
+  lines.find_where(line => labels.any(label => has_label(line, label)))
+}
+
+fn has_label(line: Str, label: Str) -> Bool {
+  line.cut(':') is (start, some(_)) and start.trim().equals_no_case_ascii(label)
 }
 
 // A block below its label runs to the end. A value beside its label is followed by the runner's own
@@ -106,7 +113,7 @@ table Sentence | open: Str     | middle: Str     | close: Str | first: Side {
 fn from_sentence(text: Str) -> Comparison? {
   lower = text.lower_ascii()
   for sentence in Sentence.all {
-    start = (lower.find_bytes(sentence.open) else continue) + sentence.open.size
+    start = (find_at_word(lower, sentence.open) else continue) + sentence.open.size
     (first, some(rest)) = text[start..].cut_text(sentence.middle) else continue
     if sentence.close.is_empty() and first.has('\n') { continue }
 
@@ -120,6 +127,18 @@ fn from_sentence(text: Str) -> Comparison? {
       :expected => Comparison { expected: first, actual: second }
       :actual => Comparison { expected: second, actual: first }
     }
+  }
+
+  none
+}
+
+// Finds `phrase` where it isn't the end of a longer word, as "expected" is of "unexpected".
+fn find_at_word(text: Str, phrase: Str) -> Size? {
+  var from = 0
+  while text.bytes[from..].find_bytes(phrase) is some(offset) {
+    at = from + offset
+    if at == 0 or not phrase[0].is_letter() or not text[at - 1].is_letter() { return at }
+    from = at + 1
   }
 
   none
