@@ -118,3 +118,11 @@ test "a sentence that compares begins with a whole word" (letter: u8) {
     expect sides("{prefix}{sentence.cut(' ').0}: {sentence}") == ("4", "3")
   }
 }
+
+test "values aren't split at wording that's inside them, or run on into the next failure" {
+  expect sides("expected: <a\n  got: 3> but was: <a\n  got: 4>") == ("a\n  got: 3", "a\n  got: 4")
+  expect sides("2 failures\n\texpected: <4> but was: <3>\n\texpected: <6> but was: <5>")
+    == ("4", "3")
+  expect sides("assert 'a == b' == 'c'") == ("'c'", "'a == b'")
+  expect sides(each("assert not 3 == 3", "assert (1 == 1 and 2 == 3)")) is none
+}
