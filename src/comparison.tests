@@ -126,3 +126,25 @@ test "values aren't split at wording that's inside them, or run on into the next
   expect sides("assert 'a == b' == 'c'") == ("'c'", "'a == b'")
   expect sides(each("assert not 3 == 3", "assert (1 == 1 and 2 == 3)")) is none
 }
+
+test "values in brackets are read back exactly, with or without a failure after them" (
+  a: Output,
+  b: Output,
+  frame: Frame,
+) {
+  (open, middle, close) = each(
+    ("expected:<", "> but was:<", ">"),
+    ("total ==> expected: <", "> but was: <", ">"),
+    ("expected [", "] but found [", "]"),
+  )
+  next = each("", "\n\t{open}6{middle}5{close}")
+  message = "{open}{a.text()}{middle}{b.text()}{close}{next}"
+  expect sides(message, "Error: {message}\n{frame.text}") == (a.text(), b.text())
+}
+
+test "pytest's values are read back exactly" (a: Output, b: Output) {
+  (open, close) = each(("'", "'"), ("\"", "\""), ("b'", "'"), ("['", "']"), ("Row(name='", "')"))
+  [expected, actual] =
+    [a, b].map(output => "{open}{output.lines().join(`\n`)}{close}") else panic("two")
+  expect sides("AssertionError: assert {actual} == {expected}\n  - x\n  + y") == (expected, actual)
+}

@@ -9,6 +9,11 @@ pub table OutputLine | text: Str {
   hour               | "\tat 12:30 (sharp)"
   least              | "    at least 3.5 items"
   banner             | "=== Totals ==="
+  got                | "  got: 3"
+  mail               | "Received: from relay"
+  style              | "  left: 3px;"
+  markup             | "<b>[4]</b>"
+  equation           | "x == y"
 }
 
 // Some lines of output, with no space at either end.
