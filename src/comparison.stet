@@ -5,16 +5,18 @@ import ./stack
 
 pub data Comparison { expected: Text, actual: Text }
 
-// A message is often the start of the details, or those with their line breaks dropped, so the
-// details are tried first.
+// The more exact forms are tried first, since a value can hold the wording of a looser one. For a
+// form with several lines, so are the details, since the message may have lost its line breaks.
 pub fn find(problem: Problem) -> Comparison? {
   (message, details) = (words_of(problem.message), words_of(problem.details))
   from_diff(details)
-    else from_labels(details)
     else from_diff(message)
+    else from_brackets(message)
+    else from_brackets(details)
+    else from_labels(details)
     else from_labels(message)
-    else from_sentence(message.join("\n"))
-    else from_sentence(details.join("\n"))
+    else from_sentence(message)
+    else from_sentence(details)
 }
 
 fn words_of(text: Str) -> List<Str> { stack.without_source(stack.lines_before(text)) }
@@ -47,15 +49,21 @@ fn without_leading_blanks(lines: [Str]) -> [Str] {
   lines[lines.find_where(line => not line.is_blank()) else lines.size..]
 }
 
+// Where a failure has several of these, the earlier is the label, and the later is in a value.
 const expected_labels = ["expected", "expected output", "expected value", "want"]
-const actual_labels = ["actual", "actual output", "received", "but was", "but", "got"]
+const actual_labels = ["actual", "actual output", "but was", "received", "but", "got"]
+
+fn from_labels(lines: [Str]) -> Comparison? {
+  is_rust = lines.any(line => line.contains("left == right"))
+  if is_rust and after_labels(lines, ["right"], ["left"]) is some(found) { return found }
+  after_labels(lines, expected_labels, actual_labels)
+}
 
 // Reads lines such as "Expected: 1" and "Received: 2", in either order. The first value runs up to
 // the second label.
-fn from_labels(lines: [Str]) -> Comparison? {
-  is_rust = lines.any(line => line.contains("left == right"))
-  expected_at = try find_label(lines, if is_rust { ["right"][..] } else { expected_labels[..] })
-  actual_at = try find_label(lines, if is_rust { ["left"][..] } else { actual_labels[..] })
+fn after_labels(lines: [Str], for_expected: [Str], for_actual: [Str]) -> Comparison? {
+  expected_at = try find_label(lines, for_expected)
+  actual_at = try find_label(lines, for_actual)
   first_at = min(expected_at, actual_at)
   second_at = max(expected_at, actual_at)
 
@@ -66,7 +74,11 @@ fn from_labels(lines: [Str]) -> Comparison? {
 }
 
 fn find_label(lines: [Str], labels: [Str]) -> Size? {
-  lines.find_where(line => labels.any(label => has_label(line, label)))
+  for label in labels {
+    if lines.find_where(line => has_label(line, label)) is some(at) { return at }
+  }
+
+  none
 }
 
 fn has_label(line: Str, label: Str) -> Bool {
@@ -94,35 +106,54 @@ fn labeled_value(lines: [Str]) -> Text {
   "{on_label_line}\n{below}".trim_end_chars("\n")
 }
 
-type Side = expected | actual
-
-// The wording around two values. With no `close`, the second value ends with its line.
-table Sentence | open: Str     | middle: Str     | close: Str | first: Side {
-  junit4       | "expected:<"  | "> but was:<"   | ">"        | :expected
-  junit5       | "expected: <" | "> but was: <"  | ">"        | :expected
-  testng       | "expected ["  | "] but found [" | "]"        | :expected
-  but_got      | "expected "   | " but got "     | ""         | :expected
-  comma_got    | "expected "   | ", got "        | ""         | :expected
-  go_got       | "got "        | ", want "       | ""         | :actual
-  go_call      | ") = "        | ", want "       | ""         | :actual
-  chai         | "expected "   | " to equal "    | ""         | :actual
-  node         | "equal:\n\n"  | " !== "         | ""         | :actual
-  pytest       | "assert "     | " == "          | ""         | :actual
+// The wording around an expected and an actual value, which can have several lines.
+table Brackets | open: Str     | middle: Str     | close: Str {
+  junit4       | "expected:<"  | "> but was:<"   | ">"
+  junit5       | "expected: <" | "> but was: <"  | ">"
+  testng       | "expected ["  | "] but found [" | "]"
 }
 
-fn from_sentence(text: Str) -> Comparison? {
-  lower = text.lower_ascii()
-  for sentence in Sentence.all {
-    start = (find_at_word(lower, sentence.open) else continue) + sentence.open.size
-    (first, some(rest)) = text[start..].cut_text(sentence.middle) else continue
-    if sentence.close.is_empty() and first.has('\n') { continue }
+fn from_brackets(lines: [Str]) -> Comparison? {
+  text = lines.join("\n")
+  for form in Brackets.all {
+    (expected, some(rest)) =
+      (after_phrase(text, form.open) else continue).cut_text(form.middle) else continue
 
-    second = if sentence.close.is_empty() {
-      rest.cut('\n').0
+    // Another failed assertion may follow, on a line of its own.
+    own = if rest.contains(form.middle) {
+      rest[..find_phrase(rest, form.open) else rest.size].cut_last('\n').0
     } else {
-      rest.cut_last_text(sentence.close).0
+      rest
     }
 
+    return Comparison { expected, actual: own.cut_last_text(form.close).0 }
+  }
+
+  none
+}
+
+type Side = expected | actual
+
+// The wording before and between two values, which end with their line.
+table Sentence | open: Str    | middle: Str  | first: Side {
+  but_got      | "expected "  | " but got "  | :expected
+  comma_got    | "expected "  | ", got "     | :expected
+  go_got       | "got "       | ", want "    | :actual
+  go_call      | ") = "       | ", want "    | :actual
+  chai         | "expected "  | " to equal " | :actual
+  node         | "equal:\n\n" | " !== "      | :actual
+}
+
+fn from_sentence(lines: [Str]) -> Comparison? {
+  text = lines.join("\n")
+  if after_phrase(text, "assert ") is some(rest)
+      and from_equality(rest.cut('\n').0) is some(found) {
+    return found
+  }
+
+  for sentence in Sentence.all {
+    line = (after_phrase(text, sentence.open) else continue).cut('\n').0
+    (first, some(second)) = line.cut_text(sentence.middle) else continue
     return match sentence.first {
       :expected => Comparison { expected: first, actual: second }
       :actual => Comparison { expected: second, actual: first }
@@ -132,10 +163,53 @@ fn from_sentence(text: Str) -> Comparison? {
   none
 }
 
-// Finds `phrase` where it isn't the end of a longer word, as "expected" is of "unexpected".
-fn find_at_word(text: Str, phrase: Str) -> Size? {
+const equals = " == "
+
+// Reads what pytest prints after "assert".
+fn from_equality(assertion: Str) -> Comparison? {
+  if assertion.starts_with("not ") { return none }
+  at = try (find_outermost(assertion, equals) else find_only_equals(assertion))
+  Comparison { expected: assertion[at + equals.size..], actual: assertion[..at] }
+}
+
+// Finds `operator` outside all quotes and brackets.
+fn find_outermost(code: Str, operator: Str) -> Size? {
+  var depth = 0, quote: u8? = none, is_escaped = false
+  for at, byte in code.bytes {
+    if quote is some(mark) {
+      if byte == mark and not is_escaped { quote = none }
+      is_escaped = byte == '\\' and not is_escaped
+      continue
+    }
+
+    if depth == 0 and code.bytes[at..].starts_with(operator) { return at }
+    match byte {
+      '\'' | '"' => quote = byte
+      '(' | '[' | '{' => depth += 1
+      ')' | ']' | '}' => depth -= 1
+      else => {}
+    }
+  }
+
+  none
+}
+
+// Quotes and brackets needn't pair up in a value that pytest has shortened, or in an <object>.
+fn find_only_equals(assertion: Str) -> Size? {
+  (left, some(right)) = assertion.cut_text(equals) else return none
+  is_loose = left.contains("...") or left.starts_with("<")
+  if is_loose and not right.contains(equals) { left.size } else { none }
+}
+
+fn after_phrase(text: Str, phrase: Str) -> Str? {
+  text[(try find_phrase(text, phrase)) + phrase.size..]
+}
+
+// Finds `phrase` in any case, unless it ends a longer word, as "expected" does "unexpected".
+fn find_phrase(text: Str, phrase: Str) -> Size? {
+  lower = text.lower_ascii()
   var from = 0
-  while text.bytes[from..].find_bytes(phrase) is some(offset) {
+  while lower.bytes[from..].find_bytes(phrase) is some(offset) {
     at = from + offset
     if at == 0 or not phrase[0].is_letter() or not text[at - 1].is_letter() { return at }
     from = at + 1

@@ -148,3 +148,9 @@ test "pytest's values are read back exactly" (a: Output, b: Output) {
     [a, b].map(output => "{open}{output.lines().join(`\n`)}{close}") else panic("two")
   expect sides("AssertionError: assert {actual} == {expected}\n  - x\n  + y") == (expected, actual)
 }
+
+test "pytest's values needn't have whole quotes" {
+  for value in ["\{'a': 'long...: 3}", "<User O'Neil>", `'it\'s'`] {
+    expect sides("assert {value} == 4") == ("4", value)
+  }
+}
