@@ -154,3 +154,17 @@ test "pytest's values needn't have whole quotes" {
     expect sides("assert {value} == 4") == ("4", value)
   }
 }
+
+test "Jest's diff goes on past a blank line" {
+  text = "- Expected  - 2\n+ Received  + 2\n\n- a\n+ b\n\n- c\n+ d\n    at f (a.js:1:2)"
+  expect sides("no", text) == ("a\n\nc", "b\n\nd")
+}
+
+// These are from Node 22.
+test "Node's own remarks aren't part of its diff" {
+  heading = "Expected values to be strictly equal:\n+ actual - expected\n"
+  expect sides("no", "{heading}... Skipped lines\n\n  [\n...\n    29,\n+   30,\n-   0,\n] \{")
+    == ("[\n  29,\n  0,", "[\n  29,\n  30,")
+  expect sides("no", "{heading}\n+ 'brown fox'\n- 'brown fix'\n          ^\n] \{")
+    == ("'brown fix'", "'brown fox'")
+}
