@@ -1,4 +1,4 @@
-import ./excerpts { Frame, Output }
+import ./excerpts { Frame, Output, OutputLine }
 
 fn sides(message: Str, details: Str = "") -> (Text, Text)? {
   found = try find(Problem { message, details })
@@ -167,4 +167,28 @@ test "Node's own remarks aren't part of its diff" {
     == ("[\n  29,\n  0,", "[\n  29,\n  30,")
   expect sides("no", "{heading}\n+ 'brown fox'\n- 'brown fix'\n          ^\n] \{")
     == ("'brown fix'", "'brown fox'")
+}
+
+type Mark = both | only_expected | only_actual
+
+test "both sides of any diff are read back exactly" (rows: List<(Mark, OutputLine)>, frame: Frame) {
+  (heading, ending) = each(
+    ("- Expected  - 1\n+ Received  + 1\n", frame.text),
+    ("- Expected\n+ Received\n", "\n ❯ a.test.ts:3:5"),
+    ("+ actual - expected\n", "\n  code: 'ERR'"),
+    ("+ actual - expected ... Lines skipped\n", "] \{"),
+    ("+ actual - expected\n... Skipped lines\n", "   ^\n] \{"),
+  )
+
+  var diff = "- a\n+ b\n", expected = "a\n", actual = "b\n"
+  for (mark, line) in rows {
+    row = "{["  ", "- ", "+ "][Int(mark)]}{line.text}"
+
+    // Jest leaves out the spaces after the mark of a blank line.
+    diff.add(if heading.contains("Received") { "{row.trim_end()}\n" } else { "{row}\n" })
+    if mark != :only_actual { expected.add("{line.text}\n") }
+    if mark != :only_expected { actual.add("{line.text}\n") }
+  }
+
+  expect sides("no", "Error\n{heading}\n{diff}  z\n{ending}") == ("{expected}z", "{actual}z")
 }
