@@ -23,21 +23,18 @@ fn words_of(text: Str) -> List<Str> { stack.without_source(stack.lines_before(te
 
 // Jest and Node print a diff, in which - marks what was expected.
 fn from_diff(lines: [Str]) -> Comparison? {
-  heading =
-    try lines.find_where(line => line == "+ actual - expected" or line.starts_with("+ Received"))
   var expected = List<Str>(), actual = List<Str>()
-  for line in without_leading_blanks(lines[heading + 1..]) {
-    mark = line.first_bytes(2)
-    text = line[mark.size..]
+  for row in try (node_rows(lines) else jest_rows(lines)) {
+    mark = row.first_bytes(2)
+    text = row[mark.size..]
     match mark.trim_end() {
       "-" => expected.push(text)
       "+" => actual.push(text)
-      "" if not line.is_empty() => {
+      "" => {
         expected.push(text)
         actual.push(text)
       }
-      "@@" | ".." => {}  // These mark lines that the runner left out.
-      else => break
+      else => {}  // This marks lines that the runner left out.
     }
   }
 
@@ -45,8 +42,23 @@ fn from_diff(lines: [Str]) -> Comparison? {
   Comparison { expected: expected.join("\n"), actual: actual.join("\n") }
 }
 
-fn without_leading_blanks(lines: [Str]) -> [Str] {
-  lines[lines.find_where(line => not line.is_blank()) else lines.size..]
+// A blank line that both sides have has no mark.
+fn jest_rows(lines: [Str]) -> [Str]? {
+  below = lines[(try lines.find_where(line => line.starts_with("+ Received"))) + 1..]
+  rows = below[..below.find_where(line => not is_row(line) and not line.is_empty()) else below.size]
+  rows[try rows.find_where(is_row)..(try rows.find_last_where(is_row)) + 1]
+}
+
+// Remarks come before a blank line, and a last line may point at where two strings differ.
+fn node_rows(lines: [Str]) -> [Str]? {
+  heading = try lines.find_where(line => line.starts_with("+ actual - expected"))
+  below = lines[heading + (try lines[heading..].find_where(line => line.is_blank())) + 1..]
+  rows = below[..below.find_where(line => not is_row(line)) else below.size]
+  if rows.last()?.trim() == "^" { rows[..rows.size - 1] } else { rows }
+}
+
+fn is_row(line: Str) -> Bool {
+  line is "-" | "+" or ["- ", "+ ", "  ", "@@", ".."].any(mark => line.starts_with(mark))
 }
 
 // Where a failure has several of these, the earlier is the label, and the later is in a value.
