@@ -145,3 +145,8 @@ test "a case keeps all that each of its problems says" (
     expect problem is some(kept) and "{kept.message}\n{kept.details}".contains(text)
   }
 }
+
+test "a message keeps a CR that's all the difference between two values" {
+  expect outcome("<failure message='expected:&lt;a&#13;&#10;> but was:&lt;a&#10;>'/>")
+    == failed("expected:<a\r\n> but was:<a\n>")
+}
