@@ -1,3 +1,5 @@
+import ./junit
+
 // Writes each line with its role, and with brackets around what differs.
 fn written(lines: [Line]) -> List<Text> {
   lines.map(each => {
@@ -64,4 +66,17 @@ test "a very long line is cut into pieces, between characters" {
   spans: List<Span> = [Span { text: "abc" }, Span { text: "éfghi", differs: true }]
   expect written(in_pieces(Line { role: :actual, spans }, 4))
     == ["actual: abc[]", "actual: [éfg]", "actual: [hi]"]
+}
+
+test "values that differ in any white space are told apart on the page" {
+  spaces: List<Str> = ["", " ", "&#9;", "&#10;", "&#13;"]
+  values = spaces.flat_map(first => spaces.map(second => "a{first}{second}"))
+  for expected in values {
+    for actual in values {
+      failure = "<failure message='expected [{expected}] but found [{actual}]'/>"
+      report = junit.read("<testsuite><testcase>{failure}</testcase></testsuite>")
+      lines = lines_for(report.cases[0].outcome.problem() else panic("it failed"))
+      expect lines.any(each => each.role is :expected | :actual) == (expected != actual)
+    }
+  }
 }
