@@ -11,8 +11,8 @@ pub fn find(problem: Problem) -> Comparison? {
   (message, details) = (words_of(problem.message), words_of(problem.details))
   from_diff(details)
     else from_diff(message)
-    else from_brackets(message)
-    else from_brackets(details)
+    else from_brackets(problem.message)  // Its lines would have lost each CR.
+    else from_brackets(details.join("\n"))
     else from_labels(details)
     else from_labels(message)
     else from_sentence(message)
@@ -125,8 +125,7 @@ table Brackets | open: Str     | middle: Str     | close: Str {
   testng       | "expected ["  | "] but found [" | "]"
 }
 
-fn from_brackets(lines: [Str]) -> Comparison? {
-  text = lines.join("\n")
+fn from_brackets(text: Str) -> Comparison? {
   for form in Brackets.all {
     (expected, some(rest)) =
       (after_phrase(text, form.open) else continue).cut_text(form.middle) else continue

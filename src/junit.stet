@@ -188,7 +188,8 @@ fn stated_outcome(tag: Tag) -> Outcome? {
 
 // Jest gives no message, and Go gives every failure the message "Failed". Theirs are in the body.
 fn OpenProblem.finish(self) -> Problem {
-  details = without_colors(@body)
+  // A stated message keeps each CR, which may be all that two values differ in.
+  details = without_colors(@body).replace("\r\n", "\n")
   stated = without_colors(@message)
   message = if not stated.is_blank() and stated != "Failed" {
     stated
@@ -211,12 +212,12 @@ fn text_before_stack(details: Str) -> Text {
 
 const color_parameters = ascii_set("0123456789;")
 
-// Removes a terminal's color codes, and the CR of each CR LF.
+// Removes a terminal's color codes.
 fn without_colors(text: Str) -> Text {
   var plain = "", scanner = scan.new(text)
   loop {
     plain.add(scanner.eat_until_text("\x1b["))
-    if not scanner.eat("\x1b[") { return plain.replace("\r\n", "\n") }
+    if not scanner.eat("\x1b[") { return plain }
 
     parameters = scanner.eat_while(color_parameters)
     if not scanner.eat("m") { plain.add("\x1b[{parameters}") }
