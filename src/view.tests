@@ -287,3 +287,8 @@ test "any keys, on a screen of any size, leave the totals adding up" (
     expect Kind.all.sum(kind => app.failure_count(kind)) == app.run().failure_count()
   }
 }
+
+test "a long name leaves room for the output" {
+  reports = only_run([case("adds[{"a long parameter ".repeat(60)}]", failed("expected 4, got 3"))])
+  expect screen_after("\r\r", reports).contains("+ 3")
+}
