@@ -292,3 +292,16 @@ test "a long name leaves room for the output" {
   reports = only_run([case("adds[{"a long parameter ".repeat(60)}]", failed("expected 4, got 3"))])
   expect screen_after("\r\r", reports).contains("+ 3")
 }
+
+test "a test's page shows its verdict, its history and its output, however long any name is" {
+  (name, label) = ("name ".repeat(each(1, 60, 1000)), "label".repeat(each(1, 50)))
+  runs = List.filled_by(each(1, 9), at => results.Run {
+    name: label,
+    revision: "{label}{at}",
+    cases: [case(name, failed("expected 4, got 3"))],
+  })
+
+  screen = screen_after("\r\r", Archive { runs, order: :by_name })
+  expect screen.contains(if runs.size == 1 { "New:" } else { "Longstanding:" })
+  for text in ["name", "✗ failed", "- 4", "+ 3"] { expect screen.contains(text) }
+}
