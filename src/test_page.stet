@@ -25,9 +25,17 @@ fn look_of(outcome: Outcome?) -> Look {
   }
 }
 
+// On a screen of 24 rows, these leave room for the history and the start of the output.
+const name_rows = 3
+const reason_rows = 2
+
 pub fn show(edit page: OpenTest, runs: [results.Run]) {
-  ui.text(one_line(page.timeline.test.in_full()), style: strong)
-  ui.text(verdict.reason(page.timeline.verdict, runs))
+  name = one_line(page.timeline.test.in_full())
+  ui.column(height: :at_most(name_rows), () => ui.text(name, style: strong))
+  ui.column(
+    height: :at_most(reason_rows),
+    () => ui.text(verdict.reason(page.timeline.verdict, runs)),
+  )
   history_panel(edit page, runs)
   output_panel(page, runs)
 
