@@ -113,13 +113,16 @@ table role_look(role: Role) -> (Str, Style) {
   :actual   => ("+ ", Style { color: :red })
 }
 
-// An underline shows even a difference in spaces, and without colors.
+// An underline shows even a difference in spaces, and without colors. A CR would take no room.
 fn output_line(line: Line) {
   (mark, style) = role_look(line.role)
   marked = Style { ..style, bold: true, underline: true }
   var runs: List<Run> = [Run { text: mark, style }]
   for span in line.spans {
-    runs.push(Run { text: span.text, style: if span.differs { marked } else { style } })
+    runs.push(Run {
+      text: span.text.replace("\r", "␍"),
+      style: if span.differs { marked } else { style },
+    })
   }
 
   ui.styled_text(runs)

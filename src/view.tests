@@ -305,3 +305,9 @@ test "a test's page shows its verdict, its history and its output, however long 
   expect screen.contains(if runs.size == 1 { "New:" } else { "Longstanding:" })
   for text in ["name", "✗ failed", "- 4", "+ 3"] { expect screen.contains(text) }
 }
+
+test "a CR that only one side has can be seen" {
+  reports = only_run([case("t", failed("expected:<a\r\nb> but was:<a\nb>"))])
+  screen = screen_after("\r\r", reports)
+  expect screen.contains("- a␍") and not screen.contains("+ a␍")
+}
