@@ -27,6 +27,7 @@ spec fn Findings.are_of(self, runs: [Run]) -> Bool {
           and triage.is_justified(runs, now.cases[at].test, group.kind)
       }
     })
+    and triage.go_by_pattern(now, @groups)
     and every fate, tests in @by_fate {
       every test: TestName { tests.has(test) == triage.is_earned(runs, test, fate) }
     }
@@ -66,6 +67,8 @@ pub type App {
 // Starts at the newest run.
 pub fn App.new(take archive: Archive) -> App {
   require archive.runs.size > 0
+  claim result.archive.runs == (old archive).runs
+  claim result.run_position == (old archive).runs.size - 1
 
   findings = findings_of(archive.runs)
   run_position = archive.runs.size - 1
@@ -108,6 +111,10 @@ pub fn App.groups(self) -> [Group] { @findings.groups }
 pub fn App.summary(self, group: Size) -> Str { @findings.summaries[group] }
 
 pub fn App.tests_with(self, fate: Fate) -> [TestName] {
+  claim every test: TestName {
+    result.has(test) == triage.is_earned(@archive.runs[..@run_position + 1], test, fate)
+  }
+
   @findings.by_fate.get(fate) else panic("each fate has a list")
 }
 
@@ -123,6 +130,9 @@ pub proof fn totals_add_up(app: App) {
 
 // Does nothing if there's no such run.
 pub fn App.show_run(edit self, position: Int) {
+  claim @run_position
+    == if 0 <= position < @archive.runs.size { position } else { old @run_position }
+
   if not (0 <= position < @archive.runs.size) { return }
   @run_position = position
   @findings = findings_of(@archive.runs[..position + 1])

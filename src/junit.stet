@@ -39,10 +39,15 @@ type Reader {
 
 pub fn read(document: Str) -> Report {
   var reader = Reader {}
+  spec var said = Tally { ended: [], open: [] }
   xml.read(document, event => {
     // The cases so far are what the events so far say, which is all that `finish` needs.
     invariant reader.is_faithful()
 
+    // No event is kept from the reader.
+    invariant reader.tally == said
+
+    spec said = after(said, event)
     reader.handle(event)
   })
 

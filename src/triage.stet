@@ -28,20 +28,7 @@ pub fn of(runs: [Run]) -> Triage {
   claim result.groups.sum(group => group.cases.size)
     == now.cases.count(case => case.outcome is :failed(_))
 
-  // A group's messages share a pattern, and alike failures of one kind share a group.
-  claim every group in result.groups {
-    group.cases.size > 0 and every at in group.cases {
-      at < now.cases.size and pattern_of(now.cases[at]) == pattern_of(now.cases[group.cases[0]])
-    }
-  }
-
-  claim every i, one in result.groups {
-    every j, other in result.groups {
-      if i != j and one.kind == other.kind {
-        pattern_of(now.cases[one.cases[0]]) != pattern_of(now.cases[other.cases[0]])
-      }
-    }
-  }
+  claim go_by_pattern(now, result.groups)
 
   // Each failure is of the one kind that the reports bear out.
   claim every group in result.groups {

@@ -6,6 +6,22 @@ pub spec fn listings(groups: [Group], case: Int) -> Int {
   groups.sum(group => group.cases.count(each => each == case))
 }
 
+// A group's messages share a pattern, and alike failures of one kind share a group.
+pub spec fn go_by_pattern(run: Run, groups: [Group]) -> Bool {
+  (every group in groups {
+    group.cases.size > 0 and every at in group.cases {
+      at < run.cases.size and pattern_of(run.cases[at]) == pattern_of(run.cases[group.cases[0]])
+    }
+  })
+    and every i, one in groups {
+      every j, other in groups {
+        if i != j and one.kind == other.kind {
+          pattern_of(run.cases[one.cases[0]]) != pattern_of(run.cases[other.cases[0]])
+        }
+      }
+    }
+}
+
 // The run has the test, and none of its cases failed or was skipped.
 pub spec fn passed_in(run: Run, test: TestName) -> Bool {
   (any case in run.cases { case.test == test }) and every case in run.cases {
