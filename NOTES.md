@@ -1,11 +1,32 @@
 # Notes
 
 ## Open questions
+- **Which label wins, when a run's name and its `revision` property differ?** The property does for
+  now. But a Maven build may have a property of that name for its version. Then `1@aaa` and `2@bbb`
+  are both revision 1.0-SNAPSHOT, and a real break is called erratic, against rule 1. Letting the
+  name win would misread `3@linux`. Such a run could also be left out, with a warning.
+- **Is a run's time its earliest suite's, or its latest's?** It's the earliest for now. So one old
+  report that a build tool kept from its cache can put the newest run first, and the browser then
+  opens on an older one. The latest would avoid that, but would order runs that overlap by their
+  ends.
+- **What does a `status` that isn't known mean?** A case with `status="skip"` or `"broken"`, and no
+  `<skipped>` or `<failure>`, is a pass for now, so it can count as fixed, against rule 2. It could
+  be taken as skipped, but then a runner with its own word for a pass would never fix anything.
+- **Should a file that only might be a report get a warning?** `2@b.xml.gz` gets none for now. Nor
+  does an HTML error page that's saved as `TEST-b.xml` in a subfolder, or a suite that declares
+  errors and has no cases. Rule 6 could cover them, at the price of warnings about logs and the like.
+- **Can a pass with fewer cases show that a test is erratic?** Say two tests share a name, one
+  fails, and the revision is run again without it. By the owner's rule of one result for each run,
+  that's an erratic pass, though the failing test never passed. It could go under Not run instead.
 - **Is a break still new when its revision is run again after a later one?** Say a test passes on a,
   is broken by b, still fails on c, and then b is run again. By README.md's table, which the owner
   settled, that failure is longstanding, since c had it too. But b is what broke it, so rule 4 could
   be read to make it new. It's longstanding for now, and its page names the first run of b. Rule 4
-  is taken to be about a test that has failed on this revision alone since it last passed.
+  is taken to be about a test that has failed on this revision alone since it last passed. In the
+  same way, running a again after b lists the test as fixed, though b is still broken.
+- **When does a failure leave Not run, if it can never pass?** A test that was deleted while failing,
+  or an error outside any test, stays there for as long as the folder holds that run. It could leave
+  after one revision.
 
 ## Rules that must always hold
 1. A test is called erratic only if it both passed and failed on the same revision.
@@ -49,12 +70,17 @@
   another old encoding shows the wrong letters, but its tests are still told apart.
 - A failure with no message, or just "Failed", is grouped by its text up to the stack trace. That
   starts at an indented line that begins with "at" and names a call, or a file and a line in it.
-- Numbers include digits within a word, `0x…`, UUIDs, and hashes of seven or more hex digits. Times
-  include dates and durations, and a unit after a space has to be a whole word. A temporary path is
-  one through `tmp`, `_temp`, `/var/folders`, `/dev/shm` or Windows's `Temp`, with its file name.
+- Numbers include a sign, digits within a word, `0x…`, UUIDs, and hashes of seven or more hex digits
+  that aren't all letters. Times include dates and durations, in English, and a unit after a space
+  has to be a whole word. A temporary path is one through `tmp`, `_temp`, `/var/folders`, `/dev/shm`
+  or Windows's `Temp`, with its file name.
 - A temporary path ends at a space, at punctuation, and at a letter of a language that puts no space
   around one, such as Chinese or Thai. One with slashes ends at a backslash too. So a file name with
   any of those in it can split a group, which does less harm than joining two.
 - Expected and actual output are recognized by the wording of common assertion libraries. Where that
   doesn't say which is which, as in pytest's `a == b` and Rust's left and right, the left is actual.
-  Other failures show just their message and details.
+  Other failures, such as unittest's `3 != 4`, show just their message and details. Of several
+  assertions that failed in one case, one is compared.
+- Color codes are removed from a failure. A CR before an LF is compared only in JUnit's and TestNG's
+  messages, where it's drawn as ␍.
+- A test's page cuts its name off after three rows, and its verdict after two.
