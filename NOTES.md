@@ -14,7 +14,8 @@
   be taken as skipped, but then a runner with its own word for a pass would never fix anything.
 - **Should a file that only might be a report get a warning?** `2@b.xml.gz` gets none for now. Nor
   does an HTML error page that's saved as `TEST-b.xml` in a subfolder, or a suite that declares
-  errors and has no cases. Rule 6 could cover them, at the price of warnings about logs and the like.
+  errors and has no cases. Rule 6 could cover them, at the price of warnings about logs and the
+  like.
 - **Can a pass with fewer cases show that a test is erratic?** Say two tests share a name, one
   fails, and the revision is run again without it. By the owner's rule of one result for each run,
   that's an erratic pass, though the failing test never passed. It could go under Not run instead.
@@ -24,9 +25,9 @@
   be read to make it new. It's longstanding for now, and its page names the first run of b. Rule 4
   is taken to be about a test that has failed on this revision alone since it last passed. In the
   same way, running a again after b lists the test as fixed, though b is still broken.
-- **When does a failure leave Not run, if it can never pass?** A test that was deleted while failing,
-  or an error outside any test, stays there for as long as the folder holds that run. It could leave
-  after one revision.
+- **When does a failure leave Not run, if it can never pass?** A test that was deleted while
+  failing, or an error outside any test, stays there for as long as the folder holds that run. It
+  could leave after one revision.
 
 ## Rules that must always hold
 1. A test is called erratic only if it both passed and failed on the same revision.
