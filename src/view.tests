@@ -168,10 +168,36 @@ test "a break is new, though another test of its name still passes" {
   expect screen.contains("New: it last passed in 1, on revision a.")
 }
 
-// NOTES.md asks the owner about this.
-test "a break is longstanding if its revision is run again after a later one that kept it" {
-  expect screen_of("aP bF cF bF", "\r\r")
-    .contains("Longstanding: it hasn't passed since it failed in 2, on revision b.")
+test "running the revision before a break again neither fixes it nor blames the next one" {
+  expect screen_of("aP bF aP").contains("Fixed (0) 3 Not run (0) 4 Erratic passes (0)")
+  expect screen_of("aP bF aP cP").contains("Fixed (1) 3 Not run (0) 4 Erratic passes (0)")
+  expect screen_of("aP bF aP cS").contains("Fixed (0) 3 Not run (1) 4 Erratic passes (0)")
+
+  screen = screen_of("aP bF aP cF", "\r\r")
+  expect screen.contains("0 new 1 longstanding 0 erratic")
+  expect screen.contains("Longstanding: it hasn't passed since it failed in 2, on revision b.")
+}
+
+test "a break is still new when its revision is run again after a later one" {
+  screen = screen_of(each("aP bF cF bF", "aP bF cF cP bF"), "\r\r")
+  expect screen.contains("1 new 0 longstanding 0 erratic")
+  expect screen.contains("New: it last passed in 1, on revision a.")
+  expect screen_of("aP bF cF bP").contains("Fixed (0) 3 Not run (0) 4 Erratic passes (1)")
+}
+
+test "running a broken revision again doesn't undo its fix" {
+  screen = screen_of("aF bP aF cF", "\r\r")
+  expect screen.contains("1 new 0 longstanding 0 erratic")
+  expect screen.contains("New: it last passed in 2, on revision b.")
+  expect screen_of("aF bP aF cP").contains("Fixed (0) 3 Not run (0) 4 Erratic passes (0)")
+}
+
+test "a revision that's run again keeps its place among the runs and in a test's history" {
+  runs = "aP bF cS bF"
+  expect screen_of(runs).starts_with("4 revision b run 4 of 4")
+  expect screen_of(runs, "[").starts_with("3 revision c run 3 of 4")
+  expect screen_of(runs, "5").contains("4 b 1 1\n3 c 0 1\n2 b 1 1\n1 a 0 1")
+  expect screen_of(runs, "\r\r").contains("History ✓✗s✗")
 }
 
 test "cases of one name give one result for the run" {
