@@ -37,6 +37,22 @@ pub fn Sketch.fails_test(self, test: Three) -> Bool {
   @endings(test).any(ending => ending is :fail_with(_, _))
 }
 
+// Returns the positions of the runs that the last is judged by, in the order that they're taken in.
+pub fn model_lineage(runs: [Sketch]) -> List<Int> {
+  var revisions = List<Three>(), positions = List<Int>()
+  for run in runs { revisions.push_unique(run.revision) }
+  for revision in revisions {
+    for at, run in runs {
+      if run.revision == revision { positions.push(at) }
+    }
+
+    if revision == runs[runs.size - 1].revision { break }
+  }
+
+  positions
+}
+
+// This and `model_fate` go by just the runs that they're given, in that order.
 pub fn model_kind(runs: [Sketch], test: Three) -> Kind {
   if runs.any(run => run.cases.has((test, :retry))) { return :erratic }
   for a in runs {
@@ -72,17 +88,19 @@ pub fn model_fate(earlier: [Sketch], now: Sketch, test: Three) -> Fate? {
 }
 
 // The line below the test's name on its page.
-pub fn model_reason(runs: [Sketch], test: Three) -> Text {
+pub fn model_reason(all_runs: [Sketch], test: Three) -> Text {
+  positions = model_lineage(all_runs)
+  runs = positions.map(at => all_runs[at])
   now = runs[runs.size - 1]
   last_pass = runs.find_last_where(run => run.passes(test))
   if now.fails_test(test) {
     return match model_kind(runs, test) {
-      :new if last_pass is some(at) => "New: it last passed in {place(runs, at)}."
+      :new if last_pass is some(at) => "New: it last passed in {place(all_runs, positions[at])}."
       :new => "New: no other revision has a result for it."
       :longstanding => {
         var at = (last_pass else -1) + 1
         while not runs[at].fails_test(test) { at += 1 }
-        "Longstanding: it hasn't passed since it failed in {place(runs, at)}."
+        "Longstanding: it hasn't passed since it failed in {place(all_runs, positions[at])}."
       }
       :erratic => "Erratic: {both_ways(runs, test)}."
     }
@@ -92,7 +110,7 @@ pub fn model_reason(runs: [Sketch], test: Three) -> Text {
     :fixed => "Fixed: it was failing, and passes on this revision."
     :not_run if now.passes(test) => {
       at = runs.find_last_where(run => run.fails_test(test)) else panic("it has failed")
-      "Not fixed: it has fewer cases than when it failed in {place(runs, at)}."
+      "Not fixed: it has fewer cases than when it failed in {place(all_runs, positions[at])}."
     }
     :not_run => "Not fixed: it was failing, and is skipped or missing in this run."
     :erratic_pass => "Passed, but erratic: {both_ways(runs, test)}."
