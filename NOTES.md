@@ -19,12 +19,6 @@
 - **Can a pass with fewer cases show that a test is erratic?** Say two tests share a name, one
   fails, and the revision is run again without it. By the owner's rule of one result for each run,
   that's an erratic pass, though the failing test never passed. It could go under Not run instead.
-- **Is a break still new when its revision is run again after a later one?** Say a test passes on a,
-  is broken by b, still fails on c, and then b is run again. By README.md's table, which the owner
-  settled, that failure is longstanding, since c had it too. But b is what broke it, so rule 4 could
-  be read to make it new. It's longstanding for now, and its page names the first run of b. Rule 4
-  is taken to be about a test that has failed on this revision alone since it last passed. In the
-  same way, running a again after b lists the test as fixed, though b is still broken.
 - **When does a failure leave Not run, if it can never pass?** A test that was deleted while
   failing, or an error outside any test, stays there for as long as the folder holds that run. It
   could leave after one revision.
@@ -33,17 +27,22 @@
 1. A test is called erratic only if it both passed and failed on the same revision.
 2. A skipped or missing test never counts as fixed.
 3. Every failure belongs to exactly one group, and the groups add up to the run's total.
-4. A test that this revision broke is never passed off as longstanding.
+4. A test that this revision broke is never passed off as longstanding, even when the revision is
+   run again later.
 5. Failures share a group only if their messages differ in nothing but numbers, times and temporary
    paths.
 6. A report that can't be read is never left out silently.
 7. A pass beside a failure of the same name, in one run, is never by itself a reason to call a test
    erratic.
 8. The order of the cases within a run changes no verdict.
+9. Running an older revision again, with the same results as its last run, changes no test's kind or
+   tab on a newer revision.
 
 ## Other rules
-- A test stays erratic for as long as the folder holds the evidence, so a later break in it is
-  listed as erratic. Its page names the revision on which it went both ways.
+- A test stays erratic for as long as the folder holds the evidence, so a break in it on that
+  revision or a newer one is listed as erratic. Its page names the revision where it went both ways.
+- A test's history shows every run up to the chosen one, in the order that they ran. So it can have
+  results of newer revisions, which the verdict and its reason don't count.
 - A group has failures of one kind, so one message can head up to three groups.
 - A test is known by its suites, its class and its name. Renaming any of them makes another test.
 - A skipped result is passed over in looking for a test's last result. So a failure whose earlier

@@ -1,6 +1,7 @@
 // Where the user is, and how they move. This module knows nothing about the screen.
 import ./archive { Archive }
 import ./history { Fate, Kind }
+import ./lineage { Lineage }
 import ./output { Line }
 import ./pattern
 import ./results { Run, TestName }
@@ -11,12 +12,19 @@ import ./verdict
 pub type Tab = failures | tests(Fate) | runs
 
 // All that's worked out when a run is chosen. `summaries` has one for each group.
-data Findings { groups: List<Group>, summaries: List<Text>, by_fate: Map<Fate, List<TestName>> }
+data Findings {
+  lineage: Lineage,
+  groups: List<Group>,
+  summaries: List<Text>,
+  by_fate: Map<Fate, List<TestName>>,
+}
 
 // The findings are those of the last of the runs.
 spec fn Findings.are_of(self, runs: [Run]) -> Bool {
   now = runs[runs.size - 1]
-  @groups.sum(group => group.cases.size) == now.cases.count(case => case.outcome is :failed(_))
+  @lineage.is_of(runs)
+    and @groups.sum(group => group.cases.size)
+      == now.cases.count(case => case.outcome is :failed(_))
     and (every at, case in now.cases {
       triage.listings(@groups, at) == if case.outcome is :failed(_) { 1 } else { 0 }
     })
@@ -24,12 +32,14 @@ spec fn Findings.are_of(self, runs: [Run]) -> Bool {
       every at in group.cases {
         at < now.cases.size
           and now.cases[at].outcome is :failed(_)
-          and triage.is_justified(runs, now.cases[at].test, group.kind)
+          and triage.is_justified(@lineage.runs, now.cases[at].test, group.kind)
       }
     })
     and triage.go_by_pattern(now, @groups)
     and every fate, tests in @by_fate {
-      every test: TestName { tests.has(test) == triage.is_earned(runs, test, fate) }
+      every test: TestName {
+        tests.has(test) == triage.is_earned(@lineage.runs, test, fate)
+      }
     }
 }
 
@@ -61,7 +71,7 @@ pub type App {
   pub group_row: Size? = none,
   pub test: OpenTest? = none,
 }
-  // Whichever run is chosen, its groups and tabs are its own, and go by the runs up to it.
+  // Whichever run is chosen, its groups and tabs are its own, and go by its lineage.
   claim @run_position < @archive.runs.size and @findings.are_of(@archive.runs[..@run_position + 1])
 
 // Starts at the newest run.
@@ -79,13 +89,14 @@ fn findings_of(runs: [Run]) -> Frozen<Findings> {
   require runs.size > 0
   claim result.are_of(runs)
 
-  sorted = triage.of(runs)
+  judged_by = lineage.of(runs)
+  sorted = triage.of(judged_by.runs)
   run = runs[runs.size - 1]
   summaries =
     sorted.groups.map(group => pattern.summary(group.cases.map(at => message_of(run, at))))
   var by_fate = Map<Fate, List<TestName>>()
   for fate in Fate.all { by_fate[fate] = tests_with(sorted.fates, fate) }
-  Frozen.of(Findings { groups: take sorted.groups, summaries, by_fate })
+  Frozen.of(Findings { lineage: judged_by, groups: take sorted.groups, summaries, by_fate })
 }
 
 fn tests_with(fates: Map<TestName, Fate>, fate: Fate) -> List<TestName> {
@@ -112,7 +123,7 @@ pub fn App.summary(self, group: Size) -> Str { @findings.summaries[group] }
 
 pub fn App.tests_with(self, fate: Fate) -> [TestName] {
   claim every test: TestName {
-    result.has(test) == triage.is_earned(@archive.runs[..@run_position + 1], test, fate)
+    result.has(test) == triage.is_earned(@findings.lineage.runs, test, fate)
   }
 
   @findings.by_fate.get(fate) else panic("each fate has a list")
@@ -175,9 +186,9 @@ pub fn App.open_test(edit self, test: TestName) {
 }
 
 fn App.timeline_of(self, test: TestName) -> Frozen<Timeline> {
-  claim verdict.has_true_reason(@archive.runs[..@run_position + 1], test, result.verdict)
+  claim verdict.has_true_reason(@findings.lineage.runs, test, result.verdict)
 
-  Frozen.of(timeline.of(@archive.runs[..@run_position + 1], test))
+  Frozen.of(timeline.of(@archive.runs[..@run_position + 1], @findings.lineage, test))
 }
 
 pub fn App.is_at_top(self) -> Bool { @test is none and @group_row is none }

@@ -190,7 +190,7 @@ fn labeled_run(label: Str, take report: Report) -> Run {
     name: if is_named_twice { name } else { label },
     revision,
     started: report.started,
-    cases: take report.cases,
+    cases: Frozen.of(take report.cases),
   }
 }
 

@@ -26,7 +26,7 @@ pub fn runs_of(words: Str) -> List<Run> {
   var runs = List<Run>()
   for word in words.words() {
     cases = word[1..].bytes.map(letter => case("works", outcome_of(letter)))
-    runs.push(Run { name: "{runs.size + 1}", revision: word[..1], cases })
+    runs.push(Run { name: "{runs.size + 1}", revision: word[..1], cases: Frozen.of(cases) })
   }
 
   runs

@@ -1,10 +1,10 @@
-// Judges one test by its history, which is its result in each run up to the one being looked at,
-// oldest first. A run that the test is missing from adds nothing to it.
+// Judges one test by its history, which is its result in each run of the lineage of the one
+// being looked at. A run that the test is missing from adds nothing to it.
 import ./results { Outcome }
 
 pub type Status = passed | skipped | failed
 
-// What all the cases of one name in a run come to. `run` is the run's position among all the runs.
+// What all the cases of one name in a run come to. `run` is the run's position in the lineage.
 // `has_retry` says that the report marks one of them as having passed on a retry.
 pub data RunResult { run: Size, revision: Text, status: Status, has_retry: Bool, case_count: Size }
 
@@ -14,7 +14,7 @@ pub type Kind = new | longstanding | erratic
 // What became of a test that was failing, and isn't a failure in this run.
 pub type Fate = fixed | not_run | erratic_pass
 
-// Adds a case to its run's result. The runs have to come oldest first.
+// Adds a case to its run's result. The runs have to come in the lineage's order.
 pub fn record(edit history: List<RunResult>, run: Size, revision: Str, outcome: Outcome) {
   if history.last()?.run != run {
     history.push(RunResult { run, revision, status: :passed, has_retry: false, case_count: 0 })

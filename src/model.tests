@@ -21,7 +21,7 @@ fn Sketch.run(self, name: Str) -> Run {
     :fail_with(word, number) => failed("{word.name} {number}")
   }))
 
-  Run { name, revision: @revision.name, cases }
+  Run { name, revision: @revision.name, cases: Frozen.of(cases) }
 }
 
 fn Sketch.endings(self, test: Three) -> List<Ending> {

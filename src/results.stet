@@ -16,7 +16,8 @@ pub type Outcome =
 // A run can have several cases of one name, which may be retries or different tests.
 pub data Case { test: TestName, outcome: Outcome }
 
-pub data Run { name: Text, revision: Text, started: Moment? = none, cases: List<Case> }
+// The cases are shared, so that a run is cheap to copy.
+pub data Run { name: Text, revision: Text, started: Moment? = none, cases: Frozen<List<Case>> }
 
 pub const scope_separator = " › "
 

@@ -5,7 +5,6 @@ import ./app { OpenTest }
 import ./output { Line, Role }
 import ./results { Outcome }
 import ./timeline { Timeline }
-import ./verdict
 import ./widgets { muted, one_line, strong, with_letter_keys }
 
 table Look | mark: Str | word: Str         | style: Style {
@@ -32,10 +31,7 @@ const reason_rows = 2
 pub fn show(edit page: OpenTest, runs: [results.Run]) {
   name = one_line(page.timeline.test.in_full())
   ui.column(height: :at_most(name_rows), () => ui.text(name, style: strong))
-  ui.column(
-    height: :at_most(reason_rows),
-    () => ui.text(verdict.reason(page.timeline.verdict, runs)),
-  )
+  ui.column(height: :at_most(reason_rows), () => ui.text(page.timeline.reason))
   history_panel(edit page, runs)
   output_panel(page, runs)
 

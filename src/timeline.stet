@@ -1,4 +1,5 @@
 // One test's history as its page shows it, with its verdict.
+import ./lineage { Lineage }
 import ./results { Outcome, Run, TestName }
 import ./verdict { Verdict }
 
@@ -6,13 +7,15 @@ import ./verdict { Verdict }
 pub data Entry { run: Size, outcome: Outcome? }
 
 // The newest run is first. Each has an entry for every case in it, in order, or one for none.
-pub data Timeline { test: TestName, verdict: Verdict, entries: List<Entry> }
+pub data Timeline { test: TestName, verdict: Verdict, reason: Text, entries: List<Entry> }
 
-// The last of the runs is the one that's being looked at.
-pub fn of(runs: [Run], test: TestName) -> Timeline {
-  require runs.size > 0
-  claim result.test == test and verdict.is_right(runs, test, result.verdict)
-  claim verdict.has_true_reason(runs, test, result.verdict)
+// The last of the runs is the one that's being looked at. The entries are of all the runs, and the
+// verdict goes by just those of its lineage.
+pub fn of(runs: [Run], lineage: Lineage, test: TestName) -> Timeline {
+  require lineage.runs.size > 0
+  claim result.test == test and verdict.is_right(lineage.runs, test, result.verdict)
+  claim verdict.has_true_reason(lineage.runs, test, result.verdict)
+  claim result.reason == verdict.reason(result.verdict, lineage.runs)
 
   var entries = List<Entry>()
   for run in reverse 0..runs.size {
@@ -21,5 +24,6 @@ pub fn of(runs: [Run], test: TestName) -> Timeline {
     for case in cases { entries.push(Entry { run, outcome: case.outcome }) }
   }
 
-  Timeline { test, verdict: verdict.of(runs, test), entries }
+  found = verdict.of(lineage.runs, test)
+  Timeline { test, verdict: found, reason: verdict.reason(found, lineage.runs), entries }
 }

@@ -1,5 +1,5 @@
-// Sorts and groups the failures of a run. Each function takes the runs up to and including that
-// one.
+// Sorts and groups the failures of a run. Each function takes the runs of its lineage, which end
+// with that one.
 part triage_terms, triage_lemmas
 
 import ./history { Fate, Kind, RunResult }

@@ -4,17 +4,17 @@ import ./model { Sketch, Three, model_fate, model_kind, runs_from }
 import ./verdict { Verdict }
 
 test "groups are in order of kind, and then largest first" {
-  before = Run { name: "1", revision: "a", cases: [case("old", failed("slow: 1s"))] }
+  before = Run { name: "1", revision: "a", cases: Frozen.of([case("old", failed("slow: 1s"))]) }
   now = Run {
     name: "2",
     revision: "b",
-    cases: [
+    cases: Frozen.of([
       case("old", failed("slow: 2s")),
       case("alone", failed("crashed")),
       case("fine", :passed),
       case("x", failed("slow: 3s")),
       case("y", failed("slow: 40ms")),
-    ],
+    ]),
   }
 
   expect of([before, now]).groups == [
@@ -25,8 +25,8 @@ test "groups are in order of kind, and then largest first" {
 }
 
 test "a run with no tests fixes nothing" {
-  before = Run { name: "1", revision: "a", cases: [case("t", failed("no"))] }
-  triage = of([before, Run { name: "2", revision: "b", cases: [] }])
+  before = Run { name: "1", revision: "a", cases: Frozen.of([case("t", failed("no"))]) }
+  triage = of([before, Run { name: "2", revision: "b", cases: Frozen.of([]) }])
   expect triage.groups.is_empty() and triage.fates.values() == [:not_run]
 }
 
@@ -67,7 +67,7 @@ test "the order of a run's cases changes no verdict" (
 ) {
   runs = runs_from(earlier + [now])
   var shuffled = copy runs, rng = random.new(seed)
-  for edit run in shuffled { rng.shuffle(edit run.cases) }
+  for edit run in shuffled { run.cases.edit_value(cases => rng.shuffle(edit cases)) }
 
   for each in Three.all {
     test = TestName { scope: "", name: each.name }

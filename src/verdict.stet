@@ -1,9 +1,9 @@
-// What a test's page says of it. The last of the runs is the one that's being looked at.
+// What a test's page says of it. The runs are the lineage of the one that's being looked at.
 import ./history { Fate, Kind, RunResult }
 import ./results { Run, TestName }
 import ./triage { failed_in, is_broken_since, passed_in, retried_in }
 
-// A Size here is a run's position among the runs.
+// A Size here is a run's position in the lineage.
 pub type Verdict =
   | new(last_pass: Size?)
   | longstanding(first_failure: Size)

@@ -1,7 +1,8 @@
+import ./lineage
 import ./model { Ending, Sketch, Three, model_reason, runs_from }
 
 fn expect_the_models_reason(sketches: [Sketch], test: Three) {
-  runs = runs_from(sketches)
+  runs = lineage.of(runs_from(sketches)).runs
   verdict = of(runs, TestName { scope: "", name: test.name })
   expect reason(verdict, runs) == model_reason(sketches, test)
 }

@@ -14,7 +14,12 @@ fn example() -> Archive {
   for (file, contents) in example_files {
     (name, some(revision)) = file.trim_suffix(".xml").cut('@') else panic("it has no revision")
     report = junit.read(contents.utf8_lossy())
-    runs.push(results.Run { name, revision, started: report.started, cases: report.cases })
+    runs.push(results.Run {
+      name,
+      revision,
+      started: report.started,
+      cases: Frozen.of(report.cases),
+    })
   }
 
   runs.sort_by(run => run.started else panic("it has no time"))
@@ -109,7 +114,10 @@ test "going back returns to the same rows" {
 }
 
 fn only_run(take cases: List<results.Case>) -> Archive {
-  Archive { runs: [results.Run { name: "1", revision: "a", cases }], order: :by_name }
+  Archive {
+    runs: [results.Run { name: "1", revision: "a", cases: Frozen.of(cases) }],
+    order: :by_name,
+  }
 }
 
 test "a test that failed twice in a run opens at the failure that was chosen" {
@@ -324,7 +332,7 @@ test "a test's page shows its verdict, its history and its output, however long 
   runs = List.filled_by(each(1, 9), at => results.Run {
     name: label,
     revision: "{label}{at}",
-    cases: [case(name, failed("expected 4, got 3"))],
+    cases: Frozen.of([case(name, failed("expected 4, got 3"))]),
   })
 
   screen = screen_after("\r\r", Archive { runs, order: :by_name })
