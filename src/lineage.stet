@@ -1,5 +1,9 @@
 // Says which runs a run is judged by, since an older revision can be run again after a newer one.
-import ./results { Run }
+part lineage_lemmas
+
+import ./history { Fate, Kind }
+import ./results { Run, TestName }
+import ./triage { failed_in, passed_in }
 
 // `positions` says where each of `runs` is in the order that they ran.
 pub data Lineage { runs: List<Run>, positions: List<Size> }

@@ -46,7 +46,7 @@ spec fn nothing_ran_again(runs: [Run]) -> Bool {
 }
 
 // A report marks a retry of the test, or it has a passing run and a failing run of one revision.
-spec fn is_erratic(runs: [Run], test: TestName) -> Bool {
+pub spec fn is_erratic(runs: [Run], test: TestName) -> Bool {
   (any run in runs { retried_in(run, test) }) or any good in runs {
     any bad in runs {
       good.revision == bad.revision and passed_in(good, test) and failed_in(bad, test)
@@ -98,7 +98,7 @@ pub spec fn case_count(cases: [Case], test: TestName) -> Int {
 }
 
 // The last run has at least as many cases of the test as the run where it last failed.
-spec fn kept_its_cases(runs: [Run], test: TestName) -> Bool {
+pub spec fn kept_its_cases(runs: [Run], test: TestName) -> Bool {
   every at, run in runs {
     if failed_in(run, test)
         and every later in at + 1..runs.size { not failed_in(runs[later], test) } {
@@ -108,7 +108,7 @@ spec fn kept_its_cases(runs: [Run], test: TestName) -> Bool {
 }
 
 // The test's last result on a revision other than the last run's was a failure. Skips don't count.
-spec fn was_failing_elsewhere(runs: [Run], test: TestName) -> Bool {
+pub spec fn was_failing_elsewhere(runs: [Run], test: TestName) -> Bool {
   revision = runs[runs.size - 1].revision
   any at, run in runs {
     run.revision != revision and failed_in(run, test) and every later in at..runs.size {
@@ -125,7 +125,7 @@ spec fn passes_again(runs: [Run], test: TestName) -> Bool {
 }
 
 // The test's last result was a failure, and it's skipped or missing in the last run.
-spec fn dropped_out(runs: [Run], test: TestName) -> Bool {
+pub spec fn dropped_out(runs: [Run], test: TestName) -> Bool {
   not failed_in(runs[runs.size - 1], test)
     and any at in 0..runs.size { is_broken_since(runs, test, at) }
 }

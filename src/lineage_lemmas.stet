@@ -1,0 +1,127 @@
+// What running a revision again can't do to a verdict. None of this is built.
+part of lineage
+
+// Wherever an older revision failed the test, it has passed on a newer one, up to the last run's.
+spec fn was_broken_here(runs: [Run], test: TestName) -> Bool {
+  revision = runs[runs.size - 1].revision
+  every bad in runs {
+    if failed_in(bad, test) and is_older(runs, bad.revision, revision) {
+      any good in runs {
+        passed_in(good, test)
+          and is_older(runs, bad.revision, good.revision)
+          and not is_older(runs, revision, good.revision)
+      }
+    }
+  }
+}
+
+// A test that this revision broke isn't longstanding, whatever was run again, and whenever.
+pub proof fn break_is_never_old(runs: [Run], lineage: Lineage, test: TestName) {
+  require runs.size > 0 and lineage.is_of(runs) and was_broken_here(runs, test)
+  claim not triage.is_justified(lineage.runs, test, :longstanding)
+}
+
+spec fn are_alike(run: Run, other: Run) -> Bool {
+  run.revision == other.revision and run.cases == other.cases
+}
+
+// `more` is `runs` with one more run at `gap`, before their last. That one repeats the run at
+// `last`, which is the last of its revision until then.
+spec fn is_rerun(runs: [Run], more: [Run], last: Int, gap: Int) -> Bool {
+  0 <= last < gap < runs.size
+    and more.size == runs.size + 1
+    and (every at in 0..more.size { are_alike(more[at], runs[origin(last, gap, at)]) })
+    and every between in last + 1..gap { runs[between].revision != runs[last].revision }
+}
+
+spec fn origin(last: Int, gap: Int, at: Int) -> Int {
+  if at < gap { at } else if at == gap { last } else { at - 1 }
+}
+
+spec fn moved(gap: Int, at: Int) -> Int {
+  if at < gap { at } else { at + 1 }
+}
+
+proof fn rerun_keeps_ages(runs: [Run], more: [Run], last: Int, gap: Int, a: Str, b: Str) {
+  require is_rerun(runs, more, last, gap)
+  claim is_older(more, a, b) == is_older(runs, a, b)
+
+  prove every at, run in runs { more[moved(gap, at)].revision == run.revision }
+}
+
+// `longer` is `runs` with some of them repeated on the spot. `sources` says which run each one is.
+spec fn repeats(longer: [Run], runs: [Run], sources: [Int]) -> Bool {
+  sources.size == longer.size
+    and (every at, source in sources {
+      0 <= source < runs.size and are_alike(longer[at], runs[source])
+    })
+    and (every j in 0..sources.size {
+      every i in 0..j { sources[i] <= sources[j] }
+    })
+    and every at in 0..runs.size { sources.has(at) }
+}
+
+proof fn repeats_earn_the_same(longer: [Run], runs: [Run], sources: [Int], test: TestName) {
+  require runs.size > 0 and longer.size > 0 and repeats(longer, runs, sources)
+  claim every kind: Kind {
+    triage.is_justified(longer, test, kind) == triage.is_justified(runs, test, kind)
+  }
+
+  claim every fate: Fate {
+    triage.is_earned(longer, test, fate) == triage.is_earned(runs, test, fate)
+  }
+
+  prove sources[longer.size - 1] == runs.size - 1
+  prove every at, source in sources {
+    passed_in(longer[at], test) == passed_in(runs[source], test)
+      and failed_in(longer[at], test) == failed_in(runs[source], test)
+  }
+
+  prove triage.is_erratic(longer, test) == triage.is_erratic(runs, test)
+  prove triage.dropped_out(longer, test) == triage.dropped_out(runs, test)
+  prove triage.was_failing_elsewhere(longer, test) == triage.was_failing_elsewhere(runs, test)
+  prove triage.kept_its_cases(longer, test) == triage.kept_its_cases(runs, test) by {
+    if longer.find_last_where(run => failed_in(run, test)) is some(at) {
+      prove every later in sources[at] + 1..runs.size { not failed_in(runs[later], test) }
+      prove triage.case_count(longer[at].cases, test)
+        == triage.case_count(runs[sources[at]].cases, test)
+    }
+  }
+}
+
+spec fn place_of(lineage: Lineage, at: Int) -> Int {
+  lineage.positions.find_where(each => each == at) else -1
+}
+
+// Running a revision again, with the same results, changes no kind or tab in any later run.
+pub proof fn rerun_changes_nothing(
+  runs: [Run],
+  more: [Run],
+  last: Int,
+  gap: Int,
+  before: Lineage,
+  after: Lineage,
+  test: TestName,
+) {
+  require is_rerun(runs, more, last, gap) and before.is_of(runs) and after.is_of(more)
+  claim every kind: Kind {
+    triage.is_justified(after.runs, test, kind) == triage.is_justified(before.runs, test, kind)
+  }
+
+  claim every fate: Fate {
+    triage.is_earned(after.runs, test, fate) == triage.is_earned(before.runs, test, fate)
+  }
+
+  prove every a: Text {
+    every b: Text { is_older(more, a, b) == is_older(runs, a, b) }
+  } by {
+    rerun_keeps_ages(runs, more, last, gap, a, b)
+  }
+
+  spec sources = after.positions.map(at => place_of(before, origin(last, gap, at)))
+  prove every at in before.positions { after.positions.has(moved(gap, at)) }
+  prove every i, at in before.positions { place_of(before, at) == i }
+  prove every i, at in before.positions { sources[place_of(after, moved(gap, at))] == i }
+  prove repeats(after.runs, before.runs, sources)
+  repeats_earn_the_same(after.runs, before.runs, sources, test)
+}
