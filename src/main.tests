@@ -4,6 +4,7 @@ import system { FakeDisk, FakeEnv, FakeLog, FakeStdin, FakeStdout }
 import unix { FakeTerminal }
 import extra/tui
 import ./drafts { Draft }
+import ./widgets { one_line }
 
 fn disk_with_reports() -> FakeDisk {
   var disk = FakeDisk.new()
@@ -41,6 +42,46 @@ test "the total on the screen is the reports' own" (one: Draft, other: Draft) {
   var screen = tui.Pane.new(80, 24, 0)
   _ = screen.push(Stdout.out.cut_bytes("quit").0)
   expect screen.frame(0).text().lines()[1].starts_with("{failed} failed of {cases.size}:")
+}
+
+// Runs main on just these files, and returns the screen after the keys.
+fn screen_of(files: [(Str, Text)], keys: Str = "") -> Text {
+  run_as_written()
+  Fs.files.clear()
+  for (name, contents) in files { Fs.files["reports/{name}"] = copy contents.bytes }
+  Stdin.after(1s, keys)
+  Stdin.after(2s, "q")
+  expect main() == 0
+
+  // This is all that's drawn before the program leaves the alternate screen.
+  var screen = tui.Pane.new(80, 24, 0)
+  _ = screen.push(Stdout.out.cut_bytes("\x1b[?1049l").0)
+  screen.frame(0).text().lines().map(line => one_line(line)).join("\n")
+}
+
+const passing = "<testcase name='t'/>"
+const failing = "<testcase name='t'><failure/></testcase>"
+
+fn versioned(version: Str, cases: Str) -> Text {
+  "<testsuite><property name='revision' value='{version}'/>{cases}</testsuite>"
+}
+
+test "a break is new, though both builds have one Maven version" {
+  version = "1.0-SNAPSHOT"
+  second: List<(Str, Text)> = each(
+    [("2@bbb.xml", versioned(version, failing))],
+    [("2@bbb/a.xml", versioned(version, failing)), ("2@bbb/b.xml", versioned("2.0", ""))],
+  )
+
+  screen = screen_of(second + [("1@aaa.xml", versioned(version, passing))])
+  expect screen.starts_with("2 revision bbb run 2 of 2\n1 failed of 1: 1 new")
+}
+
+test "names with no label go by their property" {
+  version = "1.0-SNAPSHOT"
+  screen =
+    screen_of([("1.xml", versioned(version, passing)), ("2.xml", versioned(version, failing))])
+  expect screen.contains("0 new 0 longstanding 1 erratic")
 }
 
 test "Ctrl-C isn't a success" {
