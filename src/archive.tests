@@ -251,3 +251,15 @@ test "runs are in the order that they ran, whichever of their suites have no rea
 
   expect labels(load_files([])) == ["9 a", "8 a", "7 a", "6 a"]
 }
+
+test "a labeled run has its name's revision, whatever its reports' properties say" (
+  label: u16,
+  one: List<u8>,
+  other: List<u8>,
+) {
+  a = report(children: one.map(value => revision("{value}")).join(""))
+  b = report(children: other.map(value => revision("{value}")).join(""))
+  (file, folder) = ("1@{label}", "2@linux@{label}")
+  archive = load_files([("{file}.xml", a), ("{folder}/a.xml", a), ("{folder}/deep/b.xml", b)])
+  expect labels(archive) == ["1 {label}", "2@linux {label}"] and archive.left_out.is_empty()
+}
