@@ -1,10 +1,6 @@
 # Notes
 
 ## Open questions
-- **Which label wins, when a run's name and its `revision` property differ?** The property does for
-  now. But a Maven build may have a property of that name for its version. Then `1@aaa` and `2@bbb`
-  are both revision 1.0-SNAPSHOT, and a real break is called erratic, against rule 1. Letting the
-  name win would misread `3@linux`. Such a run could also be left out, with a warning.
 - **Is a run's time its earliest suite's, or its latest's?** It's the earliest for now. So one old
   report that a build tool kept from its cache can put the newest run first, and the browser then
   opens on an older one. The latest would avoid that, but would order runs that overlap by their
@@ -56,8 +52,9 @@
   inside another is a case of its own.
 - Surefire's `<flakyFailure>` makes a test erratic, whatever other cases have its name, and isn't a
   failure in the total.
-- Revisions are compared as they're written, so a short hash isn't its long one. The `revision`
-  property wins over the name, and a run whose properties disagree is left out.
+- Revisions are compared as they're written, so a short hash isn't its long one. A label is all
+  that follows a name's last `@`, so `3@linux` is on revision linux. A run with no label, whose
+  properties disagree, is left out.
 - A run's time is the earliest of its suites'. A timestamp with no zone is in UTC, and one before
   2 January 1970 counts as none.
 - One damaged file leaves its whole subfolder out, and so does any link that leads out of that

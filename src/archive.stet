@@ -176,21 +176,22 @@ fn refuse_links_out(entries: [io.WalkEntry]) {
   }
 }
 
+// A revision in the name wins, since a build may use the property for its version.
 fn labeled_run(label: Str, take report: Report) -> Run {
-  (name, named_revision) = label.cut_last('@')
-  revision: Text = match report.revisions.keys() {
-    [] if named_revision is some(text) and not text.is_blank() => text
+  (name, revision): (Str, Text) = match label.cut_last('@') {
+    (before, some(after)) if not after.is_blank() =>
+      (if before.is_empty() { label } else { before }, after)
+    else => (label, stated_revision(report))
+  }
+
+  Run { name, revision, started: report.started, cases: Frozen.of(take report.cases) }
+}
+
+fn stated_revision(report: Report) -> Text {
+  match report.revisions.keys() {
     [] => fail Unusable { reason: "it has no `revision` property, and no @REVISION in its name" }
     [only] => only
     several => fail Unusable { reason: "it names several revisions: {several.join(", ")}" }
-  }
-
-  is_named_twice = named_revision == revision and not name.is_empty()
-  Run {
-    name: if is_named_twice { name } else { label },
-    revision,
-    started: report.started,
-    cases: Frozen.of(take report.cases),
   }
 }
 

@@ -19,16 +19,19 @@ fn load_files(files: [(Str, Text)]) -> Archive {
 
 fn labels(archive: Archive) -> List<Text> { archive.runs.map(run => "{run.name} {run.revision}") }
 
-test "a revision comes from the report's property, or else from its name" {
+test "a revision comes from the report's name, or else from its property" {
   archive = load_files([
     ("1@aaa.xml", report()),
     ("2.XML", report(children: revision("bbb"))),
     ("3@linux.xml", report(children: revision("ccc"))),
+    ("4@.xml", report(children: revision("ddd"))),
+    ("@eee.xml", report(children: revision("fff"))),
     ("notes.txt", "hello"),
     ("logs/build.log", "hello"),
     (".hidden.xml", "hello"),
   ])
-  expect labels(archive) == ["1 aaa", "2 bbb", "3@linux ccc"] and archive.left_out.is_empty()
+  expect labels(archive) == ["1 aaa", "2 bbb", "3 linux", "4@ ddd", "@eee eee"]
+  expect archive.left_out.is_empty()
 }
 
 test "a subfolder's reports are one run" {
