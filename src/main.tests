@@ -84,6 +84,20 @@ test "names with no label go by their property" {
   expect screen.contains("0 new 0 longstanding 1 erratic")
 }
 
+test "a suite from a cache doesn't make the newest run the oldest" {
+  fresh = "<testsuite timestamp='2027-01-06T10:00:00'>{failing}</testsuite>"
+  cached = "<testsuite timestamp='2027-01-04T10:00:00'><testcase name='u'/></testsuite>"
+  first: Text = "<testsuite timestamp='2027-01-05T10:00:00'>{passing}</testsuite>"
+  second: List<(Str, Text)> = each(
+    [("2@bbb.xml", "<testsuites>{fresh}{cached}</testsuites>")],
+    [("2@bbb/a.xml", fresh), ("2@bbb/b.xml", cached)],
+  )
+
+  screen = screen_of(second + [("1@aaa.xml", first)], "5")
+  expect screen.starts_with("2 revision bbb run 2 of 2\n1 failed of 2: 1 new")
+  expect screen.contains("Run Revision Time (UTC) Failed Tests\n2 bbb 2027-01-06 10:00 1 2")
+}
+
 test "Ctrl-C isn't a success" {
   run_as_written()
   Stdin.after(1s, "\x03")
