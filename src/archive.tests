@@ -1,5 +1,6 @@
 import file_details
 import system { FakeDisk }
+import time
 import ./drafts { Draft }
 import ./results { Case, Outcome }
 
@@ -265,4 +266,32 @@ test "a labeled run has its name's revision, whatever its reports' properties sa
   (file, folder) = ("1@{label}", "2@linux@{label}")
   archive = load_files([("{file}.xml", a), ("{folder}/a.xml", a), ("{folder}/deep/b.xml", b)])
   expect labels(archive) == ["1 {label}", "2@linux {label}"] and archive.left_out.is_empty()
+}
+
+test "runs are in the order that they ran, whatever older suites they hold" (
+  cached: List<(u8, u16, u8)>,
+) {
+  start = time.parse("2027-01-05T10:00:00Z") else panic("it's a time")
+  times = List.filled_by(4, run => start + 1h * run)
+  var suites = times.map(moment => report("timestamp='{moment}'"))
+
+  // A cached suite comes before its run's own, after it, or in another part. The runs' names are in
+  // the opposite order.
+  for at, (choice, age, place) in cached {
+    run = choice % 4
+    stale = report("timestamp='{times[run] - 1m * age}'")
+    match place % 3 {
+      0 => suites[run].insert(0, stale)
+      1 => suites[run].add(stale)
+      else => Fs.files["reports/{9 - run}@a/{at}.xml"] = stale.into_bytes()
+    }
+  }
+
+  for run, xml in suites {
+    Fs.files["reports/{9 - run}@a/2-own.xml"] = "<testsuites>{xml}</testsuites>".into_bytes()
+  }
+
+  archive = load_files([])
+  expect labels(archive) == ["9 a", "8 a", "7 a", "6 a"]
+  for at, run in archive.runs { expect run.started == times[at] }
 }
