@@ -1,10 +1,6 @@
 # Notes
 
 ## Open questions
-- **Is a run's time its earliest suite's, or its latest's?** It's the earliest for now. So one old
-  report that a build tool kept from its cache can put the newest run first, and the browser then
-  opens on an older one. The latest would avoid that, but would order runs that overlap by their
-  ends.
 - **What does a `status` that isn't known mean?** A case with `status="skip"` or `"broken"`, and no
   `<skipped>` or `<failure>`, is a pass for now, so it can count as fixed, against rule 2. It could
   be taken as skipped, but then a runner with its own word for a pass would never fix anything.
@@ -55,8 +51,7 @@
 - Revisions are compared as they're written, so a short hash isn't its long one. A label is all
   that follows a name's last `@`, so `3@linux` is on revision linux. A run with no label, whose
   properties disagree, is left out.
-- A run's time is the earliest of its suites'. A timestamp with no zone is in UTC, and one before
-  2 January 1970 counts as none.
+- A timestamp with no zone is in UTC, and one before 2 January 1970 counts as none.
 - One damaged file leaves its whole subfolder out, and so does any link that leads out of that
   subfolder. Other kinds of XML there are ignored, unless they have JUnit's test results in them.
 - In the folder itself, hidden entries and other files are ignored, and so is a subfolder with no

@@ -44,7 +44,7 @@ test "a subfolder's reports are one run" {
     ("1@aaa/phpunit.xml", "<phpunit><testsuites><testsuite>t</testsuite></testsuites></phpunit>"),
   ])
   expect labels(archive) == ["1 aaa"] and archive.runs[0].cases.size == 2
-  expect archive.runs[0].started is not none
+  expect archive.runs[0].timestamp is not none
 }
 
 test "runs are in order of time, and of name where that's the same" {
@@ -293,5 +293,5 @@ test "runs are in the order that they ran, whatever older suites they hold" (
 
   archive = load_files([])
   expect labels(archive) == ["9 a", "8 a", "7 a", "6 a"]
-  for at, run in archive.runs { expect run.started == times[at] }
+  for at, run in archive.runs { expect run.timestamp == times[at] }
 }

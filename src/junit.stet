@@ -7,19 +7,20 @@ import ./results { Case, Outcome, Problem, TestName, scope_separator }
 import ./stack
 import ./xml { Event, Tag }
 
-// `revisions` has each revision that the report's properties name. `started` is its earliest time.
-pub data Report { revisions: Set<Text> = Set(), started: Moment? = none, cases: List<Case> = [] }
+// `revisions` has each revision that the report's properties name. `timestamp` is the latest of its
+// suites', since some of them may have come from a build tool's cache.
+pub data Report { revisions: Set<Text> = Set(), timestamp: Moment? = none, cases: List<Case> = [] }
 
 // Adds another part of the same run.
 pub fn Report.join(edit self, take other: Report) {
   claim @cases == old @cases + (old other).cases
 
   @revisions.add_all(other.revisions)
-  if other.started is some(started) { @note_start(started) }
+  if other.timestamp is some(moment) { @note_time(moment) }
   @cases.append(take other.cases)
 }
 
-fn Report.note_start(edit self, started: Moment) { @started = min(started, @started else started) }
+fn Report.note_time(edit self, moment: Moment) { @timestamp = max(moment, @timestamp else moment) }
 
 pub type NotJUnit = no_elements | other_xml
 
@@ -169,8 +170,8 @@ const earliest_real_time = Moment.from_seconds(24 * 60 * 60)
 // Most runners leave the zone out, and then the time is taken as UTC.
 fn Reader.note_time(edit self, tag: Tag) {
   written = tag.attribute("timestamp")
-  started = (time.parse(written) else time.parse("{written}Z")) else return
-  if started >= earliest_real_time { @report.note_start(started) }
+  moment = (time.parse(written) else time.parse("{written}Z")) else return
+  if moment >= earliest_real_time { @report.note_time(moment) }
 }
 
 // Many runners repeat the suite's name as the class.

@@ -69,7 +69,7 @@ test "a test is named by its suites, its class and its own name" {
   expect report.cases[2].outcome == failed("can't start")
 }
 
-test "the revision is a suite's property, and the start is the earliest time" {
+test "the revision is a suite's property, and the time is the latest suite's" {
   report = read("""
     <testsuites>
       <testsuite timestamp="2027-01-05T10:00:00">
@@ -81,7 +81,15 @@ test "the revision is a suite's property, and the start is the earliest time" {
     </testsuites>
     """)
   expect report.revisions.keys() == ["abc"]
-  expect report.started == time.parse("2027-01-05T09:30:00Z")
+  expect report.timestamp == time.parse("2027-01-05T10:00:00Z")
+}
+
+test "a timestamp may have a zone, and a clock's zero is no time" {
+  expect read("<testsuite timestamp='2027-01-05T11:30:00+02:00'/>").timestamp
+    == time.parse("2027-01-05T09:30:00Z")
+  for zero in ["1970-01-01T00:00:00", "1970-01-01T14:00:00.000", "0001-01-01T00:00:00Z"] {
+    expect read("<testsuite timestamp='{zero}'/>").timestamp is none
+  }
 }
 
 test "other files aren't reports" {

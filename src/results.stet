@@ -17,7 +17,7 @@ pub type Outcome =
 pub data Case { test: TestName, outcome: Outcome }
 
 // The cases are shared, so that a run is cheap to copy.
-pub data Run { name: Text, revision: Text, started: Moment? = none, cases: Frozen<List<Case>> }
+pub data Run { name: Text, revision: Text, timestamp: Moment? = none, cases: Frozen<List<Case>> }
 
 pub const scope_separator = " › "
 

@@ -167,7 +167,7 @@ fn tests_page(edit app: App, fate: Fate) {
 const run_columns = [
   ui.TableColumn { title: "Run" },
   ui.TableColumn { title: "Revision", width: :at_most(16) },
-  ui.TableColumn { title: "Started (UTC)", width: :fit },
+  ui.TableColumn { title: "Time (UTC)", width: :fit },
   ui.TableColumn { title: "Failed", width: :fixed(7), align: :right },
   ui.TableColumn { title: "Tests", width: :fixed(7), align: :right },
 ]
@@ -206,7 +206,7 @@ fn run_cell(run: results.Run, column: Size) {
   match column {
     0 => ui.label(run.name)
     1 => ui.label(run.revision)
-    2 => if run.started is some(started) { ui.label(to_the_minute(started)) }
+    2 => if run.timestamp is some(moment) { ui.label(to_the_minute(moment)) }
     3 => ui.label("{run.failure_count()}", align: :right)
     else => ui.label("{run.cases.size}", align: :right)
   }

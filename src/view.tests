@@ -17,12 +17,12 @@ fn example() -> Archive {
     runs.push(results.Run {
       name,
       revision,
-      started: report.started,
+      timestamp: report.timestamp,
       cases: Frozen.of(report.cases),
     })
   }
 
-  runs.sort_by(run => run.started else panic("it has no time"))
+  runs.sort_by(run => run.timestamp else panic("it has no time"))
   Archive { runs, order: :by_time }
 }
 
