@@ -62,8 +62,10 @@ fn screen_of(files: [(Str, Text)], keys: Str = "") -> Text {
 const passing = "<testcase name='t'/>"
 const failing = "<testcase name='t'><failure/></testcase>"
 
+fn suite(children: Str) -> Text { "<testsuite>{children}</testsuite>" }
+
 fn versioned(version: Str, cases: Str) -> Text {
-  "<testsuite><property name='revision' value='{version}'/>{cases}</testsuite>"
+  suite("<property name='revision' value='{version}'/>{cases}")
 }
 
 test "a break is new, though both builds have one Maven version" {
@@ -96,6 +98,21 @@ test "a suite from a cache doesn't make the newest run the oldest" {
   screen = screen_of(second + [("1@aaa.xml", first)], "5")
   expect screen.starts_with("2 revision bbb run 2 of 2\n1 failed of 2: 1 new")
   expect screen.contains("Run Revision Time (UTC) Failed Tests\n2 bbb 2027-01-06 10:00 1 2")
+}
+
+test "a status that isn't a pass fixes nothing" {
+  (status, children, shown) = each(
+    ("skip", "", "Fixed (0) 3 Not run (1)"),
+    ("untested", "", "Fixed (0) 3 Not run (1)"),
+    ("broken", "", "1 longstanding"),
+    ("PASSED", "", "Fixed (1)"),
+    ("run", "", "Fixed (1)"),
+    ("", "", "Fixed (1)"),
+    ("untested", "<failure/>", "1 longstanding"),
+  )
+
+  case = "<testcase name='t' status='{status}'>{children}</testcase>"
+  expect screen_of([("1@a.xml", suite(failing)), ("2@b.xml", suite(case))]).contains(shown)
 }
 
 test "Ctrl-C isn't a success" {
