@@ -25,11 +25,13 @@ table Attributes | xml: Str                              | says: u8 {
   skipped        | "status='skipped'"                    | 'S'
   ignored        | "status='ignored'"                    | 'S'
   pending        | "status='pending'"                    | 'S'
+  unknown        | "status='untested'"                   | 'S'
   skipped_result | "status='run' result='skipped'"       | 'S'
   fail_status    | "status='fail'"                       | 'F'
   failed         | "status='FAILED'"                     | 'F'
   failure        | "status='failure'"                    | 'F'
   error          | "status='error'"                      | 'F'
+  broken         | "status='broken'"                     | 'F'
 }
 
 // With only a few children, a case isn't nearly always a failure.

@@ -158,3 +158,29 @@ test "a message keeps a CR that's all the difference between two values" {
   expect outcome("<failure message='expected:&lt;a&#13;&#10;> but was:&lt;a&#10;>'/>")
     == failed("expected:<a\r\n> but was:<a\n>")
 }
+
+const passing_words: List<Text> = ["", "run", "pass", "passed", "success", "ok", "completed"]
+const failing_words: List<Text> = ["fail", "failed", "failure", "error", "broken"]
+
+test "only a word for a pass allows one, and only a word for a failure is one" (
+  choice: u8,
+  extra: Text,
+  capitals: u16,
+) {
+  words = passing_words + failing_words + ["skip", "untested", "notrun", "unknown"]
+  word = words[choice % words.size]
+  lower = each("{word}", "{word}{extra}", "{extra}{word}").lower_ascii()
+  var status = ""
+  for at, char in lower.char_list() {
+    status.add(if ((capitals >> (at % 16)) & 1) == 1 { "{char}".upper_ascii() } else { "{char}" })
+  }
+
+  attribute = "status='{status.replace("&", "&amp;").replace("'", "&apos;")}'"
+  is_failure = failing_words.has(lower)
+  unpassed = if is_failure { failed("(no message)") } else { Outcome.skipped }
+  expect outcome("", attribute) == if passing_words.has(lower) { :passed } else { unpassed }
+  expect outcome("<skipped/>", attribute) == unpassed
+  expect outcome("", "{attribute} result='skipped'") == unpassed
+  expect outcome("<failure message='m'/>", attribute) == failed("m")
+  expect outcome("<error message='m'/>", attribute) == failed("m")
+}
