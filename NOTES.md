@@ -1,9 +1,6 @@
 # Notes
 
 ## Open questions
-- **What does a `status` that isn't known mean?** A case with `status="skip"` or `"broken"`, and no
-  `<skipped>` or `<failure>`, is a pass for now, so it can count as fixed, against rule 2. It could
-  be taken as skipped, but then a runner with its own word for a pass would never fix anything.
 - **Should a file that only might be a report get a warning?** `2@b.xml.gz` gets none for now. Nor
   does an HTML error page that's saved as `TEST-b.xml` in a subfolder, or a suite that declares
   errors and has no cases. Rule 6 could cover them, at the price of warnings about logs and the
@@ -44,8 +41,8 @@
   failure there is new.
 - An `<error>` is a failure, even outside any test, and so is a case that's both failed and skipped.
   The total counts the cases, and ignores the numbers that a report declares.
-- A case is skipped if it holds a `<skipped>`, or its `status` or `result` says so. A `<testcase>`
-  inside another is a case of its own.
+- A case that didn't fail is skipped if it holds a `<skipped>`, or its `result` is "skipped". A skip
+  outranks a `<flakyFailure>` in the same case. A `<testcase>` inside another is a case of its own.
 - Surefire's `<flakyFailure>` makes a test erratic, whatever other cases have its name, and isn't a
   failure in the total.
 - Revisions are compared as they're written, so a short hash isn't its long one. A label is all

@@ -183,12 +183,19 @@ fn Reader.test_name(self, class: Str, name: Str) -> TestName {
 
 const no_message = "(no message)"
 
-// GoogleTest and CTest may say only in a case's attributes that it didn't run.
+// GoogleTest and CTest may say only in a case's attributes that it didn't run. A status that isn't
+// known mustn't pass for a fix.
 fn stated_outcome(tag: Tag) -> Outcome? {
   match tag.attribute("status").lower_ascii() {
-    "notrun" | "disabled" | "skipped" | "ignored" | "pending" => :skipped
-    "fail" | "failed" | "failure" | "error" => :failed(Frozen.of(Problem { message: no_message }))
-    else => if tag.attribute("result") == "skipped" { :skipped } else { none }
+    "" | "run" | "pass" | "passed" | "success" | "ok" | "completed" => if tag.attribute("result")
+        == "skipped" {
+      :skipped
+    } else {
+      none
+    }
+    "fail" | "failed" | "failure" | "error" | "broken" =>
+      :failed(Frozen.of(Problem { message: no_message }))
+    else => :skipped
   }
 }
 
