@@ -115,6 +115,31 @@ test "a status that isn't a pass fixes nothing" {
   expect screen_of([("1@a.xml", suite(failing)), ("2@b.xml", suite(case))]).contains(shown)
 }
 
+test "a packed report, an error page and a report with only its counts each get a warning" {
+  (name, files): (Str, List<(Str, Text)>) = each(
+    ("2@bbb.xml.gz", [("2@bbb.xml.gz", "packed")]),
+    ("2@bbb", [("2@bbb/TEST-a.xml", suite(passing)), ("2@bbb/TEST-b.xml", "<html>502</html>")]),
+    ("2@bbb.xml", [("2@bbb.xml", `<testsuite name="s" tests="0" errors="1"/>`)]),
+  )
+
+  screen = screen_of(files + [("1@aaa.xml", suite(passing))], "5")
+  expect screen.contains("1 report left out. {name}: ") and screen.contains("\n{name} left out\n")
+}
+
+test "a report of no tests, a log and other XML get no warning" {
+  files: List<(Str, Text)> = each(
+    [("2@bbb.xml", `<testsuite name="s" tests="0" errors="0"/>`)],
+    [
+      ("2@bbb/TEST-a.xml", suite(passing)),
+      ("2@bbb/build.log.gz", "packed"),
+      ("2@bbb/coverage.xml", "<coverage/>"),
+    ],
+  )
+
+  screen = screen_of(files + [("1@aaa.xml", suite(passing))], "5")
+  expect screen.contains("run 2 of 2") and not screen.contains("left out")
+}
+
 test "Ctrl-C isn't a success" {
   run_as_written()
   Stdin.after(1s, "\x03")
