@@ -1,3 +1,4 @@
+import arrays
 import file_details
 import system { FakeDisk }
 import time
@@ -294,4 +295,64 @@ test "runs are in the order that they ran, whatever older suites they hold" (
   archive = load_files([])
   expect labels(archive) == ["9 a", "8 a", "7 a", "6 a"]
   for at, run in archive.runs { expect run.timestamp == times[at] }
+}
+
+// What a run's subfolder can hold.
+table Part      | file: Str             | contents: Str               | is_lost: Bool {
+  sound         | "TEST-a.xml"          | "<testsuite errors='1'><testcase/></testsuite>" | false
+  packed        | "a.xml.gz"            | "\x1f"                      | true
+  packed_loudly | "B.XML.GZ"            | "<testsuite/>"              | true
+  error_page    | "TEST-b.xml"          | "<!DOCTYPE html><html><br>" | true
+  cloud_error   | "TEST-c.XML"          | "<Error>NoSuchKey</Error>"  | true
+  only_counts   | "d.xml"               | "<testsuite failures='2'/>" | true
+  no_tests      | "TEST-e.xml"          | "<testsuite errors='0'/>"   | false
+  log           | "TEST-a.txt"          | "<html/>"                   | false
+  packed_log    | "build.log.gz"        | "\x1f"                      | false
+  settings      | "test-settings.xml"   | "<settings/>"               | false
+  coverage      | "TEST-a/NO-TEST-.xml" | "<coverage errors='1'/>"    | false
+  in_odd_folder | "f.xml.gz/notes.txt"  | "hello"                     | false
+}
+
+type FewParts = List<(Part, Bool)> where it.size <= 3
+
+test "a subfolder is left out just when a report in it is lost, wherever that is" (
+  parts: FewParts,
+) {
+  name = each("1@a", "1")
+  for (part, is_deep) in parts {
+    Fs.files["reports/{name}/{if is_deep { "x/y/" } else { "" }}{part.file}"] =
+      copy part.contents.bytes
+  }
+
+  archive = load_files([("{name}/own.xml", report(children: revision("a")))])
+  is_lost = parts.any(((part, _)) => part.is_lost)
+  expect archive.left_out.map(entry => entry.name) == if is_lost { [name] } else { [] }
+  expect labels(archive) == if is_lost { [] } else { ["1 a"] }
+}
+
+test "a lost report gets a warning even when it's alone, and has no label" {
+  for part in Part.all.filter(each => each.is_lost) {
+    Fs.files.clear()
+    archive = load_files([(part.file, part.contents), ("run/{part.file}", part.contents)])
+    expect Set.of(archive.left_out.map(entry => entry.name)) == Set.of<Text>([part.file, "run"])
+  }
+}
+
+test "a report that declares failures anywhere is left out, unless it holds a case or a failure" (
+  counts: [u8; 3],
+) {
+  numbers = ["", "0", "00", "1", " 10 ", "99999999999999999999"]
+  attribute = each("failures", "errors")
+  [root, outer, inner] = arrays.map(counts, count => count % numbers.size)
+  held = each("", "<system-out>log</system-out>", "<testcase/>", "<error/>")
+  xml: Text = """
+    <testsuites {attribute}='{numbers[root]}' tests='5' skipped='5'>
+      <testsuite {attribute}='{numbers[outer]}'><testsuite {attribute}='{numbers[inner]}'/></testsuite>
+      <testsuite {attribute}='0'>{held}</testsuite>
+    </testsuites>
+    """
+
+  archive = load_files([("1@a.xml", xml), ("2@a/a.xml", report()), ("2@a/b.xml", xml)])
+  is_lost = max(root, max(outer, inner)) >= 3 and held is not "<testcase/>" | "<error/>"
+  expect (archive.runs.size, archive.left_out.size) == if is_lost { (0, 2) } else { (2, 0) }
 }
