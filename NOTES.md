@@ -1,10 +1,6 @@
 # Notes
 
 ## Open questions
-- **Should a file that only might be a report get a warning?** `2@b.xml.gz` gets none for now. Nor
-  does an HTML error page that's saved as `TEST-b.xml` in a subfolder, or a suite that declares
-  errors and has no cases. Rule 6 could cover them, at the price of warnings about logs and the
-  like.
 - **Can a pass with fewer cases show that a test is erratic?** Say two tests share a name, one
   fails, and the revision is run again without it. By the owner's rule of one result for each run,
   that's an erratic pass, though the failing test never passed. It could go under Not run instead.
@@ -40,7 +36,7 @@
   failure's run. To later runs it's still a pass, so the next revision doesn't list the name, and a
   failure there is new.
 - An `<error>` is a failure, even outside any test, and so is a case that's both failed and skipped.
-  The total counts the cases, and ignores the numbers that a report declares.
+  The total counts the cases, and not the numbers that a report declares.
 - A case that didn't fail is skipped if it holds a `<skipped>`, or its `result` is "skipped". A skip
   outranks a `<flakyFailure>` in the same case. A `<testcase>` inside another is a case of its own.
 - Surefire's `<flakyFailure>` makes a test erratic, whatever other cases have its name, and isn't a
@@ -50,7 +46,8 @@
   properties disagree, is left out.
 - A timestamp with no zone is in UTC, and one before 2 January 1970 counts as none.
 - One damaged file leaves its whole subfolder out, and so does any link that leads out of that
-  subfolder. Other kinds of XML there are ignored, unless they have JUnit's test results in them.
+  subfolder. Other kinds of XML there are ignored, unless they have JUnit's test results in them or
+  a name that starts with `TEST-`, in capitals. `.xml` and `.xml.gz` can be in any letter case.
 - In the folder itself, hidden entries and other files are ignored, and so is a subfolder with no
   XML and no `@` in its name. A link that leads out of the folder can't be read, and one with an `@`
   in its name that leads nowhere is listed as left out.

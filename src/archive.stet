@@ -1,7 +1,7 @@
 // Reads a folder of reports. Each XML file in it is a run, and so is each subfolder of them.
 import io
 import scan
-import ./junit { NotJUnit, Report }
+import ./junit { LostCases, NotJUnit, Report }
 import ./results { Run }
 
 pub type Order = by_time | by_name
@@ -65,13 +65,13 @@ fn read_run(folder: Path, name: Str) -> Run? {
         and report.cases == run.cases)
   }
 
-  // An XML file isn't passed over, and nor is a subfolder that has one, or a label.
+  // An XML file isn't passed over, packed or not, and nor is a subfolder that has one, or a label.
   claim if succeeds and result is none {
     read_report never called
       and if read_parts called {
         read_parts returned none and not name.has('@')
       } else {
-        not name.lower_ascii().ends_with(".xml")
+        not name.lower_ascii().ends_with(".xml") and not name.lower_ascii().ends_with(".xml.gz")
       }
   }
 
@@ -86,14 +86,21 @@ fn read_run(folder: Path, name: Str) -> Run? {
 
   if not is_xml(name) { return none }
 
-  report = read_report(path) else fail Unusable { reason: "it isn't a JUnit report" }
+  report = read_report(name, path) else fail Unusable { reason: "it isn't a JUnit report" }
   labeled_run(name[..name.size - ".xml".size], report)
 }
 
-fn is_xml(name: Str) -> Bool { name.lower_ascii().ends_with(".xml") }
+fn is_xml(name: Str) -> Bool { name.lower_ascii().ends_with(".xml") or is_packed_xml(name) }
+
+fn is_packed_xml(name: Str) -> Bool { name.lower_ascii().ends_with(".xml.gz") }
+
+// Ant, Maven and Gradle name their reports so. A part's name has its folders in it.
+fn is_named_as_report(name: Str) -> Bool { (name.cut_last('/').1 else name).starts_with("TEST-") }
 
 // Returns none for another kind of XML.
-fn read_report(path: Path) -> Report? {
+fn read_report(name: Str, path: Path) -> Report? {
+  if is_packed_xml(name) { fail Unusable { reason: "it has to be unpacked" } }
+
   contents = io.read(path)
   if contents.trim().is_empty() { fail Unusable { reason: "it's empty" } }
 
@@ -105,8 +112,12 @@ fn read_report(path: Path) -> Report? {
       NotJUnit(:other_xml) if junit.has_traces_of_results(document) => fail Unusable {
         reason: "it has test results, but doesn't begin with a suite",
       }
+      NotJUnit(:other_xml) if is_named_as_report(name) => fail Unusable {
+        reason: "it isn't a JUnit report",
+      }
       NotJUnit(:other_xml) => return none
       NotJUnit(:no_elements) => fail Unusable { reason: "it has no XML elements" }
+      LostCases(_) => fail Unusable { reason: "it declares failures or errors, but has no cases" }
       scan.ParseError(error) => fail Unusable { reason: "line {error.line}: {error.message}" }
     }
   }
@@ -151,7 +162,7 @@ fn read_parts(folder: Path) -> Report? {
   for at, file in files {
     invariant read_report.calls.size == at
 
-    part = read_report(file.path) catch Unusable(unusable) {
+    part = read_report(file.name, file.path) catch Unusable(unusable) {
       fail Unusable { reason: "{file.name}: {unusable.reason}" }
     }
 

@@ -73,6 +73,9 @@ test "each report that can't be used is listed with its reason" {
     ("6@a/good.xml", report()),
     ("7@a/coverage.xml", "<coverage/>"),
     ("8@a.xml", report()),
+    ("90@a.xml.gz", "packed"),
+    ("91@a/deep/TEST-a.xml", "<html/>"),
+    ("92@a.xml", "<testsuite errors='1'/>"),
   ])
   expect labels(archive) == ["8 a"]
   expect archive.left_out.map(entry => "{entry.name}: {entry.reason}") == [
@@ -83,6 +86,9 @@ test "each report that can't be used is listed with its reason" {
     "5: it names several revisions: a, b",
     "6@a: bad.xml: line 1: it ends inside <testsuite>",
     "7@a: it holds no JUnit report",
+    "90@a.xml.gz: it has to be unpacked",
+    "91@a: deep/TEST-a.xml: it isn't a JUnit report",
+    "92@a.xml: it declares failures or errors, but has no cases",
   ]
 }
 

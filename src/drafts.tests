@@ -60,16 +60,18 @@ fn DraftCase.expected(self) -> (Text, u8) {
   (@name, "FSR".bytes.first_where(letter => says.has(letter)) else 'P')
 }
 
-// The numbers that it declares are wrong, since they're to be ignored.
+// The numbers that it declares are wrong, since they're to be ignored. But with no cases it
+// declares no failures, or it would be damaged.
 pub fn Draft.xml(self) -> Text {
-  var xml = "<?xml version='1.0'?>\n<testsuites tests='77' failures='77'>", depth = 0
+  declared = if @expected().is_empty() { 0 } else { 77 }
+  var xml = "<?xml version='1.0'?>\n<testsuites tests='77' failures='{declared}'>", depth = 0
   for item in @items {
     match item {
       :case(case) => xml.add(case.xml())
       :nested(outer, inner) => xml.add(outer.xml(inside: inner.xml()))
       :stray_error => xml.add("<error message='no start'/>")
       :open_suite => {
-        xml.add("\n<testsuite name='s' errors='77'>")
+        xml.add("\n<testsuite name='s' errors='{declared}'>")
         depth += 1
       }
       :close_suite => if depth > 0 {

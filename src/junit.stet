@@ -24,12 +24,16 @@ fn Report.note_time(edit self, moment: Moment) { @timestamp = max(moment, @times
 
 pub type NotJUnit = no_elements | other_xml
 
+// The report declares failures or errors, but holds no case and no failure.
+pub data LostCases {}
+
 // A <failure> or the like, whose end hasn't been read yet.
 type OpenProblem { message: Text, type_name: Text, body: Text = "" }
 
 type Reader {
   report: Report = Report {},
   has_root: Bool = false,
+  declares_failures: Bool = false,
   suites: List<Text> = [],
   // The cases and the problems that haven't ended yet, with the innermost last.
   open_cases: List<Case> = [],
@@ -53,6 +57,7 @@ pub fn read(document: Str) -> Report {
   })
 
   if not reader.has_root { fail NotJUnit.no_elements }
+  if reader.declares_failures and reader.report.cases.is_empty() { fail LostCases {} }
   reader.finish()
 }
 
@@ -93,9 +98,9 @@ fn Reader.open(edit self, tag: Tag) {
   @has_root = true
 
   match tag.name {
-    "testsuites" => @note_time(tag)
+    "testsuites" => @note_suite(tag)
     "testsuite" => {
-      @note_time(tag)
+      @note_suite(tag)
       @suites.push(tag.attribute("name"))
     }
     "property" => if @open_cases.is_empty() and tag.attribute("name") == "revision" {
@@ -161,6 +166,15 @@ fn join_problems(edit first: Problem, later: Problem) {
 fn Reader.add_retry(edit self, take problem: Problem) {
   if edit @open_cases.last() is some(case) and case.outcome is :passed {
     case.outcome = :passed_on_retry(Frozen.of(problem))
+  }
+}
+
+fn Reader.note_suite(edit self, tag: Tag) {
+  @note_time(tag)
+  for count in ["failures", "errors"] {
+    if tag.attribute(count).trim().to_float() is some(number) and number > 0.0 {
+      @declares_failures = true
+    }
   }
 }
 
