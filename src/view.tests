@@ -7,6 +7,7 @@ import ./results
 
 const example_files = embed "../example/"
 const down = "\x1b[B"
+const end = "\x1b[F"
 const escape = "\x1b"
 
 fn example() -> Archive {
@@ -30,8 +31,12 @@ fn render(edit session: ui.Session, edit app: App) -> tui.Frame {
   session.render((edit provider) => with ui.View = edit provider { show(edit app) })
 }
 
-fn frame_after(keys: Str, take reports: Archive = example()) -> tui.Frame {
-  var app = App.new(reports), session = ui.Session.new((80, 24))
+fn frame_after(
+  keys: Str,
+  take reports: Archive = example(),
+  size: (Size, Size) = (80, 24),
+) -> tui.Frame {
+  var app = App.new(reports), session = ui.Session.new(size)
   session.send_keys(keys, uses_alt: false)
   render(edit session, edit app)
 }
@@ -344,4 +349,17 @@ test "a CR that only one side has can be seen" {
   reports = only_run([case("t", failed("expected:<a\r\nb> but was:<a\nb>"))])
   screen = screen_after("\r\r", reports)
   expect screen.contains("- a␍") and not screen.contains("+ a␍")
+}
+
+test "on ten rows, a list and the keys are in sight beside a warning" {
+  words = "ant bee cat dog eel fox gnu hen jay owl pig yak".words().list()
+  reports = Archive {
+    ..only_run(words.map(word => case("feeds_{word}", failed("no {word}")))),
+    left_out: [LeftOut { name: "2.xml", reason: "it's empty" }],
+  }
+
+  (keys, chosen) = each(("", "new 1 no ant"), (end, "new 1 no yak"), ("{end}\r", "feeds_yak"))
+  frame = frame_after(keys, reports, (80, 10))
+  expect one_line(ui.highlighted_text(frame)) == chosen
+  expect frame.text().contains("1 report left out") and frame.text().contains("q quit")
 }
