@@ -1,6 +1,6 @@
 // A Session runs the view with no terminal, on the reports in example/.
 import ./archive { Archive, LeftOut }
-import ./helpers { case, failed, runs_of }
+import ./helpers { case, failed, outcome_of, runs_of }
 import ./junit
 import ./model { Sketch, Three, model_reason, runs_from }
 import ./results
@@ -362,4 +362,48 @@ test "on ten rows, a list and the keys are in sight beside a warning" {
   frame = frame_after(keys, reports, (80, 10))
   expect one_line(ui.highlighted_text(frame)) == chosen
   expect frame.text().contains("1 report left out") and frame.text().contains("q quit")
+}
+
+// Each of its lists has a dozen rows or more. Its tests' names and their reasons take several rows.
+fn crowded() -> List<results.Run> {
+  List.filled_by(12, run => {
+    var cases = List<results.Case>()
+    for letter in "ghijklmnopqr".chars {
+      name = "{letter}{" and so on".repeat(20)}"
+      cases.extend([
+        case("alike {name}", failed("alike")),
+        case("alone {name}", failed("{letter}")),
+        case("fixed {name}", if run < 11 { failed("no") } else { :passed }),
+        case("gone {name}", if run < 11 { failed("no") } else { :skipped }),
+        case("lucky {name}", outcome_of('R')),
+      ])
+    }
+
+    results.Run { name: "nightly-build-{run}", revision: "rev-{run}", cases: Frozen.of(cases) }
+  })
+}
+
+test "from ten rows up, every list shows its chosen row and the line of keys" {
+  left_out: List<LeftOut> = each([], [LeftOut { name: "torn.xml", reason: "why ".repeat(100) }])
+  reports = Archive { runs: crowded(), order: :by_name, left_out }
+
+  // Each has the keys that open a list, and how its first and its last row start.
+  (keys, first, last) = each(
+    ("", "longstanding 12 alike", "longstanding 1 r"),
+    ("\r", "alike g", "alike r"),
+    ("2", "fixed g", "fixed r"),
+    ("3", "gone g", "gone r"),
+    ("4", "lucky g", "lucky r"),
+    ("5", "nightly-build-11", if left_out.is_empty() { "nightly-build-0" } else { "torn.xml" }),
+    ("\r\r", "nightly-build-11", "nightly-build-0"),
+  )
+
+  for rows in 10..=24 {
+    for (move, chosen) in [("", first), (end, last)] {
+      frame = frame_after("{keys}{move}", reports, (80, rows))
+      expect one_line(ui.highlighted_text(frame)).starts_with(chosen)
+      expect frame.text().lines()[rows - 1].contains("q quit")
+      expect frame.text().contains("1 report left out") == not left_out.is_empty()
+    }
+  }
 }
