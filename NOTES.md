@@ -70,3 +70,6 @@
 - Color codes are removed from a failure. A CR before an LF is compared only in JUnit's and TestNG's
   messages, where it's drawn as ␍.
 - A test's page cuts its name off after three rows, and its verdict after two.
+- From 10 rows up, every list shows its chosen row and the line of keys, also beside a warning. The
+  panel below a list shrinks to make room, and then goes. On a test's page the output goes first,
+  then the history's other rows and its border, and then rows of the name and the verdict.

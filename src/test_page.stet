@@ -5,7 +5,7 @@ import ./app { OpenTest }
 import ./output { Line, Role }
 import ./results { Outcome }
 import ./timeline { Timeline }
-import ./widgets { muted, one_line, strong, with_letter_keys }
+import ./widgets { border_rows, min_table_rows, muted, one_line, strong, with_letter_keys }
 
 table Look | mark: Str | word: Str         | style: Style {
   passed   | "✓"       | "passed"          | Style { color: :green }
@@ -28,12 +28,22 @@ fn look_of(outcome: Outcome?) -> Look {
 const name_rows = 3
 const reason_rows = 2
 
-pub fn show(edit page: OpenTest, runs: [results.Run]) {
+pub fn show(edit page: OpenTest, runs: [results.Run], rows: Size) {
+  // On a short screen, the name and then the reason give up rows to the history.
+  spare = rows - min_table_rows
   name = one_line(page.timeline.test.in_full())
-  ui.column(height: :at_most(name_rows), () => ui.text(name, style: strong))
-  ui.column(height: :at_most(reason_rows), () => ui.text(page.timeline.reason))
-  history_panel(edit page, runs)
-  output_panel(page, runs)
+  ui.column(
+    height: :at_most((spare - reason_rows).clamp(1, name_rows)),
+    () => ui.text(name, style: strong),
+  )
+  ui.column(
+    height: :at_most((spare - 1).clamp(0, reason_rows)),
+    () => ui.text(page.timeline.reason),
+  )
+  ui.with_size((_, room) => {
+    history_panel(edit page, runs, room)
+    output_panel(page, runs)
+  })
 
   other = if ui.has_focus("history") { "output" } else { "history" }
   if ui.is_pressed(:tab, help: "to the {other}") { ui.focus(other) }
@@ -49,33 +59,41 @@ const history_columns = [
 const history_rows = 5
 const strip_marks = 40
 
-fn history_panel(edit page: OpenTest, runs: [results.Run]) {
+// With too few rows, the panel shrinks, and then loses its border.
+fn history_panel(edit page: OpenTest, runs: [results.Run], room: Size) {
+  wanted = min(page.timeline.entries.size, history_rows) + 1
+  if room >= min_table_rows + border_rows {
+    ui.panel(
+      "History {strip(page.timeline)}",
+      () => history_table(edit page, runs, min(wanted, room - border_rows)),
+    )
+  } else {
+    ui.component("bare", () => history_table(edit page, runs, min(wanted, room)))
+  }
+}
+
+fn history_table(edit page: OpenTest, runs: [results.Run], rows: Size) {
   shared_timeline = copy page.timeline
   entries = shared_timeline.entries
-  ui.panel("History {strip(page.timeline)}", () => {
-    height: ui.Length = :fixed(min(entries.size, history_rows) + 1)
-    row = ui.table_list(
-      "history",
-      history_columns,
-      entries.size,
-      page.row,
-      height: height,
-      (at, column) => {
-        entry = entries[at]
-        look = look_of(entry.outcome)
-        match column {
-          0 => ui.label(runs[entry.run].name)
-          1 => ui.label(runs[entry.run].revision)
-          2 => ui.label("{look.mark} {look.word}", style: look.style)
-          else => if entry.outcome?.problem() is some(problem) {
-            ui.label(one_line(problem.message))
-          }
-        }
-      },
-    )
+  row = ui.table_list(
+    "history",
+    history_columns,
+    entries.size,
+    page.row,
+    height: :fixed(rows),
+    (at, column) => {
+      entry = entries[at]
+      look = look_of(entry.outcome)
+      match column {
+        0 => ui.label(runs[entry.run].name)
+        1 => ui.label(runs[entry.run].revision)
+        2 => ui.label("{look.mark} {look.word}", style: look.style)
+        else => if entry.outcome?.problem() is some(problem) { ui.label(one_line(problem.message)) }
+      }
+    },
+  )
 
-    page.select(with_letter_keys(row, entries.size))
-  })
+  page.select(with_letter_keys(row, entries.size))
 }
 
 // The recent results at a glance, with the newest on the right.

@@ -6,7 +6,9 @@ import ./app { App, Tab, message_of }
 import ./history { Fate, Kind }
 import ./results { TestName }
 import ./test_page
-import ./widgets { is_opened, kind_color, muted, one_line, strong, with_letter_keys }
+import ./widgets {
+  border_rows, is_opened, kind_color, min_table_rows, muted, one_line, strong, with_letter_keys,
+}
 
 const warning = Style { color: :yellow, bold: true }
 
@@ -15,17 +17,9 @@ pub fn show(edit app: App) {
   heading(app)
   tab_bar(edit app)
   ui.separator()
-  if edit app.test is some(page) {
-    test_page.show(edit page, app.archive.runs)
-  } else if app.group_row is some(row) {
-    group_page(edit app, row)
-  } else {
-    match app.tab {
-      :failures => failures(edit app)
-      :tests(fate) => tests_page(edit app, fate)
-      :runs => runs_page(edit app)
-    }
-  }
+
+  // A page gets just the rows that are left, so it can't push the line of keys off the screen.
+  ui.with_size((_, rows) => current_page(edit app, rows))
 
   if app.is_at_top() {
     if ui.is_pressed(:char('['), help: "older run") { app.show_run(app.run_position - 1) }
@@ -38,6 +32,20 @@ pub fn show(edit app: App) {
 
   if ui.is_pressed(:char('q'), help: "quit") { ui.quit() }
   ui.key_help()
+}
+
+fn current_page(edit app: App, rows: Size) {
+  if edit app.test is some(page) {
+    test_page.show(edit page, app.archive.runs, rows)
+  } else if app.group_row is some(row) {
+    group_page(edit app, row, rows)
+  } else {
+    match app.tab {
+      :failures => failures(edit app, rows)
+      :tests(fate) => tests_page(edit app, fate)
+      :runs => runs_page(edit app, rows)
+    }
+  }
 }
 
 fn heading(app: App) {
@@ -102,7 +110,7 @@ const group_columns = [
   ui.TableColumn { title: "Message" },
 ]
 
-fn failures(edit app: App) {
+fn failures(edit app: App, rows: Size) {
   groups = app.groups()
   if groups.is_empty() { return empty_page("Nothing failed in this run.") }
 
@@ -115,12 +123,12 @@ fn failures(edit app: App) {
     }
   })
 
-  ui.panel("Message", height: :fixed(5), () => ui.text(one_line(app.summary(row))))
+  text_panel("Message", one_line(app.summary(row)), room: rows - min_table_rows)
   app.row = with_letter_keys(row, groups.size)
   if is_opened() { app.group_row = 0 }
 }
 
-fn group_page(edit app: App, selected: Size) {
+fn group_page(edit app: App, selected: Size, rows: Size) {
   group = app.groups()[app.row]
   run = app.run()
   ui.row(gap: 1, () => {
@@ -135,7 +143,9 @@ fn group_page(edit app: App, selected: Size) {
     selected,
     at => test_label(run.cases[group.cases[at]].test),
   )
-  ui.panel("Message", height: :fixed(5), () => ui.text(one_line(message_of(run, group.cases[row]))))
+
+  // The group's heading and the chosen test take a row each.
+  text_panel("Message", one_line(message_of(run, group.cases[row])), room: rows - 2)
   app.group_row = with_letter_keys(row, group.cases.size)
   if is_opened() { app.open_failure() }
 }
@@ -147,6 +157,14 @@ fn test_label(test: TestName) {
     Run { text: "  {test.scope}", style: muted },
   ]
   ui.styled_text(runs, wraps: false)
+}
+
+const text_panel_rows = 5
+
+// The panel shrinks to the rows that its list can spare, and goes if none of its text would show.
+fn text_panel(title: Str, text: Str, room: Int) {
+  if room <= border_rows { return }
+  ui.panel(title, height: :fixed(min(room, text_panel_rows)), () => ui.text(text))
 }
 
 fn empty_page(text: Str) {
@@ -173,7 +191,7 @@ const run_columns = [
 ]
 
 // The reports that were left out follow the runs.
-fn runs_page(edit app: App) {
+fn runs_page(edit app: App, rows: Size) {
   reports = copy app.archive
   newest = reports.runs.size - 1
   count = reports.runs.size + reports.left_out.size
@@ -195,7 +213,7 @@ fn runs_page(edit app: App) {
   app.row = with_letter_keys(row, count)
   if row > newest {
     reason = reports.left_out[row - newest - 1].reason
-    ui.panel("Why it's left out", height: :fixed(5), () => ui.text(reason))
+    text_panel("Why it's left out", reason, room: rows - 1 - min_table_rows)
   } else if is_opened() {
     app.show_run(newest - row)
     app.show_tab(:failures)

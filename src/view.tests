@@ -407,3 +407,17 @@ test "from ten rows up, every list shows its chosen row and the line of keys" {
     }
   }
 }
+
+test "a list and its keys still work after the screen shrinks, even so far that the keys wrap" {
+  reports = Archive { ..example(), left_out: [LeftOut { name: "102.xml", reason: "it's empty" }] }
+  (keys, chosen) = each(("", "the receipt"), ("\r", "totalsTwo"), ("\r\r", "passed"), ("5", "14"))
+  var app = App.new(reports), session = ui.Session.new((80, 24))
+  session.send_keys(keys)
+  _ = render(edit session, edit app)
+  session.resize((each(80, 40), 10))
+  _ = render(edit session, edit app)
+  session.send_keys("j")
+
+  frame = render(edit session, edit app)
+  expect ui.highlighted_text(frame).contains(chosen) and frame.text().contains("quit")
+}

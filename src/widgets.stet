@@ -6,6 +6,10 @@ import ./history { Kind }
 pub const muted = Style { dim: true }
 pub const strong = Style { bold: true }
 
+// A table needs its header and its chosen row, and a panel's border takes a row above and below.
+pub const min_table_rows = 2
+pub const border_rows = 2
+
 pub table kind_color(kind: Kind) -> Color {
   :new          => :red
   :longstanding => :yellow
