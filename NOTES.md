@@ -1,12 +1,9 @@
 # Notes
 
 ## Open questions
-- **Can a pass with fewer cases show that a test is erratic?** Say two tests share a name, one
-  fails, and the revision is run again without it. By the owner's rule of one result for each run,
-  that's an erratic pass, though the failing test never passed. It could go under Not run instead.
-- **When does a failure leave Not run, if it can never pass?** A test that was deleted while
-  failing, or an error outside any test, stays there for as long as the folder holds that run. It
-  could leave after one revision.
+- **Should "no other revision has a result for it" say "no older revision"?** Say a test fails on a,
+  passes on b, and fails when a is run again. That reason goes by a alone, as it should, but the
+  history below it shows the pass on b. The words are as they were for now.
 
 ## Rules that must always hold
 1. A test is called erratic only if it both passed and failed on the same revision.
@@ -35,6 +32,8 @@
 - A pass with fewer cases than the last failure is listed under Not run, and its page names that
   failure's run. To later runs it's still a pass, so the next revision doesn't list the name, and a
   failure there is new.
+- A failure that can never pass, such as a deleted test's or an error outside any test, stays under
+  Not run while the folder holds its run.
 - An `<error>` is a failure, even outside any test, and so is a case that's both failed and skipped.
   The total counts the cases, and not the numbers that a report declares.
 - A case that didn't fail is skipped if it holds a `<skipped>`, or its `result` is "skipped". A skip
