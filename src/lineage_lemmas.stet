@@ -34,10 +34,12 @@ spec fn is_rerun(runs: [Run], more: [Run], last: Int, gap: Int) -> Bool {
     and every between in last + 1..gap { runs[between].revision != runs[last].revision }
 }
 
+// Which of `runs` the run at `at` in `more` is, or repeats.
 spec fn origin(last: Int, gap: Int, at: Int) -> Int {
   if at < gap { at } else if at == gap { last } else { at - 1 }
 }
 
+// Where the run at `at` in `runs` is in `more`.
 spec fn moved(gap: Int, at: Int) -> Int {
   if at < gap { at } else { at + 1 }
 }
@@ -121,6 +123,8 @@ pub proof fn rerun_changes_nothing(
   spec sources = after.positions.map(at => place_of(before, origin(last, gap, at)))
   prove every at in before.positions { after.positions.has(moved(gap, at)) }
   prove every i, at in before.positions { place_of(before, at) == i }
+
+  // Each run of the old lineage is in the new one, so the new one just repeats some.
   prove every i, at in before.positions { sources[place_of(after, moved(gap, at))] == i }
   prove repeats(after.runs, before.runs, sources)
   repeats_earn_the_same(after.runs, before.runs, sources, test)
