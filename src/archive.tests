@@ -1,4 +1,3 @@
-import arrays
 import file_details
 import system { FakeDisk }
 import time
@@ -349,7 +348,8 @@ test "a report that declares failures anywhere is left out, unless it holds a ca
 ) {
   numbers = ["", "0", "00", "1", " 10 ", "99999999999999999999"]
   attribute = each("failures", "errors")
-  [root, outer, inner] = arrays.map(counts, count => count % numbers.size)
+  (root, outer, inner) =
+    (counts[0] % numbers.size, counts[1] % numbers.size, counts[2] % numbers.size)
   held = each("", "<system-out>log</system-out>", "<testcase/>", "<error/>")
   xml: Text = """
     <testsuites {attribute}='{numbers[root]}' tests='5' skipped='5'>
