@@ -4,6 +4,9 @@
 - **Should "no other revision has a result for it" say "no older revision"?** Say a test fails on a,
   passes on b, and fails when a is run again. That reason goes by a alone, as it should, but the
   history below it shows the pass on b. The words are as they were for now.
+- **Does a rerun have "the same results", for rule 9, if a name has gained or lost a case?** Not for
+  now. Cases are counted against the run where the name last failed, so such a rerun can move the
+  name between Fixed and Not run on a newer revision.
 
 ## Rules that must always hold
 1. A test is called erratic only if it both passed and failed on the same revision.

@@ -21,16 +21,21 @@ pub proof fn break_is_never_old(runs: [Run], lineage: Lineage, test: TestName) {
   claim not triage.is_justified(lineage.runs, test, :longstanding)
 }
 
-spec fn are_alike(run: Run, other: Run) -> Bool {
-  run.revision == other.revision and run.cases == other.cases
+// The runs have one revision, and one result for the test. Their messages can differ.
+spec fn are_alike(run: Run, other: Run, test: TestName) -> Bool {
+  run.revision == other.revision
+    and passed_in(run, test) == passed_in(other, test)
+    and failed_in(run, test) == failed_in(other, test)
+    and triage.retried_in(run, test) == triage.retried_in(other, test)
+    and triage.case_count(run.cases, test) == triage.case_count(other.cases, test)
 }
 
 // `more` is `runs` with one more run at `gap`, before their last. That one repeats the run at
 // `last`, which is the last of its revision until then.
-spec fn is_rerun(runs: [Run], more: [Run], last: Int, gap: Int) -> Bool {
+spec fn is_rerun(runs: [Run], more: [Run], last: Int, gap: Int, test: TestName) -> Bool {
   0 <= last < gap < runs.size
     and more.size == runs.size + 1
-    and (every at in 0..more.size { are_alike(more[at], runs[origin(last, gap, at)]) })
+    and (every at in 0..more.size { are_alike(more[at], runs[origin(last, gap, at)], test) })
     and every between in last + 1..gap { runs[between].revision != runs[last].revision }
 }
 
@@ -44,18 +49,26 @@ spec fn moved(gap: Int, at: Int) -> Int {
   if at < gap { at } else { at + 1 }
 }
 
-proof fn rerun_keeps_ages(runs: [Run], more: [Run], last: Int, gap: Int, a: Str, b: Str) {
-  require is_rerun(runs, more, last, gap)
+proof fn rerun_keeps_ages(
+  runs: [Run],
+  more: [Run],
+  last: Int,
+  gap: Int,
+  test: TestName,
+  a: Str,
+  b: Str,
+) {
+  require is_rerun(runs, more, last, gap, test)
   claim is_older(more, a, b) == is_older(runs, a, b)
 
   prove every at, run in runs { more[moved(gap, at)].revision == run.revision }
 }
 
 // `longer` is `runs` with some of them repeated on the spot. `sources` says which run each one is.
-spec fn repeats(longer: [Run], runs: [Run], sources: [Int]) -> Bool {
+spec fn repeats(longer: [Run], runs: [Run], sources: [Int], test: TestName) -> Bool {
   sources.size == longer.size
     and (every at, source in sources {
-      0 <= source < runs.size and are_alike(longer[at], runs[source])
+      0 <= source < runs.size and are_alike(longer[at], runs[source], test)
     })
     and (every j in 0..sources.size {
       every i in 0..j { sources[i] <= sources[j] }
@@ -64,7 +77,7 @@ spec fn repeats(longer: [Run], runs: [Run], sources: [Int]) -> Bool {
 }
 
 proof fn repeats_earn_the_same(longer: [Run], runs: [Run], sources: [Int], test: TestName) {
-  require runs.size > 0 and longer.size > 0 and repeats(longer, runs, sources)
+  require runs.size > 0 and longer.size > 0 and repeats(longer, runs, sources, test)
   claim every kind: Kind {
     triage.is_justified(longer, test, kind) == triage.is_justified(runs, test, kind)
   }
@@ -105,7 +118,7 @@ pub proof fn rerun_changes_nothing(
   after: Lineage,
   test: TestName,
 ) {
-  require is_rerun(runs, more, last, gap) and before.is_of(runs) and after.is_of(more)
+  require is_rerun(runs, more, last, gap, test) and before.is_of(runs) and after.is_of(more)
   claim every kind: Kind {
     triage.is_justified(after.runs, test, kind) == triage.is_justified(before.runs, test, kind)
   }
@@ -117,7 +130,7 @@ pub proof fn rerun_changes_nothing(
   prove every a: Text {
     every b: Text { is_older(more, a, b) == is_older(runs, a, b) }
   } by {
-    rerun_keeps_ages(runs, more, last, gap, a, b)
+    rerun_keeps_ages(runs, more, last, gap, test, a, b)
   }
 
   spec sources = after.positions.map(at => place_of(before, origin(last, gap, at)))
@@ -126,6 +139,6 @@ pub proof fn rerun_changes_nothing(
 
   // Each run of the old lineage is in the new one, so the new one just repeats some.
   prove every i, at in before.positions { sources[place_of(after, moved(gap, at))] == i }
-  prove repeats(after.runs, before.runs, sources)
+  prove repeats(after.runs, before.runs, sources, test)
   repeats_earn_the_same(after.runs, before.runs, sources, test)
 }
