@@ -1,12 +1,7 @@
 # Notes
 
 ## Open questions
-- **Should "no other revision has a result for it" say "no older revision"?** Say a test fails on a,
-  passes on b, and fails when a is run again. That reason goes by a alone, as it should, but the
-  history below it shows the pass on b. The words are as they were for now.
-- **Does a rerun have "the same results", for rule 9, if a name has gained or lost a case?** Not for
-  now. Cases are counted against the run where the name last failed, so such a rerun can move the
-  name between Fixed and Not run on a newer revision.
+None.
 
 ## Rules that must always hold
 1. A test is called erratic only if it both passed and failed on the same revision.
@@ -21,17 +16,25 @@
    erratic.
 8. The order of the cases within a run changes no verdict.
 9. Running an older revision again, with the same results as its last run, changes no test's kind or
-   tab on a newer revision.
+   tab on a newer revision. A rerun in which a name gains or loses a case doesn't have the same
+   results.
+10. A longstanding or erratic failure is marked changed when it's unlike every known failure of its
+    test, and there's at least one, and never otherwise.
+11. A mark never goes just because its own revision was run again with the same results.
 
 ## Other rules
 - A test stays erratic for as long as the folder holds the evidence, so a break in it on that
   revision or a newer one is listed as erratic. Its page names the revision where it went both ways.
 - A test's history shows every run up to the chosen one, in the order that they ran. So it can have
   results of newer revisions, which the verdict and its reason don't count.
-- A group has failures of one kind, so one message can head up to three groups.
+- A group has failures of one kind, which are all changed or all unchanged. So one message can head
+  up to five groups.
+- `w` compares the case that was opened, whichever row of the history is chosen. If the run that the
+  page names has several known failures, it takes the first. It compares the messages as they're
+  written, so a number that differs is underlined too.
 - A test is known by its suites, its class and its name. Renaming any of them makes another test.
 - A skipped result is passed over in looking for a test's last result. So a failure whose earlier
-  results were all skipped is new, and its page says that no other revision has a result for it.
+  results were all skipped is new, and its page says that no older revision has a result for it.
 - A pass with fewer cases than the last failure is listed under Not run, and its page names that
   failure's run. To later runs it's still a pass, so the next revision doesn't list the name, and a
   failure there is new.
@@ -70,8 +73,10 @@
   Other failures, such as unittest's `3 != 4`, show just their message and details. Of several
   assertions that failed in one case, one is compared.
 - Color codes are removed from a failure. A CR before an LF is compared only in JUnit's and TestNG's
-  messages, where it's drawn as ␍.
-- A test's page cuts its name off after three rows, and its verdict after two.
+  messages and by `w`, and there it's drawn as ␍.
+- A test's page cuts its name off after three rows, and its verdict and its Changed line after
+  two each.
 - From 10 rows up, every list shows its chosen row and the line of keys, also beside a warning. The
   panel below a list shrinks to make room, and then goes. On a test's page the output goes first,
-  then the history's other rows and its border, and then rows of the name and the verdict.
+  then the history's other rows and its border, and then rows of the name, the Changed line and the
+  verdict. On 10 rows beside a warning, that leaves no row for the Changed line.
