@@ -96,7 +96,7 @@ pub fn model_reason(all_runs: [Sketch], test: Three) -> Text {
   if now.fails_test(test) {
     return match model_kind(runs, test) {
       :new if last_pass is some(at) => "New: it last passed in {place(all_runs, positions[at])}."
-      :new => "New: no other revision has a result for it."
+      :new => "New: no older revision has a result for it."
       :longstanding => {
         var at = (last_pass else -1) + 1
         while not runs[at].fails_test(test) { at += 1 }

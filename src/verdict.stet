@@ -115,7 +115,7 @@ fn erratic_revision(runs: [Run], test: TestName, past: [RunResult]) -> Text {
 pub fn reason(verdict: Verdict, runs: [Run]) -> Text {
   match verdict {
     :new(some(at)) => "New: it last passed in {place(runs[at])}."
-    :new(none) => "New: no other revision has a result for it."
+    :new(none) => "New: no older revision has a result for it."
     :longstanding(at) => "Longstanding: it hasn't passed since it failed in {place(runs[at])}."
     :erratic(revision) => "Erratic: {both_ways(revision)}."
     :fixed => "Fixed: it was failing, and passes on this revision."

@@ -106,7 +106,7 @@ test "opening a test shows its history" {
 
 test "a test's page gives the reason for its verdict" {
   expect screen_after("\r\r").contains("New: it last passed in build-100, on revision 9d02f6a.")
-  expect screen_after("[[[\r\r").contains("New: no other revision has a result for it.")
+  expect screen_after("[[[\r\r").contains("New: no older revision has a result for it.")
   expect screen_after("jj\r\r")
     .contains("Longstanding: it hasn't passed since it failed in build-99, on revision 9d02f6a.")
   expect screen_after("jjjj\r\r")
@@ -203,6 +203,10 @@ test "running a broken revision again doesn't undo its fix" {
   expect screen.contains("1 new 0 longstanding 0 erratic")
   expect screen.contains("New: it last passed in 2, on revision b.")
   expect screen_of("aF bP aF cP").contains("Fixed (0) 3 Not run (0) 4 Erratic passes (0)")
+}
+
+test "a newer revision's result doesn't make the reason for a first failure untrue" {
+  expect screen_of("aF bP aF", "\r\r").contains("New: no older revision has a result for it.")
 }
 
 test "a revision that's run again keeps its place among the runs and in a test's history" {
