@@ -5,13 +5,15 @@ pub fn failed(message: Str, details: Str = "") -> Outcome {
   :failed(Frozen.of(Problem { message, details }))
 }
 
+pub fn retried(message: Str) -> Outcome { :passed_on_retry(Frozen.of(Problem { message })) }
+
 // P is a pass, F a failure, S a skip and R a pass on a retry.
 pub fn outcome_of(letter: u8) -> Outcome {
   match letter {
     'P' => :passed
     'F' => failed("no")
     'S' => :skipped
-    'R' => :passed_on_retry(Frozen.of(Problem { message: "no" }))
+    'R' => retried("no")
     else => panic("unknown outcome")
   }
 }

@@ -1,5 +1,5 @@
 // Small generated runs, and a plain model of what's said of their tests.
-import ./helpers { case, failed, outcome_of }
+import ./helpers { case, failed, retried }
 import ./history { Fate, Kind }
 import ./results { Run }
 
@@ -7,6 +7,8 @@ import ./results { Run }
 pub type Three = one | two | three
 pub type Ending = pass | skip | retry | fail_with(Three, u8)
 pub data Sketch { revision: Three, cases: List<(Three, Ending)> }
+
+const retry_word = Three.one
 
 // The runs are named 1, 2 and so on.
 pub fn runs_from(sketches: [Sketch]) -> List<Run> {
@@ -17,7 +19,7 @@ fn Sketch.run(self, name: Str) -> Run {
   cases = @cases.map(((test, ending)) => case(test.name, match ending {
     :pass => :passed
     :skip => :skipped
-    :retry => outcome_of('R')
+    :retry => retried("{retry_word.name} 0")
     :fail_with(word, number) => failed("{word.name} {number}")
   }))
 
@@ -85,6 +87,33 @@ pub fn model_fate(earlier: [Sketch], now: Sketch, test: Three) -> Fate? {
 
   last_failure = earlier.last_where(run => run.fails_test(test)) else panic("it has failed")
   if now.endings(test).size < last_failure.endings(test).size { :not_run } else { :fixed }
+}
+
+// Returns each known failure of a test that fails in the last run: its run, its case and its word.
+fn model_known(runs: [Sketch], test: Three) -> List<(Int, Int, Three)> {
+  kind = model_kind(runs, test)
+  var known = List<(Int, Int, Three)>()
+  for at, run in runs {
+    if kind == :longstanding and run.passes(test) { known.clear() }
+    if run.revision == runs[runs.size - 1].revision { continue }
+    for position, (each, ending) in run.cases {
+      if each != test { continue }
+      if ending is :fail_with(word, _) { known.push((at, position, word)) }
+      if ending is :retry and kind == :erratic { known.push((at, position, retry_word)) }
+    }
+  }
+
+  known
+}
+
+// If this case of the last run is changed, returns the run and the case that it's compared with.
+pub fn model_change(runs: [Sketch], position: Int) -> (Int, Int)? {
+  (test, :fail_with(word, _)) = runs[runs.size - 1].cases[position] else return none
+  known = model_known(runs, test)
+  if model_kind(runs, test) == :new or known.any(each => each.2 == word) { return none }
+
+  last_run = (try known.last()).0
+  known.first_where(each => each.0 == last_run).map(each => (each.0, each.1))
 }
 
 // The line below the test's name on its page.

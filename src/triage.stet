@@ -1,6 +1,6 @@
 // Sorts and groups the failures of a run. Each function takes the runs of its lineage, which end
 // with that one.
-part triage_terms, triage_lemmas
+part triage_changes, triage_terms, triage_lemmas
 
 import ./history { Fate, Kind, RunResult }
 import ./pattern { Pattern }
@@ -10,7 +10,7 @@ import ./results { Case, Run, TestName }
 pub data Group { kind: Kind, cases: List<Size> }
 
 // The groups are in order of kind, and then largest first.
-pub data Triage { groups: List<Group>, fates: Map<TestName, Fate> }
+pub data Triage { groups: List<Group>, changes: Changes, fates: Map<TestName, Fate> }
 
 type Histories = Map<TestName, List<RunResult>>
 
@@ -71,7 +71,9 @@ pub fn of(runs: [Run]) -> Triage {
   }
 
   histories = histories_of(runs, tests_that_failed(runs))
-  Triage { groups: group(classify(runs, histories)), fates: fates_of(runs, histories) }
+  failures = classify(runs, histories)
+  changes = changes_of(runs, histories, failures)
+  Triage { groups: group(failures), changes, fates: fates_of(runs, histories) }
 }
 
 pub fn history_of(runs: [Run], test: TestName) -> List<RunResult> {
