@@ -133,6 +133,10 @@ pub fn App.failure_count(self, kind: Kind) -> Int {
   @groups().sum(group => if group.kind == kind { group.cases.size } else { 0 })
 }
 
+pub fn App.changed_count(self) -> Int {
+  @groups().sum(group => if group.is_changed { group.cases.size } else { 0 })
+}
+
 // The counts of new, longstanding and erratic failures add up to the run's total.
 pub proof fn totals_add_up(app: App) {
   claim app.failure_count(:new) + app.failure_count(:longstanding) + app.failure_count(:erratic)

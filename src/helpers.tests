@@ -7,13 +7,19 @@ pub fn failed(message: Str, details: Str = "") -> Outcome {
 
 pub fn retried(message: Str) -> Outcome { :passed_on_retry(Frozen.of(Problem { message })) }
 
-// P is a pass, F a failure, S a skip and R a pass on a retry.
+// P is a pass, F a failure, S a skip and R a pass on a retry. T, N and U are failures with messages
+// of their own, L is T with a longer time, and t is a pass on a retry after T.
 pub fn outcome_of(letter: u8) -> Outcome {
   match letter {
     'P' => :passed
     'F' => failed("no")
     'S' => :skipped
     'R' => retried("no")
+    'T' => failed("timed out after 30s")
+    'L' => failed("timed out after 45s")
+    'N' => failed("null pointer in Cart")
+    'U' => failed("disk is full")
+    't' => retried("timed out after 30s")
     else => panic("unknown outcome")
   }
 }

@@ -7,9 +7,9 @@ import ./pattern { Pattern }
 import ./results { Case, Run, TestName }
 
 // `cases` has the position of each of the group's failures among the run's cases.
-pub data Group { kind: Kind, cases: List<Size> }
+pub data Group { kind: Kind, is_changed: Bool = false, cases: List<Size> }
 
-// The groups are in order of kind, and then largest first.
+// New and changed groups come first. After that they go by kind, and then largest first.
 pub data Triage { groups: List<Group>, changes: Changes, fates: Map<TestName, Fate> }
 
 type Histories = Map<TestName, List<RunResult>>
@@ -73,7 +73,7 @@ pub fn of(runs: [Run]) -> Triage {
   histories = histories_of(runs, tests_that_failed(runs))
   failures = classify(runs, histories)
   changes = changes_of(runs, histories, failures)
-  Triage { groups: group(failures), changes, fates: fates_of(runs, histories) }
+  Triage { groups: group(failures, changes), changes, fates: fates_of(runs, histories) }
 }
 
 pub fn history_of(runs: [Run], test: TestName) -> List<RunResult> {
@@ -180,7 +180,7 @@ pub fn kind_of(runs: [Run], test: TestName, past: [RunResult]) -> Kind {
   history.kind(past, runs[runs.size - 1].revision)
 }
 
-fn group(failures: [Failure]) -> List<Group> {
+fn group(failures: [Failure], changes: Changes) -> List<Group> {
   claim every each in result {
     every case in each.cases {
       any failure in failures { failure.case == case and failure.kind == each.kind }
@@ -197,7 +197,9 @@ fn group(failures: [Failure]) -> List<Group> {
 
   claim every i, one in result {
     every j, other in result {
-      if i != j and one.kind == other.kind { are_unalike(failures, one.cases[0], other.cases[0]) }
+      if i != j and one.kind == other.kind and one.is_changed == other.is_changed {
+        are_unalike(failures, one.cases[0], other.cases[0])
+      }
     }
   }
 
@@ -206,8 +208,8 @@ fn group(failures: [Failure]) -> List<Group> {
     listings(result, case) == failures.count(failure => failure.case == case)
   }
 
-  var groups = List<Group>(), positions = Map<(Kind, Pattern), Size>()
-  spec var keys: [(Kind, Pattern)] = []
+  var groups = List<Group>(), positions = Map<(Kind, Bool, Pattern), Size>()
+  spec var keys: [(Kind, Bool, Pattern)] = []
   for at, failure in failures {
     invariant every key, position in positions {
       position < groups.size and groups[position].kind == key.0
@@ -217,8 +219,9 @@ fn group(failures: [Failure]) -> List<Group> {
     invariant every position, each in groups {
       positions.get(keys[position]) == position
         and each.kind == keys[position].0
+        and each.is_changed == keys[position].1
         and each.cases.size > 0
-        and every case in each.cases { has_pattern(failures, case, keys[position].1) }
+        and every case in each.cases { has_pattern(failures, case, keys[position].2) }
     }
 
     invariant every key, position in positions { keys[position] == key }
@@ -228,19 +231,22 @@ fn group(failures: [Failure]) -> List<Group> {
       listings(groups, case) == failures[..at].count(each => each.case == case)
     }
 
-    key = (failure.kind, failure.pattern)
+    is_changed = changes.has(failure.case)
+    key = (failure.kind, is_changed, failure.pattern)
     if positions.get(key) is some(position) {
       groups[position].cases.push(failure.case)
     } else {
       positions[key] = groups.size
       spec keys = keys + [key]
-      groups.push(Group { kind: failure.kind, cases: [failure.case] })
+      groups.push(Group { kind: failure.kind, is_changed, cases: [failure.case] })
     }
   }
 
-  groups.sort_by(each => (Int(each.kind), -each.cases.size))
+  groups.sort_by(each => (not each.is_news(), Int(each.kind), -each.cases.size))
   groups
 }
+
+fn Group.is_news(self) -> Bool { @kind == :new or @is_changed }
 
 fn fates_of(runs: [Run], histories: Histories) -> Map<TestName, Fate> {
   proved require runs.size > 0

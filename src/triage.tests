@@ -34,15 +34,34 @@ test "groups agree with a plain model" (earlier: List<Sketch>, now: Sketch) {
   sketches = earlier + [now]
   groups = of(runs_from(sketches)).groups
 
-  var expected = Map<(Kind, Three), List<Size>>()
+  var expected = Map<(Kind, Bool, Three), List<Size>>()
   for at, (test, ending) in now.cases {
     if ending is :fail_with(word, _) {
-      expected.get_or_insert((model_kind(sketches, test), word), []).push(at)
+      is_changed = model_change(sketches, at) is not none
+      expected.get_or_insert((model_kind(sketches, test), is_changed, word), []).push(at)
     }
   }
 
   expect groups.size == expected.size
-  for (kind, _), cases in expected { expect groups.has(Group { kind, cases }) }
+  for (kind, is_changed, _), cases in expected {
+    expect groups.has(Group { kind, is_changed, cases })
+  }
+
+  order: List<(Kind, Bool)> = [
+    (:new, false),
+    (:longstanding, true),
+    (:erratic, true),
+    (:longstanding, false),
+    (:erratic, false),
+  ]
+  expect groups
+    .map(
+      group => (
+        order.find((group.kind, group.is_changed)) else panic("no new failure is changed"),
+        -group.cases.size,
+      )
+    )
+    .is_sorted()
 }
 
 fn expect_the_models_changes(sketches: [Sketch]) {
@@ -81,12 +100,17 @@ test "fates agree with a plain model" (earlier: List<Sketch>, now: Sketch) {
   }
 }
 
-// All that's said of the test in the last run: its failures' kinds, its fate and the reason.
-fn verdicts(runs: [Run], test: TestName) -> (List<Kind>, Fate?, Verdict) {
+// All that's said of the test in the last run: its failures' kinds and marks, its fate and the
+// reason.
+fn verdicts(runs: [Run], test: TestName) -> (List<(Kind, Bool)>, Fate?, Verdict) {
   triage = of(runs)
   cases = runs[runs.size - 1].cases
   groups = triage.groups.filter(group => group.cases.any(at => cases[at].test == test))
-  (groups.map(group => group.kind), triage.fates.get(test), verdict.of(runs, test))
+  (
+    groups.map(group => (group.kind, group.is_changed)),
+    triage.fates.get(test),
+    verdict.of(runs, test),
+  )
 }
 
 test "the order of a run's cases changes no verdict" (

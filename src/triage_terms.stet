@@ -6,7 +6,7 @@ pub spec fn listings(groups: [Group], case: Int) -> Int {
   groups.sum(group => group.cases.count(each => each == case))
 }
 
-// A group's messages share a pattern, and alike failures of one kind share a group.
+// A group's messages share a pattern, and alike failures of one kind and mark share a group.
 pub spec fn go_by_pattern(run: Run, groups: [Group]) -> Bool {
   (every group in groups {
     group.cases.size > 0 and every at in group.cases {
@@ -15,7 +15,7 @@ pub spec fn go_by_pattern(run: Run, groups: [Group]) -> Bool {
   })
     and every i, one in groups {
       every j, other in groups {
-        if i != j and one.kind == other.kind {
+        if i != j and one.kind == other.kind and one.is_changed == other.is_changed {
           pattern_of(run.cases[one.cases[0]]) != pattern_of(run.cases[other.cases[0]])
         }
       }

@@ -6,6 +6,7 @@ import ./app { App, Tab, message_of }
 import ./history { Fate, Kind }
 import ./results { TestName }
 import ./test_page
+import ./triage { Group }
 import ./widgets {
   border_rows, is_opened, kind_color, min_table_rows, muted, one_line, strong, with_letter_keys,
 }
@@ -61,6 +62,11 @@ fn heading(app: App) {
     totals.push(Run { text, style: Style { color: kind_color(kind) } })
   }
 
+  changed = app.changed_count()
+  if changed > 0 {
+    totals.push(Run { text: "  ({changed} changed)", style: strong })
+  }
+
   ui.styled_text(totals, wraps: false)
   if app.archive.left_out.first() is some(first) {
     count = app.archive.left_out.size.with_noun("report", "reports")
@@ -104,20 +110,29 @@ fn tab_bar(edit app: App) {
   )
 }
 
-const group_columns = [
-  ui.TableColumn { title: "Kind", width: :fixed(12) },
-  ui.TableColumn { title: "Tests", width: :fit, align: :right },
-  ui.TableColumn { title: "Message" },
-]
+fn kind_words(group: Group) -> Text {
+  if group.is_changed { "changed {group.kind.name}" } else { group.kind.name }
+}
+
+// The messages only give up room for the longer kinds in a run that has a changed failure.
+fn group_columns(has_changes: Bool) -> List<ui.TableColumn> {
+  widest = if has_changes { "changed longstanding" } else { "longstanding" }
+  [
+    ui.TableColumn { title: "Kind", width: :fixed(widest.size) },
+    ui.TableColumn { title: "Tests", width: :fit, align: :right },
+    ui.TableColumn { title: "Message" },
+  ]
+}
 
 fn failures(edit app: App, rows: Size) {
   groups = app.groups()
   if groups.is_empty() { return empty_page("Nothing failed in this run.") }
 
-  row = ui.table_list("groups", group_columns, groups.size, app.row, (at, column) => {
+  columns = group_columns(app.changed_count() > 0)
+  row = ui.table_list("groups", columns, groups.size, app.row, (at, column) => {
     group = groups[at]
     match column {
-      0 => ui.label(group.kind.name, style: Style { color: kind_color(group.kind) })
+      0 => ui.label(kind_words(group), style: Style { color: kind_color(group.kind) })
       1 => ui.label("{group.cases.size}", align: :right)
       else => ui.label(one_line(app.summary(at)))
     }
@@ -133,7 +148,7 @@ fn group_page(edit app: App, selected: Size, rows: Size) {
   run = app.run()
   ui.row(gap: 1, () => {
     style = Style { color: kind_color(group.kind), bold: true }
-    ui.label("{group.cases.size} {group.kind.name}:", style: style)
+    ui.label("{group.cases.size} {kind_words(group)}:", style: style)
     ui.label(one_line(app.summary(app.row)), style: strong, width: :fill)
   })
 

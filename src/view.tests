@@ -425,3 +425,81 @@ test "a list and its keys still work after the screen shrinks, even so far that 
   frame = render(edit session, edit app)
   expect ui.highlighted_text(frame).contains(chosen) and frame.text().contains("quit")
 }
+
+// Returns the words for the first group's kind, which its row and its heading have to agree on.
+fn first_kind(runs: Str) -> Text {
+  row = screen_of(runs).cut_text("Kind Tests Message\n").1 else panic("it has no groups")
+  kind = row.cut_text(" 1 ").0
+  expect screen_of(runs, "\r").contains("\n1 {kind}: ")
+  kind
+}
+
+test first_kind {
+  "aT bN"       => "changed longstanding"
+  "aT bL"       => "longstanding"
+  "aT bN cN"    => "longstanding"
+  "aT bN cT"    => "longstanding"
+  "aT bN cU"    => "changed longstanding"
+
+  // A longstanding test goes by its failures since it last passed, and an erratic one by them all.
+  "aN bP cT dN" => "changed longstanding"
+  "aN aP cT dN" => "erratic"
+  "aT bP cN"    => "new"
+  "aT bS cN"    => "changed longstanding"
+  "aT aP bN"    => "changed erratic"
+  "at bT"       => "erratic"
+  "at bN"       => "changed erratic"
+
+  // Its own revision doesn't count, and nor does a newer one.
+  "aP bT bP bN" => "erratic"
+  "aT bN bN"    => "changed longstanding"
+  "aT bN cN bN" => "changed longstanding"
+  "aT bN aN bN" => "longstanding"
+  "aT bU aT cN" => "changed longstanding"
+  "aT bN aN"    => "new"
+}
+
+fn totals_of(take runs: List<results.Run>, keys: Str = "") -> Text {
+  frame_after(keys, Archive { runs, order: :by_name }).text().lines()[1].trim_end()
+}
+
+test "the totals end with the number of changed failures, if the chosen run has any" {
+  totals = "1 failed of 1:  0 new  1 longstanding  0 erratic"
+  expect totals_of(runs_of("aT bN")) == "{totals}  (1 changed)"
+  expect totals_of(runs_of(each("aT bL", "aT bN cN"))) == totals
+  expect totals_of(runs_of(each("aT bN cN", "aT bN cU")), "[") == "{totals}  (1 changed)"
+}
+
+test "each case of a name is marked by its own message" {
+  runs = each("aTP bTN", "aTP bNT", "aPT bTN", "aPT bNT")
+  expect totals_of(runs_of(runs)) == "2 failed of 2:  0 new  2 longstanding  0 erratic  (1 changed)"
+  expect screen_of(runs)
+    .contains("\nchanged longstanding 1 null pointer in Cart\nlongstanding 1 timed out after 30s\n")
+}
+
+// The runs are on a, a and b, and each test has a letter for its outcome in each.
+fn one_of_each_kind() -> List<results.Run> {
+  tests = [("u", "TPT"), ("t", "NNN"), ("s", "NNN"), ("r", "TPN"), ("q", "TTN"), ("p", "PPN")]
+  List.filled_by(3, at => results.Run {
+    name: "{at + 1}",
+    revision: if at < 2 { "a" } else { "b" },
+    cases: Frozen.of(tests.map(((name, letters)) => case(name, outcome_of(letters[at])))),
+  })
+}
+
+test "changed failures have groups of their own, between the new and the unchanged" {
+  expect totals_of(one_of_each_kind())
+    == "6 failed of 6:  1 new  3 longstanding  2 erratic  (2 changed)"
+
+  reports = Archive { runs: one_of_each_kind(), order: :by_name }
+  expect screen_after("", reports).contains("""
+    new 1 null pointer in Cart
+    changed longstanding 1 null pointer in Cart
+    changed erratic 1 null pointer in Cart
+    longstanding 2 null pointer in Cart
+    erratic 1 timed out after 30s
+    """)
+  for row, tests in ["p", "q", "r", "t\ns", "u"] {
+    expect screen_after("{"j".repeat(row)}\r", reports).contains("\n{tests}\n\n")
+  }
+}
