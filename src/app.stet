@@ -6,7 +6,7 @@ import ./output { Line }
 import ./pattern
 import ./results { Run, TestName }
 import ./timeline { Timeline }
-import ./triage { Group }
+import ./triage { Changes, Group }
 import ./verdict
 
 pub type Tab = failures | tests(Fate) | runs
@@ -16,6 +16,7 @@ data Findings {
   lineage: Lineage,
   groups: List<Group>,
   summaries: List<Text>,
+  changes: Changes,
   by_fate: Map<Fate, List<TestName>>,
 }
 
@@ -43,21 +44,26 @@ spec fn Findings.are_of(self, runs: [Run]) -> Bool {
     }
 }
 
+// How a changed failure differs from its test's last known one.
+pub data Change { reason: Text }
+
 // `row` is the selected one of the timeline's entries, and `output` is what that one reported.
+// `change` is about the case that was opened, whichever row is selected.
 pub type OpenTest {
   pub readonly timeline: Frozen<Timeline>,
+  pub readonly change: Frozen<Change>?,
   pub readonly row: Size,
   pub readonly output: Frozen<List<Line>>,
 }
 
-fn OpenTest.new(take found: Frozen<Timeline>, row: Size) -> OpenTest {
+fn OpenTest.new(take found: Frozen<Timeline>, take change: Frozen<Change>?, row: Size) -> OpenTest {
   problem = found.entries[row].outcome?.problem()
   lines = if problem is some(reported) { output.lines_for(reported) } else { [] }
-  OpenTest { timeline: found, row, output: Frozen.of(lines) }
+  OpenTest { timeline: found, change, row, output: Frozen.of(lines) }
 }
 
 pub fn OpenTest.select(edit self, row: Size) {
-  if row != @row { self = OpenTest.new(@timeline, row) }
+  if row != @row { self = OpenTest.new(@timeline, @change, row) }
 }
 
 // The state is copied for every key, so its large parts are shared.
@@ -96,7 +102,13 @@ fn findings_of(runs: [Run]) -> Frozen<Findings> {
     sorted.groups.map(group => pattern.summary(group.cases.map(at => message_of(run, at))))
   var by_fate = Map<Fate, List<TestName>>()
   for fate in Fate.all { by_fate[fate] = tests_with(sorted.fates, fate) }
-  Frozen.of(Findings { lineage: judged_by, groups: take sorted.groups, summaries, by_fate })
+  Frozen.of(Findings {
+    lineage: judged_by,
+    groups: take sorted.groups,
+    summaries,
+    changes: take sorted.changes,
+    by_fate,
+  })
 }
 
 fn tests_with(fates: Map<TestName, Fate>, fate: Fate) -> List<TestName> {
@@ -172,7 +184,12 @@ pub fn App.open_failure(edit self) {
   case = @groups()[@row].cases[@group_row else panic("a group is open")]
   test = @run().cases[case].test
   earlier_cases = @run().cases[..case].count(each => each.test == test)
-  @test = OpenTest.new(@timeline_of(test), earlier_cases)
+  @test = OpenTest.new(@timeline_of(test), @change_of(case), earlier_cases)
+}
+
+fn App.change_of(self, case: Size) -> Frozen<Change>? {
+  known = try @findings.changes.get(case)
+  Frozen.of(Change { reason: verdict.change_reason(@findings.lineage.runs[known.run]) })
 }
 
 // Opens a test that didn't fail in this run, at its latest failure.
@@ -186,7 +203,7 @@ pub fn App.open_test(edit self, test: TestName) {
 
   found = @timeline_of(test)
   row = found.entries.find_where(entry => entry.outcome?.problem() is not none)
-  @test = OpenTest.new(found, row else panic("a test with a fate has failed"))
+  @test = OpenTest.new(found, none, row else panic("a test with a fate has failed"))
 }
 
 fn App.timeline_of(self, test: TestName) -> Frozen<Timeline> {

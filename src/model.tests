@@ -146,6 +146,13 @@ pub fn model_reason(all_runs: [Sketch], test: Three) -> Text {
   }
 }
 
+// The line below the reason, on the page of this case of the last run.
+pub fn model_change_reason(all_runs: [Sketch], position: Int) -> Text? {
+  positions = model_lineage(all_runs)
+  (run, _) = try model_change(positions.map(at => all_runs[at]), position)
+  "Changed: it failed another way in {place(all_runs, positions[run])}."
+}
+
 fn place(runs: [Sketch], at: Int) -> Text { "{at + 1}, on revision {runs[at].revision.name}" }
 
 fn both_ways(runs: [Sketch], test: Three) -> Text {

@@ -29,8 +29,15 @@ const name_rows = 3
 const reason_rows = 2
 
 pub fn show(edit page: OpenTest, runs: [results.Run], rows: Size) {
-  // On a short screen, the name and then the reason give up rows to the history.
-  spare = rows - min_table_rows
+  // On a short screen, the name and then the reasons give up rows to the history. The reason for a
+  // change gets half of what's left after the name's first row, rounded down.
+  change_rows = if page.change is none {
+    0
+  } else {
+    ((rows - min_table_rows - 1) / 2).clamp(0, reason_rows)
+  }
+
+  spare = rows - min_table_rows - change_rows
   name = one_line(page.timeline.test.in_full())
   ui.column(
     height: :at_most((spare - reason_rows).clamp(1, name_rows)),
@@ -40,6 +47,10 @@ pub fn show(edit page: OpenTest, runs: [results.Run], rows: Size) {
     height: :at_most((spare - 1).clamp(0, reason_rows)),
     () => ui.text(page.timeline.reason),
   )
+  if page.change is some(change) {
+    ui.column(height: :at_most(change_rows), () => ui.text(change.reason))
+  }
+
   ui.with_size((_, room) => {
     history_panel(edit page, runs, room)
     output_panel(page, runs)

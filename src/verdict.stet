@@ -126,6 +126,10 @@ pub fn reason(verdict: Verdict, runs: [Run]) -> Text {
   }
 }
 
+pub fn change_reason(known_in: Run) -> Text {
+  "Changed: it failed another way in {place(known_in)}."
+}
+
 fn both_ways(revision: Str) -> Text { "it both passed and failed on revision {revision}" }
 
 fn place(run: Run) -> Text { "{run.name}, on revision {run.revision}" }

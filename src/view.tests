@@ -2,7 +2,7 @@
 import ./archive { Archive, LeftOut }
 import ./helpers { case, failed, outcome_of, runs_of }
 import ./junit
-import ./model { Sketch, Three, model_reason, runs_from }
+import ./model { Sketch, Three, model_change_reason, model_reason, runs_from }
 import ./results
 
 const example_files = embed "../example/"
@@ -268,6 +268,8 @@ test "losing a case matters only to a name that would count as fixed" {
   expect screen_of("aFP bS", "3\r").contains("Not fixed: it was failing, and is skipped or missing")
 }
 
+const history_top = "╭"
+
 type FewRuns = List<Sketch> where 1 <= it.size <= 5 and it.all(run => run.cases.size <= 5)
 
 test "each row of any run opens its own test, with a reason that fits where it's listed" (
@@ -280,14 +282,15 @@ test "each row of any run opens its own test, with a reason that fits where it's
   var app = App.new(reports)
   app.show_run(seen.size - 1)
 
-  // Each has the keys that open a row, its test, and how its reason has to start.
-  var rows = List<(Text, Text, Str)>()
+  // Each has the keys that open a row, its test, how its reason has to start, and what's below
+  // that.
+  var rows = List<(Text, Text, Str, Text)>()
   for row, group in app.groups() {
     start = ["New:", "Longstanding:", "Erratic:"][Int(group.kind)]
     for group_row, at in group.cases {
-      rows.push(
-        ("{"j".repeat(row)}\r{"j".repeat(group_row)}\r", app.run().cases[at].test.name, start)
-      )
+      keys = "{"j".repeat(row)}\r{"j".repeat(group_row)}\r"
+      below = model_change_reason(seen, at) else history_top
+      rows.push((keys, app.run().cases[at].test.name, start, below))
     }
   }
 
@@ -297,14 +300,14 @@ test "each row of any run opens its own test, with a reason that fits where it's
     ("4", :erratic_pass, "Passed, but erratic:"),
   ] {
     for row, test in app.tests_with(fate) {
-      rows.push(("{key}{"j".repeat(row)}\r", test.name, start))
+      rows.push(("{key}{"j".repeat(row)}\r", test.name, start, history_top))
     }
   }
 
-  for (keys, name, start) in rows {
+  for (keys, name, start, below) in rows {
     reason = model_reason(seen, Three.from_name(name) else panic("it's one of the three"))
     expect reason.starts_with(start)
-    expect screen_after("[".repeat(back) + keys, reports).contains("\n{name}\n{reason}\n")
+    expect screen_after("[".repeat(back) + keys, reports).contains("\n{name}\n{reason}\n{below}")
   }
 }
 
@@ -501,5 +504,65 @@ test "changed failures have groups of their own, between the new and the unchang
     """)
   for row, tests in ["p", "q", "r", "t\ns", "u"] {
     expect screen_after("{"j".repeat(row)}\r", reports).contains("\n{tests}\n\n")
+  }
+}
+
+// Returns the line that the first failure's page adds below its reason.
+fn change_line(runs: Str) -> Text {
+  line = screen_of(runs, "\r\r").lines()[6]
+  if line.starts_with(history_top) { "" } else { line }
+}
+
+test change_line {
+  "aT bN"       => "Changed: it failed another way in 1, on revision a."
+  "aT bN cU"    => "Changed: it failed another way in 2, on revision b."
+  "aN bP cT dN" => "Changed: it failed another way in 3, on revision c."
+  "aT bS cN"    => "Changed: it failed another way in 1, on revision a."
+  "aT aP bN"    => "Changed: it failed another way in 1, on revision a."
+  "at bN"       => "Changed: it failed another way in 1, on revision a."
+  "aT bN cN bN" => "Changed: it failed another way in 1, on revision a."
+  "aT bU aT cN" => "Changed: it failed another way in 2, on revision b."
+  "aT bL"       => ""
+  "aT bP cN"    => ""
+}
+
+test "a changed failure's page keeps its reason, and its added line wherever I move" {
+  expect screen_of("aT bN", each("\r\r", "\r\r{down}")).contains("""
+    Longstanding: it hasn't passed since it failed in 1, on revision a.
+    Changed: it failed another way in 1, on revision a.
+    """)
+}
+
+test "only the changed case of a name has the added line" {
+  runs = each("aTP bTN", "aTP bNT")
+  expect screen_of(runs, each("\r\r", "\r\rj", "\r\rk")).contains("Changed:")
+  expect not screen_of(runs, each("j\r\r", "j\r\rj", "j\r\rk")).contains("Changed:")
+}
+
+test "a pass on a retry is never changed" {
+  expect screen_of("aN bt", "4\r").contains("Passed, but erratic")
+  expect not screen_of("aN bt", "4\r").lower_ascii().contains("changed")
+}
+
+test "from ten rows up, a changed failure's page shows its chosen row and the line of keys" {
+  left_out: List<LeftOut> = each([], [LeftOut { name: "4.xml", reason: "it's empty" }])
+
+  // With padding, the name and both reasons take several rows.
+  padding = " and so on".repeat(each(0, 20))
+  var runs = one_of_each_kind()
+  for edit run in runs {
+    run.revision.add(padding)
+    run.cases.edit_value(cases => for edit case in cases { case.test.name.add(padding) })
+  }
+
+  for rows in 10..=24 {
+    for (move, chosen) in [("", "3 b"), (end, "1 a")] {
+      frame = frame_after("j\r\r{move}", Archive { runs, order: :by_name, left_out }, (80, rows))
+      screen = frame.text()
+      expect one_line(ui.highlighted_text(frame)).starts_with(chosen)
+      expect screen.lines()[rows - 1].contains("escape back  q quit")
+      expect screen.contains("\nq") and screen.contains("\nLongstanding:")
+      expect screen.contains("\nChanged:") == (rows > 10 or left_out.is_empty())
+    }
   }
 }
