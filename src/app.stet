@@ -37,6 +37,8 @@ spec fn Findings.are_of(self, runs: [Run]) -> Bool {
       }
     })
     and triage.go_by_pattern(now, @groups)
+    and triage.are_the_changes(@lineage.runs, @changes)
+    and triage.go_by_mark(@changes, @groups)
     and every fate, tests in @by_fate {
       every test: TestName {
         tests.has(test) == triage.is_earned(@lineage.runs, test, fate)
@@ -45,15 +47,16 @@ spec fn Findings.are_of(self, runs: [Run]) -> Bool {
 }
 
 // How a changed failure differs from its test's last known one.
-pub data Change { reason: Text }
+pub data Change { reason: Text, was: Text, now: Text }
 
-// `row` is the selected one of the timeline's entries, and `output` is what that one reported.
-// `change` is about the case that was opened, whichever row is selected.
+// `row` is the selected one of the timeline's entries. `output` is what that one reported, unless
+// it shows the change, which is about the case that was opened, whichever row is selected.
 pub type OpenTest {
   pub readonly timeline: Frozen<Timeline>,
   pub readonly change: Frozen<Change>?,
   pub readonly row: Size,
   pub readonly output: Frozen<List<Line>>,
+  pub readonly shows_change: Bool = false,
 }
 
 fn OpenTest.new(take found: Frozen<Timeline>, take change: Frozen<Change>?, row: Size) -> OpenTest {
@@ -64,6 +67,16 @@ fn OpenTest.new(take found: Frozen<Timeline>, take change: Frozen<Change>?, row:
 
 pub fn OpenTest.select(edit self, row: Size) {
   if row != @row { self = OpenTest.new(@timeline, @change, row) }
+}
+
+pub fn OpenTest.toggle_change(edit self) {
+  if @shows_change {
+    self = OpenTest.new(@timeline, @change, @row)
+  } else {
+    change = @change else panic("only a changed failure's page offers this")
+    @output = Frozen.of(output.lines_for_change(change.was, change.now))
+    @shows_change = true
+  }
 }
 
 // The state is copied for every key, so its large parts are shared.
@@ -181,6 +194,11 @@ pub fn App.open_failure(edit self) {
     and page.timeline.test == @run().cases[@groups()[@row].cases[row]].test
     and verdict.kind(page.timeline.verdict) == @groups()[@row].kind
 
+  // It tells of a change just if its group is changed.
+  claim @test is some(page)
+    and @row < @groups().size
+    and (page.change is not none) == @groups()[@row].is_changed
+
   case = @groups()[@row].cases[@group_row else panic("a group is open")]
   test = @run().cases[case].test
   earlier_cases = @run().cases[..case].count(each => each.test == test)
@@ -189,7 +207,13 @@ pub fn App.open_failure(edit self) {
 
 fn App.change_of(self, case: Size) -> Frozen<Change>? {
   known = try @findings.changes.get(case)
-  Frozen.of(Change { reason: verdict.change_reason(@findings.lineage.runs[known.run]) })
+  known_in = @findings.lineage.runs[known.run]
+  problem = known_in.cases[known.case].outcome.problem() else panic("a known failure has a message")
+  Frozen.of(Change {
+    reason: verdict.change_reason(known_in),
+    was: problem.message,
+    now: message_of(@run(), case),
+  })
 }
 
 // Opens a test that didn't fail in this run, at its latest failure.

@@ -27,6 +27,12 @@ pub fn lines_for(problem: Problem) -> List<Line> {
   lines.flat_map(each => in_pieces(each, max_line_bytes))
 }
 
+// Compares the message of a test's known failure with the one that it fails with now.
+pub fn lines_for_change(was: Str, now: Str) -> List<Line> {
+  lines = differences("Message: was (-) and now (+)", was, now)
+  lines.flat_map(each => in_pieces(each, max_line_bytes))
+}
+
 // The screen wraps each line that's in sight at every key, which is slow for one of megabytes.
 const max_line_bytes = 8000
 
@@ -58,11 +64,15 @@ fn compare(sides: Comparison) -> List<Line> {
     return [line(:note, "The expected and actual output are printed alike.")]
   }
 
+  differences("Expected (-) and actual (+)", sides.expected, sides.actual)
+}
+
+fn differences(heading: Str, minus_side: Str, plus_side: Str) -> List<Line> {
   // With a line break added to both, one that only one side ends in shows up as a blank line.
-  expected = "{sides.expected}\n"
-  actual = "{sides.actual}\n"
-  rows = diff.lines(expected, actual, context_lines)
-  var lines: List<Line> = [line(:heading, "Expected (-) and actual (+)")]
+  before = "{minus_side}\n"
+  after = "{plus_side}\n"
+  rows = diff.lines(before, after, context_lines)
+  var lines: List<Line> = [line(:heading, heading)]
   for block in rows.chunks_by(row => row.kind is :removed | :added) {
     if block[0].kind is :removed | :added {
       lines.append(changed_lines(block))

@@ -80,3 +80,17 @@ test "values that differ in any white space are told apart on the page" {
     }
   }
 }
+
+test "a change is compared as output is, with its own labels" {
+  expect written(lines_for_change("in orders:\nno column price", "in orders:\nno column tenant"))
+    == [
+      "heading: Message: was (-) and now (+)",
+      "same: in orders:",
+      "expected: no column [price]",
+      "actual: no column [tenant]",
+    ]
+}
+
+test "a very long message is cut into pieces there too" {
+  expect lines_for_change("a".repeat(max_line_bytes + 1), "b").size == 4
+}

@@ -58,6 +58,9 @@ pub fn show(edit page: OpenTest, runs: [results.Run], rows: Size) {
 
   other = if ui.has_focus("history") { "output" } else { "history" }
   if ui.is_pressed(:tab, help: "to the {other}") { ui.focus(other) }
+  if page.change is not none and ui.is_pressed(:char('w'), help: "what changed") {
+    page.toggle_change()
+  }
 }
 
 const history_columns = [
@@ -117,8 +120,9 @@ fn strip(timeline: Timeline) -> Text {
 fn output_panel(page: OpenTest, runs: [results.Run]) {
   entry = page.timeline.entries[page.row]
   lines = page.output.value
-  ui.panel("Output in {runs[entry.run].name}", height: :fill, () => {
-    if ui.has_changed("entry", "{page.row}") { ui.scroll_to("output", 0) }
+  title = if page.shows_change { "What changed" } else { "Output in {runs[entry.run].name}" }
+  ui.panel(title, height: :fill, () => {
+    if ui.has_changed("entry", "{page.row} {page.shows_change}") { ui.scroll_to("output", 0) }
     if lines.is_empty() {
       ui.label("No failure: {look_of(entry.outcome).word}.", style: muted)
     }

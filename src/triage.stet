@@ -30,6 +30,23 @@ pub fn of(runs: [Run]) -> Triage {
 
   claim go_by_pattern(now, result.groups)
 
+  // A failure is changed just when it's unlike every known one of its test, and there's at least
+  // one.
+  claim are_the_changes(runs, result.changes)
+  claim go_by_mark(result.changes, result.groups)
+
+  // A mark always points at the same test failing on another revision, with another message.
+  claim every at, known in result.changes {
+    at < now.cases.size
+      and known.run < runs.size
+      and known.case < runs[known.run].cases.size
+      and runs[known.run].revision != now.revision
+      and runs[known.run].cases[known.case].test == now.cases[at].test
+      and runs[known.run].cases[known.case].outcome.problem() is some(was)
+      and now.cases[at].outcome is :failed(problem)
+      and was.message != problem.message
+  }
+
   // Each failure is of the one kind that the reports bear out.
   claim every group in result.groups {
     every at in group.cases {
@@ -201,6 +218,10 @@ fn group(failures: [Failure], changes: Changes) -> List<Group> {
         are_unalike(failures, one.cases[0], other.cases[0])
       }
     }
+  }
+
+  claim every each in result {
+    every case in each.cases { changes.has(case) == each.is_changed }
   }
 
   claim result.sum(each => each.cases.size) == failures.size

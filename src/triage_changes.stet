@@ -14,12 +14,34 @@ data Search { from: Size, unmatched: Set<Pattern> = Set(), last: KnownFailure? =
 type Searches = Map<TestName, Search>
 
 fn changes_of(runs: [Run], histories: Histories, failures: [Failure]) -> Changes {
+  proved require runs.size > 0 and are_classified(runs, failures)
+  proved require every test, past in histories { mirrors(runs, test, past) }
+  claim are_the_changes(runs, result)
+
   now = runs[runs.size - 1]
   var searches = searches_for(runs, histories, failures)
+  spec starts = searches
   search_older_revisions(runs, edit searches)
+  prove every failure in failures { is_settled(runs, searches, failure) } by {
+    search_settles(runs, starts, searches, failure)
+  }
 
   var changes = Changes()
-  for failure in failures {
+  for at, failure in failures {
+    invariant every case, known in changes {
+      any each in failures {
+        each.case == case
+          and is_last_known(runs, now.cases[case].test, known)
+          and is_unlike_known(runs, now.cases[case].test, each.pattern)
+      }
+    }
+
+    invariant every done in 0..at {
+      if is_unlike_known(runs, now.cases[failures[done].case].test, failures[done].pattern) {
+        changes.has(failures[done].case)
+      }
+    }
+
     search = searches.get(now.cases[failure.case].test) else continue
     if search.last is some(known) and search.unmatched.has(failure.pattern) {
       changes[failure.case] = known
@@ -31,11 +53,26 @@ fn changes_of(runs: [Run], histories: Histories, failures: [Failure]) -> Changes
 
 // The cases of one name share a search, so that no known failure is read twice.
 fn searches_for(runs: [Run], histories: Histories, failures: [Failure]) -> Searches {
+  proved require runs.size > 0 and are_classified(runs, failures)
+  proved require every test, past in histories { mirrors(runs, test, past) }
+  claim every test, search in result {
+    search.last is none and known_start_at(runs, test, search.from)
+  }
+
+  claim every failure in failures { is_covered(runs, result, failure) }
+
   now = runs[runs.size - 1]
   var searches = Searches()
-  for failure in failures {
+  for at, failure in failures {
+    invariant every test, search in searches {
+      search.last is none and known_start_at(runs, test, search.from)
+    }
+
+    invariant every done in 0..at { is_covered(runs, searches, failures[done]) }
+
     test = now.cases[failure.case].test
     past = histories.get(test) else panic("each test that failed has a history")
+    proof known_by_history(runs, test, past, failure.kind)
     from = known_from(past, failure.kind) else continue
     searches.get_or_insert(test, Search { from }).unmatched.add(failure.pattern)
   }
@@ -54,9 +91,16 @@ fn known_from(past: [RunResult], kind: Kind) -> Size? {
 
 // It's slow to find a pattern, and most failures match the one before, so this goes newest first.
 fn search_older_revisions(runs: [Run], edit searches: Searches) {
+  proved require every _, search in searches { search.last is none }
+  claim have_searched(runs, old searches, searches, -1, 0)
+
   for at, run in reverse runs {
+    invariant have_searched(runs, old searches, searches, at - 1, 0)
+
     if run.revision == runs[runs.size - 1].revision { continue }
     for position, case in run.cases {
+      invariant have_searched(runs, old searches, searches, at, position)
+
       // A pass on a retry has a problem too, and only an erratic test can have one.
       problem = case.outcome.problem() else continue
       if edit searches.get(case.test) is some(search) and at >= search.from {

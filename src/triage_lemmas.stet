@@ -24,6 +24,20 @@ proof fn kept_cases_by_history(runs: [Run], test: TestName, past: [RunResult]) {
   }
 }
 
+proof fn known_by_history(runs: [Run], test: TestName, past: [RunResult], kind: Kind) {
+  require runs.size > 0 and mirrors(runs, test, past) and is_justified(runs, test, kind)
+  claim if known_from(past, kind) returns start {
+    if start is some(from) { known_start_at(runs, test, from) } else { has_none_known(runs, test) }
+  }
+}
+
+proof fn search_settles(runs: [Run], starts: Searches, searches: Searches, failure: Failure) {
+  require runs.size > 0 and is_covered(runs, starts, failure)
+  require every test, start in starts { known_start_at(runs, test, start.from) }
+  require have_searched(runs, starts, searches, -1, 0)
+  claim is_settled(runs, searches, failure)
+}
+
 // The runs are the same, but for the order of the cases within each.
 spec fn is_shuffle(shuffled: [Run], runs: [Run]) -> Bool {
   shuffled.size == runs.size and every at, run in runs {

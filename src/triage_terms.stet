@@ -93,6 +93,74 @@ spec fn was_just_broken(runs: [Run], test: TestName) -> Bool {
   }
 }
 
+// The case at `position` in the run `at` is a known failure of a test that fails in the last run.
+pub spec fn is_known(runs: [Run], test: TestName, at: Int, position: Int) -> Bool {
+  0 <= at < runs.size
+    and 0 <= position < runs[at].cases.size
+    and runs[at].revision != runs[runs.size - 1].revision
+    and runs[at].cases[position].test == test
+    and if is_erratic(runs, test) {
+      runs[at].cases[position].outcome is :failed(_) | :passed_on_retry(_)
+    } else {
+      runs[at].cases[position].outcome is :failed(_) and is_broken_since(runs, test, at)
+    }
+}
+
+// The case reported a message of this pattern.
+pub spec fn is_like(case: Case, alike: Pattern) -> Bool {
+  match case.outcome {
+    :failed(problem) | :passed_on_retry(problem) => pattern.of(problem.message) == alike
+    :passed | :skipped => false
+  }
+}
+
+// The test has a known failure, and none of this pattern.
+pub spec fn is_unlike_known(runs: [Run], test: TestName, alike: Pattern) -> Bool {
+  (any at, run in runs {
+    any position in 0..run.cases.size { is_known(runs, test, at, position) }
+  })
+    and every at, run in runs {
+      every position, case in run.cases {
+        if is_known(runs, test, at, position) { not is_like(case, alike) }
+      }
+    }
+}
+
+// No later run has a known failure of the test, and this run has none before this one.
+pub spec fn is_last_known(runs: [Run], test: TestName, known: KnownFailure) -> Bool {
+  is_known(runs, test, known.run, known.case) and every at, run in runs {
+    every position in 0..run.cases.size {
+      if is_known(runs, test, at, position) {
+        at < known.run or (at == known.run and position >= known.case)
+      }
+    }
+  }
+}
+
+// Just the last run's failures that are unlike their test's known ones are marked, each with the
+// last of those.
+pub spec fn are_the_changes(runs: [Run], changes: Changes) -> Bool {
+  now = runs[runs.size - 1]
+  (every at, known in changes {
+    at < now.cases.size
+      and now.cases[at].outcome is :failed(_)
+      and is_last_known(runs, now.cases[at].test, known)
+  })
+    and every at, case in now.cases {
+      if case.outcome is :failed(problem) {
+        changes.has(at) == is_unlike_known(runs, case.test, pattern.of(problem.message))
+      }
+    }
+}
+
+// A group is changed just if its failures are, and a new one never is.
+pub spec fn go_by_mark(changes: Changes, groups: [Group]) -> Bool {
+  every group in groups {
+    not (group.kind == :new and group.is_changed)
+      and every at in group.cases { changes.has(at) == group.is_changed }
+  }
+}
+
 pub spec fn case_count(cases: [Case], test: TestName) -> Int {
   cases.count(case => case.test == test)
 }
@@ -224,4 +292,114 @@ pub spec fn mirrors(runs: [Run], test: TestName, past: [RunResult]) -> Bool {
         any entry in past { entry.run == at }
       }
     }
+}
+
+// As `is_known`, for a test whose known failures start in the run `from`.
+spec fn is_known_from(runs: [Run], test: TestName, from: Int, at: Int, position: Int) -> Bool {
+  from <= at
+    and 0 <= at < runs.size
+    and 0 <= position < runs[at].cases.size
+    and runs[at].revision != runs[runs.size - 1].revision
+    and runs[at].cases[position].test == test
+    and runs[at].cases[position].outcome is :failed(_) | :passed_on_retry(_)
+}
+
+spec fn known_start_at(runs: [Run], test: TestName, from: Int) -> Bool {
+  every at, run in runs {
+    every position in 0..run.cases.size {
+      is_known(runs, test, at, position) == is_known_from(runs, test, from, at, position)
+    }
+  }
+}
+
+spec fn has_none_known(runs: [Run], test: TestName) -> Bool {
+  every at, run in runs {
+    every position in 0..run.cases.size { not is_known(runs, test, at, position) }
+  }
+}
+
+// The search has seen the runs after `at`, and that one's first `end` cases. It began as `start`.
+spec fn has_searched(
+  runs: [Run],
+  test: TestName,
+  start: Search,
+  search: Search,
+  at: Int,
+  end: Int,
+) -> Bool {
+  search.from == start.from
+    and (every alike in search.unmatched { start.unmatched.has(alike) })
+    and (every alike in start.unmatched {
+      search.unmatched.has(alike) or any each, run in runs {
+        any position, case in run.cases {
+          is_known_from(runs, test, start.from, each, position) and is_like(case, alike)
+        }
+      }
+    })
+    and (if search.last is some(known) {
+      known.run >= at
+        and is_known_from(runs, test, start.from, known.run, known.case)
+        and (known.run > at or known.case < end)
+    })
+    and every each, run in runs {
+      every position, case in run.cases {
+        if (each > at or (each == at and position < end))
+            and is_known_from(runs, test, start.from, each, position) {
+          search.last is some(known)
+            and (each < known.run or (each == known.run and position >= known.case))
+            and every alike in search.unmatched { not is_like(case, alike) }
+        }
+      }
+    }
+}
+
+spec fn have_searched(
+  runs: [Run],
+  starts: Searches,
+  searches: Searches,
+  at: Int,
+  end: Int,
+) -> Bool {
+  (every test, _ in starts { searches.has(test) }) and every test, search in searches {
+    starts.get(test) is some(start) and has_searched(runs, test, start, search, at, end)
+  }
+}
+
+// These are the last run's failures, each with its kind and its pattern.
+spec fn are_classified(runs: [Run], failures: [Failure]) -> Bool {
+  now = runs[runs.size - 1]
+  (every failure in failures {
+    failure.case < now.cases.size
+      and is_justified(runs, now.cases[failure.case].test, failure.kind)
+      and now.cases[failure.case].outcome is :failed(problem)
+      and pattern.of(problem.message) == failure.pattern
+  })
+    and every at, case in now.cases {
+      if case.outcome is :failed(_) {
+        any failure in failures { failure.case == at }
+      }
+    }
+}
+
+// The failure's pattern is being searched for, unless its test has no known failure.
+spec fn is_covered(runs: [Run], searches: Searches, failure: Failure) -> Bool {
+  cases = runs[runs.size - 1].cases
+  failure.case < cases.size
+    and (has_none_known(runs, cases[failure.case].test)
+      or (searches.get(cases[failure.case].test) is some(search)
+        and search.unmatched.has(failure.pattern)))
+}
+
+// The searches say whether the failure is changed, and from what.
+spec fn is_settled(runs: [Run], searches: Searches, failure: Failure) -> Bool {
+  cases = runs[runs.size - 1].cases
+  failure.case < cases.size
+    and if searches.get(cases[failure.case].test) is some(search)
+        and search.last is some(known)
+        and search.unmatched.has(failure.pattern) {
+          is_unlike_known(runs, cases[failure.case].test, failure.pattern)
+            and is_last_known(runs, cases[failure.case].test, known)
+        } else {
+          not is_unlike_known(runs, cases[failure.case].test, failure.pattern)
+        }
 }

@@ -3,7 +3,7 @@ import ./archive { Archive, LeftOut }
 import ./helpers { case, failed, outcome_of, runs_of }
 import ./junit
 import ./model { Sketch, Three, model_change_reason, model_reason, runs_from }
-import ./results
+import ./results { Outcome }
 
 const example_files = embed "../example/"
 const down = "\x1b[B"
@@ -52,13 +52,13 @@ test "it opens on the newest run's groups, with new failures first" {
   screen = screen_after("")
   expect screen.starts_with("""
     build-101 revision e77a3b5 run 4 of 4
-    9 failed of 13: 5 new 3 longstanding 1 erratic
+    9 failed of 13: 5 new 3 longstanding 1 erratic (1 changed)
     """)
   expect screen.contains("""
     new 4 expected: <‹n›> but was: <‹n›>
     new 1 the receipt differs
+    changed longstanding 1 no tax rate for 'FR'
     longstanding 2 can't lock ‹tmp› after ‹time›
-    longstanding 1 no translation for 'Total'
     erratic 1 no reply by 2027-01-06T06:55:13Z, after 30s
     """)
 }
@@ -98,24 +98,25 @@ test "opening a group lists its tests, with the selected one's own message" {
 }
 
 test "opening a test shows its history" {
-  screen = screen_after("jjj\r\r")
+  screen = screen_after("jj\r\r")
   expect screen.contains("shop.ReceiptTest › printsInFrench") and screen.contains("History ✗✗s✗")
-  expect screen.contains("build-101 e77a3b5 ✗ failed no translation for 'Total'")
+  expect screen.contains("build-101 e77a3b5 ✗ failed no tax rate for 'FR'")
+  expect screen.contains("build-99 9d02f6a ✗ failed no translation for 'Total'")
   expect screen.contains("build-100 9d02f6a s skipped")
 }
 
 test "a test's page gives the reason for its verdict" {
   expect screen_after("\r\r").contains("New: it last passed in build-100, on revision 9d02f6a.")
   expect screen_after("[[[\r\r").contains("New: no older revision has a result for it.")
-  expect screen_after("jj\r\r")
+  expect screen_after("jjj\r\r")
     .contains("Longstanding: it hasn't passed since it failed in build-99, on revision 9d02f6a.")
   expect screen_after("jjjj\r\r")
     .contains("Erratic: it both passed and failed on revision 9d02f6a.")
 }
 
 test "going back returns to the same rows" {
-  expect selection_after("jj\rj\r{escape}") == "reloadsAnOrder shop.OrderStoreTest"
-  expect selection_after("jjljlhh").starts_with("longstanding 2")
+  expect selection_after("jjj\rj\r{escape}") == "reloadsAnOrder shop.OrderStoreTest"
+  expect selection_after("jjjljlhh").starts_with("longstanding 2")
 }
 
 fn only_run(take cases: List<results.Case>) -> Archive {
@@ -130,15 +131,19 @@ test "a test that failed twice in a run opens at the failure that was chosen" {
   expect one_line(ui.highlighted_text(frame_after("j\r\r", reports))) == "1 a ✗ failed second"
 }
 
+fn without_sides(screen: Str) -> Text {
+  screen.lines().map(line => one_line(line.split_text("│").join(""))).join("\n")
+}
+
 test "a test's page compares its expected and actual output" {
-  rows = screen_after("j\r\r").lines().map(line => one_line(line.split_text("│").join("")))
-  expect rows.join("\n").contains("- Tax 2.10\n- Total 12.60\n+ Tax 0.00\n+ Total 10.50")
+  expect without_sides(screen_after("j\r\r"))
+    .contains("- Tax 2.10\n- Total 12.60\n+ Tax 0.00\n+ Total 10.50")
 }
 
 test "choosing an earlier run shows what that one reported" {
-  screen = screen_after("jj\r\rj")
+  screen = screen_after("jjj\r\rj")
   expect screen.contains("Output in build-100") and screen.contains("There's no expected")
-  expect screen_after("jj\r\rjjj").contains("No failure: passed.")
+  expect screen_after("jjj\r\rjjj").contains("No failure: passed.")
 }
 
 test "the output scrolls, and starts at the top for another run" {
@@ -556,13 +561,100 @@ test "from ten rows up, a changed failure's page shows its chosen row and the li
   }
 
   for rows in 10..=24 {
-    for (move, chosen) in [("", "3 b"), (end, "1 a")] {
+    for (move, chosen) in [("", "3 b"), ("w", "3 b"), (end, "1 a")] {
       frame = frame_after("j\r\r{move}", Archive { runs, order: :by_name, left_out }, (80, rows))
       screen = frame.text()
       expect one_line(ui.highlighted_text(frame)).starts_with(chosen)
-      expect screen.lines()[rows - 1].contains("escape back  q quit")
+      expect screen.lines()[rows - 1].contains("w what changed  escape back  q quit")
       expect screen.contains("\nq") and screen.contains("\nLongstanding:")
       expect screen.contains("\nChanged:") == (rows > 10 or left_out.is_empty())
     }
   }
+}
+
+// One test fails on a, and then on b.
+fn failing_twice(was: Outcome, now: Outcome) -> Archive {
+  runs = [("1", "a", was), ("2", "b", now)].map(((name, revision, outcome)) => results.Run {
+    name,
+    revision,
+    cases: Frozen.of([case("t", outcome)]),
+  })
+
+  Archive { runs, order: :by_name }
+}
+
+fn renamed_column() -> Archive {
+  failing_twice(failed("no column price in orders"), failed("no column tenant in orders"))
+}
+
+test "w compares the two messages, and underlines what differs" {
+  keys = "\r\r{each("w", "\tw", "{down}w", "www")}"
+  expect without_sides(screen_after(keys, renamed_column())).contains("""
+    Message: was (-) and now (+)
+    - no column price in orders
+    + no column tenant in orders
+    """)
+
+  frame = frame_after(keys, renamed_column())
+  top = frame.text().lines().find_where(line => line.contains("What changed"))
+    else panic("no panel")
+  in_panel = frame.runs()[top..].flat_map(row => row)
+  expect in_panel.filter(run => run.style.underline).map(run => run.text) == ["price", "tenant"]
+}
+
+test "another w, or another row of the history, brings the output back" {
+  (with_w, without, title) = each(
+    ("ww", "", "Output in 2"),
+    ("\tww", "\t", "Output in 2"),
+    ("w{down}", down, "Output in 1"),
+    ("wjk", "", "Output in 2"),
+    ("jww", "j", "Output in 1"),
+    ("wh\r", "", "Output in 2"),
+  )
+
+  screen = screen_after("\r\r{with_w}", renamed_column())
+  expect screen == screen_after("\r\r{without}", renamed_column())
+  expect screen.contains(title) and screen.contains("Changed:")
+}
+
+// Returns the two messages that w compares on the first failure's page.
+fn compared_by_w(runs: Str) -> Text {
+  lines = without_sides(screen_of(runs, "\r\rw")).lines()
+  lines.filter(line => line.starts_with("- ") or line.starts_with("+ ")).join(" ")
+}
+
+test compared_by_w {
+  "aT bU aT cN" => "- disk is full + null pointer in Cart"
+  "aPUT bN"     => "- disk is full + null pointer in Cart"
+  "aTP bTN"     => "- timed out after 30s + null pointer in Cart"
+  "aU btU cN"   => "- timed out after 30s + null pointer in Cart"
+  "aT bU bN"    => "- timed out after 30s + null pointer in Cart"
+}
+
+test "the comparison scrolls as the output does, and each starts at its top" {
+  lines = List.filled_by(40, at => "line {at}").join("\n")
+  reports = failing_twice(failed("short"), failed(lines))
+  expect not screen_after("\r\rw", reports).contains("+ line 39")
+  expect screen_after("\r\rw\t{each(end, "j".repeat(40))}", reports).contains("+ line 39")
+  expect screen_after("\r\r\t{end}w", reports) == screen_after("\r\r\tw", reports)
+  expect screen_after("\r\rw\t{end}w", reports) == screen_after("\r\r\t", reports)
+}
+
+test "only a changed failure's page offers w, and elsewhere it does nothing" {
+  keys_line = frame_after("\r\r{each("", "\t")}", renamed_column()).text().lines()[23]
+  expect keys_line.contains("w what changed  escape back  q quit")
+
+  (runs, keys) = each(
+    ("aTP bTN", ""),
+    ("aTP bTN", "\r"),
+    ("aTP bTN", "j\r\r"),
+    ("aTP bTN", "j\r\rj"),
+    ("aTP bTN", "5"),
+    ("aT bP cN", "\r\r"),
+    ("aN bt", "4\r"),
+    ("aT bN cS", "3\r"),
+  )
+
+  expect not screen_of(runs, keys).contains("what changed")
+  expect screen_of(runs, "{keys}w") == screen_of(runs, keys)
 }
