@@ -2,6 +2,7 @@
 part lineage_lemmas
 
 import ./history { Fate, Kind }
+import ./pattern { Pattern }
 import ./results { Run, TestName }
 import ./triage { failed_in, passed_in }
 

@@ -142,3 +142,70 @@ pub proof fn rerun_changes_nothing(
   prove repeats(after.runs, before.runs, sources, test)
   repeats_earn_the_same(after.runs, before.runs, sources, test)
 }
+
+// `more` is `runs` and then some, ending on the same revision. Each added run has the same result
+// for the test as the last of `runs`, or is of a newer revision.
+spec fn is_own_rerun(runs: [Run], more: [Run], test: TestName) -> Bool {
+  0 < runs.size < more.size
+    and (every at, run in runs { more[at] == run })
+    and more[more.size - 1].revision == runs[runs.size - 1].revision
+    and every at in runs.size..more.size {
+      are_alike(more[at], runs[runs.size - 1], test)
+        or is_older(more, runs[runs.size - 1].revision, more[at].revision)
+    }
+}
+
+proof fn repeats_know_the_same(
+  longer: [Run],
+  runs: [Run],
+  sources: [Int],
+  test: TestName,
+  alike: Pattern,
+) {
+  require runs.size > 0 and longer.size > 0 and repeats(longer, runs, sources, test)
+  require every at, source in sources {
+    longer[at].revision == runs[runs.size - 1].revision or longer[at] == runs[source]
+  }
+
+  claim triage.is_unlike_known(longer, test, alike) == triage.is_unlike_known(runs, test, alike)
+
+  prove sources[longer.size - 1] == runs.size - 1
+  prove triage.is_erratic(longer, test) == triage.is_erratic(runs, test)
+  prove every at, source in sources {
+    triage.is_broken_since(longer, test, at) == triage.is_broken_since(runs, test, source)
+  }
+
+  prove every at, source in sources {
+    every position: Int {
+      triage.is_known(longer, test, at, position) == triage.is_known(runs, test, source, position)
+    }
+  }
+}
+
+// A mark never goes, or comes, because its own revision was run again with the same results.
+pub proof fn rerun_keeps_the_mark(
+  runs: [Run],
+  more: [Run],
+  before: Lineage,
+  after: Lineage,
+  test: TestName,
+  alike: Pattern,
+) {
+  require is_own_rerun(runs, more, test) and before.is_of(runs) and after.is_of(more)
+  claim triage.is_unlike_known(after.runs, test, alike)
+    == triage.is_unlike_known(before.runs, test, alike)
+
+  prove every one in runs {
+    every other in runs {
+      is_older(more, one.revision, other.revision) == is_older(runs, one.revision, other.revision)
+    }
+  }
+
+  spec sources = after.positions.map(at => place_of(before, min(at, runs.size - 1)))
+  prove every at in before.positions { after.positions.has(at) }
+  prove every at in after.positions { before.positions.has(min(at, runs.size - 1)) }
+  prove every i, at in before.positions { place_of(before, at) == i }
+  prove every i, at in before.positions { sources[place_of(after, at)] == i }
+  prove repeats(after.runs, before.runs, sources, test)
+  repeats_know_the_same(after.runs, before.runs, sources, test, alike)
+}

@@ -97,6 +97,20 @@ pub proof fn order_is_ignored(runs: [Run], shuffled: [Run], test: TestName, a: K
   shuffle_earns_the_same(runs, shuffled, test)
 }
 
+// Nor does it change a mark.
+pub proof fn order_keeps_the_mark(runs: [Run], shuffled: [Run], test: TestName, alike: Pattern) {
+  require runs.size > 0 and is_shuffle(shuffled, runs)
+  claim is_unlike_known(shuffled, test, alike) == is_unlike_known(runs, test, alike)
+
+  shuffle_earns_the_same(runs, shuffled, test)
+  prove every at, run in runs {
+    passed_in(shuffled[at], test) == passed_in(run, test)
+      and failed_in(shuffled[at], test) == failed_in(run, test)
+  } by {
+    shuffle_has_the_same_result(run, shuffled[at], test)
+  }
+}
+
 spec fn has_pattern(failures: [Failure], case: Int, alike: Pattern) -> Bool {
   any failure in failures { failure.case == case and failure.pattern == alike }
 }
