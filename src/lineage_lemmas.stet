@@ -171,10 +171,8 @@ proof fn repeats_know_the_same(
 
   prove sources[longer.size - 1] == runs.size - 1
   prove triage.is_erratic(longer, test) == triage.is_erratic(runs, test)
-  prove every at, source in sources {
-    triage.is_broken_since(longer, test, at) == triage.is_broken_since(runs, test, source)
-  }
 
+  // The runs that aren't exact copies are of the last revision, so they have no known failures.
   prove every at, source in sources {
     every position: Int {
       triage.is_known(longer, test, at, position) == triage.is_known(runs, test, source, position)
@@ -201,6 +199,7 @@ pub proof fn rerun_keeps_the_mark(
     }
   }
 
+  // Each added run that's in the new lineage repeats the old one's last.
   spec sources = after.positions.map(at => place_of(before, min(at, runs.size - 1)))
   prove every at in before.positions { after.positions.has(at) }
   prove every at in after.positions { before.positions.has(min(at, runs.size - 1)) }

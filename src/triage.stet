@@ -232,10 +232,6 @@ fn group(failures: [Failure], changes: Changes) -> List<Group> {
   var groups = List<Group>(), positions = Map<(Kind, Bool, Pattern), Size>()
   spec var keys: [(Kind, Bool, Pattern)] = []
   for at, failure in failures {
-    invariant every key, position in positions {
-      position < groups.size and groups[position].kind == key.0
-    }
-
     invariant keys.size == groups.size
     invariant every position, each in groups {
       positions.get(keys[position]) == position
