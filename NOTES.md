@@ -1,7 +1,14 @@
 # Notes
 
 ## Open questions
-None.
+1. For `--forget N`, should two passing runs of one revision be two builds? They count as one. If
+   each run counted, then running an older revision again could make a newer one's erratic failure
+   new, which rule 9 forbids. The chosen revision's own runs count as one too, or a flake that they
+   had forgotten would be back on the next revision, which rule 13 forbids.
+2. Should a flake stay forgotten if a revision within its row of passes, which had skipped the test,
+   is run again later and fails it? It doesn't. The count goes by the runs that the chosen run is
+   judged by, and there that failure comes before the Nth pass. For the same reason, a run of a
+   revision from before the Nth pass still sees the flake, however late it's run.
 
 ## Rules that must always hold
 1. A test is called erratic only if it both passed and failed on the same revision.
@@ -21,10 +28,17 @@ None.
 10. A longstanding or erratic failure is marked changed when it's unlike every known failure of its
     test, and there's at least one, and never otherwise.
 11. A mark never goes just because its own revision was run again with the same results.
+12. A flake is never forgotten before the test has passed N builds in a row since.
+13. A forgotten flake never makes a test erratic again.
+14. Without `--forget`, nothing is forgotten.
 
 ## Other rules
-- A test stays erratic for as long as the folder holds the evidence, so a break in it on that
-  revision or a newer one is listed as erratic. Its page names the revision where it went both ways.
+- Until its flakes are forgotten, a test stays erratic for as long as the folder holds the evidence,
+  so a break in it on that revision or a newer one is listed as erratic. Its page names the last
+  revision where it went both ways.
+- A flake is dated by its revision, and not by the run that showed it. So one that a late rerun
+  finds on an old revision may be forgotten at once.
+- A pass with fewer cases counts toward `--forget N` as any pass does.
 - A test's history shows every run up to the chosen one, in the order that they ran. So it can have
   results of newer revisions, which the verdict and its reason don't count.
 - A group has failures of one kind, which are all changed or all unchanged. So one message can head
