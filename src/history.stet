@@ -14,6 +14,10 @@ pub type Kind = new | longstanding | erratic
 // What became of a test that was failing, and isn't a failure in this run.
 pub type Fate = fixed | not_run | erratic_pass
 
+// How many revisions in a row a test has to pass for its flakes to be forgotten. Wherever this is
+// none, nothing is forgotten.
+pub type Streak = Int where it >= 2, "has to be a whole number, 2 or more"
+
 // Adds a case to its run's result. The runs have to come in the lineage's order.
 pub fn record(edit history: List<RunResult>, run: Size, revision: Str, outcome: Outcome) {
   if history.last()?.run != run {
@@ -47,6 +51,39 @@ pub spec fn went_both_ways(history: [RunResult]) -> Bool {
   any entry in history { went_both_ways_on(history, entry.revision) }
 }
 
+// Among the entries `from..to`, it passed on each of these revisions, and never failed.
+spec fn is_green(history: [RunResult], from: Int, to: Int, revisions: Set<Text>) -> Bool {
+  0 <= from <= to <= history.size
+    and (every at in from..to { not is_failure(history[at]) })
+    and every revision in revisions {
+      any at in from..to { history[at].revision == revision and is_pass(history[at]) }
+    }
+}
+
+// It has passed enough revisions in a row since it last passed or failed on this one.
+pub spec fn is_forgotten(history: [RunResult], revision: Str, forget: Streak?) -> Bool {
+  forget is some(streak) and any from in 0..=history.size {
+    (every at in from..history.size {
+      if history[at].revision == revision {
+        not is_pass(history[at]) and not is_failure(history[at])
+      }
+    })
+      and any to in from..=history.size {
+        any revisions: Set<Text> {
+          revisions.size >= streak and is_green(history, from, to, revisions)
+        }
+      }
+  }
+}
+
+pub spec fn is_erratic_on(history: [RunResult], revision: Str, forget: Streak?) -> Bool {
+  went_both_ways_on(history, revision) and not is_forgotten(history, revision, forget)
+}
+
+pub spec fn is_erratic(history: [RunResult], forget: Streak?) -> Bool {
+  any entry in history { is_erratic_on(history, entry.revision, forget) }
+}
+
 // It failed on another revision, and hasn't passed since.
 pub spec fn was_already_broken(history: [RunResult], revision: Str) -> Bool {
   any at in 0..history.size {
@@ -56,25 +93,43 @@ pub spec fn was_already_broken(history: [RunResult], revision: Str) -> Bool {
   }
 }
 
-// Returns the revision on which the test most recently failed, of those on which it also passed.
-pub fn erratic_revision(history: [RunResult]) -> Text? {
-  claim (result is not none) == went_both_ways(history)
-  claim if result is some(revision) { went_both_ways_on(history, revision) }
+// Returns the last revision on which the test both passed and failed, unless that's forgotten.
+pub fn erratic_revision(history: [RunResult], forget: Streak?) -> Text? {
+  claim (result is not none) == is_erratic(history, forget)
+  claim if result is some(revision) { is_erratic_on(history, revision, forget) }
 
-  var passed_on = Set<Text>()
-  for at, entry in history {
-    invariant every done in 0..at {
-      if is_pass(history[done]) { passed_on.has(history[done].revision) }
-    }
+  last = try end_of_last_flake(history)
+  if forget is some(streak) and has_streak(history[last + 1..], streak) { return none }
+  history[last].revision
+}
 
+// Returns the position of the last pass or failure on a revision that has both.
+fn end_of_last_flake(history: [RunResult]) -> Size? {
+  var passed_on = Set<Text>(), failed_on = Set<Text>()
+  for entry in history {
     if entry.has_pass() { passed_on.add(entry.revision) }
+    if entry.has_failure() { failed_on.add(entry.revision) }
   }
 
-  for entry in reverse history {
-    if entry.has_failure() and passed_on.has(entry.revision) { return entry.revision }
+  history.find_last_where(
+    entry => (entry.has_pass() and failed_on.has(entry.revision))
+      or (entry.has_failure() and passed_on.has(entry.revision))
+  )
+}
+
+// A revision counts once, so that running it again can't change the verdict on a newer one.
+fn has_streak(history: [RunResult], streak: Streak) -> Bool {
+  var passed_on = Set<Text>()
+  for entry in history {
+    if entry.has_failure() {
+      passed_on.clear()
+    } else if entry.has_pass() {
+      passed_on.add(entry.revision)
+      if passed_on.size >= streak { return true }
+    }
   }
 
-  none
+  false
 }
 
 // Returns the first of the failures since the test last passed.
@@ -88,10 +143,10 @@ fn since_pass(history: [RunResult]) -> [RunResult] {
 }
 
 // Classifies a test that has just failed on `revision`.
-pub fn kind(history: [RunResult], revision: Str) -> Kind {
-  claim (result == :erratic) == went_both_ways(history)
+pub fn kind(history: [RunResult], revision: Str, forget: Streak?) -> Kind {
+  claim (result == :erratic) == is_erratic(history, forget)
   claim (result == :longstanding)
-    == (not went_both_ways(history) and was_already_broken(history, revision))
+    == (not is_erratic(history, forget) and was_already_broken(history, revision))
 
   // Running a broken revision again and again doesn't make its failures look old.
   claim if every entry in history {
@@ -100,7 +155,7 @@ pub fn kind(history: [RunResult], revision: Str) -> Kind {
     result != :longstanding
   }
 
-  if erratic_revision(history) is not none { return :erratic }
+  if erratic_revision(history, forget) is not none { return :erratic }
   failed_elsewhere =
     since_pass(history).any(entry => entry.has_failure() and entry.revision != revision)
   if failed_elsewhere { :longstanding } else { :new }
@@ -149,8 +204,11 @@ pub spec fn kept_its_cases(history: [RunResult]) -> Bool {
 }
 
 // Returns none for a test that fails in this run, and for one that there's nothing to say about.
-pub fn fate(history: [RunResult], run: Size, revision: Str) -> Fate? {
-  claim if result == :fixed { passed_cleanly(history, run) and not went_both_ways(history) }
+pub fn fate(history: [RunResult], run: Size, revision: Str, forget: Streak?) -> Fate? {
+  claim if result == :fixed {
+    passed_cleanly(history, run) and not is_erratic(history, forget)
+  }
+
   claim if result == :fixed {
     any entry in history { is_failure(entry) }
   }
@@ -165,9 +223,9 @@ pub fn fate(history: [RunResult], run: Size, revision: Str) -> Fate? {
   // For a history that ends by this run, and has it just once, the answer is exact.
   spec passes = has_status(history, run, :passed)
   spec passes_again =
-    passes and not went_both_ways(history) and was_failing_elsewhere(history, revision)
+    passes and not is_erratic(history, forget) and was_failing_elsewhere(history, revision)
   claim if ends_by(history, run, revision) {
-    (result == :erratic_pass) == (passes and went_both_ways(history))
+    (result == :erratic_pass) == (passes and is_erratic(history, forget))
       and (result == :fixed) == (passes_again and kept_its_cases(history))
       and (result == :not_run)
         == ((is_failing(history) and not has_status(history, run, :failed))
@@ -184,7 +242,7 @@ pub fn fate(history: [RunResult], run: Size, revision: Str) -> Fate? {
   }
 
   if latest.status == :failed { return none }
-  if erratic_revision(history) is not none { return :erratic_pass }
+  if erratic_revision(history, forget) is not none { return :erratic_pass }
 
   // With fewer cases, the one that failed may have been dropped.
   failure = try standing_failure(history, entry => entry.revision != revision)

@@ -2,7 +2,7 @@ import ./helpers { outcome_of }
 
 // Each word is a run: a letter for its revision, and then a letter for each case's outcome.
 // Returns what's said of the test in the last run.
-fn verdict(runs: Str) -> Text {
+fn verdict(runs: Str, forget: Streak? = none) -> Text {
   var history = List<RunResult>()
   words = runs.words().list()
   for run, word in words {
@@ -10,8 +10,8 @@ fn verdict(runs: Str) -> Text {
   }
 
   last = words[words.size - 1]
-  if last.has('F') { return kind(history, last[..1]).name }
-  fate(history, words.size - 1, last[..1])?.name else "nothing"
+  if last.has('F') { return kind(history, last[..1], forget).name }
+  fate(history, words.size - 1, last[..1], forget)?.name else "nothing"
 }
 
 test "a failure is new after a pass, or with no past" {
@@ -60,4 +60,45 @@ test "a failing test that's skipped or missing isn't fixed" {
 
 test "an erratic test's pass isn't a fix" {
   for runs in ["aF aP", "aF bR", "aP aF bP"] { expect verdict(runs) == "erratic_pass" }
+}
+
+fn forgetting_after_three(runs: Str) -> Text { verdict(runs, 3) }
+
+test forgetting_after_three {
+  "aF aP bP cP"             => "erratic_pass"
+  "aF aP bP cP dP"          => "nothing"
+  "aF aP bP cP dF"          => "erratic"
+
+  // From then on it's judged as any test is.
+  "aF aP bP cP dP eF"       => "new"
+  "aF aP bP cP dP eF fF"    => "longstanding"
+  "aF aP bP cP dP eF fP"    => "fixed"
+  "aF aP bP cP dP eF fS"    => "not_run"
+  "aR bP cP dP eF"          => "new"
+
+  // A failure or another flake starts the count again, and a skip or a gap is passed over.
+  "aR bP cP dF eP fP"       => "erratic_pass"
+  "aR bP cP dF eP fP gP"    => "nothing"
+  "aR bP cP dFP eP"         => "erratic_pass"
+  "aR bP cP dR eP fP"       => "erratic_pass"
+  "aR bP cP dRS eP fP"      => "erratic_pass"
+  "aR bP cS d eP"           => "erratic_pass"
+  "aR bP cPS dP"            => "erratic_pass"
+  "aR bP cS d eP fP"        => "nothing"
+
+  // A fresh flake can be on the revision of the third pass, or any later one.
+  "aR bP cP dP dF"          => "erratic"
+  "aR bP cP dP eF eP"       => "erratic_pass"
+  "aR bP cP dP eR fP gP hP" => "nothing"
+
+  // The flake's own revision doesn't count, and any other counts once.
+  "aF aP aP aP aP bP cP"    => "erratic_pass"
+  "aR bP bP bP"             => "erratic_pass"
+  "aR bP bS bPP cP dF"      => "erratic"
+  "aR bP bP cP cP dP"       => "nothing"
+}
+
+test "how long a flake is remembered is up to the caller" {
+  expect verdict("aF aP bP cP dF", 2) == "new"
+  expect verdict("aF aP bP cP dP eF", each(none, 4, 1000, Int.max_value())) == "erratic"
 }

@@ -194,7 +194,7 @@ pub fn kind_of(runs: [Run], test: TestName, past: [RunResult]) -> Kind {
   proved require runs.size > 0 and mirrors(runs, test, past)
   claim is_justified(runs, test, result)
 
-  history.kind(past, runs[runs.size - 1].revision)
+  history.kind(past, runs[runs.size - 1].revision, none)
 }
 
 fn group(failures: [Failure], changes: Changes) -> List<Group> {
@@ -300,5 +300,5 @@ pub fn fate_of(runs: [Run], test: TestName, past: [RunResult]) -> Fate? {
   proof dropped_out_by_history(runs, test, past)
   proof kept_cases_by_history(runs, test, past)
   last = runs.size - 1
-  history.fate(past, last, runs[last].revision)
+  history.fate(past, last, runs[last].revision, none)
 }

@@ -109,7 +109,7 @@ fn erratic_revision(runs: [Run], test: TestName, past: [RunResult]) -> Text {
   proved require triage.mirrors(runs, test, past)
   claim triage.is_erratic_on(runs, test, result)
 
-  history.erratic_revision(past) else panic("an erratic test has such a revision")
+  history.erratic_revision(past, none) else panic("an erratic test has such a revision")
 }
 
 pub fn reason(verdict: Verdict, runs: [Run]) -> Text {
