@@ -1,6 +1,6 @@
 // Where the user is, and how they move. This module knows nothing about the screen.
 import ./archive { Archive }
-import ./history { Fate, Kind }
+import ./history { Fate, Kind, Streak }
 import ./lineage { Lineage }
 import ./output { Line }
 import ./pattern
@@ -21,7 +21,7 @@ data Findings {
 }
 
 // The findings are those of the last of the runs.
-spec fn Findings.are_of(self, runs: [Run]) -> Bool {
+spec fn Findings.are_of(self, runs: [Run], forget: Streak?) -> Bool {
   now = runs[runs.size - 1]
   @lineage.is_of(runs)
     and @groups.sum(group => group.cases.size)
@@ -33,15 +33,15 @@ spec fn Findings.are_of(self, runs: [Run]) -> Bool {
       every at in group.cases {
         at < now.cases.size
           and now.cases[at].outcome is :failed(_)
-          and triage.is_justified(@lineage.runs, now.cases[at].test, group.kind)
+          and triage.is_justified(@lineage.runs, now.cases[at].test, group.kind, forget)
       }
     })
     and triage.go_by_pattern(now, @groups)
-    and triage.are_the_changes(@lineage.runs, @changes)
+    and triage.are_the_changes(@lineage.runs, @changes, forget)
     and triage.go_by_mark(@changes, @groups)
     and every fate, tests in @by_fate {
       every test: TestName {
-        tests.has(test) == triage.is_earned(@lineage.runs, test, fate)
+        tests.has(test) == triage.is_earned(@lineage.runs, test, fate, forget)
       }
     }
 }
@@ -82,6 +82,7 @@ pub fn OpenTest.toggle_change(edit self) {
 // The state is copied for every key, so its large parts are shared.
 pub type App {
   pub readonly archive: Frozen<Archive>,
+  pub readonly forget: Streak?,
   pub readonly run_position: Size,
   findings: Frozen<Findings>,
   pub readonly tab: Tab = :failures,
@@ -91,25 +92,26 @@ pub type App {
   pub test: OpenTest? = none,
 }
   // Whichever run is chosen, its groups and tabs are its own, and go by its lineage.
-  claim @run_position < @archive.runs.size and @findings.are_of(@archive.runs[..@run_position + 1])
+  claim @run_position < @archive.runs.size
+    and @findings.are_of(@archive.runs[..@run_position + 1], @forget)
 
 // Starts at the newest run.
-pub fn App.new(take archive: Archive) -> App {
+pub fn App.new(take archive: Archive, forget: Streak? = none) -> App {
   require archive.runs.size > 0
-  claim result.archive.runs == (old archive).runs
+  claim result.archive.runs == (old archive).runs and result.forget == forget
   claim result.run_position == (old archive).runs.size - 1
 
-  findings = findings_of(archive.runs)
+  findings = findings_of(archive.runs, forget)
   run_position = archive.runs.size - 1
-  App { archive: Frozen.of(archive), run_position, findings }
+  App { archive: Frozen.of(archive), forget, run_position, findings }
 }
 
-fn findings_of(runs: [Run]) -> Frozen<Findings> {
+fn findings_of(runs: [Run], forget: Streak?) -> Frozen<Findings> {
   require runs.size > 0
-  claim result.are_of(runs)
+  claim result.are_of(runs, forget)
 
   judged_by = lineage.of(runs)
-  sorted = triage.of(judged_by.runs)
+  sorted = triage.of(judged_by.runs, forget)
   run = runs[runs.size - 1]
   summaries =
     sorted.groups.map(group => pattern.summary(group.cases.map(at => message_of(run, at))))
@@ -148,7 +150,7 @@ pub fn App.summary(self, group: Size) -> Str { @findings.summaries[group] }
 
 pub fn App.tests_with(self, fate: Fate) -> [TestName] {
   claim every test: TestName {
-    result.has(test) == triage.is_earned(@findings.lineage.runs, test, fate)
+    result.has(test) == triage.is_earned(@findings.lineage.runs, test, fate, @forget)
   }
 
   @findings.by_fate.get(fate) else panic("each fate has a list")
@@ -175,7 +177,7 @@ pub fn App.show_run(edit self, position: Int) {
 
   if not (0 <= position < @archive.runs.size) { return }
   @run_position = position
-  @findings = findings_of(@archive.runs[..position + 1])
+  @findings = findings_of(@archive.runs[..position + 1], @forget)
   @show_tab(@tab)
 }
 
@@ -231,9 +233,9 @@ pub fn App.open_test(edit self, test: TestName) {
 }
 
 fn App.timeline_of(self, test: TestName) -> Frozen<Timeline> {
-  claim verdict.has_true_reason(@findings.lineage.runs, test, result.verdict)
+  claim verdict.has_true_reason(@findings.lineage.runs, test, result.verdict, @forget)
 
-  Frozen.of(timeline.of(@archive.runs[..@run_position + 1], @findings.lineage, test))
+  Frozen.of(timeline.of(@archive.runs[..@run_position + 1], @findings.lineage, test, @forget))
 }
 
 pub fn App.is_at_top(self) -> Bool { @test is none and @group_row is none }

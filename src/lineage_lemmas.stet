@@ -16,9 +16,9 @@ spec fn was_broken_here(runs: [Run], test: TestName) -> Bool {
 }
 
 // A test that this revision broke isn't longstanding, whatever was run again, and whenever.
-pub proof fn break_is_never_old(runs: [Run], lineage: Lineage, test: TestName) {
+pub proof fn break_is_never_old(runs: [Run], lineage: Lineage, test: TestName, forget: Streak?) {
   require runs.size > 0 and lineage.is_of(runs) and was_broken_here(runs, test)
-  claim not triage.is_justified(lineage.runs, test, :longstanding)
+  claim not triage.is_justified(lineage.runs, test, :longstanding, forget)
 }
 
 // The runs have one revision, and one result for the test. Their messages can differ.
@@ -76,14 +76,20 @@ spec fn repeats(longer: [Run], runs: [Run], sources: [Int], test: TestName) -> B
     and every at in 0..runs.size { sources.has(at) }
 }
 
-proof fn repeats_earn_the_same(longer: [Run], runs: [Run], sources: [Int], test: TestName) {
+proof fn repeats_earn_the_same(
+  longer: [Run],
+  runs: [Run],
+  sources: [Int],
+  test: TestName,
+  forget: Streak?,
+) {
   require runs.size > 0 and longer.size > 0 and repeats(longer, runs, sources, test)
   claim every kind: Kind {
-    triage.is_justified(longer, test, kind) == triage.is_justified(runs, test, kind)
+    triage.is_justified(longer, test, kind, forget) == triage.is_justified(runs, test, kind, forget)
   }
 
   claim every fate: Fate {
-    triage.is_earned(longer, test, fate) == triage.is_earned(runs, test, fate)
+    triage.is_earned(longer, test, fate, forget) == triage.is_earned(runs, test, fate, forget)
   }
 
   prove sources[longer.size - 1] == runs.size - 1
@@ -92,7 +98,7 @@ proof fn repeats_earn_the_same(longer: [Run], runs: [Run], sources: [Int], test:
       and failed_in(longer[at], test) == failed_in(runs[source], test)
   }
 
-  prove triage.is_erratic(longer, test) == triage.is_erratic(runs, test)
+  prove triage.is_erratic(longer, test, forget) == triage.is_erratic(runs, test, forget)
   prove triage.dropped_out(longer, test) == triage.dropped_out(runs, test)
   prove triage.was_failing_elsewhere(longer, test) == triage.was_failing_elsewhere(runs, test)
   prove triage.kept_its_cases(longer, test) == triage.kept_its_cases(runs, test) by {
@@ -117,14 +123,17 @@ pub proof fn rerun_changes_nothing(
   before: Lineage,
   after: Lineage,
   test: TestName,
+  forget: Streak?,
 ) {
   require is_rerun(runs, more, last, gap, test) and before.is_of(runs) and after.is_of(more)
   claim every kind: Kind {
-    triage.is_justified(after.runs, test, kind) == triage.is_justified(before.runs, test, kind)
+    triage.is_justified(after.runs, test, kind, forget)
+      == triage.is_justified(before.runs, test, kind, forget)
   }
 
   claim every fate: Fate {
-    triage.is_earned(after.runs, test, fate) == triage.is_earned(before.runs, test, fate)
+    triage.is_earned(after.runs, test, fate, forget)
+      == triage.is_earned(before.runs, test, fate, forget)
   }
 
   prove every a: Text {
@@ -140,7 +149,7 @@ pub proof fn rerun_changes_nothing(
   // Each run of the old lineage is in the new one, so the new one just repeats some.
   prove every i, at in before.positions { sources[place_of(after, moved(gap, at))] == i }
   prove repeats(after.runs, before.runs, sources, test)
-  repeats_earn_the_same(after.runs, before.runs, sources, test)
+  repeats_earn_the_same(after.runs, before.runs, sources, test, forget)
 }
 
 // `more` is `runs` and then some, ending on the same revision. Each added run has the same result
@@ -161,21 +170,24 @@ proof fn repeats_know_the_same(
   sources: [Int],
   test: TestName,
   alike: Pattern,
+  forget: Streak?,
 ) {
   require runs.size > 0 and longer.size > 0 and repeats(longer, runs, sources, test)
   require every at, source in sources {
     longer[at].revision == runs[runs.size - 1].revision or longer[at] == runs[source]
   }
 
-  claim triage.is_unlike_known(longer, test, alike) == triage.is_unlike_known(runs, test, alike)
+  claim triage.is_unlike_known(longer, test, alike, forget)
+    == triage.is_unlike_known(runs, test, alike, forget)
 
   prove sources[longer.size - 1] == runs.size - 1
-  prove triage.is_erratic(longer, test) == triage.is_erratic(runs, test)
+  prove triage.is_erratic(longer, test, forget) == triage.is_erratic(runs, test, forget)
 
   // The runs that aren't exact copies are of the last revision, so they have no known failures.
   prove every at, source in sources {
     every position: Int {
-      triage.is_known(longer, test, at, position) == triage.is_known(runs, test, source, position)
+      triage.is_known(longer, test, at, position, forget)
+        == triage.is_known(runs, test, source, position, forget)
     }
   }
 }
@@ -188,10 +200,11 @@ pub proof fn rerun_keeps_the_mark(
   after: Lineage,
   test: TestName,
   alike: Pattern,
+  forget: Streak?,
 ) {
   require is_own_rerun(runs, more, test) and before.is_of(runs) and after.is_of(more)
-  claim triage.is_unlike_known(after.runs, test, alike)
-    == triage.is_unlike_known(before.runs, test, alike)
+  claim triage.is_unlike_known(after.runs, test, alike, forget)
+    == triage.is_unlike_known(before.runs, test, alike, forget)
 
   prove every one in runs {
     every other in runs {
@@ -206,5 +219,5 @@ pub proof fn rerun_keeps_the_mark(
   prove every i, at in before.positions { place_of(before, at) == i }
   prove every i, at in before.positions { sources[place_of(after, at)] == i }
   prove repeats(after.runs, before.runs, sources, test)
-  repeats_know_the_same(after.runs, before.runs, sources, test, alike)
+  repeats_know_the_same(after.runs, before.runs, sources, test, alike, forget)
 }

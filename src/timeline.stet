@@ -1,4 +1,5 @@
 // One test's history as its page shows it, with its verdict.
+import ./history { Streak }
 import ./lineage { Lineage }
 import ./results { Outcome, Run, TestName }
 import ./verdict { Verdict }
@@ -11,10 +12,10 @@ pub data Timeline { test: TestName, verdict: Verdict, reason: Text, entries: Lis
 
 // The last of the runs is the one that's being looked at. The entries are of all the runs, and the
 // verdict goes by just those of its lineage.
-pub fn of(runs: [Run], lineage: Lineage, test: TestName) -> Timeline {
+pub fn of(runs: [Run], lineage: Lineage, test: TestName, forget: Streak?) -> Timeline {
   require lineage.runs.size > 0
-  claim result.test == test and verdict.is_right(lineage.runs, test, result.verdict)
-  claim verdict.has_true_reason(lineage.runs, test, result.verdict)
+  claim result.test == test and verdict.is_right(lineage.runs, test, result.verdict, forget)
+  claim verdict.has_true_reason(lineage.runs, test, result.verdict, forget)
   claim result.reason == verdict.reason(result.verdict, lineage.runs)
 
   var entries = List<Entry>()
@@ -24,6 +25,6 @@ pub fn of(runs: [Run], lineage: Lineage, test: TestName) -> Timeline {
     for case in cases { entries.push(Entry { run, outcome: case.outcome }) }
   }
 
-  found = verdict.of(lineage.runs, test)
+  found = verdict.of(lineage.runs, test, forget)
   Timeline { test, verdict: found, reason: verdict.reason(found, lineage.runs), entries }
 }

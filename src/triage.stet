@@ -2,7 +2,7 @@
 // with that one.
 part triage_changes, triage_terms, triage_lemmas
 
-import ./history { Fate, Kind, RunResult }
+import ./history { Fate, Kind, RunResult, Streak }
 import ./pattern { Pattern }
 import ./results { Case, Run, TestName }
 
@@ -16,7 +16,7 @@ type Histories = Map<TestName, List<RunResult>>
 
 data Failure { case: Size, kind: Kind, pattern: Pattern }
 
-pub fn of(runs: [Run]) -> Triage {
+pub fn of(runs: [Run], forget: Streak?) -> Triage {
   require runs.size > 0
   spec now = runs[runs.size - 1]
 
@@ -32,7 +32,7 @@ pub fn of(runs: [Run]) -> Triage {
 
   // A failure is changed just when it's unlike every known one of its test, and there's at least
   // one.
-  claim are_the_changes(runs, result.changes)
+  claim are_the_changes(runs, result.changes, forget)
   claim go_by_mark(result.changes, result.groups)
 
   // A mark always points at the same test failing on another revision, with another message.
@@ -50,7 +50,7 @@ pub fn of(runs: [Run]) -> Triage {
   // Each failure is of the one kind that the reports bear out.
   claim every group in result.groups {
     every at in group.cases {
-      at < now.cases.size and is_justified(runs, now.cases[at].test, group.kind)
+      at < now.cases.size and is_justified(runs, now.cases[at].test, group.kind, forget)
     }
   }
 
@@ -62,7 +62,7 @@ pub fn of(runs: [Run]) -> Triage {
   }
 
   // A test is listed under a fate just when it has earned it.
-  claim every test: TestName { is_fate(runs, test, result.fates.get(test)) }
+  claim every test: TestName { is_fate(runs, test, result.fates.get(test), forget) }
 
   // A test that's skipped or missing never counts as fixed, and nor does one that needed a retry.
   claim every test, fate in result.fates {
@@ -88,9 +88,9 @@ pub fn of(runs: [Run]) -> Triage {
   }
 
   histories = histories_of(runs, tests_that_failed(runs))
-  failures = classify(runs, histories)
-  changes = changes_of(runs, histories, failures)
-  Triage { groups: group(failures, changes), changes, fates: fates_of(runs, histories) }
+  failures = classify(runs, histories, forget)
+  changes = changes_of(runs, histories, failures, forget)
+  Triage { groups: group(failures, changes), changes, fates: fates_of(runs, histories, forget) }
 }
 
 pub fn history_of(runs: [Run], test: TestName) -> List<RunResult> {
@@ -148,12 +148,13 @@ fn histories_of(runs: [Run], tests: Set<TestName>) -> Histories {
   histories
 }
 
-fn classify(runs: [Run], histories: Histories) -> List<Failure> {
+fn classify(runs: [Run], histories: Histories, forget: Streak?) -> List<Failure> {
   proved require runs.size > 0
   proved require every test, past in histories { mirrors(runs, test, past) }
   spec now = runs[runs.size - 1]
   claim every failure in result {
-    failure.case < now.cases.size and is_justified(runs, now.cases[failure.case].test, failure.kind)
+    failure.case < now.cases.size
+      and is_justified(runs, now.cases[failure.case].test, failure.kind, forget)
   }
 
   claim every failure in result { pattern_of(now.cases[failure.case]) == failure.pattern }
@@ -175,7 +176,7 @@ fn classify(runs: [Run], histories: Histories) -> List<Failure> {
 
     alike = pattern_of(case) else continue
     past = histories.get(case.test) else panic("each test that failed has a history")
-    kind = kind_of(runs, case.test, past)
+    kind = kind_of(runs, case.test, past, forget)
     failures.push(Failure { case: at, kind, pattern: alike })
   }
 
@@ -190,11 +191,11 @@ fn pattern_of(case: Case) -> Pattern? {
   pattern.of(problem.message)
 }
 
-pub fn kind_of(runs: [Run], test: TestName, past: [RunResult]) -> Kind {
+pub fn kind_of(runs: [Run], test: TestName, past: [RunResult], forget: Streak?) -> Kind {
   proved require runs.size > 0 and mirrors(runs, test, past)
-  claim is_justified(runs, test, result)
+  claim is_justified(runs, test, result, forget)
 
-  history.kind(past, runs[runs.size - 1].revision, none)
+  history.kind(past, runs[runs.size - 1].revision, forget)
 }
 
 fn group(failures: [Failure], changes: Changes) -> List<Group> {
@@ -265,40 +266,40 @@ fn group(failures: [Failure], changes: Changes) -> List<Group> {
 
 fn Group.is_news(self) -> Bool { @kind == :new or @is_changed }
 
-fn fates_of(runs: [Run], histories: Histories) -> Map<TestName, Fate> {
+fn fates_of(runs: [Run], histories: Histories, forget: Streak?) -> Map<TestName, Fate> {
   proved require runs.size > 0
   proved require every test, past in histories { mirrors(runs, test, past) }
   proved require every test: TestName {
     if ever_failed(runs, test) { histories.has(test) }
   }
 
-  claim every test: TestName { is_fate(runs, test, result.get(test)) }
+  claim every test: TestName { is_fate(runs, test, result.get(test), forget) }
 
   var fates = Map<TestName, Fate>()
   for test, past in histories {
     invariant every each, _ in fates { histories.has(each) and not _rest.has(each) }
     invariant every each, _ in histories {
-      if not _rest.has(each) { is_fate(runs, each, fates.get(each)) }
+      if not _rest.has(each) { is_fate(runs, each, fates.get(each), forget) }
     }
 
-    if fate_of(runs, test, past) is some(fate) { fates[test] = fate }
+    if fate_of(runs, test, past, forget) is some(fate) { fates[test] = fate }
   }
 
   prove every test: TestName {
-    if not ever_failed(runs, test) { is_fate(runs, test, none) }
+    if not ever_failed(runs, test) { is_fate(runs, test, none, forget) }
   }
 
   fates
 }
 
-pub fn fate_of(runs: [Run], test: TestName, past: [RunResult]) -> Fate? {
+pub fn fate_of(runs: [Run], test: TestName, past: [RunResult], forget: Streak?) -> Fate? {
   proved require runs.size > 0 and mirrors(runs, test, past)
-  claim is_fate(runs, test, result)
+  claim is_fate(runs, test, result, forget)
 
   // `history.fate` is exact in terms of a history, and these say the same in terms of the runs.
-  proof erratic_by_history(runs, test, past)
+  proof erratic_by_history(runs, test, past, forget)
   proof dropped_out_by_history(runs, test, past)
   proof kept_cases_by_history(runs, test, past)
   last = runs.size - 1
-  history.fate(past, last, runs[last].revision, none)
+  history.fate(past, last, runs[last].revision, forget)
 }

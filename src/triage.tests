@@ -17,7 +17,7 @@ test "groups are in order of kind, and then largest first" {
     ]),
   }
 
-  expect of([before, now]).groups == [
+  expect of([before, now], none).groups == [
     Group { kind: :new, cases: [3, 4] },
     Group { kind: :new, cases: [1] },
     Group { kind: :longstanding, cases: [0] },
@@ -26,13 +26,13 @@ test "groups are in order of kind, and then largest first" {
 
 test "a run with no tests fixes nothing" {
   before = Run { name: "1", revision: "a", cases: Frozen.of([case("t", failed("no"))]) }
-  triage = of([before, Run { name: "2", revision: "b", cases: Frozen.of([]) }])
+  triage = of([before, Run { name: "2", revision: "b", cases: Frozen.of([]) }], none)
   expect triage.groups.is_empty() and triage.fates.values() == [:not_run]
 }
 
 test "groups agree with a plain model" (earlier: List<Sketch>, now: Sketch) {
   sketches = earlier + [now]
-  groups = of(runs_from(sketches)).groups
+  groups = of(runs_from(sketches), none).groups
 
   var expected = Map<(Kind, Bool, Three), List<Size>>()
   for at, (test, ending) in now.cases {
@@ -65,7 +65,7 @@ test "groups agree with a plain model" (earlier: List<Sketch>, now: Sketch) {
 }
 
 fn expect_the_models_changes(sketches: [Sketch]) {
-  changes = of(runs_from(sketches)).changes
+  changes = of(runs_from(sketches), none).changes
   for at in 0..sketches[sketches.size - 1].cases.size {
     expect changes.get(at).map(known => (Int(known.run), Int(known.case)))
       == model_change(sketches, at)
@@ -94,7 +94,7 @@ test "a failure after any three runs on three revisions gets the model's change"
 }
 
 test "fates agree with a plain model" (earlier: List<Sketch>, now: Sketch) {
-  fates = of(runs_from(earlier + [now])).fates
+  fates = of(runs_from(earlier + [now]), none).fates
   for test in Three.all {
     expect fates.get(TestName { scope: "", name: test.name }) == model_fate(earlier, now, test)
   }
@@ -103,13 +103,13 @@ test "fates agree with a plain model" (earlier: List<Sketch>, now: Sketch) {
 // All that's said of the test in the last run: its failures' kinds and marks, its fate and the
 // reason.
 fn verdicts(runs: [Run], test: TestName) -> (List<(Kind, Bool)>, Fate?, Verdict) {
-  triage = of(runs)
+  triage = of(runs, none)
   cases = runs[runs.size - 1].cases
   groups = triage.groups.filter(group => group.cases.any(at => cases[at].test == test))
   (
     groups.map(group => (group.kind, group.is_changed)),
     triage.fates.get(test),
-    verdict.of(runs, test),
+    verdict.of(runs, test, none),
   )
 }
 

@@ -13,17 +13,17 @@ data Search { from: Size, unmatched: Set<Pattern> = Set(), last: KnownFailure? =
 
 type Searches = Map<TestName, Search>
 
-fn changes_of(runs: [Run], histories: Histories, failures: [Failure]) -> Changes {
-  proved require runs.size > 0 and are_classified(runs, failures)
+fn changes_of(runs: [Run], histories: Histories, failures: [Failure], forget: Streak?) -> Changes {
+  proved require runs.size > 0 and are_classified(runs, failures, forget)
   proved require every test, past in histories { mirrors(runs, test, past) }
-  claim are_the_changes(runs, result)
+  claim are_the_changes(runs, result, forget)
 
   now = runs[runs.size - 1]
-  var searches = searches_for(runs, histories, failures)
+  var searches = searches_for(runs, histories, failures, forget)
   spec starts = searches
   search_older_revisions(runs, edit searches)
-  prove every failure in failures { is_settled(runs, searches, failure) } by {
-    search_settles(runs, starts, searches, failure)
+  prove every failure in failures { is_settled(runs, searches, failure, forget) } by {
+    search_settles(runs, starts, searches, failure, forget)
   }
 
   var changes = Changes()
@@ -31,13 +31,18 @@ fn changes_of(runs: [Run], histories: Histories, failures: [Failure]) -> Changes
     invariant every case, known in changes {
       any each in failures {
         each.case == case
-          and is_last_known(runs, now.cases[case].test, known)
-          and is_unlike_known(runs, now.cases[case].test, each.pattern)
+          and is_last_known(runs, now.cases[case].test, known, forget)
+          and is_unlike_known(runs, now.cases[case].test, each.pattern, forget)
       }
     }
 
     invariant every done in 0..at {
-      if is_unlike_known(runs, now.cases[failures[done].case].test, failures[done].pattern) {
+      if is_unlike_known(
+        runs,
+        now.cases[failures[done].case].test,
+        failures[done].pattern,
+        forget,
+      ) {
         changes.has(failures[done].case)
       }
     }
@@ -52,27 +57,32 @@ fn changes_of(runs: [Run], histories: Histories, failures: [Failure]) -> Changes
 }
 
 // The cases of one name share a search, so that no known failure is read twice.
-fn searches_for(runs: [Run], histories: Histories, failures: [Failure]) -> Searches {
-  proved require runs.size > 0 and are_classified(runs, failures)
+fn searches_for(
+  runs: [Run],
+  histories: Histories,
+  failures: [Failure],
+  forget: Streak?,
+) -> Searches {
+  proved require runs.size > 0 and are_classified(runs, failures, forget)
   proved require every test, past in histories { mirrors(runs, test, past) }
   claim every test, search in result {
-    search.last is none and known_start_at(runs, test, search.from)
+    search.last is none and known_start_at(runs, test, search.from, forget)
   }
 
-  claim every failure in failures { is_covered(runs, result, failure) }
+  claim every failure in failures { is_covered(runs, result, failure, forget) }
 
   now = runs[runs.size - 1]
   var searches = Searches()
   for at, failure in failures {
     invariant every test, search in searches {
-      search.last is none and known_start_at(runs, test, search.from)
+      search.last is none and known_start_at(runs, test, search.from, forget)
     }
 
-    invariant every done in 0..at { is_covered(runs, searches, failures[done]) }
+    invariant every done in 0..at { is_covered(runs, searches, failures[done], forget) }
 
     test = now.cases[failure.case].test
     past = histories.get(test) else panic("each test that failed has a history")
-    proof known_by_history(runs, test, past, failure.kind)
+    proof known_by_history(runs, test, past, failure.kind, forget)
     from = known_from(past, failure.kind) else continue
     searches.get_or_insert(test, Search { from }).unmatched.add(failure.pattern)
   }
@@ -101,7 +111,7 @@ fn search_older_revisions(runs: [Run], edit searches: Searches) {
     for position, case in run.cases {
       invariant have_searched(runs, old searches, searches, at, position)
 
-      // A pass on a retry has a problem too, and only an erratic test can have one.
+      // A pass on a retry has a problem too, and only an erratic test's search goes back to one.
       problem = case.outcome.problem() else continue
       if edit searches.get(case.test) is some(search) and at >= search.from {
         search.note(KnownFailure { run: at, case: position }, problem.message)

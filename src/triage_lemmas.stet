@@ -7,9 +7,9 @@ proof fn faithful_mirrors(runs: [Run], test: TestName, past: [RunResult]) {
   claim mirrors(runs, test, past)
 }
 
-proof fn erratic_by_history(runs: [Run], test: TestName, past: [RunResult]) {
+proof fn erratic_by_history(runs: [Run], test: TestName, past: [RunResult], forget: Streak?) {
   require mirrors(runs, test, past)
-  claim history.went_both_ways(past) == is_erratic(runs, test)
+  claim history.is_erratic(past, forget) == is_erratic(runs, test, forget)
 }
 
 proof fn dropped_out_by_history(runs: [Run], test: TestName, past: [RunResult]) {
@@ -24,18 +24,34 @@ proof fn kept_cases_by_history(runs: [Run], test: TestName, past: [RunResult]) {
   }
 }
 
-proof fn known_by_history(runs: [Run], test: TestName, past: [RunResult], kind: Kind) {
-  require runs.size > 0 and mirrors(runs, test, past) and is_justified(runs, test, kind)
+proof fn known_by_history(
+  runs: [Run],
+  test: TestName,
+  past: [RunResult],
+  kind: Kind,
+  forget: Streak?,
+) {
+  require runs.size > 0 and mirrors(runs, test, past) and is_justified(runs, test, kind, forget)
   claim if known_from(past, kind) returns start {
-    if start is some(from) { known_start_at(runs, test, from) } else { has_none_known(runs, test) }
+    if start is some(from) {
+      known_start_at(runs, test, from, forget)
+    } else {
+      has_none_known(runs, test, forget)
+    }
   }
 }
 
-proof fn search_settles(runs: [Run], starts: Searches, searches: Searches, failure: Failure) {
-  require runs.size > 0 and is_covered(runs, starts, failure)
-  require every test, start in starts { known_start_at(runs, test, start.from) }
+proof fn search_settles(
+  runs: [Run],
+  starts: Searches,
+  searches: Searches,
+  failure: Failure,
+  forget: Streak?,
+) {
+  require runs.size > 0 and is_covered(runs, starts, failure, forget)
+  require every test, start in starts { known_start_at(runs, test, start.from, forget) }
   require have_searched(runs, starts, searches, -1, 0)
-  claim is_settled(runs, searches, failure)
+  claim is_settled(runs, searches, failure, forget)
 }
 
 // The runs are the same, but for the order of the cases within each.
@@ -53,14 +69,14 @@ proof fn shuffle_has_the_same_result(run: Run, shuffled: Run, test: TestName) {
   claim case_count(shuffled.cases, test) == case_count(run.cases, test)
 }
 
-proof fn shuffle_earns_the_same(runs: [Run], shuffled: [Run], test: TestName) {
+proof fn shuffle_earns_the_same(runs: [Run], shuffled: [Run], test: TestName, forget: Streak?) {
   require runs.size > 0 and is_shuffle(shuffled, runs)
   claim every kind: Kind {
-    is_justified(shuffled, test, kind) == is_justified(runs, test, kind)
+    is_justified(shuffled, test, kind, forget) == is_justified(runs, test, kind, forget)
   }
 
   claim every fate: Fate {
-    is_earned(shuffled, test, fate) == is_earned(runs, test, fate)
+    is_earned(shuffled, test, fate, forget) == is_earned(runs, test, fate, forget)
   }
 
   prove every at, run in runs {
@@ -82,27 +98,40 @@ spec fn is_called(sorted: Triage, run: Run, test: TestName, kind: Kind) -> Bool 
 }
 
 // The order of the cases within a run changes no verdict.
-pub proof fn order_is_ignored(runs: [Run], shuffled: [Run], test: TestName, a: Kind, b: Kind) {
+pub proof fn order_is_ignored(
+  runs: [Run],
+  shuffled: [Run],
+  test: TestName,
+  a: Kind,
+  b: Kind,
+  forget: Streak?,
+) {
   require runs.size > 0 and is_shuffle(shuffled, runs)
 
   spec last = runs.size - 1
-  claim if of(runs) returns one and of(shuffled) returns other {
+  claim if of(runs, forget) returns one and of(shuffled, forget) returns other {
     one.fates.get(test) == other.fates.get(test)
   }
 
-  claim if of(runs) returns one and of(shuffled) returns other {
+  claim if of(runs, forget) returns one and of(shuffled, forget) returns other {
     if is_called(one, runs[last], test, a) and is_called(other, shuffled[last], test, b) { a == b }
   }
 
-  shuffle_earns_the_same(runs, shuffled, test)
+  shuffle_earns_the_same(runs, shuffled, test, forget)
 }
 
 // Nor does it change a mark.
-pub proof fn order_keeps_the_mark(runs: [Run], shuffled: [Run], test: TestName, alike: Pattern) {
+pub proof fn order_keeps_the_mark(
+  runs: [Run],
+  shuffled: [Run],
+  test: TestName,
+  alike: Pattern,
+  forget: Streak?,
+) {
   require runs.size > 0 and is_shuffle(shuffled, runs)
-  claim is_unlike_known(shuffled, test, alike) == is_unlike_known(runs, test, alike)
+  claim is_unlike_known(shuffled, test, alike, forget) == is_unlike_known(runs, test, alike, forget)
 
-  shuffle_earns_the_same(runs, shuffled, test)
+  shuffle_earns_the_same(runs, shuffled, test, forget)
   prove every at, run in runs {
     passed_in(shuffled[at], test) == passed_in(run, test)
       and failed_in(shuffled[at], test) == failed_in(run, test)

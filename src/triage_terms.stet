@@ -46,7 +46,7 @@ spec fn nothing_ran_again(runs: [Run]) -> Bool {
 }
 
 // A report marks a retry of the test, or it has a passing run and a failing run of one revision.
-pub spec fn is_erratic(runs: [Run], test: TestName) -> Bool {
+pub spec fn has_flaked(runs: [Run], test: TestName) -> Bool {
   (any run in runs { retried_in(run, test) }) or any good in runs {
     any bad in runs {
       good.revision == bad.revision and passed_in(good, test) and failed_in(bad, test)
@@ -54,11 +54,58 @@ pub spec fn is_erratic(runs: [Run], test: TestName) -> Bool {
   }
 }
 
-// As `is_erratic`, by the runs of one revision.
-pub spec fn is_erratic_on(runs: [Run], test: TestName, revision: Str) -> Bool {
+// As `has_flaked`, by the runs of one revision.
+pub spec fn flaked_on(runs: [Run], test: TestName, revision: Str) -> Bool {
   (any run in runs { run.revision == revision and retried_in(run, test) })
     or ((any good in runs { good.revision == revision and passed_in(good, test) })
       and any bad in runs { bad.revision == revision and failed_in(bad, test) })
+}
+
+// In the runs `from..to`, the test passed on each of these revisions, and never failed or needed a
+// retry.
+pub spec fn is_green(
+  runs: [Run],
+  test: TestName,
+  from: Int,
+  to: Int,
+  revisions: Set<Text>,
+) -> Bool {
+  0 <= from <= to <= runs.size
+    and (every at in from..to {
+      not failed_in(runs[at], test) and not retried_in(runs[at], test)
+    })
+    and every revision in revisions {
+      any at in from..to { runs[at].revision == revision and passed_in(runs[at], test) }
+    }
+}
+
+// From the run `from` on, this revision only skips the test, if it has it at all.
+pub spec fn is_over_by(runs: [Run], test: TestName, revision: Str, from: Int) -> Bool {
+  every at, run in runs {
+    if at >= from and run.revision == revision {
+      not passed_in(run, test) and not failed_in(run, test) and not retried_in(run, test)
+    }
+  }
+}
+
+// After this revision, the test passed at least `forget` others in a row.
+pub spec fn is_forgotten(runs: [Run], test: TestName, revision: Str, forget: Streak?) -> Bool {
+  forget is some(streak) and any from in 0..=runs.size {
+    is_over_by(runs, test, revision, from) and any to in from..=runs.size {
+      any revisions: Set<Text> {
+        revisions.size >= streak and is_green(runs, test, from, to, revisions)
+      }
+    }
+  }
+}
+
+pub spec fn is_erratic_on(runs: [Run], test: TestName, revision: Str, forget: Streak?) -> Bool {
+  flaked_on(runs, test, revision) and not is_forgotten(runs, test, revision, forget)
+}
+
+// The test has a flake that isn't forgotten.
+pub spec fn is_erratic(runs: [Run], test: TestName, forget: Streak?) -> Bool {
+  any run in runs { is_erratic_on(runs, test, run.revision, forget) }
 }
 
 // The test failed in the run `at`, and hasn't passed since.
@@ -76,11 +123,11 @@ spec fn was_already_broken(runs: [Run], test: TestName) -> Bool {
 }
 
 // A failure of the test in the last run is of this kind. Exactly one kind is justified.
-pub spec fn is_justified(runs: [Run], test: TestName, kind: Kind) -> Bool {
+pub spec fn is_justified(runs: [Run], test: TestName, kind: Kind, forget: Streak?) -> Bool {
   match kind {
-    :new => not is_erratic(runs, test) and not was_already_broken(runs, test)
-    :longstanding => not is_erratic(runs, test) and was_already_broken(runs, test)
-    :erratic => is_erratic(runs, test)
+    :new => not is_erratic(runs, test, forget) and not was_already_broken(runs, test)
+    :longstanding => not is_erratic(runs, test, forget) and was_already_broken(runs, test)
+    :erratic => is_erratic(runs, test, forget)
   }
 }
 
@@ -94,12 +141,12 @@ spec fn was_just_broken(runs: [Run], test: TestName) -> Bool {
 }
 
 // The case at `position` in the run `at` is a known failure of a test that fails in the last run.
-pub spec fn is_known(runs: [Run], test: TestName, at: Int, position: Int) -> Bool {
+pub spec fn is_known(runs: [Run], test: TestName, at: Int, position: Int, forget: Streak?) -> Bool {
   0 <= at < runs.size
     and 0 <= position < runs[at].cases.size
     and runs[at].revision != runs[runs.size - 1].revision
     and runs[at].cases[position].test == test
-    and if is_erratic(runs, test) {
+    and if is_erratic(runs, test, forget) {
       runs[at].cases[position].outcome is :failed(_) | :passed_on_retry(_)
     } else {
       runs[at].cases[position].outcome is :failed(_) and is_broken_since(runs, test, at)
@@ -115,22 +162,27 @@ pub spec fn is_like(case: Case, alike: Pattern) -> Bool {
 }
 
 // The test has a known failure, and none of this pattern.
-pub spec fn is_unlike_known(runs: [Run], test: TestName, alike: Pattern) -> Bool {
+pub spec fn is_unlike_known(runs: [Run], test: TestName, alike: Pattern, forget: Streak?) -> Bool {
   (any at, run in runs {
-    any position in 0..run.cases.size { is_known(runs, test, at, position) }
+    any position in 0..run.cases.size { is_known(runs, test, at, position, forget) }
   })
     and every at, run in runs {
       every position, case in run.cases {
-        if is_known(runs, test, at, position) { not is_like(case, alike) }
+        if is_known(runs, test, at, position, forget) { not is_like(case, alike) }
       }
     }
 }
 
 // No later run has a known failure of the test, and this run has none before this one.
-pub spec fn is_last_known(runs: [Run], test: TestName, known: KnownFailure) -> Bool {
-  is_known(runs, test, known.run, known.case) and every at, run in runs {
+pub spec fn is_last_known(
+  runs: [Run],
+  test: TestName,
+  known: KnownFailure,
+  forget: Streak?,
+) -> Bool {
+  is_known(runs, test, known.run, known.case, forget) and every at, run in runs {
     every position in 0..run.cases.size {
-      if is_known(runs, test, at, position) {
+      if is_known(runs, test, at, position, forget) {
         at < known.run or (at == known.run and position >= known.case)
       }
     }
@@ -139,16 +191,16 @@ pub spec fn is_last_known(runs: [Run], test: TestName, known: KnownFailure) -> B
 
 // Just the last run's failures that are unlike their test's known ones are marked, each with the
 // last of those.
-pub spec fn are_the_changes(runs: [Run], changes: Changes) -> Bool {
+pub spec fn are_the_changes(runs: [Run], changes: Changes, forget: Streak?) -> Bool {
   now = runs[runs.size - 1]
   (every at, known in changes {
     at < now.cases.size
       and now.cases[at].outcome is :failed(_)
-      and is_last_known(runs, now.cases[at].test, known)
+      and is_last_known(runs, now.cases[at].test, known, forget)
   })
     and every at, case in now.cases {
       if case.outcome is :failed(problem) {
-        changes.has(at) == is_unlike_known(runs, case.test, pattern.of(problem.message))
+        changes.has(at) == is_unlike_known(runs, case.test, pattern.of(problem.message), forget)
       }
     }
 }
@@ -186,9 +238,9 @@ pub spec fn was_failing_elsewhere(runs: [Run], test: TestName) -> Bool {
 }
 
 // The test would be fixed, if it had kept its cases.
-spec fn passes_again(runs: [Run], test: TestName) -> Bool {
+spec fn passes_again(runs: [Run], test: TestName, forget: Streak?) -> Bool {
   passed_in(runs[runs.size - 1], test)
-    and not is_erratic(runs, test)
+    and not is_erratic(runs, test, forget)
     and was_failing_elsewhere(runs, test)
 }
 
@@ -199,20 +251,20 @@ pub spec fn dropped_out(runs: [Run], test: TestName) -> Bool {
 }
 
 // The reports bear out this fate. At most one is earned.
-pub spec fn is_earned(runs: [Run], test: TestName, fate: Fate) -> Bool {
+pub spec fn is_earned(runs: [Run], test: TestName, fate: Fate, forget: Streak?) -> Bool {
   match fate {
-    :fixed => passes_again(runs, test) and kept_its_cases(runs, test)
-    :not_run =>
-      dropped_out(runs, test) or (passes_again(runs, test) and not kept_its_cases(runs, test))
-    :erratic_pass => passed_in(runs[runs.size - 1], test) and is_erratic(runs, test)
+    :fixed => passes_again(runs, test, forget) and kept_its_cases(runs, test)
+    :not_run => dropped_out(runs, test)
+      or (passes_again(runs, test, forget) and not kept_its_cases(runs, test))
+    :erratic_pass => passed_in(runs[runs.size - 1], test) and is_erratic(runs, test, forget)
   }
 }
 
 // This is the test's fate, or it's none and the test has earned none.
-pub spec fn is_fate(runs: [Run], test: TestName, fate: Fate?) -> Bool {
-  (fate == :fixed) == is_earned(runs, test, :fixed)
-    and (fate == :not_run) == is_earned(runs, test, :not_run)
-    and (fate == :erratic_pass) == is_earned(runs, test, :erratic_pass)
+pub spec fn is_fate(runs: [Run], test: TestName, fate: Fate?, forget: Streak?) -> Bool {
+  (fate == :fixed) == is_earned(runs, test, :fixed, forget)
+    and (fate == :not_run) == is_earned(runs, test, :not_run, forget)
+    and (fate == :erratic_pass) == is_earned(runs, test, :erratic_pass, forget)
 }
 
 spec fn ever_failed(runs: [Run], test: TestName) -> Bool {
@@ -304,17 +356,17 @@ spec fn is_known_from(runs: [Run], test: TestName, from: Int, at: Int, position:
     and runs[at].cases[position].outcome is :failed(_) | :passed_on_retry(_)
 }
 
-spec fn known_start_at(runs: [Run], test: TestName, from: Int) -> Bool {
+spec fn known_start_at(runs: [Run], test: TestName, from: Int, forget: Streak?) -> Bool {
   every at, run in runs {
     every position in 0..run.cases.size {
-      is_known(runs, test, at, position) == is_known_from(runs, test, from, at, position)
+      is_known(runs, test, at, position, forget) == is_known_from(runs, test, from, at, position)
     }
   }
 }
 
-spec fn has_none_known(runs: [Run], test: TestName) -> Bool {
+spec fn has_none_known(runs: [Run], test: TestName, forget: Streak?) -> Bool {
   every at, run in runs {
-    every position in 0..run.cases.size { not is_known(runs, test, at, position) }
+    every position in 0..run.cases.size { not is_known(runs, test, at, position, forget) }
   }
 }
 
@@ -366,11 +418,11 @@ spec fn have_searched(
 }
 
 // These are the last run's failures, each with its kind and its pattern.
-spec fn are_classified(runs: [Run], failures: [Failure]) -> Bool {
+spec fn are_classified(runs: [Run], failures: [Failure], forget: Streak?) -> Bool {
   now = runs[runs.size - 1]
   (every failure in failures {
     failure.case < now.cases.size
-      and is_justified(runs, now.cases[failure.case].test, failure.kind)
+      and is_justified(runs, now.cases[failure.case].test, failure.kind, forget)
       and now.cases[failure.case].outcome is :failed(problem)
       and pattern.of(problem.message) == failure.pattern
   })
@@ -382,24 +434,24 @@ spec fn are_classified(runs: [Run], failures: [Failure]) -> Bool {
 }
 
 // The failure's pattern is being searched for, unless its test has no known failure.
-spec fn is_covered(runs: [Run], searches: Searches, failure: Failure) -> Bool {
+spec fn is_covered(runs: [Run], searches: Searches, failure: Failure, forget: Streak?) -> Bool {
   cases = runs[runs.size - 1].cases
   failure.case < cases.size
-    and (has_none_known(runs, cases[failure.case].test)
+    and (has_none_known(runs, cases[failure.case].test, forget)
       or (searches.get(cases[failure.case].test) is some(search)
         and search.unmatched.has(failure.pattern)))
 }
 
 // The searches say whether the failure is changed, and from what.
-spec fn is_settled(runs: [Run], searches: Searches, failure: Failure) -> Bool {
+spec fn is_settled(runs: [Run], searches: Searches, failure: Failure, forget: Streak?) -> Bool {
   cases = runs[runs.size - 1].cases
   failure.case < cases.size
     and if searches.get(cases[failure.case].test) is some(search)
         and search.last is some(known)
         and search.unmatched.has(failure.pattern) {
-          is_unlike_known(runs, cases[failure.case].test, failure.pattern)
-            and is_last_known(runs, cases[failure.case].test, known)
+          is_unlike_known(runs, cases[failure.case].test, failure.pattern, forget)
+            and is_last_known(runs, cases[failure.case].test, known, forget)
         } else {
-          not is_unlike_known(runs, cases[failure.case].test, failure.pattern)
+          not is_unlike_known(runs, cases[failure.case].test, failure.pattern, forget)
         }
 }

@@ -1,5 +1,5 @@
 // What a test's page says of it. The runs are the lineage of the one that's being looked at.
-import ./history { Fate, Kind, RunResult }
+import ./history { Fate, Kind, RunResult, Streak }
 import ./results { Run, TestName }
 import ./triage { failed_in, is_broken_since, passed_in, retried_in }
 
@@ -31,14 +31,19 @@ pub table fate(verdict: Verdict) -> Fate? {
 }
 
 // The verdict is the one that triage's claims give the test.
-pub spec fn is_right(runs: [Run], test: TestName, verdict: Verdict) -> Bool {
-  triage.is_fate(runs, test, fate(verdict))
+pub spec fn is_right(runs: [Run], test: TestName, verdict: Verdict, forget: Streak?) -> Bool {
+  triage.is_fate(runs, test, fate(verdict), forget)
     and (kind(verdict) is not none) == failed_in(runs[runs.size - 1], test)
-    and if kind(verdict) is some(found) { triage.is_justified(runs, test, found) }
+    and if kind(verdict) is some(found) { triage.is_justified(runs, test, found, forget) }
 }
 
 // What `reason` says of the verdict is true of the runs.
-pub spec fn has_true_reason(runs: [Run], test: TestName, verdict: Verdict) -> Bool {
+pub spec fn has_true_reason(
+  runs: [Run],
+  test: TestName,
+  verdict: Verdict,
+  forget: Streak?,
+) -> Bool {
   now = runs[runs.size - 1]
   match verdict {
     :new(some(at)) => at < runs.size
@@ -49,7 +54,8 @@ pub spec fn has_true_reason(runs: [Run], test: TestName, verdict: Verdict) -> Bo
     }
     :longstanding(at) => is_broken_since(runs, test, at)
       and every earlier in 0..at { not is_broken_since(runs, test, earlier) }
-    :erratic(revision) | :erratic_pass(revision) => triage.is_erratic_on(runs, test, revision)
+    :erratic(revision) | :erratic_pass(revision) =>
+      triage.is_erratic_on(runs, test, revision, forget)
     :dropped_out => not passed_in(now, test) and not failed_in(now, test)
     :lost_a_case(at) => at < runs.size
       and failed_in(runs[at], test)
@@ -60,56 +66,56 @@ pub spec fn has_true_reason(runs: [Run], test: TestName, verdict: Verdict) -> Bo
   }
 }
 
-pub fn of(runs: [Run], test: TestName) -> Verdict {
+pub fn of(runs: [Run], test: TestName, forget: Streak?) -> Verdict {
   require runs.size > 0
-  claim is_right(runs, test, result)
-  claim has_true_reason(runs, test, result)
+  claim is_right(runs, test, result, forget)
+  claim has_true_reason(runs, test, result, forget)
 
   past = triage.history_of(runs, test)
   if past.any(each => each.run == runs.size - 1 and each.status == :failed) {
-    of_failure(runs, test, past)
+    of_failure(runs, test, past, forget)
   } else {
-    of_other(runs, test, past)
+    of_other(runs, test, past, forget)
   }
 }
 
-fn of_failure(runs: [Run], test: TestName, past: [RunResult]) -> Verdict {
+fn of_failure(runs: [Run], test: TestName, past: [RunResult], forget: Streak?) -> Verdict {
   proved require runs.size > 0 and triage.mirrors(runs, test, past)
-  claim kind(result) is some(found) and triage.is_justified(runs, test, found)
-  claim has_true_reason(runs, test, result)
+  claim kind(result) is some(found) and triage.is_justified(runs, test, found, forget)
+  claim has_true_reason(runs, test, result, forget)
 
-  match triage.kind_of(runs, test, past) {
+  match triage.kind_of(runs, test, past, forget) {
     :new => :new(past.last_where(each => each.has_pass())?.run)
     :longstanding => {
       first = history.failing_since(past) else panic("it has failed since it last passed")
       :longstanding(first.run)
     }
-    :erratic => :erratic(erratic_revision(runs, test, past))
+    :erratic => :erratic(erratic_revision(runs, test, past, forget))
   }
 }
 
-fn of_other(runs: [Run], test: TestName, past: [RunResult]) -> Verdict {
+fn of_other(runs: [Run], test: TestName, past: [RunResult], forget: Streak?) -> Verdict {
   proved require runs.size > 0 and triage.mirrors(runs, test, past)
   proved require not failed_in(runs[runs.size - 1], test)
-  claim kind(result) is none and triage.is_fate(runs, test, fate(result))
-  claim has_true_reason(runs, test, result)
+  claim kind(result) is none and triage.is_fate(runs, test, fate(result), forget)
+  claim has_true_reason(runs, test, result, forget)
 
-  match (triage.fate_of(runs, test, past) else return :unremarkable) {
+  match (triage.fate_of(runs, test, past, forget) else return :unremarkable) {
     :fixed => :fixed
     :not_run if past[past.size - 1].status == :passed => {
       failure = past.last_where(each => each.status == :failed) else panic("it was failing")
       :lost_a_case(failure.run)
     }
     :not_run => :dropped_out
-    :erratic_pass => :erratic_pass(erratic_revision(runs, test, past))
+    :erratic_pass => :erratic_pass(erratic_revision(runs, test, past, forget))
   }
 }
 
-fn erratic_revision(runs: [Run], test: TestName, past: [RunResult]) -> Text {
+fn erratic_revision(runs: [Run], test: TestName, past: [RunResult], forget: Streak?) -> Text {
   proved require triage.mirrors(runs, test, past)
-  claim triage.is_erratic_on(runs, test, result)
+  claim triage.is_erratic_on(runs, test, result, forget)
 
-  history.erratic_revision(past, none) else panic("an erratic test has such a revision")
+  history.erratic_revision(past, forget) else panic("an erratic test has such a revision")
 }
 
 pub fn reason(verdict: Verdict, runs: [Run]) -> Text {

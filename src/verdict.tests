@@ -3,7 +3,7 @@ import ./model { Ending, Sketch, Three, model_reason, runs_from }
 
 fn expect_the_models_reason(sketches: [Sketch], test: Three) {
   runs = lineage.of(runs_from(sketches)).runs
-  verdict = of(runs, TestName { scope: "", name: test.name })
+  verdict = of(runs, TestName { scope: "", name: test.name }, none)
   expect reason(verdict, runs) == model_reason(sketches, test)
 }
 
