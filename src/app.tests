@@ -1,5 +1,8 @@
 // What's said of a test, whatever order the revisions were run in.
-import ./model { Ending, Sketch, Three, model_fate, model_kind, model_lineage, runs_from }
+import ./model {
+  Ending, Revision, Sketch, Three, early_revisions, model_change_reason, model_fate, model_kind,
+  model_lineage, model_reason, runs_from,
+}
 
 // Few of these fail, or a generated test would nearly always be erratic.
 table Quiet    | endings: List<Ending> {
@@ -15,14 +18,14 @@ type QuietRuns = List<(Three, Quiet)> where 1 <= it.size <= 7
 
 fn sketches_of(runs: [(Three, Quiet)]) -> List<Sketch> {
   runs.map(((revision, quiet)) => Sketch {
-    revision,
+    revision: early_revisions[Int(revision)],
     cases: quiet.endings.map(ending => (Three.one, ending)),
   })
 }
 
 // Returns the kind and the tab of the runs' one test, when the run at `position` is chosen.
-fn listing(sketches: [Sketch], position: Int) -> (Kind?, Fate?) {
-  var app = App.new(Archive { runs: runs_from(sketches), order: :by_name })
+fn listing(sketches: [Sketch], position: Int, forget: Streak? = none) -> (Kind?, Fate?) {
+  var app = App.new(Archive { runs: runs_from(sketches), order: :by_name }, forget)
   app.show_run(position)
   (app.groups().first()?.kind, Fate.all.first_where(fate => not app.tests_with(fate).is_empty()))
 }
@@ -36,26 +39,29 @@ test "each run's kinds and tabs agree with a plain model" (runs: QuietRuns) {
   }
 }
 
-fn first_run(sketches: [Sketch], revision: Three) -> Int {
+fn first_run(sketches: [Sketch], revision: Revision) -> Int {
   sketches.find_where(run => run.revision == revision) else panic("it has been run")
 }
 
-test "running an older revision again, with the same results, changes nothing on a newer one" (
-  runs: QuietRuns,
-) {
-  sketches = sketches_of(runs)
+fn expect_reruns_to_change_nothing(sketches: [Sketch], forget: Streak?) {
   for now in 1..sketches.size {
     for gap in 1..=now {
-      for revision in Three.all {
+      for revision in Revision.all {
         last_run = sketches[..gap].last_where(run => run.revision == revision) else continue
         if first_run(sketches, revision) >= first_run(sketches, sketches[now].revision) { continue }
 
         var with_rerun = copy sketches
         with_rerun.insert(gap, last_run)
-        expect listing(with_rerun, now + 1) == listing(sketches, now)
+        expect listing(with_rerun, now + 1, forget) == listing(sketches, now, forget)
       }
     }
   }
+}
+
+test "running an older revision again, with the same results, changes nothing on a newer one" (
+  runs: QuietRuns,
+) {
+  expect_reruns_to_change_nothing(sketches_of(runs), none)
 }
 
 test "a break isn't longstanding when its revision is run again, whatever ran in between" (
@@ -65,4 +71,77 @@ test "a break isn't longstanding when its revision is run again, whatever ran in
   bad = sketches_of([(:two, :fails_alone)])
   sketches = good + bad + sketches_of(between) + bad
   expect listing(sketches, sketches.size - 1).0 is some(:new | :erratic)
+}
+
+// Checks the kind, the tab, the reason and the Changed line of the last run's one test.
+fn expect_the_models_verdict(sketches: [Sketch], forget: Streak?) {
+  now = sketches[sketches.size - 1]
+  judged = model_lineage(sketches).map(at => sketches[at])
+  kind: Kind? = if now.fails_test(:one) { model_kind(judged, :one, forget) } else { none }
+  fate = model_fate(judged[..judged.size - 1], now, :one, forget)
+  expect listing(sketches, sketches.size - 1, forget) == (kind, fate)
+
+  app = App.new(Archive { runs: runs_from(sketches), order: :by_name }, forget)
+  expect app.timeline_of(TestName { scope: "", name: "one" }).reason
+    == model_reason(sketches, :one, forget)
+  if kind is not none {
+    expect app.change_of(0)?.reason == model_change_reason(sketches, 0, forget)
+  }
+}
+
+fn sketch_of(revision: Revision, endings: [Ending]) -> Sketch {
+  Sketch { revision, cases: endings.map(ending => (Three.one, ending)) }
+}
+
+test "whatever five revisions follow a flake, forgetting agrees with the model" {
+  (one, two) = (Ending.fail_with(:one, 0), Ending.fail_with(:two, 0))
+
+  // Each has the test's ending in each run of one revision.
+  choices: List<List<Ending>> = [[:pass], [:pass, :pass], [:skip], [one], [two], [two, :pass]]
+  var histories: List<List<Sketch>> = [[sketch_of(:one, [:retry])]]
+  for revision in Revision.all[1..=5] {
+    histories = histories.flat_map(
+      past => choices.map(endings => past + endings.map(ending => sketch_of(revision, [ending])))
+    )
+    for sketches in histories {
+      for forget in 2..=3 { expect_the_models_verdict(sketches, forget) }
+    }
+  }
+}
+
+// A run is of the next revision, unless it names another. Half of them just pass.
+data Step { again: Revision?, ending: Ending?, is_green: Bool }
+
+type Steps = List<Step> where it.size <= 10
+
+fn after_a_flake(steps: [Step]) -> List<Sketch> {
+  var sketches: List<Sketch> = [sketch_of(:one, [:retry])], next = 1
+  for step in steps {
+    revision = step.again else Revision.all[next % Revision.all.size]
+    if step.again is none { next += 1 }
+    endings: List<Ending> = if step.is_green {
+      [:pass]
+    } else if step.ending is some(ending) {
+      [ending]
+    } else {
+      []
+    }
+
+    sketches.push(sketch_of(revision, endings))
+  }
+
+  sketches
+}
+
+test "forgetting agrees with the model, whatever order the revisions are run in" (steps: Steps) {
+  sketches = after_a_flake(steps)
+  for end in 1..=sketches.size {
+    for forget in 2..=4 { expect_the_models_verdict(sketches[..end], forget) }
+  }
+}
+
+test "running an older revision again doesn't help to forget a flake" (steps: Steps) {
+  for forget in 2..=3 {
+    expect_reruns_to_change_nothing(after_a_flake(steps), forget)
+  }
 }

@@ -1,6 +1,9 @@
 import random
 import ./helpers { case, failed }
-import ./model { Ending, Sketch, Three, model_change, model_fate, model_kind, runs_from }
+import ./model {
+  EarlySketch, Ending, Sketch, Three, early_revisions, model_change, model_fate, model_kind,
+  runs_from,
+}
 import ./verdict { Verdict }
 
 test "groups are in order of kind, and then largest first" {
@@ -30,7 +33,7 @@ test "a run with no tests fixes nothing" {
   expect triage.groups.is_empty() and triage.fates.values() == [:not_run]
 }
 
-test "groups agree with a plain model" (earlier: List<Sketch>, now: Sketch) {
+test "groups agree with a plain model" (earlier: List<EarlySketch>, now: EarlySketch) {
   sketches = earlier + [now]
   groups = of(runs_from(sketches), none).groups
 
@@ -72,7 +75,7 @@ fn expect_the_models_changes(sketches: [Sketch]) {
   }
 }
 
-test "changes agree with a plain model" (earlier: List<Sketch>, now: Sketch) {
+test "changes agree with a plain model" (earlier: List<EarlySketch>, now: EarlySketch) {
   expect_the_models_changes(earlier + [now])
 }
 
@@ -80,7 +83,7 @@ test "changes agree with a plain model" (earlier: List<Sketch>, now: Sketch) {
 test "a failure after any three runs on three revisions gets the model's change" {
   (one, two) = (Ending.fail_with(:one, 1), Ending.fail_with(:two, 1))
   results: List<List<Ending>> = [[:pass], [:skip], [:retry], [one], [two], [:pass, two, two]]
-  choices = Three.all.flat_map(revision => results.map(endings => Sketch {
+  choices = early_revisions.flat_map(revision => results.map(endings => Sketch {
     revision,
     cases: endings.map(ending => (Three.one, ending)),
   }))
@@ -93,7 +96,7 @@ test "a failure after any three runs on three revisions gets the model's change"
   }
 }
 
-test "fates agree with a plain model" (earlier: List<Sketch>, now: Sketch) {
+test "fates agree with a plain model" (earlier: List<EarlySketch>, now: EarlySketch) {
   fates = of(runs_from(earlier + [now]), none).fates
   for test in Three.all {
     expect fates.get(TestName { scope: "", name: test.name }) == model_fate(earlier, now, test)
@@ -114,8 +117,8 @@ fn verdicts(runs: [Run], test: TestName) -> (List<(Kind, Bool)>, Fate?, Verdict)
 }
 
 test "the order of a run's cases changes no verdict" (
-  earlier: List<Sketch>,
-  now: Sketch,
+  earlier: List<EarlySketch>,
+  now: EarlySketch,
   seed: u64,
 ) {
   runs = runs_from(earlier + [now])

@@ -1,5 +1,5 @@
 import ./lineage
-import ./model { Ending, Sketch, Three, model_reason, runs_from }
+import ./model { EarlySketch, Ending, Revision, Sketch, Three, model_reason, runs_from }
 
 fn expect_the_models_reason(sketches: [Sketch], test: Three) {
   runs = lineage.of(runs_from(sketches)).runs
@@ -7,7 +7,7 @@ fn expect_the_models_reason(sketches: [Sketch], test: Three) {
   expect reason(verdict, runs) == model_reason(sketches, test)
 }
 
-test "reasons agree with a plain model" (earlier: List<Sketch>, now: Sketch) {
+test "reasons agree with a plain model" (earlier: List<EarlySketch>, now: EarlySketch) {
   for test in Three.all { expect_the_models_reason(earlier + [now], test) }
 }
 
@@ -15,7 +15,7 @@ test "reasons agree with a plain model" (earlier: List<Sketch>, now: Sketch) {
 test "every history of four runs on two revisions gets the model's reason" {
   fail_case = Ending.fail_with(:one, 0)
   results: List<List<Ending>> = [[], [:pass], [:skip], [:retry], [fail_case], [fail_case, :pass]]
-  choices = [Three.one, :two].flat_map(revision => results.map(endings => Sketch {
+  choices = [Revision.one, :two].flat_map(revision => results.map(endings => Sketch {
     revision,
     cases: endings.map(ending => (Three.one, ending)),
   }))

@@ -3,7 +3,7 @@ import ./archive { Archive, LeftOut }
 import ./helpers { case, failed, outcome_of, runs_of }
 import ./history { Streak }
 import ./junit
-import ./model { Sketch, Three, model_change_reason, model_reason, runs_from }
+import ./model { EarlySketch, Three, model_change_reason, model_reason, runs_from }
 import ./results { Outcome }
 
 const example_files = embed "../example/"
@@ -277,7 +277,7 @@ test "losing a case matters only to a name that would count as fixed" {
 
 const history_top = "╭"
 
-type FewRuns = List<Sketch> where 1 <= it.size <= 5 and it.all(run => run.cases.size <= 5)
+type FewRuns = List<EarlySketch> where 1 <= it.size <= 5 and it.all(run => run.cases.size <= 5)
 
 test "each row of any run opens its own test, with a reason that fits where it's listed" (
   sketches: FewRuns,
