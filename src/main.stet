@@ -1,4 +1,4 @@
-// failures FOLDER
+// failures [--forget N] FOLDER
 //
 // Browses the failures in a folder of test reports.
 import cli
@@ -8,13 +8,26 @@ import terminal
 import extra/term_ui as ui
 import ./app { App }
 import ./archive
+import ./history { Streak }
 import ./view
 
 // Browses the failures in FOLDER, which holds a JUnit XML report, or a subfolder of them, for each
 // run. Name each NAME@REVISION, or give it a property called `revision`.
-data Options { folder: cli.File }
+data Options {
+  folder: cli.File,
+  forget: Streak?,  // forget a test's flakes once it has passed N revisions in a row (2 or more)
+}
 
-Options is cli.Cli { folder as "FOLDER" }
+Options is cli.Cli { folder as "FOLDER", forget as "--forget N" }
+
+// `--forget FOLDER` takes the folder for N, and cli would only say that the folder is missing.
+fn explained(take error: cli.Error) -> cli.Error {
+  if error.reason is :too_few and Env.args().any(argument => argument.starts_with("--forget")) {
+    cli.invalid("failures", "expected a number after --forget, and a FOLDER")
+  } else {
+    error
+  }
+}
 
 // How long the program has to finish after a signal such as SIGTERM.
 const time_to_stop = 5s
@@ -33,14 +46,14 @@ fn run_on_screen(edit app: App) -> ui.Ending {
 }
 
 fn main() -> u8 {
-  options = cli.read<Options>("failures") catch e { return cli.report(e) }
+  options = cli.read<Options>("failures") catch e { return cli.report(explained(e)) }
   reports = archive.load(options.folder.path()) catch e { return io.report(1, "failures: {e}") }
   if reports.runs.is_empty() {
     for entry in reports.left_out { Log.line("failures: {entry.name}: {entry.reason}") }
     return io.report(1, "failures: that folder has no usable JUnit XML report")
   }
 
-  var app = App.new(reports)
+  var app = App.new(reports, options.forget)
   ending = run_on_screen(edit app) catch e {
     return io.report(1, "failures: can't use the terminal: {e}")
   }

@@ -173,3 +173,55 @@ test "it says so if the folder is missing" with Env = FakeEnv { arguments: ["now
   run_as_written()
   expect main() == 1 and Log.lines == [`failures: "nowhere": no such file or folder`]
 }
+
+test "--forget says how soon a flake is forgotten, and without it none is" {
+  (arguments, totals): (List<Text>, Str) = each(
+    (["--forget", "2", "reports"], "1 new 0 longstanding 0 erratic"),
+    (["reports", "--forget=2"], "1 new 0 longstanding 0 erratic"),
+    (["--forget", "3", "reports"], "0 new 0 longstanding 1 erratic"),
+    (["--forget", "1000", "reports"], "0 new 0 longstanding 1 erratic"),
+    (["reports"], "0 new 0 longstanding 1 erratic"),
+  )
+
+  with Env = FakeEnv { arguments } {
+    screen = screen_of([
+      ("1@a.xml", suite(failing)),
+      ("2@a.xml", suite(passing)),
+      ("3@b.xml", suite(passing)),
+      ("4@c.xml", suite(passing)),
+      ("5@d.xml", suite(failing)),
+    ])
+    expect screen.contains(totals)
+  }
+}
+
+test "--forget is refused without a whole number of 2 or more, before the screen is taken over" {
+  run_as_written()
+  value: List<Text> = each(["1"], ["0"], ["-3"], ["soon"], ["2.5"], [""], [])
+  option: List<Text> = ["--forget"]
+  arguments = each(option + value + ["reports"], ["reports"] + option + value, option + value)
+  with Env = FakeEnv { arguments } { expect main() == 2 }
+  expect Log.lines is [line] and line.contains("--forget")
+  expect not Terminal.has_set_mode and Stdout.out.is_empty()
+}
+
+test "it says so if no folder is given" {
+  run_as_written()
+  (arguments, message): (List<Text>, Str) = each(
+    ([], "too few arguments for FOLDER: expected 1"),
+    (["--forget", "3"], "expected a number after --forget, and a FOLDER"),
+  )
+
+  with Env = FakeEnv { arguments } { expect main() == 2 }
+  expect Log.lines == ["failures: {message} (see --help)"]
+}
+
+test "--help describes --forget" with Env = FakeEnv { arguments: ["--help"] } {
+  run_as_written()
+  _ = cli.read<Options>("failures", prints_help: false) catch e {
+    expect e.help.any(line => "{line}".contains("--forget N  forget a test's flakes"))
+    return
+  }
+
+  panic("it didn't ask for help")
+}

@@ -1,15 +1,14 @@
 // Runs the built program, PROGRAM, on a terminal of its own, with the reports in reports/.
 import exec
 import net
-import settings
 import tasks
 import extra/tui
 
 const patience = 60s
 
 // Waits for the screen to show each step's text, and then types its keys. The last has to quit.
-pub fn play(steps: [(Str, Str)]) {
-  program = settings.program("PROGRAM") else panic("PROGRAM isn't set")
+pub fn play(steps: [(Str, Str)], forget: Int? = none) {
+  program = Env.get("PROGRAM") else panic("PROGRAM isn't set")
   options = exec.Start {
     input: :terminal,
     output: :terminal,
@@ -18,7 +17,13 @@ pub fn play(steps: [(Str, Str)]) {
     input_permit: exec.any_input(),
   }
 
-  :started(child) = exec.start("{program} reports", options) else panic("it didn't start")
+  command: exec.Command = if forget is some(passes) {
+    "{program} --forget {passes} reports"
+  } else {
+    "{program} reports"
+  }
+
+  :started(child) = exec.start(command, options) else panic("it didn't start")
   terminal = Exec.stream(child, :input) else panic("it has no terminal")
   var screen = tui.Pane.new(80, 24, 0)
   for (text, keys) in steps {
