@@ -51,28 +51,36 @@ pub spec fn went_both_ways(history: [RunResult]) -> Bool {
   any entry in history { went_both_ways_on(history, entry.revision) }
 }
 
-// Among the entries `from..to`, it passed on each of these revisions, and never failed.
-spec fn is_green(history: [RunResult], from: Int, to: Int, revisions: Set<Text>) -> Bool {
-  0 <= from <= to <= history.size
-    and (every at in from..to { not is_failure(history[at]) })
-    and every revision in revisions {
-      any at in from..to { history[at].revision == revision and is_pass(history[at]) }
+// The entries or the runs `from..to`, with the revisions that a test passed there.
+pub spec data Row { from: Int, to: Int, revisions: Set<Text> }
+
+// It passed on each of the row's revisions, and never failed in it.
+pub spec fn is_green(history: [RunResult], row: Row) -> Bool {
+  0 <= row.from < row.to <= history.size
+    and (every at in row.from..row.to { not is_failure(history[at]) })
+    and every revision in row.revisions {
+      any at in row.from..row.to { history[at].revision == revision and is_pass(history[at]) }
     }
 }
 
-// It has passed enough revisions in a row since it last passed or failed on this one.
+spec fn is_in_flake(history: [RunResult], entry: RunResult) -> Bool {
+  went_both_ways_on(history, entry.revision) and (is_pass(entry) or is_failure(entry))
+}
+
+// From the entry `from` on, this revision only skips the test.
+pub spec fn is_over_by(history: [RunResult], revision: Str, from: Int) -> Bool {
+  every at, entry in history {
+    if at >= from and entry.revision == revision { not is_pass(entry) and not is_failure(entry) }
+  }
+}
+
+// After this revision, it passed at least `forget` others in a row.
 pub spec fn is_forgotten(history: [RunResult], revision: Str, forget: Streak?) -> Bool {
-  forget is some(streak) and any from in 0..=history.size {
-    (every at in from..history.size {
-      if history[at].revision == revision {
-        not is_pass(history[at]) and not is_failure(history[at])
-      }
-    })
-      and any to in from..=history.size {
-        any revisions: Set<Text> {
-          revisions.size >= streak and is_green(history, from, to, revisions)
-        }
-      }
+  opaque
+  forget is some(streak) and any row: Row {
+    row.revisions.size >= streak
+      and is_green(history, row)
+      and is_over_by(history, revision, row.from)
   }
 }
 
@@ -99,14 +107,32 @@ pub fn erratic_revision(history: [RunResult], forget: Streak?) -> Text? {
   claim if result is some(revision) { is_erratic_on(history, revision, forget) }
 
   last = try end_of_last_flake(history)
-  if forget is some(streak) and has_streak(history[last + 1..], streak) { return none }
+  if forget is some(streak) and has_streak(history, last + 1, streak) { return none }
   history[last].revision
 }
 
 // Returns the position of the last pass or failure on a revision that has both.
 fn end_of_last_flake(history: [RunResult]) -> Size? {
+  claim if result is some(last) { last < history.size and is_in_flake(history, history[last]) }
+  claim every at, entry in history {
+    if is_in_flake(history, entry) { result is some(last) and at <= last }
+  }
+
   var passed_on = Set<Text>(), failed_on = Set<Text>()
-  for entry in history {
+  for at, entry in history {
+    invariant every done in 0..at {
+      (if is_pass(history[done]) { passed_on.has(history[done].revision) })
+        and (if is_failure(history[done]) { failed_on.has(history[done].revision) })
+    }
+
+    invariant every revision in passed_on {
+      any each in history { each.revision == revision and is_pass(each) }
+    }
+
+    invariant every revision in failed_on {
+      any each in history { each.revision == revision and is_failure(each) }
+    }
+
     if entry.has_pass() { passed_on.add(entry.revision) }
     if entry.has_failure() { failed_on.add(entry.revision) }
   }
@@ -118,14 +144,53 @@ fn end_of_last_flake(history: [RunResult]) -> Size? {
 }
 
 // A revision counts once, so that running it again can't change the verdict on a newer one.
-fn has_streak(history: [RunResult], streak: Streak) -> Bool {
+fn has_streak(history: [RunResult], start: Size, streak: Streak) -> Bool {
+  proved require start <= history.size
+  claim result == any row: Row {
+    row.from >= start and row.revisions.size >= streak and is_green(history, row)
+  }
+
   var passed_on = Set<Text>()
-  for entry in history {
+  spec var from: Int = start
+  for at in start..history.size {
+    invariant start <= from <= at and passed_on.size < streak
+    invariant from == start or is_failure(history[from - 1])
+    invariant every done in from..at {
+      not is_failure(history[done])
+        and if is_pass(history[done]) { passed_on.has(history[done].revision) }
+    }
+
+    invariant every revision in passed_on {
+      any done in from..at {
+        history[done].revision == revision and is_pass(history[done])
+      }
+    }
+
+    invariant every row: Row {
+      if start <= row.from and row.to <= at and is_green(history, row) {
+        row.revisions.size < streak
+      }
+    }
+
+    entry = history[at]
     if entry.has_failure() {
       passed_on.clear()
+      spec from = at + 1
     } else if entry.has_pass() {
       passed_on.add(entry.revision)
-      if passed_on.size >= streak { return true }
+      if passed_on.size >= streak {
+        prove is_green(history, Row { from, to: at + 1, revisions: passed_on })
+        return true
+      }
+    }
+
+    prove every row: Row {
+      if start <= row.from and row.to == at + 1 and is_green(history, row) {
+        row.revisions.size < streak
+      }
+    } by {
+      prove every revision in row.revisions { passed_on.has(revision) }
+      pigeonhole(row.revisions.keys(), revision => revision, passed_on.keys())
     }
   }
 

@@ -76,6 +76,62 @@ spec fn repeats(longer: [Run], runs: [Run], sources: [Int], test: TestName) -> B
     and every at in 0..runs.size { sources.has(at) }
 }
 
+// Where the first run that repeats the one at `at`, or a later one, is.
+spec fn first_repeat(sources: [Int], at: Int) -> Int {
+  sources.find_where(source => source >= at) else sources.size
+}
+
+proof fn repeats_forget_the_same(
+  longer: [Run],
+  runs: [Run],
+  sources: [Int],
+  test: TestName,
+  revision: Str,
+  forget: Streak?,
+) {
+  require repeats(longer, runs, sources, test)
+  claim triage.is_forgotten(longer, test, revision, forget)
+    == triage.is_forgotten(runs, test, revision, forget)
+
+  prove every row: Row {
+    if triage.is_green(longer, test, row) and triage.is_over_by(longer, test, revision, row.from) {
+      triage.is_green(runs, test, Row {
+        ..row,
+        from: sources[row.from],
+        to: sources[row.to - 1] + 1,
+      }) and triage.is_over_by(runs, test, revision, sources[row.from])
+    }
+  }
+
+  prove every row: Row {
+    if triage.is_green(runs, test, row) and triage.is_over_by(runs, test, revision, row.from) {
+      triage.is_green(longer, test, Row {
+        ..row,
+        from: first_repeat(sources, row.from),
+        to: first_repeat(sources, row.to),
+      }) and triage.is_over_by(longer, test, revision, first_repeat(sources, row.from))
+    }
+  }
+}
+
+proof fn repeats_are_as_erratic(
+  longer: [Run],
+  runs: [Run],
+  sources: [Int],
+  test: TestName,
+  forget: Streak?,
+) {
+  require repeats(longer, runs, sources, test)
+  claim triage.is_erratic(longer, test, forget) == triage.is_erratic(runs, test, forget)
+
+  prove every revision: Text {
+    triage.is_erratic_on(longer, test, revision, forget)
+      == triage.is_erratic_on(runs, test, revision, forget)
+  } by {
+    repeats_forget_the_same(longer, runs, sources, test, revision, forget)
+  }
+}
+
 proof fn repeats_earn_the_same(
   longer: [Run],
   runs: [Run],
@@ -98,7 +154,7 @@ proof fn repeats_earn_the_same(
       and failed_in(longer[at], test) == failed_in(runs[source], test)
   }
 
-  prove triage.is_erratic(longer, test, forget) == triage.is_erratic(runs, test, forget)
+  repeats_are_as_erratic(longer, runs, sources, test, forget)
   prove triage.dropped_out(longer, test) == triage.dropped_out(runs, test)
   prove triage.was_failing_elsewhere(longer, test) == triage.was_failing_elsewhere(runs, test)
   prove triage.kept_its_cases(longer, test) == triage.kept_its_cases(runs, test) by {
@@ -181,7 +237,8 @@ proof fn repeats_know_the_same(
     == triage.is_unlike_known(runs, test, alike, forget)
 
   prove sources[longer.size - 1] == runs.size - 1
-  prove triage.is_erratic(longer, test, forget) == triage.is_erratic(runs, test, forget)
+
+  repeats_are_as_erratic(longer, runs, sources, test, forget)
 
   // The runs that aren't exact copies are of the last revision, so they have no known failures.
   prove every at, source in sources {

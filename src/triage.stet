@@ -2,7 +2,7 @@
 // with that one.
 part triage_changes, triage_terms, triage_lemmas
 
-import ./history { Fate, Kind, RunResult, Streak }
+import ./history { Fate, Kind, Row, RunResult, Streak }
 import ./pattern { Pattern }
 import ./results { Case, Run, TestName }
 
@@ -85,6 +85,12 @@ pub fn of(runs: [Run], forget: Streak?) -> Triage {
   // Whatever tests share a name, a break isn't passed off as erratic when nothing was run again.
   claim if nothing_ran_again(runs) {
     every group in result.groups { group.kind != :erratic }
+  }
+
+  prove every test: TestName {
+    if retried_in(now, test) { is_erratic(runs, test, forget) }
+  } by {
+    retries_are_past(runs, test, forget)
   }
 
   histories = histories_of(runs, tests_that_failed(runs))
@@ -195,6 +201,8 @@ pub fn kind_of(runs: [Run], test: TestName, past: [RunResult], forget: Streak?) 
   proved require runs.size > 0 and mirrors(runs, test, past)
   claim is_justified(runs, test, result, forget)
 
+  proof erratic_by_history(runs, test, past, forget)
+  proof last_pass_is_clean(runs, test, past, forget)
   history.kind(past, runs[runs.size - 1].revision, forget)
 }
 

@@ -7,9 +7,96 @@ proof fn faithful_mirrors(runs: [Run], test: TestName, past: [RunResult]) {
   claim mirrors(runs, test, past)
 }
 
-proof fn erratic_by_history(runs: [Run], test: TestName, past: [RunResult], forget: Streak?) {
+// Where the first entry of the run `at` or a later one is.
+spec fn entry_from(past: [RunResult], at: Int) -> Int {
+  past.find_where(entry => entry.run >= at) else past.size
+}
+
+proof fn forgotten_by_history(
+  runs: [Run],
+  test: TestName,
+  past: [RunResult],
+  revision: Str,
+  forget: Streak?,
+) {
+  require mirrors(runs, test, past)
+  claim history.is_forgotten(past, revision, forget) == is_forgotten(runs, test, revision, forget)
+
+  prove every row: Row {
+    if history.is_green(past, row) and history.is_over_by(past, revision, row.from) {
+      is_green(runs, test, Row { ..row, from: past[row.from].run, to: past[row.to - 1].run + 1 })
+        and is_over_by(runs, test, revision, past[row.from].run)
+    }
+  }
+
+  prove every row: Row {
+    if row.revisions.size > 0
+        and is_green(runs, test, row)
+        and is_over_by(runs, test, revision, row.from) {
+      history.is_green(past, Row {
+        ..row,
+        from: entry_from(past, row.from),
+        to: entry_from(past, row.to),
+      }) and history.is_over_by(past, revision, entry_from(past, row.from))
+    }
+  }
+}
+
+pub proof fn erratic_by_history(runs: [Run], test: TestName, past: [RunResult], forget: Streak?) {
   require mirrors(runs, test, past)
   claim history.is_erratic(past, forget) == is_erratic(runs, test, forget)
+  claim every revision: Text {
+    history.is_erratic_on(past, revision, forget) == is_erratic_on(runs, test, revision, forget)
+  }
+
+  prove every revision: Text {
+    history.is_forgotten(past, revision, forget) == is_forgotten(runs, test, revision, forget)
+  } by {
+    forgotten_by_history(runs, test, past, revision, forget)
+  }
+}
+
+// A test that isn't erratic has passed cleanly since any retry, so no other verdict rests on one.
+pub proof fn retries_are_past(runs: [Run], test: TestName, forget: Streak?) {
+  claim if not is_erratic(runs, test, forget) {
+    every at, run in runs {
+      if retried_in(run, test) {
+        any later in at + 1..runs.size {
+          passed_in(runs[later], test) and not retried_in(runs[later], test)
+        }
+      }
+    }
+  }
+
+  prove every run in runs {
+    if retried_in(run, test) and not is_erratic(runs, test, forget) {
+      is_forgotten(runs, test, run.revision, forget)
+    }
+  }
+
+  prove every row: Row {
+    if row.revisions.size > 0 and is_green(runs, test, row) {
+      any at in row.from..row.to { passed_in(runs[at], test) }
+    }
+  } by {
+    prove row.revisions.has(row.revisions.keys()[0])
+  }
+}
+
+// So its last pass is a clean one, and there's no retry after it.
+pub proof fn last_pass_is_clean(runs: [Run], test: TestName, past: [RunResult], forget: Streak?) {
+  require mirrors(runs, test, past)
+  claim if not is_erratic(runs, test, forget) {
+    every at, entry in past {
+      if entry.has_retry {
+        any later in at + 1..past.size {
+          past[later].status == :passed and not past[later].has_retry
+        }
+      }
+    }
+  }
+
+  retries_are_past(runs, test, forget)
 }
 
 proof fn dropped_out_by_history(runs: [Run], test: TestName, past: [RunResult]) {
@@ -39,6 +126,9 @@ proof fn known_by_history(
       has_none_known(runs, test, forget)
     }
   }
+
+  retries_are_past(runs, test, forget)
+  last_pass_is_clean(runs, test, past, forget)
 }
 
 proof fn search_settles(
@@ -69,6 +159,24 @@ proof fn shuffle_has_the_same_result(run: Run, shuffled: Run, test: TestName) {
   claim case_count(shuffled.cases, test) == case_count(run.cases, test)
 }
 
+proof fn shuffle_is_as_erratic(runs: [Run], shuffled: [Run], test: TestName, forget: Streak?) {
+  require is_shuffle(shuffled, runs)
+  claim is_erratic(shuffled, test, forget) == is_erratic(runs, test, forget)
+
+  prove every at, run in runs {
+    passed_in(shuffled[at], test) == passed_in(run, test)
+      and failed_in(shuffled[at], test) == failed_in(run, test)
+      and retried_in(shuffled[at], test) == retried_in(run, test)
+  } by {
+    shuffle_has_the_same_result(run, shuffled[at], test)
+  }
+
+  prove every row: Row { is_green(shuffled, test, row) == is_green(runs, test, row) }
+  prove every revision: Text {
+    is_forgotten(shuffled, test, revision, forget) == is_forgotten(runs, test, revision, forget)
+  }
+}
+
 proof fn shuffle_earns_the_same(runs: [Run], shuffled: [Run], test: TestName, forget: Streak?) {
   require runs.size > 0 and is_shuffle(shuffled, runs)
   claim every kind: Kind {
@@ -79,6 +187,7 @@ proof fn shuffle_earns_the_same(runs: [Run], shuffled: [Run], test: TestName, fo
     is_earned(shuffled, test, fate, forget) == is_earned(runs, test, fate, forget)
   }
 
+  shuffle_is_as_erratic(runs, shuffled, test, forget)
   prove every at, run in runs {
     passed_in(shuffled[at], test) == passed_in(run, test)
       and failed_in(shuffled[at], test) == failed_in(run, test)

@@ -61,21 +61,14 @@ pub spec fn flaked_on(runs: [Run], test: TestName, revision: Str) -> Bool {
       and any bad in runs { bad.revision == revision and failed_in(bad, test) })
 }
 
-// In the runs `from..to`, the test passed on each of these revisions, and never failed or needed a
-// retry.
-pub spec fn is_green(
-  runs: [Run],
-  test: TestName,
-  from: Int,
-  to: Int,
-  revisions: Set<Text>,
-) -> Bool {
-  0 <= from <= to <= runs.size
-    and (every at in from..to {
+// The test passed on each of the row's revisions, and never failed or needed a retry in it.
+pub spec fn is_green(runs: [Run], test: TestName, row: Row) -> Bool {
+  0 <= row.from < row.to <= runs.size
+    and (every at in row.from..row.to {
       not failed_in(runs[at], test) and not retried_in(runs[at], test)
     })
-    and every revision in revisions {
-      any at in from..to { runs[at].revision == revision and passed_in(runs[at], test) }
+    and every revision in row.revisions {
+      any at in row.from..row.to { runs[at].revision == revision and passed_in(runs[at], test) }
     }
 }
 
@@ -90,12 +83,11 @@ pub spec fn is_over_by(runs: [Run], test: TestName, revision: Str, from: Int) ->
 
 // After this revision, the test passed at least `forget` others in a row.
 pub spec fn is_forgotten(runs: [Run], test: TestName, revision: Str, forget: Streak?) -> Bool {
-  forget is some(streak) and any from in 0..=runs.size {
-    is_over_by(runs, test, revision, from) and any to in from..=runs.size {
-      any revisions: Set<Text> {
-        revisions.size >= streak and is_green(runs, test, from, to, revisions)
-      }
-    }
+  opaque
+  forget is some(streak) and any row: Row {
+    row.revisions.size >= streak
+      and is_green(runs, test, row)
+      and is_over_by(runs, test, revision, row.from)
   }
 }
 

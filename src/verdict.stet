@@ -84,6 +84,7 @@ fn of_failure(runs: [Run], test: TestName, past: [RunResult], forget: Streak?) -
   claim kind(result) is some(found) and triage.is_justified(runs, test, found, forget)
   claim has_true_reason(runs, test, result, forget)
 
+  proof triage.last_pass_is_clean(runs, test, past, forget)
   match triage.kind_of(runs, test, past, forget) {
     :new => :new(past.last_where(each => each.has_pass())?.run)
     :longstanding => {
@@ -115,6 +116,7 @@ fn erratic_revision(runs: [Run], test: TestName, past: [RunResult], forget: Stre
   proved require triage.mirrors(runs, test, past)
   claim triage.is_erratic_on(runs, test, result, forget)
 
+  proof triage.erratic_by_history(runs, test, past, forget)
   history.erratic_revision(past, forget) else panic("an erratic test has such a revision")
 }
 
