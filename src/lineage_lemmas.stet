@@ -278,3 +278,83 @@ pub proof fn rerun_keeps_the_mark(
   prove repeats(after.runs, before.runs, sources, test)
   repeats_know_the_same(after.runs, before.runs, sources, test, alike, forget)
 }
+
+// `more` is `runs` and then some, none of which is of an older revision than the last of `runs`.
+spec fn goes_on_from(runs: [Run], more: [Run]) -> Bool {
+  0 < runs.size <= more.size
+    and (every at, run in runs { more[at] == run })
+    and every at in runs.size..more.size {
+      not is_older(more, more[at].revision, runs[runs.size - 1].revision)
+    }
+}
+
+// Whatever that revision and newer ones do later, a forgotten flake never makes a test erratic.
+pub proof fn forgotten_stays_forgotten(
+  runs: [Run],
+  more: [Run],
+  before: Lineage,
+  after: Lineage,
+  test: TestName,
+  revision: Str,
+  forget: Streak?,
+) {
+  require goes_on_from(runs, more) and before.is_of(runs) and after.is_of(more)
+  require triage.flaked_on(before.runs, test, revision)
+  require not triage.is_erratic_on(before.runs, test, revision, forget)
+  claim not triage.is_erratic_on(after.runs, test, revision, forget)
+
+  lineage_goes_on(runs, more, before, after)
+  prove every row: Row {
+    if row.revisions.size >= 2
+        and triage.is_green(before.runs, test, row)
+        and triage.is_over_by(before.runs, test, revision, row.from) {
+      triage.is_green(after.runs, test, row)
+        and triage.is_over_by(after.runs, test, revision, row.from)
+    }
+  }
+}
+
+proof fn lineage_goes_on(runs: [Run], more: [Run], before: Lineage, after: Lineage) {
+  require goes_on_from(runs, more) and before.is_of(runs) and after.is_of(more)
+  claim before.runs.size <= after.runs.size
+    and every at, run in before.runs { after.runs[at] == run }
+
+  prove every one in runs {
+    every other in runs {
+      is_older(more, one.revision, other.revision) == is_older(runs, one.revision, other.revision)
+    }
+  }
+
+  prove every at in before.positions { after.positions.has(at) }
+
+  starts_alike(runs, more, before, after, before.positions.size)
+}
+
+// The old lineage's first `count` runs are the new one's too.
+proof fn starts_alike(runs: [Run], more: [Run], before: Lineage, after: Lineage, count: Int) {
+  require goes_on_from(runs, more) and before.is_of(runs) and after.is_of(more)
+  require 0 <= count <= before.positions.size
+  require every one in runs {
+    every other in runs {
+      is_older(more, one.revision, other.revision) == is_older(runs, one.revision, other.revision)
+    }
+  }
+
+  require every at in before.positions { after.positions.has(at) }
+  decreases count
+  claim count <= after.positions.size
+    and every i in 0..count { after.positions[i] == before.positions[i] }
+
+  if count > 0 {
+    starts_alike(runs, more, before, after, count - 1)
+    spec i = count - 1
+    spec in_after = place_of(after, before.positions[i])
+    prove i <= in_after < after.positions.size and after.positions[in_after] == before.positions[i]
+    prove after.positions[i] < runs.size
+    prove before.positions.has(after.positions[i])
+    spec in_before = place_of(before, after.positions[i])
+    prove i <= in_before < before.positions.size
+      and before.positions[in_before] == after.positions[i]
+    prove after.positions[i] == before.positions[i]
+  }
+}

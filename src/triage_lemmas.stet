@@ -99,6 +99,35 @@ pub proof fn last_pass_is_clean(runs: [Run], test: TestName, past: [RunResult], 
   retries_are_past(runs, test, forget)
 }
 
+// Only a test that has flaked is erratic, and without `forget`, it's erratic for good.
+pub proof fn forgetting_is_opt_in(runs: [Run], test: TestName, forget: Streak?) {
+  claim if is_erratic(runs, test, forget) { has_flaked(runs, test) }
+  claim is_erratic(runs, test, none) == has_flaked(runs, test)
+}
+
+// A test that flaked in the run `at` is erratic until later runs have passed it `streak` times,
+// with no failure in between. This counts the runs themselves, and doesn't go by `is_green`.
+pub proof fn never_forgets_early(runs: [Run], test: TestName, at: Size, streak: Streak) {
+  require at < runs.size and flaked_on(runs, test, runs[at].revision)
+  require passed_in(runs[at], test) or failed_in(runs[at], test) or retried_in(runs[at], test)
+  claim is_erratic(runs, test, streak) or any from in at + 1..runs.size {
+    any to in from..=runs.size {
+      runs[from..to].count(run => passed_in(run, test)) >= streak
+        and every run in runs[from..to] { not failed_in(run, test) and not retried_in(run, test) }
+    }
+  }
+
+  prove is_erratic(runs, test, streak) or is_forgotten(runs, test, runs[at].revision, streak)
+  prove every row: Row {
+    if is_green(runs, test, row) {
+      runs[row.from..row.to].count(run => passed_in(run, test)) >= row.revisions.size
+    }
+  } by {
+    spec passes = runs[row.from..row.to].filter(run => passed_in(run, test))
+    pigeonhole(row.revisions.keys(), revision => revision, passes.map(run => run.revision))
+  }
+}
+
 proof fn dropped_out_by_history(runs: [Run], test: TestName, past: [RunResult]) {
   require mirrors(runs, test, past)
   claim history.is_failing(past) == any at in 0..runs.size { is_broken_since(runs, test, at) }
