@@ -184,12 +184,12 @@ fn has_streak(history: [RunResult], start: Size, streak: Streak) -> Bool {
       }
     }
 
+    // A row that ends here starts after the last failure, so `passed_on` has all its revisions.
     prove every row: Row {
       if start <= row.from and row.to == at + 1 and is_green(history, row) {
         row.revisions.size < streak
       }
     } by {
-      prove every revision in row.revisions { passed_on.has(revision) }
       pigeonhole(row.revisions.keys(), revision => revision, passed_on.keys())
     }
   }

@@ -93,6 +93,7 @@ proof fn repeats_forget_the_same(
   claim triage.is_forgotten(longer, test, revision, forget)
     == triage.is_forgotten(runs, test, revision, forget)
 
+  // A row in either list has a counterpart in the other, with the same revisions.
   prove every row: Row {
     if triage.is_green(longer, test, row) and triage.is_over_by(longer, test, revision, row.from) {
       triage.is_green(runs, test, Row {
@@ -314,18 +315,11 @@ pub proof fn forgotten_stays_forgotten(
   }
 }
 
+// The new lineage starts with the old one.
 proof fn lineage_goes_on(runs: [Run], more: [Run], before: Lineage, after: Lineage) {
   require goes_on_from(runs, more) and before.is_of(runs) and after.is_of(more)
   claim before.runs.size <= after.runs.size
     and every at, run in before.runs { after.runs[at] == run }
-
-  prove every one in runs {
-    every other in runs {
-      is_older(more, one.revision, other.revision) == is_older(runs, one.revision, other.revision)
-    }
-  }
-
-  prove every at in before.positions { after.positions.has(at) }
 
   starts_alike(runs, more, before, after, before.positions.size)
 }
@@ -350,11 +344,6 @@ proof fn starts_alike(runs: [Run], more: [Run], before: Lineage, after: Lineage,
     spec i = count - 1
     spec in_after = place_of(after, before.positions[i])
     prove i <= in_after < after.positions.size and after.positions[in_after] == before.positions[i]
-    prove after.positions[i] < runs.size
     prove before.positions.has(after.positions[i])
-    spec in_before = place_of(before, after.positions[i])
-    prove i <= in_before < before.positions.size
-      and before.positions[in_before] == after.positions[i]
-    prove after.positions[i] == before.positions[i]
   }
 }

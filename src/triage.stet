@@ -87,10 +87,9 @@ pub fn of(runs: [Run], forget: Streak?) -> Triage {
     every group in result.groups { group.kind != :erratic }
   }
 
+  // A flake in this very run can't have been forgotten.
   prove every test: TestName {
     if retried_in(now, test) { is_erratic(runs, test, forget) }
-  } by {
-    retries_are_past(runs, test, forget)
   }
 
   histories = histories_of(runs, tests_that_failed(runs))

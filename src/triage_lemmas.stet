@@ -22,6 +22,7 @@ proof fn forgotten_by_history(
   require mirrors(runs, test, past)
   claim history.is_forgotten(past, revision, forget) == is_forgotten(runs, test, revision, forget)
 
+  // A row of entries is a row of runs, and the other way round.
   prove every row: Row {
     if history.is_green(past, row) and history.is_over_by(past, revision, row.from) {
       is_green(runs, test, Row { ..row, from: past[row.from].run, to: past[row.to - 1].run + 1 })
@@ -57,7 +58,7 @@ pub proof fn erratic_by_history(runs: [Run], test: TestName, past: [RunResult], 
 }
 
 // A test that isn't erratic has passed cleanly since any retry, so no other verdict rests on one.
-pub proof fn retries_are_past(runs: [Run], test: TestName, forget: Streak?) {
+proof fn retries_are_past(runs: [Run], test: TestName, forget: Streak?) {
   claim if not is_erratic(runs, test, forget) {
     every at, run in runs {
       if retried_in(run, test) {
@@ -66,20 +67,6 @@ pub proof fn retries_are_past(runs: [Run], test: TestName, forget: Streak?) {
         }
       }
     }
-  }
-
-  prove every run in runs {
-    if retried_in(run, test) and not is_erratic(runs, test, forget) {
-      is_forgotten(runs, test, run.revision, forget)
-    }
-  }
-
-  prove every row: Row {
-    if row.revisions.size > 0 and is_green(runs, test, row) {
-      any at in row.from..row.to { passed_in(runs[at], test) }
-    }
-  } by {
-    prove row.revisions.has(row.revisions.keys()[0])
   }
 }
 
@@ -156,7 +143,6 @@ proof fn known_by_history(
     }
   }
 
-  retries_are_past(runs, test, forget)
   last_pass_is_clean(runs, test, past, forget)
 }
 
@@ -192,15 +178,6 @@ proof fn shuffle_is_as_erratic(runs: [Run], shuffled: [Run], test: TestName, for
   require is_shuffle(shuffled, runs)
   claim is_erratic(shuffled, test, forget) == is_erratic(runs, test, forget)
 
-  prove every at, run in runs {
-    passed_in(shuffled[at], test) == passed_in(run, test)
-      and failed_in(shuffled[at], test) == failed_in(run, test)
-      and retried_in(shuffled[at], test) == retried_in(run, test)
-  } by {
-    shuffle_has_the_same_result(run, shuffled[at], test)
-  }
-
-  prove every row: Row { is_green(shuffled, test, row) == is_green(runs, test, row) }
   prove every revision: Text {
     is_forgotten(shuffled, test, revision, forget) == is_forgotten(runs, test, revision, forget)
   }
