@@ -39,6 +39,7 @@
 - A flake is dated by its revision, and not by the run that showed it. So one that a late rerun
   finds on an old revision may be forgotten at once.
 - A pass with fewer cases counts toward `--forget N` as any pass does.
+- An N too large for a signed 64-bit number is refused as out of range.
 - A test's history shows every run up to the chosen one, in the order that they ran. So it can have
   results of newer revisions, which the verdict and its reason don't count.
 - A group has failures of one kind, which are all changed or all unchanged. So one message can head
