@@ -84,3 +84,95 @@ gives a warning unless it says so.
    "printed alike". pytest's own diff of them is only in the message below.
 9. NOTES.md's two open questions stand. With `--forget 2`, after a: fail, a: pass, b: pass,
    c: skipped and d: pass, e: fail is new. Once c is run again and fails, a rerun of e is erratic.
+
+## 2027-01-07, second review, at 83cbae8
+The code is the same as above, so those bugs and questions stand, and aren't repeated here.
+
+### What I tried
+All of it on the built program, in a terminal.
+
+- Real output: Node 22's JUnit reports as it wrote them, and failures from `go test`, Rust and
+  Python's unittest, which I put into reports. About 25 other wordings, and 60 pairs of messages,
+  written by hand.
+- The limits that README.md and NOTES.md name, and that the first review didn't list.
+- Control codes in names and messages, names that aren't UTF-8, a report quoted in another, and a
+  folder that's deleted while it's open. Pipes, Ctrl-Z, Ctrl-C, a terminal that closes, scrolling
+  within a long line, and 20,000 random keys. None did harm, and nothing panicked.
+- A report of 570 MB, 60,000 files, and diffs of up to 100,000 lines each opened within 2 seconds.
+  300 runs of 20,000 tests took 15 seconds and 1.3 GB, with 200 changed failures whose messages have
+  4 KB. Going back to that run with `]` took 11 seconds, and `[` 0.3.
+
+### Bugs, worst first
+1. **A number that gains a digit splits a group, and marks a failure as changed, if the runner
+   points at the difference.**
+   - Input: Node's reports of `assert.strictEqual("order 99 is open", "order 99 is paid")` on
+     revision a, and of the same with 100 on b. Node's message ends in a `^` below the first letter
+     that differs, so on b it has one more space.
+   - Right: longstanding, with no mark. Only the number changed, and README.md says that a change in
+     numbers alone isn't marked.
+   - Seen: "changed longstanding", and "it failed another way". 200 tests that compare
+     `took N ms: open` with `took N ms: paid`, for N from 0 to 39601, made five groups whose rows read
+     exactly alike. unittest's `?` lines split a group too, and so does padding, as in `count    9`
+     and `count   10`.
+2. **Words inside a value are taken for the assertion, so the comparison is of the wrong things.**
+   Any test of an error message can meet this. The message below the comparison is whole.
+   - Input: what `go test` prints for
+     `t.Errorf("got %q, want %q", "expected name, got EOF", "expected name, got ';'")`.
+   - Right: `- "expected name, got ';'"` and `+ "expected name, got EOF"`, as for any other values.
+   - Seen: `- name` and `+ EOF", want "expected name, got ';'"`.
+   - Likewise, `got "assert x == 1", want "assert x == 2"` gives `- 1", want "assert x == 2"` and
+     `+ x`. And unittest's `assertEqual("expected int, got str", "expected int, got float")` gives
+     `- int` and `+ str' != 'expected int, got float'`, where NOTES.md says that it shows just its
+     message and details.
+3. **Values that differ in their leading spaces are said to be "printed alike".**
+   - Input: what `go test` prints for `t.Errorf("\ngot:  %s\nwant: %s", "\tx", "    x")`, or for
+     `t.Errorf("\n got: %s\nwant: %s", " x", "x")`.
+   - Right: the page shows the difference, or at least doesn't deny it. It's why the test failed,
+     and it's in the report.
+   - Seen: "The expected and actual output are printed alike."
+4. **Some English times and Windows temporary paths aren't taken for such.**
+   - Input: two failures whose messages differ just in one of these pairs.
+     - `January 1st` and `January 2nd`
+     - `6 Sept 2027`, as Node writes it for en-GB, and `6 Oct 2027`
+     - `1 minute, 3 seconds` and `58 seconds`
+     - `5 SECONDS` and `5 MILLISECONDS`
+     - `9:00 AM` and `1:00 PM`, each with a narrow no-break space (U+202F)
+     - `C:\Users\a\AppData\Local\Temp/ab/x` and `C:\Users\a\AppData\Local\Temp/cd/x`
+     - `C:/Temp/ab/x` and `C:/Temp/cd/x`
+   - Right: one group, and no mark. NOTES.md counts dates and durations in English, and a path
+     through Windows's `Temp`. With `Sep`, a plain space or `C:\Temp\ab\x`, there is one group.
+   - Seen: two groups, or "changed longstanding" when they're one test's on two revisions.
+5. **Lines that the runner left out of its diff are dropped with no mark.**
+   - Input: Node's report of `assert.deepStrictEqual` on the numbers 0 to 99, against the same with
+     -1 for 50. Its diff has `3,`, `...` and `49,`.
+   - Right: a mark between `3,` and `49,`, as the page has for the lines that it leaves out itself.
+   - Seen: `3,` directly above `49,`, as if both lists lacked 4 to 48.
+
+### For the owner to decide
+These follow README.md or NOTES.md, but could mislead the developer on duty. I saw each, and none
+gives a warning.
+
+1. Any other spelling of a label is another revision. A second download, `2@b (1).xml` beside
+   `2@b.xml`, makes b's new failure longstanding. A passing rerun shows as Fixed, and not as erratic,
+   if it's named `3@b.retry.xml`, or has the long hash where the failure had the short one. Should a
+   revision that begins with another get a warning?
+2. A run of just some of the tests hides the others' failures. With shards as files, `2-a@b.xml`
+   failing and `2-b@b.xml` passing, it opens on "Nothing failed in this run", and the break is under
+   Not run. A partial rerun does the same.
+3. If a runner writes each try as a case, a real fix isn't listed as Fixed. Three failed tries on b
+   and one pass on c give Fixed (0) and Not run (1), since the name has fewer cases.
+4. An unknown `result` is a pass, though an unknown `status` is a skip. A failing test is Fixed by
+   `result="Skipped"` with a capital, and by "suppressed", "interrupted" or "failed". Should `result`
+   be read as `status` is?
+5. A message that says nothing joins unrelated failures, and hides a change. With `message="failed"`
+   in lower case, the bodies don't count. With "Failed" and the output in `<system-out>`, as CTest
+   writes it, all the failures share a group, and the page shows none of that output.
+6. Maven projects often have a `revision` property that's their version. With no label in the names,
+   every run is then on revision 1.0-SNAPSHOT, and a break is erratic.
+7. Times can contradict the build numbers. If build 1's clock was a year ahead, it opens on build 1,
+   and build 3's break shows as Fixed. A build whose suites all came from a cache sorts too early.
+8. Failures in a format that isn't read go unseen. With a newest run `2@b.zip`, or NUnit's failing
+   `TestResult.xml` beside a passing JUnit report, it opens on "Nothing failed in this run". Should
+   an ignored file with a label, at least, get a warning?
+9. Values that differ only in color codes are said to be "printed alike", since the codes are
+   removed first.
