@@ -1,14 +1,7 @@
 # Notes
 
 ## Open questions
-1. For `--forget N`, should two passing runs of one revision be two builds? They count as one. If
-   each run counted, then running an older revision again could make a newer one's erratic failure
-   new, which rule 9 forbids. The chosen revision's own runs count as one too, or a flake that they
-   had forgotten would be back on the next revision, which rule 13 forbids.
-2. Should a flake stay forgotten if a revision within its row of passes, which had skipped the test,
-   is run again later and fails it? It doesn't. The count goes by the runs that the chosen run is
-   judged by, and there that failure comes before the Nth pass. For the same reason, a run of a
-   revision from before the Nth pass still sees the flake, however late it's run.
+None.
 
 ## Rules that must always hold
 1. A test is called erratic only if it both passed and failed on the same revision.
@@ -29,7 +22,10 @@
     test, and there's at least one, and never otherwise.
 11. A mark never goes just because its own revision was run again with the same results.
 12. A flake is never forgotten before the test has passed N builds in a row since.
-13. A forgotten flake never makes a test erratic again.
+13. A forgotten flake never makes a test erratic again, within one limit: the row of passes is taken
+    by revision. So if a revision in that row skipped the test, a later rerun that fails there breaks
+    the row, and the flake is back. And a run of a revision from before the Nth pass still sees the
+    flake, however late it's run.
 14. Without `--forget`, nothing is forgotten.
 
 ## Other rules
