@@ -45,8 +45,9 @@ test "the total on the screen is the reports' own" (one: Draft, other: Draft) {
 }
 
 // Runs main on just these files, and returns the screen after the keys.
-fn screen_of(files: [(Str, Text)], keys: Str = "") -> Text {
+fn screen_of(files: [(Str, Text)], keys: Str = "", rows: Size = 24) -> Text {
   run_as_written()
+  Terminal.rows = rows
   Fs.files.clear()
   for (name, contents) in files { Fs.files["reports/{name}"] = copy contents.bytes }
   Stdin.after(1s, keys)
@@ -54,7 +55,7 @@ fn screen_of(files: [(Str, Text)], keys: Str = "") -> Text {
   expect main() == 0
 
   // This is all that's drawn before the program leaves the alternate screen.
-  var screen = tui.Pane.new(80, 24, 0)
+  var screen = tui.Pane.new(80, rows, 0)
   _ = screen.push(Stdout.out.cut_bytes("\x1b[?1049l").0)
   screen.frame(0).text().lines().map(line => one_line(line)).join("\n")
 }
@@ -98,6 +99,70 @@ test "a suite from a cache doesn't make the newest run the oldest" {
   screen = screen_of(second + [("1@aaa.xml", first)], "5")
   expect screen.starts_with("2 revision bbb run 2 of 2\n1 failed of 2: 1 new")
   expect screen.contains("Run Revision Time (UTC) Failed Tests\n2 bbb 2027-01-06 10:00 1 2")
+}
+
+fn stamped(timestamp: Str, children: Str = "") -> Text {
+  "<testsuite timestamp='{timestamp}'>{children}</testsuite>"
+}
+
+// The test passes on f00d123, and fails on abc1234, whose name comes first.
+fn a_break(passed_at: Str, failed_at: Str) -> List<(Str, Text)> {
+  [("@f00d123.xml", stamped(passed_at, passing)), ("@abc1234.xml", stamped(failed_at, failing))]
+}
+
+// The warnings are between the totals and the tabs.
+fn warnings_on(screen: Str) -> List<Text> {
+  screen.cut_text("\n1 Failures (").0.lines()[2..].map(line => "{line}")
+}
+
+test "a break is new, in whichever form its time is written" {
+  (passed_at, failed_at) = each(
+    ("Tue, 05 Jan 2027 10:00:00 GMT", "Wed, 06 Jan 2027 10:00:00 GMT"),
+    ("05 Jan 2027 10:00:00 +0000", "06 Jan 2027 10:00:00 +0000"),
+    ("2027-01-05T10:00:00 UTC", "2027-01-06T10:00:00 UTC"),
+    ("Wed, 06 Jan 2027 11:00:00 +0200", "Wed, 06 Jan 2027 10:00:00 GMT"),
+  )
+
+  screen = screen_of(a_break(passed_at, failed_at))
+  expect screen.starts_with("@abc1234 revision abc1234 run 2 of 2\n1 failed of 1: 1 new")
+  expect warnings_on(screen).is_empty()
+}
+
+test "a timestamp that can't be read gets a warning on every screen" {
+  keys = each("", "2", "2\r", "3", "4", "5", "[", "[\r", "[\r\r")
+  screen = screen_of(a_break("Tue, 05 Jan 2027 10:00:00 GMT", "yesterday"), keys)
+  expect screen.contains(if keys.starts_with("[") { "abc1234 run 1 of 2" } else { "run 2 of 2" })
+  expect warnings_on(screen)
+    == ["Runs are in order of name. @abc1234: can't read its timestamp, 'yesterday'"]
+}
+
+test "a run with no time gets a warning, if another has one" {
+  timed = a_break("Tue, 05 Jan 2027 10:00:00 GMT", "Wed, 06 Jan 2027 10:00:00 GMT")
+  expect warnings_on(screen_of(timed + [("@0000aaa.xml", "<testsuites/>")]))
+    == ["Runs are in order of name. @0000aaa: it has no time"]
+}
+
+test "there's no warning if no run has a timestamp, or all are empty" {
+  files = each(a_break("", ""), [("1@a.xml", suite(passing)), ("2@b.xml", suite(failing))])
+  expect warnings_on(screen_of(files)).is_empty()
+}
+
+test "on ten rows, a list and the keys are in sight beside both kinds of warning" {
+  files = a_break("Tue, 05 Jan 2027 10:00:00 GMT", "yesterday") + [("@torn.xml", "")]
+  (keys, chosen) = each(
+    ("[", "\nnew 1 (no message)\n"),
+    ("[\r", "\nt\n"),
+    ("[\r\r", "\n@abc1234 abc1234 ✗ failed"),
+    ("2", "\nt\n"),
+    ("5", "\n@f00d123 f00d123 2027-01-05 10:00"),
+  )
+
+  screen = screen_of(files, keys, rows: 10)
+  expect warnings_on(screen) == [
+    "1 report left out. @torn.xml: it's empty",
+    "Runs are in order of name. @abc1234: can't read its timestamp, 'yesterday'",
+  ]
+  expect screen.contains(chosen) and screen.lines()[9].contains("q quit")
 }
 
 test "a status that isn't a pass fixes nothing" {
