@@ -1,3 +1,4 @@
+import zone
 import ./excerpts { Frame, Output }
 import ./helpers { case, failed }
 
@@ -89,6 +90,31 @@ test "a timestamp may have a zone, and a clock's zero is no time" {
     == time.parse("2027-01-05T09:30:00Z")
   for zero in ["1970-01-01T00:00:00", "1970-01-01T14:00:00.000", "0001-01-01T00:00:00Z"] {
     expect read("<testsuite timestamp='{zero}'/>").timestamp is none
+  }
+}
+
+type QuarterHours = Int where -48 <= it <= 56
+
+test "any time is read back from each of its forms" (seconds: u32, quarters: QuarterHours) {
+  moment = earliest_real_time + 1s * seconds
+  weekday = each("", "%a, ", "%a ", "%A, ")
+  form = each("%FT%T", "%F %T", "%FT%T.000", "%d %b %Y %T", "%-d %b %Y %T")
+
+  sign = if quarters < 0 { "-" } else { "+" }
+  (hours, minutes) = ((quarters.abs() / 4).zero_pad(2), (quarters.abs() % 4 * 15).zero_pad(2))
+  in_utc = zone.format("{weekday}{form}", moment)
+  local = zone.format("{weekday}{form}", moment + 15m * quarters)
+  for written in [
+    in_utc,
+    " {in_utc} ",
+    "{in_utc}Z",
+    "{in_utc} GMT",
+    "{in_utc} UTC",
+    "{local} {sign}{hours}{minutes}",
+    "{local} {sign}{hours}:{minutes}",
+    "{local}{sign}{hours}:{minutes}",
+  ] {
+    expect read("<testsuite timestamp='{written}'/>").timestamp == moment
   }
 }
 

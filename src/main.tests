@@ -147,6 +147,61 @@ test "there's no warning if no run has a timestamp, or all are empty" {
   expect warnings_on(screen_of(files)).is_empty()
 }
 
+type Stamp = readable | counts_as_none | unreadable
+
+const stamps_of_no_time: List<Str> = ["", " ", "Thu, 01 Jan 1970 00:00:00 GMT"]
+
+const unreadable_stamps: List<Str> = [
+  "yesterday",
+  "1799229600",
+  "2027-01-06",
+  "06/01/2027 10:00:00",
+  "2027-02-30T10:00:00",
+  "Wed, 06 Jan 2027 10:00:00 CST",
+  "2027-01-06T10:00:00 UTC or so",
+]
+
+fn Stamp.written(self, day: Int, choice: u8) -> Text {
+  match self {
+    :readable => "0{day} Jan 2027 10:00:00 GMT"
+    :counts_as_none => stamps_of_no_time[choice % stamps_of_no_time.size]
+    :unreadable => unreadable_stamps[choice % unreadable_stamps.size]
+  }
+}
+
+// Each run has a few parts, and each part has a timestamp.
+type Stamps = List<(Stamp, u8)> where 1 <= it.size <= 2
+type StampedRuns = List<Stamps> where 1 <= it.size <= 3
+
+test "no time is lost or missing without a warning of its run, and of the order that's used" (
+  runs: StampedRuns,
+) {
+  // The runs' names are in the opposite order to their times.
+  var files = List<(Text, Text)>(), untimed = List<Text>(), unread = List<Text>()
+  for at, stamps in runs {
+    label = "{9 - at}@a"
+    for part, (stamp, choice) in stamps {
+      files.push(("{label}/{part}.xml", stamped(stamp.written(at + 1, choice))))
+    }
+
+    if not stamps.any(((stamp, _)) => stamp == :readable) { untimed.push(label) }
+    if stamps.any(((stamp, _)) => stamp == :unreadable) { unread.push(label) }
+  }
+
+  screen = screen_of(files.map(((name, xml)) => (name[..], xml)))
+  (order, newest) = if untimed.is_empty() { ("time", 10 - runs.size) } else { ("name", 9) }
+  expect screen.starts_with("{newest} revision a run {runs.size} of {runs.size}")
+
+  warnings = warnings_on(screen)
+  if unread.is_empty() and (untimed.is_empty() or untimed.size == runs.size) {
+    expect warnings.is_empty()
+  } else {
+    at_fault = if unread.is_empty() { untimed } else { unread }
+    expect warnings is [only]
+      and at_fault.any(label => only.starts_with("Runs are in order of {order}. {label}: "))
+  }
+}
+
 test "on ten rows, a list and the keys are in sight beside both kinds of warning" {
   files = a_break("Tue, 05 Jan 2027 10:00:00 GMT", "yesterday") + [("@torn.xml", "")]
   (keys, chosen) = each(
