@@ -27,6 +27,7 @@ None.
     the row, and the flake is back. And a run of a revision from before the Nth pass still sees the
     flake, however late it's run.
 14. Without `--forget`, nothing is forgotten.
+15. A timestamp that can't be read is never dropped silently.
 
 ## Other rules
 - Until its flakes are forgotten, a test stays erratic for as long as the folder holds the evidence,
@@ -61,6 +62,8 @@ None.
   that follows a name's last `@`, so `3@linux` is on revision linux. A run with no label, whose
   properties disagree, is left out.
 - A timestamp with no zone is in UTC, and one before 2 January 1970 counts as none.
+- A run with a timestamp that can't be read still has the time of its other suites, if any. The
+  warning names the last such run, or else the last run with no time.
 - One damaged file leaves its whole subfolder out, and so does any link that leads out of that
   subfolder. Other kinds of XML there are ignored, unless they have JUnit's test results in them or
   a name that starts with `TEST-`, in capitals. `.xml` and `.xml.gz` can be in any letter case.
@@ -87,7 +90,8 @@ None.
   messages and by `w`, and there it's drawn as ␍.
 - A test's page cuts its name off after three rows, and its verdict and its Changed line after
   two each.
-- From 10 rows up, every list shows its chosen row and the line of keys, also beside a warning. The
-  panel below a list shrinks to make room, and then goes. On a test's page the output goes first,
-  then the history's other rows and its border, and then rows of the name, the Changed line and the
-  verdict. On 10 rows beside a warning, that leaves no row for the Changed line.
+- From 10 rows up, every list shows its chosen row and the line of keys, also beside the warnings,
+  which take a row each. The panel below a list shrinks to make room, and then goes, and so does the
+  line below the tabs. On a test's page the output goes first, then the history's other rows and its
+  border, and then rows of the name, the Changed line and the verdict. On 10 rows beside a warning,
+  that leaves no row for the Changed line.

@@ -195,7 +195,13 @@ fn labeled_run(label: Str, take report: Report) -> Run {
     else => (label, stated_revision(report))
   }
 
-  Run { name, revision, timestamp: report.timestamp, cases: Frozen.of(take report.cases) }
+  Run {
+    name,
+    revision,
+    timestamp: report.timestamp,
+    unread_timestamp: report.unread_timestamp,
+    cases: Frozen.of(take report.cases),
+  }
 }
 
 fn stated_revision(report: Report) -> Text {

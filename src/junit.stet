@@ -2,14 +2,19 @@
 part junit_terms
 
 import scan
-import time
 import ./results { Case, Outcome, Problem, TestName, scope_separator }
 import ./stack
+import ./timestamp
 import ./xml { Event, Tag }
 
 // `revisions` has each revision that the report's properties name. `timestamp` is the latest of its
 // suites', since some of them may have come from a build tool's cache.
-pub data Report { revisions: Set<Text> = Set(), timestamp: Moment? = none, cases: List<Case> = [] }
+pub data Report {
+  revisions: Set<Text> = Set(),
+  timestamp: Moment? = none,
+  unread_timestamp: Text? = none,
+  cases: List<Case> = [],
+}
 
 // Adds another part of the same run.
 pub fn Report.join(edit self, take other: Report) {
@@ -17,6 +22,7 @@ pub fn Report.join(edit self, take other: Report) {
 
   @revisions.add_all(other.revisions)
   if other.timestamp is some(moment) { @note_time(moment) }
+  if @unread_timestamp is none { @unread_timestamp = other.unread_timestamp }
   @cases.append(take other.cases)
 }
 
@@ -181,11 +187,15 @@ fn Reader.note_suite(edit self, tag: Tag) {
 // A suite that never started may have its clock's zero, in any zone.
 const earliest_real_time = Moment.from_seconds(24 * 60 * 60)
 
-// Most runners leave the zone out, and then the time is taken as UTC.
 fn Reader.note_time(edit self, tag: Tag) {
   written = tag.attribute("timestamp")
-  moment = (time.parse(written) else time.parse("{written}Z")) else return
-  if moment >= earliest_real_time { @report.note_time(moment) }
+  if written.is_blank() { return }
+
+  if timestamp.read(written.trim()) is some(moment) {
+    if moment >= earliest_real_time { @report.note_time(moment) }
+  } else {
+    @report.unread_timestamp = written
+  }
 }
 
 // Many runners repeat the suite's name as the class.

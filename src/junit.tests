@@ -1,3 +1,4 @@
+import time
 import zone
 import ./excerpts { Frame, Output }
 import ./helpers { case, failed }

@@ -16,8 +16,15 @@ pub type Outcome =
 // A run can have several cases of one name, which may be retries or different tests.
 pub data Case { test: TestName, outcome: Outcome }
 
-// The cases are shared, so that a run is cheap to copy.
-pub data Run { name: Text, revision: Text, timestamp: Moment? = none, cases: Frozen<List<Case>> }
+pub data Run {
+  name: Text,
+  revision: Text,
+  timestamp: Moment? = none,
+  // A timestamp of one of its suites that couldn't be read, as it was written.
+  unread_timestamp: Text? = none,
+  // The cases are shared, so that a run is cheap to copy.
+  cases: Frozen<List<Case>>,
+}
 
 pub const scope_separator = " › "
 

@@ -7,20 +7,26 @@ import ./history { Fate, Kind }
 import ./results { TestName }
 import ./test_page
 import ./triage { Group }
+import ./warnings
 import ./widgets {
   border_rows, is_opened, kind_color, min_table_rows, muted, one_line, strong, with_letter_keys,
 }
 
 const warning = Style { color: :yellow, bold: true }
 
+// A test's page needs these for its name, its verdict and its history's chosen row.
+const min_page_rows = 2 + min_table_rows
+
 // This runs again after every key, so change the state only inside a handler.
 pub fn show(edit app: App) {
   heading(app)
   tab_bar(edit app)
-  ui.separator()
 
   // A page gets just the rows that are left, so it can't push the line of keys off the screen.
-  ui.with_size((_, rows) => current_page(edit app, rows))
+  ui.with_size((_, room) => {
+    if room > min_page_rows { ui.separator() }
+    ui.with_size((_, rows) => current_page(edit app, rows))
+  })
 
   if app.is_at_top() {
     if ui.is_pressed(:char('['), help: "older run") { app.show_run(app.run_position - 1) }
@@ -68,10 +74,7 @@ fn heading(app: App) {
   }
 
   ui.styled_text(totals, wraps: false)
-  if app.archive.left_out.first() is some(first) {
-    count = app.archive.left_out.size.with_noun("report", "reports")
-    ui.label("{count} left out. {first.name}: {first.reason}", style: warning)
-  }
+  for text in warnings.of(app.archive) { ui.label(text, style: warning) }
 }
 
 table fate_words(fate: Fate) -> (Str, Str) {

@@ -1,0 +1,38 @@
+// What every screen has to say about the reports, since it may make a verdict wrong.
+import ./archive { Archive }
+import ./results { Run }
+
+// Each takes one row, and a narrow screen cuts off its end.
+pub fn of(reports: Archive) -> List<Text> {
+  [about_left_out(reports), about_order(reports)].filter_map(warning => warning)
+}
+
+fn about_left_out(reports: Archive) -> Text? {
+  first = try reports.left_out.first()
+  "{reports.left_out.size.with_noun("report", "reports")} left out. {first.name}: {first.reason}"
+}
+
+fn about_order(reports: Archive) -> Text? {
+  order = match reports.order {
+    :by_time => "time"
+    :by_name => "name"
+  }
+
+  "Runs are in order of {order}. {try trouble_with_times(reports.runs)}"
+}
+
+fn trouble_with_times(runs: [Run]) -> Text? {
+  for run in reverse runs {
+    if run.unread_timestamp is some(written) {
+      return "{label(run)}: can't read its timestamp, '{written}'"
+    }
+  }
+
+  if runs.all(run => run.timestamp is none) { return none }
+  "{label(try runs.last_where(run => run.timestamp is none))}: it has no time"
+}
+
+// Runs of different revisions can have one name. A run with no name has its label for one.
+fn label(run: Run) -> Text {
+  if run.name == "@{run.revision}" { run.name } else { "{run.name}@{run.revision}" }
+}
