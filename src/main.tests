@@ -235,6 +235,25 @@ test "a status that isn't a pass fixes nothing" {
   expect screen_of([("1@a.xml", suite(failing)), ("2@b.xml", suite(case))]).contains(shown)
 }
 
+test "a result that isn't a pass fixes nothing" {
+  (not_run, longstanding) = ("Fixed (0) 3 Not run (1)", "1 longstanding")
+  (status, stated, shown) = each(
+    ("run", "Skipped", not_run),
+    ("run", "suppressed", not_run),
+    ("run", "interrupted", not_run),
+    ("run", "failed", longstanding),
+    ("run", "ERROR", longstanding),
+    ("run", "completed", "Fixed (1)"),
+    ("run", "Passed", "Fixed (1)"),
+    ("run", "", "Fixed (1)"),
+    ("notrun", "completed", not_run),
+    ("notrun", "failed", longstanding),
+  )
+
+  case = "<testcase name='t' status='{status}' result='{stated}'/>"
+  expect screen_of([("1@a.xml", suite(failing)), ("2@b.xml", suite(case))]).contains(shown)
+}
+
 test "a packed report, an error page and a report with only its counts each get a warning" {
   (name, files): (Str, List<(Str, Text)>) = each(
     ("2@bbb.xml.gz", [("2@bbb.xml.gz", "packed")]),
