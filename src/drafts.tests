@@ -27,6 +27,8 @@ table Attributes | xml: Str                              | says: u8 {
   pending        | "status='pending'"                    | 'S'
   unknown        | "status='untested'"                   | 'S'
   skipped_result | "status='run' result='skipped'"       | 'S'
+  interrupted    | "result='Interrupted'"                | 'S'
+  failed_result  | "status='notrun' result='failed'"     | 'F'
   fail_status    | "status='fail'"                       | 'F'
   failed         | "status='FAILED'"                     | 'F'
   failure        | "status='failure'"                    | 'F'

@@ -197,17 +197,23 @@ test "only a word for a pass allows one, and only a word for a failure is one" (
   words = passing_words + failing_words + ["skip", "untested", "notrun", "unknown"]
   word = words[choice % words.size]
   lower = each("{word}", "{word}{extra}", "{extra}{word}").lower_ascii()
-  var status = ""
+  var written = ""
   for at, char in lower.char_list() {
-    status.add(if ((capitals >> (at % 16)) & 1) == 1 { "{char}".upper_ascii() } else { "{char}" })
+    written.add(if ((capitals >> (at % 16)) & 1) == 1 { "{char}".upper_ascii() } else { "{char}" })
   }
 
-  attribute = "status='{status.replace("&", "&amp;").replace("'", "&apos;")}'"
+  (name, other) = each(("status", "result"), ("result", "status"))
+  attribute = "{name}='{written.replace("&", "&amp;").replace("'", "&apos;")}'"
   is_failure = failing_words.has(lower)
   unpassed = if is_failure { failed("(no message)") } else { Outcome.skipped }
-  expect outcome("", attribute) == if passing_words.has(lower) { :passed } else { unpassed }
+  alone = if passing_words.has(lower) { Outcome.passed } else { unpassed }
+  expect outcome("", attribute) == alone
   expect outcome("<skipped/>", attribute) == unpassed
-  expect outcome("", "{attribute} result='skipped'") == unpassed
+
+  // Between the two attributes, a failure outranks a skip, and a skip outranks a pass.
+  expect outcome("", "{attribute} {other}='completed'") == alone
+  expect outcome("", "{attribute} {other}='skipped'") == unpassed
+  expect outcome("", "{attribute} {other}='failed'") == failed("(no message)")
   expect outcome("<failure message='m'/>", attribute) == failed("m")
   expect outcome("<error message='m'/>", attribute) == failed("m")
 }
