@@ -54,8 +54,8 @@ None.
   Not run while the folder holds its run.
 - An `<error>` is a failure, even outside any test, and so is a case that's both failed and skipped.
   The total counts the cases, and not the numbers that a report declares.
-- A case that didn't fail is skipped if it holds a `<skipped>`, or its `result` is "skipped". A skip
-  outranks a `<flakyFailure>` in the same case. A `<testcase>` inside another is a case of its own.
+- A case that didn't fail is skipped if it holds a `<skipped>`. A skip outranks a `<flakyFailure>`
+  in the same case. A `<testcase>` inside another is a case of its own.
 - Surefire's `<flakyFailure>` makes a test erratic, whatever other cases have its name, and isn't a
   failure in the total.
 - Revisions are compared as they're written, so a short hash isn't its long one. A label is all

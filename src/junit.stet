@@ -207,16 +207,17 @@ fn Reader.test_name(self, class: Str, name: Str) -> TestName {
 
 const no_message = "(no message)"
 
-// GoogleTest and CTest may say only in a case's attributes that it didn't run. A status that isn't
-// known mustn't pass for a fix.
+// GoogleTest and CTest may say only in a case's attributes that it didn't run.
 fn stated_outcome(tag: Tag) -> Outcome? {
-  match tag.attribute("status").lower_ascii() {
-    "" | "run" | "pass" | "passed" | "success" | "ok" | "completed" => if tag.attribute("result")
-        == "skipped" {
-      :skipped
-    } else {
-      none
-    }
+  by_status = meaning_of(tag.attribute("status"))
+  by_result = meaning_of(tag.attribute("result"))
+  if by_result is some(:failed(_)) { by_result } else { by_status else by_result }
+}
+
+// Returns none for a word that allows a pass. One that isn't known mustn't pass for a fix.
+fn meaning_of(word: Str) -> Outcome? {
+  match word.lower_ascii() {
+    "" | "run" | "pass" | "passed" | "success" | "ok" | "completed" => none
     "fail" | "failed" | "failure" | "error" | "broken" =>
       :failed(Frozen.of(Problem { message: no_message }))
     else => :skipped
