@@ -265,6 +265,26 @@ test "a packed report, an error page and a report with only its counts each get 
   expect screen.contains("1 report left out. {name}: ") and screen.contains("\n{name} left out\n")
 }
 
+const empty_suite = "<testsuite name='db' tests='0' errors='1'/>"
+
+fn beside_a_sound_suite(other: Str) -> Text {
+  "<testsuites>{suite("<testcase name='u'/>{failing}")}{other}</testsuites>"
+}
+
+test "a suite that couldn't start gets a warning on every screen, and its run is kept" {
+  screen = screen_of([("1@a.xml", beside_a_sound_suite(empty_suite))], each("", "\r", "\r\r", "5"))
+  expect screen.contains("1 failed of 2")
+  expect warnings_on(screen) == ["A suite couldn't start in 1 run: 1@a (db)"]
+}
+
+test "a suite gets no warning if it declares no error, or its failure is in a suite inside it" {
+  other = each(
+    "<testsuite tests='0' errors='0'/>",
+    "<testsuite failures='1'>{suite(failing)}</testsuite>",
+  )
+  expect warnings_on(screen_of([("1@a.xml", beside_a_sound_suite(other))])).is_empty()
+}
+
 test "a report of no tests, a log and other XML get no warning" {
   files: List<(Str, Text)> = each(
     [("2@bbb.xml", `<testsuite name="s" tests="0" errors="0"/>`)],
