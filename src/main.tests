@@ -285,6 +285,65 @@ test "a suite gets no warning if it declares no error, or its failure is in a su
   expect warnings_on(screen_of([("1@a.xml", beside_a_sound_suite(other))])).is_empty()
 }
 
+table Declared | xml: Str                  | is_trouble: Bool {
+  nothing      | "tests='3' skipped='3'"   | false
+  zeros        | "failures='0' errors='0'" | false
+  failures     | "failures='2' errors='0'" | true
+  errors       | "errors='1'"              | true
+}
+
+table Held | xml: Str                      | is_result: Bool {
+  nothing  | ""                            | false
+  output   | "<system-err>no</system-err>" | false
+  skip     | "<skipped/>"                  | false
+  case     | "<testcase/>"                 | true
+  failure  | "<failure/>"                  | true
+  error    | "<error/>"                    | true
+}
+
+data Leaf { declared: Declared, held: Held }
+type Leaves = List<Leaf> where it.size <= 2
+
+// A suite with others inside it.
+data Branch { own: Leaf, leaves: Leaves }
+type Branches = List<Branch> where it.size <= 2
+
+fn Leaf.xml(self, inside: Str = "") -> Text {
+  "<testsuite {@declared.xml}>{@held.xml}{inside}</testsuite>"
+}
+
+fn Branch.xml(self) -> Text { @own.xml(inside: @leaves.map(leaf => leaf.xml()).join("")) }
+
+fn Branch.has_lost_suite(self) -> Bool {
+  is_empty = not @own.held.is_result and not @leaves.any(leaf => leaf.held.is_result)
+  (@own.declared.is_trouble and is_empty)
+    or @leaves.any(leaf => leaf.declared.is_trouble and not leaf.held.is_result)
+}
+
+test "the warning names just the runs with a suite that has lost what it declares, at any depth" (
+  older: Branches,
+  newer: Branches,
+  is_older_chosen: Bool,
+) {
+  [older_xml, newer_xml] = [older, newer].map(
+    branches => beside_a_sound_suite(branches.map(branch => branch.xml()).join(""))
+  ) else panic("two")
+  screen = screen_of(
+    [("1@a.xml", older_xml), ("2@b/a.xml", newer_xml), ("2@b/b.xml", suite(passing))],
+    if is_older_chosen { "[" } else { "" },
+  )
+
+  // The chosen run comes first, so that a narrow screen never cuts it off.
+  var runs: List<(Str, Branches)> = [("2@b", newer), ("1@a", older)]
+  if is_older_chosen { runs.reverse() }
+  runs.retain(((_, branches)) => branches.any(branch => branch.has_lost_suite()))
+
+  names = runs.map(((label, _)) => label).join(", ")
+  warning = "A suite couldn't start in {runs.size.with_noun("run", "runs")}: {names}"
+  expect warnings_on(screen) == if runs.is_empty() { [] } else { [warning] }
+  expect screen.contains(" of 2\n")
+}
+
 test "a report of no tests, a log and other XML get no warning" {
   files: List<(Str, Text)> = each(
     [("2@bbb.xml", `<testsuite name="s" tests="0" errors="0"/>`)],
