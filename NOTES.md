@@ -64,6 +64,8 @@ None.
 - A timestamp with no zone is in UTC, and one before 2 January 1970 counts as none.
 - A run with a timestamp that can't be read still has the time of its other suites, if any. The
   warning names the last such run, or else the last run with no time.
+- The warning of suites that couldn't start lists the chosen run first and then the newest, as far
+  as they fit, each with its first such suite. The suite adds nothing to the run's total.
 - One damaged file leaves its whole subfolder out, and so does any link that leads out of that
   subfolder. Other kinds of XML there are ignored, unless they have JUnit's test results in them or
   a name that starts with `TEST-`, in capitals. `.xml` and `.xml.gz` can be in any letter case.

@@ -200,6 +200,7 @@ fn labeled_run(label: Str, take report: Report) -> Run {
     revision,
     timestamp: report.timestamp,
     unread_timestamp: report.unread_timestamp,
+    unstarted_suite: report.unstarted_suite,
     cases: Frozen.of(take report.cases),
   }
 }

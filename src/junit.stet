@@ -13,6 +13,7 @@ pub data Report {
   revisions: Set<Text> = Set(),
   timestamp: Moment? = none,
   unread_timestamp: Text? = none,
+  unstarted_suite: Text? = none,
   cases: List<Case> = [],
 }
 
@@ -23,6 +24,7 @@ pub fn Report.join(edit self, take other: Report) {
   @revisions.add_all(other.revisions)
   if other.timestamp is some(moment) { @note_time(moment) }
   if @unread_timestamp is none { @unread_timestamp = other.unread_timestamp }
+  if @unstarted_suite is none { @unstarted_suite = other.unstarted_suite }
   @cases.append(take other.cases)
 }
 
@@ -36,12 +38,14 @@ pub data LostCases {}
 // A <failure> or the like, whose end hasn't been read yet.
 type OpenProblem { message: Text, type_name: Text, body: Text = "" }
 
+// `is_empty` says that it has had no case and no failure so far, at any depth.
+type OpenSuite { name: Text, declares_failures: Bool, is_empty: Bool = true }
+
 type Reader {
   report: Report = Report {},
   has_root: Bool = false,
-  declares_failures: Bool = false,
-  suites: List<Text> = [],
-  // The cases and the problems that haven't ended yet, with the innermost last.
+  // The suites, the cases and the problems that haven't ended yet, with the innermost last.
+  suites: List<OpenSuite> = [],
   open_cases: List<Case> = [],
   problems: List<OpenProblem> = [],
   // What the events so far say of the cases. This is only for the proof.
@@ -63,7 +67,10 @@ pub fn read(document: Str) -> Report {
   })
 
   if not reader.has_root { fail NotJUnit.no_elements }
-  if reader.declares_failures and reader.report.cases.is_empty() { fail LostCases {} }
+  if reader.report.unstarted_suite is not none and reader.report.cases.is_empty() {
+    fail LostCases {}
+  }
+
   reader.finish()
 }
 
@@ -103,12 +110,13 @@ fn Reader.open(edit self, tag: Tag) {
   if not @has_root and tag.name is not "testsuites" | "testsuite" { fail NotJUnit.other_xml }
   @has_root = true
 
+  if tag.name is "testcase" | "failure" | "error" {
+    for edit suite in @suites { suite.is_empty = false }
+  }
+
   match tag.name {
-    "testsuites" => @note_suite(tag)
-    "testsuite" => {
-      @note_suite(tag)
-      @suites.push(tag.attribute("name"))
-    }
+    "testsuites" => @open_suite(tag, "")  // Its name isn't a part of its tests' names.
+    "testsuite" => @open_suite(tag, tag.attribute("name"))
     "property" => if @open_cases.is_empty() and tag.attribute("name") == "revision" {
       revision = tag.attribute("value")
       if not revision.is_blank() { @report.revisions.add(revision.trim()) }
@@ -132,7 +140,7 @@ fn Reader.open(edit self, tag: Tag) {
 
 fn Reader.close(edit self, name: Str) {
   match name {
-    "testsuite" => _ = @suites.pop()
+    "testsuites" | "testsuite" => @close_suite()
     "testcase" => if @open_cases.pop() is some(case) { @report.cases.push(case) }
     "failure" | "error" => @add_failure(@finish_problem())
     "flakyFailure" | "flakyError" => @add_retry(@finish_problem())
@@ -175,12 +183,19 @@ fn Reader.add_retry(edit self, take problem: Problem) {
   }
 }
 
-fn Reader.note_suite(edit self, tag: Tag) {
+fn Reader.open_suite(edit self, tag: Tag, take name: Text) {
   @note_time(tag)
-  for count in ["failures", "errors"] {
-    if tag.attribute(count).trim().to_float() is some(number) and number > 0.0 {
-      @declares_failures = true
-    }
+  declares_failures = ["failures", "errors"].any(
+    count => tag.attribute(count).trim().to_float() is some(number) and number > 0.0
+  )
+
+  @suites.push(OpenSuite { name, declares_failures })
+}
+
+fn Reader.close_suite(edit self) {
+  suite = @suites.pop() else panic("a tag is opened before it's closed")
+  if suite.declares_failures and suite.is_empty and @report.unstarted_suite is none {
+    @report.unstarted_suite = suite.name
   }
 }
 
@@ -200,7 +215,7 @@ fn Reader.note_time(edit self, tag: Tag) {
 
 // Many runners repeat the suite's name as the class.
 fn Reader.test_name(self, class: Str, name: Str) -> TestName {
-  var parts = @suites.filter(suite => not suite.is_empty())
+  var parts = @suites.map(suite => suite.name).filter(suite => not suite.is_empty())
   if not class.is_empty() and parts.last() != class { parts.push(class) }
   TestName { scope: parts.join(scope_separator), name }
 }

@@ -22,6 +22,8 @@ pub data Run {
   timestamp: Moment? = none,
   // A timestamp of one of its suites that couldn't be read, as it was written.
   unread_timestamp: Text? = none,
+  // The name of a suite that declares failures or errors, but holds no case and no failure.
+  unstarted_suite: Text? = none,
   // The cases are shared, so that a run is cheap to copy.
   cases: Frozen<List<Case>>,
 }

@@ -74,7 +74,7 @@ fn heading(app: App) {
   }
 
   ui.styled_text(totals, wraps: false)
-  for text in warnings.of(app.archive) { ui.label(text, style: warning) }
+  for text in warnings.of(app.archive, app.run_position) { ui.label(text, style: warning) }
 }
 
 table fate_words(fate: Fate) -> (Str, Str) {
@@ -218,7 +218,7 @@ fn runs_page(edit app: App, rows: Size) {
     :by_name => "Newest first, going by their names, since not all have a timestamp."
   }
 
-  ui.label(order, style: muted)
+  if rows > min_table_rows { ui.label(order, style: muted) }
   row = ui.table_list("runs", run_columns, count, app.row, (at, column) => {
     if at <= newest { return run_cell(reports.runs[newest - at], column) }
     if column == 0 {

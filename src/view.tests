@@ -398,8 +398,15 @@ fn crowded() -> List<results.Run> {
 }
 
 test "from ten rows up, every list shows its chosen row and the line of keys" {
-  left_out: List<LeftOut> = each([], [LeftOut { name: "torn.xml", reason: "why ".repeat(100) }])
-  reports = Archive { runs: crowded(), order: :by_name, left_out }
+  warning_count = each(0..=3)
+  var left_out = List<LeftOut>(), runs = crowded()
+  if warning_count >= 1 {
+    left_out.push(LeftOut { name: "torn.xml", reason: "why ".repeat(100) })
+  }
+
+  if warning_count >= 2 { runs[3].unread_timestamp = "soon\n".repeat(100) }
+  if warning_count >= 3 { runs[5].unstarted_suite = "suite\n".repeat(100) }
+  reports = Archive { runs, order: :by_name, left_out }
 
   // Each has the keys that open a list, and how its first and its last row start.
   (keys, first, last) = each(
@@ -417,13 +424,23 @@ test "from ten rows up, every list shows its chosen row and the line of keys" {
       frame = frame_after("{keys}{move}", reports, (80, rows))
       expect one_line(ui.highlighted_text(frame)).starts_with(chosen)
       expect frame.text().lines()[rows - 1].contains("q quit")
-      expect frame.text().contains("1 report left out") == not left_out.is_empty()
+      for at, text in ["1 report left out", "order of name", "A suite couldn't start"] {
+        expect frame.text().contains(text) == (at < warning_count)
+      }
     }
   }
 }
 
 test "a list and its keys still work after the screen shrinks, even so far that the keys wrap" {
-  reports = Archive { ..example(), left_out: [LeftOut { name: "102.xml", reason: "it's empty" }] }
+  var reports = Archive {
+    ..example(),
+    left_out: [LeftOut { name: "102.xml", reason: "it's empty" }],
+  }
+
+  if each(false, true) {
+    (reports.runs[0].unread_timestamp, reports.runs[0].unstarted_suite) = ("soon", "db")
+  }
+
   (keys, chosen) = each(("", "the receipt"), ("\r", "totalsTwo"), ("\r\r", "passed"), ("5", "14"))
   var app = App.new(reports), session = ui.Session.new((80, 24))
   session.send_keys(keys)

@@ -3,8 +3,9 @@ import ./archive { Archive }
 import ./results { Run }
 
 // Each takes one row, and a narrow screen cuts off its end.
-pub fn of(reports: Archive) -> List<Text> {
-  [about_left_out(reports), about_order(reports)].filter_map(warning => warning)
+pub fn of(reports: Archive, chosen: Size) -> List<Text> {
+  found = [about_left_out(reports), about_order(reports), about_suites(reports.runs, chosen)]
+  found.filter_map(warning => warning)
 }
 
 fn about_left_out(reports: Archive) -> Text? {
@@ -30,6 +31,19 @@ fn trouble_with_times(runs: [Run]) -> Text? {
 
   if runs.all(run => run.timestamp is none) { return none }
   "{label(try runs.last_where(run => run.timestamp is none))}: it has no time"
+}
+
+// The chosen run comes first, so that it isn't cut off, and then the others from the newest.
+fn about_suites(runs: [Run], chosen: Size) -> Text? {
+  var places = List<Text>()
+  for at, run in reverse runs {
+    suite = run.unstarted_suite else continue
+    place = if suite.is_empty() { label(run) } else { "{label(run)} ({suite})" }
+    if at == chosen { places.insert(0, place) } else { places.push(place) }
+  }
+
+  if places.is_empty() { return none }
+  "A suite couldn't start in {places.size.with_noun("run", "runs")}: {places.join(", ")}"
 }
 
 // Runs of different revisions can have one name. A run with no name has its label for one.
