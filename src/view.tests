@@ -1,4 +1,5 @@
 // A Session runs the view with no terminal, on the reports in example/.
+import random
 import ./archive { Archive, LeftOut }
 import ./helpers { case, failed, outcome_of, runs_of }
 import ./history { Streak }
@@ -749,4 +750,28 @@ test "the number of passes decides whether a failure is new" {
   runs = "aT aP bP cP dT"
   expect screen_of(runs, forget: 2).contains("1 new 0 longstanding 0 erratic")
   expect screen_of(runs, forget: 1000).contains("0 new 0 longstanding 1 erratic")
+}
+
+// Two new failures share a group just when a test that fails with each in turn is unmarked.
+fn are_matched(one: Str, other: Str) -> Bool {
+  groups = App.new(only_run([case("t", failed(one)), case("u", failed(other))])).groups().size
+  screen = screen_after("", failing_twice(failed(one), failed(other)))
+  expect screen.contains("1 longstanding") and screen.contains("(1 changed)") == (groups == 2)
+  groups == 1
+}
+
+test "200 failures that differ in a UUID are one group" {
+  var rng = random.new(1), cases = List<results.Case>()
+  for at in 0..200 {
+    uuid = [8, 4, 4, 4, 12].map(size => rng.below(16.pow(size)).hex(size)).join("-")
+    cases.push(case("t{at}", failed("GET /api/v1/{uuid} gave 404")))
+  }
+
+  expect screen_after("", only_run(cases)).contains("\nnew 200 GET /api/v1/‹n› gave 404\n\n")
+}
+
+test "a hash after a digit and a colon or a dash isn't a change" {
+  expect are_matched("no image sha256:3fa85f64", "no image sha256:9bd1c07e")
+  expect are_matched("worker-1-3fa85f6 died", "worker-1-9bd1c07 died")
+  expect not are_matched("GET /api/v1/users gave 404", "GET /api/v1/orders gave 404")
 }
