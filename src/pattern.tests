@@ -1,3 +1,5 @@
+import random
+
 fn expect_alike(values: [Str]) {
   for value in values {
     expect of("saw {value}, not ({value}).") == ["saw ", ", not (", ")."]
@@ -254,4 +256,44 @@ test "a temporary folder of Windows is one with either separator" (name: u32) {
   folder = each("/Users/ci/AppData/Local/Temp/", "/Windows/Temp/", "/a/_temp/", "/tmp/")
   path = "{folder}x{Int(name).to_radix(36, 1)}".replace("/", each("/", `\`, `\\`))
   expect of("no 'C:{path}' here") == ["no 'C:", "' here"]
+}
+
+type Id = hash(seed: u64, size: u8) | all_digits(u32) | uuid(u64)
+
+fn Id.text(self) -> Text {
+  match self {
+    :hash(seed, size) => {
+      var hex = hex_from(seed, 6 + size % 58)
+      hex.insert(size % 7, "7")  // A word can be all of the letters a to f.
+      hex
+    }
+    :all_digits(number) => Int(number).zero_pad(7)
+    :uuid(seed) => {
+      hex = hex_from(seed, 32)
+      [hex[..8], hex[8..12], hex[12..16], hex[16..20], hex[20..]].join("-")
+    }
+  }
+}
+
+fn hex_from(seed: u64, size: Size) -> Text {
+  var rng = random.new(seed)
+  List.filled_by(size, _ => rng.below(16).hex(1)).join("")
+}
+
+test "any two hashes or UUIDs are alike, whatever stands before their separator" (
+  before: List<Piece>,
+  one: Id,
+  other: Id,
+) {
+  head =
+    before.map(piece => piece.spelling).join("") + each("", "v1", "1e", ")") + each("/", ":", "-")
+  for tail in ["", " gave 404", "/items", ".js", "-7", ":5s", "-9bd1c07"] {
+    expect of("{head}{one.text()}{tail}") == of("{head}{other.text()}{tail}")
+  }
+}
+
+test "a hash or a UUID takes in no word after it" (id: Id, word: Word) {
+  tail = " {word.text()}"
+  expect of("v1{each("/", ":", "-")}{id.text()}{tail}") == ["v", tail]
+  expect of("v1/3fa85f6 days") != of("v1/3fa85f6 hours")
 }
