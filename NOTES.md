@@ -81,6 +81,8 @@ None.
   that aren't all letters. Times include dates and durations, in English, and a unit after a space
   has to be a whole word. A temporary path is one through `tmp`, `_temp`, `/var/folders`, `/dev/shm`
   or Windows's `Temp`, with its file name.
+- Numbers with only punctuation between them are one, and that goes for a UUID or a hash after a
+  `/`, `:` or `-`. So `/v1/3fa85f6` matches `/v1/42`, and both match `/v1`.
 - A temporary path ends at a space, at punctuation, and at a letter of a language that puts no space
   around one, such as Chinese or Thai. One with slashes ends at a backslash too. So a file name with
   any of those in it can split a group, which does less harm than joining two.

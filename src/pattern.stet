@@ -33,20 +33,34 @@ pub fn summary(messages: [Str]) -> Text {
   require messages.size > 0
 
   first = split(messages[0])
-  var differs = List.filled(first.values.size, false)
+  var kept: List<Size> = first.values.map(value => value.text.size)
   for message in messages[1..] {
     for at, value in split(message).values {
-      if value.text != first.values[at].text { differs[at] = true }
+      kept[at] = min(kept[at], shared_size(first.values[at], value.text))
     }
   }
 
   var text = ""
   for at, value in first.values {
-    text.add(value.before)
-    text.add(if differs[at] { value.variable.placeholder } else { value.text })
+    text.add(value.before + value.text[..kept[at]])
+    if kept[at] < value.text.size { text.add(value.variable.placeholder) }
   }
 
   text + first.rest
+}
+
+// Values that differ can still agree on the numbers before a hash, as in /v1/‹n›.
+fn shared_size(one: Value, other: Str) -> Size {
+  if one.text == other { return other.size }
+  if one.variable != :number { return 0 }
+
+  var shared = 0
+  for at in 0..min(one.text.size, other.size) {
+    if one.text[at] != other[at] { break }
+    if separated_hex_end(one.text, at + 1) is not none { shared = at + 1 }
+  }
+
+  shared
 }
 
 spec fn spelled(values: [Value]) -> [u8] {
@@ -116,12 +130,7 @@ fn value_at(text: [u8], at: Size) -> (Variable, Size)? {
   starts_word = not is_in(text, at - 1, word_chars)
   if starts_word and worded_time_end(text, at) is some(end) { return (:time, end) }
 
-  number = number_at(text, if starts_word and text[at] is '-' | '+' { at + 1 } else { at })
-  if starts_word and hex_end(text, at) is some(end) and end > (number?.1 else at) {
-    return (:number, end)
-  }
-
-  number
+  number_at(text, if starts_word and text[at] is '-' | '+' { at + 1 } else { at })
 }
 
 const slash_folders: List<Str> =
@@ -212,12 +221,14 @@ fn word_goes_on(text: [u8], at: Size) -> Bool {
 const shortest_hash = 7
 const uuid_shape = "xxxxxxxx-xxxx-xxxx-xxxx-xxxxxxxxxxxx"
 
-// Matches a number in hex, such as an address, a hash or a UUID.
+// Matches a number in hex, such as an address, a hash or a UUID, unless it's all digits.
 fn hex_end(text: [u8], at: Size) -> Size? {
+  if not is_in(text, at, hex_digits) or is_in(text, at - 1, word_chars) { return none }
   if starts_with_uuid(text[at..]) { return at + uuid_shape.size }
 
   has_prefix = text[at..].starts_with("0x")
   end = text.skip(if has_prefix { at + 2 } else { at }, hex_digits)
+  if end == text.skip(at, digits) { return none }
   is_hash = end - at >= shortest_hash and text[at..end].any(byte => byte.is_digit())
   if (has_prefix or is_hash) and not is_in(text, end, word_chars) { end } else { none }
 }
@@ -232,10 +243,11 @@ fn starts_with_uuid(text: [u8]) -> Bool {
 
 // Matches a number, a date, a time of day or a duration.
 fn number_at(text: [u8], at: Size) -> (Variable, Size)? {
-  if not is_in(text, at, digits) { return none }
+  numbers = try joined_numbers(text, at)
+  if numbers.last_hex_end == numbers.end { return (:number, numbers.end) }
 
-  var end = joined_digits_end(text, at)
-  var is_time = text[at..end].count(byte => byte is ':' | '-') >= 2
+  var end = numbers.end
+  var is_time = numbers.last_hex_end is none and text[at..end].count(byte => byte is ':' | '-') >= 2
   while unit_end(text, end) is some(after_unit) {
     (end, is_time) = (after_unit, true)
 
@@ -251,17 +263,41 @@ fn number_at(text: [u8], at: Size) -> (Variable, Size)? {
 
 const digit_joiners = [".", ",", ":", "/", "-", "+", "T", "e", "E", "e-", "e+", "E-", "E+"]
 
-// Digits with only punctuation between them are one value, as in 1,000.5 and 2027-01-06T07:08.
-fn joined_digits_end(text: [u8], at: Size) -> Size {
-  var end = text.skip(at, digits)
-  while end > at {
-    joiner = digit_joiners.first_where(
-      joiner => text[end..].starts_with(joiner) and is_in(text, end + joiner.size, digits)
-    ) else break
-    end = text.skip(end + joiner.size, digits)
+type JoinedNumbers { end: Size, last_hex_end: Size? }
+
+// Numbers with only punctuation between them are one value, as in 1,000.5 and 2027-01-06T07:08. A
+// hash has to be joined just as digits are, since it can be all digits.
+fn joined_numbers(text: [u8], at: Size) -> JoinedNumbers? {
+  var last_hex_end = hex_end(text, at)
+  if last_hex_end is none and not is_in(text, at, digits) { return none }
+
+  var end = last_hex_end else text.skip(at, digits)
+  while digit_joiners.first_where(joiner => joins(text, end, joiner)) is some(joiner) {
+    start = end + joiner.size
+    hex = separated_hex_end(text, start)
+    (end, last_hex_end) = (hex else text.skip(start, digits), hex else last_hex_end)
   }
 
-  end
+  JoinedNumbers { end, last_hex_end }
+}
+
+fn joins(text: [u8], at: Size, joiner: Str) -> Bool {
+  next = at + joiner.size
+  text[at..].starts_with(joiner)
+    and (is_in(text, next, digits) or separated_hex_end(text, next) is not none)
+}
+
+// After a dot or a comma, it could be a fraction with its type's letter, as in 0.1234567f.
+fn separated_hex_end(text: [u8], at: Size) -> Size? {
+  if text.get(at - 1) is some('/' | ':' | '-') { hex_end(text, at) } else { none }
+}
+
+fn joined_digits_end(text: [u8], at: Size) -> Size {
+  if joined_numbers(text, at) is some(numbers) and numbers.last_hex_end is none {
+    numbers.end
+  } else {
+    at
+  }
 }
 
 const time_units: List<Str> = """

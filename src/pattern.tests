@@ -59,7 +59,10 @@ test "a summary keeps what the messages agree on" {
   expect summary(["expected 200, got 500"]) == "expected 200, got 500"
   expect summary(["200 in 5s at /tmp/a, try 1", "200 in 70ms at /tmp/b, try 2"])
     == "200 in ‹time› at ‹tmp›, try ‹n›"
+  expect summary(["v1/3fa85f6 on w-1-abcdef1", "v1/9bd1c07 on w-2-abcdef1"]) == "v1/‹n› on w-‹n›"
 }
+
+test "a long fraction isn't taken for a hash" { expect of("was 0.33333334f") == of("was 0.5f") }
 
 table Piece | spelling: Str {
   space     | " "
