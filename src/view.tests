@@ -775,3 +775,18 @@ test "a hash after a digit and a colon or a dash isn't a change" {
   expect are_matched("worker-1-3fa85f6 died", "worker-1-9bd1c07 died")
   expect not are_matched("GET /api/v1/users gave 404", "GET /api/v1/orders gave 404")
 }
+
+test "a number that gains a digit isn't a change, though it moves a pointer or takes some padding" {
+  [node_99, node_100] = [(99, 15), (100, 16)].map(((order, spaces)) => {
+    heading = "Expected values to be strictly equal:+ actual - expected"
+    "{heading}+ 'order {order} is open'- 'order {order} is paid'{" ".repeat(spaces)}^"
+  }) else panic("two")
+
+  expect are_matched(node_99, node_100)
+  expect are_matched(
+    "- took 99 ms: open\n?             - ^^",
+    "- took 100 ms: open\n?              - ^^",
+  )
+  expect are_matched("count    9", "count   10")
+  expect not are_matched(`name is "a b"`, `name is "a  b"`)
+}
