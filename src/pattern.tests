@@ -300,3 +300,54 @@ test "a hash or a UUID takes in no word after it" (id: Id, word: Word) {
   expect of("v1{each("/", ":", "-")}{id.text()}{tail}") == ["v", tail]
   expect of("v1/3fa85f6 days") != of("v1/3fa85f6 hours")
 }
+
+// How runners report two texts that differ after `start`.
+fn pointed_reports(start: Str) -> List<Text> {
+  (blank, dashes) = (" ".repeat(start.size), "-".repeat(start.size))
+  [
+    "+ '{start}open'- '{start}paid'   {blank}^",
+    "+ '{start}open'\n- '{start}paid'\n   {blank}^\nmore",
+    "Expected: {start}paid\r\nBut was:  {start}open\r\n----------{dashes}^\r\nmore",
+    "{start}open\n{"~".repeat(start.size)}^^^^",
+    "- {start}open\n? {blank}- ^^\n+ {start}paid\n? {blank} ^^^",
+    "assert a == b\n  - {start}open\n  ? {blank}- ^^\n  + {start}paid",
+    "E   - \t{start}open\nE   ? \t{blank}++++",
+    "- total {start.trim()}\n?       {"^".repeat(start.size)}",
+  ]
+}
+
+test "no number changes a pattern by moving a pointer" (a: Int, b: Int) {
+  (ones, others) = (pointed_reports("order {a} is "), pointed_reports("order {b} is "))
+  for at, one in ones {
+    expect of(one) == of(others[at])
+    expect summary([one, others[at]]).contains("order {if a == b { "{a}" } else { "‹n›" }} is")
+  }
+}
+
+// Python's difflib has nothing to point at in a row that only lacks a digit.
+test "a pointer that's left out changes no pattern" {
+  expect of("- total 9\n+ total 19\n?       +") == of("- total 7\n?       ^\n+ total 8\n?       ^")
+}
+
+test "no number changes a pattern by taking its padding" (a: Int, b: Int, width: u8) {
+  label = each("count ", "count=", "[", "count:\t", "table\n", "", "5 ", "$")
+  unit = each("", "ms", ".50")
+  [one, other] = [a, b].map(number => "{number}{unit}".pad_start(width % 24)) else panic("two")
+  expect of("{label}{one} left") == of("{label}{other} left")
+}
+
+test "any other spacing keeps messages apart" (first: Word, second: Word, extra: u8) {
+  (before, after) = each(
+    (first.text(), second.text()),
+    ("5", second.text()),
+    (first.text(), "/tmp/a"),
+    (first.text(), "^ 2"),
+    ("a\n?", "^ ?"),
+    ("- a\n?", "why"),
+    ("- a\n^", "b"),
+  )
+
+  expect of("{before} {after}") != of("{before}  {" ".repeat(extra)}{after}")
+  expect of("user 7") != of("user7") and of("bad token ^") != of("bad token")
+  expect of("a\n? +") != of("a\n? -") and of("a\n  ^ b") != of("a\n  ^ c")
+}
