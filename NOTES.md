@@ -9,8 +9,8 @@ None.
 3. Every failure belongs to exactly one group, and the groups add up to the run's total.
 4. A test that this revision broke is never passed off as longstanding, even when the revision is
    run again later.
-5. Failures share a group only if their messages differ in nothing but numbers, times and temporary
-   paths.
+5. Failures share a group only if their messages differ in nothing but numbers, times, temporary
+   paths, the padding before a number, and a runner's pointers.
 6. A report that can't be read is never left out silently.
 7. A pass beside a failure of the same name, in one run, is never by itself a reason to call a test
    erratic.
@@ -83,6 +83,11 @@ None.
   or Windows's `Temp`, with its file name.
 - Numbers with only punctuation between them are one, and that goes for a UUID or a hash after a
   `/`, `:` or `-`. So `/v1/3fa85f6` matches `/v1/42`, and both match `/v1`.
+- A pointer is a line of just `^`, with any dashes or tildes; a `^` that ends the message after two
+  or more spaces; or a `?` line of `^`, `+` and `-` below a diff's row. Whether a message has one
+  doesn't count either.
+- Padding is spaces, and not tabs. It can shrink to nothing, so `[ 9]` matches `[10]`, but not after
+  a letter, so `user 7` doesn't match `user7`.
 - A temporary path ends at a space, at punctuation, and at a letter of a language that puts no space
   around one, such as Chinese or Thai. One with slashes ends at a backslash too. So a file name with
   any of those in it can split a group, which does less harm than joining two.

@@ -1,34 +1,60 @@
 // Finds the numbers, times and temporary paths in a message, which don't tell failures apart.
 import unicode
+import ./pointers
 
-table Variable | placeholder: Str {
-  number       | "‹n›"
-  time         | "‹time›"
-  temp_path    | "‹tmp›"
+table Variable | placeholder: Str | starts_with_number: Bool {
+  number       | "‹n›"            | true
+  time         | "‹time›"         | true
+  worded_time  | "‹time›"         | false
+  temp_path    | "‹tmp›"          | false
 }
 
 // `before` is the text between this value and the one before it.
 type Value { before: Str, variable: Variable, text: Str }
 type Parts { values: List<Value>, rest: Str }
 
-// The text around a message's values. It's a list, so that no text can pass for a placeholder.
+// The text around a message's values, without its pointers and its numbers' padding. It's a list,
+// so that no text can pass for a placeholder.
 pub type Pattern = List<Text>
 
 pub fn of(message: Str) -> Pattern {
-  claim if split(message) returns parts {
+  claim if split(pointers.removed_from(message)) returns parts {
     result.size == parts.values.size + 1
       and result[parts.values.size] == parts.rest
-      and every at, value in parts.values { result[at] == value.before }
+      and every at, value in parts.values { result[at] == value.before_padding() }
   }
 
-  parts = split(message)
+  plain = pointers.removed_from(message)
+  parts = split(plain)
   var fixed = List<Text>()
-  for value in parts.values { fixed.push(value.before) }
+  for value in parts.values { fixed.push(value.before_padding()) }
   fixed.push(parts.rest)
   fixed
 }
 
-// Describes messages that have one pattern. A value is kept if it's the same in them all.
+// A number can fill all of its padding, as in [ 9] and [10], but not the space after a word.
+fn Value.before_padding(self) -> Str {
+  // Only spaces are left out.
+  claim @before.starts_with(result)
+  claim every at in result.size..@before.size { @before[at] == ' ' }
+
+  if not @variable.starts_with_number { return @before }
+
+  end = @before.trim_end_chars(" ").size
+  if end < @before.size and ends_in_letter(@before[..end]) {
+    @before[..end + 1]
+  } else {
+    @before[..end]
+  }
+}
+
+fn ends_in_letter(text: [u8]) -> Bool {
+  last = text.find_last_where(starts_char) else return false
+  text.decode_char(last) is some((char, _)) and unicode.is_letter(char)
+}
+
+// Describes messages that have one pattern. A value is kept if it's the same in them all. A pointer
+// holds no value, so the messages' values line up with their pointers still in.
 pub fn summary(messages: [Str]) -> Text {
   require messages.size > 0
 
@@ -128,7 +154,7 @@ fn value_at(text: [u8], at: Size) -> (Variable, Size)? {
   if path_end is some(end) { return (:temp_path, end) }
 
   starts_word = not is_in(text, at - 1, word_chars)
-  if starts_word and worded_time_end(text, at) is some(end) { return (:time, end) }
+  if starts_word and worded_time_end(text, at) is some(end) { return (:worded_time, end) }
 
   number_at(text, if starts_word and text[at] is '-' | '+' { at + 1 } else { at })
 }
@@ -169,8 +195,7 @@ fn date_name_end(text: [u8], at: Size) -> Size? {
   end = try skip_date_name(text, at)
   number_start = text.skip(end, " ")
   if is_in(text, number_start, digits) {
-    // A day that's padded with a space has to match one that isn't.
-    return if number_start > end { number_start - 1 } else { none }
+    return if number_start > end { end } else { none }
   }
 
   month_end = try skip_date_name(text, number_start)

@@ -78,6 +78,9 @@ table Piece | spelling: Str {
   hash      | "abcdef1"
   temp      | "/tmp/"
   word      | "word"
+  caret     | "  ^"
+  newline   | "\n"
+  hint      | "\n- a\n? ^-"
 }
 
 test "splitting a message loses none of it" (pieces: List<Piece>, tail: Text) {
@@ -85,8 +88,15 @@ test "splitting a message loses none of it" (pieces: List<Piece>, tail: Text) {
   expect summary([message, message]) == message
 }
 
-test "a message without digits or slashes is its own pattern" (message: Text) {
-  plain = message.split_in(ascii_set(`0123456789/\-`)).join("")
+test "a message has the same values without its pointers" (pieces: List<Piece>) {
+  message = pieces.map(piece => piece.spelling).join("")
+  plain = pointers.removed_from(message)
+  expect split(plain).values.map(value => value.text)
+    == split(message).values.map(value => value.text)
+}
+
+test "a message without digits, slashes or pointers is its own pattern" (message: Text) {
+  plain = message.split_in(ascii_set(`0123456789/\-^?`)).join("")
   expect of(plain) == [plain]
 }
 
@@ -152,7 +162,8 @@ test "a pattern is all of a message but its values" (first: Word, clauses: List<
     opener = pick(openers, clause.opener)
     after = "{pick(closers, clause.closer)}{clause.word.text()}"
     message.add("{opener}{clause.value.text()}{after}")
-    expected[expected.size - 1].add(opener)
+    is_padding = opener == ": " and clause.value is not :temp_file(_, _)
+    expected[expected.size - 1].add(if is_padding { ":" } else { opener })
     expected.push(clause.value.doubtful_end() + after)
   }
 
