@@ -790,3 +790,22 @@ test "a number that gains a digit isn't a change, though it moves a pointer or t
   expect are_matched("count    9", "count   10")
   expect not are_matched(`name is "a b"`, `name is "a  b"`)
 }
+
+// Returns the rows that a failure's page compares.
+fn compared(message: Str) -> List<Text> {
+  screen = without_sides(screen_after("\r\r", only_run([case("t", failed(message))])))
+  (above, some(below)) = screen.cut_text("\nMessage\n") else panic("it has no message")
+  expect below.starts_with(message)
+  above.lines()
+    .filter(line => line.starts_with("- ") or line.starts_with("+ "))
+    .map(line => "{line}")
+}
+
+test "words inside a value aren't taken for the assertion" {
+  (name, semicolon) = ("expected name, got EOF", "expected name, got ';'")
+  expect compared("got \"{name}\", want \"{semicolon}\"") == ["- \"{semicolon}\"", "+ \"{name}\""]
+  expect compared(`got "assert x == 1", want "assert x == 2"`)
+    == [`- "assert x == 2"`, `+ "assert x == 1"`]
+  expect compared("'expected int, got str' != 'expected int, got float'").is_empty()
+  expect compared("expected: <{name}> but was: <{semicolon}>") == ["- {name}", "+ {semicolon}"]
+}
