@@ -192,3 +192,114 @@ test "both sides of any diff are read back exactly" (rows: List<(Mark, OutputLin
 
   expect sides("no", "Error\n{heading}\n{diff}  z\n{ending}") == ("{expected}z", "{actual}z")
 }
+
+// A piece of an assertion's wording, which a test of an error message can have in its values.
+table Phrase | text: Str                                | is_in_sentence: Bool {
+  word       | "name"                                   | true
+  possessive | "it's"                                   | true
+  expected   | "expected "                              | true
+  but_got    | " but got "                              | true
+  got        | ", got "                                 | true
+  want       | ", want "                                | true
+  call       | "f() = "                                 | true
+  to_equal   | " to equal "                             | true
+  differs    | " !== "                                  | true
+  equality   | "assert x == 1"                          | true
+  junit      | "expected: <1> but was: <2>"             | false
+  testng     | "expected [1] but found [2]"             | false
+  labels     | "\nExpected: 1\nActual: 2\n"             | false
+  jest       | "\n- Expected\n+ Received\n\n- 1\n+ 2\n" | false
+}
+
+fn value_of(phrases: [Phrase]) -> Text { "a {phrases.map(phrase => phrase.text).join(" ")} z" }
+
+fn sentences(expected: Str, actual: Str) -> List<Text> {
+  [
+    "Expected {expected} but got {actual}",
+    "expected {expected}, got {actual}",
+    "a_test.go:9: got {actual}, want {expected}",
+    "a_test.go:9: Parse(1) = {actual}, want {expected}",
+    "AssertionError: expected {actual} to equal {expected}",
+    "Expected values to be strictly equal:\n\n{actual} !== {expected}",
+  ]
+}
+
+fn in_brackets(expected: Str, actual: Str) -> List<Text> {
+  [
+    "expected:<{expected}> but was:<{actual}>",
+    "total ==> expected: <{expected}> but was: <{actual}>",
+    "expected [{expected}] but found [{actual}]",
+  ]
+}
+
+test "quoted values are read back exactly, whatever wording is inside them" (
+  a: List<Phrase>,
+  b: List<Phrase>,
+) {
+  (open, close) = each(("\"", "\""), ("'", "'"), ("`", "`"), (`"\" `, ` \""`))
+  (expected, actual) = ("{open}{value_of(a)}{close}", "{open}{value_of(b)}{close}")
+  labeled: List<Text> = ["Expected: {expected}\nReceived: {actual}"]
+  for text in sentences(expected, actual) + in_brackets(expected, actual) + labeled {
+    expect sides(text) == (expected, actual) and sides("no", text) == (expected, actual)
+  }
+}
+
+// Python quotes two values, and then repeats their lines in a diff.
+test "what Python says of two values is never read from inside them" (
+  a: List<Phrase>,
+  b: List<Phrase>,
+) {
+  (one, other) = (value_of(a), value_of(b))
+  prefix = each("", "b")
+  [left, right] =
+    [one, other].map(value => "{prefix}\"{value.replace("\n", `\n`)}\"") else panic("two")
+  rows = ["- {one.replace("\n", "\n  ")}", "? ^", "+ {other.replace("\n", "\n+ ")}"].join("\n")
+  expect sides("AssertionError: {left} != {right}\n{rows}") is none
+  expect sides("assert {left} == {right}\n  {rows.replace("\n", "\n  ")}") == (right, left)
+}
+
+test "values with no quotes are read back exactly, or not compared" (
+  a: List<Phrase>,
+  b: List<Phrase>,
+) {
+  [expected, actual] =
+    [a, b].map(phrases => value_of(phrases.filter(each => each.is_in_sentence))) else panic("two")
+  for text in sentences(expected, actual) {
+    found = sides(text, text)
+    expect found is none or found == (expected, actual)
+  }
+
+  for text in in_brackets(expected, actual) { expect sides(text) == (expected, actual) }
+}
+
+test "wording that can be read in two ways isn't compared" {
+  text = each(
+    "got expected name, got EOF, want expected name, got ';'",
+    "got a, want b, want c",
+    "got no total: got 3, want 4",
+    "assert a == b == c",
+    "expected: <expected: <1> but was: <2>> but was: <3>",
+    "expected: <1> but was: <expected: <2> but was: <3>>",
+    "Expected:\n  Actual: 1\nActual:\n  2",
+  )
+
+  expect sides(text, "expected 4, got 3") is none and sides("no", text) is none
+}
+
+test "an apostrophe or a stray quote hides no assertion" {
+  remark = each("can't add", "the users' total", `a 5" pipe`, `no " here`, "no '\"'", "no `x'")
+  (expected, actual) = each(("4", "3"), ("'a'", "'b'"), (`"a"`, `"b"`), ("it's", "isn't"))
+  labeled: List<Text> = ["\nExpected: {expected}\nActual: {actual}"]
+  for text in sentences(expected, actual) + in_brackets(expected, actual) + labeled {
+    expect sides("{remark}: {text}") == (expected, actual)
+  }
+}
+
+test "a value that JUnit has cut short needn't have whole quotes" {
+  expect sides(`expected:<..."[Ann]> but was:<..."[Bob]>`) == (`..."[Ann]`, `..."[Bob]`)
+}
+
+test "the message that an older Rust quotes is no value" {
+  expect sides("panicked at 'failed: `(left == right)`\n  left: `3`,\n right: `4`', a.rs")
+    is not none
+}
