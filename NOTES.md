@@ -95,6 +95,8 @@ None.
   doesn't say which is which, as in pytest's `a == b` and Rust's left and right, the left is actual.
   Other failures, such as unittest's `3 != 4`, show just their message and details. Of several
   assertions that failed in one case, one is compared.
+- A quote mark that has no partner, or is inside a word, quotes nothing. The diff that unittest or
+  pytest prints below its two values isn't searched for an assertion.
 - Color codes are removed from a failure. A CR before an LF is compared only in JUnit's and TestNG's
   messages and by `w`, and there it's drawn as ␍.
 - A test's page cuts its name off after three rows, and its verdict and its Changed line after

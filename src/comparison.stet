@@ -1,38 +1,73 @@
 // Finds a test's expected and actual output. JUnit reports have no place for them, so they're
 // picked out of the wording that common assertion libraries use.
+import ./quotes
 import ./results { Problem }
 import ./stack
 
 pub data Comparison { expected: Text, actual: Text }
 
+// The wording can be read in two ways.
+type Ambiguous {}
+
+pub fn find(problem: Problem) -> Comparison? {
+  first_reading(problem) catch Ambiguous(_) { none }
+}
+
 // The more exact forms are tried first, since a value can hold the wording of a looser one. For a
 // form with several lines, so are the details, since the message may have lost its line breaks.
-pub fn find(problem: Problem) -> Comparison? {
+fn first_reading(problem: Problem) -> Comparison? {
   (message, details) = (words_of(problem.message), words_of(problem.details))
   from_diff(details)
     else from_diff(message)
-    else from_brackets(problem.message)  // Its lines would have lost each CR.
-    else from_brackets(details.join("\n"))
+    else from_brackets(without_python_diff(problem.message))  // Its lines would have lost each CR.
+    else from_brackets(details)
     else from_labels(details)
     else from_labels(message)
     else from_sentence(message)
     else from_sentence(details)
 }
 
-fn words_of(text: Str) -> List<Str> { stack.without_source(stack.lines_before(text)) }
+fn words_of(text: Str) -> Text {
+  without_python_diff(stack.without_source(stack.lines_before(text)).join("\n"))
+}
+
+// Python quotes the two values, and then repeats their lines below, with no quotes.
+fn without_python_diff(text: Str) -> Text {
+  var kept = List<Str>(), is_in_error = false, is_below_values = false
+  for line in text.split('\n') {
+    if is_below_values and [" ", "- ", "+ ", "? "].any(mark => line.starts_with(mark)) { continue }
+
+    is_in_error = is_in_error or line.starts_with("AssertionError:")
+    if (kept.is_empty() or is_in_error) and has_python_values(line) { is_below_values = true }
+    kept.push(line)
+  }
+
+  kept.join("\n")
+}
+
+// pytest prints `assert 'a' == 'b'`. unittest prints `'a' != 'b'`, or `Lists differ: [1] != [2]`.
+fn has_python_values(line: Str) -> Bool {
+  said = line.trim_prefix("AssertionError: ")
+  if not said.has('\'') and not said.has('"') { return false }
+  if said.starts_with("assert ") { return true }
+
+  values = said.cut_text(" differ: ").1 else said
+  values.trim_prefix("b").get(0) is some('\'' | '"' | '[' | '{' | '(')
+    and quotes.masked(said).contains(" != ")
+}
 
 // Jest and Node print a diff, in which - marks what was expected.
-fn from_diff(lines: [Str]) -> Comparison? {
+fn from_diff(text: Str) -> Comparison? {
   var expected = List<Str>(), actual = List<Str>()
-  for row in try (node_rows(lines) else jest_rows(lines)) {
+  for row in try (node_rows(text) else jest_rows(text)) {
     mark = row.first_bytes(2)
-    text = row[mark.size..]
+    line = row[mark.size..]
     match mark.trim_end() {
-      "-" => expected.push(text)
-      "+" => actual.push(text)
+      "-" => expected.push(line)
+      "+" => actual.push(line)
       "" => {
-        expected.push(text)
-        actual.push(text)
+        expected.push(line)
+        actual.push(line)
       }
       else => {}  // This marks lines that the runner left out.
     }
@@ -43,18 +78,23 @@ fn from_diff(lines: [Str]) -> Comparison? {
 }
 
 // A blank line that both sides have has no mark.
-fn jest_rows(lines: [Str]) -> [Str]? {
-  below = lines[(try lines.find_where(line => line.starts_with("+ Received"))) + 1..]
+fn jest_rows(text: Str) -> List<Str>? {
+  below = try lines_below(text, "+ Received")
   rows = below[..below.find_where(line => not is_row(line) and not line.is_empty()) else below.size]
   rows[try rows.find_where(is_row)..(try rows.find_last_where(is_row)) + 1]
 }
 
 // Remarks come before a blank line, and a last line may point at where two strings differ.
-fn node_rows(lines: [Str]) -> [Str]? {
-  heading = try lines.find_where(line => line.starts_with("+ actual - expected"))
-  below = lines[heading + (try lines[heading..].find_where(line => line.is_blank())) + 1..]
+fn node_rows(text: Str) -> List<Str>? {
+  lines = try lines_below(text, "+ actual - expected")
+  below = lines[(try lines.find_where(line => line.is_blank())) + 1..]
   rows = below[..below.find_where(line => not is_row(line)) else below.size]
   if rows.last()?.trim() == "^" { rows[..rows.size - 1] } else { rows }
+}
+
+fn lines_below(text: Str, heading: Str) -> List<Str>? {
+  at = try "\n{quotes.masked(text)}".find_bytes("\n{heading}")
+  (try text[at..].cut('\n').1).lines()
 }
 
 fn is_row(line: Str) -> Bool {
@@ -65,8 +105,9 @@ fn is_row(line: Str) -> Bool {
 const expected_labels = ["expected", "expected output", "expected value", "want"]
 const actual_labels = ["actual", "actual output", "but was", "received", "but", "got"]
 
-fn from_labels(lines: [Str]) -> Comparison? {
-  is_rust = lines.any(line => line.contains("left == right"))
+fn from_labels(text: Str) -> Comparison? {
+  lines = quotes.lines(text)
+  is_rust = text.contains("left == right")
   if is_rust and after_labels(lines, ["right"], ["left"]) is some(found) { return found }
   after_labels(lines, expected_labels, actual_labels)
 }
@@ -78,11 +119,25 @@ fn after_labels(lines: [Str], for_expected: [Str], for_actual: [Str]) -> Compari
   actual_at = try find_label(lines, for_actual)
   first_at = min(expected_at, actual_at)
   second_at = max(expected_at, actual_at)
+  if has_rival_label(lines, first_at, second_at) { fail Ambiguous {} }
 
   first = labeled_value(lines[first_at..second_at])
   second = labeled_value(last_value_lines(lines[second_at..]))
   if expected_at < actual_at { return Comparison { expected: first, actual: second } }
   Comparison { expected: second, actual: first }
+}
+
+// If the second label comes again, either may be part of a value. That isn't so if it's indented
+// more, or follows the first label again, as another assertion's does.
+fn has_rival_label(lines: [Str], first_at: Size, second_at: Size) -> Bool {
+  first = lines[first_at].cut(':').0.trim()
+  second = lines[second_at].cut(':').0.trim()
+  for line in lines[second_at + 1..] {
+    if has_label(line, first) { return false }
+    if has_label(line, second) and indent(line) <= indent(lines[second_at]) { return true }
+  }
+
+  false
 }
 
 fn find_label(lines: [Str], labels: [Str]) -> Size? {
@@ -125,22 +180,37 @@ table Brackets | open: Str     | middle: Str     | close: Str {
   testng       | "expected ["  | "] but found [" | "]"
 }
 
+// The earliest form is the assertion's, and any other is in a value.
 fn from_brackets(text: Str) -> Comparison? {
-  for form in Brackets.all {
-    (expected, some(rest)) =
-      (after_phrase(text, form.open) else continue).cut_text(form.middle) else continue
-
-    // Another failed assertion may follow, on a line of its own.
-    own = if rest.contains(form.middle) {
-      rest[..find_phrase(rest, form.open) else rest.size].cut_last('\n').0
-    } else {
-      rest
-    }
-
-    return Comparison { expected, actual: own.cut_last_text(form.close).0 }
+  bare = quotes.masked(text)
+  starts = Brackets.all.filter_map(form => find_phrase(bare, form.open).map(at => (at, form)))
+  for (at, form) in starts.sorted_by(start => start.0) {
+    if form.read(text[at + form.open.size..]) is some(found) { return found }
   }
 
   none
+}
+
+fn Brackets.read(self, values: Str) -> Comparison? {
+  first_quoted = quoted_size(values, @middle)
+  middle_at = first_quoted + try values[first_quoted..].find_bytes(@middle)
+  rest = values[middle_at + @middle.size..]
+  quoted = quoted_size(rest, @close)
+
+  // Another failed assertion may follow, on a line of its own.
+  var own = rest[quoted..]
+  if own.contains(@middle) {
+    up_to_next = own[..find_phrase(own, @open) else own.size]
+    own = up_to_next.cut_last('\n').0
+    if up_to_next.contains(@middle) or not own.contains(@close) { fail Ambiguous {} }
+  }
+
+  Comparison { expected: values[..middle_at], actual: rest[..quoted] + own.cut_last_text(@close).0 }
+}
+
+// A runner may cut a value short, so between brackets quotes count only around the whole of one.
+fn quoted_size(value: Str, ending: Str) -> Size {
+  if quotes.value_end(value, 0) is some(end) and value[end..].starts_with(ending) { end } else { 0 }
 }
 
 type Side = expected | actual
@@ -155,16 +225,23 @@ table Sentence | open: Str    | middle: Str  | first: Side {
   node         | "equal:\n\n" | " !== "      | :actual
 }
 
-fn from_sentence(lines: [Str]) -> Comparison? {
-  text = lines.join("\n")
-  if after_phrase(text, "assert ") is some(rest)
-      and from_equality(rest.cut('\n').0) is some(found) {
+fn from_sentence(text: Str) -> Comparison? {
+  bare = quotes.masked(text)
+  if find_phrase(bare, assert) is some(at)
+      and from_equality(text[at + assert.size..].cut('\n').0) is some(found) {
+    if sentence_readings(bare, at, at) > 0 { fail Ambiguous {} }
     return found
   }
 
   for sentence in Sentence.all {
-    line = (after_phrase(text, sentence.open) else continue).cut('\n').0
-    (first, some(second)) = line.cut_text(sentence.middle) else continue
+    at = find_phrase(bare, sentence.open) else continue
+    start = at + sentence.open.size
+    line = bare[start..].cut('\n').0
+    middle_at = start + (line.find_bytes(sentence.middle) else continue)
+    if sentence_readings(bare, at, start) > 1 { fail Ambiguous {} }
+
+    first = text[start..middle_at]
+    second = text[middle_at + sentence.middle.size..start + line.size]
     return match sentence.first {
       :expected => Comparison { expected: first, actual: second }
       :actual => Comparison { expected: second, actual: first }
@@ -174,13 +251,29 @@ fn from_sentence(lines: [Str]) -> Comparison? {
   none
 }
 
+// Counts the ways to read a sentence in the lines from one position to another, up to two a form.
+fn sentence_readings(bare: Str, from: Size, to: Size) -> Int {
+  line_start = if bare[..from].find_last('\n') is some(at) { at + 1 } else { 0 }
+  start = bare[..line_start].trim_suffix(Sentence.node.open).size  // That's above its values.
+  lines = bare[start..to + bare[to..].find_or_end('\n')]
+  Sentence.all.sum(sentence => {
+    values = after_phrase(lines, sentence.open) else return 0
+    (first, some(second)) = values.cut_text(sentence.middle) else return 0
+    has_another = find_phrase(first, sentence.open) is not none or second.contains(sentence.middle)
+    if has_another { 2 } else { 1 }
+  })
+}
+
+const assert = "assert "
 const equals = " == "
 
 // Reads what pytest prints after "assert".
 fn from_equality(assertion: Str) -> Comparison? {
   if assertion.starts_with("not ") { return none }
   at = try (find_outermost(assertion, equals) else find_only_equals(assertion))
-  Comparison { expected: assertion[at + equals.size..], actual: assertion[..at] }
+  expected = assertion[at + equals.size..]
+  if find_outermost(expected, equals) is not none { fail Ambiguous {} }
+  Comparison { expected, actual: assertion[..at] }
 }
 
 // Finds `operator` outside all quotes and brackets.

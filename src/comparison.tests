@@ -29,6 +29,7 @@ test "values after labels" {
   texts = [
     "Error: expect(received).toBe(expected)\n\nExpected: 4\nReceived: 3\n    at f (a.js:1:2)",
     "expected: 4\n but was: 3",
+    "assert failed\n  expected: 4\n  actual: 3",
     "\texpected: 4\n\tactual  : 3\n\nDiff:",
     "expected: 4\n     got: 3\n\n(compared using ==)",
     "assertion `left == right` failed\n  left: 3\n right: 4\nnote: run with a backtrace",
@@ -284,6 +285,10 @@ test "wording that can be read in two ways isn't compared" {
   )
 
   expect sides(text, "expected 4, got 3") is none and sides("no", text) is none
+}
+
+test "Node's values can be read in two ways too, though its wording is above them" {
+  expect sides("strictly equal:\n\na !== got b, want c") is none
 }
 
 test "an apostrophe or a stray quote hides no assertion" {
