@@ -809,3 +809,12 @@ test "words inside a value aren't taken for the assertion" {
   expect compared("'expected int, got str' != 'expected int, got float'").is_empty()
   expect compared("expected: <{name}> but was: <{semicolon}>") == ["- {name}", "+ {semicolon}"]
 }
+
+test "an address through tmp isn't a temporary path" {
+  expect not are_matched("GET /api/tmp/users failed", "GET /api/tmp/orders failed")
+  expect not are_matched(
+    "no reply from https://x.org/tmp/users",
+    "no reply from https://y.org/tmp/orders",
+  )
+  expect are_matched("can't open /home/ci/tmp/ab/x", "can't open /home/ci/tmp/cd/y")
+}
