@@ -362,3 +362,55 @@ test "any other spacing keeps messages apart" (first: Word, second: Word, extra:
   expect of("user 7") != of("user7") and of("bad token ^") != of("bad token")
   expect of("a\n? +") != of("a\n? -") and of("a\n  ^ b") != of("a\n  ^ c")
 }
+
+const address_starts: List<Str> = [
+  "GET /",
+  "HEAD /",
+  "POST /",
+  "PUT /",
+  "PATCH /",
+  "DELETE /",
+  "OPTIONS /",
+  "TRACE /",
+  "CONNECT /",
+  "(GET   /",
+  "Started POST \"/",
+  "GET x.org:8080/",
+  "http://x.org/",
+  "at <HTTPS://x.org:8443/",
+  "url=http://[::1]:80/",
+  "git+https://ci@x.org/",
+]
+
+const address_steps: List<Str> = ["api/", "7/", "a:b/", "a,b/", "(a)/", "用户/", "?next=/", "#/"]
+
+test "every word of an address keeps messages apart, whatever folders it goes through" (
+  start: u8,
+  steps: List<u8>,
+  root: u8,
+  one: Word,
+  other: Word,
+) {
+  path = steps.map(step => pick(address_steps, step)).join("")
+  folder = "{pick(address_starts, start)}{path}{pick(temp_roots, root)}"
+  are_alike = of("{folder}{one.text()} failed") == of("{folder}{other.text()} failed")
+  expect are_alike == (one.text() == other.text())
+  expect of("{folder}users/7 failed") == of("{folder}users/42 failed")
+}
+
+test "any other path through tmp is temporary, even near an address" (start: u8, root: u8) {
+  address = "{pick(address_starts, start)}api"
+  head = each(
+    "{address} wrote ",
+    "{address}\n",
+    "{address}\",\"file\":\"",
+    "{address}，",
+    "TARGET ",
+    "NO_PUT ",
+    "get ",
+    "GET\n",
+    "file://",
+  )
+
+  expect of("{head}{pick(temp_roots, root)}ab/x") == of("{head}{pick(temp_roots, root)}cd/y")
+}
