@@ -91,6 +91,8 @@ None.
 - A temporary path ends at a space, at punctuation, and at a letter of a language that puts no space
   around one, such as Chinese or Thai. One with slashes ends at a backslash too. So a file name with
   any of those in it can split a group, which does less harm than joining two.
+- An address can be in quotes after its method. It runs to the next space, quote mark, `<`, `>` or
+  punctuation outside ASCII, so a path in its query isn't temporary either.
 - Expected and actual output are recognized by the wording of common assertion libraries. Where that
   doesn't say which is which, as in pytest's `a == b` and Rust's left and right, the left is actual.
   Other failures, such as unittest's `3 != 4`, show just their message and details. Of several

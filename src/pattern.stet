@@ -97,9 +97,11 @@ fn split(message: Str) -> Parts {
   // Nothing is left out of a pattern but the values.
   claim message.bytes == spelled(result.values) + result.rest.bytes
 
-  var values = List<Value>(), fixed_from = 0, at = 0
+  var values = List<Value>(), fixed_from = 0, address_until = 0, at = 0
   while at < message.size {
-    (variable, end) = value_at(message.bytes, at) else {
+    if at >= address_until and address_end(message.bytes, at) is some(end) { address_until = end }
+
+    (variable, end) = value_at(message.bytes, at, is_in_address: at < address_until) else {
       at += 1
       continue
     }
@@ -149,14 +151,55 @@ fn can_start_path(text: [u8], at: Size, separator: Separator) -> Bool {
 }
 
 // Returns the kind and the end of the value that starts here.
-fn value_at(text: [u8], at: Size) -> (Variable, Size)? {
-  path_end = temp_path_end(text, at, :backslash) else temp_path_end(text, at, :slash)
-  if path_end is some(end) { return (:temp_path, end) }
+fn value_at(text: [u8], at: Size, is_in_address: Bool) -> (Variable, Size)? {
+  if not is_in_address {
+    path_end = temp_path_end(text, at, :backslash) else temp_path_end(text, at, :slash)
+    if path_end is some(end) { return (:temp_path, end) }
+  }
 
   starts_word = not is_in(text, at - 1, word_chars)
   if starts_word and worded_time_end(text, at) is some(end) { return (:worded_time, end) }
 
   number_at(text, if starts_word and text[at] is '-' | '+' { at + 1 } else { at })
+}
+
+const http_methods: List<Str> =
+  "GET HEAD POST PUT PATCH DELETE OPTIONS TRACE CONNECT".words().list()
+
+const blanks = ascii_set(" \t")
+const quote_marks = ascii_set("\"'`")
+const address_ends = ascii_set(" \t\r\n\"'`<>")
+
+// Matches the rest of an address, if an HTTP method or the scheme http or https ends here. It runs
+// on through the punctuation that would end a path, as before a port or a query.
+fn address_end(text: [u8], at: Size) -> Size? {
+  var end = at
+  if blanks.has(text[at]) and ends_in_method(text[..at]) {
+    end = text.skip(at, blanks)
+    if is_in(text, end, quote_marks) { end += 1 }
+  } else if not text[at..].starts_with("://") or not ends_in_scheme(text[..at]) {
+    return none
+  }
+
+  while end < text.size and not ends_address(text, end) { end += 1 }
+  end
+}
+
+fn ends_in_method(text: [u8]) -> Bool {
+  text.last() is some('A'..='Z') and http_methods.any(method => {
+    previous = text.size - method.size - 1
+    text.ends_with(method) and not is_in(text, previous, word_chars) and text.get(previous) != '_'
+  })
+}
+
+fn ends_in_scheme(text: [u8]) -> Bool {
+  ["http", "https"].any(scheme => text.last_items(scheme.size).equals_no_case_ascii(scheme))
+}
+
+fn ends_address(text: [u8], at: Size) -> Bool {
+  (char, size) = text.decode_char(at) else return false
+  if size == 1 { return address_ends.has(text[at]) }
+  char.is_space() or unicode.is_punctuation_or_symbol(char)
 }
 
 const slash_folders: List<Str> =
