@@ -818,3 +818,8 @@ test "an address through tmp isn't a temporary path" {
   )
   expect are_matched("can't open /home/ci/tmp/ab/x", "can't open /home/ci/tmp/cd/y")
 }
+
+test "summer time isn't a change" {
+  expect are_matched("late at 10:00:00 CET", "late at 10:00:00 CEST")
+  expect not are_matched("10:00:00 GET failed", "10:00:00 PUT failed")
+}
