@@ -414,3 +414,50 @@ test "any other path through tmp is temporary, even near an address" (start: u8,
 
   expect of("{head}{pick(temp_roots, root)}ab/x") == of("{head}{pick(temp_roots, root)}cd/y")
 }
+
+// These are in README.md.
+const listed_zones: List<Str> = """
+  UTC GMT BST WET WEST CET CEST EET EEST EST EDT CST CDT MST MDT PST PDT IST JST AEST AEDT
+  """.words()
+  .list()
+
+// One time of day, as libraries print it before its zone's name.
+fn clock_spellings(seed: u32) -> List<Text> {
+  (hour, minute) = (seed / 60 % 12 + 1, Int(seed % 60).zero_pad(2))
+  [
+    "{hour}:{minute} ",
+    "{hour}:{minute}:00.123 ",
+    "{hour}:{minute}:00",
+    "{hour}:{minute} PM ",
+    "{hour}am ",
+    "2027-01-06T{hour}:{minute}:00+02:00 ",
+    "2027-01-06 {hour}:{minute}:00 {if seed % 2 == 0 { "+0100" } else { "-03:30" }} ",
+    "Wed Jan 06 {hour}:{minute}:00 ",
+  ]
+}
+
+test "any two times are alike in any of the listed zones" (a: u32, b: u32, here: u8, there: u8) {
+  tail = each("", " 2027", ", then left", ").")
+  for at, one in clock_spellings(a) {
+    other = clock_spellings(b)[at]
+    expect of("at {one}{pick(listed_zones, here)}{tail}")
+      == of("at {other}{pick(listed_zones, there)}{tail}")
+  }
+}
+
+test "of all short words in capitals, only the listed zones join a time, and only a time" {
+  letters = "ABCDEFGHIJKLMNOPQRSTUVWXYZ".char_list().map(letter => "{letter}")
+  pairs = letters.flat_map(first => letters.map(second => first + second))
+  var joined = Set<Text>()
+  for start in pairs {
+    for rest in letters + letters.map(third => "{third}T") {
+      if of("10:00:00 {start}{rest}") != ["", " {start}{rest}"] { joined.add(start + rest) }
+    }
+  }
+
+  expect joined == Set.of(listed_zones.map(name => "{name}"))
+  for name in listed_zones {
+    for number in ["5", "5s", "3:1"] { expect of("{number} {name}") == ["", " {name}"] }
+    expect of("10:00:00 {name}_ID") == ["", " {name}_ID"]
+  }
+}
