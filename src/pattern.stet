@@ -326,7 +326,37 @@ fn number_at(text: [u8], at: Size) -> (Variable, Size)? {
     end = next_end
   }
 
+  if zone_end(text, end) is some(after_zone) and is_time_of_day(text[at..end]) {
+    return (:time, after_zone)
+  }
+
   (if is_time { :time } else { :number }, end)
+}
+
+fn is_time_of_day(value: [u8]) -> Bool {
+  (value.cut(':').1 is some(minutes) and minutes.skip(0, digits) == 2)
+    or ["am", "pm"].any(half => value.last_items(half.size).equals_no_case_ascii(half))
+}
+
+const zone_names: List<Str> = """
+  UTC GMT BST WET WEST CET CEST EET EEST EST EDT CST CDT MST MDT PST PDT IST JST AEST AEDT
+  """.words()
+  .list()
+
+// Matches a zone's name, with any offset before it, as in Go's "+0100 CET".
+fn zone_end(text: [u8], at: Size) -> Size? {
+  var start = at
+  if text[at..].starts_with(" +") or text[at..].starts_with(" -") {
+    start = try joined_numbers(text, at + 2)?.end
+  }
+
+  if text.get(start) == ' ' { start += 1 }
+  end = text.skip(start, letters)
+  if zone_names.any(name => text[start..end] == name.bytes) and not word_goes_on(text, end) {
+    end
+  } else {
+    none
+  }
 }
 
 const digit_joiners = [".", ",", ":", "/", "-", "+", "T", "e", "E", "e-", "e+", "E-", "E+"]
