@@ -152,12 +152,15 @@ fn can_start_path(text: [u8], at: Size, separator: Separator) -> Bool {
 
 // Returns the kind and the end of the value that starts here.
 fn value_at(text: [u8], at: Size, is_in_address: Bool) -> (Variable, Size)? {
+  // Only digits can start a value within a word, and that's where most of a message's bytes are.
+  starts_word = not is_in(text, at - 1, word_chars)
+  if not starts_word and not digits.has(text[at]) { return none }
+
   if not is_in_address {
     path_end = temp_path_end(text, at, :backslash) else temp_path_end(text, at, :slash)
     if path_end is some(end) { return (:temp_path, end) }
   }
 
-  starts_word = not is_in(text, at - 1, word_chars)
   if starts_word and worded_time_end(text, at) is some(end) { return (:worded_time, end) }
 
   number_at(text, if starts_word and text[at] is '-' | '+' { at + 1 } else { at })
