@@ -23,9 +23,9 @@ None.
 11. A mark never goes just because its own revision was run again with the same results.
 12. A flake is never forgotten before the test has passed N builds in a row since.
 13. A forgotten flake never makes a test erratic again, within one limit: the row of passes is taken
-    by revision. So if a revision in that row skipped the test, a later rerun that fails there breaks
-    the row, and the flake is back. And a run of a revision from before the Nth pass still sees the
-    flake, however late it's run.
+    by revision. So if a revision in that row skipped the test, a later rerun that fails there
+    breaks the row, and the flake is back. And a run of a revision from before the Nth pass still
+    sees the flake, however late it's run.
 14. Without `--forget`, nothing is forgotten.
 15. A timestamp that can't be read is never dropped silently.
 

@@ -9,6 +9,7 @@ import ./xml { Event, Tag }
 
 // `revisions` has each revision that the report's properties name. `timestamp` is the latest of its
 // suites', since some of them may have come from a build tool's cache.
+// `unread_timestamp` and `unstarted_suite` are as in a Run.
 pub data Report {
   revisions: Set<Text> = Set(),
   timestamp: Moment? = none,
