@@ -393,8 +393,9 @@ fn separated_hex_end(text: [u8], at: Size) -> Size? {
   if text.get(at - 1) is some('/' | ':' | '-') { hex_end(text, at) } else { none }
 }
 
+// Matches numbers that can have a unit, which they can't if they end in hex.
 fn joined_digits_end(text: [u8], at: Size) -> Size {
-  if joined_numbers(text, at) is some(numbers) and numbers.last_hex_end is none {
+  if joined_numbers(text, at) is some(numbers) and numbers.last_hex_end != numbers.end {
     numbers.end
   } else {
     at

@@ -306,6 +306,10 @@ test "any two hashes or UUIDs are alike, whatever stands before their separator"
   }
 }
 
+test "a hash is like one of all digits, even between two durations" {
+  expect of("5s 1-3fa85f6:5s") == of("5s 1-1234567:5s")
+}
+
 test "a hash or a UUID takes in no word after it" (id: Id, word: Word) {
   tail = " {word.text()}"
   expect of("v1{each("/", ":", "-")}{id.text()}{tail}") == ["v", tail]
