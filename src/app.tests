@@ -1,4 +1,5 @@
 // What's said of a test, whatever order the revisions were run in.
+import ./helpers { in_order }
 import ./model {
   Ending, Revision, Sketch, Three, early_revisions, model_change_reason, model_fate, model_kind,
   model_lineage, model_reason, runs_from,
@@ -25,7 +26,7 @@ fn sketches_of(runs: [(Three, Quiet)]) -> List<Sketch> {
 
 // Returns the kind and the tab of the runs' one test, when the run at `position` is chosen.
 fn listing(sketches: [Sketch], position: Int, forget: Streak? = none) -> (Kind?, Fate?) {
-  var app = App.new(Archive { runs: runs_from(sketches), order: :by_name }, forget)
+  var app = App.new(in_order(runs_from(sketches)), forget)
   app.show_run(position)
   (app.groups().first()?.kind, Fate.all.first_where(fate => not app.tests_with(fate).is_empty()))
 }
@@ -81,7 +82,7 @@ fn expect_the_models_verdict(sketches: [Sketch], forget: Streak?) {
   fate = model_fate(judged[..judged.size - 1], now, :one, forget)
   expect listing(sketches, sketches.size - 1, forget) == (kind, fate)
 
-  app = App.new(Archive { runs: runs_from(sketches), order: :by_name }, forget)
+  app = App.new(in_order(runs_from(sketches)), forget)
   expect app.timeline_of(TestName { scope: "", name: "one" }).reason
     == model_reason(sketches, :one, forget)
   if kind is not none {

@@ -1,4 +1,6 @@
-// Shorthands for the tests.
+// Shorthands for the cases, the runs and the reports that the tests are run on.
+import ./archive { Archive }
+import ./junit
 import ./results { Case, Outcome, Problem, Run, TestName }
 
 pub fn failed(message: Str, details: Str = "") -> Outcome {
@@ -38,4 +40,36 @@ pub fn runs_of(words: Str) -> List<Run> {
   }
 
   runs
+}
+
+pub fn in_order(take runs: List<Run>) -> Archive { Archive { runs, order: :by_name } }
+
+// The words are as in `runs_of`.
+pub fn reports_of(words: Str) -> Archive { in_order(runs_of(words)) }
+
+pub fn only_run(take cases: List<Case>) -> Archive {
+  in_order([Run { name: "1", revision: "a", cases: Frozen.of(cases) }])
+}
+
+// One test fails on a, and then on b.
+pub fn failing_twice(was: Outcome, now: Outcome) -> Archive {
+  in_order([
+    Run { name: "1", revision: "a", cases: Frozen.of([case("t", was)]) },
+    Run { name: "2", revision: "b", cases: Frozen.of([case("t", now)]) },
+  ])
+}
+
+const example_files = embed "../example/"
+
+// The reports in example/.
+pub fn example() -> Archive {
+  var runs = List<Run>()
+  for (file, contents) in example_files {
+    (name, some(revision)) = file.trim_suffix(".xml").cut('@') else panic("it has no revision")
+    report = junit.read(contents.utf8_lossy())
+    runs.push(Run { name, revision, timestamp: report.timestamp, cases: Frozen.of(report.cases) })
+  }
+
+  runs.sort_by(run => run.timestamp else panic("it has no time"))
+  Archive { runs, order: :by_time }
 }

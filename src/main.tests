@@ -4,7 +4,7 @@ import system { FakeDisk, FakeEnv, FakeLog, FakeStdin, FakeStdout }
 import unix { FakeTerminal }
 import extra/tui
 import ./drafts { Draft }
-import ./widgets { one_line }
+import ./screens { text_of }
 
 fn disk_with_reports() -> FakeDisk {
   var disk = FakeDisk.new()
@@ -45,7 +45,7 @@ test "the total on the screen is the reports' own" (one: Draft, other: Draft) {
 }
 
 // Runs main on just these files, and returns the screen after the keys.
-fn screen_of(files: [(Str, Text)], keys: Str = "", rows: Size = 24) -> Text {
+fn run_main(files: [(Str, Text)], keys: Str = "", rows: Size = 24) -> Text {
   run_as_written()
   Terminal.rows = rows
   Fs.files.clear()
@@ -57,7 +57,7 @@ fn screen_of(files: [(Str, Text)], keys: Str = "", rows: Size = 24) -> Text {
   // This is all that's drawn before the program leaves the alternate screen.
   var screen = tui.Pane.new(80, rows, 0)
   _ = screen.push(Stdout.out.cut_bytes("\x1b[?1049l").0)
-  screen.frame(0).text().lines().map(line => one_line(line)).join("\n")
+  text_of(screen.frame(0))
 }
 
 const passing = "<testcase name='t'/>"
@@ -76,14 +76,14 @@ test "a break is new, though both builds have one Maven version" {
     [("2@bbb/a.xml", versioned(version, failing)), ("2@bbb/b.xml", versioned("2.0", ""))],
   )
 
-  screen = screen_of(second + [("1@aaa.xml", versioned(version, passing))])
+  screen = run_main(second + [("1@aaa.xml", versioned(version, passing))])
   expect screen.starts_with("2 revision bbb run 2 of 2\n1 failed of 1: 1 new")
 }
 
 test "names with no label go by their property" {
   version = "1.0-SNAPSHOT"
   screen =
-    screen_of([("1.xml", versioned(version, passing)), ("2.xml", versioned(version, failing))])
+    run_main([("1.xml", versioned(version, passing)), ("2.xml", versioned(version, failing))])
   expect screen.contains("0 new 0 longstanding 1 erratic")
 }
 
@@ -96,7 +96,7 @@ test "a suite from a cache doesn't make the newest run the oldest" {
     [("2@bbb/a.xml", fresh), ("2@bbb/b.xml", cached)],
   )
 
-  screen = screen_of(second + [("1@aaa.xml", first)], "5")
+  screen = run_main(second + [("1@aaa.xml", first)], "5")
   expect screen.starts_with("2 revision bbb run 2 of 2\n1 failed of 2: 1 new")
   expect screen.contains("Run Revision Time (UTC) Failed Tests\n2 bbb 2027-01-06 10:00 1 2")
 }
@@ -123,14 +123,14 @@ test "a break is new, in whichever form its time is written" {
     ("Wed, 06 Jan 2027 11:00:00 +0200", "Wed, 06 Jan 2027 10:00:00 GMT"),
   )
 
-  screen = screen_of(a_break(passed_at, failed_at))
+  screen = run_main(a_break(passed_at, failed_at))
   expect screen.starts_with("@abc1234 revision abc1234 run 2 of 2\n1 failed of 1: 1 new")
   expect warnings_on(screen).is_empty()
 }
 
 test "a timestamp that can't be read gets a warning on every screen" {
   keys = each("", "2", "2\r", "3", "4", "5", "[", "[\r", "[\r\r")
-  screen = screen_of(a_break("Tue, 05 Jan 2027 10:00:00 GMT", "yesterday"), keys)
+  screen = run_main(a_break("Tue, 05 Jan 2027 10:00:00 GMT", "yesterday"), keys)
   expect screen.contains(if keys.starts_with("[") { "abc1234 run 1 of 2" } else { "run 2 of 2" })
   expect warnings_on(screen)
     == ["Runs are in order of name. @abc1234: can't read its timestamp, 'yesterday'"]
@@ -138,13 +138,13 @@ test "a timestamp that can't be read gets a warning on every screen" {
 
 test "a run with no time gets a warning, if another has one" {
   timed = a_break("Tue, 05 Jan 2027 10:00:00 GMT", "Wed, 06 Jan 2027 10:00:00 GMT")
-  expect warnings_on(screen_of(timed + [("@0000aaa.xml", "<testsuites/>")]))
+  expect warnings_on(run_main(timed + [("@0000aaa.xml", "<testsuites/>")]))
     == ["Runs are in order of name. @0000aaa: it has no time"]
 }
 
 test "there's no warning if no run has a timestamp, or all are empty" {
   files = each(a_break("", ""), [("1@a.xml", suite(passing)), ("2@b.xml", suite(failing))])
-  expect warnings_on(screen_of(files)).is_empty()
+  expect warnings_on(run_main(files)).is_empty()
 }
 
 type Stamp = readable | counts_as_none | unreadable
@@ -188,7 +188,7 @@ test "no time is lost or missing without a warning of its run, and of the order 
     if stamps.any(((stamp, _)) => stamp == :unreadable) { unread.push(label) }
   }
 
-  screen = screen_of(files.map(((name, xml)) => (name[..], xml)))
+  screen = run_main(files.map(((name, xml)) => (name[..], xml)))
   (order, newest) = if untimed.is_empty() { ("time", 10 - runs.size) } else { ("name", 9) }
   expect screen.starts_with("{newest} revision a run {runs.size} of {runs.size}")
 
@@ -212,7 +212,7 @@ test "on ten rows, a list and the keys are in sight beside both kinds of warning
     ("5", "\n@f00d123 f00d123 2027-01-05 10:00"),
   )
 
-  screen = screen_of(files, keys, rows: 10)
+  screen = run_main(files, keys, rows: 10)
   expect warnings_on(screen) == [
     "1 report left out. @torn.xml: it's empty",
     "Runs are in order of name. @abc1234: can't read its timestamp, 'yesterday'",
@@ -232,7 +232,7 @@ test "a status that isn't a pass fixes nothing" {
   )
 
   case = "<testcase name='t' status='{status}'>{children}</testcase>"
-  expect screen_of([("1@a.xml", suite(failing)), ("2@b.xml", suite(case))]).contains(shown)
+  expect run_main([("1@a.xml", suite(failing)), ("2@b.xml", suite(case))]).contains(shown)
 }
 
 test "a result that isn't a pass fixes nothing" {
@@ -251,7 +251,7 @@ test "a result that isn't a pass fixes nothing" {
   )
 
   case = "<testcase name='t' status='{status}' result='{stated}'/>"
-  expect screen_of([("1@a.xml", suite(failing)), ("2@b.xml", suite(case))]).contains(shown)
+  expect run_main([("1@a.xml", suite(failing)), ("2@b.xml", suite(case))]).contains(shown)
 }
 
 test "a packed report, an error page and a report with only its counts each get a warning" {
@@ -261,7 +261,7 @@ test "a packed report, an error page and a report with only its counts each get 
     ("2@bbb.xml", [("2@bbb.xml", `<testsuite name="s" tests="0" errors="1"/>`)]),
   )
 
-  screen = screen_of(files + [("1@aaa.xml", suite(passing))], "5")
+  screen = run_main(files + [("1@aaa.xml", suite(passing))], "5")
   expect screen.contains("1 report left out. {name}: ") and screen.contains("\n{name} left out\n")
 }
 
@@ -272,7 +272,7 @@ fn beside_a_sound_suite(other: Str) -> Text {
 }
 
 test "a suite that couldn't start gets a warning on every screen, and its run is kept" {
-  screen = screen_of([("1@a.xml", beside_a_sound_suite(empty_suite))], each("", "\r", "\r\r", "5"))
+  screen = run_main([("1@a.xml", beside_a_sound_suite(empty_suite))], each("", "\r", "\r\r", "5"))
   expect screen.contains("1 failed of 2")
   expect warnings_on(screen) == ["A suite couldn't start in 1 run: 1@a (db)"]
 }
@@ -282,7 +282,7 @@ test "a suite gets no warning if it declares no error, or its failure is in a su
     "<testsuite tests='0' errors='0'/>",
     "<testsuite failures='1'>{suite(failing)}</testsuite>",
   )
-  expect warnings_on(screen_of([("1@a.xml", beside_a_sound_suite(other))])).is_empty()
+  expect warnings_on(run_main([("1@a.xml", beside_a_sound_suite(other))])).is_empty()
 }
 
 table Declared | xml: Str                  | is_trouble: Bool {
@@ -328,7 +328,7 @@ test "the warning names just the runs with a suite that has lost what it declare
   [older_xml, newer_xml] = [older, newer].map(
     branches => beside_a_sound_suite(branches.map(branch => branch.xml()).join(""))
   ) else panic("two")
-  screen = screen_of(
+  screen = run_main(
     [("1@a.xml", older_xml), ("2@b/a.xml", newer_xml), ("2@b/b.xml", suite(passing))],
     if is_older_chosen { "[" } else { "" },
   )
@@ -354,7 +354,7 @@ test "a report of no tests, a log and other XML get no warning" {
     ],
   )
 
-  screen = screen_of(files + [("1@aaa.xml", suite(passing))], "5")
+  screen = run_main(files + [("1@aaa.xml", suite(passing))], "5")
   expect screen.contains("run 2 of 2") and not screen.contains("left out")
 }
 
@@ -402,7 +402,7 @@ test "--forget says how soon a flake is forgotten, and without it none is" {
   )
 
   with Env = FakeEnv { arguments } {
-    screen = screen_of([
+    screen = run_main([
       ("1@a.xml", suite(failing)),
       ("2@a.xml", suite(passing)),
       ("3@b.xml", suite(passing)),

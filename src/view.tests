@@ -1,58 +1,16 @@
 // A Session runs the view with no terminal, on the reports in example/.
 import random
 import ./archive { Archive, LeftOut }
-import ./helpers { case, failed, outcome_of, runs_of }
-import ./history { Streak }
-import ./junit
+import ./helpers {
+  case, example, failed, failing_twice, in_order, only_run, outcome_of, reports_of, runs_of,
+}
 import ./model { EarlySketch, Three, model_change_reason, model_reason, runs_from }
-import ./results { Outcome }
-
-const example_files = embed "../example/"
-const down = "\x1b[B"
-const end = "\x1b[F"
-const escape = "\x1b"
-
-fn example() -> Archive {
-  var runs = List<results.Run>()
-  for (file, contents) in example_files {
-    (name, some(revision)) = file.trim_suffix(".xml").cut('@') else panic("it has no revision")
-    report = junit.read(contents.utf8_lossy())
-    runs.push(results.Run {
-      name,
-      revision,
-      timestamp: report.timestamp,
-      cases: Frozen.of(report.cases),
-    })
-  }
-
-  runs.sort_by(run => run.timestamp else panic("it has no time"))
-  Archive { runs, order: :by_time }
+import ./screens {
+  chosen_row, down, end, escape, frame_of, history_top, render, screen_of, without_sides,
 }
-
-fn render(edit session: ui.Session, edit app: App) -> tui.Frame {
-  session.render((edit provider) => with ui.View = edit provider { show(edit app) })
-}
-
-fn frame_after(
-  keys: Str,
-  take reports: Archive = example(),
-  size: (Size, Size) = (80, 24),
-  forget: Streak? = none,
-) -> tui.Frame {
-  var app = App.new(reports, forget), session = ui.Session.new(size)
-  session.send_keys(keys, uses_alt: false)
-  render(edit session, edit app)
-}
-
-// Returns the screen's text, with each run of spaces as one.
-fn screen_after(keys: Str, take reports: Archive = example(), forget: Streak? = none) -> Text {
-  frame_after(keys, reports, forget: forget).text().lines().map(line => one_line(line)).join("\n")
-}
-
-fn selection_after(keys: Str) -> Text { one_line(ui.highlighted_text(frame_after(keys))) }
 
 test "it opens on the newest run's groups, with new failures first" {
-  screen = screen_after("")
+  screen = screen_of(example())
   expect screen.starts_with("""
     build-101 revision e77a3b5 run 4 of 4
     9 failed of 13: 5 new 3 longstanding 1 erratic (1 changed)
@@ -68,28 +26,28 @@ test "it opens on the newest run's groups, with new failures first" {
 
 test "arrows, j and k move the selection, and stop at the ends" {
   for keys in [down, "j", "jjk", "kj"] {
-    expect selection_after(keys) == "new 1 the receipt differs"
+    expect chosen_row(frame_of(example(), keys)) == "new 1 the receipt differs"
   }
 
-  expect selection_after("jjjjjjj").starts_with("erratic")
+  expect chosen_row(frame_of(example(), "jjjjjjj")).starts_with("erratic")
 }
 
 test "an older run is judged only by the runs up to it" {
-  expect screen_after("[[").starts_with("""
+  expect screen_of(example(), "[[").starts_with("""
     build-99 revision 9d02f6a run 2 of 4
     7 failed of 14: 4 new 3 longstanding 0 erratic
     """)
-  expect screen_after("[[[[[").contains("run 1 of 4")
-  expect screen_after("[]]") == screen_after("")
+  expect screen_of(example(), "[[[[[").contains("run 1 of 4")
+  expect screen_of(example(), "[]]") == screen_of(example())
 }
 
 test "a report that was left out is always in sight" {
   reports = Archive { ..example(), left_out: [LeftOut { name: "102.xml", reason: "it's empty" }] }
-  expect screen_after(each("", "["), reports).contains("1 report left out. 102.xml: it's empty")
+  expect screen_of(reports, each("", "[")).contains("1 report left out. 102.xml: it's empty")
 }
 
 test "opening a group lists its tests, with the selected one's own message" {
-  screen = screen_after("\rj")
+  screen = screen_of(example(), "\rj")
   expect screen.contains("""
     4 new: expected: <‹n›> but was: <‹n›>
     totalsOneItem shop.CartTest
@@ -101,7 +59,7 @@ test "opening a group lists its tests, with the selected one's own message" {
 }
 
 test "opening a test shows its history" {
-  screen = screen_after("jj\r\r")
+  screen = screen_of(example(), "jj\r\r")
   expect screen.contains("shop.ReceiptTest › printsInFrench") and screen.contains("History ✗✗s✗")
   expect screen.contains("build-101 e77a3b5 ✗ failed no tax rate for 'FR'")
   expect screen.contains("build-99 9d02f6a ✗ failed no translation for 'Total'")
@@ -109,174 +67,168 @@ test "opening a test shows its history" {
 }
 
 test "a test's page gives the reason for its verdict" {
-  expect screen_after("\r\r").contains("New: it last passed in build-100, on revision 9d02f6a.")
-  expect screen_after("[[[\r\r").contains("New: no older revision has a result for it.")
-  expect screen_after("jjj\r\r")
+  expect screen_of(example(), "\r\r")
+    .contains("New: it last passed in build-100, on revision 9d02f6a.")
+  expect screen_of(example(), "[[[\r\r").contains("New: no older revision has a result for it.")
+  expect screen_of(example(), "jjj\r\r")
     .contains("Longstanding: it hasn't passed since it failed in build-99, on revision 9d02f6a.")
-  expect screen_after("jjjj\r\r")
+  expect screen_of(example(), "jjjj\r\r")
     .contains("Erratic: it both passed and failed on revision 9d02f6a.")
 }
 
 test "going back returns to the same rows" {
-  expect selection_after("jjj\rj\r{escape}") == "reloadsAnOrder shop.OrderStoreTest"
-  expect selection_after("jjjljlhh").starts_with("longstanding 2")
-}
-
-fn only_run(take cases: List<results.Case>) -> Archive {
-  Archive {
-    runs: [results.Run { name: "1", revision: "a", cases: Frozen.of(cases) }],
-    order: :by_name,
-  }
+  expect chosen_row(frame_of(example(), "jjj\rj\r{escape}")) == "reloadsAnOrder shop.OrderStoreTest"
+  expect chosen_row(frame_of(example(), "jjjljlhh")).starts_with("longstanding 2")
 }
 
 test "a test that failed twice in a run opens at the failure that was chosen" {
   reports = only_run([case("t", failed("first")), case("t", failed("second"))])
-  expect one_line(ui.highlighted_text(frame_after("j\r\r", reports))) == "1 a ✗ failed second"
-}
-
-fn without_sides(screen: Str) -> Text {
-  screen.lines().map(line => one_line(line.split_text("│").join(""))).join("\n")
+  expect chosen_row(frame_of(reports, "j\r\r")) == "1 a ✗ failed second"
 }
 
 test "a test's page compares its expected and actual output" {
-  expect without_sides(screen_after("j\r\r"))
+  expect without_sides(screen_of(example(), "j\r\r"))
     .contains("- Tax 2.10\n- Total 12.60\n+ Tax 0.00\n+ Total 10.50")
 }
 
 test "choosing an earlier run shows what that one reported" {
-  screen = screen_after("jjj\r\rj")
+  screen = screen_of(example(), "jjj\r\rj")
   expect screen.contains("Output in build-100") and screen.contains("There's no expected")
-  expect screen_after("jjj\r\rjjj").contains("No failure: passed.")
+  expect screen_of(example(), "jjj\r\rjjj").contains("No failure: passed.")
 }
 
 test "the output scrolls, and starts at the top for another run" {
-  expect not screen_after("j\r\r").contains("ReceiptTest.java")
-  expect screen_after("j\r\r\t{"j".repeat(40)}").contains("ReceiptTest.java")
-  expect screen_after("j\r\r\tjjj\tjk") == screen_after("j\r\r")
+  expect not screen_of(example(), "j\r\r").contains("ReceiptTest.java")
+  expect screen_of(example(), "j\r\r\t{"j".repeat(40)}").contains("ReceiptTest.java")
+  expect screen_of(example(), "j\r\r\tjjj\tjk") == screen_of(example(), "j\r\r")
 }
 
 test "a report can't send the terminal a control code" {
   nasty = "a\x1b]0;title\x07b"
   reports = only_run([case(nasty, failed("expected {nasty}, got 1", nasty))])
-  expect not screen_after(each("", "\r", "\r\r"), reports).contains("\x1b")
+  expect not screen_of(reports, each("", "\r", "\r\r")).contains("\x1b")
 }
 
 test "fixed tests are kept apart from those that were skipped, dropped or lucky" {
-  expect screen_after("").contains("2 Fixed (1) 3 Not run (2) 4 Erratic passes (1)")
-  expect screen_after("2").contains("revision:\nremovesAnItem shop.CartTest\n\n")
-  expect screen_after("3").contains("importsOldOrders shop.OrderStoreTest\nemailsTheReceipt")
-  expect screen_after("3").contains("are skipped or missing in this run, or lost a case:\n")
-  expect screen_after("4").contains("refunds shop.PaymentTest")
-  expect screen_after("2[").contains("pass on this revision:\nNone.")
+  expect screen_of(example()).contains("2 Fixed (1) 3 Not run (2) 4 Erratic passes (1)")
+  expect screen_of(example(), "2").contains("revision:\nremovesAnItem shop.CartTest\n\n")
+  expect screen_of(example(), "3")
+    .contains("importsOldOrders shop.OrderStoreTest\nemailsTheReceipt")
+  expect screen_of(example(), "3").contains("are skipped or missing in this run, or lost a case:\n")
+  expect screen_of(example(), "4").contains("refunds shop.PaymentTest")
+  expect screen_of(example(), "2[").contains("pass on this revision:\nNone.")
 }
 
 test "a test that didn't fail opens at its latest failure" {
-  expect screen_after("2\r").contains("Fixed: it was failing")
-  expect screen_after("4\r")
+  expect screen_of(example(), "2\r").contains("Fixed: it was failing")
+  expect screen_of(example(), "4\r")
     .contains("Passed, but erratic: it both passed and failed on revision 9d02")
-  screen = screen_after("3\r")
+  screen = screen_of(example(), "3\r")
   expect screen.contains("Not fixed") and screen.contains("build-101 e77a3b5 · missing")
   expect screen.contains("Output in build-100") and screen.contains("unknown column 'vat'")
 }
 
-fn screen_of(runs: Str, keys: Str = "", forget: Streak? = none) -> Text {
-  screen_after(keys, Archive { runs: runs_of(runs), order: :by_name }, forget)
-}
-
 test "a break is new, though another test of its name still passes" {
-  screen = screen_of(each("aPP bFP", "aPP bPF"), "\r\r")
+  screen = screen_of(reports_of(each("aPP bFP", "aPP bPF")), "\r\r")
   expect screen.contains("1 failed of 2: 1 new 0 longstanding 0 erratic")
   expect screen.contains("New: it last passed in 1, on revision a.")
 }
 
 test "running the revision before a break again neither fixes it nor blames the next one" {
-  expect screen_of("aP bF aP").contains("Fixed (0) 3 Not run (0) 4 Erratic passes (0)")
-  expect screen_of("aP bF aP cP").contains("Fixed (1) 3 Not run (0) 4 Erratic passes (0)")
-  expect screen_of("aP bF aP cS").contains("Fixed (0) 3 Not run (1) 4 Erratic passes (0)")
+  expect screen_of(reports_of("aP bF aP")).contains("Fixed (0) 3 Not run (0) 4 Erratic passes (0)")
+  expect screen_of(reports_of("aP bF aP cP"))
+    .contains("Fixed (1) 3 Not run (0) 4 Erratic passes (0)")
+  expect screen_of(reports_of("aP bF aP cS"))
+    .contains("Fixed (0) 3 Not run (1) 4 Erratic passes (0)")
 
-  screen = screen_of("aP bF aP cF", "\r\r")
+  screen = screen_of(reports_of("aP bF aP cF"), "\r\r")
   expect screen.contains("0 new 1 longstanding 0 erratic")
   expect screen.contains("Longstanding: it hasn't passed since it failed in 2, on revision b.")
 }
 
 test "a break is still new when its revision is run again after a later one" {
-  screen = screen_of(each("aP bF cF bF", "aP bF cF cP bF"), "\r\r")
+  screen = screen_of(reports_of(each("aP bF cF bF", "aP bF cF cP bF")), "\r\r")
   expect screen.contains("1 new 0 longstanding 0 erratic")
   expect screen.contains("New: it last passed in 1, on revision a.")
-  expect screen_of("aP bF cF bP").contains("Fixed (0) 3 Not run (0) 4 Erratic passes (1)")
+  expect screen_of(reports_of("aP bF cF bP"))
+    .contains("Fixed (0) 3 Not run (0) 4 Erratic passes (1)")
 }
 
 test "running a broken revision again doesn't undo its fix" {
-  screen = screen_of("aF bP aF cF", "\r\r")
+  screen = screen_of(reports_of("aF bP aF cF"), "\r\r")
   expect screen.contains("1 new 0 longstanding 0 erratic")
   expect screen.contains("New: it last passed in 2, on revision b.")
-  expect screen_of("aF bP aF cP").contains("Fixed (0) 3 Not run (0) 4 Erratic passes (0)")
+  expect screen_of(reports_of("aF bP aF cP"))
+    .contains("Fixed (0) 3 Not run (0) 4 Erratic passes (0)")
 }
 
 test "a newer revision's result doesn't make the reason for a first failure untrue" {
-  expect screen_of("aF bP aF", "\r\r").contains("New: no older revision has a result for it.")
+  expect screen_of(reports_of("aF bP aF"), "\r\r")
+    .contains("New: no older revision has a result for it.")
 }
 
 test "a revision that's run again keeps its place among the runs and in a test's history" {
   runs = "aP bF cS bF"
-  expect screen_of(runs).starts_with("4 revision b run 4 of 4")
-  expect screen_of(runs, "[").starts_with("3 revision c run 3 of 4")
-  expect screen_of(runs, "5").contains("4 b 1 1\n3 c 0 1\n2 b 1 1\n1 a 0 1")
-  expect screen_of(runs, "\r\r").contains("History ✓✗s✗")
+  expect screen_of(reports_of(runs)).starts_with("4 revision b run 4 of 4")
+  expect screen_of(reports_of(runs), "[").starts_with("3 revision c run 3 of 4")
+  expect screen_of(reports_of(runs), "5").contains("4 b 1 1\n3 c 0 1\n2 b 1 1\n1 a 0 1")
+  expect screen_of(reports_of(runs), "\r\r").contains("History ✓✗s✗")
 }
 
 test "cases of one name give one result for the run" {
   for runs in ["aFP aPF", "aSP aFP", "aFP bP cF"] {
-    expect screen_of(runs).contains("1 new 0 longstanding 0 erratic")
+    expect screen_of(reports_of(runs)).contains("1 new 0 longstanding 0 erratic")
   }
 
-  expect screen_of("aPP aFP").contains("0 new 0 longstanding 1 erratic")
-  expect screen_of("aPP bSP cFP", "\r\r").contains("New: it last passed in 1, on revision a.")
-  expect screen_of("aFP bFP cFP", "\r\r")
+  expect screen_of(reports_of("aPP aFP")).contains("0 new 0 longstanding 1 erratic")
+  expect screen_of(reports_of("aPP bSP cFP"), "\r\r")
+    .contains("New: it last passed in 1, on revision a.")
+  expect screen_of(reports_of("aFP bFP cFP"), "\r\r")
     .contains("Longstanding: it hasn't passed since it failed in 1, on revision a.")
 }
 
 test "a marked retry makes a test erratic, whatever is beside it" {
-  screen = screen_of(each("aR bF", "aRS bF", "aSR bF", "aRP bF", "aRF", "aFR"), "\r\r")
+  screen = screen_of(reports_of(each("aR bF", "aRS bF", "aSR bF", "aRP bF", "aRF", "aFR")), "\r\r")
   expect screen.contains("0 new 0 longstanding 1 erratic")
   expect screen.contains("Erratic: it both passed and failed on revision a.")
 }
 
 test "each case of a name is still counted, and shown in the history" {
-  screen = screen_of("aFP bFF")
+  screen = screen_of(reports_of("aFP bFF"))
   expect screen.contains("2 failed of 2: 0 new 2 longstanding 0 erratic")
   expect screen.contains("longstanding 2 no\n")
-  expect screen_of("aFP bFF", "\r\r").contains("History ✓✗✗✗")
+  expect screen_of(reports_of("aFP bFF"), "\r\r").contains("History ✓✗✗✗")
 }
 
 test "a name is fixed only once all of its cases pass" {
-  expect screen_of("aFP bPP").contains("Fixed (1) 3 Not run (0) 4 Erratic passes (0)")
+  expect screen_of(reports_of("aFP bPP")).contains("Fixed (1) 3 Not run (0) 4 Erratic passes (0)")
   for runs in ["aFP bSP", "aFP b", "aPF b"] {
-    expect screen_of(runs).contains("Fixed (0) 3 Not run (1) 4 Erratic passes (0)")
+    expect screen_of(reports_of(runs)).contains("Fixed (0) 3 Not run (1) 4 Erratic passes (0)")
   }
 }
 
 test "a name that has lost a case since it failed isn't fixed" {
-  screen =
-    screen_of(each("aFP bP", "aFF bP", "aFS bP", "aFP b cS dP", "aFP bP bP", "aFP bPP bP"), "3\r")
+  screen = screen_of(
+    reports_of(each("aFP bP", "aFF bP", "aFS bP", "aFP b cS dP", "aFP bP bP", "aFP bPP bP")),
+    "3\r",
+  )
   expect screen.contains("Fixed (0) 3 Not run (1) 4 Erratic passes (0)")
   expect screen.contains("Not fixed: it has fewer cases than when it failed in 1, on revision a.")
 }
 
 test "cases are counted against the run where the name last failed" {
   for runs in ["aF bPP", "aFP bP bPP", "aFPP bFP cPP", "aFPP aFP bPP", "aF bSS cP"] {
-    expect screen_of(runs).contains("Fixed (1) 3 Not run (0) 4 Erratic passes (0)")
+    expect screen_of(reports_of(runs)).contains("Fixed (1) 3 Not run (0) 4 Erratic passes (0)")
   }
 }
 
 test "losing a case matters only to a name that would count as fixed" {
-  expect screen_of("aPP bP").contains("Fixed (0) 3 Not run (0) 4 Erratic passes (0)")
-  expect screen_of("aFP bP cP").contains("Fixed (0) 3 Not run (0) 4 Erratic passes (0)")
-  expect screen_of("aFP aP").contains("Fixed (0) 3 Not run (0) 4 Erratic passes (1)")
-  expect screen_of("aFP bS", "3\r").contains("Not fixed: it was failing, and is skipped or missing")
+  expect screen_of(reports_of("aPP bP")).contains("Fixed (0) 3 Not run (0) 4 Erratic passes (0)")
+  expect screen_of(reports_of("aFP bP cP")).contains("Fixed (0) 3 Not run (0) 4 Erratic passes (0)")
+  expect screen_of(reports_of("aFP aP")).contains("Fixed (0) 3 Not run (0) 4 Erratic passes (1)")
+  expect screen_of(reports_of("aFP bS"), "3\r")
+    .contains("Not fixed: it was failing, and is skipped or missing")
 }
-
-const history_top = "╭"
 
 type FewRuns = List<EarlySketch> where 1 <= it.size <= 5 and it.all(run => run.cases.size <= 5)
 
@@ -284,7 +236,7 @@ test "each row of any run opens its own test, with a reason that fits where it's
   sketches: FewRuns,
   steps_back: u8,
 ) {
-  reports = Archive { runs: runs_from(sketches), order: :by_name }
+  reports = in_order(runs_from(sketches))
   back = steps_back % sketches.size
   seen = sketches[..sketches.size - back]
   var app = App.new(reports)
@@ -315,16 +267,16 @@ test "each row of any run opens its own test, with a reason that fits where it's
   for (keys, name, start, below) in rows {
     reason = model_reason(seen, Three.from_name(name) else panic("it's one of the three"))
     expect reason.starts_with(start)
-    expect screen_after("[".repeat(back) + keys, reports).contains("\n{name}\n{reason}\n{below}")
+    expect screen_of(reports, "[".repeat(back) + keys).contains("\n{name}\n{reason}\n{below}")
   }
 }
 
 test "a run can be chosen from the list, which also says why a report was left out" {
-  expect selection_after("[5") == "build-100 9d02f6a 2027-01-05 11:05 6 14"
-  expect screen_after("5jj\r") == screen_after("[[")
+  expect chosen_row(frame_of(example(), "[5")) == "build-100 9d02f6a 2027-01-05 11:05 6 14"
+  expect screen_of(example(), "5jj\r") == screen_of(example(), "[[")
 
   left_out = [LeftOut { name: "a", reason: "one" }, LeftOut { name: "b", reason: "it's torn" }]
-  expect screen_after("5jjjjj\r", Archive { ..example(), left_out }).contains("it's torn")
+  expect screen_of(Archive { ..example(), left_out }, "5jjjjj\r").contains("it's torn")
 }
 
 test "any keys, on a screen of any size, leave the totals adding up" (
@@ -344,7 +296,7 @@ test "any keys, on a screen of any size, leave the totals adding up" (
 
 test "a long name leaves room for the output" {
   reports = only_run([case("adds[{"a long parameter ".repeat(60)}]", failed("expected 4, got 3"))])
-  expect screen_after("\r\r", reports).contains("+ 3")
+  expect screen_of(reports, "\r\r").contains("+ 3")
 }
 
 test "a test's page shows its verdict, its history and its output, however long any name is" {
@@ -355,14 +307,14 @@ test "a test's page shows its verdict, its history and its output, however long 
     cases: Frozen.of([case(name, failed("expected 4, got 3"))]),
   })
 
-  screen = screen_after("\r\r", Archive { runs, order: :by_name })
+  screen = screen_of(in_order(runs), "\r\r")
   expect screen.contains(if runs.size == 1 { "New:" } else { "Longstanding:" })
   for text in ["name", "✗ failed", "- 4", "+ 3"] { expect screen.contains(text) }
 }
 
 test "a CR that only one side has can be seen" {
   reports = only_run([case("t", failed("expected:<a\r\nb> but was:<a\nb>"))])
-  screen = screen_after("\r\r", reports)
+  screen = screen_of(reports, "\r\r")
   expect screen.contains("- a␍") and not screen.contains("+ a␍")
 }
 
@@ -374,8 +326,8 @@ test "on ten rows, a list and the keys are in sight beside a warning" {
   }
 
   (keys, chosen) = each(("", "new 1 no ant"), (end, "new 1 no yak"), ("{end}\r", "feeds_yak"))
-  frame = frame_after(keys, reports, (80, 10))
-  expect one_line(ui.highlighted_text(frame)) == chosen
+  frame = frame_of(reports, keys, (80, 10))
+  expect chosen_row(frame) == chosen
   expect frame.text().contains("1 report left out") and frame.text().contains("q quit")
 }
 
@@ -422,8 +374,8 @@ test "from ten rows up, every list shows its chosen row and the line of keys" {
 
   for rows in 10..=24 {
     for (move, chosen) in [("", first), (end, last)] {
-      frame = frame_after("{keys}{move}", reports, (80, rows))
-      expect one_line(ui.highlighted_text(frame)).starts_with(chosen)
+      frame = frame_of(reports, "{keys}{move}", (80, rows))
+      expect chosen_row(frame).starts_with(chosen)
       expect frame.text().lines()[rows - 1].contains("q quit")
       for at, text in ["1 report left out", "order of name", "A suite couldn't start"] {
         expect frame.text().contains(text) == (at < warning_count)
@@ -456,9 +408,10 @@ test "a list and its keys still work after the screen shrinks, even so far that 
 
 // Returns the words for the first group's kind, which its row and its heading have to agree on.
 fn first_kind(runs: Str) -> Text {
-  row = screen_of(runs).cut_text("Kind Tests Message\n").1 else panic("it has no groups")
+  row = screen_of(reports_of(runs)).cut_text("Kind Tests Message\n").1
+    else panic("it has no groups")
   kind = row.cut_text(" 1 ").0
-  expect screen_of(runs, "\r").contains("\n1 {kind}: ")
+  expect screen_of(reports_of(runs), "\r").contains("\n1 {kind}: ")
   kind
 }
 
@@ -488,7 +441,7 @@ test first_kind {
 }
 
 fn totals_of(take runs: List<results.Run>, keys: Str = "") -> Text {
-  frame_after(keys, Archive { runs, order: :by_name }).text().lines()[1].trim_end()
+  frame_of(in_order(runs), keys).text().lines()[1].trim_end()
 }
 
 test "the totals end with the number of changed failures, if the chosen run has any" {
@@ -501,7 +454,7 @@ test "the totals end with the number of changed failures, if the chosen run has 
 test "each case of a name is marked by its own message" {
   runs = each("aTP bTN", "aTP bNT", "aPT bTN", "aPT bNT")
   expect totals_of(runs_of(runs)) == "2 failed of 2:  0 new  2 longstanding  0 erratic  (1 changed)"
-  expect screen_of(runs)
+  expect screen_of(reports_of(runs))
     .contains("\nchanged longstanding 1 null pointer in Cart\nlongstanding 1 timed out after 30s\n")
 }
 
@@ -519,8 +472,8 @@ test "changed failures have groups of their own, between the new and the unchang
   expect totals_of(one_of_each_kind())
     == "6 failed of 6:  1 new  3 longstanding  2 erratic  (2 changed)"
 
-  reports = Archive { runs: one_of_each_kind(), order: :by_name }
-  expect screen_after("", reports).contains("""
+  reports = in_order(one_of_each_kind())
+  expect screen_of(reports).contains("""
     new 1 null pointer in Cart
     changed longstanding 1 null pointer in Cart
     changed erratic 1 null pointer in Cart
@@ -528,13 +481,13 @@ test "changed failures have groups of their own, between the new and the unchang
     erratic 1 timed out after 30s
     """)
   for row, tests in ["p", "q", "r", "t\ns", "u"] {
-    expect screen_after("{"j".repeat(row)}\r", reports).contains("\n{tests}\n\n")
+    expect screen_of(reports, "{"j".repeat(row)}\r").contains("\n{tests}\n\n")
   }
 }
 
 // Returns the line that the first failure's page adds below its reason.
 fn change_line(runs: Str) -> Text {
-  line = screen_of(runs, "\r\r").lines()[6]
+  line = screen_of(reports_of(runs), "\r\r").lines()[6]
   if line.starts_with(history_top) { "" } else { line }
 }
 
@@ -552,7 +505,7 @@ test change_line {
 }
 
 test "a changed failure's page keeps its reason, and its added line wherever I move" {
-  expect screen_of("aT bN", each("\r\r", "\r\r{down}")).contains("""
+  expect screen_of(reports_of("aT bN"), each("\r\r", "\r\r{down}")).contains("""
     Longstanding: it hasn't passed since it failed in 1, on revision a.
     Changed: it failed another way in 1, on revision a.
     """)
@@ -560,13 +513,13 @@ test "a changed failure's page keeps its reason, and its added line wherever I m
 
 test "only the changed case of a name has the added line" {
   runs = each("aTP bTN", "aTP bNT")
-  expect screen_of(runs, each("\r\r", "\r\rj", "\r\rk")).contains("Changed:")
-  expect not screen_of(runs, each("j\r\r", "j\r\rj", "j\r\rk")).contains("Changed:")
+  expect screen_of(reports_of(runs), each("\r\r", "\r\rj", "\r\rk")).contains("Changed:")
+  expect not screen_of(reports_of(runs), each("j\r\r", "j\r\rj", "j\r\rk")).contains("Changed:")
 }
 
 test "a pass on a retry is never changed" {
-  expect screen_of("aN bt", "4\r").contains("Passed, but erratic")
-  expect not screen_of("aN bt", "4\r").lower_ascii().contains("changed")
+  expect screen_of(reports_of("aN bt"), "4\r").contains("Passed, but erratic")
+  expect not screen_of(reports_of("aN bt"), "4\r").lower_ascii().contains("changed")
 }
 
 test "from ten rows up, a changed failure's page shows its chosen row and the line of keys" {
@@ -582,25 +535,14 @@ test "from ten rows up, a changed failure's page shows its chosen row and the li
 
   for rows in 10..=24 {
     for (move, chosen) in [("", "3 b"), ("w", "3 b"), (end, "1 a")] {
-      frame = frame_after("j\r\r{move}", Archive { runs, order: :by_name, left_out }, (80, rows))
+      frame = frame_of(Archive { runs, order: :by_name, left_out }, "j\r\r{move}", (80, rows))
       screen = frame.text()
-      expect one_line(ui.highlighted_text(frame)).starts_with(chosen)
+      expect chosen_row(frame).starts_with(chosen)
       expect screen.lines()[rows - 1].contains("w what changed  escape back  q quit")
       expect screen.contains("\nq") and screen.contains("\nLongstanding:")
       expect screen.contains("\nChanged:") == (rows > 10 or left_out.is_empty())
     }
   }
-}
-
-// One test fails on a, and then on b.
-fn failing_twice(was: Outcome, now: Outcome) -> Archive {
-  runs = [("1", "a", was), ("2", "b", now)].map(((name, revision, outcome)) => results.Run {
-    name,
-    revision,
-    cases: Frozen.of([case("t", outcome)]),
-  })
-
-  Archive { runs, order: :by_name }
 }
 
 fn renamed_column() -> Archive {
@@ -609,13 +551,13 @@ fn renamed_column() -> Archive {
 
 test "w compares the two messages, and underlines what differs" {
   keys = "\r\r{each("w", "\tw", "{down}w", "www")}"
-  expect without_sides(screen_after(keys, renamed_column())).contains("""
+  expect without_sides(screen_of(renamed_column(), keys)).contains("""
     Message: was (-) and now (+)
     - no column price in orders
     + no column tenant in orders
     """)
 
-  frame = frame_after(keys, renamed_column())
+  frame = frame_of(renamed_column(), keys)
   top = frame.text().lines().find_where(line => line.contains("What changed"))
     else panic("no panel")
   in_panel = frame.runs()[top..].flat_map(row => row)
@@ -632,14 +574,14 @@ test "another w, or another row of the history, brings the output back" {
     ("wh\r", "", "Output in 2"),
   )
 
-  screen = screen_after("\r\r{with_w}", renamed_column())
-  expect screen == screen_after("\r\r{without}", renamed_column())
+  screen = screen_of(renamed_column(), "\r\r{with_w}")
+  expect screen == screen_of(renamed_column(), "\r\r{without}")
   expect screen.contains(title) and screen.contains("Changed:")
 }
 
 // Returns the two messages that w compares on the first failure's page.
 fn compared_by_w(runs: Str) -> Text {
-  lines = without_sides(screen_of(runs, "\r\rw")).lines()
+  lines = without_sides(screen_of(reports_of(runs), "\r\rw")).lines()
   lines.filter(line => line.starts_with("- ") or line.starts_with("+ ")).join(" ")
 }
 
@@ -654,14 +596,14 @@ test compared_by_w {
 test "the comparison scrolls as the output does, and each starts at its top" {
   lines = List.filled_by(40, at => "line {at}").join("\n")
   reports = failing_twice(failed("short"), failed(lines))
-  expect not screen_after("\r\rw", reports).contains("+ line 39")
-  expect screen_after("\r\rw\t{each(end, "j".repeat(40))}", reports).contains("+ line 39")
-  expect screen_after("\r\r\t{end}w", reports) == screen_after("\r\r\tw", reports)
-  expect screen_after("\r\rw\t{end}w", reports) == screen_after("\r\r\t", reports)
+  expect not screen_of(reports, "\r\rw").contains("+ line 39")
+  expect screen_of(reports, "\r\rw\t{each(end, "j".repeat(40))}").contains("+ line 39")
+  expect screen_of(reports, "\r\r\t{end}w") == screen_of(reports, "\r\r\tw")
+  expect screen_of(reports, "\r\rw\t{end}w") == screen_of(reports, "\r\r\t")
 }
 
 test "only a changed failure's page offers w, and elsewhere it does nothing" {
-  keys_line = frame_after("\r\r{each("", "\t")}", renamed_column()).text().lines()[23]
+  keys_line = frame_of(renamed_column(), "\r\r{each("", "\t")}").text().lines()[23]
   expect keys_line.contains("w what changed  escape back  q quit")
 
   (runs, keys) = each(
@@ -675,40 +617,43 @@ test "only a changed failure's page offers w, and elsewhere it does nothing" {
     ("aT bN cS", "3\r"),
   )
 
-  expect not screen_of(runs, keys).contains("what changed")
-  expect screen_of(runs, "{keys}w") == screen_of(runs, keys)
+  expect not screen_of(reports_of(runs), keys).contains("what changed")
+  expect screen_of(reports_of(runs), "{keys}w") == screen_of(reports_of(runs), keys)
 }
 
 const in_no_tab = "Failures (0) 2 Fixed (0) 3 Not run (0) 4 Erratic passes (0)"
 const in_erratic_passes = "Failures (0) 2 Fixed (0) 3 Not run (0) 4 Erratic passes (1)"
 
 test "a test leaves Erratic passes at the third pass after its flake" {
-  expect screen_of("aT aP bP cP", forget: 3).contains(in_erratic_passes)
+  expect screen_of(reports_of("aT aP bP cP"), forget: 3).contains(in_erratic_passes)
 
   runs = "aT aP bP cP dP"
-  expect screen_of(runs, each("", "[]"), forget: 3).contains(in_no_tab)
-  expect screen_of(runs, "[", forget: 3).contains(in_erratic_passes)
-  expect screen_of(runs).contains(in_erratic_passes)
+  expect screen_of(reports_of(runs), each("", "[]"), forget: 3).contains(in_no_tab)
+  expect screen_of(reports_of(runs), "[", forget: 3).contains(in_erratic_passes)
+  expect screen_of(reports_of(runs)).contains(in_erratic_passes)
 }
 
 test "once its flake is forgotten, a test is new, longstanding, fixed or not run as any other is" {
   green = "aT aP bP cP dP"
-  page = screen_of("{green} eT", "\r\r", forget: 3)
+  page = screen_of(reports_of("{green} eT"), "\r\r", forget: 3)
   expect page.contains("New: it last passed in 5, on revision d.")
   expect page.contains("History ✗✓✓✓✓✗")
-  expect screen_of("{green} eT fT", "\r\r", forget: 3)
+  expect screen_of(reports_of("{green} eT fT"), "\r\r", forget: 3)
     .contains("Longstanding: it hasn't passed since it failed in 6, on revision e.")
-  expect screen_of("{green} eT fT gP", "2\r", forget: 3).contains("Fixed: it was failing")
-  expect screen_of("{green} eT fS", "3\r", forget: 3).contains("Not fixed: it was failing")
+  expect screen_of(reports_of("{green} eT fT gP"), "2\r", forget: 3)
+    .contains("Fixed: it was failing")
+  expect screen_of(reports_of("{green} eT fS"), "3\r", forget: 3)
+    .contains("Not fixed: it was failing")
 
-  expect screen_of("{green} {each("eT", "eT fT")}").contains("0 new 0 longstanding 1 erratic")
-  expect screen_of("{green} eT fT gP").contains(in_erratic_passes)
+  expect screen_of(reports_of("{green} {each("eT", "eT fT")}"))
+    .contains("0 new 0 longstanding 1 erratic")
+  expect screen_of(reports_of("{green} eT fT gP")).contains(in_erratic_passes)
 }
 
 // Returns the first group's kind under `--forget 3`, and the reason on its test's page.
 fn after_forgetting(runs: Str) -> Text {
-  lines = screen_of(runs, "\r\r", forget: 3).lines()
-  kind = screen_of(runs, "\r", forget: 3).lines()[4].cut(':').0.trim_prefix("1 ")
+  lines = screen_of(reports_of(runs), "\r\r", forget: 3).lines()
+  kind = screen_of(reports_of(runs), "\r", forget: 3).lines()[4].cut(':').0.trim_prefix("1 ")
   "{kind} / {lines[5]}"
 }
 
@@ -738,24 +683,24 @@ test after_forgetting {
 test "a forgotten flake's failure isn't a known one of a longstanding test" {
   runs = each("aU aP bP cP dP eT fU", "aU at bP cP dP eT fU")
   expect after_forgetting(runs).starts_with("changed longstanding / ")
-  expect screen_of(runs, "\r\r", forget: 3)
+  expect screen_of(reports_of(runs), "\r\r", forget: 3)
     .contains("Changed: it failed another way in 6, on revision e.")
 }
 
 test "a run of a revision from before the third pass still sees the flake" {
-  expect screen_of("aT aP bP cP dP cP", forget: 3).contains(in_erratic_passes)
+  expect screen_of(reports_of("aT aP bP cP dP cP"), forget: 3).contains(in_erratic_passes)
 }
 
 test "the number of passes decides whether a failure is new" {
   runs = "aT aP bP cP dT"
-  expect screen_of(runs, forget: 2).contains("1 new 0 longstanding 0 erratic")
-  expect screen_of(runs, forget: 1000).contains("0 new 0 longstanding 1 erratic")
+  expect screen_of(reports_of(runs), forget: 2).contains("1 new 0 longstanding 0 erratic")
+  expect screen_of(reports_of(runs), forget: 1000).contains("0 new 0 longstanding 1 erratic")
 }
 
 // Two new failures share a group just when a test that fails with each in turn is unmarked.
 fn are_matched(one: Str, other: Str) -> Bool {
   groups = App.new(only_run([case("t", failed(one)), case("u", failed(other))])).groups().size
-  screen = screen_after("", failing_twice(failed(one), failed(other)))
+  screen = screen_of(failing_twice(failed(one), failed(other)))
   expect screen.contains("1 longstanding") and screen.contains("(1 changed)") == (groups == 2)
   groups == 1
 }
@@ -767,7 +712,7 @@ test "200 failures that differ in a UUID are one group" {
     cases.push(case("t{at}", failed("GET /api/v1/{uuid} gave 404")))
   }
 
-  expect screen_after("", only_run(cases)).contains("\nnew 200 GET /api/v1/‹n› gave 404\n\n")
+  expect screen_of(only_run(cases)).contains("\nnew 200 GET /api/v1/‹n› gave 404\n\n")
 }
 
 test "a hash after a digit and a colon or a dash isn't a change" {
@@ -793,7 +738,7 @@ test "a number that gains a digit isn't a change, though it moves a pointer or t
 
 // Returns the rows that a failure's page compares.
 fn compared(message: Str) -> List<Text> {
-  screen = without_sides(screen_after("\r\r", only_run([case("t", failed(message))])))
+  screen = without_sides(screen_of(only_run([case("t", failed(message))]), "\r\r"))
   (above, some(below)) = screen.cut_text("\nMessage\n") else panic("it has no message")
   expect below.starts_with(message)
   above.lines()
