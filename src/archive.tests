@@ -2,15 +2,10 @@ import file_details
 import system { FakeDisk }
 import time
 import ./drafts { Draft }
+import ./helpers { failing, passing, revision_property, suite }
 import ./results { Case, Outcome }
 
 with Fs, Disk, FileInfo, FileControl = FakeDisk.new()
-
-fn report(attributes: Str = "", children: Str = "") -> Text {
-  "<testsuite {attributes}>{children}<testcase name='t'/></testsuite>"
-}
-
-fn revision(value: Str) -> Text { "<property name='revision' value='{value}'/>" }
 
 fn load_files(files: [(Str, Text)]) -> Archive {
   run_as_written()
@@ -22,11 +17,11 @@ fn labels(archive: Archive) -> List<Text> { archive.runs.map(run => "{run.name} 
 
 test "a revision comes from the report's name, or else from its property" {
   archive = load_files([
-    ("1@aaa.xml", report()),
-    ("2.XML", report(children: revision("bbb"))),
-    ("3@linux.xml", report(children: revision("ccc"))),
-    ("4@.xml", report(children: revision("ddd"))),
-    ("@eee.xml", report(children: revision("fff"))),
+    ("1@aaa.xml", suite(passing)),
+    ("2.XML", suite(passing, revision: "bbb")),
+    ("3@linux.xml", suite(passing, revision: "ccc")),
+    ("4@.xml", suite(passing, revision: "ddd")),
+    ("@eee.xml", suite(passing, revision: "fff")),
     ("notes.txt", "hello"),
     ("logs/build.log", "hello"),
     (".hidden.xml", "hello"),
@@ -37,8 +32,8 @@ test "a revision comes from the report's name, or else from its property" {
 
 test "a subfolder's reports are one run" {
   archive = load_files([
-    ("1@aaa/a.xml", report()),
-    ("1@aaa/deep/b.xml", report("timestamp='2027-01-05T10:00:00'")),
+    ("1@aaa/a.xml", suite(passing)),
+    ("1@aaa/deep/b.xml", suite(passing, time: "2027-01-05T10:00:00")),
     ("1@aaa/coverage.xml", "<coverage/>"),
     ("1@aaa/checkstyle.xml", "<checkstyle><file><error line='1'/></file></checkstyle>"),
     ("1@aaa/phpunit.xml", "<phpunit><testsuites><testsuite>t</testsuite></testsuites></phpunit>"),
@@ -48,15 +43,16 @@ test "a subfolder's reports are one run" {
 }
 
 test "runs are in order of time, and of name where that's the same" {
-  early = report("timestamp='2027-01-05T10:00:00'")
-  late = report("timestamp='2027-01-05T11:00:00'")
+  early = suite(passing, time: "2027-01-05T10:00:00")
+  late = suite(passing, time: "2027-01-05T11:00:00")
   archive = load_files([("a@1.xml", late), ("b10@2.xml", early), ("b9@3.xml", early)])
   expect labels(archive) == ["b9 3", "b10 2", "a 1"] and archive.order == :by_time
 }
 
 test "if a run has no time, all are in order of name" {
-  timed = report("timestamp='2027-01-05T10:00:00'")
-  archive = load_files([("r10@a.xml", timed), ("r9@a.xml", report()), ("r011@a.xml", report())])
+  timed = suite(passing, time: "2027-01-05T10:00:00")
+  archive =
+    load_files([("r10@a.xml", timed), ("r9@a.xml", suite(passing)), ("r011@a.xml", suite(passing))])
   expect labels(archive) == ["r9 a", "r10 a", "r011 a"] and archive.order == :by_name
 }
 
@@ -65,13 +61,13 @@ test "each report that can't be used is listed with its reason" {
     ("1@a.xml", "<testsuite>\n<testcase"),
     ("2@a.xml", ""),
     ("3@a.xml", "<html/>"),
-    ("4@.xml", report()),
-    ("5/a.xml", report(children: revision("a"))),
-    ("5/b.xml", report(children: revision("b"))),
+    ("4@.xml", suite(passing)),
+    ("5/a.xml", suite(passing, revision: "a")),
+    ("5/b.xml", suite(passing, revision: "b")),
     ("6@a/bad.xml", "<testsuite>"),
-    ("6@a/good.xml", report()),
+    ("6@a/good.xml", suite(passing)),
     ("7@a/coverage.xml", "<coverage/>"),
-    ("8@a.xml", report()),
+    ("8@a.xml", suite(passing)),
     ("90@a.xml.gz", "packed"),
     ("91@a/deep/TEST-a.xml", "<html/>"),
     ("92@a.xml", "<testsuite errors='1'/>"),
@@ -93,7 +89,7 @@ test "each report that can't be used is listed with its reason" {
 
 test "when the disk fails, a report is either read whole or listed as left out" {
   for name in ["1@a.xml", "2@a/x.xml", "2@a/y.xml"] {
-    Fs.files["reports/{name}"] = report().into_bytes()
+    Fs.files["reports/{name}"] = suite(passing).into_bytes()
   }
 
   simulate(() => {
@@ -107,7 +103,7 @@ test "when the disk fails, a report is either read whole or listed as left out" 
 
 test "a damaged part isn't mistaken for another kind of XML" {
   damaged = each("<?xml version='1.0'?>", "Bad Gateway", "\0\0\0\0", "<\0t\0/\0>\0")
-  archive = load_files([("1@a/bad.xml", damaged), ("1@a/good.xml", report())])
+  archive = load_files([("1@a/bad.xml", damaged), ("1@a/good.xml", suite(passing))])
   expect archive.runs.is_empty() and archive.left_out[0].reason.starts_with("bad.xml: ")
 }
 
@@ -151,9 +147,8 @@ test "a labeled link that leads nowhere isn't passed over" {
 }
 
 test "a part that has test cases isn't mistaken for another kind of XML" {
-  failing = "<testcase name='t'><failure/></testcase>"
   part = each("{failing}</testsuite>", "<testrun><testsuite>{failing}</testsuite></testrun>")
-  archive = load_files([("1@a/bad.xml", part), ("1@a/good.xml", report())])
+  archive = load_files([("1@a/bad.xml", part), ("1@a/good.xml", suite(passing))])
   expect archive.runs.is_empty() and archive.left_out[0].reason.starts_with("bad.xml: ")
 }
 
@@ -165,7 +160,7 @@ test "whatever a part has lost or is wrapped in, its run is whole or is listed a
   xml = draft.xml()
   root = ["testrun", "results", "testsuites"][wrapper % 3]
   part: Text = each(xml.last_bytes(cut % xml.size), "<{root}>{xml}</{root}>")
-  archive = load_files([("1@a/a.xml", part), ("1@a/b.xml", report())])
+  archive = load_files([("1@a/a.xml", part), ("1@a/b.xml", suite(passing))])
   if archive.runs.first() is some(run) {
     expect run.lettered() == draft.expected() + [("t", 'P')]
   } else {
@@ -176,9 +171,9 @@ test "whatever a part has lost or is wrapped in, its run is whole or is listed a
 test "reports behind a link in a subfolder aren't passed over" {
   run_as_written()
   io.make_folders("reports/1@a")
-  Fs.files["reports/.cache/b.xml"] = report().into_bytes()
+  Fs.files["reports/.cache/b.xml"] = suite(passing).into_bytes()
   file_details.make_symlink("../.cache", "reports/1@a/unit")
-  archive = load_files([("1@a/a.xml", report())])
+  archive = load_files([("1@a/a.xml", suite(passing))])
   expect archive.runs.is_empty() and archive.left_out.map(entry => entry.name) == ["1@a"]
 }
 
@@ -187,7 +182,7 @@ test "wherever a subfolder's link leads, its run is whole or is listed as left o
   name = each("1@a", "1")
   io.make_folders("reports/{name}/deep")
   for folder in ["reports/{name}/own", "reports/.cache", "elsewhere"] {
-    Fs.files["{folder}/a.xml"] = report(children: revision("a")).into_bytes()
+    Fs.files["{folder}/a.xml"] = suite(passing, revision: "a").into_bytes()
   }
 
   (target, is_sound): (Path, Bool) = each(
@@ -234,9 +229,9 @@ test "a byte that isn't UTF-8 keeps its name apart, and spoils no other letter" 
 
 test "a suite that never started doesn't make its run the oldest" {
   archive = load_files([
-    ("1@a.xml", report("timestamp='2027-01-05T10:00:00'")),
-    ("2@b/ran.xml", report("timestamp='2027-01-06T10:00:00'")),
-    ("2@b/skipped.xml", report("timestamp='1970-01-01T00:00:00'")),
+    ("1@a.xml", suite(passing, time: "2027-01-05T10:00:00")),
+    ("2@b/ran.xml", suite(passing, time: "2027-01-06T10:00:00")),
+    ("2@b/skipped.xml", suite(passing, time: "1970-01-01T00:00:00")),
   ])
   expect labels(archive) == ["1 a", "2 b"]
 }
@@ -254,8 +249,8 @@ test "runs are in the order that they ran, whichever of their suites have no rea
 
   // Their names are in the opposite order.
   for day, zero in unset_in {
-    unset = report("timestamp='{zeros[zero % zeros.size]}'")
-    xml = report("timestamp='2027-01-0{day + 1}T10:00:00'", unset)
+    unset = suite(passing, time: zeros[zero % zeros.size])
+    xml = suite(unset + passing, time: "2027-01-0{day + 1}T10:00:00")
     Fs.files["reports/{9 - day}@a.xml"] = xml.into_bytes()
   }
 
@@ -267,8 +262,8 @@ test "a labeled run has its name's revision, whatever its reports' properties sa
   one: List<u8>,
   other: List<u8>,
 ) {
-  a = report(children: one.map(value => revision("{value}")).join(""))
-  b = report(children: other.map(value => revision("{value}")).join(""))
+  a = suite(one.map(value => revision_property("{value}")).join("") + passing)
+  b = suite(other.map(value => revision_property("{value}")).join("") + passing)
   (file, folder) = ("1@{label}", "2@linux@{label}")
   archive = load_files([("{file}.xml", a), ("{folder}/a.xml", a), ("{folder}/deep/b.xml", b)])
   expect labels(archive) == ["1 {label}", "2@linux {label}"] and archive.left_out.is_empty()
@@ -279,13 +274,13 @@ test "runs are in the order that they ran, whatever older suites they hold" (
 ) {
   start = time.parse("2027-01-05T10:00:00Z") else panic("it's a time")
   times = List.filled_by(4, run => start + 1h * run)
-  var suites = times.map(moment => report("timestamp='{moment}'"))
+  var suites = times.map(moment => suite(passing, time: "{moment}"))
 
   // A cached suite comes before its run's own, after it, or in another part. The runs' names are in
   // the opposite order.
   for at, (choice, age, place) in cached {
     run = choice % 4
-    stale = report("timestamp='{times[run] - 1m * age}'")
+    stale = suite(passing, time: "{times[run] - 1m * age}")
     match place % 3 {
       0 => suites[run].insert(0, stale)
       1 => suites[run].add(stale)
@@ -329,7 +324,7 @@ test "a subfolder is left out just when a report in it is lost, wherever that is
       copy part.contents.bytes
   }
 
-  archive = load_files([("{name}/own.xml", report(children: revision("a")))])
+  archive = load_files([("{name}/own.xml", suite(passing, revision: "a"))])
   is_lost = parts.any(((part, _)) => part.is_lost)
   expect archive.left_out.map(entry => entry.name) == if is_lost { [name] } else { [] }
   expect labels(archive) == if is_lost { [] } else { ["1 a"] }
@@ -358,7 +353,7 @@ test "a report that declares failures anywhere is left out, unless it holds a ca
     </testsuites>
     """
 
-  archive = load_files([("1@a.xml", xml), ("2@a/a.xml", report()), ("2@a/b.xml", xml)])
+  archive = load_files([("1@a.xml", xml), ("2@a/a.xml", suite(passing)), ("2@a/b.xml", xml)])
   is_lost = max(root, max(outer, inner)) >= 3 and held is not "<testcase/>" | "<error/>"
   expect (archive.runs.size, archive.left_out.size) == if is_lost { (0, 2) } else { (2, 0) }
 }

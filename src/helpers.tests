@@ -73,3 +73,15 @@ pub fn example() -> Archive {
   runs.sort_by(run => run.timestamp else panic("it has no time"))
   Archive { runs, order: :by_time }
 }
+
+pub const passing = "<testcase name='t'/>"
+pub const failing = "<testcase name='t'><failure/></testcase>"
+
+pub fn revision_property(value: Str) -> Text { "<property name='revision' value='{value}'/>" }
+
+// Writes a suite in JUnit's XML, which is also a whole report.
+pub fn suite(children: Str = "", time: Str? = none, revision: Str? = none) -> Text {
+  timestamp: Text = if time is some(written) { " timestamp='{written}'" } else { "" }
+  property: Text = if revision is some(value) { revision_property(value) } else { "" }
+  "<testsuite{timestamp}>{property}{children}</testsuite>"
+}

@@ -4,11 +4,12 @@ import system { FakeDisk, FakeEnv, FakeLog, FakeStdin, FakeStdout }
 import unix { FakeTerminal }
 import extra/tui
 import ./drafts { Draft }
+import ./helpers { failing, passing, suite }
 import ./screens { text_of }
 
 fn disk_with_reports() -> FakeDisk {
   var disk = FakeDisk.new()
-  disk.files["reports/1@abc.xml"] = copy "<testsuite><testcase name='t'/></testsuite>".bytes
+  disk.files["reports/1@abc.xml"] = suite(passing).into_bytes()
   disk
 }
 
@@ -60,37 +61,30 @@ fn run_main(files: [(Str, Text)], keys: Str = "", rows: Size = 24) -> Text {
   text_of(screen.frame(0))
 }
 
-const passing = "<testcase name='t'/>"
-const failing = "<testcase name='t'><failure/></testcase>"
-
-fn suite(children: Str) -> Text { "<testsuite>{children}</testsuite>" }
-
-fn versioned(version: Str, cases: Str) -> Text {
-  suite("<property name='revision' value='{version}'/>{cases}")
-}
-
 test "a break is new, though both builds have one Maven version" {
   version = "1.0-SNAPSHOT"
   second: List<(Str, Text)> = each(
-    [("2@bbb.xml", versioned(version, failing))],
-    [("2@bbb/a.xml", versioned(version, failing)), ("2@bbb/b.xml", versioned("2.0", ""))],
+    [("2@bbb.xml", suite(failing, revision: version))],
+    [("2@bbb/a.xml", suite(failing, revision: version)), ("2@bbb/b.xml", suite(revision: "2.0"))],
   )
 
-  screen = run_main(second + [("1@aaa.xml", versioned(version, passing))])
+  screen = run_main(second + [("1@aaa.xml", suite(passing, revision: version))])
   expect screen.starts_with("2 revision bbb run 2 of 2\n1 failed of 1: 1 new")
 }
 
 test "names with no label go by their property" {
   version = "1.0-SNAPSHOT"
-  screen =
-    run_main([("1.xml", versioned(version, passing)), ("2.xml", versioned(version, failing))])
+  screen = run_main([
+    ("1.xml", suite(passing, revision: version)),
+    ("2.xml", suite(failing, revision: version)),
+  ])
   expect screen.contains("0 new 0 longstanding 1 erratic")
 }
 
 test "a suite from a cache doesn't make the newest run the oldest" {
-  fresh = "<testsuite timestamp='2027-01-06T10:00:00'>{failing}</testsuite>"
-  cached = "<testsuite timestamp='2027-01-04T10:00:00'><testcase name='u'/></testsuite>"
-  first: Text = "<testsuite timestamp='2027-01-05T10:00:00'>{passing}</testsuite>"
+  fresh = suite(failing, time: "2027-01-06T10:00:00")
+  cached = suite("<testcase name='u'/>", time: "2027-01-04T10:00:00")
+  first = suite(passing, time: "2027-01-05T10:00:00")
   second: List<(Str, Text)> = each(
     [("2@bbb.xml", "<testsuites>{fresh}{cached}</testsuites>")],
     [("2@bbb/a.xml", fresh), ("2@bbb/b.xml", cached)],
@@ -101,13 +95,12 @@ test "a suite from a cache doesn't make the newest run the oldest" {
   expect screen.contains("Run Revision Time (UTC) Failed Tests\n2 bbb 2027-01-06 10:00 1 2")
 }
 
-fn stamped(timestamp: Str, children: Str = "") -> Text {
-  "<testsuite timestamp='{timestamp}'>{children}</testsuite>"
-}
-
 // The test passes on f00d123, and fails on abc1234, whose name comes first.
 fn a_break(passed_at: Str, failed_at: Str) -> List<(Str, Text)> {
-  [("@f00d123.xml", stamped(passed_at, passing)), ("@abc1234.xml", stamped(failed_at, failing))]
+  [
+    ("@f00d123.xml", suite(passing, time: passed_at)),
+    ("@abc1234.xml", suite(failing, time: failed_at)),
+  ]
 }
 
 // The warnings are between the totals and the tabs.
@@ -181,7 +174,7 @@ test "no time is lost or missing without a warning of its run, and of the order 
   for at, stamps in runs {
     label = "{9 - at}@a"
     for part, (stamp, choice) in stamps {
-      files.push(("{label}/{part}.xml", stamped(stamp.written(at + 1, choice))))
+      files.push(("{label}/{part}.xml", suite(time: stamp.written(at + 1, choice))))
     }
 
     if not stamps.any(((stamp, _)) => stamp == :readable) { untimed.push(label) }
