@@ -2,7 +2,7 @@
 import ./helpers { in_order }
 import ./model {
   Ending, Revision, Sketch, Three, early_revisions, model_change_reason, model_fate, model_kind,
-  model_lineage, model_reason, runs_from,
+  model_lineage, model_reason, runs_from, sketch_of,
 }
 
 // Few of these fail, or a generated test would nearly always be erratic.
@@ -18,10 +18,7 @@ table Quiet    | endings: List<Ending> {
 type QuietRuns = List<(Three, Quiet)> where 1 <= it.size <= 7
 
 fn sketches_of(runs: [(Three, Quiet)]) -> List<Sketch> {
-  runs.map(((revision, quiet)) => Sketch {
-    revision: early_revisions[Int(revision)],
-    cases: quiet.endings.map(ending => (Three.one, ending)),
-  })
+  runs.map(((revision, quiet)) => sketch_of(early_revisions[Int(revision)], quiet.endings))
 }
 
 // Returns the kind and the tab of the runs' one test, when the run at `position` is chosen.
@@ -88,10 +85,6 @@ fn expect_the_models_verdict(sketches: [Sketch], forget: Streak?) {
   if kind is not none {
     expect app.change_of(0)?.reason == model_change_reason(sketches, 0, forget)
   }
-}
-
-fn sketch_of(revision: Revision, endings: [Ending]) -> Sketch {
-  Sketch { revision, cases: endings.map(ending => (Three.one, ending)) }
 }
 
 test "whatever five revisions follow a flake, forgetting agrees with the model" {

@@ -15,6 +15,16 @@ pub const early_revisions = [Revision.one, :two, :three]
 
 const retry_word = Three.one
 
+// A run of just the test `one`, with a case for each ending.
+pub fn sketch_of(revision: Revision, endings: [Ending]) -> Sketch {
+  Sketch { revision, cases: endings.map(ending => (Three.one, ending)) }
+}
+
+// Each of the results on each of the revisions.
+pub fn every_sketch(revisions: [Revision], results: [List<Ending>]) -> List<Sketch> {
+  revisions.flat_map(revision => results.map(endings => sketch_of(revision, endings)))
+}
+
 // The runs are named 1, 2 and so on.
 pub fn runs_from(sketches: [Sketch]) -> List<Run> {
   List.filled_by(sketches.size, at => sketches[at].run("{at + 1}"))

@@ -1,8 +1,8 @@
 import random
 import ./helpers { case, failed }
 import ./model {
-  EarlySketch, Ending, Sketch, Three, early_revisions, model_change, model_fate, model_kind,
-  runs_from,
+  EarlySketch, Ending, Sketch, Three, early_revisions, every_sketch, model_change, model_fate,
+  model_kind, runs_from, sketch_of,
 }
 import ./verdict { Verdict }
 
@@ -83,12 +83,8 @@ test "changes agree with a plain model" (earlier: List<EarlySketch>, now: EarlyS
 test "a failure after any three runs on three revisions gets the model's change" {
   (one, two) = (Ending.fail_with(:one, 1), Ending.fail_with(:two, 1))
   results: List<List<Ending>> = [[:pass], [:skip], [:retry], [one], [two], [:pass, two, two]]
-  choices = early_revisions.flat_map(revision => results.map(endings => Sketch {
-    revision,
-    cases: endings.map(ending => (Three.one, ending)),
-  }))
-
-  now = Sketch { revision: :three, cases: [(:one, :fail_with(:one, 2)), (:one, two)] }
+  choices = every_sketch(early_revisions, results)
+  now = sketch_of(:three, [:fail_with(:one, 2), two])
   for a in choices {
     for b in choices {
       for c in choices { expect_the_models_changes([a, b, c, now]) }

@@ -1,5 +1,5 @@
 import ./lineage
-import ./model { EarlySketch, Ending, Revision, Sketch, Three, model_reason, runs_from }
+import ./model { EarlySketch, Ending, Sketch, Three, every_sketch, model_reason, runs_from }
 
 fn expect_the_models_reason(sketches: [Sketch], test: Three) {
   runs = lineage.of(runs_from(sketches)).runs
@@ -15,11 +15,7 @@ test "reasons agree with a plain model" (earlier: List<EarlySketch>, now: EarlyS
 test "every history of four runs on two revisions gets the model's reason" {
   fail_case = Ending.fail_with(:one, 0)
   results: List<List<Ending>> = [[], [:pass], [:skip], [:retry], [fail_case], [fail_case, :pass]]
-  choices = [Revision.one, :two].flat_map(revision => results.map(endings => Sketch {
-    revision,
-    cases: endings.map(ending => (Three.one, ending)),
-  }))
-
+  choices = every_sketch([:one, :two], results)
   for a in choices {
     for b in choices {
       for c in choices {
