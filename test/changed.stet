@@ -1,7 +1,7 @@
 // Browses 100 runs of 20,000 tests in the built program. The same 2,000 fail in every run, and 200
 // of those fail in a new way in the last.
-import io
 import ./driver
+import ./reports
 
 const run_count = 100
 const test_count = 20_000
@@ -13,16 +13,7 @@ fn failure(run: Int, test: Int) -> Text {
 }
 
 fn main() {
-  io.make_folders("reports")
-  for run in 0..run_count {
-    var report = "<testsuite name='all'>"
-    for test in 0..test_count {
-      report.add("<testcase name='test{test}'>{failure(run, test)}</testcase>\n")
-    }
-
-    io.save("reports/{run}@r{run}.xml", "{report}</testsuite>", durable: false)
-  }
-
+  reports.write(run_count, test_count, failure)
   driver.play([
     ("2000 failed of 20000:  0 new  2000 longstanding  0 erratic  (200 changed)", "\r"),
     ("200 changed longstanding: null pointer in Cart", "\r"),

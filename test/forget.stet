@@ -1,12 +1,12 @@
 // Browses 100 runs of 20,000 tests in the built program, with `--forget 90`. Of every 10 tests, one
 // flakes early and one late, and the last revision breaks both.
-import io
 import ./driver
+import ./reports
 
 const run_count = 100
 const test_count = 20_000
 
-fn failure(run: Int, test: Int) -> Str {
+fn failure(run: Int, test: Int) -> Text {
   if test % 10 > 1 { return "" }
   if run == run_count - 1 { return "<failure message='timed out after 30s'/>" }
 
@@ -15,16 +15,7 @@ fn failure(run: Int, test: Int) -> Str {
 }
 
 fn main() {
-  io.make_folders("reports")
-  for run in 0..run_count {
-    var report = "<testsuite name='all'>"
-    for test in 0..test_count {
-      report.add("<testcase name='test{test}'>{failure(run, test)}</testcase>\n")
-    }
-
-    io.save("reports/{run}@r{run}.xml", "{report}</testsuite>", durable: false)
-  }
-
+  reports.write(run_count, test_count, failure)
   steps = [
     ("4000 failed of 20000:  2000 new  0 longstanding  2000 erratic", "\r\r"),
     ("New: it last passed in 98, on revision r98.", "hh["),

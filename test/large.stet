@@ -1,6 +1,6 @@
 // Browses 50 runs of 10,000 tests in the built program, and a failure with 50,000 lines of output.
-import io
 import ./driver
+import ./reports
 
 const run_count = 50
 const test_count = 10_000
@@ -25,17 +25,7 @@ fn long_failure() -> Text {
 }
 
 fn main() {
-  io.make_folders("reports")
-  for run in 0..run_count {
-    var report = "<testsuite name='all'>"
-    for test in 0..test_count {
-      report.add("<testcase name='test{test}'>{failure(run, test)}</testcase>\n")
-    }
-
-    if run == run_count - 1 { report.add(long_failure()) }
-    io.save("reports/{run}@r{run / 2}.xml", "{report}</testsuite>", durable: false)
-  }
-
+  reports.write(run_count, test_count, failure, runs_per_revision: 2, last_case: long_failure())
   driver.play([
     ("3001 failed of 10001:  1001 new  1000 longstanding  1000 erratic", "j\r\r"),
     ("+ that", "hh["),
