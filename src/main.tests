@@ -21,6 +21,35 @@ with Env = FakeEnv { arguments: ["reports"] },
   Stdout, Console = FakeStdout.new(),
   Terminal = FakeTerminal.new()
 
+// Runs main on just these files, and returns the screen after the keys. It has fakes of its own, so
+// that a test in any file can call it.
+fn run_main(
+  files: [(Str, Text)],
+  keys: Str = "",
+  rows: Size = 24,
+  take arguments: List<Text> = ["reports"],
+) -> Text {
+  with Env = FakeEnv { arguments },
+      Fs, Disk, FileInfo, FileControl = FakeDisk.new(),
+      Log = FakeLog.new(),
+      Signals = FakeSignals.new(),
+      Stdin = FakeStdin { input: [], stays_open: true },
+      Stdout, Console = FakeStdout.new(),
+      Terminal = FakeTerminal.new() {
+    run_as_written()
+    Terminal.rows = rows
+    for (name, contents) in files { Fs.files["reports/{name}"] = copy contents.bytes }
+    Stdin.after(1s, keys)
+    Stdin.after(2s, "q")
+    expect main() == 0
+
+    // This is all that's drawn before the program leaves the alternate screen.
+    var screen = tui.Pane.new(80, rows, 0)
+    _ = screen.push(Stdout.out.cut_bytes("\x1b[?1049l").0)
+    text_of(screen.frame(0))
+  }
+}
+
 test "q quits, and the terminal is put back" {
   // If the q were lost, the program would rightly keep running.
   run_as_written()
@@ -43,22 +72,6 @@ test "the total on the screen is the reports' own" (one: Draft, other: Draft) {
   var screen = tui.Pane.new(80, 24, 0)
   _ = screen.push(Stdout.out.cut_bytes("quit").0)
   expect screen.frame(0).text().lines()[1].starts_with("{failed} failed of {cases.size}:")
-}
-
-// Runs main on just these files, and returns the screen after the keys.
-fn run_main(files: [(Str, Text)], keys: Str = "", rows: Size = 24) -> Text {
-  run_as_written()
-  Terminal.rows = rows
-  Fs.files.clear()
-  for (name, contents) in files { Fs.files["reports/{name}"] = copy contents.bytes }
-  Stdin.after(1s, keys)
-  Stdin.after(2s, "q")
-  expect main() == 0
-
-  // This is all that's drawn before the program leaves the alternate screen.
-  var screen = tui.Pane.new(80, rows, 0)
-  _ = screen.push(Stdout.out.cut_bytes("\x1b[?1049l").0)
-  text_of(screen.frame(0))
 }
 
 test "a break is new, though both builds have one Maven version" {
@@ -394,16 +407,14 @@ test "--forget says how soon a flake is forgotten, and without it none is" {
     (["reports"], "0 new 0 longstanding 1 erratic"),
   )
 
-  with Env = FakeEnv { arguments } {
-    screen = run_main([
-      ("1@a.xml", suite(failing)),
-      ("2@a.xml", suite(passing)),
-      ("3@b.xml", suite(passing)),
-      ("4@c.xml", suite(passing)),
-      ("5@d.xml", suite(failing)),
-    ])
-    expect screen.contains(totals)
-  }
+  files = [
+    ("1@a.xml", suite(failing)),
+    ("2@a.xml", suite(passing)),
+    ("3@b.xml", suite(passing)),
+    ("4@c.xml", suite(passing)),
+    ("5@d.xml", suite(failing)),
+  ]
+  expect run_main(files, arguments: arguments).contains(totals)
 }
 
 test "--forget is refused without a whole number of 2 or more, before the screen is taken over" {
