@@ -85,3 +85,11 @@ pub fn suite(children: Str = "", time: Str? = none, revision: Str? = none) -> Te
   property: Text = if revision is some(value) { revision_property(value) } else { "" }
   "<testsuite{timestamp}>{property}{children}</testsuite>"
 }
+
+// The test passes on f00d123, and fails on abc1234, whose name comes first.
+pub fn a_break(passed_at: Str, failed_at: Str) -> List<(Str, Text)> {
+  [
+    ("@f00d123.xml", suite(passing, time: passed_at)),
+    ("@abc1234.xml", suite(failing, time: failed_at)),
+  ]
+}

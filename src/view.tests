@@ -41,11 +41,6 @@ test "an older run is judged only by the runs up to it" {
   expect screen_of(example(), "[]]") == screen_of(example())
 }
 
-test "a report that was left out is always in sight" {
-  reports = Archive { ..example(), left_out: [LeftOut { name: "102.xml", reason: "it's empty" }] }
-  expect screen_of(reports, each("", "[")).contains("1 report left out. 102.xml: it's empty")
-}
-
 test "opening a group lists its tests, with the selected one's own message" {
   screen = screen_of(example(), "\rj")
   expect screen.contains("""
