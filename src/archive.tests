@@ -1,19 +1,21 @@
 import file_details
 import system { FakeDisk }
-import time
 import ./drafts { Draft }
 import ./helpers { failing, passing, revision_property, suite }
+import ./main { run_main }
 import ./results { Case, Outcome }
 
 with Fs, Disk, FileInfo, FileControl = FakeDisk.new()
 
-fn load_files(files: [(Str, Text)]) -> Archive {
+pub fn load_files(files: [(Str, Text)]) -> Archive {
   run_as_written()
   for (name, contents) in files { Fs.files["reports/{name}"] = copy contents.bytes }
   load("reports")
 }
 
-fn labels(archive: Archive) -> List<Text> { archive.runs.map(run => "{run.name} {run.revision}") }
+pub fn labels(archive: Archive) -> List<Text> {
+  archive.runs.map(run => "{run.name} {run.revision}")
+}
 
 test "a revision comes from the report's name, or else from its property" {
   archive = load_files([
@@ -30,6 +32,38 @@ test "a revision comes from the report's name, or else from its property" {
   expect archive.left_out.is_empty()
 }
 
+test "a labeled run has its name's revision, whatever its reports' properties say" (
+  label: u16,
+  one: List<u8>,
+  other: List<u8>,
+) {
+  a = suite(one.map(value => revision_property("{value}")).join("") + passing)
+  b = suite(other.map(value => revision_property("{value}")).join("") + passing)
+  (file, folder) = ("1@{label}", "2@linux@{label}")
+  archive = load_files([("{file}.xml", a), ("{folder}/a.xml", a), ("{folder}/deep/b.xml", b)])
+  expect labels(archive) == ["1 {label}", "2@linux {label}"] and archive.left_out.is_empty()
+}
+
+test "a break is new, though both builds have one Maven version" {
+  version = "1.0-SNAPSHOT"
+  second: List<(Str, Text)> = each(
+    [("2@bbb.xml", suite(failing, revision: version))],
+    [("2@bbb/a.xml", suite(failing, revision: version)), ("2@bbb/b.xml", suite(revision: "2.0"))],
+  )
+
+  screen = run_main(second + [("1@aaa.xml", suite(passing, revision: version))])
+  expect screen.starts_with("2 revision bbb run 2 of 2\n1 failed of 1: 1 new")
+}
+
+test "names with no label go by their property" {
+  version = "1.0-SNAPSHOT"
+  screen = run_main([
+    ("1.xml", suite(passing, revision: version)),
+    ("2.xml", suite(failing, revision: version)),
+  ])
+  expect screen.contains("0 new 0 longstanding 1 erratic")
+}
+
 test "a subfolder's reports are one run" {
   archive = load_files([
     ("1@aaa/a.xml", suite(passing)),
@@ -40,20 +74,6 @@ test "a subfolder's reports are one run" {
   ])
   expect labels(archive) == ["1 aaa"] and archive.runs[0].cases.size == 2
   expect archive.runs[0].timestamp is not none
-}
-
-test "runs are in order of time, and of name where that's the same" {
-  early = suite(passing, time: "2027-01-05T10:00:00")
-  late = suite(passing, time: "2027-01-05T11:00:00")
-  archive = load_files([("a@1.xml", late), ("b10@2.xml", early), ("b9@3.xml", early)])
-  expect labels(archive) == ["b9 3", "b10 2", "a 1"] and archive.order == :by_time
-}
-
-test "if a run has no time, all are in order of name" {
-  timed = suite(passing, time: "2027-01-05T10:00:00")
-  archive =
-    load_files([("r10@a.xml", timed), ("r9@a.xml", suite(passing)), ("r011@a.xml", suite(passing))])
-  expect labels(archive) == ["r9 a", "r10 a", "r011 a"] and archive.order == :by_name
 }
 
 test "each report that can't be used is listed with its reason" {
@@ -107,6 +127,12 @@ test "a damaged part isn't mistaken for another kind of XML" {
   expect archive.runs.is_empty() and archive.left_out[0].reason.starts_with("bad.xml: ")
 }
 
+test "a part that has test cases isn't mistaken for another kind of XML" {
+  part = each("{failing}</testsuite>", "<testrun><testsuite>{failing}</testsuite></testrun>")
+  archive = load_files([("1@a/bad.xml", part), ("1@a/good.xml", suite(passing))])
+  expect archive.runs.is_empty() and archive.left_out[0].reason.starts_with("bad.xml: ")
+}
+
 test "a build that wrote no report isn't passed over" {
   expect load_files([("1@a/build.log", "crashed")]).left_out
     == [LeftOut { name: "1@a", reason: "it holds no JUnit report" }]
@@ -139,19 +165,6 @@ test "a report that's cut short anywhere is listed as left out" (draft: Draft, c
   expect archive.left_out.map(entry => entry.name) == ["1@a.xml", "2@a"]
 }
 
-test "a labeled link that leads nowhere isn't passed over" {
-  run_as_written()
-  io.make_folders("reports")
-  for name in ["1@a", "latest"] { file_details.make_symlink("gone", "reports/{name}") }
-  expect load("reports").left_out == [LeftOut { name: "1@a", reason: "it leads nowhere" }]
-}
-
-test "a part that has test cases isn't mistaken for another kind of XML" {
-  part = each("{failing}</testsuite>", "<testrun><testsuite>{failing}</testsuite></testrun>")
-  archive = load_files([("1@a/bad.xml", part), ("1@a/good.xml", suite(passing))])
-  expect archive.runs.is_empty() and archive.left_out[0].reason.starts_with("bad.xml: ")
-}
-
 test "whatever a part has lost or is wrapped in, its run is whole or is listed as left out" (
   draft: Draft,
   cut: u16,
@@ -166,135 +179,6 @@ test "whatever a part has lost or is wrapped in, its run is whole or is listed a
   } else {
     expect archive.left_out.map(entry => entry.name) == ["1@a"]
   }
-}
-
-test "reports behind a link in a subfolder aren't passed over" {
-  run_as_written()
-  io.make_folders("reports/1@a")
-  Fs.files["reports/.cache/b.xml"] = suite(passing).into_bytes()
-  file_details.make_symlink("../.cache", "reports/1@a/unit")
-  archive = load_files([("1@a/a.xml", suite(passing))])
-  expect archive.runs.is_empty() and archive.left_out.map(entry => entry.name) == ["1@a"]
-}
-
-test "wherever a subfolder's link leads, its run is whole or is listed as left out" {
-  run_as_written()
-  name = each("1@a", "1")
-  io.make_folders("reports/{name}/deep")
-  for folder in ["reports/{name}/own", "reports/.cache", "elsewhere"] {
-    Fs.files["{folder}/a.xml"] = suite(passing, revision: "a").into_bytes()
-  }
-
-  (target, is_sound): (Path, Bool) = each(
-    ("../own", true),
-    ("gone", true),
-    ("../../.cache", false),
-    ("../../.cache/a.xml", false),
-    ("../../../elsewhere", false),
-  )
-  file_details.make_symlink(target, "reports/{name}/deep/link")
-
-  archive = load("reports")
-  expect archive.runs.map(run => run.cases.size) == if is_sound { [1] } else { [] }
-  expect archive.left_out.size == if is_sound { 0 } else { 1 }
-}
-
-// The test has this name, and the message too.
-fn load_failure_named(name: [u8]) -> Case {
-  run_as_written()
-  Fs.files["reports/1@a.xml"] = concat([
-    "<testsuite><testcase name='",
-    name,
-    "'><failure message='",
-    name,
-    "'/></testcase></testsuite>",
-  ])
-  load("reports").runs[0].cases[0]
-}
-
-test "names in an older encoding aren't all read alike" {
-  // These are вход and цена in Windows-1251.
-  one = load_failure_named([0xe2, 0xf5, 0xee, 0xe4])
-  other = load_failure_named([0xf6, 0xe5, 0xed, 0xe0])
-  expect one.test != other.test and one.outcome != other.outcome
-}
-
-test "a byte that isn't UTF-8 keeps its name apart, and spoils no other letter" (a: u8, b: u8) {
-  one = load_failure_named(concat(["é", [a | 0x80], "后"]))
-  other = load_failure_named(concat(["é", [b | 0x80], "后"]))
-  expect (one.test == other.test) == ((a | 0x80) == (b | 0x80))
-  expect (one.outcome == other.outcome) == (one.test == other.test)
-  expect one.test.name.starts_with("é") and one.test.name.ends_with("后")
-}
-
-test "a suite that never started doesn't make its run the oldest" {
-  archive = load_files([
-    ("1@a.xml", suite(passing, time: "2027-01-05T10:00:00")),
-    ("2@b/ran.xml", suite(passing, time: "2027-01-06T10:00:00")),
-    ("2@b/skipped.xml", suite(passing, time: "1970-01-01T00:00:00")),
-  ])
-  expect labels(archive) == ["1 a", "2 b"]
-}
-
-test "runs are in the order that they ran, whichever of their suites have no real time" (
-  unset_in: [u8; 4],
-) {
-  zeros = [
-    "",
-    "1970-01-01T00:00:00",
-    "1970-01-01T14:00:00.000",
-    "1969-12-31T16:00:00",
-    "0001-01-01T00:00:00Z",
-  ]
-
-  // Their names are in the opposite order.
-  for day, zero in unset_in {
-    unset = suite(passing, time: zeros[zero % zeros.size])
-    xml = suite(unset + passing, time: "2027-01-0{day + 1}T10:00:00")
-    Fs.files["reports/{9 - day}@a.xml"] = xml.into_bytes()
-  }
-
-  expect labels(load_files([])) == ["9 a", "8 a", "7 a", "6 a"]
-}
-
-test "a labeled run has its name's revision, whatever its reports' properties say" (
-  label: u16,
-  one: List<u8>,
-  other: List<u8>,
-) {
-  a = suite(one.map(value => revision_property("{value}")).join("") + passing)
-  b = suite(other.map(value => revision_property("{value}")).join("") + passing)
-  (file, folder) = ("1@{label}", "2@linux@{label}")
-  archive = load_files([("{file}.xml", a), ("{folder}/a.xml", a), ("{folder}/deep/b.xml", b)])
-  expect labels(archive) == ["1 {label}", "2@linux {label}"] and archive.left_out.is_empty()
-}
-
-test "runs are in the order that they ran, whatever older suites they hold" (
-  cached: List<(u8, u16, u8)>,
-) {
-  start = time.parse("2027-01-05T10:00:00Z") else panic("it's a time")
-  times = List.filled_by(4, run => start + 1h * run)
-  var suites = times.map(moment => suite(passing, time: "{moment}"))
-
-  // A cached suite comes before its run's own, after it, or in another part. The runs' names are in
-  // the opposite order.
-  for at, (choice, age, place) in cached {
-    run = choice % 4
-    stale = suite(passing, time: "{times[run] - 1m * age}")
-    match place % 3 {
-      0 => suites[run].insert(0, stale)
-      1 => suites[run].add(stale)
-      else => Fs.files["reports/{9 - run}@a/{at}.xml"] = stale.into_bytes()
-    }
-  }
-
-  for run, xml in suites {
-    Fs.files["reports/{9 - run}@a/2-own.xml"] = "<testsuites>{xml}</testsuites>".into_bytes()
-  }
-
-  archive = load_files([])
-  expect labels(archive) == ["9 a", "8 a", "7 a", "6 a"]
-  for at, run in archive.runs { expect run.timestamp == times[at] }
 }
 
 // What a run's subfolder can hold.
@@ -356,4 +240,70 @@ test "a report that declares failures anywhere is left out, unless it holds a ca
   archive = load_files([("1@a.xml", xml), ("2@a/a.xml", suite(passing)), ("2@a/b.xml", xml)])
   is_lost = max(root, max(outer, inner)) >= 3 and held is not "<testcase/>" | "<error/>"
   expect (archive.runs.size, archive.left_out.size) == if is_lost { (0, 2) } else { (2, 0) }
+}
+
+test "a labeled link that leads nowhere isn't passed over" {
+  run_as_written()
+  io.make_folders("reports")
+  for name in ["1@a", "latest"] { file_details.make_symlink("gone", "reports/{name}") }
+  expect load("reports").left_out == [LeftOut { name: "1@a", reason: "it leads nowhere" }]
+}
+
+test "reports behind a link in a subfolder aren't passed over" {
+  run_as_written()
+  io.make_folders("reports/1@a")
+  Fs.files["reports/.cache/b.xml"] = suite(passing).into_bytes()
+  file_details.make_symlink("../.cache", "reports/1@a/unit")
+  archive = load_files([("1@a/a.xml", suite(passing))])
+  expect archive.runs.is_empty() and archive.left_out.map(entry => entry.name) == ["1@a"]
+}
+
+test "wherever a subfolder's link leads, its run is whole or is listed as left out" {
+  run_as_written()
+  name = each("1@a", "1")
+  io.make_folders("reports/{name}/deep")
+  for folder in ["reports/{name}/own", "reports/.cache", "elsewhere"] {
+    Fs.files["{folder}/a.xml"] = suite(passing, revision: "a").into_bytes()
+  }
+
+  (target, is_sound): (Path, Bool) = each(
+    ("../own", true),
+    ("gone", true),
+    ("../../.cache", false),
+    ("../../.cache/a.xml", false),
+    ("../../../elsewhere", false),
+  )
+  file_details.make_symlink(target, "reports/{name}/deep/link")
+
+  archive = load("reports")
+  expect archive.runs.map(run => run.cases.size) == if is_sound { [1] } else { [] }
+  expect archive.left_out.size == if is_sound { 0 } else { 1 }
+}
+
+// The test has this name, and the message too.
+fn load_failure_named(name: [u8]) -> Case {
+  run_as_written()
+  Fs.files["reports/1@a.xml"] = concat([
+    "<testsuite><testcase name='",
+    name,
+    "'><failure message='",
+    name,
+    "'/></testcase></testsuite>",
+  ])
+  load("reports").runs[0].cases[0]
+}
+
+test "names in an older encoding aren't all read alike" {
+  // These are вход and цена in Windows-1251.
+  one = load_failure_named([0xe2, 0xf5, 0xee, 0xe4])
+  other = load_failure_named([0xf6, 0xe5, 0xed, 0xe0])
+  expect one.test != other.test and one.outcome != other.outcome
+}
+
+test "a byte that isn't UTF-8 keeps its name apart, and spoils no other letter" (a: u8, b: u8) {
+  one = load_failure_named(concat(["é", [a | 0x80], "后"]))
+  other = load_failure_named(concat(["é", [b | 0x80], "后"]))
+  expect (one.test == other.test) == ((a | 0x80) == (b | 0x80))
+  expect (one.outcome == other.outcome) == (one.test == other.test)
+  expect one.test.name.starts_with("é") and one.test.name.ends_with("后")
 }

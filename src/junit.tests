@@ -1,7 +1,8 @@
 import time
 import zone
 import ./excerpts { Frame, Output }
-import ./helpers { case, failed }
+import ./helpers { case, failed, failing, suite }
+import ./main { run_main }
 
 // Returns the outcome of a report's only case.
 fn outcome(children: Str, attributes: Str = "") -> Outcome {
@@ -24,15 +25,122 @@ test "a status can say that a test didn't run, or that it failed" {
   expect outcome("<failure message='why'/>", "status='fail'") == failed("why")
 }
 
+test "GoogleTest may say only in a result that a test was skipped" {
+  expect outcome("", "status='run' result='skipped'") == :skipped
+  expect outcome("", "status='run' result='completed'") == :passed
+  expect outcome("", "status='fail' result='skipped'") == failed("(no message)")
+}
+
+const passing_words: List<Text> = ["", "run", "pass", "passed", "success", "ok", "completed"]
+const failing_words: List<Text> = ["fail", "failed", "failure", "error", "broken"]
+
+test "only a word for a pass allows one, and only a word for a failure is one" (
+  choice: u8,
+  extra: Text,
+  capitals: u16,
+) {
+  words = passing_words + failing_words + ["skip", "untested", "notrun", "unknown"]
+  word = words[choice % words.size]
+  lower = each("{word}", "{word}{extra}", "{extra}{word}").lower_ascii()
+  var written = ""
+  for at, char in lower.char_list() {
+    written.add(if ((capitals >> (at % 16)) & 1) == 1 { "{char}".upper_ascii() } else { "{char}" })
+  }
+
+  (name, other) = each(("status", "result"), ("result", "status"))
+  attribute = "{name}='{written.replace("&", "&amp;").replace("'", "&apos;")}'"
+  is_failure = failing_words.has(lower)
+  unpassed = if is_failure { failed("(no message)") } else { Outcome.skipped }
+  alone = if passing_words.has(lower) { Outcome.passed } else { unpassed }
+  expect outcome("", attribute) == alone
+  expect outcome("<skipped/>", attribute) == unpassed
+
+  // Between the two attributes, a failure outranks a skip, and a skip outranks a pass.
+  expect outcome("", "{attribute} {other}='completed'") == alone
+  expect outcome("", "{attribute} {other}='skipped'") == unpassed
+  expect outcome("", "{attribute} {other}='failed'") == failed("(no message)")
+  expect outcome("<failure message='m'/>", attribute) == failed("m")
+  expect outcome("<error message='m'/>", attribute) == failed("m")
+}
+
+test "a status that isn't a pass fixes nothing" {
+  (status, children, shown) = each(
+    ("skip", "", "Fixed (0) 3 Not run (1)"),
+    ("untested", "", "Fixed (0) 3 Not run (1)"),
+    ("broken", "", "1 longstanding"),
+    ("PASSED", "", "Fixed (1)"),
+    ("run", "", "Fixed (1)"),
+    ("", "", "Fixed (1)"),
+    ("untested", "<failure/>", "1 longstanding"),
+  )
+
+  case = "<testcase name='t' status='{status}'>{children}</testcase>"
+  expect run_main([("1@a.xml", suite(failing)), ("2@b.xml", suite(case))]).contains(shown)
+}
+
+test "a result that isn't a pass fixes nothing" {
+  (not_run, longstanding) = ("Fixed (0) 3 Not run (1)", "1 longstanding")
+  (status, stated, shown) = each(
+    ("run", "Skipped", not_run),
+    ("run", "suppressed", not_run),
+    ("run", "interrupted", not_run),
+    ("run", "failed", longstanding),
+    ("run", "ERROR", longstanding),
+    ("run", "completed", "Fixed (1)"),
+    ("run", "Passed", "Fixed (1)"),
+    ("run", "", "Fixed (1)"),
+    ("notrun", "completed", not_run),
+    ("notrun", "failed", longstanding),
+  )
+
+  case = "<testcase name='t' status='{status}' result='{stated}'/>"
+  expect run_main([("1@a.xml", suite(failing)), ("2@b.xml", suite(case))]).contains(shown)
+}
+
 test "nothing else in a case hides its failure" {
   other = each("<skipped/>", "<flakyFailure message='x'/>", "<rerunFailure>x</rerunFailure>")
   expect outcome("{other}<failure message='m'/>") == failed("m")
   expect outcome("<failure message='m'/>{other}") == failed("m")
 }
 
+test "a failure isn't hidden by a problem inside it" {
+  expect outcome("<failure message='m'><flakyFailure message='x'/></failure>") == failed("m")
+}
+
+test "a case inside another leaves the outer one its outcome" {
+  (ending, expected) = each(("<skipped/>", Outcome.skipped), ("<error message='m'/>", failed("m")))
+  report = read("<testsuite><testcase name='a'><testcase name='b'/>{ending}</testcase></testsuite>")
+  expect report.cases == [case("b", :passed), case("a", expected)]
+}
+
 test "a case with two problems is one failure that shows both" {
   children = "<failure message='a'>one</failure><error message='b'>two</error>"
   expect outcome(children) == failed("a", "one\n\nb\ntwo")
+}
+
+test "a problem with no message keeps its stack when another follows it" {
+  frame = "at A.b(A.java:1)"
+  :failed(problem) =
+    outcome("<failure>\n\t{frame}</failure><error message='b'/>") else panic("it failed")
+  expect problem.message == "b" and problem.details.contains(frame)
+}
+
+test "a case keeps all that each of its problems says" (
+  have_messages: List<Bool>,
+  is_stated: Bool,
+) {
+  var children = "", said = List<Text>()
+  for at, has_message in have_messages {
+    message: Text = if has_message { "problem {at};" } else { "" }
+    frame = "at A.b(A.java:{at})"
+    children.add("<failure message='{message}'>\n\t{frame}</failure>")
+    said.extend([message, frame])
+  }
+
+  problem = outcome(children, if is_stated { "status='fail'" } else { "" }).problem()
+  for text in said {
+    expect problem is some(kept) and "{kept.message}\n{kept.details}".contains(text)
+  }
 }
 
 test "Surefire's flaky failure is a pass on a retry" {
@@ -48,6 +156,27 @@ test "a missing message is taken from the body, or else the type" {
   expect outcome("<failure message='Failed'>{go}</failure>") == failed("a_test.go:9: no", go)
   expect outcome("<failure type='Timeout'/>") == failed("Timeout")
   expect outcome("<failure/>") == failed("(no message)")
+}
+
+test "a line of output isn't taken for a stack frame, or for one of Go's markers" {
+  for output in ["meet\n  at noon\nand eat", "got\n=== Totals ===\n3"] {
+    body = "{output}\n    at f (a.js:1:2)"
+    expect outcome("<failure>{body}</failure>") == failed(output, body)
+  }
+}
+
+test "a message that's taken from the body is all of it up to the stack" (
+  output: Output,
+  frame: Frame,
+) {
+  marker = each("", "=== RUN   TestA\n=== PAUSE TestA\n=== CONT  TestA\n=== NAME  TestA\n")
+  body = "{marker}{output.text()}\n{frame.text}\nmore"
+  expect outcome("<failure><![CDATA[{body}]]></failure>") == failed(output.text(), body)
+}
+
+test "a message keeps a CR that's all the difference between two values" {
+  expect outcome("<failure message='expected:&lt;a&#13;&#10;> but was:&lt;a&#10;>'/>")
+    == failed("expected:<a\r\n> but was:<a\n>")
 }
 
 test "color codes are removed" {
@@ -122,98 +251,4 @@ test "any time is read back from each of its forms" (seconds: u32, quarters: Qua
 test "other files aren't reports" {
   expect read(each("", "hello", "<?xml version='1.0'?>")) fails NotJUnit.no_elements
   expect read("<coverage><testsuite/></coverage>") fails NotJUnit.other_xml
-}
-
-test "GoogleTest may say only in a result that a test was skipped" {
-  expect outcome("", "status='run' result='skipped'") == :skipped
-  expect outcome("", "status='run' result='completed'") == :passed
-  expect outcome("", "status='fail' result='skipped'") == failed("(no message)")
-}
-
-test "a failure isn't hidden by a problem inside it" {
-  expect outcome("<failure message='m'><flakyFailure message='x'/></failure>") == failed("m")
-}
-
-test "a case inside another leaves the outer one its outcome" {
-  (ending, expected) = each(("<skipped/>", Outcome.skipped), ("<error message='m'/>", failed("m")))
-  report = read("<testsuite><testcase name='a'><testcase name='b'/>{ending}</testcase></testsuite>")
-  expect report.cases == [case("b", :passed), case("a", expected)]
-}
-
-test "a line of output isn't taken for a stack frame, or for one of Go's markers" {
-  for output in ["meet\n  at noon\nand eat", "got\n=== Totals ===\n3"] {
-    body = "{output}\n    at f (a.js:1:2)"
-    expect outcome("<failure>{body}</failure>") == failed(output, body)
-  }
-}
-
-test "a message that's taken from the body is all of it up to the stack" (
-  output: Output,
-  frame: Frame,
-) {
-  marker = each("", "=== RUN   TestA\n=== PAUSE TestA\n=== CONT  TestA\n=== NAME  TestA\n")
-  body = "{marker}{output.text()}\n{frame.text}\nmore"
-  expect outcome("<failure><![CDATA[{body}]]></failure>") == failed(output.text(), body)
-}
-
-test "a problem with no message keeps its stack when another follows it" {
-  frame = "at A.b(A.java:1)"
-  :failed(problem) =
-    outcome("<failure>\n\t{frame}</failure><error message='b'/>") else panic("it failed")
-  expect problem.message == "b" and problem.details.contains(frame)
-}
-
-test "a case keeps all that each of its problems says" (
-  have_messages: List<Bool>,
-  is_stated: Bool,
-) {
-  var children = "", said = List<Text>()
-  for at, has_message in have_messages {
-    message: Text = if has_message { "problem {at};" } else { "" }
-    frame = "at A.b(A.java:{at})"
-    children.add("<failure message='{message}'>\n\t{frame}</failure>")
-    said.extend([message, frame])
-  }
-
-  problem = outcome(children, if is_stated { "status='fail'" } else { "" }).problem()
-  for text in said {
-    expect problem is some(kept) and "{kept.message}\n{kept.details}".contains(text)
-  }
-}
-
-test "a message keeps a CR that's all the difference between two values" {
-  expect outcome("<failure message='expected:&lt;a&#13;&#10;> but was:&lt;a&#10;>'/>")
-    == failed("expected:<a\r\n> but was:<a\n>")
-}
-
-const passing_words: List<Text> = ["", "run", "pass", "passed", "success", "ok", "completed"]
-const failing_words: List<Text> = ["fail", "failed", "failure", "error", "broken"]
-
-test "only a word for a pass allows one, and only a word for a failure is one" (
-  choice: u8,
-  extra: Text,
-  capitals: u16,
-) {
-  words = passing_words + failing_words + ["skip", "untested", "notrun", "unknown"]
-  word = words[choice % words.size]
-  lower = each("{word}", "{word}{extra}", "{extra}{word}").lower_ascii()
-  var written = ""
-  for at, char in lower.char_list() {
-    written.add(if ((capitals >> (at % 16)) & 1) == 1 { "{char}".upper_ascii() } else { "{char}" })
-  }
-
-  (name, other) = each(("status", "result"), ("result", "status"))
-  attribute = "{name}='{written.replace("&", "&amp;").replace("'", "&apos;")}'"
-  is_failure = failing_words.has(lower)
-  unpassed = if is_failure { failed("(no message)") } else { Outcome.skipped }
-  alone = if passing_words.has(lower) { Outcome.passed } else { unpassed }
-  expect outcome("", attribute) == alone
-  expect outcome("<skipped/>", attribute) == unpassed
-
-  // Between the two attributes, a failure outranks a skip, and a skip outranks a pass.
-  expect outcome("", "{attribute} {other}='completed'") == alone
-  expect outcome("", "{attribute} {other}='skipped'") == unpassed
-  expect outcome("", "{attribute} {other}='failed'") == failed("(no message)")
-  expect outcome("<failure message='m'/>", attribute) == failed("m")
-  expect outcome("<error message='m'/>", attribute) == failed("m")
 }

@@ -75,53 +75,6 @@ test "the total on the screen is the reports' own" (one: Draft, other: Draft) {
   expect screen.frame(0).text().lines()[1].starts_with("{failed} failed of {cases.size}:")
 }
 
-test "a break is new, though both builds have one Maven version" {
-  version = "1.0-SNAPSHOT"
-  second: List<(Str, Text)> = each(
-    [("2@bbb.xml", suite(failing, revision: version))],
-    [("2@bbb/a.xml", suite(failing, revision: version)), ("2@bbb/b.xml", suite(revision: "2.0"))],
-  )
-
-  screen = run_main(second + [("1@aaa.xml", suite(passing, revision: version))])
-  expect screen.starts_with("2 revision bbb run 2 of 2\n1 failed of 1: 1 new")
-}
-
-test "names with no label go by their property" {
-  version = "1.0-SNAPSHOT"
-  screen = run_main([
-    ("1.xml", suite(passing, revision: version)),
-    ("2.xml", suite(failing, revision: version)),
-  ])
-  expect screen.contains("0 new 0 longstanding 1 erratic")
-}
-
-test "a suite from a cache doesn't make the newest run the oldest" {
-  fresh = suite(failing, time: "2027-01-06T10:00:00")
-  cached = suite("<testcase name='u'/>", time: "2027-01-04T10:00:00")
-  first = suite(passing, time: "2027-01-05T10:00:00")
-  second: List<(Str, Text)> = each(
-    [("2@bbb.xml", "<testsuites>{fresh}{cached}</testsuites>")],
-    [("2@bbb/a.xml", fresh), ("2@bbb/b.xml", cached)],
-  )
-
-  screen = run_main(second + [("1@aaa.xml", first)], "5")
-  expect screen.starts_with("2 revision bbb run 2 of 2\n1 failed of 2: 1 new")
-  expect screen.contains("Run Revision Time (UTC) Failed Tests\n2 bbb 2027-01-06 10:00 1 2")
-}
-
-test "a break is new, in whichever form its time is written" {
-  (passed_at, failed_at) = each(
-    ("Tue, 05 Jan 2027 10:00:00 GMT", "Wed, 06 Jan 2027 10:00:00 GMT"),
-    ("05 Jan 2027 10:00:00 +0000", "06 Jan 2027 10:00:00 +0000"),
-    ("2027-01-05T10:00:00 UTC", "2027-01-06T10:00:00 UTC"),
-    ("Wed, 06 Jan 2027 11:00:00 +0200", "Wed, 06 Jan 2027 10:00:00 GMT"),
-  )
-
-  screen = run_main(a_break(passed_at, failed_at))
-  expect screen.starts_with("@abc1234 revision abc1234 run 2 of 2\n1 failed of 1: 1 new")
-  expect warnings_on(screen).is_empty()
-}
-
 test "on ten rows, a list and the keys are in sight beside both kinds of warning" {
   files = a_break("Tue, 05 Jan 2027 10:00:00 GMT", "yesterday") + [("@torn.xml", "")]
   (keys, chosen) = each(
@@ -138,40 +91,6 @@ test "on ten rows, a list and the keys are in sight beside both kinds of warning
     "Runs are in order of name. @abc1234: can't read its timestamp, 'yesterday'",
   ]
   expect screen.contains(chosen) and screen.lines()[9].contains("q quit")
-}
-
-test "a status that isn't a pass fixes nothing" {
-  (status, children, shown) = each(
-    ("skip", "", "Fixed (0) 3 Not run (1)"),
-    ("untested", "", "Fixed (0) 3 Not run (1)"),
-    ("broken", "", "1 longstanding"),
-    ("PASSED", "", "Fixed (1)"),
-    ("run", "", "Fixed (1)"),
-    ("", "", "Fixed (1)"),
-    ("untested", "<failure/>", "1 longstanding"),
-  )
-
-  case = "<testcase name='t' status='{status}'>{children}</testcase>"
-  expect run_main([("1@a.xml", suite(failing)), ("2@b.xml", suite(case))]).contains(shown)
-}
-
-test "a result that isn't a pass fixes nothing" {
-  (not_run, longstanding) = ("Fixed (0) 3 Not run (1)", "1 longstanding")
-  (status, stated, shown) = each(
-    ("run", "Skipped", not_run),
-    ("run", "suppressed", not_run),
-    ("run", "interrupted", not_run),
-    ("run", "failed", longstanding),
-    ("run", "ERROR", longstanding),
-    ("run", "completed", "Fixed (1)"),
-    ("run", "Passed", "Fixed (1)"),
-    ("run", "", "Fixed (1)"),
-    ("notrun", "completed", not_run),
-    ("notrun", "failed", longstanding),
-  )
-
-  case = "<testcase name='t' status='{status}' result='{stated}'/>"
-  expect run_main([("1@a.xml", suite(failing)), ("2@b.xml", suite(case))]).contains(shown)
 }
 
 test "Ctrl-C isn't a success" {
