@@ -1,28 +1,29 @@
 // What's said of a test, whatever order the revisions were run in.
 import ./helpers { in_order }
+import ./lineage { expect_reruns_to_change_nothing }
 import ./model {
   Ending, Revision, Sketch, Three, early_revisions, model_change_reason, model_fate, model_kind,
   model_lineage, model_reason, runs_from, sketch_of,
 }
 
 // Few of these fail, or a generated test would nearly always be erratic.
-table Quiet    | endings: List<Ending> {
-  missing      | []
-  passes       | [:pass]
-  passes_twice | [:pass, :pass]
-  skipped      | [:skip]
-  fails_alone  | [:fail_with(:one, 0)]
-  fails_beside | [:fail_with(:one, 0), :pass]
+pub table Quiet | endings: List<Ending> {
+  missing       | []
+  passes        | [:pass]
+  passes_twice  | [:pass, :pass]
+  skipped       | [:skip]
+  fails_alone   | [:fail_with(:one, 0)]
+  fails_beside  | [:fail_with(:one, 0), :pass]
 }
 
-type QuietRuns = List<(Three, Quiet)> where 1 <= it.size <= 7
+pub type QuietRuns = List<(Three, Quiet)> where 1 <= it.size <= 7
 
-fn sketches_of(runs: [(Three, Quiet)]) -> List<Sketch> {
+pub fn sketches_of(runs: [(Three, Quiet)]) -> List<Sketch> {
   runs.map(((revision, quiet)) => sketch_of(early_revisions[Int(revision)], quiet.endings))
 }
 
 // Returns the kind and the tab of the runs' one test, when the run at `position` is chosen.
-fn listing(sketches: [Sketch], position: Int, forget: Streak? = none) -> (Kind?, Fate?) {
+pub fn listing(sketches: [Sketch], position: Int, forget: Streak? = none) -> (Kind?, Fate?) {
   var app = App.new(in_order(runs_from(sketches)), forget)
   app.show_run(position)
   (app.groups().first()?.kind, Fate.all.first_where(fate => not app.tests_with(fate).is_empty()))
@@ -35,40 +36,6 @@ test "each run's kinds and tabs agree with a plain model" (runs: QuietRuns) {
     kind: Kind? = if now.fails_test(:one) { model_kind(judged, :one) } else { none }
     expect listing(sketches, position) == (kind, model_fate(judged[..judged.size - 1], now, :one))
   }
-}
-
-fn first_run(sketches: [Sketch], revision: Revision) -> Int {
-  sketches.find_where(run => run.revision == revision) else panic("it has been run")
-}
-
-fn expect_reruns_to_change_nothing(sketches: [Sketch], forget: Streak?) {
-  for now in 1..sketches.size {
-    for gap in 1..=now {
-      for revision in Revision.all {
-        last_run = sketches[..gap].last_where(run => run.revision == revision) else continue
-        if first_run(sketches, revision) >= first_run(sketches, sketches[now].revision) { continue }
-
-        var with_rerun = copy sketches
-        with_rerun.insert(gap, last_run)
-        expect listing(with_rerun, now + 1, forget) == listing(sketches, now, forget)
-      }
-    }
-  }
-}
-
-test "running an older revision again, with the same results, changes nothing on a newer one" (
-  runs: QuietRuns,
-) {
-  expect_reruns_to_change_nothing(sketches_of(runs), none)
-}
-
-test "a break isn't longstanding when its revision is run again, whatever ran in between" (
-  between: QuietRuns,
-) {
-  good = sketches_of([(:one, :passes)])
-  bad = sketches_of([(:two, :fails_alone)])
-  sketches = good + bad + sketches_of(between) + bad
-  expect listing(sketches, sketches.size - 1).0 is some(:new | :erratic)
 }
 
 // Checks the kind, the tab, the reason and the Changed line of the last run's one test.
