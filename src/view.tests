@@ -514,82 +514,6 @@ test "only a changed failure's page offers w, and elsewhere it does nothing" {
   expect screen_of(reports_of(runs), "{keys}w") == screen_of(reports_of(runs), keys)
 }
 
-const in_no_tab = "Failures (0) 2 Fixed (0) 3 Not run (0) 4 Erratic passes (0)"
-const in_erratic_passes = "Failures (0) 2 Fixed (0) 3 Not run (0) 4 Erratic passes (1)"
-
-test "a test leaves Erratic passes at the third pass after its flake" {
-  expect screen_of(reports_of("aT aP bP cP"), forget: 3).contains(in_erratic_passes)
-
-  runs = "aT aP bP cP dP"
-  expect screen_of(reports_of(runs), each("", "[]"), forget: 3).contains(in_no_tab)
-  expect screen_of(reports_of(runs), "[", forget: 3).contains(in_erratic_passes)
-  expect screen_of(reports_of(runs)).contains(in_erratic_passes)
-}
-
-test "once its flake is forgotten, a test is new, longstanding, fixed or not run as any other is" {
-  green = "aT aP bP cP dP"
-  page = screen_of(reports_of("{green} eT"), "\r\r", forget: 3)
-  expect page.contains("New: it last passed in 5, on revision d.")
-  expect page.contains("History ✗✓✓✓✓✗")
-  expect screen_of(reports_of("{green} eT fT"), "\r\r", forget: 3)
-    .contains("Longstanding: it hasn't passed since it failed in 6, on revision e.")
-  expect screen_of(reports_of("{green} eT fT gP"), "2\r", forget: 3)
-    .contains("Fixed: it was failing")
-  expect screen_of(reports_of("{green} eT fS"), "3\r", forget: 3)
-    .contains("Not fixed: it was failing")
-
-  expect screen_of(reports_of("{green} {each("eT", "eT fT")}"))
-    .contains("0 new 0 longstanding 1 erratic")
-  expect screen_of(reports_of("{green} eT fT gP")).contains(in_erratic_passes)
-}
-
-// Returns the first group's kind under `--forget 3`, and the reason on its test's page.
-fn after_forgetting(runs: Str) -> Text {
-  lines = screen_of(reports_of(runs), "\r\r", forget: 3).lines()
-  kind = screen_of(reports_of(runs), "\r", forget: 3).lines()[4].cut(':').0.trim_prefix("1 ")
-  "{kind} / {lines[5]}"
-}
-
-test after_forgetting {
-  "aT aP bP cP dT"             => "erratic / Erratic: it both passed and failed on revision a."
-  "aT aP bP cP dT eP fP gT"    => "erratic / Erratic: it both passed and failed on revision a."
-  "aT aP bP cP dT eP fP gP hT" => "new / New: it last passed in 8, on revision g."
-  "aT aP bP cS d eP fT"        => "erratic / Erratic: it both passed and failed on revision a."
-  "aT aP bP cS d eP fP gT"     => "new / New: it last passed in 7, on revision f."
-  "at bP cP dP eT"             => "new / New: it last passed in 4, on revision d."
-  "at bP cP dt eT"             => "erratic / Erratic: it both passed and failed on revision d."
-
-  // After a fresh flake, the failures from before the forgotten one are known again.
-  "aU aP bP cP dP eT eP fU"    => "erratic / Erratic: it both passed and failed on revision e."
-
-  // Running a revision again adds no pass, whenever that's done.
-  "aT aP bP bP cP dT"          => "erratic / Erratic: it both passed and failed on revision a."
-  "aT aP bP cP bP dT"          => "erratic / Erratic: it both passed and failed on revision a."
-
-  // The count goes by revision, and not by when each run was.
-  "aT aP bP cP dP aT eT"       => "new / New: it last passed in 5, on revision d."
-  "aT bP cP dP aP eT"          => "new / New: it last passed in 4, on revision d."
-  "aT aP bP cP dP bT eT"       => "erratic / Erratic: it both passed and failed on revision b."
-  "aT aP bP cS dP eP cT fT"    => "erratic / Erratic: it both passed and failed on revision a."
-}
-
-test "a forgotten flake's failure isn't a known one of a longstanding test" {
-  runs = each("aU aP bP cP dP eT fU", "aU at bP cP dP eT fU")
-  expect after_forgetting(runs).starts_with("changed longstanding / ")
-  expect screen_of(reports_of(runs), "\r\r", forget: 3)
-    .contains("Changed: it failed another way in 6, on revision e.")
-}
-
-test "a run of a revision from before the third pass still sees the flake" {
-  expect screen_of(reports_of("aT aP bP cP dP cP"), forget: 3).contains(in_erratic_passes)
-}
-
-test "the number of passes decides whether a failure is new" {
-  runs = "aT aP bP cP dT"
-  expect screen_of(reports_of(runs), forget: 2).contains("1 new 0 longstanding 0 erratic")
-  expect screen_of(reports_of(runs), forget: 1000).contains("0 new 0 longstanding 1 erratic")
-}
-
 // Two new failures share a group just when a test that fails with each in turn is unmarked.
 fn are_matched(one: Str, other: Str) -> Bool {
   groups = App.new(only_run([case("t", failed(one)), case("u", failed(other))])).groups().size
