@@ -93,3 +93,13 @@ pub fn a_break(passed_at: Str, failed_at: Str) -> List<(Str, Text)> {
     ("@abc1234.xml", suite(failing, time: failed_at)),
   ]
 }
+
+// The runs are on a, a and b, and each test has a letter for its outcome in each.
+pub fn one_of_each_kind() -> List<Run> {
+  tests = [("u", "TPT"), ("t", "NNN"), ("s", "NNN"), ("r", "TPN"), ("q", "TTN"), ("p", "PPN")]
+  List.filled_by(3, at => Run {
+    name: "{at + 1}",
+    revision: if at < 2 { "a" } else { "b" },
+    cases: Frozen.of(tests.map(((name, letters)) => case(name, outcome_of(letters[at])))),
+  })
+}

@@ -1,9 +1,6 @@
 import random
 import ./helpers { case, failed }
-import ./model {
-  EarlySketch, Ending, Sketch, Three, early_revisions, every_sketch, model_change, model_fate,
-  model_kind, runs_from, sketch_of,
-}
+import ./model { EarlySketch, Three, model_change, model_fate, model_kind, runs_from }
 import ./verdict { Verdict }
 
 test "groups are in order of kind, and then largest first" {
@@ -65,31 +62,6 @@ test "groups agree with a plain model" (earlier: List<EarlySketch>, now: EarlySk
       )
     )
     .is_sorted()
-}
-
-fn expect_the_models_changes(sketches: [Sketch]) {
-  changes = of(runs_from(sketches), none).changes
-  for at in 0..sketches[sketches.size - 1].cases.size {
-    expect changes.get(at).map(known => (Int(known.run), Int(known.case)))
-      == model_change(sketches, at)
-  }
-}
-
-test "changes agree with a plain model" (earlier: List<EarlySketch>, now: EarlySketch) {
-  expect_the_models_changes(earlier + [now])
-}
-
-// Generated runs are busy, so their tests are mostly erratic. These have the quiet histories too.
-test "a failure after any three runs on three revisions gets the model's change" {
-  (one, two) = (Ending.fail_with(:one, 1), Ending.fail_with(:two, 1))
-  results: List<List<Ending>> = [[:pass], [:skip], [:retry], [one], [two], [:pass, two, two]]
-  choices = every_sketch(early_revisions, results)
-  now = sketch_of(:three, [:fail_with(:one, 2), two])
-  for a in choices {
-    for b in choices {
-      for c in choices { expect_the_models_changes([a, b, c, now]) }
-    }
-  }
 }
 
 test "fates agree with a plain model" (earlier: List<EarlySketch>, now: EarlySketch) {
