@@ -1,12 +1,12 @@
-// These tests run the real main on a fake terminal. Time is simulated, so waiting takes no time.
+// The command line, the terminal and the exit codes. These tests run the real main on a fake
+// terminal. Time is simulated, so waiting takes no time.
 import sockets { FakeSignals }
 import system { FakeDisk, FakeEnv, FakeLog, FakeStdin, FakeStdout }
 import unix { FakeTerminal }
 import extra/tui
 import ./drafts { Draft }
-import ./helpers { a_break, failing, passing, suite }
+import ./helpers { failing, passing, suite }
 import ./screens { text_of }
-import ./warnings { warnings_on }
 
 fn disk_with_reports() -> FakeDisk {
   var disk = FakeDisk.new()
@@ -73,24 +73,6 @@ test "the total on the screen is the reports' own" (one: Draft, other: Draft) {
   var screen = tui.Pane.new(80, 24, 0)
   _ = screen.push(Stdout.out.cut_bytes("quit").0)
   expect screen.frame(0).text().lines()[1].starts_with("{failed} failed of {cases.size}:")
-}
-
-test "on ten rows, a list and the keys are in sight beside both kinds of warning" {
-  files = a_break("Tue, 05 Jan 2027 10:00:00 GMT", "yesterday") + [("@torn.xml", "")]
-  (keys, chosen) = each(
-    ("[", "\nnew 1 (no message)\n"),
-    ("[\r", "\nt\n"),
-    ("[\r\r", "\n@abc1234 abc1234 ✗ failed"),
-    ("2", "\nt\n"),
-    ("5", "\n@f00d123 f00d123 2027-01-05 10:00"),
-  )
-
-  screen = run_main(files, keys, rows: 10)
-  expect warnings_on(screen) == [
-    "1 report left out. @torn.xml: it's empty",
-    "Runs are in order of name. @abc1234: can't read its timestamp, 'yesterday'",
-  ]
-  expect screen.contains(chosen) and screen.lines()[9].contains("q quit")
 }
 
 test "Ctrl-C isn't a success" {

@@ -1,12 +1,10 @@
-// A Session runs the view with no terminal, on the reports in example/.
+// The lists and the tabs, and the keys that move among them.
 import random
 import ./archive { Archive, LeftOut }
-import ./helpers {
-  case, example, failed, failing_twice, in_order, one_of_each_kind, only_run, outcome_of,
-}
+import ./helpers { case, example, failed, failing_twice, in_order, only_run }
 import ./model { EarlySketch, Three, model_change_reason, model_reason, runs_from }
 import ./screens {
-  chosen_row, down, end, escape, frame_of, history_top, render, screen_of, without_sides,
+  chosen_row, down, escape, frame_of, history_top, render, screen_of, without_sides,
 }
 
 test "it opens on the newest run's groups, with new failures first" {
@@ -53,49 +51,9 @@ test "opening a group lists its tests, with the selected one's own message" {
   expect screen.contains("expected: <1260> but was: <1050>")
 }
 
-test "opening a test shows its history" {
-  screen = screen_of(example(), "jj\r\r")
-  expect screen.contains("shop.ReceiptTest › printsInFrench") and screen.contains("History ✗✗s✗")
-  expect screen.contains("build-101 e77a3b5 ✗ failed no tax rate for 'FR'")
-  expect screen.contains("build-99 9d02f6a ✗ failed no translation for 'Total'")
-  expect screen.contains("build-100 9d02f6a s skipped")
-}
-
-test "a test's page gives the reason for its verdict" {
-  expect screen_of(example(), "\r\r")
-    .contains("New: it last passed in build-100, on revision 9d02f6a.")
-  expect screen_of(example(), "[[[\r\r").contains("New: no older revision has a result for it.")
-  expect screen_of(example(), "jjj\r\r")
-    .contains("Longstanding: it hasn't passed since it failed in build-99, on revision 9d02f6a.")
-  expect screen_of(example(), "jjjj\r\r")
-    .contains("Erratic: it both passed and failed on revision 9d02f6a.")
-}
-
 test "going back returns to the same rows" {
   expect chosen_row(frame_of(example(), "jjj\rj\r{escape}")) == "reloadsAnOrder shop.OrderStoreTest"
   expect chosen_row(frame_of(example(), "jjjljlhh")).starts_with("longstanding 2")
-}
-
-test "a test that failed twice in a run opens at the failure that was chosen" {
-  reports = only_run([case("t", failed("first")), case("t", failed("second"))])
-  expect chosen_row(frame_of(reports, "j\r\r")) == "1 a ✗ failed second"
-}
-
-test "a test's page compares its expected and actual output" {
-  expect without_sides(screen_of(example(), "j\r\r"))
-    .contains("- Tax 2.10\n- Total 12.60\n+ Tax 0.00\n+ Total 10.50")
-}
-
-test "choosing an earlier run shows what that one reported" {
-  screen = screen_of(example(), "jjj\r\rj")
-  expect screen.contains("Output in build-100") and screen.contains("There's no expected")
-  expect screen_of(example(), "jjj\r\rjjj").contains("No failure: passed.")
-}
-
-test "the output scrolls, and starts at the top for another run" {
-  expect not screen_of(example(), "j\r\r").contains("ReceiptTest.java")
-  expect screen_of(example(), "j\r\r\t{"j".repeat(40)}").contains("ReceiptTest.java")
-  expect screen_of(example(), "j\r\r\tjjj\tjk") == screen_of(example(), "j\r\r")
 }
 
 test "a report can't send the terminal a control code" {
@@ -112,15 +70,6 @@ test "fixed tests are kept apart from those that were skipped, dropped or lucky"
   expect screen_of(example(), "3").contains("are skipped or missing in this run, or lost a case:\n")
   expect screen_of(example(), "4").contains("refunds shop.PaymentTest")
   expect screen_of(example(), "2[").contains("pass on this revision:\nNone.")
-}
-
-test "a test that didn't fail opens at its latest failure" {
-  expect screen_of(example(), "2\r").contains("Fixed: it was failing")
-  expect screen_of(example(), "4\r")
-    .contains("Passed, but erratic: it both passed and failed on revision 9d02")
-  screen = screen_of(example(), "3\r")
-  expect screen.contains("Not fixed") and screen.contains("build-101 e77a3b5 · missing")
-  expect screen.contains("Output in build-100") and screen.contains("unknown column 'vat'")
 }
 
 type FewRuns = List<EarlySketch> where 1 <= it.size <= 5 and it.all(run => run.cases.size <= 5)
@@ -184,141 +133,6 @@ test "any keys, on a screen of any size, leave the totals adding up" (
     session.send_event(events[choice % events.size])
     _ = render(edit session, edit app)
     expect Kind.all.sum(kind => app.failure_count(kind)) == app.run().failure_count()
-  }
-}
-
-test "a long name leaves room for the output" {
-  reports = only_run([case("adds[{"a long parameter ".repeat(60)}]", failed("expected 4, got 3"))])
-  expect screen_of(reports, "\r\r").contains("+ 3")
-}
-
-test "a test's page shows its verdict, its history and its output, however long any name is" {
-  (name, label) = ("name ".repeat(each(1, 60, 1000)), "label".repeat(each(1, 50)))
-  runs = List.filled_by(each(1, 9), at => results.Run {
-    name: label,
-    revision: "{label}{at}",
-    cases: Frozen.of([case(name, failed("expected 4, got 3"))]),
-  })
-
-  screen = screen_of(in_order(runs), "\r\r")
-  expect screen.contains(if runs.size == 1 { "New:" } else { "Longstanding:" })
-  for text in ["name", "✗ failed", "- 4", "+ 3"] { expect screen.contains(text) }
-}
-
-test "a CR that only one side has can be seen" {
-  reports = only_run([case("t", failed("expected:<a\r\nb> but was:<a\nb>"))])
-  screen = screen_of(reports, "\r\r")
-  expect screen.contains("- a␍") and not screen.contains("+ a␍")
-}
-
-test "on ten rows, a list and the keys are in sight beside a warning" {
-  words = "ant bee cat dog eel fox gnu hen jay owl pig yak".words().list()
-  reports = Archive {
-    ..only_run(words.map(word => case("feeds_{word}", failed("no {word}")))),
-    left_out: [LeftOut { name: "2.xml", reason: "it's empty" }],
-  }
-
-  (keys, chosen) = each(("", "new 1 no ant"), (end, "new 1 no yak"), ("{end}\r", "feeds_yak"))
-  frame = frame_of(reports, keys, (80, 10))
-  expect chosen_row(frame) == chosen
-  expect frame.text().contains("1 report left out") and frame.text().contains("q quit")
-}
-
-// Each of its lists has a dozen rows or more. Its tests' names and their reasons take several rows.
-fn crowded() -> List<results.Run> {
-  List.filled_by(12, run => {
-    var cases = List<results.Case>()
-    for letter in "ghijklmnopqr".chars {
-      name = "{letter}{" and so on".repeat(20)}"
-      cases.extend([
-        case("alike {name}", failed("alike")),
-        case("alone {name}", failed("{letter}")),
-        case("fixed {name}", if run < 11 { failed("no") } else { :passed }),
-        case("gone {name}", if run < 11 { failed("no") } else { :skipped }),
-        case("lucky {name}", outcome_of('R')),
-      ])
-    }
-
-    results.Run { name: "nightly-build-{run}", revision: "rev-{run}", cases: Frozen.of(cases) }
-  })
-}
-
-test "from ten rows up, every list shows its chosen row and the line of keys" {
-  warning_count = each(0..=3)
-  var left_out = List<LeftOut>(), runs = crowded()
-  if warning_count >= 1 {
-    left_out.push(LeftOut { name: "torn.xml", reason: "why ".repeat(100) })
-  }
-
-  if warning_count >= 2 { runs[3].unread_timestamp = "soon\n".repeat(100) }
-  if warning_count >= 3 { runs[5].unstarted_suite = "suite\n".repeat(100) }
-  reports = Archive { runs, order: :by_name, left_out }
-
-  // Each has the keys that open a list, and how its first and its last row start.
-  (keys, first, last) = each(
-    ("", "longstanding 12 alike", "longstanding 1 r"),
-    ("\r", "alike g", "alike r"),
-    ("2", "fixed g", "fixed r"),
-    ("3", "gone g", "gone r"),
-    ("4", "lucky g", "lucky r"),
-    ("5", "nightly-build-11", if left_out.is_empty() { "nightly-build-0" } else { "torn.xml" }),
-    ("\r\r", "nightly-build-11", "nightly-build-0"),
-  )
-
-  for rows in 10..=24 {
-    for (move, chosen) in [("", first), (end, last)] {
-      frame = frame_of(reports, "{keys}{move}", (80, rows))
-      expect chosen_row(frame).starts_with(chosen)
-      expect frame.text().lines()[rows - 1].contains("q quit")
-      for at, text in ["1 report left out", "order of name", "A suite couldn't start"] {
-        expect frame.text().contains(text) == (at < warning_count)
-      }
-    }
-  }
-}
-
-test "a list and its keys still work after the screen shrinks, even so far that the keys wrap" {
-  var reports = Archive {
-    ..example(),
-    left_out: [LeftOut { name: "102.xml", reason: "it's empty" }],
-  }
-
-  if each(false, true) {
-    (reports.runs[0].unread_timestamp, reports.runs[0].unstarted_suite) = ("soon", "db")
-  }
-
-  (keys, chosen) = each(("", "the receipt"), ("\r", "totalsTwo"), ("\r\r", "passed"), ("5", "14"))
-  var app = App.new(reports), session = ui.Session.new((80, 24))
-  session.send_keys(keys)
-  _ = render(edit session, edit app)
-  session.resize((each(80, 40), 10))
-  _ = render(edit session, edit app)
-  session.send_keys("j")
-
-  frame = render(edit session, edit app)
-  expect ui.highlighted_text(frame).contains(chosen) and frame.text().contains("quit")
-}
-
-test "from ten rows up, a changed failure's page shows its chosen row and the line of keys" {
-  left_out: List<LeftOut> = each([], [LeftOut { name: "4.xml", reason: "it's empty" }])
-
-  // With padding, the name and both reasons take several rows.
-  padding = " and so on".repeat(each(0, 20))
-  var runs = one_of_each_kind()
-  for edit run in runs {
-    run.revision.add(padding)
-    run.cases.edit_value(cases => for edit case in cases { case.test.name.add(padding) })
-  }
-
-  for rows in 10..=24 {
-    for (move, chosen) in [("", "3 b"), ("w", "3 b"), (end, "1 a")] {
-      frame = frame_of(Archive { runs, order: :by_name, left_out }, "j\r\r{move}", (80, rows))
-      screen = frame.text()
-      expect chosen_row(frame).starts_with(chosen)
-      expect screen.lines()[rows - 1].contains("w what changed  escape back  q quit")
-      expect screen.contains("\nq") and screen.contains("\nLongstanding:")
-      expect screen.contains("\nChanged:") == (rows > 10 or left_out.is_empty())
-    }
   }
 }
 
