@@ -138,6 +138,15 @@ test "--forget is refused without a whole number of 2 or more, before the screen
   expect not Terminal.has_set_mode and Stdout.out.is_empty()
 }
 
+test "--forget is refused if its number doesn't fit in 64 bits" {
+  run_as_written()
+  with Env = FakeEnv { arguments: ["--forget", "9223372036854775808", "example"] } {
+    expect main() == 2
+  }
+
+  expect Log.lines == ["failures: --forget is out of range (see --help)"]
+}
+
 test "it says so if no folder is given" {
   run_as_written()
   (arguments, message): (List<Text>, Str) = each(

@@ -106,3 +106,16 @@ test "a break is new, in whichever form its time is written" {
   expect screen.starts_with("@abc1234 revision abc1234 run 2 of 2\n1 failed of 1: 1 new")
   expect warnings_on(screen).is_empty()
 }
+
+test "the Runs tab says which order is used, and gives each time in UTC" {
+  timed = [
+    ("1@a.xml", suite(passing, time: "2027-01-05T10:00:00")),
+    ("2@b.xml", suite(passing, time: "2027-01-06T10:00:00+02:00")),
+  ]
+  screen = run_main(timed, "5")
+  expect screen.contains("\nNewest first, by their timestamps.\n")
+  expect screen.contains("\n2 b 2027-01-06 08:00 0 1\n")
+
+  expect run_main([("1@a.xml", suite(passing)), ("2@b.xml", suite(passing))], "5")
+    .contains("\nNewest first, going by their names, since not all have a timestamp.\n")
+}

@@ -8,7 +8,13 @@ import ./history { Streak }
 import ./view
 import ./widgets { one_line }
 
+pub const up = "\x1b[A"
 pub const down = "\x1b[B"
+pub const right = "\x1b[C"
+pub const left = "\x1b[D"
+pub const page_up = "\x1b[5~"
+pub const page_down = "\x1b[6~"
+pub const home = "\x1b[H"
 pub const end = "\x1b[F"
 pub const escape = "\x1b"
 

@@ -10,6 +10,17 @@ test "opening a test shows its history" {
   expect screen.contains("build-100 9d02f6a s skipped")
 }
 
+test "the history's title has a mark for each of the last 40 results" {
+  (count, marks) = each((40, "✗{"✓".repeat(38)}✗"), (41, "…{"✓".repeat(39)}✗"))
+  runs = List.filled_by(count, at => results.Run {
+    name: "{at}",
+    revision: "r{at}",
+    cases: Frozen.of([case("t", if at == 0 or at == count - 1 { failed("no") } else { :passed })]),
+  })
+
+  expect screen_of(in_order(runs), "\r\r").contains(" History {marks} ")
+}
+
 test "a test's page gives the reason for its verdict" {
   expect screen_of(example(), "\r\r")
     .contains("New: it last passed in build-100, on revision 9d02f6a.")

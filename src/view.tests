@@ -4,7 +4,8 @@ import ./archive { Archive, LeftOut }
 import ./helpers { case, example, failed, failing_twice, in_order, only_run }
 import ./model { EarlySketch, Three, model_change_reason, model_reason, runs_from }
 import ./screens {
-  chosen_row, down, escape, frame_of, history_top, render, screen_of, without_sides,
+  chosen_row, down, end, escape, frame_of, history_top, home, left, page_down, page_up, render,
+  right, screen_of, up, without_sides,
 }
 
 test "it opens on the newest run's groups, with new failures first" {
@@ -28,6 +29,31 @@ test "arrows, j and k move the selection, and stop at the ends" {
   }
 
   expect chosen_row(frame_of(example(), "jjjjjjj")).starts_with("erratic")
+}
+
+// The first message is "no x", the second "no xx", and so on.
+fn thirty_groups() -> Archive {
+  only_run(List.filled_by(30, at => case("test{at + 1}", failed("no {"x".repeat(at + 1)}"))))
+}
+
+fn group_chosen_by(keys: Str) -> Int {
+  (_, some(xs)) = chosen_row(frame_of(thirty_groups(), keys)).cut_text("new 1 no ")
+    else panic("no group is chosen")
+  xs.size
+}
+
+test "Page Up, Page Down, Home and End move through a list that's longer than the screen" {
+  expect group_chosen_by(page_down) == 13
+  expect group_chosen_by(page_down + page_up) == 1
+  expect group_chosen_by(end + up) == 29
+  expect group_chosen_by(end + up + home) == 1
+}
+
+test "the right arrow opens a group and then its test, and the left arrow goes back" {
+  message = "no {"x".repeat(30)}"
+  expect screen_of(thirty_groups(), end + right).contains("\n1 new: {message}\ntest30\n")
+  expect screen_of(thirty_groups(), end + right + right).contains("\ntest30\nNew: ")
+  expect group_chosen_by(end + right + right + left + left) == 30
 }
 
 test "an older run is judged only by the runs up to it" {
@@ -185,6 +211,13 @@ fn compared(message: Str) -> List<Text> {
     .map(line => "{line}")
 }
 
+test "the more exact wording wins" {
+  expect compared("expected 4, got 3\nexpected: <6> but was: <5>") == ["- 6", "+ 5"]
+  expect compared("got 3, want 4\nExpected: 6\nActual: 5") == ["- 6", "+ 5"]
+  expect compared("expected: <6> but was: <5>\n- Expected\n+ Received\n\n- 8\n+ 7")
+    == ["- 8", "+ 7"]
+}
+
 test "words inside a value aren't taken for the assertion" {
   (name, semicolon) = ("expected name, got EOF", "expected name, got ';'")
   expect compared("got \"{name}\", want \"{semicolon}\"") == ["- \"{semicolon}\"", "+ \"{name}\""]
@@ -206,4 +239,12 @@ test "an address through tmp isn't a temporary path" {
 test "summer time isn't a change" {
   expect are_matched("late at 10:00:00 CET", "late at 10:00:00 CEST")
   expect not are_matched("10:00:00 GET failed", "10:00:00 PUT failed")
+}
+
+test "a path through tmp is temporary if no method or scheme makes an address of it" {
+  expect are_matched("no route /api/tmp/users", "no route /api/tmp/orders")
+}
+
+test "a time with a zone's name matches one without" {
+  expect are_matched("x at 10:00 EST", "x at 10:00")
 }

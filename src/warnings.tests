@@ -47,6 +47,32 @@ test "a timestamp that can't be read gets a warning on every screen" {
     == ["Runs are in order of name. @abc1234: can't read its timestamp, 'yesterday'"]
 }
 
+// A report with a suite for each timestamp.
+fn suites_at(times: [Str]) -> Text {
+  "<testsuites>{times.map(time => suite(passing, time: time)).join("")}</testsuites>"
+}
+
+test "a run keeps the time of its other suites, and the warning names the last such run" {
+  screen = run_main([
+    ("1@a.xml", suites_at(["2027-01-07T10:00:00", "soon"])),
+    ("2@b.xml", suites_at(["2027-01-06T10:00:00", "later"])),
+  ])
+  expect screen.starts_with("1 revision a run 2 of 2\n")
+  expect warnings_on(screen) == ["Runs are in order of time. 1@a: can't read its timestamp, 'soon'"]
+}
+
+test "the warning quotes the last unreadable timestamp of the first part that has one" {
+  parts = [("1@a/a.xml", suites_at(["now", "soon"])), ("1@a/b.xml", suites_at(["later"]))]
+  expect warnings_on(run_main(parts))
+    == ["Runs are in order of name. 1@a: can't read its timestamp, 'soon'"]
+}
+
+test "a run that has nothing but its revision for a name goes by that" {
+  screen = run_main([(each("@b.xml", "@b@b.xml"), suites_at(["soon"]))])
+  expect screen.starts_with("@b revision b run 1 of 1\n")
+  expect warnings_on(screen) == ["Runs are in order of name. @b: can't read its timestamp, 'soon'"]
+}
+
 test "a run with no time gets a warning, if another has one" {
   timed = a_break("Tue, 05 Jan 2027 10:00:00 GMT", "Wed, 06 Jan 2027 10:00:00 GMT")
   expect warnings_on(run_main(timed + [("@0000aaa.xml", "<testsuites/>")]))
@@ -123,6 +149,26 @@ test "a suite that couldn't start gets a warning on every screen, and its run is
   screen = run_main([("1@a.xml", beside_a_sound_suite(empty_suite))], each("", "\r", "\r\r", "5"))
   expect screen.contains("1 failed of 2")
   expect warnings_on(screen) == ["A suite couldn't start in 1 run: 1@a (db)"]
+}
+
+fn with_unstarted(names: [Str]) -> Text {
+  unstarted = names.map(name => "<testsuite name='{name}' errors='1'/>").join("")
+  "<testsuites>{suite(passing)}{unstarted}</testsuites>"
+}
+
+test "the warning lists the chosen run and then the newest, each with its first such suite" {
+  files = [
+    ("1@a.xml", with_unstarted(["db", "mail"])),
+    ("2@c.xml", with_unstarted(["api"])),
+    ("@b.xml", with_unstarted([""])),
+  ]
+  (keys, places) = each(
+    ("", "@b, 2@c (api), 1@a (db)"),
+    ("[", "2@c (api), @b, 1@a (db)"),
+    ("[[", "1@a (db), @b, 2@c (api)"),
+  )
+
+  expect warnings_on(run_main(files, keys)) == ["A suite couldn't start in 3 runs: {places}"]
 }
 
 test "a suite gets no warning if it declares no error, or its failure is in a suite inside it" {
