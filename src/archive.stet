@@ -1,6 +1,7 @@
 // Reads a folder of reports. Each XML file in it is a run, and so is each subfolder of them.
 import io
 import scan
+import ./chars { digits }
 import ./junit { LostCases, NotJUnit, Report }
 import ./results { Run }
 
@@ -222,8 +223,6 @@ fn sort_runs(edit runs: List<Run>) -> Order {
   runs.sort_by(run => run.timestamp else panic("every run has a time"))
   :by_time
 }
-
-const digits = ascii_set("0123456789")
 
 // Splits a name into text and numbers, so that run-9 comes before run-10.
 fn name_key(name: Str) -> List<(Text, Int, Text)> {

@@ -1,6 +1,8 @@
 // Finds the numbers, times and temporary paths in a message, which don't tell failures apart.
-import unicode
+import ./chars { digits, ends_in_letter, is_in, is_in_word, letters, word_goes_on }
 import ./pointers
+import ./values/addresses
+import ./values/temp_paths
 
 table Variable | placeholder: Str | starts_with_number: Bool {
   number       | "‹n›"            | true
@@ -46,11 +48,6 @@ fn Value.before_padding(self) -> Str {
   } else {
     @before[..end]
   }
-}
-
-fn ends_in_letter(text: [u8]) -> Bool {
-  last = text.find_last_where(starts_char) else return false
-  text.decode_char(last) is some((char, _)) and unicode.is_letter(char)
 }
 
 // Describes messages that have one pattern. A value is kept if it's the same in them all. A pointer
@@ -99,7 +96,7 @@ fn split(message: Str) -> Parts {
 
   var values = List<Value>(), fixed_from = 0, address_until = 0, at = 0
   while at < message.size {
-    if at >= address_until and address_end(message.bytes, at) is some(end) { address_until = end }
+    if at >= address_until and addresses.end(message.bytes, at) is some(end) { address_until = end }
 
     (variable, end) = value_at(message.bytes, at, is_in_address: at < address_until) else {
       at += 1
@@ -113,114 +110,18 @@ fn split(message: Str) -> Parts {
   Parts { values, rest: message[fixed_from..] }
 }
 
-const digits = ascii_set("0123456789")
 const hex_digits = ascii_set("0123456789abcdefABCDEF")
-const letters = ascii_set_where(c => c is 'a'..='z' | 'A'..='Z')
-const word_chars = ascii_set_where(c => c is 'a'..='z' | 'A'..='Z' | '0'..='9')
-const path_ends = ascii_set(" \t\r\n\"'`()[]\{}<>,;:=|?#&!*")
-
-fn is_in(text: [u8], at: Int, set: AsciiSet) -> Bool {
-  text.get(at) is some(byte) and set.has(byte)
-}
-
-// What a path has between its names. In one with slashes, a backslash begins an escape such as \n.
-type Separator = slash | backslash
-
-// Returns true if the character that starts here can't be part of a path.
-fn ends_path(text: [u8], at: Int, separator: Separator) -> Bool {
-  (char, size) = text.decode_char(at) else return false
-  if size == 1 {
-    return path_ends.has(text[at]) or (char == '\\' and separator == :slash)
-  }
-
-  char.is_space() or unicode.is_punctuation_or_symbol(char) or is_written_unspaced(char)
-}
-
-// These languages put no space between a path and the next word. The wide characters are those of
-// Chinese, Japanese and Korean.
-fn is_written_unspaced(char: Char) -> Bool {
-  unicode.char_width(char) == 2 or unicode.script(char) is :thai | :lao | :khmer | :myanmar
-}
-
-fn starts_char(byte: u8) -> Bool { byte is not 0x80..=0xbf }
-
-fn can_start_path(text: [u8], at: Size, separator: Separator) -> Bool {
-  if not starts_char(text[at]) { return false }
-  previous = text[..at].find_last_where(starts_char) else return true
-  ends_path(text, previous, separator)
-}
 
 // Returns the kind and the end of the value that starts here.
 fn value_at(text: [u8], at: Size, is_in_address: Bool) -> (Variable, Size)? {
   // Only digits can start a value within a word, and that's where most of a message's bytes are.
-  starts_word = not is_in(text, at - 1, word_chars)
+  starts_word = not is_in_word(text, at - 1)
   if not starts_word and not digits.has(text[at]) { return none }
 
-  if not is_in_address {
-    path_end = temp_path_end(text, at, :backslash) else temp_path_end(text, at, :slash)
-    if path_end is some(end) { return (:temp_path, end) }
-  }
-
+  if not is_in_address and temp_paths.end(text, at) is some(end) { return (:temp_path, end) }
   if starts_word and worded_time_end(text, at) is some(end) { return (:worded_time, end) }
 
   number_at(text, if starts_word and text[at] is '-' | '+' { at + 1 } else { at })
-}
-
-const http_methods: List<Str> =
-  "GET HEAD POST PUT PATCH DELETE OPTIONS TRACE CONNECT".words().list()
-
-const blanks = ascii_set(" \t")
-const quote_marks = ascii_set("\"'`")
-const address_ends = ascii_set(" \t\r\n\"'`<>")
-
-// Matches the rest of an address, if an HTTP method or the scheme http or https ends here. It runs
-// on through the punctuation that would end a path, as before a port or a query.
-fn address_end(text: [u8], at: Size) -> Size? {
-  var end = at
-  if blanks.has(text[at]) and ends_in_method(text[..at]) {
-    end = text.skip(at, blanks)
-    if is_in(text, end, quote_marks) { end += 1 }
-  } else if not text[at..].starts_with("://") or not ends_in_scheme(text[..at]) {
-    return none
-  }
-
-  while end < text.size and not ends_address(text, end) { end += 1 }
-  end
-}
-
-fn ends_in_method(text: [u8]) -> Bool {
-  text.last() is some('A'..='Z') and http_methods.any(method => {
-    previous = text.size - method.size - 1
-    text.ends_with(method) and not is_in(text, previous, word_chars) and text.get(previous) != '_'
-  })
-}
-
-fn ends_in_scheme(text: [u8]) -> Bool {
-  ["http", "https"].any(scheme => text.last_items(scheme.size).equals_no_case_ascii(scheme))
-}
-
-fn ends_address(text: [u8], at: Size) -> Bool {
-  (char, size) = text.decode_char(at) else return false
-  if size == 1 { return address_ends.has(text[at]) }
-  char.is_space() or unicode.is_punctuation_or_symbol(char)
-}
-
-const slash_folders: List<Str> =
-  "/tmp/ /_temp/ /var/folders/ /dev/shm/ /appdata/local/temp/ /windows/temp/".words().list()
-
-const backslash_folders: List<Str> = [`\temp\`, `\_temp\`, `\tmp\`]
-
-fn temp_path_end(text: [u8], at: Size, separator: Separator) -> Size? {
-  if not can_start_path(text, at, separator) { return none }
-
-  var end = at
-  while end < text.size and not ends_path(text, end, separator) { end += 1 }
-  word = text[at..end].trim_end_chars(".")
-  if not word.has('/') and not word.has('\\') { return none }
-
-  path = concat(["/", word.lower_ascii()])  // With a slash, tmp/x counts too.
-  temp_folders = if separator == :slash { slash_folders[..] } else { backslash_folders[..] }
-  if temp_folders.any(folder => path.contains(folder)) { at + word.size } else { none }
 }
 
 // Matches a time, or a part of one, that begins with a letter.
@@ -285,23 +186,19 @@ fn iso_duration_end(text: [u8], at: Size) -> Size? {
   if end == at + 2 or word_goes_on(text, end) { none } else { end }
 }
 
-fn word_goes_on(text: [u8], at: Size) -> Bool {
-  text.decode_char(at) is some((next, _)) and (next is '_' | '0'..='9' or unicode.is_letter(next))
-}
-
 const shortest_hash = 7
 const uuid_shape = "xxxxxxxx-xxxx-xxxx-xxxx-xxxxxxxxxxxx"
 
 // Matches a number in hex, such as an address, a hash or a UUID, unless it's all digits.
 fn hex_end(text: [u8], at: Size) -> Size? {
-  if not is_in(text, at, hex_digits) or is_in(text, at - 1, word_chars) { return none }
+  if not is_in(text, at, hex_digits) or is_in_word(text, at - 1) { return none }
   if starts_with_uuid(text[at..]) { return at + uuid_shape.size }
 
   has_prefix = text[at..].starts_with("0x")
   end = text.skip(if has_prefix { at + 2 } else { at }, hex_digits)
   if end == text.skip(at, digits) { return none }
   is_hash = end - at >= shortest_hash and text[at..end].any(byte => byte.is_digit())
-  if (has_prefix or is_hash) and not is_in(text, end, word_chars) { end } else { none }
+  if (has_prefix or is_hash) and not is_in_word(text, end) { end } else { none }
 }
 
 fn starts_with_uuid(text: [u8]) -> Bool {

@@ -184,9 +184,11 @@ test "another word keeps messages apart, whatever is around it" (
 
 test "of all short words, only units of time and the names of days and months join a number" {
   var units = List<Text>(), names = List<Text>()
-  letters = "abcdefghijklmnopqrstuvwxyz".char_list().map(letter => "{letter}")
-  for first in letters {
-    for rest in [""] + letters + letters.flat_map(second => letters.map(third => second + third)) {
+  alphabet = "abcdefghijklmnopqrstuvwxyz".char_list().map(letter => "{letter}")
+  for first in alphabet {
+    for rest in [""]
+        + alphabet
+        + alphabet.flat_map(second => alphabet.map(third => second + third)) {
       (word, name) = (first + rest, first.upper_ascii() + rest)
       if of("5 {word}") != ["", " {word}"] { units.push(word) }
       if of("{name} 5") != ["{name} ", ""] { names.push(name) }
@@ -450,11 +452,11 @@ test "any two times are alike in any of the listed zones" (a: u32, b: u32, here:
 }
 
 test "of all short words in capitals, only the listed zones join a time, and only a time" {
-  letters = "ABCDEFGHIJKLMNOPQRSTUVWXYZ".char_list().map(letter => "{letter}")
-  pairs = letters.flat_map(first => letters.map(second => first + second))
+  alphabet = "ABCDEFGHIJKLMNOPQRSTUVWXYZ".char_list().map(letter => "{letter}")
+  pairs = alphabet.flat_map(first => alphabet.map(second => first + second))
   var joined = Set<Text>()
   for start in pairs {
-    for rest in letters + letters.map(third => "{third}T") {
+    for rest in alphabet + alphabet.map(third => "{third}T") {
       if of("10:00:00 {start}{rest}") != ["", " {start}{rest}"] { joined.add(start + rest) }
     }
   }

@@ -1,4 +1,5 @@
 // Finds the quoted values in what a failure said. A quote mark that has no partner is plain text.
+import ./chars { is_in_word }
 
 // Fills each quoted value with underscores, line breaks and all. So what's found in the result is
 // outside every quoted value, and is at the same position in `text`.
@@ -43,10 +44,6 @@ pub fn value_end(text: [u8], start: Size) -> Size? {
   }
 
   none
-}
-
-fn is_in_word(text: [u8], at: Int) -> Bool {
-  text.get(at) is some('a'..='z' | 'A'..='Z' | '0'..='9')
 }
 
 fn can_open(text: [u8], at: Size) -> Bool {
