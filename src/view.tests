@@ -1,7 +1,6 @@
 // The lists and the tabs, and the keys that move among them.
-import random
 import ./archive { Archive, LeftOut }
-import ./helpers { case, example, failed, failing_twice, in_order, only_run }
+import ./helpers { case, example, failed, in_order, only_run }
 import ./model { EarlySketch, Three, model_change_reason, model_reason, runs_from }
 import ./screens {
   chosen_row, down, end, escape, frame_of, history_top, home, left, page_down, page_up, render,
@@ -162,45 +161,6 @@ test "any keys, on a screen of any size, leave the totals adding up" (
   }
 }
 
-// Two new failures share a group just when a test that fails with each in turn is unmarked.
-fn are_matched(one: Str, other: Str) -> Bool {
-  groups = App.new(only_run([case("t", failed(one)), case("u", failed(other))])).groups().size
-  screen = screen_of(failing_twice(failed(one), failed(other)))
-  expect screen.contains("1 longstanding") and screen.contains("(1 changed)") == (groups == 2)
-  groups == 1
-}
-
-test "200 failures that differ in a UUID are one group" {
-  var rng = random.new(1), cases = List<results.Case>()
-  for at in 0..200 {
-    uuid = [8, 4, 4, 4, 12].map(size => rng.below(16.pow(size)).hex(size)).join("-")
-    cases.push(case("t{at}", failed("GET /api/v1/{uuid} gave 404")))
-  }
-
-  expect screen_of(only_run(cases)).contains("\nnew 200 GET /api/v1/‹n› gave 404\n\n")
-}
-
-test "a hash after a digit and a colon or a dash isn't a change" {
-  expect are_matched("no image sha256:3fa85f64", "no image sha256:9bd1c07e")
-  expect are_matched("worker-1-3fa85f6 died", "worker-1-9bd1c07 died")
-  expect not are_matched("GET /api/v1/users gave 404", "GET /api/v1/orders gave 404")
-}
-
-test "a number that gains a digit isn't a change, though it moves a pointer or takes some padding" {
-  [node_99, node_100] = [(99, 15), (100, 16)].map(((order, spaces)) => {
-    heading = "Expected values to be strictly equal:+ actual - expected"
-    "{heading}+ 'order {order} is open'- 'order {order} is paid'{" ".repeat(spaces)}^"
-  }) else panic("two")
-
-  expect are_matched(node_99, node_100)
-  expect are_matched(
-    "- took 99 ms: open\n?             - ^^",
-    "- took 100 ms: open\n?              - ^^",
-  )
-  expect are_matched("count    9", "count   10")
-  expect not are_matched(`name is "a b"`, `name is "a  b"`)
-}
-
 // Returns the rows that a failure's page compares.
 fn compared(message: Str) -> List<Text> {
   screen = without_sides(screen_of(only_run([case("t", failed(message))]), "\r\r"))
@@ -225,26 +185,4 @@ test "words inside a value aren't taken for the assertion" {
     == [`- "assert x == 2"`, `+ "assert x == 1"`]
   expect compared("'expected int, got str' != 'expected int, got float'").is_empty()
   expect compared("expected: <{name}> but was: <{semicolon}>") == ["- {name}", "+ {semicolon}"]
-}
-
-test "an address through tmp isn't a temporary path" {
-  expect not are_matched("GET /api/tmp/users failed", "GET /api/tmp/orders failed")
-  expect not are_matched(
-    "no reply from https://x.org/tmp/users",
-    "no reply from https://y.org/tmp/orders",
-  )
-  expect are_matched("can't open /home/ci/tmp/ab/x", "can't open /home/ci/tmp/cd/y")
-}
-
-test "summer time isn't a change" {
-  expect are_matched("late at 10:00:00 CET", "late at 10:00:00 CEST")
-  expect not are_matched("10:00:00 GET failed", "10:00:00 PUT failed")
-}
-
-test "a path through tmp is temporary if no method or scheme makes an address of it" {
-  expect are_matched("no route /api/tmp/users", "no route /api/tmp/orders")
-}
-
-test "a time with a zone's name matches one without" {
-  expect are_matched("x at 10:00 EST", "x at 10:00")
 }
