@@ -192,10 +192,10 @@ fn from_brackets(text: Str) -> Comparison? {
 }
 
 fn Brackets.read(self, values: Str) -> Comparison? {
-  first_quoted = quoted_size(values, @middle)
+  first_quoted = quotes.whole_value_size(values, @middle)
   middle_at = first_quoted + try values[first_quoted..].find_bytes(@middle)
   rest = values[middle_at + @middle.size..]
-  quoted = quoted_size(rest, @close)
+  quoted = quotes.whole_value_size(rest, @close)
 
   // Another failed assertion may follow, on a line of its own.
   var own = rest[quoted..]
@@ -206,11 +206,6 @@ fn Brackets.read(self, values: Str) -> Comparison? {
   }
 
   Comparison { expected: values[..middle_at], actual: rest[..quoted] + own.cut_last_text(@close).0 }
-}
-
-// A runner may cut a value short, so between brackets quotes count only around the whole of one.
-fn quoted_size(value: Str, ending: Str) -> Size {
-  if quotes.value_end(value, 0) is some(end) and value[end..].starts_with(ending) { end } else { 0 }
 }
 
 type Side = expected | actual
@@ -276,23 +271,14 @@ fn from_equality(assertion: Str) -> Comparison? {
   Comparison { expected, actual: assertion[..at] }
 }
 
-// Finds `operator` outside all quotes and brackets.
+// Finds `operator` outside all strings and brackets.
 fn find_outermost(code: Str, operator: Str) -> Size? {
-  var depth = 0, quote: u8? = none, is_escaped = false
-  for at, byte in code.bytes {
-    if quote is some(mark) {
-      if byte == mark and not is_escaped { quote = none }
-      is_escaped = byte == '\\' and not is_escaped
-      continue
-    }
-
+  var depth = 0, at = 0
+  while at < code.size {
     if depth == 0 and code.bytes[at..].starts_with(operator) { return at }
-    match byte {
-      '\'' | '"' => quote = byte
-      '(' | '[' | '{' => depth += 1
-      ')' | ']' | '}' => depth -= 1
-      else => {}
-    }
+    if code[at] is '(' | '[' | '{' { depth += 1 }
+    if code[at] is ')' | ']' | '}' { depth -= 1 }
+    at = if code[at] is '\'' | '"' { try quotes.literal_end(code, at) } else { at + 1 }
   }
 
   none

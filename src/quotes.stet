@@ -1,4 +1,10 @@
-// Finds the quoted values in what a failure said. A quote mark that has no partner is plain text.
+// Finds the quoted values in what a failure said. What a quote mark means depends on where it is:
+// - In prose, it may be an apostrophe or stray. So `masked` and `lines` take it for plain text
+//   unless it has a partner.
+// - Between JUnit's or TestNG's brackets, a value may have been cut short, and its odd mark could
+//   pair with the next value's. So `whole_value_size` counts only marks around the whole of one.
+// - In a value that Python prints as code, every ' or " begins a string, even right after a letter,
+//   and a backtick never does. That's `literal_end`.
 import ./chars { is_in_word }
 
 // Fills each quoted value with underscores, line breaks and all. So what's found in the result is
@@ -30,16 +36,28 @@ pub fn lines(text: Str) -> List<Str> {
   found
 }
 
-// If a quoted value starts here, returns the position after it.
-pub fn value_end(text: [u8], start: Size) -> Size? {
+// Returns the size of a value that's quoted from its start right up to `ending`, or else 0.
+pub fn whole_value_size(value: Str, ending: Str) -> Size {
+  if value_end(value, 0) is some(end) and value[end..].starts_with(ending) { end } else { 0 }
+}
+
+// Returns the position after the string that starts here in code, or none if it's never closed.
+pub fn literal_end(code: [u8], start: Size) -> Size? { (try next_like(code, start)) + 1 }
+
+// If a quoted value starts here in prose, returns the position after it.
+fn value_end(text: [u8], start: Size) -> Size? {
   if not can_open(text, start) { return none }
 
-  var at = start + 1
-  while at < text.size {
-    if text[at] == text[start] and not is_apostrophe(text, at) {
-      return if can_close(text, at) { at + 1 } else { none }
-    }
+  var at = try next_like(text, start)
+  while is_apostrophe(text, at) { at = try next_like(text, at) }
+  if can_close(text, at) { at + 1 } else { none }
+}
 
+// Finds the next quote mark that's like the one at `mark`, and isn't escaped.
+fn next_like(text: [u8], mark: Size) -> Size? {
+  var at = mark + 1
+  while at < text.size {
+    if text[at] == text[mark] { return at }
     at += if text[at] == '\\' { 2 } else { 1 }
   }
 
