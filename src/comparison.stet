@@ -3,11 +3,12 @@
 import ./quotes
 import ./results { Problem }
 import ./stack
+import ./wordings/python
 
 pub data Comparison { expected: Text, actual: Text }
 
 // The wording can be read in two ways.
-type Ambiguous {}
+pub data Ambiguous {}
 
 pub fn find(problem: Problem) -> Comparison? {
   first_reading(problem) catch Ambiguous(_) { none }
@@ -19,7 +20,7 @@ fn first_reading(problem: Problem) -> Comparison? {
   (message, details) = (words_of(problem.message), words_of(problem.details))
   from_diff(details)
     else from_diff(message)
-    else from_brackets(without_python_diff(problem.message))  // Its lines would have lost each CR.
+    else from_brackets(python.without_diff(problem.message))  // Its lines would have lost each CR.
     else from_brackets(details)
     else from_labels(details)
     else from_labels(message)
@@ -28,32 +29,7 @@ fn first_reading(problem: Problem) -> Comparison? {
 }
 
 fn words_of(text: Str) -> Text {
-  without_python_diff(stack.without_source(stack.lines_before(text)).join("\n"))
-}
-
-// Python quotes the two values, and then repeats their lines below, with no quotes.
-fn without_python_diff(text: Str) -> Text {
-  var kept = List<Str>(), is_in_error = false, is_below_values = false
-  for line in text.split('\n') {
-    if is_below_values and [" ", "- ", "+ ", "? "].any(mark => line.starts_with(mark)) { continue }
-
-    is_in_error = is_in_error or line.starts_with("AssertionError:")
-    if (kept.is_empty() or is_in_error) and has_python_values(line) { is_below_values = true }
-    kept.push(line)
-  }
-
-  kept.join("\n")
-}
-
-// pytest prints `assert 'a' == 'b'`. unittest prints `'a' != 'b'`, or `Lists differ: [1] != [2]`.
-fn has_python_values(line: Str) -> Bool {
-  said = line.trim_prefix("AssertionError: ")
-  if not said.has('\'') and not said.has('"') { return false }
-  if said.starts_with("assert ") { return true }
-
-  values = said.cut_text(" differ: ").1 else said
-  values.trim_prefix("b").get(0) is some('\'' | '"' | '[' | '{' | '(')
-    and quotes.masked(said).contains(" != ")
+  python.without_diff(python.without_source(stack.lines_before(text)).join("\n"))
 }
 
 // Jest and Node print a diff, in which - marks what was expected.
@@ -222,8 +198,8 @@ table Sentence | open: Str    | middle: Str  | first: Side {
 
 fn from_sentence(text: Str) -> Comparison? {
   bare = quotes.masked(text)
-  if find_phrase(bare, assert) is some(at)
-      and from_equality(text[at + assert.size..].cut('\n').0) is some(found) {
+  if find_phrase(bare, python.assert) is some(at)
+      and python.read_assertion(text[at + python.assert.size..].cut('\n').0) is some(found) {
     if sentence_readings(bare, at, at) > 0 { fail Ambiguous {} }
     return found
   }
@@ -257,38 +233,6 @@ fn sentence_readings(bare: Str, from: Size, to: Size) -> Int {
     has_another = find_phrase(first, sentence.open) is not none or second.contains(sentence.middle)
     if has_another { 2 } else { 1 }
   })
-}
-
-const assert = "assert "
-const equals = " == "
-
-// Reads what pytest prints after "assert".
-fn from_equality(assertion: Str) -> Comparison? {
-  if assertion.starts_with("not ") { return none }
-  at = try (find_outermost(assertion, equals) else find_only_equals(assertion))
-  expected = assertion[at + equals.size..]
-  if find_outermost(expected, equals) is not none { fail Ambiguous {} }
-  Comparison { expected, actual: assertion[..at] }
-}
-
-// Finds `operator` outside all strings and brackets.
-fn find_outermost(code: Str, operator: Str) -> Size? {
-  var depth = 0, at = 0
-  while at < code.size {
-    if depth == 0 and code.bytes[at..].starts_with(operator) { return at }
-    if code[at] is '(' | '[' | '{' { depth += 1 }
-    if code[at] is ')' | ']' | '}' { depth -= 1 }
-    at = if code[at] is '\'' | '"' { try quotes.literal_end(code, at) } else { at + 1 }
-  }
-
-  none
-}
-
-// Quotes and brackets needn't pair up in a value that pytest has shortened, or in an <object>.
-fn find_only_equals(assertion: Str) -> Size? {
-  (left, some(right)) = assertion.cut_text(equals) else return none
-  is_loose = left.contains("...") or left.starts_with("<")
-  if is_loose and not right.contains(equals) { left.size } else { none }
 }
 
 fn after_phrase(text: Str, phrase: Str) -> Str? {

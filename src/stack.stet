@@ -25,22 +25,3 @@ fn is_position(word: Str) -> Bool {
 fn is_qualified(name: Str) -> Bool {
   (name.has('.') or name.has('/')) and name.bytes.any(byte => byte is 'a'..='z')
 }
-
-// Python's tracebacks come before the error, and quote the source of each frame.
-pub fn without_source(lines: [Str]) -> List<Str> {
-  // pytest marks each line of the error with an E.
-  marked = lines.filter(line => line == "E" or line.starts_with("E   ")).map(line => line[1..])
-  if marked.first() is some(first) and lines.any(line => line.contains(".py:")) {
-    margin = first[..first.size - first.trim_start().size]
-    return marked.map(line => line.trim_prefix(margin))
-  }
-
-  var kept = List<Str>(), is_in_traceback = false
-  for line in lines {
-    is_in_traceback =
-      line == "Traceback (most recent call last):" or (is_in_traceback and line.starts_with(" "))
-    if not is_in_traceback { kept.push(line) }
-  }
-
-  kept
-}
