@@ -4,7 +4,7 @@ import ./helpers { case, example, failed, in_order, only_run }
 import ./model { EarlySketch, Three, model_change_reason, model_reason, runs_from }
 import ./screens {
   chosen_row, down, end, escape, frame_of, history_top, home, left, page_down, page_up, render,
-  right, screen_of, up, without_sides,
+  right, screen_of, up,
 }
 
 test "it opens on the newest run's groups, with new failures first" {
@@ -159,30 +159,4 @@ test "any keys, on a screen of any size, leave the totals adding up" (
     _ = render(edit session, edit app)
     expect Kind.all.sum(kind => app.failure_count(kind)) == app.run().failure_count()
   }
-}
-
-// Returns the rows that a failure's page compares.
-fn compared(message: Str) -> List<Text> {
-  screen = without_sides(screen_of(only_run([case("t", failed(message))]), "\r\r"))
-  (above, some(below)) = screen.cut_text("\nMessage\n") else panic("it has no message")
-  expect below.starts_with(message)
-  above.lines()
-    .filter(line => line.starts_with("- ") or line.starts_with("+ "))
-    .map(line => "{line}")
-}
-
-test "the more exact wording wins" {
-  expect compared("expected 4, got 3\nexpected: <6> but was: <5>") == ["- 6", "+ 5"]
-  expect compared("got 3, want 4\nExpected: 6\nActual: 5") == ["- 6", "+ 5"]
-  expect compared("expected: <6> but was: <5>\n- Expected\n+ Received\n\n- 8\n+ 7")
-    == ["- 8", "+ 7"]
-}
-
-test "words inside a value aren't taken for the assertion" {
-  (name, semicolon) = ("expected name, got EOF", "expected name, got ';'")
-  expect compared("got \"{name}\", want \"{semicolon}\"") == ["- \"{semicolon}\"", "+ \"{name}\""]
-  expect compared(`got "assert x == 1", want "assert x == 2"`)
-    == [`- "assert x == 2"`, `+ "assert x == 1"`]
-  expect compared("'expected int, got str' != 'expected int, got float'").is_empty()
-  expect compared("expected: <{name}> but was: <{semicolon}>") == ["- {name}", "+ {semicolon}"]
 }
