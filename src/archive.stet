@@ -196,14 +196,7 @@ fn labeled_run(label: Str, take report: Report) -> Run {
     else => (label, stated_revision(report))
   }
 
-  Run {
-    name,
-    revision,
-    timestamp: report.timestamp,
-    unread_timestamp: report.unread_timestamp,
-    unstarted_suite: report.unstarted_suite,
-    cases: Frozen.of(take report.cases),
-  }
+  Run { name, revision, notes: take report.notes, cases: Frozen.of(take report.cases) }
 }
 
 fn stated_revision(report: Report) -> Text {
@@ -219,8 +212,8 @@ fn sort_runs(edit runs: List<Run>) -> Order {
   claim is_permutation(runs, old runs)
 
   runs.sort_by(run => name_key(run.name))
-  if runs.any(run => run.timestamp is none) { return :by_name }
-  runs.sort_by(run => run.timestamp else panic("every run has a time"))
+  if runs.any(run => run.notes.time is none) { return :by_name }
+  runs.sort_by(run => run.notes.time else panic("every run has a time"))
   :by_time
 }
 

@@ -73,7 +73,7 @@ test "a subfolder's reports are one run" {
     ("1@aaa/phpunit.xml", "<phpunit><testsuites><testsuite>t</testsuite></testsuites></phpunit>"),
   ])
   expect labels(archive) == ["1 aaa"] and archive.runs[0].cases.size == 2
-  expect archive.runs[0].timestamp is not none
+  expect archive.runs[0].notes.time is not none
 }
 
 test "each report that can't be used is listed with its reason" {

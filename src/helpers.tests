@@ -67,10 +67,10 @@ pub fn example() -> Archive {
   for (file, contents) in example_files {
     (name, some(revision)) = file.trim_suffix(".xml").cut('@') else panic("it has no revision")
     report = junit.read(contents.utf8_lossy())
-    runs.push(Run { name, revision, timestamp: report.timestamp, cases: Frozen.of(report.cases) })
+    runs.push(Run { name, revision, notes: report.notes, cases: Frozen.of(report.cases) })
   }
 
-  runs.sort_by(run => run.timestamp else panic("it has no time"))
+  runs.sort_by(run => run.notes.time else panic("it has no time"))
   Archive { runs, order: :by_time }
 }
 

@@ -2,19 +2,15 @@
 part junit_terms
 
 import scan
-import ./results { Case, Outcome, Problem, TestName, scope_separator }
+import ./results { Case, Outcome, Problem, SuiteNotes, TestName, scope_separator }
 import ./stack
 import ./timestamp
 import ./xml { Event, Tag }
 
-// `revisions` has each revision that the report's properties name. `timestamp` is the latest of its
-// suites', since some of them may have come from a build tool's cache.
-// `unread_timestamp` and `unstarted_suite` are as in a Run.
+// `revisions` has each revision that the report's properties name.
 pub data Report {
   revisions: Set<Text> = Set(),
-  timestamp: Moment? = none,
-  unread_timestamp: Text? = none,
-  unstarted_suite: Text? = none,
+  notes: SuiteNotes = SuiteNotes {},
   cases: List<Case> = [],
 }
 
@@ -23,13 +19,9 @@ pub fn Report.join(edit self, take other: Report) {
   claim @cases == old @cases + (old other).cases
 
   @revisions.add_all(other.revisions)
-  if other.timestamp is some(moment) { @note_time(moment) }
-  if @unread_timestamp is none { @unread_timestamp = other.unread_timestamp }
-  if @unstarted_suite is none { @unstarted_suite = other.unstarted_suite }
+  @notes.join(other.notes)
   @cases.append(take other.cases)
 }
-
-fn Report.note_time(edit self, moment: Moment) { @timestamp = max(moment, @timestamp else moment) }
 
 pub type NotJUnit = no_elements | other_xml
 
@@ -68,7 +60,7 @@ pub fn read(document: Str) -> Report {
   })
 
   if not reader.has_root { fail NotJUnit.no_elements }
-  if reader.report.unstarted_suite is not none and reader.report.cases.is_empty() {
+  if reader.report.notes.unstarted_suite is not none and reader.report.cases.is_empty() {
     fail LostCases {}
   }
 
@@ -185,7 +177,7 @@ fn Reader.add_retry(edit self, take problem: Problem) {
 }
 
 fn Reader.open_suite(edit self, tag: Tag, take name: Text) {
-  @note_time(tag)
+  @read_timestamp(tag)
   declares_failures = ["failures", "errors"].any(
     count => tag.attribute(count).trim().to_float() is some(number) and number > 0.0
   )
@@ -195,22 +187,22 @@ fn Reader.open_suite(edit self, tag: Tag, take name: Text) {
 
 fn Reader.close_suite(edit self) {
   suite = @suites.pop() else panic("a tag is opened before it's closed")
-  if suite.declares_failures and suite.is_empty and @report.unstarted_suite is none {
-    @report.unstarted_suite = suite.name
+  if suite.declares_failures and suite.is_empty and @report.notes.unstarted_suite is none {
+    @report.notes.unstarted_suite = suite.name
   }
 }
 
 // A suite that never started may have its clock's zero, in any zone.
 const earliest_real_time = Moment.from_seconds(24 * 60 * 60)
 
-fn Reader.note_time(edit self, tag: Tag) {
+fn Reader.read_timestamp(edit self, tag: Tag) {
   written = tag.attribute("timestamp")
   if written.is_blank() { return }
 
   if timestamp.read(written.trim()) is some(moment) {
-    if moment >= earliest_real_time { @report.note_time(moment) }
+    if moment >= earliest_real_time { @report.notes.add_time(moment) }
   } else {
-    @report.unread_timestamp = written
+    @report.notes.unread_timestamp = written
   }
 }
 

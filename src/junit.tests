@@ -212,14 +212,14 @@ test "the revision is a suite's property, and the time is the latest suite's" {
     </testsuites>
     """)
   expect report.revisions.keys() == ["abc"]
-  expect report.timestamp == time.parse("2027-01-05T10:00:00Z")
+  expect report.notes.time == time.parse("2027-01-05T10:00:00Z")
 }
 
 test "a timestamp may have a zone, and a clock's zero is no time" {
-  expect read("<testsuite timestamp='2027-01-05T11:30:00+02:00'/>").timestamp
+  expect read("<testsuite timestamp='2027-01-05T11:30:00+02:00'/>").notes.time
     == time.parse("2027-01-05T09:30:00Z")
   for zero in ["1970-01-01T00:00:00", "1970-01-01T14:00:00.000", "0001-01-01T00:00:00Z"] {
-    expect read("<testsuite timestamp='{zero}'/>").timestamp is none
+    expect read("<testsuite timestamp='{zero}'/>").notes.time is none
   }
 }
 
@@ -244,7 +244,7 @@ test "any time is read back from each of its forms" (seconds: u32, quarters: Qua
     "{local} {sign}{hours}:{minutes}",
     "{local}{sign}{hours}:{minutes}",
   ] {
-    expect read("<testsuite timestamp='{written}'/>").timestamp == moment
+    expect read("<testsuite timestamp='{written}'/>").notes.time == moment
   }
 }
 

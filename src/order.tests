@@ -77,7 +77,7 @@ test "runs are in the order that they ran, whatever older suites they hold" (
 
   archive = load_files([])
   expect labels(archive) == ["9 a", "8 a", "7 a", "6 a"]
-  for at, run in archive.runs { expect run.timestamp == times[at] }
+  for at, run in archive.runs { expect run.notes.time == times[at] }
 }
 
 test "a suite from a cache doesn't make the newest run the oldest" {

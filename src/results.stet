@@ -16,14 +16,20 @@ pub type Outcome =
 // A run can have several cases of one name, which may be retries or different tests.
 pub data Case { test: TestName, outcome: Outcome }
 
-pub data Run {
-  name: Text,
-  revision: Text,
-  timestamp: Moment? = none,
-  // A timestamp of one of its suites that couldn't be read, as it was written.
+// What the suites of a run, or of one of its reports, say besides their cases.
+pub data SuiteNotes {
+  // The latest of their times, since some of them may have come from a build tool's cache.
+  time: Moment? = none,
+  // A timestamp that couldn't be read, as it was written.
   unread_timestamp: Text? = none,
   // The name of a suite that declares failures or errors, but holds no case and no failure.
   unstarted_suite: Text? = none,
+}
+
+pub data Run {
+  name: Text,
+  revision: Text,
+  notes: SuiteNotes = SuiteNotes {},
   // The cases are shared, so that a run is cheap to copy.
   cases: Frozen<List<Case>>,
 }
@@ -44,3 +50,12 @@ pub fn Outcome.problem(self) -> Frozen<Problem>? {
 }
 
 pub fn Run.failure_count(self) -> Size { @cases.count(case => case.outcome is :failed(_)) }
+
+pub fn SuiteNotes.add_time(edit self, moment: Moment) { @time = max(moment, @time else moment) }
+
+// Adds the notes of a later report of the same run. Of each kind of trouble, the first is kept.
+pub fn SuiteNotes.join(edit self, later: SuiteNotes) {
+  if later.time is some(moment) { @add_time(moment) }
+  if @unread_timestamp is none { @unread_timestamp = later.unread_timestamp }
+  if @unstarted_suite is none { @unstarted_suite = later.unstarted_suite }
+}

@@ -65,8 +65,8 @@ test "from ten rows up, every list shows its chosen row and the line of keys" {
     left_out.push(LeftOut { name: "torn.xml", reason: "why ".repeat(100) })
   }
 
-  if warning_count >= 2 { runs[3].unread_timestamp = "soon\n".repeat(100) }
-  if warning_count >= 3 { runs[5].unstarted_suite = "suite\n".repeat(100) }
+  if warning_count >= 2 { runs[3].notes.unread_timestamp = "soon\n".repeat(100) }
+  if warning_count >= 3 { runs[5].notes.unstarted_suite = "suite\n".repeat(100) }
   reports = Archive { runs, order: :by_name, left_out }
 
   // Each has the keys that open a list, and how its first and its last row start.
@@ -122,7 +122,7 @@ test "a list and its keys still work after the screen shrinks, even so far that 
   }
 
   if each(false, true) {
-    (reports.runs[0].unread_timestamp, reports.runs[0].unstarted_suite) = ("soon", "db")
+    (reports.runs[0].notes.unread_timestamp, reports.runs[0].notes.unstarted_suite) = ("soon", "db")
   }
 
   (keys, chosen) = each(("", "the receipt"), ("\r", "totalsTwo"), ("\r\r", "passed"), ("5", "14"))

@@ -242,7 +242,7 @@ fn run_cell(run: results.Run, column: Size) {
   match column {
     0 => ui.label(run.name)
     1 => ui.label(run.revision)
-    2 => if run.timestamp is some(moment) { ui.label(to_the_minute(moment)) }
+    2 => if run.notes.time is some(moment) { ui.label(to_the_minute(moment)) }
     3 => ui.label("{run.failure_count()}", align: :right)
     else => ui.label("{run.cases.size}", align: :right)
   }

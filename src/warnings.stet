@@ -24,20 +24,20 @@ fn about_order(reports: Archive) -> Text? {
 
 fn trouble_with_times(runs: [Run]) -> Text? {
   for run in reverse runs {
-    if run.unread_timestamp is some(written) {
+    if run.notes.unread_timestamp is some(written) {
       return "{label(run)}: can't read its timestamp, '{written}'"
     }
   }
 
-  if runs.all(run => run.timestamp is none) { return none }
-  "{label(try runs.last_where(run => run.timestamp is none))}: it has no time"
+  if runs.all(run => run.notes.time is none) { return none }
+  "{label(try runs.last_where(run => run.notes.time is none))}: it has no time"
 }
 
 // The chosen run comes first, so that it isn't cut off, and then the others from the newest.
 fn about_suites(runs: [Run], chosen: Size) -> Text? {
   var places = List<Text>()
   for at, run in reverse runs {
-    suite = run.unstarted_suite else continue
+    suite = run.notes.unstarted_suite else continue
     place = if suite.is_empty() { label(run) } else { "{label(run)} ({suite})" }
     if at == chosen { places.insert(0, place) } else { places.push(place) }
   }
