@@ -190,13 +190,18 @@ fn refuse_links_out(entries: [io.WalkEntry]) {
 
 // A revision in the name wins, since a build may use the property for its version.
 fn labeled_run(label: Str, take report: Report) -> Run {
-  (name, revision): (Str, Text) = match label.cut_last('@') {
-    (before, some(after)) if not after.is_blank() =>
-      (if before.is_empty() { label } else { before }, after)
+  (name, revision): (Str?, Text) = match label.cut_last('@') {
+    (before, some(after)) if not after.is_blank() => (own_name(before, after), after)
     else => (label, stated_revision(report))
   }
 
   Run { name, revision, notes: take report.notes, cases: Frozen.of(take report.cases) }
+}
+
+// What's before a label's last @ names the run, unless it's empty or just repeats the rest, as in
+// @b@b.
+fn own_name(before: Str, revision: Str) -> Str? {
+  if before.is_empty() or before == "@{revision}" { none } else { before }
 }
 
 fn stated_revision(report: Report) -> Text {
@@ -211,7 +216,7 @@ fn stated_revision(report: Report) -> Text {
 fn sort_runs(edit runs: List<Run>) -> Order {
   claim is_permutation(runs, old runs)
 
-  runs.sort_by(run => name_key(run.name))
+  runs.sort_by(run => name_key(run.title()))
   if runs.any(run => run.notes.time is none) { return :by_name }
   runs.sort_by(run => run.notes.time else panic("every run has a time"))
   :by_time

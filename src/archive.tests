@@ -14,7 +14,7 @@ pub fn load_files(files: [(Str, Text)]) -> Archive {
 }
 
 pub fn labels(archive: Archive) -> List<Text> {
-  archive.runs.map(run => "{run.name} {run.revision}")
+  archive.runs.map(run => "{run.title()} {run.revision}")
 }
 
 test "a revision comes from the report's name, or else from its property" {
@@ -116,7 +116,7 @@ test "when the disk fails, a report is either read whole or listed as left out" 
     archive = load("reports") catch _ { return }
     expect archive.runs.size + archive.left_out.size == 2
     for run in archive.runs {
-      expect run.cases.size == (if run.name == "1" { 1 } else { 2 })
+      expect run.cases.size == (if run.title() == "1" { 1 } else { 2 })
     }
   })
 }

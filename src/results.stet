@@ -27,7 +27,8 @@ pub data SuiteNotes {
 }
 
 pub data Run {
-  name: Text,
+  // This is none for a run that has only a revision, as @abc1234.xml does.
+  name: Text?,
   revision: Text,
   notes: SuiteNotes = SuiteNotes {},
   // The cases are shared, so that a run is cheap to copy.
@@ -48,6 +49,12 @@ pub fn Outcome.problem(self) -> Frozen<Problem>? {
     :passed | :skipped => none
   }
 }
+
+// What the screen calls the run, beside its revision.
+pub fn Run.title(self) -> Text { @name else @label() }
+
+// Runs of different revisions can have one name, so this tells them apart.
+pub fn Run.label(self) -> Text { "{@name else ""}@{@revision}" }
 
 pub fn Run.failure_count(self) -> Size { @cases.count(case => case.outcome is :failed(_)) }
 

@@ -99,7 +99,7 @@ fn history_table(edit page: OpenTest, runs: [results.Run], rows: Size) {
       entry = entries[at]
       look = look_of(entry.outcome)
       match column {
-        0 => ui.label(runs[entry.run].name)
+        0 => ui.label(runs[entry.run].title())
         1 => ui.label(runs[entry.run].revision)
         2 => ui.label("{look.mark} {look.word}", style: look.style)
         else => if entry.outcome?.problem() is some(problem) { ui.label(one_line(problem.message)) }
@@ -120,7 +120,7 @@ fn strip(timeline: Timeline) -> Text {
 fn output_panel(page: OpenTest, runs: [results.Run]) {
   entry = page.timeline.entries[page.row]
   lines = page.output.value
-  title = if page.shows_change { "What changed" } else { "Output in {runs[entry.run].name}" }
+  title = if page.shows_change { "What changed" } else { "Output in {runs[entry.run].title()}" }
   ui.panel(title, height: :fill, () => {
     if ui.has_changed("entry", "{page.row} {page.shows_change}") { ui.scroll_to("output", 0) }
     if lines.is_empty() {

@@ -140,4 +140,4 @@ pub fn change_reason(known_in: Run) -> Text {
 
 fn both_ways(revision: Str) -> Text { "it both passed and failed on revision {revision}" }
 
-fn place(run: Run) -> Text { "{run.name}, on revision {run.revision}" }
+fn place(run: Run) -> Text { "{run.title()}, on revision {run.revision}" }

@@ -58,7 +58,7 @@ fn current_page(edit app: App, rows: Size) {
 fn heading(app: App) {
   run = app.run()
   ui.row(gap: 2, () => {
-    ui.label("{run.name}  revision {run.revision}", style: strong, width: :fill)
+    ui.label("{run.title()}  revision {run.revision}", style: strong, width: :fill)
     ui.label("run {app.run_position + 1} of {app.archive.runs.size}", style: muted)
   })
 
@@ -240,7 +240,7 @@ fn runs_page(edit app: App, rows: Size) {
 
 fn run_cell(run: results.Run, column: Size) {
   match column {
-    0 => ui.label(run.name)
+    0 => ui.label(run.title())
     1 => ui.label(run.revision)
     2 => if run.notes.time is some(moment) { ui.label(to_the_minute(moment)) }
     3 => ui.label("{run.failure_count()}", align: :right)

@@ -25,12 +25,13 @@ fn about_order(reports: Archive) -> Text? {
 fn trouble_with_times(runs: [Run]) -> Text? {
   for run in reverse runs {
     if run.notes.unread_timestamp is some(written) {
-      return "{label(run)}: can't read its timestamp, '{written}'"
+      return "{run.label()}: can't read its timestamp, '{written}'"
     }
   }
 
   if runs.all(run => run.notes.time is none) { return none }
-  "{label(try runs.last_where(run => run.notes.time is none))}: it has no time"
+  untimed = try runs.last_where(run => run.notes.time is none)
+  "{untimed.label()}: it has no time"
 }
 
 // The chosen run comes first, so that it isn't cut off, and then the others from the newest.
@@ -38,15 +39,10 @@ fn about_suites(runs: [Run], chosen: Size) -> Text? {
   var places = List<Text>()
   for at, run in reverse runs {
     suite = run.notes.unstarted_suite else continue
-    place = if suite.is_empty() { label(run) } else { "{label(run)} ({suite})" }
+    place = if suite.is_empty() { run.label() } else { "{run.label()} ({suite})" }
     if at == chosen { places.insert(0, place) } else { places.push(place) }
   }
 
   if places.is_empty() { return none }
   "A suite couldn't start in {places.size.with_noun("run", "runs")}: {places.join(", ")}"
-}
-
-// Runs of different revisions can have one name. A run with no name has its label for one.
-fn label(run: Run) -> Text {
-  if run.name == "@{run.revision}" { run.name } else { "{run.name}@{run.revision}" }
 }
