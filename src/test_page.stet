@@ -1,11 +1,11 @@
 // The page for one test.
 import extra/term_ui as ui
-import extra/tui { Run, Style }
+import extra/tui { Style }
 import ./app { OpenTest }
 import ./output { Line, Role }
-import ./results { Outcome }
+import ./results { Outcome, Run }
 import ./timeline { Timeline }
-import ./widgets { border_rows, min_table_rows, muted, one_line, strong, with_letter_keys }
+import ./widgets { Styled, border_rows, min_table_rows, muted, one_line, strong, with_letter_keys }
 
 table Look | mark: Str | word: Str         | style: Style {
   passed   | "✓"       | "passed"          | Style { color: :green }
@@ -28,7 +28,7 @@ fn look_of(outcome: Outcome?) -> Look {
 const name_rows = 3
 const reason_rows = 2
 
-pub fn show(edit page: OpenTest, runs: [results.Run], rows: Size) {
+pub fn show(edit page: OpenTest, runs: [Run], rows: Size) {
   // On a short screen, the name and then the reasons give up rows to the history. The reason for a
   // change gets half of what's left after the name's first row, rounded down.
   change_rows = if page.change is none {
@@ -74,7 +74,7 @@ const history_rows = 5
 const strip_marks = 40
 
 // With too few rows, the panel shrinks, and then loses its border.
-fn history_panel(edit page: OpenTest, runs: [results.Run], room: Size) {
+fn history_panel(edit page: OpenTest, runs: [Run], room: Size) {
   wanted = min(page.timeline.entries.size, history_rows) + 1
   if room >= min_table_rows + border_rows {
     ui.panel(
@@ -86,7 +86,7 @@ fn history_panel(edit page: OpenTest, runs: [results.Run], room: Size) {
   }
 }
 
-fn history_table(edit page: OpenTest, runs: [results.Run], rows: Size) {
+fn history_table(edit page: OpenTest, runs: [Run], rows: Size) {
   shared_timeline = copy page.timeline
   entries = shared_timeline.entries
   row = ui.table_list(
@@ -117,7 +117,7 @@ fn strip(timeline: Timeline) -> Text {
   more + recent.map(entry => look_of(entry.outcome).mark).join("")
 }
 
-fn output_panel(page: OpenTest, runs: [results.Run]) {
+fn output_panel(page: OpenTest, runs: [Run]) {
   entry = page.timeline.entries[page.row]
   lines = page.output.value
   title = if page.shows_change { "What changed" } else { "Output in {runs[entry.run].title()}" }
@@ -146,13 +146,13 @@ table role_look(role: Role) -> (Str, Style) {
 fn output_line(line: Line) {
   (mark, style) = role_look(line.role)
   marked = Style { ..style, bold: true, underline: true }
-  var runs: List<Run> = [Run { text: mark, style }]
+  var pieces: List<Styled> = [Styled { text: mark, style }]
   for span in line.spans {
-    runs.push(Run {
+    pieces.push(Styled {
       text: span.text.replace("\r", "␍"),
       style: if span.differs { marked } else { style },
     })
   }
 
-  ui.styled_text(runs)
+  ui.styled_text(pieces)
 }

@@ -12,7 +12,7 @@ test "opening a test shows its history" {
 
 test "the history's title has a mark for each of the last 40 results" {
   (count, marks) = each((40, "✗{"✓".repeat(38)}✗"), (41, "…{"✓".repeat(39)}✗"))
-  runs = List.filled_by(count, at => results.Run {
+  runs = List.filled_by(count, at => Run {
     name: "{at}",
     revision: "r{at}",
     cases: Frozen.of([case("t", if at == 0 or at == count - 1 { failed("no") } else { :passed })]),
@@ -75,7 +75,7 @@ test "a long name leaves room for the output" {
 
 test "a test's page shows its verdict, its history and its output, however long any name is" {
   (name, label) = ("name ".repeat(each(1, 60, 1000)), "label".repeat(each(1, 50)))
-  runs = List.filled_by(each(1, 9), at => results.Run {
+  runs = List.filled_by(each(1, 9), at => Run {
     name: label,
     revision: "{label}{at}",
     cases: Frozen.of([case(name, failed("expected 4, got 3"))]),

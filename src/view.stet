@@ -1,15 +1,16 @@
 // What the screen shows, and what each key does.
 import time
 import extra/term_ui as ui
-import extra/tui { Run, Style }
+import extra/tui { Style }
 import ./app { App, Tab, message_of }
 import ./history { Fate, Kind }
-import ./results { TestName }
+import ./results { Run, TestName }
 import ./test_page
 import ./triage { Group }
 import ./warnings
 import ./widgets {
-  border_rows, is_opened, kind_color, min_table_rows, muted, one_line, strong, with_letter_keys,
+  Styled, border_rows, is_opened, kind_color, min_table_rows, muted, one_line, strong,
+  with_letter_keys,
 }
 
 const warning = Style { color: :yellow, bold: true }
@@ -62,15 +63,15 @@ fn heading(app: App) {
     ui.label("run {app.run_position + 1} of {app.archive.runs.size}", style: muted)
   })
 
-  var totals: List<Run> = [Run { text: "{run.failure_count()} failed of {run.cases.size}:" }]
+  var totals: List<Styled> = [Styled { text: "{run.failure_count()} failed of {run.cases.size}:" }]
   for kind in Kind.all {
     text = "  {app.failure_count(kind)} {kind.name}"
-    totals.push(Run { text, style: Style { color: kind_color(kind) } })
+    totals.push(Styled { text, style: Style { color: kind_color(kind) } })
   }
 
   changed = app.changed_count()
   if changed > 0 {
-    totals.push(Run { text: "  ({changed} changed)", style: strong })
+    totals.push(Styled { text: "  ({changed} changed)", style: strong })
   }
 
   ui.styled_text(totals, wraps: false)
@@ -170,11 +171,11 @@ fn group_page(edit app: App, selected: Size, rows: Size) {
 
 // The name is first, since a narrow screen cuts off the end.
 fn test_label(test: TestName) {
-  runs: List<Run> = [
-    Run { text: one_line(test.name) },
-    Run { text: "  {test.scope}", style: muted },
+  pieces: List<Styled> = [
+    Styled { text: one_line(test.name) },
+    Styled { text: "  {test.scope}", style: muted },
   ]
-  ui.styled_text(runs, wraps: false)
+  ui.styled_text(pieces, wraps: false)
 }
 
 const text_panel_rows = 5
@@ -238,7 +239,7 @@ fn runs_page(edit app: App, rows: Size) {
   }
 }
 
-fn run_cell(run: results.Run, column: Size) {
+fn run_cell(run: Run, column: Size) {
   match column {
     0 => ui.label(run.title())
     1 => ui.label(run.revision)

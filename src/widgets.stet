@@ -3,6 +3,9 @@ import extra/term_ui as ui
 import extra/tui { Color, Style }
 import ./history { Kind }
 
+// A piece of text in one style. The library's name for it would be taken for a test run.
+pub type Styled = tui.Run
+
 pub const muted = Style { dim: true }
 pub const strong = Style { bold: true }
 
