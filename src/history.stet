@@ -52,14 +52,16 @@ pub spec fn went_both_ways(history: [RunResult]) -> Bool {
 }
 
 // The entries or the runs `from..to`, with the revisions that a test passed there.
-pub spec data Row { from: Int, to: Int, revisions: Set<Text> }
+pub spec data Stretch { from: Int, to: Int, revisions: Set<Text> }
 
-// It passed on each of the row's revisions, and never failed in it.
-pub spec fn is_green(history: [RunResult], row: Row) -> Bool {
-  0 <= row.from < row.to <= history.size
-    and (every at in row.from..row.to { not is_failure(history[at]) })
-    and every revision in row.revisions {
-      any at in row.from..row.to { history[at].revision == revision and is_pass(history[at]) }
+// It passed on each of the stretch's revisions, and never failed in it.
+pub spec fn is_green(history: [RunResult], stretch: Stretch) -> Bool {
+  0 <= stretch.from < stretch.to <= history.size
+    and (every at in stretch.from..stretch.to { not is_failure(history[at]) })
+    and every revision in stretch.revisions {
+      any at in stretch.from..stretch.to {
+        history[at].revision == revision and is_pass(history[at])
+      }
     }
 }
 
@@ -77,10 +79,10 @@ pub spec fn is_over_by(history: [RunResult], revision: Str, from: Int) -> Bool {
 // After this revision, it passed at least `forget` others in a row.
 pub spec fn is_forgotten(history: [RunResult], revision: Str, forget: Streak?) -> Bool {
   opaque
-  forget is some(streak) and any row: Row {
-    row.revisions.size >= streak
-      and is_green(history, row)
-      and is_over_by(history, revision, row.from)
+  forget is some(streak) and any stretch: Stretch {
+    stretch.revisions.size >= streak
+      and is_green(history, stretch)
+      and is_over_by(history, revision, stretch.from)
   }
 }
 
@@ -146,8 +148,8 @@ fn end_of_last_flake(history: [RunResult]) -> Size? {
 // A revision counts once, so that running it again can't change the verdict on a newer one.
 fn has_streak(history: [RunResult], start: Size, streak: Streak) -> Bool {
   proved require start <= history.size
-  claim result == any row: Row {
-    row.from >= start and row.revisions.size >= streak and is_green(history, row)
+  claim result == any stretch: Stretch {
+    stretch.from >= start and stretch.revisions.size >= streak and is_green(history, stretch)
   }
 
   var passed_on = Set<Text>()
@@ -166,9 +168,9 @@ fn has_streak(history: [RunResult], start: Size, streak: Streak) -> Bool {
       }
     }
 
-    invariant every row: Row {
-      if start <= row.from and row.to <= at and is_green(history, row) {
-        row.revisions.size < streak
+    invariant every stretch: Stretch {
+      if start <= stretch.from and stretch.to <= at and is_green(history, stretch) {
+        stretch.revisions.size < streak
       }
     }
 
@@ -179,18 +181,18 @@ fn has_streak(history: [RunResult], start: Size, streak: Streak) -> Bool {
     } else if entry.has_pass() {
       passed_on.add(entry.revision)
       if passed_on.size >= streak {
-        prove is_green(history, Row { from, to: at + 1, revisions: passed_on })
+        prove is_green(history, Stretch { from, to: at + 1, revisions: passed_on })
         return true
       }
     }
 
-    // A row that ends here starts after the last failure, so `passed_on` has all its revisions.
-    prove every row: Row {
-      if start <= row.from and row.to == at + 1 and is_green(history, row) {
-        row.revisions.size < streak
+    // A stretch that ends here starts after the last failure, so `passed_on` has all its revisions.
+    prove every stretch: Stretch {
+      if start <= stretch.from and stretch.to == at + 1 and is_green(history, stretch) {
+        stretch.revisions.size < streak
       }
     } by {
-      pigeonhole(row.revisions.keys(), revision => revision, passed_on.keys())
+      pigeonhole(stretch.revisions.keys(), revision => revision, passed_on.keys())
     }
   }
 

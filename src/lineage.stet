@@ -1,7 +1,7 @@
 // Says which runs a run is judged by, since an older revision can be run again after a newer one.
 part lineage_lemmas
 
-import ./history { Fate, Kind, Row, Streak }
+import ./history { Fate, Kind, Streak, Stretch }
 import ./pattern { Pattern }
 import ./results { Run, TestName }
 import ./triage { failed_in, passed_in }

@@ -93,24 +93,26 @@ proof fn repeats_forget_the_same(
   claim triage.is_forgotten(longer, test, revision, forget)
     == triage.is_forgotten(runs, test, revision, forget)
 
-  // A row in either list has a counterpart in the other, with the same revisions.
-  prove every row: Row {
-    if triage.is_green(longer, test, row) and triage.is_over_by(longer, test, revision, row.from) {
-      triage.is_green(runs, test, Row {
-        ..row,
-        from: sources[row.from],
-        to: sources[row.to - 1] + 1,
-      }) and triage.is_over_by(runs, test, revision, sources[row.from])
+  // A stretch in either list has a counterpart in the other, with the same revisions.
+  prove every stretch: Stretch {
+    if triage.is_green(longer, test, stretch)
+        and triage.is_over_by(longer, test, revision, stretch.from) {
+      triage.is_green(runs, test, Stretch {
+        ..stretch,
+        from: sources[stretch.from],
+        to: sources[stretch.to - 1] + 1,
+      }) and triage.is_over_by(runs, test, revision, sources[stretch.from])
     }
   }
 
-  prove every row: Row {
-    if triage.is_green(runs, test, row) and triage.is_over_by(runs, test, revision, row.from) {
-      triage.is_green(longer, test, Row {
-        ..row,
-        from: first_repeat(sources, row.from),
-        to: first_repeat(sources, row.to),
-      }) and triage.is_over_by(longer, test, revision, first_repeat(sources, row.from))
+  prove every stretch: Stretch {
+    if triage.is_green(runs, test, stretch)
+        and triage.is_over_by(runs, test, revision, stretch.from) {
+      triage.is_green(longer, test, Stretch {
+        ..stretch,
+        from: first_repeat(sources, stretch.from),
+        to: first_repeat(sources, stretch.to),
+      }) and triage.is_over_by(longer, test, revision, first_repeat(sources, stretch.from))
     }
   }
 }
@@ -305,12 +307,12 @@ pub proof fn forgotten_stays_forgotten(
   claim not triage.is_erratic_on(after.runs, test, revision, forget)
 
   lineage_goes_on(runs, more, before, after)
-  prove every row: Row {
-    if row.revisions.size >= 2
-        and triage.is_green(before.runs, test, row)
-        and triage.is_over_by(before.runs, test, revision, row.from) {
-      triage.is_green(after.runs, test, row)
-        and triage.is_over_by(after.runs, test, revision, row.from)
+  prove every stretch: Stretch {
+    if stretch.revisions.size >= 2
+        and triage.is_green(before.runs, test, stretch)
+        and triage.is_over_by(before.runs, test, revision, stretch.from) {
+      triage.is_green(after.runs, test, stretch)
+        and triage.is_over_by(after.runs, test, revision, stretch.from)
     }
   }
 }

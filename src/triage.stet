@@ -2,7 +2,7 @@
 // with that one.
 part triage_changes, triage_terms, triage_lemmas
 
-import ./history { Fate, Kind, Row, RunResult, Streak }
+import ./history { Fate, Kind, RunResult, Streak, Stretch }
 import ./pattern { Pattern }
 import ./results { Case, Run, TestName }
 

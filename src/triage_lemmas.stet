@@ -22,23 +22,26 @@ proof fn forgotten_by_history(
   require mirrors(runs, test, past)
   claim history.is_forgotten(past, revision, forget) == is_forgotten(runs, test, revision, forget)
 
-  // A row of entries is a row of runs, and the other way round.
-  prove every row: Row {
-    if history.is_green(past, row) and history.is_over_by(past, revision, row.from) {
-      is_green(runs, test, Row { ..row, from: past[row.from].run, to: past[row.to - 1].run + 1 })
-        and is_over_by(runs, test, revision, past[row.from].run)
+  // A stretch of entries is a stretch of runs, and the other way round.
+  prove every stretch: Stretch {
+    if history.is_green(past, stretch) and history.is_over_by(past, revision, stretch.from) {
+      is_green(runs, test, Stretch {
+        ..stretch,
+        from: past[stretch.from].run,
+        to: past[stretch.to - 1].run + 1,
+      }) and is_over_by(runs, test, revision, past[stretch.from].run)
     }
   }
 
-  prove every row: Row {
-    if row.revisions.size > 0
-        and is_green(runs, test, row)
-        and is_over_by(runs, test, revision, row.from) {
-      history.is_green(past, Row {
-        ..row,
-        from: entry_from(past, row.from),
-        to: entry_from(past, row.to),
-      }) and history.is_over_by(past, revision, entry_from(past, row.from))
+  prove every stretch: Stretch {
+    if stretch.revisions.size > 0
+        and is_green(runs, test, stretch)
+        and is_over_by(runs, test, revision, stretch.from) {
+      history.is_green(past, Stretch {
+        ..stretch,
+        from: entry_from(past, stretch.from),
+        to: entry_from(past, stretch.to),
+      }) and history.is_over_by(past, revision, entry_from(past, stretch.from))
     }
   }
 }
@@ -105,13 +108,13 @@ pub proof fn never_forgets_early(runs: [Run], test: TestName, at: Size, streak: 
   }
 
   prove is_erratic(runs, test, streak) or is_forgotten(runs, test, runs[at].revision, streak)
-  prove every row: Row {
-    if is_green(runs, test, row) {
-      runs[row.from..row.to].count(run => passed_in(run, test)) >= row.revisions.size
+  prove every stretch: Stretch {
+    if is_green(runs, test, stretch) {
+      runs[stretch.from..stretch.to].count(run => passed_in(run, test)) >= stretch.revisions.size
     }
   } by {
-    spec passes = runs[row.from..row.to].filter(run => passed_in(run, test))
-    pigeonhole(row.revisions.keys(), revision => revision, passes.map(run => run.revision))
+    spec passes = runs[stretch.from..stretch.to].filter(run => passed_in(run, test))
+    pigeonhole(stretch.revisions.keys(), revision => revision, passes.map(run => run.revision))
   }
 }
 

@@ -61,14 +61,16 @@ pub spec fn flaked_on(runs: [Run], test: TestName, revision: Str) -> Bool {
       and any bad in runs { bad.revision == revision and failed_in(bad, test) })
 }
 
-// The test passed on each of the row's revisions, and never failed or needed a retry in it.
-pub spec fn is_green(runs: [Run], test: TestName, row: Row) -> Bool {
-  0 <= row.from < row.to <= runs.size
-    and (every at in row.from..row.to {
+// The test passed on each of the stretch's revisions, and never failed or needed a retry in it.
+pub spec fn is_green(runs: [Run], test: TestName, stretch: Stretch) -> Bool {
+  0 <= stretch.from < stretch.to <= runs.size
+    and (every at in stretch.from..stretch.to {
       not failed_in(runs[at], test) and not retried_in(runs[at], test)
     })
-    and every revision in row.revisions {
-      any at in row.from..row.to { runs[at].revision == revision and passed_in(runs[at], test) }
+    and every revision in stretch.revisions {
+      any at in stretch.from..stretch.to {
+        runs[at].revision == revision and passed_in(runs[at], test)
+      }
     }
 }
 
@@ -84,10 +86,10 @@ pub spec fn is_over_by(runs: [Run], test: TestName, revision: Str, from: Int) ->
 // After this revision, the test passed at least `forget` others in a row.
 pub spec fn is_forgotten(runs: [Run], test: TestName, revision: Str, forget: Streak?) -> Bool {
   opaque
-  forget is some(streak) and any row: Row {
-    row.revisions.size >= streak
-      and is_green(runs, test, row)
-      and is_over_by(runs, test, revision, row.from)
+  forget is some(streak) and any stretch: Stretch {
+    stretch.revisions.size >= streak
+      and is_green(runs, test, stretch)
+      and is_over_by(runs, test, revision, stretch.from)
   }
 }
 
