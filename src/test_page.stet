@@ -24,32 +24,30 @@ fn look_of(outcome: Outcome?) -> Look {
   }
 }
 
-// On a screen of 24 rows, these leave room for the history and the start of the output.
-const name_rows = 3
-const reason_rows = 2
+// The texts above the history.
+type Caption = name | reason | change
+
+// The rows that the history can spare go to the captions in this order. On a screen of 24 rows, all
+// of them still leave room for the history and the start of the output.
+const caption_rows = [Caption.name, :reason, :change, :reason, :change, :name, :name]
+
+// The name has its first row however short the screen is.
+fn granted_rows(page: OpenTest, spare: Int) -> List<Caption> {
+  var granted = caption_rows.filter(caption => caption != :change or page.change is not none)
+  granted.truncate(max(spare, 1))
+  granted
+}
+
+fn show_caption(caption: Caption, granted: [Caption], text: Str, style: Style = Style {}) {
+  rows = granted.count(each => each == caption)
+  ui.column(height: :at_most(rows), () => ui.text(text, style: style))
+}
 
 pub fn show(edit page: OpenTest, runs: [Run], rows: Size) {
-  // On a short screen, the name and then the reasons give up rows to the history. The reason for a
-  // change gets half of what's left after the name's first row, rounded down.
-  change_rows = if page.change is none {
-    0
-  } else {
-    ((rows - min_table_rows - 1) / 2).clamp(0, reason_rows)
-  }
-
-  spare = rows - min_table_rows - change_rows
-  name = one_line(page.timeline.test.in_full())
-  ui.column(
-    height: :at_most((spare - reason_rows).clamp(1, name_rows)),
-    () => ui.text(name, style: strong),
-  )
-  ui.column(
-    height: :at_most((spare - 1).clamp(0, reason_rows)),
-    () => ui.text(page.timeline.reason),
-  )
-  if page.change is some(change) {
-    ui.column(height: :at_most(change_rows), () => ui.text(change.reason))
-  }
+  granted = granted_rows(page, spare: rows - min_table_rows)
+  show_caption(:name, granted, one_line(page.timeline.test.in_full()), strong)
+  show_caption(:reason, granted, page.timeline.reason)
+  if page.change is some(change) { show_caption(:change, granted, change.reason) }
 
   ui.with_size((_, room) => {
     history_panel(edit page, runs, room)

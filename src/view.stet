@@ -209,6 +209,9 @@ const run_columns = [
   ui.TableColumn { title: "Tests", width: :fixed(7), align: :right },
 ]
 
+// The line that says which order is used takes a row above the table.
+const min_run_list_rows = 1 + min_table_rows
+
 // The reports that were left out follow the runs.
 fn runs_page(edit app: App, rows: Size) {
   reports = copy app.archive
@@ -219,7 +222,7 @@ fn runs_page(edit app: App, rows: Size) {
     :by_name => "Newest first, going by their names, since not all have a timestamp."
   }
 
-  if rows > min_table_rows { ui.label(order, style: muted) }
+  if rows >= min_run_list_rows { ui.label(order, style: muted) }
   row = ui.table_list("runs", run_columns, count, app.row, (at, column) => {
     if at <= newest { return run_cell(reports.runs[newest - at], column) }
     if column == 0 {
@@ -232,7 +235,7 @@ fn runs_page(edit app: App, rows: Size) {
   app.row = with_letter_keys(row, count)
   if row > newest {
     reason = reports.left_out[row - newest - 1].reason
-    text_panel("Why it's left out", reason, room: rows - 1 - min_table_rows)
+    text_panel("Why it's left out", reason, room: rows - min_run_list_rows)
   } else if is_opened() {
     app.show_run(newest - row)
     app.show_tab(:failures)
