@@ -39,7 +39,7 @@ Thank you!
 	at shop.ReceiptTest.printsTheReceipt(ReceiptTest.java:21)</failure>
     </testcase>
     <testcase classname="shop.ReceiptTest" name="printsInFrench">
-      <failure message="no tax rate for 'FR'">AssertionError: no translation for 'Total'
+      <failure message="no tax rate for 'FR'">AssertionError: no tax rate for 'FR'
 	at shop.ReceiptTest.printsInFrench(ReceiptTest.java:30)</failure>
     </testcase>
     <testcase classname="shop.ReceiptTest" name="emailsTheReceipt"><skipped/></testcase>
