@@ -22,7 +22,7 @@ pub proof fn break_is_never_old(runs: [Run], lineage: Lineage, test: TestName, f
 }
 
 // The runs have one revision, and one result for the test. Their messages can differ.
-spec fn are_alike(run: Run, other: Run, test: TestName) -> Bool {
+spec fn have_same_result(run: Run, other: Run, test: TestName) -> Bool {
   run.revision == other.revision
     and passed_in(run, test) == passed_in(other, test)
     and failed_in(run, test) == failed_in(other, test)
@@ -35,7 +35,9 @@ spec fn are_alike(run: Run, other: Run, test: TestName) -> Bool {
 spec fn is_rerun(runs: [Run], more: [Run], last: Int, gap: Int, test: TestName) -> Bool {
   0 <= last < gap < runs.size
     and more.size == runs.size + 1
-    and (every at in 0..more.size { are_alike(more[at], runs[origin(last, gap, at)], test) })
+    and (every at in 0..more.size {
+      have_same_result(more[at], runs[origin(last, gap, at)], test)
+    })
     and every between in last + 1..gap { runs[between].revision != runs[last].revision }
 }
 
@@ -68,7 +70,7 @@ proof fn rerun_keeps_ages(
 spec fn repeats(longer: [Run], runs: [Run], sources: [Int], test: TestName) -> Bool {
   sources.size == longer.size
     and (every at, source in sources {
-      0 <= source < runs.size and are_alike(longer[at], runs[source], test)
+      0 <= source < runs.size and have_same_result(longer[at], runs[source], test)
     })
     and (every j in 0..sources.size {
       every i in 0..j { sources[i] <= sources[j] }
@@ -218,7 +220,7 @@ spec fn is_own_rerun(runs: [Run], more: [Run], test: TestName) -> Bool {
     and (every at, run in runs { more[at] == run })
     and more[more.size - 1].revision == runs[runs.size - 1].revision
     and every at in runs.size..more.size {
-      are_alike(more[at], runs[runs.size - 1], test)
+      have_same_result(more[at], runs[runs.size - 1], test)
         or is_older(more, runs[runs.size - 1].revision, more[at].revision)
     }
 }

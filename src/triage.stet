@@ -1,6 +1,6 @@
 // Sorts and groups the failures of a run. Each function takes the runs of its lineage, which end
 // with that one.
-part triage_changes, triage_terms, triage_lemmas
+part triage_changes, triage_terms, triage_invariants, triage_lemmas
 
 import ./history { Fate, Kind, RunResult, Streak, Stretch }
 import ./pattern { Pattern }
@@ -217,13 +217,14 @@ fn group(failures: [Failure], changes: Changes) -> List<Group> {
   }
 
   claim every each in result {
-    each.cases.size > 0 and every case in each.cases { are_alike(failures, case, each.cases[0]) }
+    each.cases.size > 0
+      and every case in each.cases { share_a_pattern(failures, case, each.cases[0]) }
   }
 
   claim every i, one in result {
     every j, other in result {
       if i != j and one.kind == other.kind and one.is_changed == other.is_changed {
-        are_unalike(failures, one.cases[0], other.cases[0])
+        differ_in_pattern(failures, one.cases[0], other.cases[0])
       }
     }
   }

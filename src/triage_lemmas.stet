@@ -257,19 +257,3 @@ pub proof fn order_keeps_the_mark(
     shuffle_has_the_same_result(run, shuffled[at], test)
   }
 }
-
-spec fn has_pattern(failures: [Failure], case: Int, alike: Pattern) -> Bool {
-  any failure in failures { failure.case == case and failure.pattern == alike }
-}
-
-spec fn are_alike(failures: [Failure], a: Int, b: Int) -> Bool {
-  any one in failures { one.case == a and has_pattern(failures, b, one.pattern) }
-}
-
-spec fn are_unalike(failures: [Failure], a: Int, b: Int) -> Bool {
-  any one in failures {
-    any other in failures {
-      one.case == a and other.case == b and one.pattern != other.pattern
-    }
-  }
-}
