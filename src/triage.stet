@@ -1,6 +1,9 @@
 // Sorts and groups the failures of a run. Each function takes the runs of its lineage, which end
 // with that one.
-part triage_changes, triage_terms, triage_invariants, triage_lemmas
+//
+// The rules are the claims on `of` and in triage_rules.stet, and triage_terms.stet has their terms.
+// The other claims here, triage_invariants.stet and triage_lemmas.stet only serve to prove them.
+part triage_changes, triage_rules, triage_terms, triage_invariants, triage_lemmas
 
 import ./history { Fate, Kind, RunResult, Streak, Stretch }
 import ./pattern { Pattern }

@@ -89,35 +89,6 @@ pub proof fn last_pass_is_clean(runs: [Run], test: TestName, past: [RunResult], 
   retries_are_past(runs, test, forget)
 }
 
-// Only a test that has flaked is erratic, and without `forget`, it's erratic for good.
-pub proof fn forgetting_is_opt_in(runs: [Run], test: TestName, forget: Streak?) {
-  claim if is_erratic(runs, test, forget) { has_flaked(runs, test) }
-  claim is_erratic(runs, test, none) == has_flaked(runs, test)
-}
-
-// A test that flaked in the run `at` is erratic until later runs have passed it `streak` times,
-// with no failure in between. This counts the runs themselves, and doesn't go by `is_green`.
-pub proof fn never_forgets_early(runs: [Run], test: TestName, at: Size, streak: Streak) {
-  require at < runs.size and flaked_on(runs, test, runs[at].revision)
-  require passed_in(runs[at], test) or failed_in(runs[at], test) or retried_in(runs[at], test)
-  claim is_erratic(runs, test, streak) or any from in at + 1..runs.size {
-    any to in from..=runs.size {
-      runs[from..to].count(run => passed_in(run, test)) >= streak
-        and every run in runs[from..to] { not failed_in(run, test) and not retried_in(run, test) }
-    }
-  }
-
-  prove is_erratic(runs, test, streak) or is_forgotten(runs, test, runs[at].revision, streak)
-  prove every stretch: Stretch {
-    if is_green(runs, test, stretch) {
-      runs[stretch.from..stretch.to].count(run => passed_in(run, test)) >= stretch.revisions.size
-    }
-  } by {
-    spec passes = runs[stretch.from..stretch.to].filter(run => passed_in(run, test))
-    pigeonhole(stretch.revisions.keys(), revision => revision, passes.map(run => run.revision))
-  }
-}
-
 proof fn dropped_out_by_history(runs: [Run], test: TestName, past: [RunResult]) {
   require mirrors(runs, test, past)
   claim history.is_failing(past) == any at in 0..runs.size { is_broken_since(runs, test, at) }
@@ -162,13 +133,6 @@ proof fn search_settles(
   claim is_settled(runs, searches, failure, forget)
 }
 
-// The runs are the same, but for the order of the cases within each.
-spec fn is_shuffle(shuffled: [Run], runs: [Run]) -> Bool {
-  shuffled.size == runs.size and every at, run in runs {
-    shuffled[at].revision == run.revision and is_permutation(shuffled[at].cases, run.cases)
-  }
-}
-
 proof fn shuffle_has_the_same_result(run: Run, shuffled: Run, test: TestName) {
   require is_permutation(shuffled.cases, run.cases)
   claim passed_in(shuffled, test) == passed_in(run, test)
@@ -202,57 +166,6 @@ proof fn shuffle_earns_the_same(runs: [Run], shuffled: [Run], test: TestName, fo
       and failed_in(shuffled[at], test) == failed_in(run, test)
       and retried_in(shuffled[at], test) == retried_in(run, test)
       and case_count(shuffled[at].cases, test) == case_count(run.cases, test)
-  } by {
-    shuffle_has_the_same_result(run, shuffled[at], test)
-  }
-}
-
-// One of the test's failures in this run is in a group of this kind.
-spec fn is_called(sorted: Triage, run: Run, test: TestName, kind: Kind) -> Bool {
-  any each in sorted.groups {
-    each.kind == kind
-      and any at in each.cases { at < run.cases.size and run.cases[at].test == test }
-  }
-}
-
-// The order of the cases within a run changes no verdict.
-pub proof fn order_is_ignored(
-  runs: [Run],
-  shuffled: [Run],
-  test: TestName,
-  a: Kind,
-  b: Kind,
-  forget: Streak?,
-) {
-  require runs.size > 0 and is_shuffle(shuffled, runs)
-
-  spec last = runs.size - 1
-  claim if of(runs, forget) returns one and of(shuffled, forget) returns other {
-    one.fates.get(test) == other.fates.get(test)
-  }
-
-  claim if of(runs, forget) returns one and of(shuffled, forget) returns other {
-    if is_called(one, runs[last], test, a) and is_called(other, shuffled[last], test, b) { a == b }
-  }
-
-  shuffle_earns_the_same(runs, shuffled, test, forget)
-}
-
-// Nor does it change a mark.
-pub proof fn order_keeps_the_mark(
-  runs: [Run],
-  shuffled: [Run],
-  test: TestName,
-  alike: Pattern,
-  forget: Streak?,
-) {
-  require runs.size > 0 and is_shuffle(shuffled, runs)
-  claim is_unlike_known(shuffled, test, alike, forget) == is_unlike_known(runs, test, alike, forget)
-
-  shuffle_earns_the_same(runs, shuffled, test, forget)
-  prove every at, run in runs {
-    passed_in(shuffled[at], test) == passed_in(run, test)
-      and failed_in(shuffled[at], test) == failed_in(run, test)
   } by {
     shuffle_has_the_same_result(run, shuffled[at], test)
   }

@@ -22,6 +22,22 @@ pub spec fn go_by_pattern(run: Run, groups: [Group]) -> Bool {
     }
 }
 
+// A group is changed just if its failures are, and a new one never is.
+pub spec fn go_by_mark(changes: Changes, groups: [Group]) -> Bool {
+  every group in groups {
+    not (group.kind == :new and group.is_changed)
+      and every at in group.cases { changes.has(at) == group.is_changed }
+  }
+}
+
+// One of the test's failures in this run is in a group of this kind.
+spec fn is_called(sorted: Triage, run: Run, test: TestName, kind: Kind) -> Bool {
+  any each in sorted.groups {
+    each.kind == kind
+      and any at in each.cases { at < run.cases.size and run.cases[at].test == test }
+  }
+}
+
 // The run has the test, and none of its cases failed or was skipped.
 pub spec fn passed_in(run: Run, test: TestName) -> Bool {
   (any case in run.cases { case.test == test }) and every case in run.cases {
@@ -35,6 +51,10 @@ pub spec fn failed_in(run: Run, test: TestName) -> Bool {
 
 pub spec fn retried_in(run: Run, test: TestName) -> Bool {
   any case in run.cases { case.test == test and case.outcome is :passed_on_retry(_) }
+}
+
+pub spec fn case_count(cases: [Case], test: TestName) -> Int {
+  cases.count(case => case.test == test)
 }
 
 // Each revision has one run, and no report marks a retry.
@@ -199,18 +219,6 @@ pub spec fn are_the_changes(runs: [Run], changes: Changes, forget: Streak?) -> B
     }
 }
 
-// A group is changed just if its failures are, and a new one never is.
-pub spec fn go_by_mark(changes: Changes, groups: [Group]) -> Bool {
-  every group in groups {
-    not (group.kind == :new and group.is_changed)
-      and every at in group.cases { changes.has(at) == group.is_changed }
-  }
-}
-
-pub spec fn case_count(cases: [Case], test: TestName) -> Int {
-  cases.count(case => case.test == test)
-}
-
 // The last run has at least as many cases of the test as the run where it last failed.
 pub spec fn kept_its_cases(runs: [Run], test: TestName) -> Bool {
   every at, run in runs {
@@ -259,4 +267,11 @@ pub spec fn is_fate(runs: [Run], test: TestName, fate: Fate?, forget: Streak?) -
   (fate == :fixed) == is_earned(runs, test, :fixed, forget)
     and (fate == :not_run) == is_earned(runs, test, :not_run, forget)
     and (fate == :erratic_pass) == is_earned(runs, test, :erratic_pass, forget)
+}
+
+// The runs are the same, but for the order of the cases within each.
+spec fn is_shuffle(shuffled: [Run], runs: [Run]) -> Bool {
+  shuffled.size == runs.size and every at, run in runs {
+    shuffled[at].revision == run.revision and is_permutation(shuffled[at].cases, run.cases)
+  }
 }
