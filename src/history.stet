@@ -272,21 +272,6 @@ pub spec fn kept_its_cases(history: [RunResult]) -> Bool {
 
 // Returns none for a test that fails in this run, and for one that there's nothing to say about.
 pub fn fate(history: [RunResult], run: Size, revision: Str, forget: Streak?) -> Fate? {
-  claim if result == :fixed {
-    passed_cleanly(history, run) and not is_erratic(history, forget)
-  }
-
-  claim if result == :fixed {
-    any entry in history { is_failure(entry) }
-  }
-
-  claim if result == :erratic_pass { went_both_ways(history) }
-
-  // A failing test can't drop out of sight by being removed.
-  claim if history.last() is some(last) and last.run != run and last.status == :failed {
-    result == :not_run or any entry in history { entry.run == run }
-  }
-
   // For a history that ends by this run, and has it just once, the answer is exact.
   spec passes = has_status(history, run, :passed)
   spec passes_again =
@@ -297,6 +282,22 @@ pub fn fate(history: [RunResult], run: Size, revision: Str, forget: Streak?) -> 
       and (result == :not_run)
         == ((is_failing(history) and not has_status(history, run, :failed))
           or (passes_again and not kept_its_cases(history)))
+  }
+
+  // That doesn't cover the rest, which hold for any history, and say what must never happen in
+  // words of their own. Only a clean pass after a failure is a fix.
+  claim if result == :fixed {
+    passed_cleanly(history, run)
+      and not is_erratic(history, forget)
+      and any entry in history { is_failure(entry) }
+  }
+
+  // A test that never flaked isn't called erratic.
+  claim if result == :erratic_pass { went_both_ways(history) }
+
+  // A failing test can't drop out of sight by being removed.
+  claim if history.last() is some(last) and last.run != run and last.status == :failed {
+    result == :not_run or any entry in history { entry.run == run }
   }
 
   latest = try history.last()

@@ -100,6 +100,8 @@ fn Reader.handle(edit self, event: Event) {
 }
 
 fn Reader.open(edit self, tag: Tag) {
+  claim if succeeds and (old self).is_faithful() { @agrees_with(after(@tally, :open(tag))) }
+
   if not @has_root and tag.name is not "testsuites" | "testsuite" { fail NotJUnit.other_xml }
   @has_root = true
 
@@ -132,6 +134,8 @@ fn Reader.open(edit self, tag: Tag) {
 }
 
 fn Reader.close(edit self, name: Str) {
+  claim if (old self).is_faithful() { @agrees_with(after(@tally, :close(name))) }
+
   match name {
     "testsuites" | "testsuite" => @close_suite()
     "testcase" => if @open_cases.pop() is some(case) { @report.cases.push(case) }

@@ -50,6 +50,8 @@ spec fn are_read_as(said: [Said], cases: [Case]) -> Bool {
   cases.size == said.size and every at, case in cases { is_read_as(said[at], case.outcome) }
 }
 
-spec fn Reader.is_faithful(self) -> Bool {
-  are_read_as(@tally.ended, @report.cases) and are_read_as(@tally.open, @open_cases)
+spec fn Reader.agrees_with(self, tally: Tally) -> Bool {
+  are_read_as(tally.ended, @report.cases) and are_read_as(tally.open, @open_cases)
 }
+
+spec fn Reader.is_faithful(self) -> Bool { @agrees_with(@tally) }

@@ -38,6 +38,19 @@ pub fn of(runs: [Run], forget: Streak?) -> Triage {
   claim are_the_changes(runs, result.changes, forget)
   claim go_by_mark(result.changes, result.groups)
 
+  // Each failure is of the one kind that the reports bear out.
+  claim every group in result.groups {
+    every at in group.cases {
+      at < now.cases.size and is_justified(runs, now.cases[at].test, group.kind, forget)
+    }
+  }
+
+  // A test is listed under a fate just when it has earned it.
+  claim every test: TestName { is_fate(runs, test, result.fates.get(test), forget) }
+
+  // The rest follow from those above, but say what must never happen in words of their own. They
+  // stay, since a slip in a rule's terms would leave the rule proved, and would break one of these.
+
   // A mark always points at the same test failing on another revision, with another message.
   claim every at, known in result.changes {
     at < now.cases.size
@@ -50,22 +63,12 @@ pub fn of(runs: [Run], forget: Streak?) -> Triage {
       and was.message != problem.message
   }
 
-  // Each failure is of the one kind that the reports bear out.
-  claim every group in result.groups {
-    every at in group.cases {
-      at < now.cases.size and is_justified(runs, now.cases[at].test, group.kind, forget)
-    }
-  }
-
   // However often a test failed before its last pass, a fresh break isn't passed off as old.
   claim every group in result.groups {
     every at in group.cases {
       if was_just_broken(runs, now.cases[at].test) { group.kind != :longstanding }
     }
   }
-
-  // A test is listed under a fate just when it has earned it.
-  claim every test: TestName { is_fate(runs, test, result.fates.get(test), forget) }
 
   // A test that's skipped or missing never counts as fixed, and nor does one that needed a retry.
   claim every test, fate in result.fates {
@@ -159,17 +162,7 @@ fn histories_of(runs: [Run], tests: Set<TestName>) -> Histories {
 fn classify(runs: [Run], histories: Histories, forget: Streak?) -> List<Failure> {
   proved require runs.size > 0
   proved require every test, past in histories { mirrors(runs, test, past) }
-  spec now = runs[runs.size - 1]
-  claim every failure in result {
-    failure.case < now.cases.size
-      and is_justified(runs, now.cases[failure.case].test, failure.kind, forget)
-  }
-
-  claim every failure in result { pattern_of(now.cases[failure.case]) == failure.pattern }
-  claim result.size == now.cases.count(case => case.outcome is :failed(_))
-  claim every at, case in now.cases {
-    result.count(failure => failure.case == at) == if case.outcome is :failed(_) { 1 } else { 0 }
-  }
+  claim are_classified(runs, result, forget)
 
   run = runs[runs.size - 1]
   var failures = List<Failure>()
@@ -213,10 +206,6 @@ fn group(failures: [Failure], changes: Changes) -> List<Group> {
     every case in each.cases {
       any failure in failures { failure.case == case and failure.kind == each.kind }
     }
-  }
-
-  claim every each in result {
-    any failure in failures { failure.kind == each.kind }
   }
 
   claim every each in result {

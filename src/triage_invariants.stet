@@ -81,19 +81,18 @@ pub spec fn mirrors(runs: [Run], test: TestName, past: [RunResult]) -> Bool {
     }
 }
 
-// These are the last run's failures, each with its kind and its pattern.
+// These are the last run's failures, once each, with their kinds and their patterns.
 spec fn are_classified(runs: [Run], failures: [Failure], forget: Streak?) -> Bool {
   now = runs[runs.size - 1]
   (every failure in failures {
     failure.case < now.cases.size
       and is_justified(runs, now.cases[failure.case].test, failure.kind, forget)
-      and now.cases[failure.case].outcome is :failed(problem)
-      and pattern.of(problem.message) == failure.pattern
+      and pattern_of(now.cases[failure.case]) == failure.pattern
   })
+    and failures.size == now.cases.count(case => case.outcome is :failed(_))
     and every at, case in now.cases {
-      if case.outcome is :failed(_) {
-        any failure in failures { failure.case == at }
-      }
+      failures.count(failure => failure.case == at)
+        == if case.outcome is :failed(_) { 1 } else { 0 }
     }
 }
 
