@@ -15,8 +15,8 @@ None.
 6. A report or a timestamp that can't be read is never left out silently.
 7. The order of the cases within a run changes no verdict.
 8. Running a revision again, with the same results as its last run, changes no test's kind or tab on
-   a newer revision, and removes no mark on its own. A rerun in which a name gains or loses a case
-   doesn't have the same results.
+   a newer revision, and takes no mark off that revision's own failures. A rerun in which a name
+   gains or loses a case doesn't have the same results.
 9. A longstanding or erratic failure is marked changed when it's unlike every known failure of its
    test, and there's at least one, and never otherwise.
 10. A flake is forgotten only with `--forget N`, and never before the test has passed N builds in a
@@ -37,8 +37,9 @@ None.
 - A link that leads out of a subfolder leaves that whole subfolder out. Other kinds of XML there are
   ignored, unless they have JUnit's test results in them or a name that starts with `TEST-`, in
   capitals. `.xml` and `.xml.gz` can be in any letter case.
-- A label is all that follows a name's last `@`, so `3@linux` is on revision linux. A run with no
-  label, whose properties disagree, is left out.
+- A label is all that follows a name's last `@`, so `3@linux` is on revision linux. A run with
+  nothing before that is shown as `@linux`. A run with no label, whose properties disagree, is left
+  out.
 - A timestamp with no zone is in UTC, and one before 2 January 1970 counts as none.
 - A run with a timestamp that can't be read still has the time of its other suites, if any. The
   warning names the last such run, or else the last run with no time.
